@@ -1,0 +1,103 @@
+// Intersects lists of numbers by comparing a block of one list against a block of the other.
+//
+// Every list has to be ascending, with no repeats. That isn't tested here, since the test would
+// cost as much as the intersection.
+import ./merge
+
+// Eight u32s fill an AVX2 vector.
+const lanes = 8
+
+// If one list is this many times as long as the other, searching it beats reading all of it.
+const lopsided = 32
+
+// Returns how many numbers are in both lists.
+pub simd fn count(left: [u32], right: [u32]) -> Int {
+  tested claim if merge.is_ascending(left) and merge.is_ascending(right) {
+    result == merge.common(left, right).size
+  }
+
+  var total = 0
+  each_match(left, right, (_, mask) => { total += mask.count_ones() })
+  total
+}
+
+// Returns the numbers that are in both lists, in order.
+pub simd fn common(left: [u32], right: [u32]) -> List<u32> {
+  tested claim if merge.is_ascending(left) and merge.is_ascending(right) {
+    result == merge.common(left, right)
+  }
+
+  var found = List<u32>()
+  each_match(left, right, (at, mask) => {
+    var rest = mask
+    while rest != 0 {
+      found.push(left[at + rest.trailing_zeros()])
+      rest &= rest - 1
+    }
+  })
+
+  found
+}
+
+// Reports each match once, in order. Bit k of the mask is set if `left[at + k]` is a match.
+inline fn each_match(left: [u32], right: [u32], visit: fn(Size, u32)) {
+  var i: Size = 0, j: Size = 0
+  if left.size < right.size * lopsided and right.size < left.size * lopsided {
+    while i + lanes <= left.size and j + lanes <= right.size {
+      ours = left[i..i + lanes]
+      theirs = right[j..j + lanes]
+      visit(i, compare_blocks(ours, theirs))
+
+      // The block that ends lower can match nothing further on. Which one that is can't be
+      // predicted, so this doesn't branch.
+      i += lanes * Int(ours[lanes - 1] <= theirs[lanes - 1])
+      j += lanes * Int(theirs[lanes - 1] <= ours[lanes - 1])
+    }
+  }
+
+  // What's left of one list is now short, so each of its numbers is looked up in the other. A
+  // number that has matched can't match again, since its partner's block has been passed.
+  if left.size - i <= right.size - j {
+    for at in i..left.size {
+      j = seek(right, j, left[at])
+      if j < right.size and right[j] == left[at] { visit(at, 1) }
+    }
+  } else {
+    for number in right[j..] {
+      i = seek(left, i, number)
+      if i < left.size and left[i] == number { visit(i, 1) }
+    }
+  }
+}
+
+// Compares all 64 pairs, and returns a bit for each of our numbers that they have.
+inline fn compare_blocks(ours: [u32], theirs: [u32]) -> u32 {
+  require ours.size == lanes, theirs.size == lanes
+
+  var hits = [u32(0); lanes]
+  for other in 0..lanes {
+    for k in 0..lanes {
+      hits[k] |= if ours[k] == theirs[other] { u32.max_value() } else { 0 }
+    }
+  }
+
+  var mask: u32 = 0
+  for k in 0..lanes {
+    mask |= if hits[k] != 0 { u32(1) << k } else { 0 }
+  }
+
+  mask
+}
+
+// Returns the first position at or after `from` whose number isn't below `wanted`, or the size.
+inline fn seek(numbers: [u32], from: Size, wanted: u32) -> Size {
+  require from <= numbers.size
+
+  var low = from, stride: Size = lanes
+  while stride < numbers.size - low and numbers[low + stride] < wanted {
+    low += stride
+    stride *= 2
+  }
+
+  low + numbers[low..min(low + stride, numbers.size)].partition_point(number => number < wanted)
+}
