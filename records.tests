@@ -1,0 +1,42 @@
+import ./samples { day, paper }
+
+fn one_paper() -> Records {
+  var records = Records(day("1985-06-30"))
+  records.add(paper("p1", "1980-01-01", "oil blood"))
+  records
+}
+
+test "a paper is listed under each of its terms, once" {
+  var records = one_paper()
+  records.add(paper("p2", "1979-01-01", "cold blood cold"))
+  records.add(paper("p3", "1979-01-01", ""))
+  expect records.papers_by_term.keys() == ["oil", "blood", "cold"]
+  expect records.papers_by_term.values() == [[0], [0, 1], [1]]
+  expect records.terms_of(1) == [2, 1] and records.terms_of(2).is_empty()
+  expect "{records.citations[0]}" == "p1 (1980-01-01) On oil blood"
+}
+
+test "the cutoff day is included, and the next day isn't" {
+  var records = one_paper()
+  records.add(paper("p2", "1985-06-30", "oil"))
+  records.add(paper("p3", "1985-07-01", "oil"))
+  expect records.citations.map(citation => citation.id) == ["p1", "p2"]
+}
+
+test "a refused paper changes nothing" {
+  var records = one_paper()
+  expect records.add(paper(" ", "1980-01-01", "new")) fails :blank_id
+  expect records.add(paper("p1", "1981-01-01", "new")) fails :repeated_id("p1")
+  blank = Paper { id: "p2", date: day("1980-01-01"), terms: ["new", ""] }
+  expect records.add(blank) fails :blank_term("p2")
+  expect records == one_paper()
+}
+
+test "a later paper isn't refused, and doesn't use up its id" {
+  var records = one_paper()
+  records.add(paper("p1", "1990-01-01", "oil"))
+  records.add(Paper { id: "", date: day("9999-12-31"), terms: [""] })
+  records.add(paper("p2", "1990-01-01", "oil"))
+  expect records == one_paper()
+  expect records.add(paper("p2", "1980-01-01", "oil")) succeeds
+}
