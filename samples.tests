@@ -1,10 +1,36 @@
 // Papers for the other tests.
+import random
 import time { Date }
 import ./papers { Paper }
+import ./records { Records }
 
 pub fn day(text: Str) -> Date { Date.parse(text) else panic("not a date: {text}") }
 
 // The terms are separated by spaces.
 pub fn paper(id: Str, date: Str, terms: Str) -> Paper {
   Paper { id, title: "On {terms}", date: day(date), terms: terms.words().map(word => copy word) }
+}
+
+// Up to `max_papers` papers from 1980 to 1989, in no order. Some terms are far more common than
+// others, and there are few dates, so ties are frequent.
+pub fn random_papers(seed: u64, max_papers: Int, max_terms: Int) -> List<Paper> {
+  var rng = random.new(seed)
+  vocabulary = 1 + rng.below(max_terms)
+  most_tags = 2 + rng.below(5)
+  var papers = List.filled_by(rng.below(max_papers + 1), number => {
+    terms =
+      List.filled_by(rng.below(most_tags + 1), _ => { "t{rng.below(1 + rng.below(vocabulary))}" })
+
+    date = day("{1980 + rng.below(10)}-{if rng.below(2) == 0 { "01-01" } else { "12-31" }}")
+    Paper { id: "p{number}", title: "Paper {number}", date, terms }
+  })
+
+  rng.shuffle(edit papers)
+  papers
+}
+
+pub fn records_of(papers: [Paper], cutoff: Str = "9999-12-31") -> Records {
+  var records = Records(day(cutoff))
+  for each in papers { records.add(each) }
+  records
 }

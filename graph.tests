@@ -1,0 +1,40 @@
+import ./samples { paper, random_papers, records_of }
+
+test "terms are numbered from the most papers to the fewest, and then by name" {
+  records = records_of([paper("1", "1980-01-01", "z b"), paper("2", "1980-01-01", "a z")])
+  graph = Graph(records)
+  expect graph.slot_of_term.map(slot => copy records.papers_by_term.key_at(slot)) == ["z", "a", "b"]
+  expect graph.neighbors == [[1, 2], [0], [0]]
+  expect graph.weights == [585, 1585, 1585]
+}
+
+test "no papers make an empty graph" { expect Graph(records_of([])).neighbors.is_empty() }
+
+test "a term's neighbors are the other terms on its papers, in order" (seed: u64) {
+  papers = random_papers(seed, 60, 90)
+  records = records_of(papers)
+  graph = Graph(records)
+  names = graph.slot_of_term.map(slot => copy records.papers_by_term.key_at(slot))
+  for term, name in names {
+    beside = papers.filter(each => each.terms.has(name)).flat_map(each => each.terms)
+    expected = names.filter(other => other != name and beside.has(other))
+    expect graph.neighbors[term].map(other => names[other]) == expected
+  }
+}
+
+test bridge_weight {
+  1, 1             => 1000
+  1, 1023          => 10_000
+  512, 1023        => 1000
+  1, 1 << 32       => 32_001
+  1 << 32, 1 << 32 => 1
+}
+
+test "a commoner term is never worth more, and every term is worth something" (
+  a: u32,
+  b: u32,
+  c: u32,
+) {
+  counts = [Int(a) + 1, Int(b) + 1, Int(c) + 1].sorted()
+  expect bridge_weight(counts[0], counts[2]) >= bridge_weight(counts[1], counts[2]) >= 1
+}
