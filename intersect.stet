@@ -6,9 +6,12 @@ import ./merge
 
 // Eight u32s fill an AVX2 vector.
 const lanes = 8
+const lane_bits: [u32; lanes] = [1, 2, 4, 8, 16, 32, 64, 128]
 
 // If one list is this many times as long as the other, searching it beats reading all of it.
 const lopsided = 32
+
+pub data Overlap { count: Int, weight: Int }
 
 // Returns how many numbers are in both lists.
 pub simd fn count(left: [u32], right: [u32]) -> Int {
@@ -37,6 +40,36 @@ pub simd fn common(left: [u32], right: [u32]) -> List<u32> {
   })
 
   found
+}
+
+// Counts the numbers that are in both lists, and adds up their weights. `weights` has one for each
+// number in `left`.
+pub simd fn weigh(left: [u32], weights: [u16], right: [u32]) -> Overlap {
+  require weights.size == left.size
+
+  tested claim if merge.is_ascending(left) and merge.is_ascending(right) {
+    result.count == merge.common(left, right).size
+      and result.weight == merge.weight(left, weights, right)
+  }
+
+  // A lane gets fewer than 2^32 weights, each below 2^16, so its sum can't wrap.
+  var matches = 0, sums = [u64(0); lanes], lone_sum = 0
+  each_match(left, right, (at, mask) => {
+    matches += mask.count_ones()
+    if at + lanes <= weights.size {
+      var picked = [u32(0); lanes]
+      for k in 0..lanes { picked[k] = u32(weights[at + k]) }
+      for k in 0..lanes {
+        picked[k] = if mask & lane_bits[k] != 0 { picked[k] } else { 0 }
+      }
+
+      for k in 0..lanes { sums[k] = sums[k] +% u64(picked[k]) }
+    } else {
+      lone_sum += weights[at]  // There's no room for a block here, so this is a lone match.
+    }
+  })
+
+  Overlap { count: matches, weight: Int(sums.sum()) + lone_sum }
 }
 
 // Reports each match once, in order. Bit k of the mask is set if `left[at + k]` is a match.

@@ -4,6 +4,10 @@ fn expect_same_as_merge(left: [u32], right: [u32]) {
   shared = merge.common(left, right)
   expect count(left, right) == shared.size
   expect common(left, right) == shared
+
+  weights = List.filled_by(left.size, at => u16(65_535 - at * 251 % 65_536))
+  weight = merge.weight(left, weights, right)
+  expect weigh(left, weights, right) == Overlap { count: shared.size, weight }
 }
 
 fn expect_same_both_ways(left: [u32], right: [u32]) {
@@ -23,6 +27,7 @@ fn run(from: Int, size: Int, step: Int = 1) -> List<u32> {
 
 test "the plain merge finds the shared numbers" {
   expect merge.common([1, 3, 5, 9], [0, 3, 4, 9, 12]) == [3, 9]
+  expect merge.weight([1, 3, 5, 9], [1, 20, 300, 4000], [0, 3, 4, 9, 12]) == 4020
   expect merge.common([], [1]).is_empty()
   expect merge.is_ascending([1, 2]) and not merge.is_ascending([1, 1])
 }

@@ -19,6 +19,19 @@ pub fn common(left: [u32], right: [u32]) -> List<u32> {
   found
 }
 
+// Adds up the weights of the numbers in `left` that `right` has too.
+pub fn weight(left: [u32], weights: [u16], right: [u32]) -> Int {
+  require weights.size == left.size
+
+  shared = Set.of(common(left, right))
+  var total = 0
+  for at, number in left {
+    if shared.has(number) { total += weights[at] }
+  }
+
+  total
+}
+
 // Whether the numbers are in order, with none repeated.
 pub fn is_ascending(numbers: [u32]) -> Bool {
   for at in 1..numbers.size {
