@@ -74,7 +74,7 @@ fn even_bounds(paper_counts: [Size]) -> List<Int> {
 
 // Returns the other slots on this slot's papers, once each. `is_seen` starts and ends all false.
 fn slots_beside(records: Records, slot: u32, edit is_seen: [Bool]) -> List<u32> {
-  papers = records.papers_by_term.value_at(slot)
+  papers = records.papers_of(slot)
   var found = List<u32>()
   is_seen[slot] = true
   for at, paper in papers {

@@ -73,3 +73,5 @@ pub fn Records.add(edit self, paper: Paper) fails BadPaper {
 pub fn Records.terms_of(self, paper: u32) -> [u32] {
   @tags[@tag_starts[paper]..@tag_starts[Int(paper) + 1]]
 }
+
+pub fn Records.papers_of(self, slot: u32) -> [u32] { @papers_by_term.value_at(slot) }

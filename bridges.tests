@@ -1,0 +1,57 @@
+import ./model { Model }
+import ./samples { day, paper, random_papers }
+
+// Oil and Raynaud's meet only in 1989. Before that, humans, viscosity and platelets join them.
+fn two_literatures() -> List<Paper> {
+  [
+    paper("o1", "1982-03-01", "oil viscosity humans"),
+    paper("o2", "1979-05-01", "oil platelets humans"),
+    paper("o3", "1979-05-01", "oil platelets"),
+    paper("o4", "1978-01-01", "oil platelets"),
+    paper("r1", "1976-01-01", "raynaud viscosity humans"),
+    paper("r2", "1985-12-31", "raynaud platelets humans"),
+    paper("h1", "1980-01-01", "asthma humans"),
+    paper("trial", "1989-02-01", "oil raynaud humans placebo"),
+  ]
+}
+
+fn in_1985() -> Index { Index.of(two_literatures(), day("1985-12-31")) }
+
+fn ids(side: Evidence) -> List<Text> { side.citations.map(citation => citation.id) }
+
+test "an index knows only the papers up to its cutoff" {
+  past = in_1985()
+  expect past.cutoff() == day("1985-12-31") and past.paper_count() == 7
+  expect past.terms() == ["humans", "oil", "platelets", "raynaud", "viscosity", "asthma"]
+  expect past.papers_together("oil", "platelets") == 3
+  expect past.papers_together("oil", "raynaud") == 0
+  expect past.papers_together("oil", "placebo") fails UnknownTerm { term: "placebo" }
+  expect past.bridges_between("Oil", "raynaud") fails UnknownTerm { term: "Oil" }
+}
+
+test "bridges come rarest first, with the earliest papers on each side" {
+  found = in_1985().bridges_between("oil", "raynaud", Options { max_citations: 2 })
+  expect found.map(bridge => bridge.term) == ["viscosity", "platelets", "humans"]
+  expect found.map(bridge => bridge.weight) == [2000, 1000, 679]
+  expect found[1].with_first.paper_count == 3 and ids(found[1].with_first) == ["o4", "o2"]
+  expect found[1].with_second.paper_count == 1 and ids(found[1].with_second) == ["r2"]
+}
+
+test "a bad paper is refused by name" {
+  twice = two_literatures() + [paper("o1", "1970-01-01", "oil")]
+  expect Index.of(twice, day("1985-12-31")) fails :repeated_id("o1")
+}
+
+test "counts and bridges are the model's" (seed: u64, max_bridges: u8, max_citations: u8) {
+  literature = random_papers(seed, 80, 8)
+  options = Options { max_bridges: 1 + max_bridges % 8, max_citations: 1 + max_citations % 4 }
+  past = Index.of(literature, day("1985-12-31"))
+  plain = Model(literature, day("1985-12-31"))
+  expect past.terms() == plain.terms()
+  for first in past.terms() {
+    for second in past.terms() {
+      expect past.papers_together(first, second) == plain.count(first, second)
+      expect past.bridges_between(first, second, options) == plain.bridges(first, second, options)
+    }
+  }
+}

@@ -1,0 +1,93 @@
+// A literature as it stood on one day, and the questions that it answers.
+import time { Date }
+import ./evidence { Evidence, Positive }
+import ./graph { Graph }
+import ./intersect
+import ./papers { Paper }
+import ./records { BadPaper, Records }
+
+pub data Options {
+  // How many of a pair's bridges to list. All of them count toward its score.
+  max_bridges: Positive = 10,
+
+  // How many papers to cite on each side of a bridge.
+  max_citations: Positive = 3,
+}
+
+// A term that shares papers with both terms of a pair. Its weight is in thousandths of a bit, and
+// is higher the fewer papers it has.
+pub data Bridge { term: Text, weight: Int, with_first: Evidence, with_second: Evidence }
+
+// No paper had this term by the cutoff.
+pub data UnknownTerm { term: Text }
+
+UnknownTerm is Shown {
+  fn text(self) -> Text { "no paper has the term {@term} by the cutoff date" }
+}
+
+// Makes an Index from papers that arrive one at a time, in any order.
+pub type Builder { records: Records }
+
+pub fn Builder.new(cutoff: Date) -> Builder { Builder { records: Records(cutoff) } }
+
+// Adds a paper, unless it's dated after the cutoff. A failure leaves the builder as it was.
+pub fn Builder.add(edit self, paper: Paper) fails BadPaper { @records.add(paper) }
+
+pub fn Builder.finish(take self) -> Index {
+  graph = Graph(@records)
+  Index { records: take @records, graph }
+}
+
+pub type Index { records: Records, graph: Graph }
+
+// Indexes the papers that are dated on or before the cutoff.
+pub fn Index.of(papers: [Paper], cutoff: Date) -> Index fails BadPaper {
+  var builder = Builder(cutoff)
+  for paper in papers { builder.add(paper) }
+  builder.finish()
+}
+
+pub fn Index.cutoff(self) -> Date { @records.cutoff }
+
+pub fn Index.paper_count(self) -> Size { @records.citations.size }
+
+// Every term, from the one with the most papers to the one with the fewest, and then by name.
+pub fn Index.terms(self) -> List<Text> {
+  List.filled_by(@graph.neighbors.size, term => copy @name(u32(term)))
+}
+
+// Returns how many papers have both terms.
+pub fn Index.papers_together(self, first: Str, second: Str) -> Int fails UnknownTerm {
+  evidence.count_together(@records, @slot(@find(first)), @slot(@find(second)))
+}
+
+// Returns the bridges between two terms, rarest first, whether or not the two have met.
+pub fn Index.bridges_between(
+  self,
+  first: Str,
+  second: Str,
+  options: Options = Options {},
+) -> List<Bridge> fails UnknownTerm {
+  @cite_bridges(@find(first), @find(second), options)
+}
+
+fn Index.cite_bridges(self, first: u32, second: u32, options: Options) -> List<Bridge> {
+  shared = intersect.common(@graph.neighbors[first], @graph.neighbors[second])
+
+  // The rarest terms have the highest numbers.
+  shared.last_items(options.max_bridges).reversed().map(term => Bridge {
+    term: @name(term),
+    weight: @graph.weights[term],
+    with_first: evidence.gather(@records, @slot(first), @slot(term), options.max_citations),
+    with_second: evidence.gather(@records, @slot(second), @slot(term), options.max_citations),
+  })
+}
+
+fn Index.find(self, name: Str) -> u32 fails UnknownTerm {
+  slot = @records.papers_by_term.position(name) else fail UnknownTerm { term: name }
+  @graph.term_of_slot[slot]
+}
+
+fn Index.slot(self, term: u32) -> u32 { @graph.slot_of_term[term] }
+
+fn Index.name(self, term: u32) -> Str { @records.papers_by_term.key_at(@slot(term)) }

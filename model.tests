@@ -1,0 +1,47 @@
+// What the package should answer, worked out slowly from the papers themselves. It uses the
+// package's result types, but none of its code.
+import time { Date }
+import ./bridges { Bridge, Citation, Evidence, Options, Paper }
+
+pub type Model { papers: List<Paper> }
+
+pub fn Model.new(papers: [Paper], cutoff: Date) -> Model {
+  Model { papers: papers.filter(paper => paper.date <= cutoff) }
+}
+
+pub fn Model.terms(self) -> List<Text> {
+  names = Set.of(@papers.flat_map(paper => paper.terms)).keys()
+  names.sorted().sorted_by(name => -@count(name, name))
+}
+
+pub fn Model.count(self, one: Str, other: Str) -> Int {
+  @papers.count(paper => paper.terms.has(one) and paper.terms.has(other))
+}
+
+pub fn Model.bridges(self, first: Str, second: Str, options: Options) -> List<Bridge> {
+  between = @terms().reversed().filter(term => {
+    term != first and term != second and @count(first, term) > 0 and @count(second, term) > 0
+  })
+
+  between.first_items(options.max_bridges).map(term => Bridge {
+    term,
+    weight: @weight(term),
+    with_first: @evidence(first, term, options),
+    with_second: @evidence(second, term, options),
+  })
+}
+
+fn Model.weight(self, term: Str) -> Int {
+  bits = (F64(@papers.size + 1) / F64(@count(term, term))).log2()
+  (bits * 1000.0).ceil().to_int() else panic("the term has a paper")
+}
+
+fn Model.evidence(self, one: Str, other: Str, options: Options) -> Evidence {
+  both = @papers.filter(paper => paper.terms.has(one) and paper.terms.has(other))
+  in_order = both.sorted_by(paper => (paper.date, paper.id[..]))
+  citations = in_order.first_items(options.max_citations).map(paper => {
+    Citation { id: paper.id, title: paper.title, date: paper.date }
+  })
+
+  Evidence { paper_count: both.size, citations }
+}
