@@ -2,7 +2,7 @@
 // and cites the papers behind each bridge.
 //
 //     index = bridges.Index.of(papers, cutoff)
-//     found = index.bridges_between("Fish Oils", "Raynaud Disease")
+//     found = index.suggest("Raynaud Disease")
 
 pub module
 
@@ -19,6 +19,7 @@ pub type Index = index.Index
 pub type Options = index.Options
 pub type Positive = evidence.Positive
 pub type UnknownTerm = index.UnknownTerm
+pub type Suggestion = index.Suggestion
 pub type Bridge = index.Bridge
 pub type Evidence = evidence.Evidence
 pub type Citation = papers.Citation

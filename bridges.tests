@@ -55,3 +55,40 @@ test "counts and bridges are the model's" (seed: u64, max_bridges: u8, max_citat
     }
   }
 }
+
+fn seconds(found: [Suggestion]) -> List<Text> { found.map(each => each.second) }
+
+test "a term's suggestions are the bridged terms that it hasn't met" {
+  [only] = in_1985().suggest("raynaud", Options { max_bridges: 1 }) else panic("one suggestion")
+  expect (only.first, only.second, only.score, only.bridge_count) == ("raynaud", "oil", 3679, 3)
+  expect only.bridges.map(bridge => bridge.term) == ["viscosity"]
+  expect seconds(in_1985().suggest("raynaud", Options { min_bridges: 1 })) == ["oil", "asthma"]
+  expect in_1985().suggest("raynaud", Options { min_bridges: 4 }).is_empty()
+  expect in_1985().suggest("raynaud", Options { max_suggestions: 0 }).is_empty()
+  expect in_1985().suggest("placebo") fails UnknownTerm { term: "placebo" }
+}
+
+test "one paper on the cutoff day is enough to rule a pair out" {
+  expect seconds(Index.of(two_literatures(), day("1989-01-31")).suggest("raynaud")) == ["oil"]
+  expect Index.of(two_literatures(), day("1989-02-01")).suggest("raynaud").is_empty()
+}
+
+test "two rare bridges outrank three very common ones" {
+  var literature = List.filled_by(50, n => paper("filler{n}", "1980-01-01", "humans male female"))
+  literature.push(paper("a", "1980-01-01", "start humans male female rare1 rare2"))
+  literature.push(paper("b", "1980-01-01", "popular humans male female"))
+  literature.push(paper("c", "1980-01-01", "hidden rare1 rare2"))
+  expect seconds(Index.of(literature, day("1985-12-31")).suggest("start")) == ["hidden", "popular"]
+}
+
+type Small = Size where 1 <= it <= 4
+
+test "a term's suggestions are the model's" (seed: u64, limit: Small, min_bridges: Small) {
+  literature = random_papers(seed, 50, 16)
+  options = Options { max_suggestions: limit, min_bridges, max_bridges: 3 }
+  past = Index.of(literature, day("1985-12-31"))
+  plain = Model(literature, day("1985-12-31"))
+  for term in past.terms() {
+    expect past.suggest(term, options) == plain.suggest(term, options)
+  }
+}

@@ -21,6 +21,9 @@ pub type Graph {
   pub readonly neighbors: List<List<u32>>,
 
   pub readonly weights: List<u16>,
+
+  // The total weight of each term's neighbors. No pair that has the term can score more.
+  pub readonly reach: List<Int>,
 }
 
 pub fn Graph.new(records: Records) -> Graph {
@@ -44,7 +47,8 @@ pub fn Graph.new(records: Records) -> Graph {
   })
 
   weights = paper_counts.map(count => bridge_weight(count, records.citations.size))
-  Graph { slot_of_term, term_of_slot, neighbors, weights }
+  reach = parallel.map(neighbors, list => list.sum(term => Int(weights[term])))
+  Graph { slot_of_term, term_of_slot, neighbors, weights, reach }
 }
 
 // The information in a term, in thousandths of a bit. A term on half of the papers is worth about

@@ -6,6 +6,7 @@ test "terms are numbered from the most papers to the fewest, and then by name" {
   expect graph.slot_of_term.map(slot => copy records.papers_by_term.key_at(slot)) == ["z", "a", "b"]
   expect graph.neighbors == [[1, 2], [0], [0]]
   expect graph.weights == [585, 1585, 1585]
+  expect graph.reach == [3170, 585, 585]
 }
 
 test "no papers make an empty graph" { expect Graph(records_of([])).neighbors.is_empty() }

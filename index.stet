@@ -4,15 +4,32 @@ import ./evidence { Evidence, Positive }
 import ./graph { Graph }
 import ./intersect
 import ./papers { Paper }
+import ./ranking { Link }
 import ./records { BadPaper, Records }
 
 pub data Options {
+  // How many suggestions to return.
+  max_suggestions: Size = 20,
+
+  // A pair with fewer bridges isn't suggested.
+  min_bridges: Positive = 2,
+
   // How many of a pair's bridges to list. All of them count toward its score.
   max_bridges: Positive = 10,
 
   // How many papers to cite on each side of a bridge.
   max_citations: Positive = 3,
 }
+
+// Two terms that no paper had together by the cutoff. The score is the total weight of all
+// `bridge_count` of their bridges, and `bridges` has the rarest of those.
+pub data Suggestion {
+  first: Text,
+  second: Text,
+  score: Int,
+  bridge_count: Int,
+  bridges: List<Bridge>,
+} where 1 <= bridges.size <= bridge_count
 
 // A term that shares papers with both terms of a pair. Its weight is in thousandths of a bit, and
 // is higher the fewer papers it has.
@@ -69,6 +86,29 @@ pub fn Index.bridges_between(
   options: Options = Options {},
 ) -> List<Bridge> fails UnknownTerm {
   @cite_bridges(@find(first), @find(second), options)
+}
+
+// Returns the terms that have never shared a paper with this one, best bridged first. Ties go to
+// the one that's earlier in `terms`. The given term is the first of each pair.
+pub fn Index.suggest(self, term: Str, options: Options = Options {}) -> List<Suggestion>
+    fails UnknownTerm {
+  links = ranking.best_for(@graph, @find(term), options.max_suggestions, options.min_bridges)
+  links.map(link => @suggestion(link, options))
+}
+
+fn Index.suggestion(self, link: Link, options: Options) -> Suggestion {
+  // The ranking went by lists of neighbors, so the lists of papers are a second witness.
+  if evidence.count_together(@records, @slot(link.first), @slot(link.second)) > 0 {
+    panic("a suggested pair has no paper in common")
+  }
+
+  Suggestion {
+    first: @name(link.first),
+    second: @name(link.second),
+    score: link.score,
+    bridge_count: link.bridge_count,
+    bridges: @cite_bridges(link.first, link.second, options),
+  }
 }
 
 fn Index.cite_bridges(self, first: u32, second: u32, options: Options) -> List<Bridge> {

@@ -1,7 +1,7 @@
 // What the package should answer, worked out slowly from the papers themselves. It uses the
 // package's result types, but none of its code.
 import time { Date }
-import ./bridges { Bridge, Citation, Evidence, Options, Paper }
+import ./bridges { Bridge, Citation, Evidence, Options, Paper, Suggestion }
 
 pub type Model { papers: List<Paper> }
 
@@ -29,6 +29,30 @@ pub fn Model.bridges(self, first: Str, second: Str, options: Options) -> List<Br
     with_first: @evidence(first, term, options),
     with_second: @evidence(second, term, options),
   })
+}
+
+pub fn Model.suggest(self, first: Str, options: Options) -> List<Suggestion> {
+  best_of(@terms().filter_map(second => @suggestion(first, second, options)), options)
+}
+
+// The sort is stable, so ties stay in the order of their terms.
+fn best_of(all: [Suggestion], options: Options) -> List<Suggestion> {
+  copy all.sorted_by(each => -each.score).first_items(options.max_suggestions)
+}
+
+fn Model.suggestion(self, first: Str, second: Str, options: Options) -> Suggestion? {
+  if @count(first, second) > 0 { return none }
+  all = @bridges(first, second, Options { ..options, max_bridges: 1 << 40 })
+  if all.size < options.min_bridges { return none }
+
+  score = all.sum(bridge => bridge.weight)
+  Suggestion {
+    first,
+    second,
+    score,
+    bridge_count: all.size,
+    bridges: all.first_items(options.max_bridges),
+  }
 }
 
 fn Model.weight(self, term: Str) -> Int {
