@@ -92,3 +92,21 @@ test "a term's suggestions are the model's" (seed: u64, limit: Small, min_bridge
     expect past.suggest(term, options) == plain.suggest(term, options)
   }
 }
+
+test "the whole literature's suggestions name each pair once" {
+  found = in_1985().suggest_pairs()
+  expect found.map(each => "{each.first}+{each.second}") == ["raynaud+oil", "viscosity+platelets"]
+  expect found.map(each => each.score) == [3679, 3679]
+  expect Index.of([], day("1985-12-31")).suggest_pairs().is_empty()
+}
+
+test "the whole literature's suggestions are the model's" (
+  seed: u64,
+  limit: u8,
+  min_bridges: Small,
+) {
+  literature = random_papers(seed, 50, 16)
+  options = Options { max_suggestions: limit % 32, min_bridges, max_bridges: 3 }
+  expected = Model(literature, day("1985-12-31")).suggest_pairs(options)
+  expect Index.of(literature, day("1985-12-31")).suggest_pairs(options) == expected
+}

@@ -96,6 +96,13 @@ pub fn Index.suggest(self, term: Str, options: Options = Options {}) -> List<Sug
   links.map(link => @suggestion(link, options))
 }
 
+// Returns the best bridged of all the pairs that have never shared a paper. The first term of each
+// is the one that's later in `terms`. Ties go by the order of the first terms, and then the second.
+pub fn Index.suggest_pairs(self, options: Options = Options {}) -> List<Suggestion> {
+  links = ranking.best_overall(@graph, options.max_suggestions, options.min_bridges)
+  links.map(link => @suggestion(link, options))
+}
+
 fn Index.suggestion(self, link: Link, options: Options) -> Suggestion {
   // The ranking went by lists of neighbors, so the lists of papers are a second witness.
   if evidence.count_together(@records, @slot(link.first), @slot(link.second)) > 0 {

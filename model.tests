@@ -35,6 +35,16 @@ pub fn Model.suggest(self, first: Str, options: Options) -> List<Suggestion> {
   best_of(@terms().filter_map(second => @suggestion(first, second, options)), options)
 }
 
+pub fn Model.suggest_pairs(self, options: Options) -> List<Suggestion> {
+  terms = @terms()
+  var all = List<Suggestion>()
+  for at, first in terms {
+    all.append(terms[..at].filter_map(second => @suggestion(first, second, options)))
+  }
+
+  best_of(all, options)
+}
+
 // The sort is stable, so ties stay in the order of their terms.
 fn best_of(all: [Suggestion], options: Options) -> List<Suggestion> {
   copy all.sorted_by(each => -each.score).first_items(options.max_suggestions)

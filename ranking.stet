@@ -6,34 +6,75 @@ import ./graph { Graph }
 import ./intersect
 import ./shortlist { Shortlist }
 
+// How many searches run side by side, and how many terms they try before comparing notes.
+const search_count = 32
+const round_size = 128
+
 // The score is the sum of the weights of the pair's bridges.
 pub data Link { first: u32, second: u32, score: Int, bridge_count: Int }
 
 // Returns the best links from `source`, which is the first term of each.
 pub fn best_for(graph: Graph, source: u32, limit: Size, min_bridges: Positive) -> List<Link> {
-  var best = Shortlist<Link>.new(limit)
-  neighbors = graph.neighbors[source]
-  weights = neighbors.map(term => graph.weights[term])
-  var passed = 0
-  for term in 0..graph.neighbors.size {
-    if neighbors.get(passed) == u32(term) {
-      passed += 1
-    } else if term != source and graph.reach[term] >= (best.to_beat()?.score else 0) {
-      overlap = intersect.weigh(neighbors, weights, graph.neighbors[term])
-      if overlap.count >= min_bridges {
-        link = Link {
-          first: source,
-          second: u32(term),
-          score: overlap.weight,
-          bridge_count: overlap.count,
-        }
+  var search = Search { min_bridges, best: Shortlist.new(limit) }
+  search.try_source(graph, source, graph.neighbors.size)
+  search.best.best_first(outranks)
+}
 
-        best.offer(link, outranks)
+// Returns the best links of all. Each pair is tried once, with its higher number first.
+pub fn best_overall(graph: Graph, limit: Size, min_bridges: Positive) -> List<Link> {
+  term_count = graph.neighbors.size
+  var best = Shortlist<Link>.new(limit)
+  var searches = List.filled(search_count, Search { min_bridges, best: Shortlist.new(limit) })
+
+  // Common terms tend to score highest, so the first rounds set a bar that most others can't reach.
+  for start in 0..term_count by round_size {
+    searches.parallel_each((offset, edit search) => {
+      for source in start + offset..min(start + round_size, term_count) by search_count {
+        search.try_source(graph, u32(source), source)
       }
+    })
+
+    for edit search in searches {
+      for link in search.best.drain() { best.offer(link, outranks) }
     }
+
+    for edit search in searches { search.shared_bar = bar_of(best) }
   }
 
   best.best_first(outranks)
+}
+
+// One core's share of a ranking.
+type Search { min_bridges: Positive, best: Shortlist<Link>, shared_bar: Int = 0 }
+
+// A link has to score at least this. One that only ties may still win on its terms' numbers.
+fn Search.bar(self) -> Int { max(@shared_bar, bar_of(@best)) }
+
+fn bar_of(best: Shortlist<Link>) -> Int { best.to_beat()?.score else 0 }
+
+// Offers the links from `source` to the terms whose numbers are below `end`.
+fn Search.try_source(edit self, graph: Graph, source: u32, end: Size) {
+  if graph.reach[source] < @bar() { return }
+
+  neighbors = graph.neighbors[source]
+  weights = neighbors.map(term => graph.weights[term])
+  var passed = 0
+  for term in 0..end {
+    if neighbors.get(passed) == u32(term) {
+      passed += 1
+    } else if term != source and graph.reach[term] >= @bar() {
+      @try_pair(graph, source, weights, u32(term))
+    }
+  }
+}
+
+// `weights` are those of the first term's neighbors.
+fn Search.try_pair(edit self, graph: Graph, first: u32, weights: [u16], second: u32) {
+  overlap = intersect.weigh(graph.neighbors[first], weights, graph.neighbors[second])
+  if overlap.count >= @min_bridges and overlap.weight >= @bar() {
+    link = Link { first, second, score: overlap.weight, bridge_count: overlap.count }
+    @best.offer(link, outranks)
+  }
 }
 
 fn outranks(a: Link, b: Link) -> Bool {

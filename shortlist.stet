@@ -19,6 +19,9 @@ pub fn Shortlist.to_beat(self) -> Item? {
   copy try @kept.peek()
 }
 
+// Removes all the items, and returns them in no particular order.
+pub fn Shortlist.drain(edit self) -> List<Item> { replace(edit @kept, Heap()).into_list() }
+
 pub fn Shortlist.best_first(self, is_better: fn(Item, Item) -> Bool) -> List<Item> {
   var items = copy @kept.unordered()
   items.sort_with((a, b) => is_better(a, b))

@@ -1,0 +1,58 @@
+// The package's model is too slow for a graph that takes several rounds or fills many blocks. These
+// tests compare the ranking with one that scores every pair by a plain merge.
+import ./merge
+import ./samples { paper, random_papers, records_of }
+
+fn plain_links(graph: Graph, first: Int, end: Int, min_bridges: Int) -> List<Link> {
+  var links = List<Link>()
+  for second in 0..end {
+    if second == first or graph.neighbors[first].has(u32(second)) { continue }
+    shared = merge.common(graph.neighbors[first], graph.neighbors[second])
+    if shared.size < min_bridges { continue }
+    score = shared.sum(term => Int(graph.weights[term]))
+    links.push(Link { first: u32(first), second: u32(second), score, bridge_count: shared.size })
+  }
+
+  links
+}
+
+fn plain_best(links: [Link], limit: Size) -> List<Link> {
+  copy links.sorted_by(link => -link.score).first_items(limit)
+}
+
+fn expect_plain_rankings(graph: Graph, limit: Size, min_bridges: Positive) {
+  term_count = graph.neighbors.size
+  var all = List<Link>()
+  for first in 0..term_count { all.append(plain_links(graph, first, first, min_bridges)) }
+  expect best_overall(graph, limit, min_bridges) == plain_best(all, limit)
+
+  for first in 0..term_count by 13 {
+    expected = plain_best(plain_links(graph, first, term_count, min_bridges), limit)
+    expect best_for(graph, u32(first), limit, min_bridges) == expected
+  }
+}
+
+test "no better link is passed over" (seed: u64, limit: u8, min_bridges: u8) {
+  set_time_limit(120s)
+  graph = Graph(records_of(random_papers(seed, 600, 300)))
+  expect_plain_rankings(graph, limit, 1 + min_bridges % 4)
+}
+
+test "a dense literature" {
+  for seed in 0..6 {
+    expect_plain_rankings(Graph(records_of(random_papers(u64(seed), 2000, 60))), 5, 2)
+  }
+}
+
+test "ties are settled the same way across rounds" {
+  ring = List.filled_by(300, n => paper("{n}", "1980-01-01", "t{n} t{(n + 1) % 300}"))
+  expect_plain_rankings(Graph(records_of(ring)), each(0, 1, 7, 200, 1000), 1)
+}
+
+test "the best link can be between the last two terms" {
+  var papers = List.filled_by(600, n => paper("{n}", "1980-01-01", "hub t{n % 300}"))
+  papers.push(paper("y", "1980-01-01", "y t1 t2 u"))
+  papers.push(paper("z", "1980-01-01", "z t1 t2 u"))
+  graph = Graph(records_of(papers))
+  expect best_overall(graph, 1, 2).map(link => (link.first, link.second)) == [(303, 302)]
+}
