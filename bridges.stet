@@ -6,10 +6,12 @@
 
 pub module
 
+import time { Date, Year }
 import ./evidence
 import ./index
 import ./papers
 import ./records
+import ./replay
 
 pub type Paper = papers.Paper
 pub type BadPaper = records.BadPaper
@@ -23,3 +25,29 @@ pub type Suggestion = index.Suggestion
 pub type Bridge = index.Bridge
 pub type Evidence = evidence.Evidence
 pub type Citation = papers.Citation
+
+pub type Replay = replay.Replay
+pub type Outcome = replay.Outcome
+
+// Suggests links for a term from the papers up to the end of a year, and then looks for each link
+// in the rest. If the papers don't fit in a list, use a Builder and then a Replay.
+pub fn replay_term(papers: [Paper], year: Year, term: Str, options: Options = Options {}) -> Replay
+    fails BadPaper | UnknownTerm {
+  past = Index.of(papers, end_of(year))
+  follow_up(past.cutoff(), past.suggest(term, options), papers)
+}
+
+// Does the same for the best pairs of the whole literature.
+pub fn replay_pairs(papers: [Paper], year: Year, options: Options = Options {}) -> Replay
+    fails BadPaper {
+  past = Index.of(papers, end_of(year))
+  follow_up(past.cutoff(), past.suggest_pairs(options), papers)
+}
+
+fn end_of(year: Year) -> Date { Date { year, month: 12, day: 31 } }
+
+fn follow_up(cutoff: Date, suggestions: [Suggestion], papers: [Paper]) -> Replay {
+  var trial = Replay(cutoff, suggestions)
+  for paper in papers { trial.observe(paper) }
+  trial
+}

@@ -1,3 +1,4 @@
+import random
 import ./model { Model }
 import ./samples { day, paper, random_papers }
 
@@ -109,4 +110,69 @@ test "the whole literature's suggestions are the model's" (
   options = Options { max_suggestions: limit % 32, min_bridges, max_bridges: 3 }
   expected = Model(literature, day("1985-12-31")).suggest_pairs(options)
   expect Index.of(literature, day("1985-12-31")).suggest_pairs(options) == expected
+}
+
+fn verdicts(trial: Replay) -> List<Text> {
+  trial.outcomes.map(each => "{each.suggestion.second}: {each.confirmed_by?.id else "open"}")
+}
+
+test "a replay finds the paper that later confirmed a suggestion" {
+  trial = replay_term(two_literatures(), 1985, "raynaud", Options { min_bridges: 1 })
+  expect trial.cutoff == day("1985-12-31")
+  expect verdicts(trial) == ["oil: trial", "asthma: open"] and trial.confirmed_count() == 1
+  expect verdicts(replay_pairs(two_literatures(), 1985)) == ["oil: trial", "platelets: open"]
+}
+
+test "a replay can't start from a term that only later papers have" {
+  expect replay_term(two_literatures(), 1985, "placebo") fails UnknownTerm { term: "placebo" }
+  expect replay_pairs(two_literatures(), each(0, 9999)).confirmed_count() == 0
+}
+
+test "only a paper after the cutoff confirms, and the earliest is kept" {
+  var trial = Replay(day("1985-12-31"), in_1985().suggest("raynaud"))
+  trial.observe(paper("same day", "1985-12-31", "oil raynaud"))
+  trial.observe(paper("one side", "1986-01-01", "raynaud viscosity"))
+  expect verdicts(trial) == ["oil: open"]
+  for id in ["b", "a", "c", "a"] { trial.observe(paper(id, "1986-01-01", "oil raynaud")) }
+  trial.observe(paper("0", "1986-01-02", "oil raynaud"))
+  expect verdicts(trial) == ["oil: a"]
+}
+
+test "a replay's outcomes are the first later papers with both terms" (seed: u64) {
+  literature = random_papers(seed, 120, 20)
+  trial = replay_pairs(literature, 1983)
+  expected = Model(literature, day("1983-12-31")).suggest_pairs(Options {})
+  expect trial.outcomes.map(each => each.suggestion) == expected
+
+  by_date = literature.sorted_by(each => (each.date, each.id[..]))
+  for outcome in trial.outcomes {
+    pair = outcome.suggestion
+    first = by_date.first_where(each => each.terms.has(pair.first) and each.terms.has(pair.second))
+    expect outcome.confirmed_by?.id == first?.id
+    expect (first?.date.year else 1984) > 1983
+  }
+}
+
+test "neither later papers nor the order of arrival changes a suggestion" (
+  seed: u64,
+  noise: List<Paper>,
+) {
+  cutoff = day("1985-12-31")
+  earlier = random_papers(seed, 120, 20).filter(each => each.date <= cutoff)
+
+  // These reuse the earlier papers' ids and terms, and the noise has blank and odd ones.
+  later = (random_papers(seed +% 1, 200, 30) + noise).map(each => Paper {
+    ..each,
+    date: day("1986-01-01"),
+  })
+
+  var mixed = earlier + later, rng = random.new(seed)
+  rng.shuffle(edit mixed)
+
+  alone = Index.of(earlier, cutoff)
+  expect replay_pairs(mixed, 1985).outcomes.map(each => each.suggestion) == alone.suggest_pairs()
+  for term in alone.terms() {
+    replayed = replay_term(mixed, 1985, term).outcomes.map(each => each.suggestion)
+    expect replayed == alone.suggest(term)
+  }
 }
