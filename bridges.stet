@@ -33,6 +33,10 @@ pub type Outcome = replay.Outcome
 // in the rest. If the papers don't fit in a list, use a Builder and then a Replay.
 pub fn replay_term(papers: [Paper], year: Year, term: Str, options: Options = Options {}) -> Replay
     fails BadPaper | UnknownTerm {
+  claim if succeeds {
+    result.holds(Index.of(papers, Date { year, month: 12, day: 31 }).suggest(term, options))
+  }
+
   past = Index.of(papers, end_of(year))
   follow_up(past.cutoff(), past.suggest(term, options), papers)
 }
@@ -40,6 +44,10 @@ pub fn replay_term(papers: [Paper], year: Year, term: Str, options: Options = Op
 // Does the same for the best pairs of the whole literature.
 pub fn replay_pairs(papers: [Paper], year: Year, options: Options = Options {}) -> Replay
     fails BadPaper {
+  claim if succeeds {
+    result.holds(Index.of(papers, Date { year, month: 12, day: 31 }).suggest_pairs(options))
+  }
+
   past = Index.of(papers, end_of(year))
   follow_up(past.cutoff(), past.suggest_pairs(options), papers)
 }
@@ -47,6 +55,8 @@ pub fn replay_pairs(papers: [Paper], year: Year, options: Options = Options {}) 
 fn end_of(year: Year) -> Date { Date { year, month: 12, day: 31 } }
 
 fn follow_up(cutoff: Date, suggestions: [Suggestion], papers: [Paper]) -> Replay {
+  claim result.holds(suggestions)
+
   var trial = Replay(cutoff, suggestions)
   for paper in papers { trial.observe(paper) }
   trial

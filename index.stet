@@ -48,7 +48,12 @@ pub type Builder { records: Records }
 pub fn Builder.new(cutoff: Date) -> Builder { Builder { records: Records(cutoff) } }
 
 // Adds a paper, unless it's dated after the cutoff. A failure leaves the builder as it was.
-pub fn Builder.add(edit self, paper: Paper) fails BadPaper { @records.add(paper) }
+pub fn Builder.add(edit self, paper: Paper) fails BadPaper {
+  claim if paper.date > old @records.cutoff { succeeds and identical(self, old self) }
+  claim if fails { identical(self, old self) }
+
+  @records.add(paper)
+}
 
 pub fn Builder.finish(take self) -> Index {
   graph = Graph(@records)
@@ -59,9 +64,26 @@ pub type Index { records: Records, graph: Graph }
 
 // Indexes the papers that are dated on or before the cutoff.
 pub fn Index.of(papers: [Paper], cutoff: Date) -> Index fails BadPaper {
+  builder_of(papers, cutoff).finish()
+}
+
+fn builder_of(papers: [Paper], cutoff: Date) -> Builder fails BadPaper {
+  claim same as builder_at_the_time
+
   var builder = Builder(cutoff)
   for paper in papers { builder.add(paper) }
-  builder.finish()
+  builder
+}
+
+// What someone would have had on the cutoff day, when no later paper existed. This is only here for
+// the claim above.
+fn builder_at_the_time(papers: [Paper], cutoff: Date) -> Builder fails BadPaper {
+  var builder = Builder(cutoff)
+  for paper in papers {
+    if paper.date <= cutoff { builder.add(paper) }
+  }
+
+  builder
 }
 
 pub fn Index.cutoff(self) -> Date { @records.cutoff }

@@ -15,6 +15,9 @@ pub type Replay {
   claim every outcome in @outcomes {
     if outcome.confirmed_by is some(citation) { citation.date > @cutoff }
   }
+  claim every _, positions in @positions_by_first_term {
+    every at in positions { at < @outcomes.size }
+  }
 
 // The cutoff is that of the index that made the suggestions.
 pub fn Replay.new(cutoff: Date, suggestions: [Suggestion]) -> Replay {
@@ -55,6 +58,12 @@ fn Outcome.consider(edit self, paper: Paper) {
   citation = paper.citation()
   if @confirmed_by is some(earlier) and not citation.is_before(earlier) { return }
   @confirmed_by = citation
+}
+
+// Whether the outcomes are of exactly these suggestions, in this order.
+pub spec fn Replay.holds(self, suggestions: [Suggestion]) -> Bool {
+  @outcomes.size == suggestions.size
+    and every at, outcome in @outcomes { outcome.suggestion == suggestions[at] }
 }
 
 // A paper leaves the suggestion alone, and can only confirm it by having both of its terms.
