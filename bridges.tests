@@ -176,3 +176,11 @@ test "neither later papers nor the order of arrival changes a suggestion" (
     expect replayed == alone.suggest(term)
   }
 }
+
+test "failures and citations read as text" {
+  problems: List<BadPaper> = [:blank_id, :repeated_id("p1"), :blank_term("p1")]
+  expect problems.map(problem => "{problem}")
+    == ["a paper has a blank id", "two papers have the id p1", "paper p1 has a blank term"]
+  expect "{UnknownTerm { term: "oil" }}" == "no paper has the term oil by the cutoff date"
+  expect "{Citation { id: "p1", title: "", date: day("1980-02-29") }}" == "p1 (1980-02-29)"
+}
