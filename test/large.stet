@@ -1,0 +1,79 @@
+// Runs the built package on a million papers, on real threads, and checks its answers against
+// the papers themselves.
+import time { Date }
+import ../bridges { Builder, Evidence, Index, Options, Suggestion }
+import ../bench/synthetic
+
+const paper_count = 1_000_000
+const term_count = 30_000
+const cutoff = Date { year: 1994, month: 12, day: 31 }
+
+fn main() {
+  var builder = Builder(cutoff)
+  for number in 0..paper_count { builder.add(synthetic.paper(number, term_count)) }
+  index = builder.finish()
+
+  pairs = index.suggest_pairs(Options { max_suggestions: 50 })
+  check(pairs.size == 50, "the whole literature has suggestions")
+  check_pairs_against_terms(index, pairs)
+
+  terms = index.terms()
+  var found = pairs
+  for rank in [300, 3000, 29_000] { found.append(index.suggest(terms[rank])) }
+  check(found.size == 110, "each term has suggestions")
+  check_against_papers(found)
+}
+
+// The search on all cores has to agree with the search for one term on one core.
+fn check_pairs_against_terms(index: Index, pairs: [Suggestion]) {
+  lowest = pairs[pairs.size - 1].score
+  for term in index.terms().first_items(1000).chunks(5).map(chunk => chunk[0]) + [pairs[0].first] {
+    alone = index.suggest(term, Options { max_suggestions: pairs.size, max_bridges: 1 })
+    expected = alone.map(pair => pair.score).filter(score => score > lowest)
+    listed = pairs.filter(pair => pair.first == term or pair.second == term)
+    scores = listed.map(pair => pair.score).filter(score => score > lowest)
+    check(scores == expected, "the best pairs include the best of {term}")
+  }
+}
+
+fn check_against_papers(found: [Suggestion]) {
+  // Each suggested term gets the set of terms on its papers, which includes itself.
+  var met = Map<Text, Set<Text>>()
+  for pair in found {
+    met[pair.first] = Set()
+    met[pair.second] = Set()
+  }
+
+  for number in 0..paper_count {
+    paper = synthetic.paper(number, term_count)
+    if paper.date > cutoff { continue }
+    for term in paper.terms {
+      if edit met.get(term) is some(others) { others.extend(paper.terms) }
+    }
+  }
+
+  for pair in found {
+    check(not met[pair.first].has(pair.second), "{pair.first} hasn't met {pair.second}")
+    shared = met[pair.first].count(term => met[pair.second].has(term))
+    check(pair.bridge_count == shared, "{pair.first} and {pair.second} have {shared} bridges")
+    for bridge in pair.bridges {
+      check_citations(bridge.with_first, pair.first, bridge.term)
+      check_citations(bridge.with_second, pair.second, bridge.term)
+    }
+  }
+}
+
+fn check_citations(side: Evidence, end: Str, bridge: Str) {
+  for citation in side.citations {
+    number = citation.id.trim_prefix("PMID").to_int() else panic("{citation.id} isn't an id")
+    check(0 <= number < paper_count, "{citation.id} was supplied")
+    paper = synthetic.paper(number, term_count)
+    check((citation.title, citation.date) == (paper.title, paper.date), "{citation.id} is accurate")
+    check(paper.date <= cutoff, "{citation.id} is early enough")
+    check(paper.terms.has(end) and paper.terms.has(bridge), "{citation.id} has both terms")
+  }
+}
+
+fn check(holds: Bool, what: Str) {
+  if not holds { panic("expected that {what}") }
+}
