@@ -15,3 +15,11 @@
 
 ## Other rules
 - Terms and ids are compared exactly as they're spelled. Case and synonyms are the database's job.
+- A paper is refused if its id is blank or already indexed, or if one of its terms is blank. A paper after the cutoff isn't looked at, so it's never refused.
+- A term that a paper lists twice counts once. A paper with no terms still counts toward the total in a weight.
+- Asking about a term that no paper had by the cutoff fails with `UnknownTerm`, even if later papers have it.
+- One shared paper is enough to connect two terms, both for a side of a bridge and for ruling a pair out.
+- Terms are ordered from the most papers to the fewest, and then by name. Equal scores are settled in that order, and a pair's bridges are listed in its reverse.
+- In `suggest_pairs`, each pair appears once, and its first term is the later one in that order.
+- Each side of a bridge cites its earliest papers. Papers of the same day are ordered by id, there and in a replay.
+- An index holds at most 2^32 papers and 2^32 terms.

@@ -1,3 +1,91 @@
 # bridges
 
-A Stet package that finds topics that were never studied together, but are joined by many shared intermediate topics.
+A Stet package that finds topics that were never studied together, but are joined by many shared intermediate topics. If some papers tie fish oil to blood viscosity, and others tie blood viscosity to Raynaud's disease, then viscosity is a *bridge* between the two. The package ranks such pairs, cites the papers on both sides of each bridge, and can replay an earlier year to see which suggestions came true.
+
+## Use it
+Add it to your project with `stet add PATH_TO_THIS_FOLDER lit/bridges`.
+
+```stet
+import time { Date }
+import lit/bridges { Index, Paper }
+
+fn paper(id: Str, year: Int, terms: List<Text>) -> Paper {
+  Paper { id, date: Date.of(year, 12, 31) else panic("not a year"), terms }
+}
+
+fn main() {
+  papers = [
+    paper("p1", 1979, ["fish oil", "platelets"]),
+    paper("p2", 1981, ["fish oil", "viscosity"]),
+    paper("p3", 1983, ["raynaud", "platelets", "viscosity"]),
+    paper("p4", 1989, ["raynaud", "fish oil"]),
+  ]
+
+  index = Index.of(papers, Date { year: 1985, month: 12, day: 31 })
+  for pair in index.suggest("raynaud") {
+    for bridge in pair.bridges {
+      cited = "{bridge.with_first.citations[0].id} and {bridge.with_second.citations[0].id}"
+      Console.print("{pair.second}, via {bridge.term}: see {cited}")
+    }
+  }
+
+  for outcome in bridges.replay_term(papers, 1985, "raynaud").outcomes {
+    if outcome.confirmed_by is some(citation) { Console.print("confirmed by {citation}") }
+  }
+}
+```
+```text
+fish oil, via viscosity: see p3 and p2
+fish oil, via platelets: see p3 and p1
+confirmed by p4 (1989-12-31)
+```
+
+demo/main.stet is a longer example, which reads its papers from CSV. Build and run it with `stet build demo/main.stet -o tmp/demo && tmp/demo Migraine`.
+
+| Call | What it does |
+|-|-|
+| `Index.of(papers, cutoff)` | Indexes the papers that are dated on or before the cutoff. |
+| `Builder(cutoff)`, `add(paper)`, `finish()` | Does the same a paper at a time, for a database that's too large for a list. |
+| `index.suggest(term, options)` | Ranks the terms that never shared a paper with this one. |
+| `index.suggest_pairs(options)` | Ranks all the pairs that never shared a paper. |
+| `index.bridges_between(a, b, options)` | Lists the bridges between any two terms. |
+| `index.papers_together(a, b)` | Counts the papers that have both terms. |
+| `index.terms()`, `paper_count()`, `cutoff()` | Say what was indexed. |
+| `replay_term(papers, year, term, options)`, `replay_pairs(papers, year, options)` | Suggest from the papers up to the end of a year, and find the first later paper that has each pair. |
+| `Replay(cutoff, suggestions)`, `observe(paper)` | Looks for those later papers one at a time. The answers are in `outcomes`. |
+
+`options` can be left out. Its defaults are `Options { max_suggestions: 20, min_bridges: 2, max_bridges: 10, max_citations: 3 }`. The last two limit how many bridges are listed for a pair, and how many papers are cited on each side of one.
+
+A pair's score is the sum of the weights of all its bridges. A bridge weighs 1000 × log2((all papers + 1) / papers with that term), rounded up. So a term on one paper in a thousand is worth about 10,000, one on half of them about 1,000, and one on all of them next to nothing.
+
+## Speed
+Each term has a sorted list of its papers and one of its neighbors. Lists are intersected eight numbers against eight with SIMD, or by searching if one is far longer. Bounds on the scores rule out most pairs first, without changing the ranking.
+
+These times are for made-up papers with about 12 of 30,000 terms each, on four cores of a Xeon. To measure your own, run `stet build bench/main.stet -o tmp/bench && tmp/bench 1000000 30000`.
+
+| | 1 million papers | 30 million |
+|-|-|-|
+| Making the papers and adding them | 1.7 s | 59 s |
+| `finish` | 0.25 s | 6.7 s |
+| `suggest` | 3 to 20 ms | 4 to 230 ms |
+| `suggest_pairs` | 0.2 s | 1 s |
+| Peak memory | 0.4 GB | 8 GB |
+
+For two lists of 4,000, counting what they share is 8 times as fast as a plain merge, and listing it 3 times. Memory also grows with the number of pairs that share a paper, so a paper with n terms can cost 4n² bytes.
+
+## What's proved, checked and tested
+**Proved**
+- A paper dated after the cutoff never changes a builder and is never refused. So an index is built from exactly what it would have had if later papers didn't exist.
+- A replay's suggestions are exactly that index's, and no paper that the replay sees changes one.
+- A suggestion is only ever confirmed by a paper that's dated after the cutoff and has both of its terms. That the first such paper is always found is only tested.
+- A paper that's refused leaves the builder as it was.
+
+**Checked on every call,** with a panic if it fails
+- The two terms of a suggestion have no paper in common in the index.
+- Each listed bridge cites at least one paper on each side, and the index has each of those papers under both terms of its side.
+
+**Tested**
+- The vector intersections give exactly a plain merge's counts, items and weights.
+- Terms, counts, scores, rankings and citations equal those of a slow model that works straight from the papers, and don't depend on the order in which papers arrive.
+- The bounds never drop a better pair, and a commoner bridge never weighs more.
+- On a million papers, test/large.stet checks suggestions and citations against the papers that were supplied.
