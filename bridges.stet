@@ -33,29 +33,31 @@ pub type Outcome = replay.Outcome
 // in the rest. If the papers don't fit in a list, use a Builder and then a Replay.
 pub fn replay_term(papers: [Paper], year: Year, term: Str, options: Options = Options {}) -> Replay
     fails BadPaper | UnknownTerm {
+  claim if succeeds { result.cutoff == Date { year, month: 12, day: 31 } }
   claim if succeeds {
     result.holds(Index.of(papers, Date { year, month: 12, day: 31 }).suggest(term, options))
   }
 
   past = Index.of(papers, end_of(year))
-  follow_up(past.cutoff(), past.suggest(term, options), papers)
+  follow_up(end_of(year), past.suggest(term, options), papers)
 }
 
 // Does the same for the best pairs of the whole literature.
 pub fn replay_pairs(papers: [Paper], year: Year, options: Options = Options {}) -> Replay
     fails BadPaper {
+  claim if succeeds { result.cutoff == Date { year, month: 12, day: 31 } }
   claim if succeeds {
     result.holds(Index.of(papers, Date { year, month: 12, day: 31 }).suggest_pairs(options))
   }
 
   past = Index.of(papers, end_of(year))
-  follow_up(past.cutoff(), past.suggest_pairs(options), papers)
+  follow_up(end_of(year), past.suggest_pairs(options), papers)
 }
 
 fn end_of(year: Year) -> Date { Date { year, month: 12, day: 31 } }
 
 fn follow_up(cutoff: Date, suggestions: [Suggestion], papers: [Paper]) -> Replay {
-  claim result.holds(suggestions)
+  claim result.cutoff == cutoff and result.holds(suggestions)
 
   var trial = Replay(cutoff, suggestions)
   for paper in papers { trial.observe(paper) }
