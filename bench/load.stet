@@ -1,0 +1,73 @@
+// Times a whole study of a literature like MEDLINE, through the package's public calls. Each line
+// ends with a checksum of the answers, so that two builds can be compared.
+import fnv
+import time { Date }
+import ../bridges { Index, Options, Paper, Replay, Suggestion }
+import ./medline
+
+const asked_terms = 1000
+
+fn main() {
+  paper_count = Size.of(Env.args().first()?.to_int() else 3_000_000) else 0
+  start = Clock.monotonic()
+  papers = medline.literature(paper_count)
+  report(Clock.monotonic() - start, "made {paper_count} papers")
+  report(study(papers), "in the package")
+}
+
+// Returns the time that the package's calls took.
+fn study(papers: [Paper]) -> Duration {
+  var watch = Watch {}
+  index = watch.time(() => Index.of(papers, Date { year: 2009, month: 12, day: 31 }))
+  watch.lap("indexed {index.paper_count()} papers")
+
+  terms = index.terms()
+  for k in 0..asked_terms {
+    watch.note(watch.time(() => index.suggest(terms[k * terms.size / asked_terms])))
+  }
+
+  watch.lap("suggestions for {asked_terms} terms")
+
+  pairs = watch.time(() => index.suggest_pairs(Options { max_suggestions: 1000 }))
+  watch.note(pairs)
+  watch.lap("{pairs.size} best pairs")
+
+  min_bridges = pairs.map(pair => pair.bridge_count).sorted().last_items(40).first() else 1
+  few = watch.time(() => index.suggest_pairs(Options { max_suggestions: 1000, min_bridges }))
+  watch.note(few)
+  watch.lap("{few.size} pairs with {min_bridges} bridges")
+
+  for year in [1985, 1995, 2005] {
+    watch.note_replay(watch.time(() => bridges.replay_pairs(papers, year)))
+    watch.lap("replayed {year} for the best pairs")
+
+    watch.note_replay(watch.time(() => bridges.replay_term(papers, year, terms[terms.size / 20])))
+    watch.lap("replayed {year} for one term")
+  }
+
+  watch.total
+}
+
+type Watch { total: Duration = 0s, since_lap: Duration = 0s, checksum: u64 = 0 }
+
+fn Watch.time<T, E>(edit self, call: fn() -> T fails E) -> T fails E {
+  start = Clock.monotonic()
+  answer = call()
+  @since_lap += Clock.monotonic() - start
+  answer
+}
+
+fn Watch.note(edit self, found: [Suggestion]) { @checksum = fnv.hash_64("{@checksum} {found}") }
+
+fn Watch.note_replay(edit self, replay: Replay) {
+  @checksum = fnv.hash_64("{@checksum} {replay.outcomes}")
+}
+
+fn Watch.lap(edit self, what: Str) {
+  report(@since_lap, "{what.pad_end(36)} {@checksum.hex(16)}")
+  @total += replace(edit @since_lap, 0s)
+}
+
+fn report(took: Duration, what: Str) {
+  Console.print("{(1000.0 * took.float_seconds()).to_fixed(1).pad_start(10)} ms  {what}")
+}
