@@ -5,6 +5,8 @@
 // gave the same term.
 import parallel
 import sorted/numbers
+import ./bitmap
+import ./neighbors { Neighbors }
 import ./records { Records }
 
 // Enough parts to keep all cores busy, and few enough that each can afford a table of every term.
@@ -17,10 +19,12 @@ pub type Graph {
   pub readonly slot_of_term: List<u32>,
   pub readonly term_of_slot: List<u32>,
 
-  // The other terms that share a paper with each term, in ascending order.
-  pub readonly neighbors: List<List<u32>>,
+  // The other terms that share a paper with each term.
+  pub readonly neighbors: List<Neighbors>,
 
+  // A higher term never weighs less. So the first term in a bitmap's word is its lightest.
   pub readonly weights: List<u16>,
+  pub readonly lightest_in_word: List<u16>,
 
   // The total weight of each term's neighbors. No pair that has the term can score more.
   pub readonly reach: List<Int>,
@@ -35,20 +39,25 @@ pub fn Graph.new(records: Records) -> Graph {
   for term, slot in slot_of_term { term_of_slot[slot] = u32(term) }
 
   paper_counts: List<Size> = slot_of_term.map(slot => by_term.value_at(slot).size)
-  var neighbors = List.filled(by_term.size, List<u32>())
+  var neighbors = List.filled(by_term.size, Neighbors.sparse([]))
   bounds = even_bounds(paper_counts)
   parallel.parts(edit neighbors, bounds, (part, edit lists) => {
     var is_seen = List.filled(by_term.size, false)
     for k, edit list in lists {
       slot = slot_of_term[bounds[part] + k]
-      list = slots_beside(records, slot, edit is_seen).map(other => term_of_slot[other])
-      numbers.sort_u32s(edit list)
+      var beside = slots_beside(records, slot, edit is_seen).map(other => term_of_slot[other])
+      numbers.sort_u32s(edit beside)
+      list = Neighbors.of(beside, by_term.size)
     }
   })
 
   weights = paper_counts.map(count => bridge_weight(count, records.citations.size))
-  reach = parallel.map(neighbors, list => list.sum(term => Int(weights[term])))
-  Graph { slot_of_term, term_of_slot, neighbors, weights, reach }
+  reach = parallel.map(neighbors, each => each.list().sum(term => Int(weights[term])))
+  lightest_in_word = List.filled_by(bitmap.words_for(weights.size), word => {
+    weights[min(64 * word, weights.size - 1)]
+  })
+
+  Graph { slot_of_term, term_of_slot, neighbors, weights, lightest_in_word, reach }
 }
 
 // The information in a term, in thousandths of a bit. A term on half of the papers is worth about

@@ -4,7 +4,7 @@ test "terms are numbered from the most papers to the fewest, and then by name" {
   records = records_of([paper("1", "1980-01-01", "z b"), paper("2", "1980-01-01", "a z")])
   graph = Graph(records)
   expect graph.slot_of_term.map(slot => copy records.papers_by_term.key_at(slot)) == ["z", "a", "b"]
-  expect graph.neighbors == [[1, 2], [0], [0]]
+  expect graph.neighbors.map(each => each.list()) == [[1, 2], [0], [0]]
   expect graph.weights == [585, 1585, 1585]
   expect graph.reach == [3170, 585, 585]
 }
@@ -19,7 +19,7 @@ test "a term's neighbors are the other terms on its papers, in order" (seed: u64
   for term, name in names {
     beside = papers.filter(each => each.terms.has(name)).flat_map(each => each.terms)
     expected = names.filter(other => other != name and beside.has(other))
-    expect graph.neighbors[term].map(other => names[other]) == expected
+    expect graph.neighbors[term].list().map(other => names[other]) == expected
   }
 }
 

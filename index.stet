@@ -2,10 +2,10 @@
 import time { Date }
 import ./evidence { Evidence, Positive }
 import ./graph { Graph }
-import ./intersect
 import ./papers { Paper }
-import ./ranking { Link }
+import ./ranking
 import ./records { BadPaper, Records }
+import ./source { Link }
 
 pub data Options {
   // How many suggestions to return.
@@ -141,10 +141,9 @@ fn Index.suggestion(self, link: Link, options: Options) -> Suggestion {
 }
 
 fn Index.cite_bridges(self, first: u32, second: u32, options: Options) -> List<Bridge> {
-  shared = intersect.common(@graph.neighbors[first], @graph.neighbors[second])
-
   // The rarest terms have the highest numbers.
-  shared.last_items(options.max_bridges).reversed().map(term => Bridge {
+  rarest = @graph.neighbors[first].last_common(@graph.neighbors[second], options.max_bridges)
+  rarest.map(term => Bridge {
     term: @name(term),
     weight: @graph.weights[term],
     with_first: evidence.gather(@records, @slot(first), @slot(term), options.max_citations),

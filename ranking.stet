@@ -1,146 +1,94 @@
 // Finds the best-bridged pairs of terms that have never shared a paper.
 //
 // The ranking is exact. A pair is passed over only when a bound shows that it can't make the list.
+import parallel
 import ./evidence { Positive }
 import ./graph { Graph }
-import ./intersect
 import ./shortlist { Shortlist }
+import ./source { Bar, Hopeful, Link, Source, could_clear }
 
-// How many searches run side by side, and how many terms they try before comparing notes.
-const search_count = 32
+// Common terms tend to score highest, so trying this many first sets a bar that few others reach.
+const first_tries = 64
+
+// How many sources are searched side by side before the bar is raised.
 const round_size = 128
 
-// The score is the sum of the weights of the pair's bridges.
-pub data Link { first: u32, second: u32, score: Int, bridge_count: Int }
+// The fewest pairs that are worth scoring side by side, and how many one core bounds at a time.
+const batch_size = 8
 
-// Returns the best links from `source`, which is the first term of each.
-pub fn best_for(graph: Graph, source: u32, limit: Size, min_bridges: Positive) -> List<Link> {
-  var search = Search { min_bridges, best: Shortlist.new(limit) }
-  search.try_source(graph, source, graph.neighbors.size)
-  search.best.best_first(outranks)
+// Returns the best links from `term`, which is the first term of each.
+pub fn best_for(graph: Graph, term: u32, limit: Size, min_bridges: Positive) -> List<Link> {
+  var ranking = Ranking.new(limit, min_bridges)
+  if limit == 0 or not could_clear(graph, term, ranking.bar()) { return [] }
+
+  source = Source(graph, term)
+  term_count = graph.neighbors.size
+  split = source.end_of_strangers(first_tries + limit, term_count)
+  for (start, end) in [(0, split), (split, term_count)] {
+    bar = ranking.bar()
+    hopefuls = parallel.map(
+      source.strangers(graph, start, end, bar).chunks(batch_size).list(),
+      batch => { batch.filter_map(second => source.hope(graph, second, bar)) },
+    )
+
+    ranking.admit(hopefuls.flatten(), pair => source.link(graph, pair.second))
+  }
+
+  ranking.best.best_first(outranks)
 }
 
 // Returns the best links of all. Each pair is tried once, with its higher number first.
 pub fn best_overall(graph: Graph, limit: Size, min_bridges: Positive) -> List<Link> {
-  term_count = graph.neighbors.size
-  var best = Shortlist<Link>.new(limit)
-  var searches = List.filled(search_count, Search { min_bridges, best: Shortlist.new(limit) })
+  if limit == 0 { return [] }
 
-  // Common terms tend to score highest, so the first rounds set a bar that most others can't reach.
+  var ranking = Ranking.new(limit, min_bridges)
+  term_count = graph.neighbors.size
   for start in 0..term_count by round_size {
-    searches.parallel_each((offset, edit search) => {
-      for source in start + offset..min(start + round_size, term_count) by search_count {
-        search.try_source(graph, u32(source), source)
-      }
+    bar = ranking.bar()
+    hopefuls = parallel.filled_by(min(round_size, term_count - start), offset => {
+      hopefuls_below(graph, u32(start + offset), bar)
     })
 
-    for edit search in searches {
-      for link in search.best.drain() { best.offer(link, outranks) }
-    }
-
-    for edit search in searches { search.shared_bar = bar_of(best) }
+    ranking.admit(hopefuls.flatten(), pair => Source(graph, pair.first).link(graph, pair.second))
   }
 
-  best.best_first(outranks)
+  ranking.best.best_first(outranks)
 }
 
-// One core's share of a ranking.
-type Search {
-  min_bridges: Positive,
-  best: Shortlist<Link>,
-  shared_bar: Int = 0,
+fn hopefuls_below(graph: Graph, term: u32, bar: Bar) -> List<Hopeful> {
+  if not could_clear(graph, term, bar) { return [] }
 
-  // The weight that a walk has brought to each term. All are 0 between walks.
-  totals: List<Int> = [],
+  source = Source(graph, term)
+  source.strangers(graph, 0, term, bar).filter_map(second => source.hope(graph, second, bar))
 }
 
-// A link has to score at least this. One that only ties may still win on its terms' numbers.
-fn Search.bar(self) -> Int { max(@shared_bar, bar_of(@best)) }
+// The best links so far. Each call of `admit` has to bring later pairs than the calls before it,
+// in the order that settles ties.
+type Ranking { min_bridges: Positive, best: Shortlist<Link> }
 
-fn bar_of(best: Shortlist<Link>) -> Int { best.to_beat()?.score else 0 }
-
-// Offers the links from `source` to the terms whose numbers are below `end`.
-fn Search.try_source(edit self, graph: Graph, source: u32, end: Size) {
-  if graph.reach[source] < @bar() { return }
-
-  neighbors = graph.neighbors[source]
-  weights = neighbors.map(term => graph.weights[term])
-
-  // The commonest bridges have the longest lists and weigh the least, so a walk leaves them out and
-  // credits them to every term. They stay under the bar, so a term that has no others can't matter.
-  var skipped: Size = 0, credit = 0
-  while weights.get(skipped) is some(weight) and credit + weight < @bar() / 2 {
-    credit += weight
-    skipped += 1
-  }
-
-  // Both ways give the same links. These are rough counts of the numbers that each would read.
-  stranger_count = end - neighbors.partition_point(term => term < end)
-  walk_cost = neighbors[skipped..].sum(bridge => min(graph.neighbors[bridge].size, end))
-  if walk_cost < stranger_count * neighbors.size {
-    reached = @walk(graph, neighbors[skipped..], end)
-    @try_reached(graph, source, weights, reached, credit)
-  } else {
-    @try_strangers(graph, source, weights, end)
-  }
+fn Ranking.new(limit: Size, min_bridges: Positive) -> Ranking {
+  Ranking { min_bridges, best: Shortlist.new(limit) }
 }
 
-// Tries each term that the source hasn't met. This suits a common source, which has met most.
-fn Search.try_strangers(edit self, graph: Graph, source: u32, weights: [u16], end: Size) {
-  neighbors = graph.neighbors[source]
-  var passed = 0
-  for term in 0..end {
-    if neighbors.get(passed) == u32(term) {
-      passed += 1
-    } else if term != source and graph.reach[term] >= @bar() {
-      @try_pair(graph, source, weights, u32(term))
-    }
-  }
+// A later pair loses a tie, so it has to score more than the worst that's listed.
+fn Ranking.bar(self) -> Bar {
+  Bar { score: @score_to_beat() + 1, bridge_count: @min_bridges }
 }
 
-// Adds each bridge's weight to the totals of its neighbors below `end`, and returns those terms.
-fn Search.walk(edit self, graph: Graph, bridges: [u32], end: Size) -> List<u32> {
-  @totals.grow_to(end, 0)
-  var reached = List<u32>()
-  for bridge in bridges {
-    weight = graph.weights[bridge]
-    for term in graph.neighbors[bridge] {
-      if term >= end { break }
-      if @totals[term] == 0 { reached.push(term) }  // No weight is 0.
-      @totals[term] += weight
-    }
-  }
+fn Ranking.score_to_beat(self) -> Int { @best.to_beat()?.score else 0 }
 
-  reached
-}
+// Scores the pairs from the most promising down, until the rest can't make the list.
+fn Ranking.admit(edit self, take hopefuls: List<Hopeful>, score: pure fn(Hopeful) -> Link) {
+  hopefuls.sort_by_int(pair => -pair.ceiling)
+  var done: Size = 0
+  while done < hopefuls.size {
+    to_beat = @score_to_beat()
+    next = hopefuls[done..].first_items(max(batch_size, max(@best.room(), done / 4)))
+    batch = next[..next.partition_point(pair => pair.ceiling >= to_beat)]
+    if batch.is_empty() { return }
 
-// Tries the terms whose totals give them a chance, and clears the totals for the next walk.
-fn Search.try_reached(
-  edit self,
-  graph: Graph,
-  source: u32,
-  weights: [u16],
-  reached: [u32],
-  credit: Int,
-) {
-  for term in graph.neighbors[source] {
-    if term < @totals.size { @totals[term] = 0 }
-  }
-
-  for term in reached {
-    total = replace(edit @totals[term], 0)
-    if total > 0 and term != source and total + credit >= @bar() {
-      @try_pair(graph, source, weights, term)
-    }
-  }
-}
-
-// `weights` are those of the first term's neighbors.
-fn Search.try_pair(edit self, graph: Graph, first: u32, weights: [u16], second: u32) {
-  overlap = intersect.weigh(graph.neighbors[first], weights, graph.neighbors[second])
-  if overlap.count >= @min_bridges and overlap.weight >= @bar() {
-    link = Link { first, second, score: overlap.weight, bridge_count: overlap.count }
-    @best.offer(link, outranks)
+    for link in parallel.map(batch, score) { @best.offer(link, outranks) }
+    done += batch.size
   }
 }
 

@@ -3,7 +3,9 @@
 import ./merge
 import ./samples { paper, random_papers, records_of }
 
-fn plain_links(graph: Graph, first: Int, end: Int, min_bridges: Int) -> List<Link> {
+type PlainGraph { neighbors: List<List<u32>>, weights: List<u16> }
+
+fn plain_links(graph: PlainGraph, first: Int, end: Int, min_bridges: Int) -> List<Link> {
   var links = List<Link>()
   for second in 0..end {
     if second == first or graph.neighbors[first].has(u32(second)) { continue }
@@ -22,12 +24,13 @@ fn plain_best(links: [Link], limit: Size) -> List<Link> {
 
 fn expect_plain_rankings(graph: Graph, limit: Size, min_bridges: Positive) {
   term_count = graph.neighbors.size
+  plain = PlainGraph { neighbors: graph.neighbors.map(each => each.list()), weights: graph.weights }
   var all = List<Link>()
-  for first in 0..term_count { all.append(plain_links(graph, first, first, min_bridges)) }
+  for first in 0..term_count { all.append(plain_links(plain, first, first, min_bridges)) }
   expect best_overall(graph, limit, min_bridges) == plain_best(all, limit)
 
   for first in 0..term_count by 13 {
-    expected = plain_best(plain_links(graph, first, term_count, min_bridges), limit)
+    expected = plain_best(plain_links(plain, first, term_count, min_bridges), limit)
     expect best_for(graph, u32(first), limit, min_bridges) == expected
   }
 }
@@ -42,6 +45,12 @@ test "a dense literature" {
   for seed in 0..6 {
     expect_plain_rankings(Graph(records_of(random_papers(u64(seed), 2000, 60))), 5, 2)
   }
+}
+
+test "few pairs have enough bridges" (seed: u64, limit: u8, min_bridges: u8) {
+  set_time_limit(120s)
+  graph = Graph(records_of(random_papers(seed, 1500, 200)))
+  expect_plain_rankings(graph, limit, 5 + min_bridges % 60)
 }
 
 test "ties are settled the same way across rounds" {

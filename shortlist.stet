@@ -19,8 +19,8 @@ pub fn Shortlist.to_beat(self) -> Item? {
   copy try @kept.peek()
 }
 
-// Removes all the items, and returns them in no particular order.
-pub fn Shortlist.drain(edit self) -> List<Item> { replace(edit @kept, Heap()).into_list() }
+// How many more items fit before one has to be replaced.
+pub fn Shortlist.room(self) -> Int { @limit - @kept.size }
 
 pub fn Shortlist.best_first(self, is_better: fn(Item, Item) -> Bool) -> List<Item> {
   var items = copy @kept.unordered()

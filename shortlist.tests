@@ -4,5 +4,5 @@ test "it keeps the start of the sorted list" (items: List<u8>, limit: u8) {
   expected = copy items.sorted().first_items(limit % 8)
   expect best.best_first((a, b) => a < b) == expected
   expect best.to_beat() == if items.size >= limit % 8 { expected.last() } else { none }
-  expect best.drain().sorted() == expected and best.drain().is_empty()
+  expect best.room() == limit % 8 - expected.size
 }

@@ -1,0 +1,84 @@
+// The ascending list of the terms that have shared a paper with one term.
+import ./bitmap { Bitmap }
+import ./intersect { Overlap }
+
+// A list is stored as bits if it has one term in this many, and fills a vector. The bits may then
+// take four times the room, but they're far quicker to build, search and set bounds by.
+const sparsest_bitmap = 128
+const smallest_bitmap = 8
+
+// If a bitmap is this many times as long as a list, searching it beats unpacking it.
+const lopsided = 2
+
+pub type Neighbors = sparse(List<u32>) | dense(Bitmap)
+
+pub fn Neighbors.of(take ascending: List<u32>, term_count: Size) -> Neighbors {
+  if is_dense(ascending.size, term_count) {
+    :dense(Bitmap.of(ascending, term_count))
+  } else {
+    :sparse(ascending)
+  }
+}
+
+fn is_dense(size: Size, term_count: Size) -> Bool {
+  size >= smallest_bitmap and size >= term_count / sparsest_bitmap
+}
+
+pub fn Neighbors.count(self) -> Size {
+  match self {
+    :sparse(terms) => terms.size
+    :dense(bits) => bits.size
+  }
+}
+
+pub fn Neighbors.list(self) -> List<u32> {
+  match self {
+    :sparse(terms) => terms
+    :dense(bits) => bits.list()
+  }
+}
+
+pub fn Neighbors.has(self, term: u32) -> Bool {
+  match self {
+    :sparse(terms) => terms.get(terms.partition_point(other => other < term)) == term
+    :dense(bits) => bits.has(term)
+  }
+}
+
+// Counts the ascending `terms` that are among these, and adds up their `weights`.
+pub fn Neighbors.weigh(self, terms: [u32], weights: [u16]) -> Overlap {
+  require weights.size == terms.size
+
+  match self {
+    :sparse(ours) => intersect.weigh(terms, weights, ours)
+    :dense(bits) if bits.size < lopsided * terms.size =>
+      intersect.weigh(terms, weights, bits.list())
+    :dense(bits) => weigh_by_search(terms, weights, bits)
+  }
+}
+
+simd fn weigh_by_search(terms: [u32], weights: [u16], bits: Bitmap) -> Overlap {
+  require weights.size == terms.size
+
+  var count = 0, weight = 0
+  for at, term in terms {
+    found = Int(bits.has(term))
+    count += found
+    weight += found * weights[at]
+  }
+
+  Overlap { count, weight }
+}
+
+// Returns up to `limit` of the terms that both have, from the highest down.
+pub fn Neighbors.last_common(self, other: Neighbors, limit: Size) -> List<u32> {
+  shared = match (self, other) {
+    (:dense(ours), :dense(theirs)) => return ours.last_common(theirs, limit)
+    (:sparse(ours), :sparse(theirs)) => intersect.common(ours, theirs)
+    (:sparse(terms), :dense(bits)) | (:dense(bits), :sparse(terms)) => {
+      terms.filter(term => bits.has(term))
+    }
+  }
+
+  shared.last_items(limit).reversed()
+}

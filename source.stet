@@ -1,0 +1,72 @@
+// The first term of some pairs, and the ways to rule out or to score a second term for it.
+import ./bitmap { Tally }
+import ./graph { Graph }
+
+// What a pair needs in order to be worth listing.
+pub data Bar { score: Int, bridge_count: Int }
+
+// The score is the sum of the weights of the pair's bridges.
+pub data Link { first: u32, second: u32, score: Int, bridge_count: Int }
+
+// A pair that has enough bridges, and can't score more than its ceiling.
+pub data Hopeful { first: u32, second: u32, ceiling: Int }
+
+// `weights` has one for each of the term's neighbors.
+pub type Source { term: u32, neighbors: List<u32>, weights: List<u16> }
+
+pub fn Source.new(graph: Graph, term: u32) -> Source {
+  neighbors = graph.neighbors[term].list()
+  Source { term, weights: neighbors.map(other => graph.weights[other]), neighbors }
+}
+
+// Whether the term would clear the bar if all of its neighbors were bridges.
+pub fn could_clear(graph: Graph, term: u32, bar: Bar) -> Bool {
+  graph.reach[term] >= bar.score and graph.neighbors[term].count() >= bar.bridge_count
+}
+
+// Returns where the terms have to end for `count` of them not to be the source's neighbors.
+pub fn Source.end_of_strangers(self, count: Int, term_count: Size) -> Size {
+  var met = 0
+  while @neighbors.get(met) is some(term) and term < count + met { met += 1 }
+  min(count + met, term_count)
+}
+
+// Returns the terms in `start..end` that the source hasn't met, and might clear the bar with.
+pub fn Source.strangers(self, graph: Graph, start: Size, end: Size, bar: Bar) -> List<u32> {
+  var found = List<u32>()
+  for term in start..end {
+    if @may_pair(graph, u32(term), bar) { found.push(u32(term)) }
+  }
+
+  found
+}
+
+fn Source.may_pair(self, graph: Graph, term: u32, bar: Bar) -> Bool {
+  term != @term and not graph.neighbors[@term].has(term) and could_clear(graph, term, bar)
+}
+
+// Returns none if the pair can't clear the bar.
+pub fn Source.hope(self, graph: Graph, second: u32, bar: Bar) -> Hopeful? {
+  // The term that reaches less gives the tighter bound, since it has fewer neighbors to lose.
+  (lesser, greater) = if graph.reach[@term] <= graph.reach[second] {
+    (@term, second)
+  } else {
+    (second, @term)
+  }
+
+  if graph.neighbors[lesser] is :dense(ours) and graph.neighbors[greater] is :dense(theirs) {
+    spare = Tally { count: ours.size - bar.bridge_count, weight: graph.reach[lesser] - bar.score }
+    lost = try ours.shortfall(theirs, graph.lightest_in_word, spare)
+    return Hopeful { first: @term, second, ceiling: graph.reach[lesser] - lost.weight }
+  }
+
+  link = @link(graph, second)
+  if link.score < bar.score or link.bridge_count < bar.bridge_count { return none }
+  Hopeful { first: @term, second, ceiling: link.score }
+}
+
+// Scores the pair exactly, by intersecting the two lists of neighbors.
+pub fn Source.link(self, graph: Graph, second: u32) -> Link {
+  overlap = graph.neighbors[second].weigh(@neighbors, @weights)
+  Link { first: @term, second, score: overlap.weight, bridge_count: overlap.count }
+}
