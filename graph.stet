@@ -5,7 +5,7 @@
 // gave the same term.
 import parallel
 import sorted/numbers
-import ./bitmap
+import ./bitmap { Tally }
 import ./neighbors { Neighbors }
 import ./records { Records }
 
@@ -28,6 +28,9 @@ pub type Graph {
 
   // The total weight of each term's neighbors. No pair that has the term can score more.
   pub readonly reach: List<Int>,
+
+  // The most that any term from this one on has.
+  most_from: List<Tally>,
 }
 
 pub fn Graph.new(records: Records) -> Graph {
@@ -57,7 +60,27 @@ pub fn Graph.new(records: Records) -> Graph {
     weights[min(64 * word, weights.size - 1)]
   })
 
-  Graph { slot_of_term, term_of_slot, neighbors, weights, lightest_in_word, reach }
+  most_from = most_from_each(neighbors, reach)
+  Graph { slot_of_term, term_of_slot, neighbors, weights, lightest_in_word, reach, most_from }
+}
+
+// No term from the result on has both this much reach and this many neighbors.
+pub fn Graph.end_of_terms_with(self, reach: Int, neighbor_count: Int) -> Size {
+  @most_from.partition_point(most => most.weight >= reach and most.count >= neighbor_count)
+}
+
+fn most_from_each(neighbors: [Neighbors], reach: [Int]) -> List<Tally> {
+  var most = Tally { count: 0, weight: 0 }, all = List.filled(reach.size, most)
+  for term in reverse 0..reach.size {
+    most = Tally {
+      count: max(most.count, neighbors[term].count()),
+      weight: max(most.weight, reach[term]),
+    }
+
+    all[term] = most
+  }
+
+  all
 }
 
 // The information in a term, in thousandths of a bit. A term on half of the papers is worth about

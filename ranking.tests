@@ -1,5 +1,6 @@
 // The package's model is too slow for a graph that takes several rounds or fills many blocks. These
 // tests compare the ranking with one that scores every pair by a plain merge.
+import random
 import ./merge
 import ./samples { paper, random_papers, records_of }
 
@@ -51,6 +52,19 @@ test "few pairs have enough bridges" (seed: u64, limit: u8, min_bridges: u8) {
   set_time_limit(120s)
   graph = Graph(records_of(random_papers(seed, 1500, 200)))
   expect_plain_rankings(graph, limit, 5 + min_bridges % 60)
+}
+
+test "a sparse literature with many terms" {
+  var rng = random.new(each(u64(1), u64(2)))
+  papers = List.filled_by(900, n => {
+    paper(
+      "{n}",
+      "1980-01-01",
+      "t{rng.below(1 + rng.below(40))} t{rng.below(900)} t{rng.below(900)}",
+    )
+  })
+
+  expect_plain_rankings(Graph(records_of(papers)), 10, 2)
 }
 
 test "ties are settled the same way across rounds" {

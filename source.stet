@@ -1,6 +1,13 @@
 // The first term of some pairs, and the ways to rule out or to score a second term for it.
 import ./bitmap { Tally }
+import ./census
 import ./graph { Graph }
+
+// A census takes this many times the bridges that a pair could miss and still clear the bar.
+const margin = 2
+
+// Starting on a list takes about as long as reading this many words of it.
+const census_overhead = 32
 
 // What a pair needs in order to be worth listing.
 pub data Bar { score: Int, bridge_count: Int }
@@ -33,12 +40,52 @@ pub fn Source.end_of_strangers(self, count: Int, term_count: Size) -> Size {
 
 // Returns the terms in `start..end` that the source hasn't met, and might clear the bar with.
 pub fn Source.strangers(self, graph: Graph, start: Size, end: Size, bar: Bar) -> List<u32> {
-  var found = List<u32>()
-  for term in start..end {
-    if @may_pair(graph, u32(term), bar) { found.push(u32(term)) }
+  last = min(end, graph.end_of_terms_with(bar.score, bar.bridge_count))
+  if last <= start or not could_clear(graph, @term, bar) { return [] }
+
+  // Either way finds all that can clear the bar. These are rough counts of the words that each
+  // reads.
+  (rarest, needed) = @telling_bridges(graph, bar)
+  met = @neighbors.partition_point(term => term < last)
+    - @neighbors.partition_point(term => term < start)
+  cost_of_trying_all = (last - start - met) * min(@neighbors.size, graph.lightest_in_word.size) / 2
+  cost_of_census = rarest.size * (census_overhead + (last - start) / 64)
+  var found = if cost_of_census < cost_of_trying_all {
+    census.frequent(graph.neighbors, rarest, needed, start, last)
+  } else {
+    List.filled_by(last - start, offset => u32(start + offset))
   }
 
+  found.retain(term => @may_pair(graph, term, bar))
   found
+}
+
+// Returns the source's rarest neighbors, and how many of them a term has to share with it in order
+// to clear the bar. Few terms have met much of a rare set, so this leaves out the rest once the set
+// is a few times as large as what a pair can afford to miss.
+fn Source.telling_bridges(self, graph: Graph, bar: Bar) -> ([u32], Size) {
+  spare = Tally {
+    count: @neighbors.size - bar.bridge_count,
+    weight: graph.reach[@term] - bar.score,
+  }
+
+  var size: Size = 0, weight = 0
+  while size < @neighbors.size
+      and size <= margin * spare.count
+      and weight <= margin * spare.weight {
+    size += 1
+    weight += @weights[@weights.size - size]
+  }
+
+  // A term can miss the most of them by missing the lightest.
+  var missed: Size = 0, lost = 0
+  for light in @weights.last_items(size) {
+    lost += light
+    if missed == spare.count or lost > spare.weight { break }
+    missed += 1
+  }
+
+  (@neighbors.last_items(size), size - missed)
 }
 
 fn Source.may_pair(self, graph: Graph, term: u32, bar: Bar) -> Bool {
