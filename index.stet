@@ -1,4 +1,5 @@
 // A literature as it stood on one day, and the questions that it answers.
+import parallel
 import time { Date }
 import ./evidence { Evidence, Positive }
 import ./graph { Graph }
@@ -115,14 +116,14 @@ pub fn Index.bridges_between(
 pub fn Index.suggest(self, term: Str, options: Options = Options {}) -> List<Suggestion>
     fails UnknownTerm {
   links = ranking.best_for(@graph, @find(term), options.max_suggestions, options.min_bridges)
-  links.map(link => @suggestion(link, options))
+  parallel.map(links, link => @suggestion(link, options))
 }
 
 // Returns the best bridged of all the pairs that have never shared a paper. The first term of each
 // is the one that's later in `terms`. Ties go by the order of the first terms, and then the second.
 pub fn Index.suggest_pairs(self, options: Options = Options {}) -> List<Suggestion> {
   links = ranking.best_overall(@graph, options.max_suggestions, options.min_bridges)
-  links.map(link => @suggestion(link, options))
+  parallel.map(links, link => @suggestion(link, options))
 }
 
 fn Index.suggestion(self, link: Link, options: Options) -> Suggestion {

@@ -9,7 +9,10 @@ const lanes = 8
 const lane_bits: [u32; lanes] = [1, 2, 4, 8, 16, 32, 64, 128]
 
 // If one list is this many times as long as the other, searching it beats reading all of it.
-const lopsided = 32
+const lopsided = 16
+
+// How many numbers are searched for at once.
+const searches = 32
 
 pub data Overlap { count: Int, weight: Int }
 
@@ -91,15 +94,9 @@ inline fn each_match(left: [u32], right: [u32], visit: fn(Size, u32)) {
   // What's left of one list is now short, so each of its numbers is looked up in the other. A
   // number that has matched can't match again, since its partner's block has been passed.
   if left.size - i <= right.size - j {
-    for at in i..left.size {
-      j = seek(right, j, left[at])
-      if j < right.size and right[j] == left[at] { visit(at, 1) }
-    }
+    each_found(left[i..], right[j..], (at, _) => visit(i + at, 1))
   } else {
-    for number in right[j..] {
-      i = seek(left, i, number)
-      if i < left.size and left[i] == number { visit(i, 1) }
-    }
+    each_found(right[j..], left[i..], (_, at) => visit(i + at, 1))
   }
 }
 
@@ -122,15 +119,26 @@ inline fn compare_blocks(ours: [u32], theirs: [u32]) -> u32 {
   mask
 }
 
-// Returns the first position at or after `from` whose number isn't below `wanted`, or the size.
-inline fn seek(numbers: [u32], from: Size, wanted: u32) -> Size {
-  require from <= numbers.size
+// Looks up each of the short list's numbers in the long one, and reports both positions of each
+// that's there. Several binary searches go in step, so that they wait for memory together.
+inline fn each_found(short: [u32], long: [u32], visit: fn(Size, Size)) {
+  var start: Size = 0, lows: [Size; searches] = [0; searches]
+  for first in 0..short.size by searches {
+    wanted = short[first..].first_items(searches)
 
-  var low = from, stride: Size = lanes
-  while stride < numbers.size - low and numbers[low + stride] < wanted {
-    low += stride
-    stride *= 2
+    // Each number can only be among the `span` from its entry in `lows`.
+    var span = long.size - start
+    lows.fill(start)
+    while span > 1 {
+      half = span / 2
+      for k, number in wanted { lows[k] += half * Int(long[lows[k] + half] <= number) }
+      span -= half
+    }
+
+    for k, number in wanted {
+      if long[lows[k]] == number { visit(first + k, lows[k]) }
+    }
+
+    start = lows[wanted.size - 1]
   }
-
-  low + numbers[low..min(low + stride, numbers.size)].partition_point(number => number < wanted)
 }
