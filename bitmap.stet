@@ -1,4 +1,5 @@
 // An ascending list of numbers that's stored as a bit for each number that it might hold.
+import masks
 
 // A bitmap has a whole number of blocks, so that vector loops have no remainder.
 pub const block_words = 8
@@ -22,6 +23,21 @@ pub fn Bitmap.of(numbers: [u32], span: Size) -> Bitmap {
   var words = List.filled(words_for(span), u64(0))
   for number in numbers { words[number / 64] |= u64(1) << (number % 64) }
   Bitmap { words, size: numbers.size }
+}
+
+// Makes a bitmap of the positions whose marks are 255, and sets all the marks to 0.
+pub simd fn Bitmap.take_marks(edit marks: [u8]) -> Bitmap {
+  require marks.size % (64 * block_words) == 0
+
+  var words = List.filled(marks.size / 64, u64(0)), size: Size = 0
+  for at, edit word in words {
+    edit run = marks[64 * at..64 * at + 64]
+    word = masks.bitmask_x64(k => run[k] >= 128)
+    run.fill(0)
+    size += word.count_ones()
+  }
+
+  Bitmap { words, size }
 }
 
 pub inline fn Bitmap.has(self, number: u32) -> Bool {

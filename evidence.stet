@@ -1,7 +1,7 @@
 // The papers that tie two terms together.
+import ./catalog { Catalog }
 import ./intersect
 import ./papers { Citation }
-import ./records { Records }
 import ./shortlist { Shortlist }
 
 pub type Positive = Size where it >= 1
@@ -10,34 +10,40 @@ pub type Positive = Size where it >= 1
 pub data Evidence { paper_count: Size, citations: List<Citation> }
   where 1 <= citations.size <= paper_count
 
-pub fn count_together(records: Records, slot: u32, other_slot: u32) -> Int {
-  intersect.count(records.papers_of(slot), records.papers_of(other_slot))
+pub fn count_together(catalog: Catalog, term: u32, other: u32) -> Int {
+  intersect.count(catalog.papers[term], catalog.papers[other])
 }
 
 // The two terms have to share a paper.
-pub fn gather(records: Records, slot: u32, other_slot: u32, max_citations: Positive) -> Evidence {
-  shared = intersect.common(records.papers_of(slot), records.papers_of(other_slot))
+pub fn gather(
+  catalog: Catalog,
+  citations: [Citation],
+  term: u32,
+  other: u32,
+  max_citations: Positive,
+) -> Evidence {
+  shared = intersect.common(catalog.papers[term], catalog.papers[other])
   var earliest = Shortlist<u32>.new(max_citations)
-  for paper in shared { earliest.offer(paper, (a, b) => is_earlier(records, a, b)) }
+  for paper in shared { earliest.offer(paper, (a, b) => is_earlier(citations, a, b)) }
 
-  cited = earliest.best_first((a, b) => is_earlier(records, a, b))
+  cited = earliest.best_first((a, b) => is_earlier(citations, a, b))
   Evidence {
     paper_count: shared.size,
-    citations: cited.map(paper => cite(records, paper, slot, other_slot)),
+    citations: cited.map(paper => cite(catalog, citations, paper, term, other)),
   }
 }
 
-fn is_earlier(records: Records, paper: u32, other: u32) -> Bool {
-  records.citations[paper].is_before(records.citations[other])
+fn is_earlier(citations: [Citation], paper: u32, other: u32) -> Bool {
+  citations[paper].is_before(citations[other])
 }
 
 // A false citation would be worse than a panic, so this looks at the paper's own tags and doesn't
 // trust the intersection.
-fn cite(records: Records, paper: u32, slot: u32, other_slot: u32) -> Citation {
-  claim result == records.citations[paper] and result.date <= records.cutoff
-  claim records.terms_of(paper).has(slot) and records.terms_of(paper).has(other_slot)
+fn cite(catalog: Catalog, citations: [Citation], paper: u32, term: u32, other: u32) -> Citation {
+  claim result == citations[paper]
+  claim catalog.terms_of(paper).has(term) and catalog.terms_of(paper).has(other)
 
-  tags = records.terms_of(paper)
-  if not (tags.has(slot) and tags.has(other_slot)) { panic("a cited paper has both terms") }
-  records.citations[paper]
+  tags = catalog.terms_of(paper)
+  if not (tags.has(term) and tags.has(other)) { panic("a cited paper has both terms") }
+  citations[paper]
 }

@@ -1,24 +1,20 @@
 // Which terms have shared a paper, and what each is worth as a bridge.
-//
-// A `term` here is a number. The term with the most papers is 0, and names settle ties, so the
-// numbers don't depend on the order in which papers arrived. A `slot` is the number that Records
-// gave the same term.
 import parallel
 import sorted/numbers
-import ./bitmap { Tally }
+import ./bitmap { Bitmap, Tally }
+import ./catalog { Catalog }
 import ./neighbors { Neighbors }
-import ./records { Records }
 
 // Enough parts to keep all cores busy, and few enough that each can afford a table of every term.
 const part_count = 64
 
 // How many papers ahead to ask for memory, since a term's papers are scattered.
-const lookahead = 8
+const lookahead = 12
+
+// Sorting one paper's terms takes about as long as reading this many terms' marks.
+const terms_per_sorted_paper = 4096
 
 pub type Graph {
-  pub readonly slot_of_term: List<u32>,
-  pub readonly term_of_slot: List<u32>,
-
   // The other terms that share a paper with each term.
   pub readonly neighbors: List<Neighbors>,
 
@@ -33,35 +29,25 @@ pub type Graph {
   most_from: List<Tally>,
 }
 
-pub fn Graph.new(records: Records) -> Graph {
-  by_term = records.papers_by_term
-  var slot_of_term = List.filled_by(by_term.size, slot => u32(slot))
-  slot_of_term.sort_by(slot => (-by_term.value_at(slot).size, by_term.key_at(slot)[..]))
-
-  var term_of_slot = List.filled(by_term.size, u32(0))
-  for term, slot in slot_of_term { term_of_slot[slot] = u32(term) }
-
-  paper_counts: List<Size> = slot_of_term.map(slot => by_term.value_at(slot).size)
-  var neighbors = List.filled(by_term.size, Neighbors.sparse([]))
+pub fn Graph.new(catalog: Catalog) -> Graph {
+  paper_counts: List<Size> = catalog.papers.map(papers => papers.size)
+  var neighbors = List.filled(catalog.term_count(), Neighbors.sparse([]))
   bounds = even_bounds(paper_counts)
   parallel.parts(edit neighbors, bounds, (part, edit lists) => {
-    var is_seen = List.filled(by_term.size, false)
+    var marks = List.filled(64 * bitmap.words_for(catalog.term_count()), u8(0))
     for k, edit list in lists {
-      slot = slot_of_term[bounds[part] + k]
-      var beside = slots_beside(records, slot, edit is_seen).map(other => term_of_slot[other])
-      numbers.sort_u32s(edit beside)
-      list = Neighbors.of(beside, by_term.size)
+      list = neighbors_of(catalog, u32(bounds[part] + k), edit marks)
     }
   })
 
-  weights = paper_counts.map(count => bridge_weight(count, records.citations.size))
+  weights = paper_counts.map(count => bridge_weight(count, catalog.paper_count()))
   reach = parallel.map(neighbors, each => each.list().sum(term => Int(weights[term])))
   lightest_in_word = List.filled_by(bitmap.words_for(weights.size), word => {
     weights[min(64 * word, weights.size - 1)]
   })
 
   most_from = most_from_each(neighbors, reach)
-  Graph { slot_of_term, term_of_slot, neighbors, weights, lightest_in_word, reach, most_from }
+  Graph { neighbors, weights, lightest_in_word, reach, most_from }
 }
 
 // No term from the result on has both this much reach and this many neighbors.
@@ -108,24 +94,31 @@ fn even_bounds(paper_counts: [Size]) -> List<Int> {
   bounds
 }
 
-// Returns the other slots on this slot's papers, once each. `is_seen` starts and ends all false.
-fn slots_beside(records: Records, slot: u32, edit is_seen: [Bool]) -> List<u32> {
-  papers = records.papers_of(slot)
-  var found = List<u32>()
-  is_seen[slot] = true
-  for at, paper in papers {
-    if papers.get(at + 2 * lookahead) is some(far) { records.tag_starts.prefetch(far) }
-    if papers.get(at + lookahead) is some(near) { records.tags.prefetch(records.tag_starts[near]) }
-
-    for other in records.terms_of(paper) {
-      if not is_seen[other] {
-        is_seen[other] = true
-        found.push(other)
-      }
-    }
+// `marks` has a byte for each bit of a bitmap, and starts and ends all zero.
+fn neighbors_of(catalog: Catalog, term: u32, edit marks: [u8]) -> Neighbors {
+  papers = catalog.papers[term]
+  if papers.size < catalog.term_count() / terms_per_sorted_paper {
+    var beside = papers.flat_map(paper => copy catalog.terms_of(paper))
+    beside.retain(other => other != term)
+    numbers.sort_u32s(edit beside)
+    beside.dedup()
+    beside.shrink_to_fit()
+    return Neighbors.of(beside, catalog.term_count())
   }
 
-  is_seen[slot] = false
-  for other in found { is_seen[other] = false }
-  found
+  mark_terms(catalog.tags, catalog.starts, papers, edit marks)
+  marks[term] = 0
+  Neighbors.of_bitmap(Bitmap.take_marks(edit marks), catalog.term_count())
+}
+
+simd fn mark_terms(tags: [u32], starts: [Size], papers: [u32], edit marks: [u8]) {
+  for at, paper in papers {
+    if papers.get(at + 2 * lookahead) is some(far) { starts.prefetch(far) }
+    if papers.get(at + lookahead) is some(near) {
+      tags.prefetch(starts[near])
+      tags.prefetch(starts[Int(near) + 1] - 1)
+    }
+
+    for term in tags[starts[paper]..starts[Int(paper) + 1]] { marks[term] = 255 }
+  }
 }

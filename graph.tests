@@ -1,26 +1,38 @@
-import ./samples { paper, random_papers, records_of }
+import ./samples { paper, random_papers, catalog_of }
+
+fn names_in(catalog: Catalog) -> List<Text> {
+  List.filled_by(catalog.term_count(), term => copy catalog.name(u32(term)))
+}
 
 test "terms are numbered from the most papers to the fewest, and then by name" {
-  records = records_of([paper("1", "1980-01-01", "z b"), paper("2", "1980-01-01", "a z")])
-  graph = Graph(records)
-  expect graph.slot_of_term.map(slot => copy records.papers_by_term.key_at(slot)) == ["z", "a", "b"]
+  catalog = catalog_of([paper("1", "1980-01-01", "z b"), paper("2", "1980-01-01", "a z")])
+  graph = Graph(catalog)
+  expect names_in(catalog) == ["z", "a", "b"]
   expect graph.neighbors.map(each => each.list()) == [[1, 2], [0], [0]]
   expect graph.weights == [585, 1585, 1585]
   expect graph.reach == [3170, 585, 585]
 }
 
-test "no papers make an empty graph" { expect Graph(records_of([])).neighbors.is_empty() }
+test "no papers make an empty graph" { expect Graph(catalog_of([])).neighbors.is_empty() }
 
 test "a term's neighbors are the other terms on its papers, in order" (seed: u64) {
   papers = random_papers(seed, 60, 90)
-  records = records_of(papers)
-  graph = Graph(records)
-  names = graph.slot_of_term.map(slot => copy records.papers_by_term.key_at(slot))
+  catalog = catalog_of(papers)
+  graph = Graph(catalog)
+  names = names_in(catalog)
   for term, name in names {
     beside = papers.filter(each => each.terms.has(name)).flat_map(each => each.terms)
     expected = names.filter(other => other != name and beside.has(other))
     expect graph.neighbors[term].list().map(other => names[other]) == expected
   }
+}
+
+test "a rare term among very many has the same neighbors" {
+  var papers = List.filled_by(9000, n => paper("{n}", "1980-01-01", "hub t{n}"))
+  papers.push(paper("x", "1980-01-01", "t7 rare hub rare t7"))
+  catalog = catalog_of(papers)
+  expect names_in(catalog)[..3] == ["hub", "t7", "rare"]
+  expect Graph(catalog).neighbors[1..4].map(each => each.list()) == [[0, 2], [0, 1], [0]]
 }
 
 test bridge_weight {

@@ -1,9 +1,10 @@
 // A literature as it stood on one day, and the questions that it answers.
 import parallel
 import time { Date }
+import ./catalog { Catalog }
 import ./evidence { Evidence, Positive }
 import ./graph { Graph }
-import ./papers { Paper }
+import ./papers { Citation, Paper }
 import ./ranking
 import ./records { BadPaper, Records }
 import ./source { Link }
@@ -57,11 +58,13 @@ pub fn Builder.add(edit self, paper: Paper) fails BadPaper {
 }
 
 pub fn Builder.finish(take self) -> Index {
-  graph = Graph(@records)
-  Index { records: take @records, graph }
+  cutoff = @records.cutoff
+  (citations, tagging) = (take @records).into_parts()
+  catalog = Catalog(tagging)
+  Index { cutoff_date: cutoff, citations, graph: Graph(catalog), catalog }
 }
 
-pub type Index { records: Records, graph: Graph }
+pub type Index { cutoff_date: Date, citations: List<Citation>, catalog: Catalog, graph: Graph }
 
 // Indexes the papers that are dated on or before the cutoff.
 pub fn Index.of(papers: [Paper], cutoff: Date) -> Index fails BadPaper {
@@ -87,18 +90,18 @@ fn builder_at_the_time(papers: [Paper], cutoff: Date) -> Builder fails BadPaper 
   builder
 }
 
-pub fn Index.cutoff(self) -> Date { @records.cutoff }
+pub fn Index.cutoff(self) -> Date { @cutoff_date }
 
-pub fn Index.paper_count(self) -> Size { @records.citations.size }
+pub fn Index.paper_count(self) -> Size { @catalog.paper_count() }
 
 // Every term, from the one with the most papers to the one with the fewest, and then by name.
 pub fn Index.terms(self) -> List<Text> {
-  List.filled_by(@graph.neighbors.size, term => copy @name(u32(term)))
+  List.filled_by(@catalog.term_count(), term => copy @catalog.name(u32(term)))
 }
 
 // Returns how many papers have both terms.
 pub fn Index.papers_together(self, first: Str, second: Str) -> Int fails UnknownTerm {
-  evidence.count_together(@records, @slot(@find(first)), @slot(@find(second)))
+  evidence.count_together(@catalog, @find(first), @find(second))
 }
 
 // Returns the bridges between two terms, rarest first, whether or not the two have met.
@@ -128,13 +131,13 @@ pub fn Index.suggest_pairs(self, options: Options = Options {}) -> List<Suggesti
 
 fn Index.suggestion(self, link: Link, options: Options) -> Suggestion {
   // The ranking went by lists of neighbors, so the lists of papers are a second witness.
-  if evidence.count_together(@records, @slot(link.first), @slot(link.second)) > 0 {
+  if evidence.count_together(@catalog, link.first, link.second) > 0 {
     panic("a suggested pair has no paper in common")
   }
 
   Suggestion {
-    first: @name(link.first),
-    second: @name(link.second),
+    first: @catalog.name(link.first),
+    second: @catalog.name(link.second),
     score: link.score,
     bridge_count: link.bridge_count,
     bridges: @cite_bridges(link.first, link.second, options),
@@ -145,18 +148,13 @@ fn Index.cite_bridges(self, first: u32, second: u32, options: Options) -> List<B
   // The rarest terms have the highest numbers.
   rarest = @graph.neighbors[first].last_common(@graph.neighbors[second], options.max_bridges)
   rarest.map(term => Bridge {
-    term: @name(term),
+    term: @catalog.name(term),
     weight: @graph.weights[term],
-    with_first: evidence.gather(@records, @slot(first), @slot(term), options.max_citations),
-    with_second: evidence.gather(@records, @slot(second), @slot(term), options.max_citations),
+    with_first: evidence.gather(@catalog, @citations, first, term, options.max_citations),
+    with_second: evidence.gather(@catalog, @citations, second, term, options.max_citations),
   })
 }
 
 fn Index.find(self, name: Str) -> u32 fails UnknownTerm {
-  slot = @records.papers_by_term.position(name) else fail UnknownTerm { term: name }
-  @graph.term_of_slot[slot]
+  @catalog.find(name) else fail UnknownTerm { term: name }
 }
-
-fn Index.slot(self, term: u32) -> u32 { @graph.slot_of_term[term] }
-
-fn Index.name(self, term: u32) -> Str { @records.papers_by_term.key_at(@slot(term)) }

@@ -20,6 +20,10 @@ pub fn Neighbors.of(take ascending: List<u32>, term_count: Size) -> Neighbors {
   }
 }
 
+pub fn Neighbors.of_bitmap(take bits: Bitmap, term_count: Size) -> Neighbors {
+  if is_dense(bits.size, term_count) { :dense(bits) } else { :sparse(bits.list()) }
+}
+
 fn is_dense(size: Size, term_count: Size) -> Bool {
   size >= smallest_bitmap and size >= term_count / sparsest_bitmap
 }

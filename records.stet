@@ -2,6 +2,7 @@
 // an index, so it's the one place that keeps later papers out.
 import time { Date }
 import ./papers { Citation, Paper }
+import ./tagging { Tagging }
 
 // Papers and terms are numbered with u32s.
 const max_count = 1 << 32
@@ -20,18 +21,12 @@ BadPaper is Shown {
   }
 }
 
-// Papers and terms are both numbered in the order that they arrived.
+// Papers are numbered in the order that they arrived.
 pub type Records {
   pub readonly cutoff: Date,
   pub readonly citations: List<Citation> = [],
   ids: Set<Text> = Set(),
-
-  // Each term's papers, in ascending order.
-  pub readonly papers_by_term: Map<Text, List<u32>> = Map(),
-
-  // Paper p's terms are tags[tag_starts[p]..tag_starts[p + 1]].
-  pub readonly tags: List<u32> = [],
-  pub readonly tag_starts: List<Size> = [0],
+  tagging: Tagging = Tagging(),
 }
   claim every citation in @citations { citation.date <= @cutoff }
 
@@ -51,27 +46,15 @@ pub fn Records.add(edit self, paper: Paper) fails BadPaper {
   if paper.id.is_blank() { fail :blank_id }
   if @ids.has(paper.id) { fail :repeated_id(paper.id) }
   if paper.terms.any(term => term.is_blank()) { fail :blank_term(paper.id) }
-  if @citations.size >= max_count or @papers_by_term.size + paper.terms.size > max_count {
+  if @citations.size >= max_count or @tagging.slots.size + paper.terms.size > max_count {
     fail :index_full
   }
 
-  number = u32(@citations.size)
-  for name in paper.terms {
-    term = @papers_by_term.position_or_insert(name, [])
-    edit tagged = @papers_by_term.value_at(term)
-    if tagged.last() != number {
-      tagged.push(number)
-      @tags.push(u32(term))
-    }
-  }
-
-  @tag_starts.push(@tags.size)
+  @tagging.add(paper.terms)
   @ids.add(paper.id)
   @citations.push(paper.citation())
 }
 
-pub fn Records.terms_of(self, paper: u32) -> [u32] {
-  @tags[@tag_starts[paper]..@tag_starts[Int(paper) + 1]]
+pub fn Records.into_parts(take self) -> (List<Citation>, Tagging) {
+  (take @citations, take @tagging)
 }
-
-pub fn Records.papers_of(self, slot: u32) -> [u32] { @papers_by_term.value_at(slot) }

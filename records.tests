@@ -1,3 +1,4 @@
+import ./catalog { Catalog }
 import ./samples { day, paper }
 
 fn one_paper() -> Records {
@@ -10,9 +11,10 @@ test "a paper is listed under each of its terms, once" {
   var records = one_paper()
   records.add(paper("p2", "1979-01-01", "cold blood cold"))
   records.add(paper("p3", "1979-01-01", ""))
-  expect records.papers_by_term.keys() == ["oil", "blood", "cold"]
-  expect records.papers_by_term.values() == [[0], [0, 1], [1]]
-  expect records.terms_of(1) == [2, 1] and records.terms_of(2).is_empty()
+  catalog = Catalog(records.tagging)
+  expect ["blood", "cold", "oil"].map(name => catalog.find(name)) == [0, 1, 2]
+  expect catalog.papers == [[0, 1], [1], [0]]
+  expect catalog.terms_of(0) == [2, 0] and catalog.terms_of(2).is_empty()
   expect "{records.citations[0]}" == "p1 (1980-01-01) On oil blood"
 }
 

@@ -1,8 +1,9 @@
 // Papers for the other tests.
 import random
 import time { Date }
+import ./catalog { Catalog }
 import ./papers { Paper }
-import ./records { Records }
+import ./tagging { Tagging }
 
 pub fn day(text: Str) -> Date { Date.parse(text) else panic("not a date: {text}") }
 
@@ -29,8 +30,8 @@ pub fn random_papers(seed: u64, max_papers: Int, max_terms: Int) -> List<Paper> 
   papers
 }
 
-pub fn records_of(papers: [Paper], cutoff: Str = "9999-12-31") -> Records {
-  var records = Records(day(cutoff))
-  for each in papers { records.add(each) }
-  records
+pub fn catalog_of(papers: [Paper]) -> Catalog {
+  var tagging = Tagging()
+  for each in papers { tagging.add(each.terms) }
+  Catalog(tagging)
 }
