@@ -5,9 +5,10 @@
 import parallel
 import ./postings
 import ./tagging { Tagging }
+import ./vocabulary { Vocabulary }
 
 pub type Catalog {
-  slots: Map<Text, u32>,
+  vocabulary: Vocabulary,
   slot_of_term: List<u32>,
   term_of_slot: List<u32>,
 
@@ -20,13 +21,13 @@ pub type Catalog {
 }
 
 pub fn Catalog.new(take tagging: Tagging) -> Catalog {
-  (slots, tags_by_slot, starts) = tagging.into_parts()
+  (vocabulary, tags_by_slot, starts) = tagging.into_parts()
   var tags = tags_by_slot
-  var by_slot = postings.invert(tags, starts, slots.size)
+  var by_slot = postings.invert(tags, starts, vocabulary.count())
 
-  var slot_of_term = List.filled_by(slots.size, slot => u32(slot))
-  parallel.sort_by(edit slot_of_term, slot => (-by_slot[slot].size, slots.key_at(slot)[..]))
-  var term_of_slot = List.filled(slots.size, u32(0))
+  var slot_of_term = List.filled_by(vocabulary.count(), slot => u32(slot))
+  parallel.sort_by(edit slot_of_term, slot => (-by_slot[slot].size, vocabulary.name(slot)))
+  var term_of_slot = List.filled(vocabulary.count(), u32(0))
   for term, slot in slot_of_term { term_of_slot[slot] = u32(term) }
 
   tags.parallel_chunks(1 << 16, (_, edit chunk) => {
@@ -34,16 +35,16 @@ pub fn Catalog.new(take tagging: Tagging) -> Catalog {
   })
 
   papers = slot_of_term.map(slot => by_slot[slot].take())
-  Catalog { slots, slot_of_term, term_of_slot, papers, tags, starts }
+  Catalog { vocabulary, slot_of_term, term_of_slot, papers, tags, starts }
 }
 
 pub fn Catalog.paper_count(self) -> Size { @starts.size - 1 }
 
 pub fn Catalog.term_count(self) -> Size { @papers.size }
 
-pub fn Catalog.find(self, name: Str) -> u32? { @term_of_slot[try @slots.get(name)] }
+pub fn Catalog.find(self, name: Str) -> u32? { @term_of_slot[try @vocabulary.find(name)] }
 
-pub fn Catalog.name(self, term: u32) -> Str { @slots.key_at(@slot_of_term[term]) }
+pub fn Catalog.name(self, term: u32) -> Str { @vocabulary.name(@slot_of_term[term]) }
 
 pub fn Catalog.terms_of(self, paper: u32) -> [u32] {
   @tags[@starts[paper]..@starts[Int(paper) + 1]]

@@ -4,10 +4,12 @@ import time { Date }
 import ./catalog { Catalog }
 import ./evidence { Evidence, Positive }
 import ./graph { Graph }
+import ./intake
 import ./papers { Citation, Paper }
 import ./ranking
 import ./records { BadPaper, Records }
 import ./source { Link }
+import ./tagging { Tagging }
 
 pub data Options {
   // How many suggestions to return.
@@ -60,15 +62,21 @@ pub fn Builder.add(edit self, paper: Paper) fails BadPaper {
 pub fn Builder.finish(take self) -> Index {
   cutoff = @records.cutoff
   (citations, tagging) = (take @records).into_parts()
-  catalog = Catalog(tagging)
-  Index { cutoff_date: cutoff, citations, graph: Graph(catalog), catalog }
+  index_of(cutoff, citations, tagging)
 }
 
 pub type Index { cutoff_date: Date, citations: List<Citation>, catalog: Catalog, graph: Graph }
 
 // Indexes the papers that are dated on or before the cutoff.
 pub fn Index.of(papers: [Paper], cutoff: Date) -> Index fails BadPaper {
-  builder_of(papers, cutoff).finish()
+  past = intake.up_to(papers, cutoff)
+  tagging = intake.tag_if_sound(past) else return builder_of(papers, cutoff).finish()
+  index_of(cutoff, parallel.map(past, paper => paper.citation()), tagging)
+}
+
+fn index_of(cutoff: Date, take citations: List<Citation>, take tagging: Tagging) -> Index {
+  catalog = Catalog(tagging)
+  Index { cutoff_date: cutoff, citations, graph: Graph(catalog), catalog }
 }
 
 fn builder_of(papers: [Paper], cutoff: Date) -> Builder fails BadPaper {

@@ -1,11 +1,11 @@
-// The papers up to a cutoff date, with their terms turned into numbers. This is the only way into
-// an index, so it's the one place that keeps later papers out.
+// The papers up to a cutoff date, with their terms turned into numbers. They arrive one at a
+// time, and this is the one place that says which are refused.
 import time { Date }
 import ./papers { Citation, Paper }
 import ./tagging { Tagging }
 
 // Papers and terms are numbered with u32s.
-const max_count = 1 << 32
+pub const max_count = 1 << 32
 
 // Why a paper was refused. The text is the paper's id.
 pub type BadPaper = blank_id | repeated_id(Text) | blank_term(Text) | index_full
@@ -46,7 +46,7 @@ pub fn Records.add(edit self, paper: Paper) fails BadPaper {
   if paper.id.is_blank() { fail :blank_id }
   if @ids.has(paper.id) { fail :repeated_id(paper.id) }
   if paper.terms.any(term => term.is_blank()) { fail :blank_term(paper.id) }
-  if @citations.size >= max_count or @tagging.slots.size + paper.terms.size > max_count {
+  if @citations.size >= max_count or @tagging.vocabulary.count() + paper.terms.size > max_count {
     fail :index_full
   }
 

@@ -1,8 +1,16 @@
-// Each paper's terms as numbers. Papers are numbered in the order that they arrived, and so are
-// terms, whose numbers here are called slots.
+// Each paper's terms as slots in a vocabulary. Papers are numbered in the order that they arrived.
+import parallel
+import ./papers { Paper }
+import ./vocabulary { Vocabulary }
+
+// How many papers a core takes at a time.
+const batch_size = 256
+
+// The most papers that are looked up before their new names are learned.
+const largest_wave = 1 << 18
 
 pub type Tagging {
-  pub readonly slots: Map<Text, u32> = Map(),
+  pub readonly vocabulary: Vocabulary = Vocabulary(),
 
   // Paper p's slots are tags[starts[p]..starts[p + 1]], with any repeats that it had.
   pub readonly tags: List<u32> = [],
@@ -12,10 +20,80 @@ pub type Tagging {
 pub fn Tagging.new() -> Tagging { Tagging {} }
 
 pub fn Tagging.add(edit self, terms: [Text]) {
-  for name in terms { @tags.push(@slots.get_or_insert(name, u32(@slots.size))) }
+  for name in terms { @tags.push(@vocabulary.intern(name)) }
   @starts.push(@tags.size)
 }
 
-pub fn Tagging.into_parts(take self) -> (Map<Text, u32>, List<u32>, List<Size>) {
-  (take @slots, take @tags, take @starts)
+// Does what adding each paper would, on all cores. `starts` has to be `starts_of(papers)`.
+//
+// The cores only read the vocabulary. So the papers go in waves, each as large as all before it,
+// and the few names that a wave didn't know are learned before the next.
+pub fn Tagging.of(papers: [read Paper], take starts: List<Size>) -> Tagging {
+  var vocabulary = Vocabulary(), tags = List.filled(starts[papers.size], u32(0)), done: Size = 0
+  while done < papers.size {
+    wave = papers[done..].first_items(done.clamp(batch_size, largest_wave))
+    bounds: List<Int> = List.filled_by(wave.size.ceil_div(batch_size) + 1, batch => {
+      starts[done + min(batch * batch_size, wave.size)]
+    })
+
+    unknown = parallel.map_parts(edit tags, bounds, (batch, edit part) => {
+      look_up(vocabulary, wave.chunk_up_to(batch, batch_size), edit part)
+    })
+
+    for batch, misses in unknown {
+      for miss in misses {
+        name = wave[batch * batch_size + miss.paper].terms[miss.term]
+        tags[bounds[batch] + miss.tag] = vocabulary.intern(name)
+      }
+    }
+
+    done += wave.size
+  }
+
+  Tagging { vocabulary, tags, starts }
+}
+
+// Where each paper's tags start, and where the last one's end.
+pub fn starts_of(papers: [read Paper]) -> List<Size> {
+  var starts: List<Size> = List.filled(papers.size + 1, 0)
+  starts[1..].parallel_chunks(16 * batch_size, (first, edit sizes) => {
+    for at, edit size in sizes { size = papers[first + at].terms.size }
+  })
+
+  var total: Size = 0
+  for edit start in starts {
+    total += start
+    start = total
+  }
+
+  starts
+}
+
+// A name that the vocabulary lacks: its paper in the batch, its place there, and its tag.
+type Miss { paper: Size, term: Size, tag: Size }
+
+fn look_up(vocabulary: Vocabulary, papers: [read Paper], edit tags: [u32]) -> List<Miss> {
+  var misses = List<Miss>(), done: Size = 0
+  for at, paper in papers {
+    terms = paper.terms[..]
+    for term, edit tag in tags[done..done + terms.size] {
+      // Papers are usually made one after another, so what follows these is the next ones' terms.
+      terms.prefetch(term + 48)
+      terms[term].bytes.prefetch(1024)
+
+      if vocabulary.find(terms[term]) is some(slot) {
+        tag = slot
+      } else {
+        misses.push(Miss { paper: at, term, tag: done + term })
+      }
+    }
+
+    done += terms.size
+  }
+
+  misses
+}
+
+pub fn Tagging.into_parts(take self) -> (Vocabulary, List<u32>, List<Size>) {
+  (take @vocabulary, take @tags, take @starts)
 }

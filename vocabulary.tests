@@ -1,0 +1,23 @@
+fn expect_numbered_in_order(names: [Text]) {
+  var vocabulary = Vocabulary(), plain = Map<Text, u32>()
+  for name in names {
+    expect vocabulary.find(name) == plain.get(name)
+    expect vocabulary.intern(name) == plain.get_or_insert(name, u32(plain.size))
+  }
+
+  expect vocabulary.count() == plain.size
+  for name, slot in plain {
+    expect vocabulary.find(name) == slot and vocabulary.name(slot) == name
+  }
+}
+
+test "any names" (names: List<Text>) { expect_numbered_in_order(names + names) }
+
+test "names that differ in any one byte, or only in size, are told apart" {
+  for size in 0..70 {
+    variants = List.filled_by(size, at => "{"a".repeat(at)}b{"a".repeat(size - at - 1)}")
+    expect_numbered_in_order(["a".repeat(size), "a".repeat(size + 1)] + variants)
+  }
+
+  expect_numbered_in_order(List.filled_by(10, size => "\u{0}".repeat(size)))
+}
