@@ -1,7 +1,7 @@
 // The papers that tie two terms together.
 import ./catalog { Catalog }
 import ./intersect
-import ./papers { Citation }
+import ./papers { Citation, Citations }
 import ./shortlist { Shortlist }
 
 pub type Positive = Size where it >= 1
@@ -17,12 +17,13 @@ pub fn count_together(catalog: Catalog, term: u32, other: u32) -> Int {
 // The two terms have to share a paper.
 pub fn gather(
   catalog: Catalog,
-  citations: [Citation],
+  citations: any Citations,
   term: u32,
   other: u32,
   max_citations: Positive,
 ) -> Evidence {
   shared = intersect.common(catalog.papers[term], catalog.papers[other])
+  for paper in shared.first_items(8) { citations.prefetch(paper) }
   var earliest = Shortlist<u32>.new(max_citations)
   for paper in shared { earliest.offer(paper, (a, b) => is_earlier(citations, a, b)) }
 
@@ -33,17 +34,18 @@ pub fn gather(
   }
 }
 
-fn is_earlier(citations: [Citation], paper: u32, other: u32) -> Bool {
-  citations[paper].is_before(citations[other])
+fn is_earlier(citations: any Citations, paper: u32, other: u32) -> Bool {
+  (date, other_date) = (citations.date_code(paper), citations.date_code(other))
+  date < other_date or (date == other_date and citations.id(paper) < citations.id(other))
 }
 
 // A false citation would be worse than a panic, so this looks at the paper's own tags and doesn't
 // trust the intersection.
-fn cite(catalog: Catalog, citations: [Citation], paper: u32, term: u32, other: u32) -> Citation {
-  claim result == citations[paper]
+fn cite(catalog: Catalog, citations: any Citations, paper: u32, term: u32, other: u32) -> Citation {
+  claim result == citations.citation(paper)
   claim catalog.terms_of(paper).has(term) and catalog.terms_of(paper).has(other)
 
   tags = catalog.terms_of(paper)
   if not (tags.has(term) and tags.has(other)) { panic("a cited paper has both terms") }
-  citations[paper]
+  citations.citation(paper)
 }

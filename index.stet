@@ -5,9 +5,10 @@ import ./catalog { Catalog }
 import ./evidence { Evidence, Positive }
 import ./graph { Graph }
 import ./intake
-import ./papers { Citation, Paper }
+import ./papers { Paper }
 import ./ranking
 import ./records { BadPaper, Records }
+import ./shelf { Shelf }
 import ./source { Link }
 import ./tagging { Tagging }
 
@@ -61,22 +62,22 @@ pub fn Builder.add(edit self, paper: Paper) fails BadPaper {
 
 pub fn Builder.finish(take self) -> Index {
   cutoff = @records.cutoff
-  (citations, tagging) = (take @records).into_parts()
-  index_of(cutoff, citations, tagging)
+  (shelf, tagging) = (take @records).into_parts()
+  index_of(cutoff, shelf, tagging)
 }
 
-pub type Index { cutoff_date: Date, citations: List<Citation>, catalog: Catalog, graph: Graph }
+pub type Index { cutoff_date: Date, shelf: Shelf, catalog: Catalog, graph: Graph }
 
 // Indexes the papers that are dated on or before the cutoff.
 pub fn Index.of(papers: [Paper], cutoff: Date) -> Index fails BadPaper {
   past = intake.up_to(papers, cutoff)
   tagging = intake.tag_if_sound(past) else return builder_of(papers, cutoff).finish()
-  index_of(cutoff, parallel.map(past, paper => paper.citation()), tagging)
+  index_of(cutoff, Shelf.of(past), tagging)
 }
 
-fn index_of(cutoff: Date, take citations: List<Citation>, take tagging: Tagging) -> Index {
+fn index_of(cutoff: Date, take shelf: Shelf, take tagging: Tagging) -> Index {
   catalog = Catalog(tagging)
-  Index { cutoff_date: cutoff, citations, graph: Graph(catalog), catalog }
+  Index { cutoff_date: cutoff, shelf, graph: Graph(catalog), catalog }
 }
 
 fn builder_of(papers: [Paper], cutoff: Date) -> Builder fails BadPaper {
@@ -158,8 +159,8 @@ fn Index.cite_bridges(self, first: u32, second: u32, options: Options) -> List<B
   rarest.map(term => Bridge {
     term: @catalog.name(term),
     weight: @graph.weights[term],
-    with_first: evidence.gather(@catalog, @citations, first, term, options.max_citations),
-    with_second: evidence.gather(@catalog, @citations, second, term, options.max_citations),
+    with_first: evidence.gather(@catalog, @shelf, first, term, options.max_citations),
+    with_second: evidence.gather(@catalog, @shelf, second, term, options.max_citations),
   })
 }
 

@@ -3,7 +3,7 @@ import fnv
 import parallel
 import time { Date }
 import sorted/numbers
-import ./papers { Paper }
+import ./papers { Paper, starts_of }
 import ./records { max_count }
 import ./tagging { Tagging }
 
@@ -30,7 +30,7 @@ pub fn up_to(papers: [Paper], cutoff: Date) -> List<read Paper> {
 
 // Returns none if Records might refuse one of the papers. Only it can say which, and why.
 pub fn tag_if_sound(papers: [read Paper]) -> Tagging? {
-  starts = tagging.starts_of(papers)
+  starts = starts_of(papers, paper => paper.terms.size)
   if papers.size > max_count or starts[papers.size] > max_count { return none }
   if not are_ids_sound(papers) { return none }
 

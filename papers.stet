@@ -19,3 +19,36 @@ pub fn Paper.citation(self) -> Citation { Citation { id: @id, title: @title, dat
 pub fn Citation.is_before(self, other: Citation) -> Bool {
   @date < other.date or (@date == other.date and @id < other.id)
 }
+
+// Where the citations of numbered papers are kept.
+pub trait Citations {
+  date_code(self, paper: u32) -> u32
+  id(self, paper: u32) -> Str
+  citation(self, paper: u32) -> Citation
+
+  // Says that the paper will soon be asked about.
+  prefetch(self, paper: u32)
+}
+
+// A date in four bytes. A later date has a higher code.
+pub fn date_code(date: Date) -> u32 { u32((date.year * 16 + date.month) * 32 + date.day) }
+
+pub fn date_of_code(code: u32) -> Date {
+  Date { year: code / 32 / 16, month: code / 32 % 16, day: code % 32 }
+}
+
+// If each paper takes this much of a list, returns where each starts, and where the last one ends.
+pub fn starts_of(chosen: [read Paper], size_of: pure fn(Paper) -> Size) -> List<Size> {
+  var starts: List<Size> = List.filled(chosen.size + 1, 0)
+  starts[1..].parallel_chunks(4096, (first, edit sizes) => {
+    for at, edit size in sizes { size = size_of(chosen[first + at]) }
+  })
+
+  var total: Size = 0
+  for edit start in starts {
+    total += start
+    start = total
+  }
+
+  starts
+}

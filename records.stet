@@ -2,6 +2,7 @@
 // time, and this is the one place that says which are refused.
 import time { Date }
 import ./papers { Citation, Paper }
+import ./shelf { Shelf }
 import ./tagging { Tagging }
 
 // Papers and terms are numbered with u32s.
@@ -24,11 +25,10 @@ BadPaper is Shown {
 // Papers are numbered in the order that they arrived.
 pub type Records {
   pub readonly cutoff: Date,
-  pub readonly citations: List<Citation> = [],
+  pub readonly shelf: Shelf = Shelf(),
   ids: Set<Text> = Set(),
   tagging: Tagging = Tagging(),
 }
-  claim every citation in @citations { citation.date <= @cutoff }
 
 pub fn Records.new(cutoff: Date) -> Records { Records { cutoff } }
 
@@ -36,8 +36,10 @@ pub fn Records.add(edit self, paper: Paper) fails BadPaper {
   claim @cutoff == old @cutoff
   claim if paper.date > @cutoff { succeeds and identical(self, old self) }
   claim if fails { identical(self, old self) }
-  claim if succeeds and paper.date <= @cutoff {
-    @citations == old @citations + [Citation { id: paper.id, title: paper.title, date: paper.date }]
+  tested claim if succeeds and paper.date <= @cutoff {
+    @shelf.count() == old @shelf.count() + 1
+      and @shelf.citation(u32(@shelf.count() - 1))
+        == Citation { id: paper.id, title: paper.title, date: paper.date }
   }
 
   // This comes first, since even a refusal would let a later paper affect a replay.
@@ -46,15 +48,13 @@ pub fn Records.add(edit self, paper: Paper) fails BadPaper {
   if paper.id.is_blank() { fail :blank_id }
   if @ids.has(paper.id) { fail :repeated_id(paper.id) }
   if paper.terms.any(term => term.is_blank()) { fail :blank_term(paper.id) }
-  if @citations.size >= max_count or @tagging.vocabulary.count() + paper.terms.size > max_count {
+  if @shelf.count() >= max_count or @tagging.vocabulary.count() + paper.terms.size > max_count {
     fail :index_full
   }
 
   @tagging.add(paper.terms)
   @ids.add(paper.id)
-  @citations.push(paper.citation())
+  @shelf.add(paper)
 }
 
-pub fn Records.into_parts(take self) -> (List<Citation>, Tagging) {
-  (take @citations, take @tagging)
-}
+pub fn Records.into_parts(take self) -> (Shelf, Tagging) { (take @shelf, take @tagging) }

@@ -15,14 +15,14 @@ test "a paper is listed under each of its terms, once" {
   expect ["blood", "cold", "oil"].map(name => catalog.find(name)) == [0, 1, 2]
   expect catalog.papers == [[0, 1], [1], [0]]
   expect catalog.terms_of(0) == [2, 0] and catalog.terms_of(2).is_empty()
-  expect "{records.citations[0]}" == "p1 (1980-01-01) On oil blood"
+  expect "{records.shelf.citation(0)}" == "p1 (1980-01-01) On oil blood"
 }
 
 test "the cutoff day is included, and the next day isn't" {
   var records = one_paper()
   records.add(paper("p2", "1985-06-30", "oil"))
   records.add(paper("p3", "1985-07-01", "oil"))
-  expect records.citations.map(citation => citation.id) == ["p1", "p2"]
+  expect List.filled_by(records.shelf.count(), at => copy records.shelf.id(u32(at))) == ["p1", "p2"]
 }
 
 test "a refused paper changes nothing" {

@@ -24,7 +24,7 @@ pub fn Tagging.add(edit self, terms: [Text]) {
   @starts.push(@tags.size)
 }
 
-// Does what adding each paper would, on all cores. `starts` has to be `starts_of(papers)`.
+// Does what adding each paper would, on all cores. `starts` has to be what that would make.
 //
 // The cores only read the vocabulary. So the papers go in waves, each as large as all before it,
 // and the few names that a wave didn't know are learned before the next.
@@ -51,22 +51,6 @@ pub fn Tagging.of(papers: [read Paper], take starts: List<Size>) -> Tagging {
   }
 
   Tagging { vocabulary, tags, starts }
-}
-
-// Where each paper's tags start, and where the last one's end.
-pub fn starts_of(papers: [read Paper]) -> List<Size> {
-  var starts: List<Size> = List.filled(papers.size + 1, 0)
-  starts[1..].parallel_chunks(16 * batch_size, (first, edit sizes) => {
-    for at, edit size in sizes { size = papers[first + at].terms.size }
-  })
-
-  var total: Size = 0
-  for edit start in starts {
-    total += start
-    start = total
-  }
-
-  starts
 }
 
 // A name that the vocabulary lacks: its paper in the batch, its place there, and its tag.
