@@ -9,6 +9,8 @@ pub module
 import time { Date, Year }
 import ./evidence
 import ./index
+import ./intake { Borrowed }
+import ./network { Network }
 import ./papers
 import ./records
 import ./replay
@@ -18,11 +20,11 @@ pub type BadPaper = records.BadPaper
 pub type Builder = index.Builder
 pub type Index = index.Index
 
-pub type Options = index.Options
+pub type Options = network.Options
 pub type Positive = evidence.Positive
-pub type UnknownTerm = index.UnknownTerm
-pub type Suggestion = index.Suggestion
-pub type Bridge = index.Bridge
+pub type UnknownTerm = network.UnknownTerm
+pub type Suggestion = network.Suggestion
+pub type Bridge = network.Bridge
 pub type Evidence = evidence.Evidence
 pub type Citation = papers.Citation
 
@@ -34,24 +36,26 @@ pub type Outcome = replay.Outcome
 pub fn replay_term(papers: [Paper], year: Year, term: Str, options: Options = Options {}) -> Replay
     fails BadPaper | UnknownTerm {
   claim if succeeds { result.cutoff == Date { year, month: 12, day: 31 } }
-  claim if succeeds {
+  tested claim if succeeds {
     result.holds(Index.of(papers, Date { year, month: 12, day: 31 }).suggest(term, options))
   }
 
-  past = Index.of(papers, end_of(year))
-  follow_up(end_of(year), past.suggest(term, options), papers)
+  past = intake.up_to(papers, end_of(year))
+  then = Network(end_of(year), intake.tag(past, end_of(year)))
+  follow_up(end_of(year), then.suggest(Borrowed { papers: past }, term, options), papers)
 }
 
 // Does the same for the best pairs of the whole literature.
 pub fn replay_pairs(papers: [Paper], year: Year, options: Options = Options {}) -> Replay
     fails BadPaper {
   claim if succeeds { result.cutoff == Date { year, month: 12, day: 31 } }
-  claim if succeeds {
+  tested claim if succeeds {
     result.holds(Index.of(papers, Date { year, month: 12, day: 31 }).suggest_pairs(options))
   }
 
-  past = Index.of(papers, end_of(year))
-  follow_up(end_of(year), past.suggest_pairs(options), papers)
+  past = intake.up_to(papers, end_of(year))
+  then = Network(end_of(year), intake.tag(past, end_of(year)))
+  follow_up(end_of(year), then.suggest_pairs(Borrowed { papers: past }, options), papers)
 }
 
 fn end_of(year: Year) -> Date { Date { year, month: 12, day: 31 } }
@@ -60,6 +64,6 @@ fn follow_up(cutoff: Date, suggestions: [Suggestion], papers: [Paper]) -> Replay
   claim result.cutoff == cutoff and result.holds(suggestions)
 
   var trial = Replay(cutoff, suggestions)
-  for paper in papers { trial.observe(paper) }
+  for paper in replay.papers_that_matter(trial, papers) { trial.observe(paper) }
   trial
 }

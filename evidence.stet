@@ -1,4 +1,5 @@
 // The papers that tie two terms together.
+import time { Date }
 import ./catalog { Catalog }
 import ./intersect
 import ./papers { Citation, Citations }
@@ -18,6 +19,7 @@ pub fn count_together(catalog: Catalog, term: u32, other: u32) -> Int {
 pub fn gather(
   catalog: Catalog,
   citations: any Citations,
+  cutoff: Date,
   term: u32,
   other: u32,
   max_citations: Positive,
@@ -30,7 +32,7 @@ pub fn gather(
   cited = earliest.best_first((a, b) => is_earlier(citations, a, b))
   Evidence {
     paper_count: shared.size,
-    citations: cited.map(paper => cite(catalog, citations, paper, term, other)),
+    citations: cited.map(paper => cite(catalog, citations, cutoff, paper, term, other)),
   }
 }
 
@@ -41,11 +43,21 @@ fn is_earlier(citations: any Citations, paper: u32, other: u32) -> Bool {
 
 // A false citation would be worse than a panic, so this looks at the paper's own tags and doesn't
 // trust the intersection.
-fn cite(catalog: Catalog, citations: any Citations, paper: u32, term: u32, other: u32) -> Citation {
-  claim result == citations.citation(paper)
+fn cite(
+  catalog: Catalog,
+  citations: any Citations,
+  cutoff: Date,
+  paper: u32,
+  term: u32,
+  other: u32,
+) -> Citation {
+  claim result == citations.citation(paper) and result.date <= cutoff
   claim catalog.terms_of(paper).has(term) and catalog.terms_of(paper).has(other)
 
   tags = catalog.terms_of(paper)
   if not (tags.has(term) and tags.has(other)) { panic("a cited paper has both terms") }
-  citations.citation(paper)
+
+  citation = citations.citation(paper)
+  if citation.date > cutoff { panic("a cited paper is dated by the cutoff") }
+  citation
 }

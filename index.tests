@@ -1,6 +1,12 @@
 import random
 import ./samples { day, paper, random_papers }
 
+fn one_at_a_time(papers: [Paper], cutoff: Date) -> Index fails BadPaper {
+  var builder = Builder(cutoff)
+  for each in papers { builder.add(each) }
+  builder.finish()
+}
+
 // Returns the index, or else why it was refused.
 fn outcome(build: fn() -> Index fails BadPaper) -> (Index?, BadPaper?) {
   (build() catch problem { return (none, problem) }, none)
@@ -8,8 +14,7 @@ fn outcome(build: fn() -> Index fails BadPaper) -> (Index?, BadPaper?) {
 
 fn expect_same_as_one_at_a_time(papers: [Paper]) {
   cutoff = day("1985-12-31")
-  expect outcome(() => Index.of(papers, cutoff))
-    == outcome(() => builder_of(papers, cutoff).finish())
+  expect outcome(() => Index.of(papers, cutoff)) == outcome(() => one_at_a_time(papers, cutoff))
 }
 
 test "a list is indexed as its papers would be one at a time" (seed: u64) {

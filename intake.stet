@@ -3,8 +3,8 @@ import fnv
 import parallel
 import time { Date }
 import sorted/numbers
-import ./papers { Paper, starts_of }
-import ./records { max_count }
+import ./papers { Citation, Citations, Paper, date_code, starts_of }
+import ./records { BadPaper, Records, max_count }
 import ./tagging { Tagging }
 
 // How many papers a core takes at a time.
@@ -16,6 +16,8 @@ const group_bits = 6
 // Returns the papers that are dated on or before the cutoff, in order. An index is built from these
 // alone, so this is what keeps later papers out.
 pub fn up_to(papers: [Paper], cutoff: Date) -> List<read Paper> {
+  tested claim result.map(paper => copy paper) == papers.filter(paper => paper.date <= cutoff)
+
   parallel
     .filled_by(papers.size.ceil_div(batch_size), batch => {
       var past = List<read Paper>()
@@ -28,8 +30,27 @@ pub fn up_to(papers: [Paper], cutoff: Date) -> List<read Paper> {
     .flatten()
 }
 
-// Returns none if Records might refuse one of the papers. Only it can say which, and why.
-pub fn tag_if_sound(papers: [read Paper]) -> Tagging? {
+// The caller's own papers can be cited for as long as they're borrowed, with nothing copied.
+pub data Borrowed { papers: [read Paper] }
+
+pub Borrowed is Citations {
+  fn date_code(self, paper: u32) -> u32 { date_code(@papers[paper].date) }
+  fn id(self, paper: u32) -> Str { @papers[paper].id }
+  fn citation(self, paper: u32) -> Citation { @papers[paper].citation() }
+  fn prefetch(self, paper: u32) { @papers.prefetch(paper) }
+}
+
+// Numbers the papers' terms, or refuses the first paper that Records would.
+pub fn tag(papers: [read Paper], cutoff: Date) -> Tagging fails BadPaper {
+  if tag_if_sound(papers) is some(tagged) { return tagged }
+
+  var plain = Records(cutoff)
+  for paper in papers { plain.add(paper) }
+  plain.into_parts().1
+}
+
+// Returns none if Records might refuse one of the papers.
+fn tag_if_sound(papers: [read Paper]) -> Tagging? {
   starts = starts_of(papers, paper => paper.terms.size)
   if papers.size > max_count or starts[papers.size] > max_count { return none }
   if not are_ids_sound(papers) { return none }

@@ -1,7 +1,12 @@
 // Tests the suggestions of an earlier date against the papers that came after it.
+import parallel
 import time { Date }
-import ./index { Suggestion }
+import ./network { Suggestion }
 import ./papers { Citation, Paper }
+import ./sieve { Sieve }
+
+// How many papers a core takes at a time.
+const batch_size = 4096
 
 // `confirmed_by` is the first paper after the cutoff that had both terms, if there was one.
 pub data Outcome { suggestion: Suggestion, confirmed_by: Citation? = none }
@@ -46,6 +51,38 @@ pub fn Replay.observe(edit self, paper: Paper) {
     positions = @positions_by_first_term.get(term) else continue
     for at in positions { @outcomes[at].consider(paper) }
   }
+}
+
+// Returns the later papers that have both terms of a suggestion. Observing any other does nothing.
+pub fn papers_that_matter(trial: Replay, papers: [Paper]) -> List<read Paper> {
+  from papers
+
+  if trial.outcomes.is_empty() { return [] }
+
+  sieve = Sieve(trial.outcomes.map(each => (each.suggestion.first[..], each.suggestion.second[..])))
+  parallel
+    .filled_by(papers.size.ceil_div(batch_size), batch => {
+      var found = List<read Paper>()
+      part = papers.chunk_up_to(batch, batch_size)
+      for at, paper in part {
+        part.prefetch(at + 16)
+        if paper.date > trial.cutoff
+            and sieve.may_have_pair(paper.terms)
+            and trial.has_pair(paper) {
+          found.push(paper)
+        }
+      }
+
+      found
+    })
+    .flatten()
+}
+
+fn Replay.has_pair(self, paper: Paper) -> Bool {
+  paper.terms.any(term => {
+    positions = @positions_by_first_term.get(term) else return false
+    positions.any(at => paper.terms.has(@outcomes[at].suggestion.second))
+  })
 }
 
 pub fn Replay.confirmed_count(self) -> Int {
