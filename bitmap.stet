@@ -65,6 +65,35 @@ pub simd fn Bitmap.list(self) -> List<u32> {
   numbers
 }
 
+// Adds up the weights of our numbers. `weights` has one for each bit.
+pub simd fn Bitmap.total(self, weights: [u16]) -> Int {
+  require weights.size == 64 * @words.size
+
+  var total = 0
+  for start in 0..@words.size by stretch_words {
+    // A lane gets two weights for each word of the stretch, so its sum can't wrap.
+    var sums = [u32(0); 32]
+    for at in start..min(start + stretch_words, @words.size) {
+      add_weights(edit sums, u32.wrap(@words[at]), weights[64 * at..64 * at + 32])
+      add_weights(edit sums, u32(@words[at] >> 32), weights[64 * at + 32..64 * at + 64])
+    }
+
+    total += sums.sum(sum => Int(sum))
+  }
+
+  total
+}
+
+inline fn add_weights(edit sums: [u32; 32], bits: u32, weights: [u16]) {
+  require weights.size == 32
+
+  var picked = [u32(0); 32]
+  for k in 0..32 { picked[k] = u32(weights[k]) }
+  for k in 0..32 {
+    sums[k] = sums[k] +% if (bits >> k) & 1 != 0 { picked[k] } else { 0 }
+  }
+}
+
 // Returns up to `limit` of the numbers that both have, from the highest down.
 pub fn Bitmap.last_common(self, other: Bitmap, limit: Size) -> List<u32> {
   var found = List<u32>()

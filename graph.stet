@@ -1,18 +1,9 @@
 // Which terms have shared a paper, and what each is worth as a bridge.
 import parallel
-import sorted/numbers
-import ./bitmap { Bitmap, Tally }
+import ./bitmap { Tally }
 import ./catalog { Catalog }
+import ./meetings
 import ./neighbors { Neighbors }
-
-// Enough parts to keep all cores busy, and few enough that each can afford a table of every term.
-const part_count = 64
-
-// How many papers ahead to ask for memory, since a term's papers are scattered.
-const lookahead = 12
-
-// Sorting one paper's terms takes about as long as reading this many terms' marks.
-const terms_per_sorted_paper = 4096
 
 pub type Graph {
   // The other terms that share a paper with each term.
@@ -30,18 +21,12 @@ pub type Graph {
 }
 
 pub fn Graph.new(catalog: Catalog) -> Graph {
-  paper_counts: List<Size> = catalog.papers.map(papers => papers.size)
-  var neighbors = List.filled(catalog.term_count(), Neighbors.sparse([]))
-  bounds = even_bounds(paper_counts)
-  parallel.parts(edit neighbors, bounds, (part, edit lists) => {
-    var marks = List.filled(64 * bitmap.words_for(catalog.term_count()), u8(0))
-    for k, edit list in lists {
-      list = neighbors_of(catalog, u32(bounds[part] + k), edit marks)
-    }
-  })
+  neighbors = meetings.neighbors_of_all(catalog)
+  weights = catalog.papers.map(papers => bridge_weight(papers.size, catalog.paper_count()))
 
-  weights = paper_counts.map(count => bridge_weight(count, catalog.paper_count()))
-  reach = parallel.map(neighbors, each => each.list().sum(term => Int(weights[term])))
+  // A bitmap has a few more bits than there are terms.
+  padded = weights + List.filled(64 * bitmap.words_for(weights.size) - weights.size, u16(0))
+  reach = parallel.map(neighbors, each => each.total(padded))
   lightest_in_word = List.filled_by(bitmap.words_for(weights.size), word => {
     weights[min(64 * word, weights.size - 1)]
   })
@@ -77,48 +62,4 @@ fn bridge_weight(papers_with_term: Size, all_papers: Size) -> u16 {
 
   bits = (F64(all_papers + 1) / F64(papers_with_term)).log2()
   u16((1000.0 * bits).ceil().to_int() else panic("the logarithm of a positive number is finite"))
-}
-
-// Cuts the terms into runs that have about the same number of papers.
-fn even_bounds(paper_counts: [Size]) -> List<Int> {
-  share = paper_counts.sum().ceil_div(part_count)
-  var bounds: List<Int> = [0], filled = 0
-  for term, count in paper_counts {
-    filled += count
-    if filled >= share or term == paper_counts.size - 1 {
-      bounds.push(term + 1)
-      filled = 0
-    }
-  }
-
-  bounds
-}
-
-// `marks` has a byte for each bit of a bitmap, and starts and ends all zero.
-fn neighbors_of(catalog: Catalog, term: u32, edit marks: [u8]) -> Neighbors {
-  papers = catalog.papers[term]
-  if papers.size < catalog.term_count() / terms_per_sorted_paper {
-    var beside = papers.flat_map(paper => copy catalog.terms_of(paper))
-    beside.retain(other => other != term)
-    numbers.sort_u32s(edit beside)
-    beside.dedup()
-    beside.shrink_to_fit()
-    return Neighbors.of(beside, catalog.term_count())
-  }
-
-  mark_terms(catalog.tags, catalog.starts, papers, edit marks)
-  marks[term] = 0
-  Neighbors.of_bitmap(Bitmap.take_marks(edit marks), catalog.term_count())
-}
-
-simd fn mark_terms(tags: [u32], starts: [Size], papers: [u32], edit marks: [u8]) {
-  for at, paper in papers {
-    if papers.get(at + 2 * lookahead) is some(far) { starts.prefetch(far) }
-    if papers.get(at + lookahead) is some(near) {
-      tags.prefetch(starts[near])
-      tags.prefetch(starts[Int(near) + 1] - 1)
-    }
-
-    for term in tags[starts[paper]..starts[Int(paper) + 1]] { marks[term] = 255 }
-  }
 }

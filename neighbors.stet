@@ -49,6 +49,14 @@ pub fn Neighbors.has(self, term: u32) -> Bool {
   }
 }
 
+// Adds up the terms' entries in `weights`.
+pub fn Neighbors.total(self, weights: [u16]) -> Int {
+  match self {
+    :sparse(terms) => terms.sum(term => Int(weights[term]))
+    :dense(bits) => bits.total(weights)
+  }
+}
+
 // Counts the ascending `terms` that are among these, and adds up their `weights`.
 pub fn Neighbors.weigh(self, terms: [u32], weights: [u16]) -> Overlap {
   require weights.size == terms.size
