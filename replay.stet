@@ -60,22 +60,21 @@ pub fn papers_that_matter(trial: Replay, papers: [Paper]) -> List<read Paper> {
   if trial.outcomes.is_empty() { return [] }
 
   sieve = Sieve(trial.outcomes.map(each => (each.suggestion.first[..], each.suggestion.second[..])))
-  parallel
-    .filled_by(papers.size.ceil_div(batch_size), batch => {
-      var found = List<read Paper>()
-      part = papers.chunk_up_to(batch, batch_size)
-      for at, paper in part {
-        part.prefetch(at + 16)
-        if paper.date > trial.cutoff
-            and sieve.may_have_pair(paper.terms)
-            and trial.has_pair(paper) {
-          found.push(paper)
-        }
-      }
+  batches = parallel.filled_by(papers.size.ceil_div(batch_size), batch => {
+    var later = List<read Paper>()
+    for paper in papers.chunk_up_to(batch, batch_size) {
+      if paper.date > trial.cutoff { later.push(paper) }
+    }
 
-      found
-    })
-    .flatten()
+    var found = List<read Paper>()
+    for at in sieve.sift(later.map(paper => paper.terms[..])) {
+      if trial.has_pair(later[at]) { found.push(later[at]) }
+    }
+
+    found
+  })
+
+  batches.flatten()
 }
 
 fn Replay.has_pair(self, paper: Paper) -> Bool {

@@ -1,5 +1,6 @@
 // A quick test of whether a paper might have both terms of one of some pairs. It never wrongly says
 // no.
+import ./papers { prefetch_lists, prefetch_names }
 
 const place_bits = 11
 
@@ -28,21 +29,23 @@ pub fn Sieve.new(pairs: [(Str, Str)]) -> Sieve {
   Sieve { only_first, places }
 }
 
-pub fn Sieve.may_have_pair(self, terms: [Text]) -> Bool {
-  // Papers are usually made one after another, so what follows these is the next ones' terms.
-  if @only_first is some(first) {
-    for at in 0..terms.size by 2 { terms.prefetch(at + 64) }
-    if not terms.has(first) { return false }
+// Returns the positions of the lists of terms that might have a pair.
+pub simd fn Sieve.sift(self, lists: [[Text]]) -> List<Size> {
+  var passed = List<Size>()
+  for at, terms in lists {
+    prefetch_lists(lists, at)
+    if @only_first is some(first) {
+      if not terms.has(first) { continue }
+    } else {
+      prefetch_names(lists, at)
+    }
+
+    var seen: u64 = 0
+    for name in terms { seen |= @places[place_of(name.bytes)] }
+    if seen & (seen >> 32) != 0 { passed.push(at) }
   }
 
-  var seen: u64 = 0
-  for at, term in terms {
-    terms.prefetch(at + 48)
-    term.bytes.prefetch(1024)
-    seen |= @places[place_of(term.bytes)]
-  }
-
-  seen & (seen >> 32) != 0
+  passed
 }
 
 inline fn place_of(name: [u8]) -> Size {

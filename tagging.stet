@@ -1,6 +1,6 @@
 // Each paper's terms as slots in a vocabulary. Papers are numbered in the order that they arrived.
 import parallel
-import ./papers { Paper }
+import ./papers { Paper, prefetch_lists, prefetch_names }
 import ./vocabulary { Vocabulary }
 
 // How many papers a core takes at a time.
@@ -56,15 +56,13 @@ pub fn Tagging.of(papers: [read Paper], take starts: List<Size>) -> Tagging {
 // A name that the vocabulary lacks: its paper in the batch, its place there, and its tag.
 type Miss { paper: Size, term: Size, tag: Size }
 
-fn look_up(vocabulary: Vocabulary, papers: [read Paper], edit tags: [u32]) -> List<Miss> {
+simd fn look_up(vocabulary: Vocabulary, papers: [read Paper], edit tags: [u32]) -> List<Miss> {
   var misses = List<Miss>(), done: Size = 0
-  for at, paper in papers {
-    terms = paper.terms[..]
+  lists = papers.map(paper => paper.terms[..])
+  for at, terms in lists {
+    prefetch_lists(lists, at)
+    prefetch_names(lists, at)
     for term, edit tag in tags[done..done + terms.size] {
-      // Papers are usually made one after another, so what follows these is the next ones' terms.
-      terms.prefetch(term + 48)
-      terms[term].bytes.prefetch(1024)
-
       if vocabulary.find(terms[term]) is some(slot) {
         tag = slot
       } else {

@@ -13,7 +13,7 @@ const longest_name = 56
 const places_per_name = 4
 const most_places = 1 << 17
 
-pub type Vocabulary { slots: Map<Text, u32> = Map(), cache: List<Entry> = List.filled(16, free) }
+pub type Vocabulary { slots: Map<Text, u32> = Map(), cache: List<Entry> = List.filled(32, free) }
 
 // An entry fills one line of the processor's cache.
 type Entry { key: Key, middle: Middle, size: u32, slot: u32 }
