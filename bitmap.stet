@@ -12,6 +12,9 @@ const bit_positions: List<[u32; 8]> = List.filled_by(256, byte => positions_in(u
 
 pub type Bitmap { pub readonly words: List<u64>, pub readonly size: Size }
 
+// Two of these can be added in a 16-bit lane.
+pub type Weight = u16 where it < 1 << 15
+
 // Some numbers, and a total of their weights.
 pub data Tally { count: Int, weight: Int }
 
@@ -66,7 +69,7 @@ pub simd fn Bitmap.list(self) -> List<u32> {
 }
 
 // Adds up the weights of our numbers. `weights` has one for each bit.
-pub simd fn Bitmap.total(self, weights: [u16]) -> Int {
+pub simd fn Bitmap.total(self, weights: [Weight]) -> Int {
   require weights.size == 64 * @words.size
 
   var total = 0
@@ -74,24 +77,21 @@ pub simd fn Bitmap.total(self, weights: [u16]) -> Int {
     // A lane gets two weights for each word of the stretch, so its sum can't wrap.
     var sums = [u32(0); 32]
     for at in start..min(start + stretch_words, @words.size) {
-      add_weights(edit sums, u32.wrap(@words[at]), weights[64 * at..64 * at + 32])
-      add_weights(edit sums, u32(@words[at] >> 32), weights[64 * at + 32..64 * at + 64])
+      (low, high) = (u32.wrap(@words[at]), u32(@words[at] >> 32))
+      run = weights[64 * at..64 * at + 64]
+      var pairs = [u16(0); 32]
+      for k in 0..32 {
+        pairs[k] = (if (low >> k) & 1 != 0 { u16(run[k]) } else { 0 })
+          + (if (high >> k) & 1 != 0 { u16(run[32 + k]) } else { 0 })
+      }
+
+      for k in 0..32 { sums[k] = sums[k] +% u32(pairs[k]) }
     }
 
     total += sums.sum(sum => Int(sum))
   }
 
   total
-}
-
-inline fn add_weights(edit sums: [u32; 32], bits: u32, weights: [u16]) {
-  require weights.size == 32
-
-  var picked = [u32(0); 32]
-  for k in 0..32 { picked[k] = u32(weights[k]) }
-  for k in 0..32 {
-    sums[k] = sums[k] +% if (bits >> k) & 1 != 0 { picked[k] } else { 0 }
-  }
 }
 
 // Returns up to `limit` of the numbers that both have, from the highest down.

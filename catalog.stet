@@ -49,3 +49,8 @@ pub fn Catalog.name(self, term: u32) -> Str { @vocabulary.name(@slot_of_term[ter
 pub fn Catalog.terms_of(self, paper: u32) -> [u32] {
   @tags[@starts[paper]..@starts[Int(paper) + 1]]
 }
+
+pub inline fn Catalog.prefetch_terms(self, paper: u32) {
+  @tags.prefetch(@starts[paper])
+  @tags.prefetch(@starts[Int(paper) + 1] - 1)
+}

@@ -1,6 +1,6 @@
 // Which terms have shared a paper, and what each is worth as a bridge.
 import parallel
-import ./bitmap { Tally }
+import ./bitmap { Tally, Weight }
 import ./catalog { Catalog }
 import ./meetings
 import ./neighbors { Neighbors }
@@ -25,7 +25,8 @@ pub fn Graph.new(catalog: Catalog) -> Graph {
   weights = catalog.papers.map(papers => bridge_weight(papers.size, catalog.paper_count()))
 
   // A bitmap has a few more bits than there are terms.
-  padded = weights + List.filled(64 * bitmap.words_for(weights.size) - weights.size, u16(0))
+  var padded = weights.map(weight => Weight(weight))
+  padded.grow_to(64 * bitmap.words_for(weights.size), 0)
   reach = parallel.map(neighbors, each => each.total(padded))
   lightest_in_word = List.filled_by(bitmap.words_for(weights.size), word => {
     weights[min(64 * word, weights.size - 1)]

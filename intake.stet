@@ -3,7 +3,7 @@ import fnv
 import parallel
 import time { Date }
 import sorted/numbers
-import ./papers { Citation, Citations, Paper, date_code, starts_of }
+import ./papers { Citation, Citations, Paper, date_code, dated, starts_of }
 import ./records { BadPaper, Records, max_count }
 import ./tagging { Tagging }
 
@@ -18,16 +18,9 @@ const group_bits = 6
 pub fn up_to(papers: [Paper], cutoff: Date) -> List<read Paper> {
   tested claim result.map(paper => copy paper) == papers.filter(paper => paper.date <= cutoff)
 
-  parallel
-    .filled_by(papers.size.ceil_div(batch_size), batch => {
-      var past = List<read Paper>()
-      for paper in papers.chunk_up_to(batch, batch_size) {
-        if paper.date <= cutoff { past.push(paper) }
-      }
-
-      past
-    })
-    .flatten()
+  batches =
+    parallel.map(papers.chunks(batch_size).list(), batch => dated(batch, date => date <= cutoff))
+  batches.flatten()
 }
 
 // The caller's own papers can be cited for as long as they're borrowed, with nothing copied.

@@ -25,7 +25,7 @@ type Cell = [u16; 16]
 const narrow_terms = 1 << 16
 
 // Each part needs a table of every term, so there are only enough to keep the cores busy.
-const paper_parts = 8
+const paper_parts = 16
 const term_parts = 64
 const smallest_part = 1 << 14
 
@@ -146,6 +146,7 @@ simd fn mark_those_that_met(commons: [CommonSet], common: u32, edit marks: [u8])
 simd fn mark_terms(catalog: Catalog, cells: [Cell], papers: [u32], edit marks: [u8]) {
   require marks.size >= narrow_terms
 
+  var unpacked = List<u32>()
   for paper in papers.first_items(lookahead) { cells.prefetch(paper) }
   for at, paper in papers {
     if papers.get(at + lookahead) is some(ahead) { cells.prefetch(ahead) }
@@ -153,6 +154,14 @@ simd fn mark_terms(catalog: Catalog, cells: [Cell], papers: [u32], edit marks: [
     if cells[paper][cell_terms] == 0 {
       for lane in 0..cell_terms { marks[cells[paper][lane]] = 255 }
     } else {
+      catalog.starts.prefetch(paper)
+      unpacked.push(paper)
+    }
+  }
+
+  for batch in unpacked.chunks(lookahead) {
+    for paper in batch { catalog.prefetch_terms(paper) }
+    for paper in batch {
       for term in catalog.terms_of(paper) { marks[term] = 255 }
     }
   }

@@ -1,5 +1,5 @@
 // The ascending list of the terms that have shared a paper with one term.
-import ./bitmap { Bitmap }
+import ./bitmap { Bitmap, Weight }
 import ./intersect { Overlap }
 
 // A list is stored as bits if it has one term in this many, and fills a vector. The bits may then
@@ -50,7 +50,7 @@ pub fn Neighbors.has(self, term: u32) -> Bool {
 }
 
 // Adds up the terms' entries in `weights`.
-pub fn Neighbors.total(self, weights: [u16]) -> Int {
+pub fn Neighbors.total(self, weights: [Weight]) -> Int {
   match self {
     :sparse(terms) => terms.sum(term => Int(weights[term]))
     :dense(bits) => bits.total(weights)

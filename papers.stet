@@ -64,3 +64,17 @@ pub inline fn prefetch_names(lists: [[Text]], at: Size) {
   terms = lists.get(at + 3) else return
   for name in terms { name.bytes.prefetch(0) }
 }
+
+// Returns the papers whose dates are wanted, in order.
+pub inline fn dated(all: [Paper], is_wanted: fn(Date) -> Bool) -> List<read Paper> {
+  from all
+
+  var chosen = List<read Paper>()
+  chosen.reserve(all.size)
+  for at, paper in all {
+    all.prefetch(at + 24)
+    if is_wanted(paper.date) { chosen.push(paper) }
+  }
+
+  chosen
+}

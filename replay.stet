@@ -2,7 +2,7 @@
 import parallel
 import time { Date }
 import ./network { Suggestion }
-import ./papers { Citation, Paper }
+import ./papers { Citation, Paper, dated }
 import ./sieve { Sieve }
 
 // How many papers a core takes at a time.
@@ -61,11 +61,7 @@ pub fn papers_that_matter(trial: Replay, papers: [Paper]) -> List<read Paper> {
 
   sieve = Sieve(trial.outcomes.map(each => (each.suggestion.first[..], each.suggestion.second[..])))
   batches = parallel.filled_by(papers.size.ceil_div(batch_size), batch => {
-    var later = List<read Paper>()
-    for paper in papers.chunk_up_to(batch, batch_size) {
-      if paper.date > trial.cutoff { later.push(paper) }
-    }
-
+    later = dated(papers.chunk_up_to(batch, batch_size), date => date > trial.cutoff)
     var found = List<read Paper>()
     for at in sieve.sift(later.map(paper => paper.terms[..])) {
       if trial.has_pair(later[at]) { found.push(later[at]) }
