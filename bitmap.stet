@@ -140,6 +140,15 @@ inline fn tally_missing(ours: [u64], theirs: [u64], weights: [u16]) -> Tally {
   Tally { count, weight }
 }
 
+// Pushes the position of each bit that's set, counting from `first`.
+pub inline fn push_positions(edit numbers: List<u32>, word: u64, first: Size) {
+  var rest = word
+  while rest != 0 {
+    numbers.push(u32(first + rest.trailing_zeros()))
+    rest &= rest - 1
+  }
+}
+
 fn positions_in(byte: u8) -> [u32; 8] {
   var positions = [u32(0); 8], found = 0
   for bit in 0..8 {

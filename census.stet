@@ -175,11 +175,7 @@ inline fn add_bits(edit sum: u64, a: u64, b: u64) -> u64 {
 inline fn Counters.full(self, first: Size) -> List<u32> {
   var found = List<u32>()
   for at, word in @planes.chunk(@top, @width) {
-    var rest = word
-    while rest != 0 {
-      found.push(u32(first + 64 * at + rest.trailing_zeros()))
-      rest &= rest - 1
-    }
+    bitmap.push_positions(edit found, word, first + 64 * at)
   }
 
   found

@@ -41,8 +41,8 @@ fn is_earlier(citations: any Citations, paper: u32, other: u32) -> Bool {
   date < other_date or (date == other_date and citations.id(paper) < citations.id(other))
 }
 
-// A false citation would be worse than a panic, so this looks at the paper's own tags and doesn't
-// trust the intersection.
+// A false citation would be worse than a panic, so this doesn't trust the intersection, and looks
+// the paper up under both terms with a plain search.
 fn cite(
   catalog: Catalog,
   citations: any Citations,
@@ -52,12 +52,17 @@ fn cite(
   other: u32,
 ) -> Citation {
   claim result == citations.citation(paper) and result.date <= cutoff
-  claim catalog.terms_of(paper).has(term) and catalog.terms_of(paper).has(other)
+  claim catalog.papers[term].has(paper) and catalog.papers[other].has(paper)
 
-  tags = catalog.terms_of(paper)
-  if not (tags.has(term) and tags.has(other)) { panic("a cited paper has both terms") }
+  if not (is_listed(catalog.papers[term], paper) and is_listed(catalog.papers[other], paper)) {
+    panic("a cited paper has both terms")
+  }
 
   citation = citations.citation(paper)
   if citation.date > cutoff { panic("a cited paper is dated by the cutoff") }
   citation
+}
+
+fn is_listed(papers: [u32], paper: u32) -> Bool {
+  papers.get(papers.partition_point(other => other < paper)) == paper
 }

@@ -2,8 +2,10 @@
 import parallel
 import ./bitmap { Tally, Weight }
 import ./catalog { Catalog }
+import ./digest { Digest }
 import ./meetings
 import ./neighbors { Neighbors }
+import ./tagging { Tagging }
 
 pub type Graph {
   // The other terms that share a paper with each term.
@@ -20,9 +22,9 @@ pub type Graph {
   most_from: List<Tally>,
 }
 
-pub fn Graph.new(catalog: Catalog) -> Graph {
-  neighbors = meetings.neighbors_of_all(catalog)
-  weights = catalog.papers.map(papers => bridge_weight(papers.size, catalog.paper_count()))
+pub fn Graph.new(catalog: Catalog, take tagging: Tagging) -> Graph {
+  neighbors = meetings.neighbors_of_all(catalog, Digest(tagging, catalog.term_of_slot))
+  weights = catalog.papers.map(papers => bridge_weight(papers.size, catalog.paper_count))
 
   // A bitmap has a few more bits than there are terms.
   var padded = weights.map(weight => Weight(weight))

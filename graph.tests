@@ -1,24 +1,25 @@
-import ./samples { paper, random_papers, catalog_of }
+import ./samples { paper, random_papers, catalog_of, graph_of }
 
 fn names_in(catalog: Catalog) -> List<Text> {
   List.filled_by(catalog.term_count(), term => copy catalog.name(u32(term)))
 }
 
 test "terms are numbered from the most papers to the fewest, and then by name" {
-  catalog = catalog_of([paper("1", "1980-01-01", "z b"), paper("2", "1980-01-01", "a z")])
-  graph = Graph(catalog)
+  papers = [paper("1", "1980-01-01", "z b"), paper("2", "1980-01-01", "a z")]
+  catalog = catalog_of(papers)
+  graph = graph_of(papers)
   expect names_in(catalog) == ["z", "a", "b"]
   expect graph.neighbors.map(each => each.list()) == [[1, 2], [0], [0]]
   expect graph.weights == [585, 1585, 1585]
   expect graph.reach == [3170, 585, 585]
 }
 
-test "no papers make an empty graph" { expect Graph(catalog_of([])).neighbors.is_empty() }
+test "no papers make an empty graph" { expect graph_of([]).neighbors.is_empty() }
 
 test "a term's neighbors are the other terms on its papers, in order" (seed: u64) {
   papers = random_papers(seed, 60, 90)
   catalog = catalog_of(papers)
-  graph = Graph(catalog)
+  graph = graph_of(papers)
   names = names_in(catalog)
   for term, name in names {
     beside = papers.filter(each => each.terms.has(name)).flat_map(each => each.terms)
@@ -32,7 +33,7 @@ test "a rare term among very many has the same neighbors" {
   papers.push(paper("x", "1980-01-01", "t7 rare hub rare t7"))
   catalog = catalog_of(papers)
   expect names_in(catalog)[..3] == ["hub", "t7", "rare"]
-  expect Graph(catalog).neighbors[1..4].map(each => each.list()) == [[0, 2], [0, 1], [0]]
+  expect graph_of(papers).neighbors[1..4].map(each => each.list()) == [[0, 2], [0, 1], [0]]
 }
 
 test bridge_weight {

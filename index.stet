@@ -36,7 +36,7 @@ pub fn Index.of(papers: [Paper], cutoff: Date) -> Index fails BadPaper {
 
 pub fn Index.cutoff(self) -> Date { @network.cutoff }
 
-pub fn Index.paper_count(self) -> Size { @network.catalog.paper_count() }
+pub fn Index.paper_count(self) -> Size { @network.catalog.paper_count }
 
 // Every term, from the one with the most papers to the one with the fewest, and then by name.
 pub fn Index.terms(self) -> List<Text> {

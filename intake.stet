@@ -49,7 +49,7 @@ fn tag_if_sound(papers: [read Paper]) -> Tagging? {
   if not are_ids_sound(papers) { return none }
 
   tagged = Tagging.of(papers, starts)
-  if tagged.vocabulary.has_blank() { none } else { tagged }
+  if tagged.vocabulary.slots.any((name, _) => name.is_blank()) { none } else { tagged }
 }
 
 // Whether no id is blank, and no two have the same hash.

@@ -49,7 +49,7 @@ pub type Network { pub readonly cutoff: Date, pub readonly catalog: Catalog, gra
 
 pub fn Network.new(cutoff: Date, take tagging: Tagging) -> Network {
   catalog = Catalog(tagging)
-  Network { cutoff, graph: Graph(catalog), catalog }
+  Network { cutoff, graph: Graph(catalog, tagging), catalog }
 }
 
 pub fn Network.find(self, name: Str) -> u32 fails UnknownTerm {

@@ -2,7 +2,7 @@
 // tests compare the ranking with one that scores every pair by a plain merge.
 import random
 import ./merge
-import ./samples { paper, random_papers, catalog_of }
+import ./samples { paper, random_papers, graph_of }
 
 type PlainGraph { neighbors: List<List<u32>>, weights: List<u16> }
 
@@ -38,19 +38,19 @@ fn expect_plain_rankings(graph: Graph, limit: Size, min_bridges: Positive) {
 
 test "no better link is passed over" (seed: u64, limit: u8, min_bridges: u8) {
   set_time_limit(120s)
-  graph = Graph(catalog_of(random_papers(seed, 600, 300)))
+  graph = graph_of(random_papers(seed, 600, 300))
   expect_plain_rankings(graph, limit, 1 + min_bridges % 4)
 }
 
 test "a dense literature" {
   for seed in 0..6 {
-    expect_plain_rankings(Graph(catalog_of(random_papers(u64(seed), 2000, 60))), 5, 2)
+    expect_plain_rankings(graph_of(random_papers(u64(seed), 2000, 60)), 5, 2)
   }
 }
 
 test "few pairs have enough bridges" (seed: u64, limit: u8, min_bridges: u8) {
   set_time_limit(120s)
-  graph = Graph(catalog_of(random_papers(seed, 1500, 200)))
+  graph = graph_of(random_papers(seed, 1500, 200))
   expect_plain_rankings(graph, limit, 5 + min_bridges % 60)
 }
 
@@ -64,18 +64,18 @@ test "a sparse literature with many terms" {
     )
   })
 
-  expect_plain_rankings(Graph(catalog_of(papers)), 10, 2)
+  expect_plain_rankings(graph_of(papers), 10, 2)
 }
 
 test "ties are settled the same way across rounds" {
   ring = List.filled_by(300, n => paper("{n}", "1980-01-01", "t{n} t{(n + 1) % 300}"))
-  expect_plain_rankings(Graph(catalog_of(ring)), each(0, 1, 7, 200, 1000), 1)
+  expect_plain_rankings(graph_of(ring), each(0, 1, 7, 200, 1000), 1)
 }
 
 test "the best link can be between the last two terms" {
   var papers = List.filled_by(600, n => paper("{n}", "1980-01-01", "hub t{n % 300}"))
   papers.push(paper("y", "1980-01-01", "y t1 t2 u"))
   papers.push(paper("z", "1980-01-01", "z t1 t2 u"))
-  graph = Graph(catalog_of(papers))
+  graph = graph_of(papers)
   expect best_overall(graph, 1, 2).map(link => (link.first, link.second)) == [(303, 302)]
 }

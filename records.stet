@@ -48,7 +48,7 @@ pub fn Records.add(edit self, paper: Paper) fails BadPaper {
   if paper.id.is_blank() { fail :blank_id }
   if @ids.has(paper.id) { fail :repeated_id(paper.id) }
   if paper.terms.any(term => term.is_blank()) { fail :blank_term(paper.id) }
-  if @shelf.count() >= max_count or @tagging.vocabulary.count() + paper.terms.size > max_count {
+  if @shelf.count() >= max_count or @tagging.vocabulary.slots.size + paper.terms.size > max_count {
     fail :index_full
   }
 

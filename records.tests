@@ -14,7 +14,7 @@ test "a paper is listed under each of its terms, once" {
   catalog = Catalog(records.tagging)
   expect ["blood", "cold", "oil"].map(name => catalog.find(name)) == [0, 1, 2]
   expect catalog.papers == [[0, 1], [1], [0]]
-  expect catalog.terms_of(0) == [2, 0] and catalog.terms_of(2).is_empty()
+  expect records.tagging.tags == [0, 1, 2, 1, 2] and records.tagging.starts == [0, 2, 5, 5]
   expect "{records.shelf.citation(0)}" == "p1 (1980-01-01) On oil blood"
 }
 

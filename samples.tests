@@ -2,6 +2,7 @@
 import random
 import time { Date }
 import ./catalog { Catalog }
+import ./graph { Graph }
 import ./papers { Paper }
 import ./tagging { Tagging }
 
@@ -30,8 +31,12 @@ pub fn random_papers(seed: u64, max_papers: Int, max_terms: Int) -> List<Paper> 
   papers
 }
 
-pub fn catalog_of(papers: [Paper]) -> Catalog {
+pub fn tagging_of(papers: [Paper]) -> Tagging {
   var tagging = Tagging()
   for each in papers { tagging.add(each.terms) }
-  Catalog(tagging)
+  tagging
 }
+
+pub fn catalog_of(papers: [Paper]) -> Catalog { Catalog(tagging_of(papers)) }
+
+pub fn graph_of(papers: [Paper]) -> Graph { Graph(catalog_of(papers), tagging_of(papers)) }

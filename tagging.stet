@@ -76,6 +76,4 @@ simd fn look_up(vocabulary: Vocabulary, papers: [read Paper], edit tags: [u32]) 
   misses
 }
 
-pub fn Tagging.into_parts(take self) -> (Vocabulary, List<u32>, List<Size>) {
-  (take @vocabulary, take @tags, take @starts)
-}
+pub fn Tagging.paper_count(self) -> Size { @starts.size - 1 }

@@ -13,7 +13,10 @@ const longest_name = 56
 const places_per_name = 4
 const most_places = 1 << 17
 
-pub type Vocabulary { slots: Map<Text, u32> = Map(), cache: List<Entry> = List.filled(32, free) }
+pub type Vocabulary {
+  pub readonly slots: Map<Text, u32> = Map(),
+  cache: List<Entry> = List.filled(32, free),
+}
 
 // An entry fills one line of the processor's cache.
 type Entry { key: Key, middle: Middle, size: u32, slot: u32 }
@@ -32,12 +35,6 @@ const free = Entry {
 }
 
 pub fn Vocabulary.new() -> Vocabulary { Vocabulary {} }
-
-pub fn Vocabulary.count(self) -> Size { @slots.size }
-
-pub fn Vocabulary.name(self, slot: u32) -> Str { @slots.key_at(slot) }
-
-pub fn Vocabulary.has_blank(self) -> Bool { @slots.any((name, _) => name.is_blank()) }
 
 pub inline fn Vocabulary.find(self, name: Str) -> u32? {
   key = key_of(name.bytes)

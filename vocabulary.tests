@@ -5,9 +5,9 @@ fn expect_numbered_in_order(names: [Text]) {
     expect vocabulary.intern(name) == plain.get_or_insert(name, u32(plain.size))
   }
 
-  expect vocabulary.count() == plain.size
+  expect vocabulary.slots.size == plain.size
   for name, slot in plain {
-    expect vocabulary.find(name) == slot and vocabulary.name(slot) == name
+    expect vocabulary.find(name) == slot and vocabulary.slots.key_at(slot) == name
   }
 }
 
