@@ -12,6 +12,7 @@ const batch_size = 4096
 
 // Paper p's record is bytes[starts[p]..starts[p + 1]].
 pub type Shelf { bytes: List<u8> = [], starts: List<Size> = [0] }
+  claim @starts.last() == @bytes.size
 
 pub fn Shelf.new() -> Shelf { Shelf {} }
 
