@@ -12,9 +12,6 @@ const bit_positions: List<[u32; 8]> = List.filled_by(256, byte => positions_in(u
 
 pub type Bitmap { pub readonly words: List<u64>, pub readonly size: Size }
 
-// Two of these can be added in a 16-bit lane.
-pub type Weight = u16 where it < 1 << 15
-
 // Some numbers, and a total of their weights.
 pub data Tally { count: Int, weight: Int }
 
@@ -68,29 +65,12 @@ pub simd fn Bitmap.list(self) -> List<u32> {
   numbers
 }
 
-// Adds up the weights of our numbers. `weights` has one for each bit.
-pub simd fn Bitmap.total(self, weights: [Weight]) -> Int {
-  require weights.size == 64 * @words.size
+// Adds up our numbers' weights, where each weighs as much as its word's entry in `weights`.
+pub simd fn Bitmap.total(self, weights: [u16]) -> Int {
+  require weights.size == @words.size
 
   var total = 0
-  for start in 0..@words.size by stretch_words {
-    // A lane gets two weights for each word of the stretch, so its sum can't wrap.
-    var sums = [u32(0); 32]
-    for at in start..min(start + stretch_words, @words.size) {
-      (low, high) = (u32.wrap(@words[at]), u32(@words[at] >> 32))
-      run = weights[64 * at..64 * at + 64]
-      var pairs = [u16(0); 32]
-      for k in 0..32 {
-        pairs[k] = (if (low >> k) & 1 != 0 { u16(run[k]) } else { 0 })
-          + (if (high >> k) & 1 != 0 { u16(run[32 + k]) } else { 0 })
-      }
-
-      for k in 0..32 { sums[k] = sums[k] +% u32(pairs[k]) }
-    }
-
-    total += sums.sum(sum => Int(sum))
-  }
-
+  for at, word in @words { total += word.count_ones() * weights[at] }
   total
 }
 

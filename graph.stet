@@ -1,6 +1,6 @@
 // Which terms have shared a paper, and what each is worth as a bridge.
 import parallel
-import ./bitmap { Tally, Weight }
+import ./bitmap { Tally }
 import ./catalog { Catalog }
 import ./digest { Digest }
 import ./meetings
@@ -11,11 +11,12 @@ pub type Graph {
   // The other terms that share a paper with each term.
   pub readonly neighbors: List<Neighbors>,
 
-  // A higher term never weighs less. So the first term in a bitmap's word is its lightest.
+  // A higher term never weighs less. So the last term in a bitmap's word is its heaviest.
   pub readonly weights: List<u16>,
-  pub readonly lightest_in_word: List<u16>,
+  pub readonly heaviest_in_word: List<u16>,
 
-  // The total weight of each term's neighbors. No pair that has the term can score more.
+  // The total weight of each term's neighbors, where those in a bitmap count as the heaviest in
+  // their word. No pair that has the term can score more.
   pub readonly reach: List<Int>,
 
   // The most that any term from this one on has.
@@ -25,17 +26,17 @@ pub type Graph {
 pub fn Graph.new(catalog: Catalog, take tagging: Tagging) -> Graph {
   neighbors = meetings.neighbors_of_all(catalog, Digest(tagging, catalog.term_of_slot))
   weights = catalog.papers.map(papers => bridge_weight(papers.size, catalog.paper_count))
+  heaviest_in_word = List.filled_by(bitmap.words_for(weights.size), word => {
+    weights[min(64 * word + 63, weights.size - 1)]
+  })
 
-  // A bitmap has a few more bits than there are terms.
-  var padded = weights.map(weight => Weight(weight))
-  padded.grow_to(64 * bitmap.words_for(weights.size), 0)
-  reach = parallel.map(neighbors, each => each.total(padded))
-  lightest_in_word = List.filled_by(bitmap.words_for(weights.size), word => {
-    weights[min(64 * word, weights.size - 1)]
+  reach = parallel.map(neighbors, each => match each {
+    :sparse(terms) => terms.sum(term => Int(weights[term]))
+    :dense(bits) => bits.total(heaviest_in_word)
   })
 
   most_from = most_from_each(neighbors, reach)
-  Graph { neighbors, weights, lightest_in_word, reach, most_from }
+  Graph { neighbors, weights, heaviest_in_word, reach, most_from }
 }
 
 // No term from the result on has both this much reach and this many neighbors.

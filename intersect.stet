@@ -2,6 +2,7 @@
 //
 // Every list has to be ascending, with no repeats. That isn't tested here, since the test would
 // cost as much as the intersection.
+import masks
 import ./merge
 
 // Eight u32s fill an AVX2 vector.
@@ -13,6 +14,9 @@ const lopsided = 16
 
 // How many numbers are searched for at once.
 const searches = 32
+
+// A search ends by comparing its number with a block of this many.
+const last_block = 16
 
 pub data Overlap { count: Int, weight: Int }
 
@@ -129,16 +133,29 @@ inline fn each_found(short: [u32], long: [u32], visit: fn(Size, Size)) {
     // Each number can only be among the `span` from its entry in `lows`.
     var span = long.size - start
     lows.fill(start)
-    while span > 1 {
+    while span > last_block {
       half = span / 2
-      for k, number in wanted { lows[k] += half * Int(long[lows[k] + half] <= number) }
+      for k, number in wanted {
+        lows[k] = if long[lows[k] + half] <= number { lows[k] + half } else { lows[k] }
+      }
+
       span -= half
     }
 
     for k, number in wanted {
-      if long[lows[k]] == number { visit(first + k, lows[k]) }
+      if position_near(long, lows[k], number) is some(at) { visit(first + k, at) }
     }
 
     start = lows[wanted.size - 1]
   }
+}
+
+// Looks for a number that can only be in the block that starts at `low`.
+inline fn position_near(numbers: [u32], low: Size, wanted: u32) -> Int? {
+  if numbers.size < last_block { return numbers.find(wanted) }
+
+  start = min(low, numbers.size - last_block)
+  block = numbers[start..start + last_block]
+  hits = masks.bitmask_x16(k => block[k] == wanted)
+  if hits == 0 { none } else { start + hits.trailing_zeros() }
 }

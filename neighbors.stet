@@ -1,5 +1,5 @@
 // The ascending list of the terms that have shared a paper with one term.
-import ./bitmap { Bitmap, Weight }
+import ./bitmap { Bitmap }
 import ./intersect { Overlap }
 
 // A list is stored as bits if it has one term in this many, and fills a vector. The bits may then
@@ -46,14 +46,6 @@ pub fn Neighbors.has(self, term: u32) -> Bool {
   match self {
     :sparse(terms) => terms.get(terms.partition_point(other => other < term)) == term
     :dense(bits) => bits.has(term)
-  }
-}
-
-// Adds up the terms' entries in `weights`.
-pub fn Neighbors.total(self, weights: [Weight]) -> Int {
-  match self {
-    :sparse(terms) => terms.sum(term => Int(weights[term]))
-    :dense(bits) => bits.total(weights)
   }
 }
 

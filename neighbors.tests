@@ -1,5 +1,4 @@
 import random
-import ./bitmap
 import ./merge
 
 // From no terms to nearly all of them.
@@ -23,9 +22,6 @@ test "either form answers as its list would" (seed: u64, limit: u8) {
   right = any_terms(edit rng, term_count)
   ours = Neighbors.of(right, term_count)
   expect ours.list() == right and ours.count() == right.size
-
-  all_weights = List.filled_by(64 * bitmap.words_for(term_count), _ => Weight(rng.below(1 << 15)))
-  expect ours.total(all_weights) == right.sum(term => Int(all_weights[term]))
 
   shared = merge.common(left, right)
   weights = left.map(_ => u16(rng.below(1 << 16)))

@@ -48,7 +48,7 @@ pub fn Source.strangers(self, graph: Graph, start: Size, end: Size, bar: Bar) ->
   (rarest, needed) = @telling_bridges(graph, bar)
   met = @neighbors.partition_point(term => term < last)
     - @neighbors.partition_point(term => term < start)
-  cost_of_trying_all = (last - start - met) * min(@neighbors.size, graph.lightest_in_word.size) / 2
+  cost_of_trying_all = (last - start - met) * min(@neighbors.size, graph.heaviest_in_word.size) / 2
   cost_of_census = rarest.size * (census_overhead + (last - start) / 64)
   var found = if cost_of_census < cost_of_trying_all {
     census.frequent(graph.neighbors, rarest, needed, start, last)
@@ -103,7 +103,7 @@ pub fn Source.hope(self, graph: Graph, second: u32, bar: Bar) -> Hopeful? {
 
   if graph.neighbors[lesser] is :dense(ours) and graph.neighbors[greater] is :dense(theirs) {
     spare = Tally { count: ours.size - bar.bridge_count, weight: graph.reach[lesser] - bar.score }
-    lost = try ours.shortfall(theirs, graph.lightest_in_word, spare)
+    lost = try ours.shortfall(theirs, graph.heaviest_in_word, spare)
     return Hopeful { first: @term, second, ceiling: graph.reach[lesser] - lost.weight }
   }
 

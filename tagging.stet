@@ -41,9 +41,9 @@ pub fn Tagging.of(papers: [read Paper], take starts: List<Size>) -> Tagging {
     })
 
     for batch, misses in unknown {
-      for miss in misses {
-        name = wave[batch * batch_size + miss.paper].terms[miss.term]
-        tags[bounds[batch] + miss.tag] = vocabulary.intern(name)
+      for at, miss in misses {
+        if misses.get(at + 8) is some(ahead) { vocabulary.prefetch(ahead.name) }
+        tags[bounds[batch] + miss.tag] = vocabulary.intern(miss.name)
       }
     }
 
@@ -53,8 +53,8 @@ pub fn Tagging.of(papers: [read Paper], take starts: List<Size>) -> Tagging {
   Tagging { vocabulary, tags, starts }
 }
 
-// A name that the vocabulary lacks: its paper in the batch, its place there, and its tag.
-type Miss { paper: Size, term: Size, tag: Size }
+// A name that the vocabulary lacks, and which of the batch's tags it's for.
+type Miss { name: Text, tag: Size }
 
 simd fn look_up(vocabulary: Vocabulary, papers: [read Paper], edit tags: [u32]) -> List<Miss> {
   var misses = List<Miss>(), done: Size = 0
@@ -66,7 +66,7 @@ simd fn look_up(vocabulary: Vocabulary, papers: [read Paper], edit tags: [u32]) 
       if vocabulary.find(terms[term]) is some(slot) {
         tag = slot
       } else {
-        misses.push(Miss { paper: at, term, tag: done + term })
+        misses.push(Miss { name: terms[term], tag: done + term })
       }
     }
 

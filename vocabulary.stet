@@ -43,6 +43,11 @@ pub inline fn Vocabulary.find(self, name: Str) -> u32? {
   @find_away(name, home)
 }
 
+// Says that the name will soon be looked up.
+pub fn Vocabulary.prefetch(self, name: Str) {
+  @cache.prefetch(hash(key_of(name.bytes), name.size) & (@cache.size - 1))
+}
+
 fn Vocabulary.find_away(self, name: Str, home: Size) -> u32? {
   hint.no_inline()
   if @cache[home ^ 1].is_for(name.bytes, key_of(name.bytes)) { return @cache[home ^ 1].slot }
