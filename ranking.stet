@@ -45,6 +45,8 @@ pub fn best_overall(graph: Graph, limit: Size, min_bridges: Positive) -> List<Li
   term_count = graph.neighbors.size
   for start in 0..term_count by round_size {
     bar = ranking.bar()
+    if start >= graph.end_of_terms_with(bar.score, bar.bridge_count) { break }
+
     hopefuls = parallel.filled_by(min(round_size, term_count - start), offset => {
       hopefuls_below(graph, u32(start + offset), bar)
     })

@@ -104,12 +104,25 @@ pub fn Source.hope(self, graph: Graph, second: u32, bar: Bar) -> Hopeful? {
   if graph.neighbors[lesser] is :dense(ours) and graph.neighbors[greater] is :dense(theirs) {
     spare = Tally { count: ours.size - bar.bridge_count, weight: graph.reach[lesser] - bar.score }
     lost = try ours.shortfall(theirs, graph.heaviest_in_word, spare)
-    return Hopeful { first: @term, second, ceiling: graph.reach[lesser] - lost.weight }
+    ceiling = graph.reach[lesser] - lost.weight - excess(graph, ours.words[0] & theirs.words[0])
+    return if ceiling < bar.score { none } else { Hopeful { first: @term, second, ceiling } }
   }
 
   link = @link(graph, second)
   if link.score < bar.score or link.bridge_count < bar.bridge_count { return none }
   Hopeful { first: @term, second, ceiling: link.score }
+}
+
+// How much too high it is to count some terms of the first word as its heaviest. The commonest
+// terms differ far more in weight than those of any other word.
+fn excess(graph: Graph, word: u64) -> Int {
+  var rest = word, total = 0
+  while rest != 0 {
+    total += graph.heaviest_in_word[0] - graph.weights[rest.trailing_zeros()]
+    rest &= rest - 1
+  }
+
+  total
 }
 
 // Scores the pair exactly, by intersecting the two lists of neighbors.
