@@ -70,11 +70,15 @@ simd fn count_strip(
   end: Size,
 ) -> List<u32> {
   var counters = Counters.new(end - start, needed), rows = List<[u64]>()
-  for at in chosen {
+  for k, at in chosen {
+    if chosen.get(k + 16) is some(far) { lists.prefetch(far) }
+    if chosen.get(k + 8) is some(near) and lists[near] is :sparse(terms) { terms.prefetch(0) }
+
     match lists[at] {
       :dense(bits) => rows.push(bits.words[start..end])
       :sparse(terms) => {
-        for term in terms[terms.partition_point(term => term < 64 * start)..] {
+        skipped = if start == 0 { 0 } else { terms.partition_point(term => term < 64 * start) }
+        for term in terms[skipped..] {
           if term >= 64 * end { break }
           counters.add_one(term - 64 * start)
         }
