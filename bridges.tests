@@ -153,6 +153,22 @@ test "a replay's outcomes are the first later papers with both terms" (seed: u64
   }
 }
 
+test "a replay's outcomes are those of observing every paper" (seed: u64, limit: u8) {
+  literature = random_papers(seed, 200, 40)
+  past = Index.of(literature, day("1982-12-31"))
+  options = Options { max_suggestions: limit, min_bridges: 1, max_bridges: 1 }
+  var trials = [replay_pairs(literature, 1982, options)].list()
+  for term in past.terms().last_items(2) {
+    trials.push(replay_term(literature, 1982, term, options))
+  }
+
+  for trial in trials {
+    var plain = Replay(past.cutoff(), trial.outcomes.map(each => each.suggestion))
+    for each in literature { plain.observe(each) }
+    expect trial.outcomes == plain.outcomes
+  }
+}
+
 test "neither later papers nor the order of arrival changes a suggestion" (
   seed: u64,
   noise: List<Paper>,

@@ -1,7 +1,7 @@
 // Runs the built package on a million papers, on real threads, and checks its answers against
 // the papers themselves.
 import time { Date }
-import ../bridges { Builder, Evidence, Index, Options, Suggestion }
+import ../bridges { Builder, Evidence, Index, Options, Replay, Suggestion }
 import ../bench/synthetic
 
 const paper_count = 1_000_000
@@ -17,14 +17,43 @@ fn main() {
   check(pairs.size == 50, "the whole literature has suggestions")
   check_pairs_against_terms(index, pairs)
 
+  min_bridges = pairs[10].bridge_count
+  few = index.suggest_pairs(Options { max_suggestions: 1000, min_bridges })
+  expected = pairs.filter(pair => pair.bridge_count >= min_bridges)
+  check(few.starts_with(expected) and few.size < 1000, "a high min_bridges leaves the same pairs")
+
   terms = index.terms()
   var found = pairs
   for rank in [300, 3000, 29_000] { found.append(index.suggest(terms[rank])) }
   check(found.size == 110, "each term has suggestions")
   check_against_papers(found)
+  check_whole_list(index, terms[3000])
 }
 
-// The search on all cores has to agree with the search for one term on one core.
+// What's done with a whole list on all cores has to agree with what's done a paper at a time.
+fn check_whole_list(index: Index, term: Str) {
+  papers = List.filled_by(paper_count, number => synthetic.paper(number, term_count))
+  check(Index.of(papers, cutoff) == index, "a list gives the same index as a builder")
+
+  var for_pairs = Replay(cutoff, index.suggest_pairs())
+  var for_term = Replay(cutoff, index.suggest(term))
+  for paper in papers {
+    for_pairs.observe(paper)
+    for_term.observe(paper)
+  }
+
+  check(for_pairs.confirmed_count() > 0 and for_term.confirmed_count() > 0, "some come true")
+  check(
+    bridges.replay_pairs(papers, cutoff.year).outcomes == for_pairs.outcomes,
+    "the pairs' replays agree",
+  )
+  check(
+    bridges.replay_term(papers, cutoff.year, term).outcomes == for_term.outcomes,
+    "the term's replays agree",
+  )
+}
+
+// The search of all pairs has to agree with the search for one term.
 fn check_pairs_against_terms(index: Index, pairs: [Suggestion]) {
   lowest = pairs[pairs.size - 1].score
   for term in index.terms().first_items(1000).chunks(5).map(chunk => chunk[0]) + [pairs[0].first] {
