@@ -36,10 +36,10 @@ pub fn Records.add(edit self, paper: Paper) fails BadPaper {
   claim @cutoff == old @cutoff
   claim if paper.date > @cutoff { succeeds and identical(self, old self) }
   claim if fails { identical(self, old self) }
+  claim if succeeds and paper.date <= @cutoff { @shelf.count() == old @shelf.count() + 1 }
   tested claim if succeeds and paper.date <= @cutoff {
-    @shelf.count() == old @shelf.count() + 1
-      and @shelf.citation(u32(@shelf.count() - 1))
-        == Citation { id: paper.id, title: paper.title, date: paper.date }
+    @shelf.citation(u32(@shelf.count() - 1))
+      == Citation { id: paper.id, title: paper.title, date: paper.date }
   }
 
   // This comes first, since even a refusal would let a later paper affect a replay.

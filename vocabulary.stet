@@ -17,7 +17,7 @@ pub type Vocabulary {
   pub readonly slots: Map<Text, u32> = Map(),
   cache: List<Entry> = List.filled(32, free),
 }
-  claim @cache.size >= 32
+  claim @cache.size >= 32 and @cache.size % 2 == 0  // Places come in pairs.
 
 // An entry fills one line of the processor's cache.
 type Entry { key: Key, middle: Middle, size: u32, slot: u32 }
