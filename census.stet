@@ -25,13 +25,8 @@ pub fn frequent(
       and chosen.sum(at => lists[at].count()) < end / terms_per_sorted_number {
     by_sorting(lists, chosen, needed)
   } else {
-    by_counting(
-      lists,
-      chosen,
-      needed,
-      start / 64 / block_words * block_words,
-      bitmap.words_for(end),
-    )
+    first_word = (start / 64).round_down(block_words)
+    by_counting(lists, chosen, needed, first_word, bitmap.words_for(end))
   }
 
   found.retain(term => start <= term < end)
@@ -44,6 +39,7 @@ fn by_sorting(lists: [Neighbors], chosen: [u32], needed: Size) -> List<u32> {
   all.chunks_by(term => term).filter_map(run => run.get(needed - 1))
 }
 
+// From here on, `start` and `end` count the words of a bitmap.
 fn by_counting(
   lists: [Neighbors],
   chosen: [u32],
@@ -53,15 +49,14 @@ fn by_counting(
 ) -> List<u32> {
   width =
     (end - start).ceil_div(strip_count).round_up(block_words).clamp(2 * block_words, widest_strip)
-  parallel
-    .filled_by((end - start).ceil_div(width), strip => {
-      from = start + strip * width
-      count_strip(lists, chosen, needed, from, min(from + width, end))
-    })
-    .flatten()
+  strips = parallel.filled_by((end - start).ceil_div(width), strip => {
+    from = start + strip * width
+    count_strip(lists, chosen, needed, from, min(from + width, end))
+  })
+
+  strips.flatten()
 }
 
-// `start` and `end` count the words of a bitmap.
 simd fn count_strip(
   lists: [Neighbors],
   chosen: [u32],

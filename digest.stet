@@ -14,14 +14,14 @@ const no_terms: CommonSet = [0; 4]
 // The set that has just one term. The last is empty, and stands for any term that isn't common.
 const singletons: List<CommonSet> = List.filled_by(common_count + 1, term => singleton(term))
 
-// A cell has a paper's terms that aren't common, padded with some that are, and then a 0. If those
+// A cell has a paper's terms that aren't common, padded with common terms, and then a 0. If those
 // terms are too many or too high, it has where they start and end in one of the overflow lists, and
 // its last lane is that list's number plus 1.
 const cell_terms = 15
 type Cell = [u16; 16]
 pub const narrow_terms = 1 << 16
 
-// Each part needs a table of every term, so it should have several papers for each.
+// Each part needs a table of every term, so it should have at least a paper for each.
 const most_parts = 16
 const smallest_part = 1 << 14
 
@@ -62,7 +62,7 @@ pub fn Digest.new(take tagging: Tagging, term_of_slot: [u32]) -> Digest {
   Digest { commons, cells, overflows }
 }
 
-// Fills the cells of the papers from `first` on.
+// Fills the cells of the papers from `first` on. `number` says which part this is.
 simd fn digest_part(
   tagging: Tagging,
   term_of_slot: [u32],
@@ -117,8 +117,8 @@ fn spill(terms: [u32], number: u16, edit overflow: List<u32>, edit cell: Cell) {
   cell[cell_terms] = number + 1
 }
 
-// Visits the papers' terms that aren't common, in no order and with repeats. It also visits common
-// terms at random, which the caller has to ignore.
+// Visits the papers' terms that aren't common, in no order and with repeats. It also visits the
+// cells' padding, so the caller has to ignore common terms.
 pub inline fn Digest.each_other_term(self, papers: [u32], visit: fn(u32)) {
   var overflowed = List<[u32]>()
   for paper in papers.first_items(lookahead) { @cells.prefetch(paper) }

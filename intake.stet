@@ -59,11 +59,12 @@ fn are_ids_sound(papers: [read Paper]) -> Bool {
   })
 
   if batches.any(groups => groups is none) { return false }
-  parallel
-    .filled_by(1 << group_bits, group => {
-      are_distinct(batches.flat_map(groups => (groups else panic("none is blank"))[group]))
-    })
-    .all(is_sound => is_sound)
+
+  verdicts = parallel.filled_by(1 << group_bits, group => {
+    are_distinct(batches.flat_map(groups => (groups else panic("no id is blank"))[group]))
+  })
+
+  not verdicts.has(false)
 }
 
 // Returns none if an id is blank.

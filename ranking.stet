@@ -26,10 +26,10 @@ pub fn best_for(graph: Graph, term: u32, limit: Size, min_bridges: Positive) -> 
   split = source.end_of_strangers(first_tries + limit, term_count)
   for (start, end) in [(0, split), (split, term_count)] {
     bar = ranking.bar()
-    hopefuls = parallel.map(
-      source.strangers(graph, start, end, bar).chunks(batch_size).list(),
-      batch => { batch.filter_map(second => source.hope(graph, second, bar)) },
-    )
+    strangers = source.strangers(graph, start, end, bar)
+    hopefuls = parallel.map(strangers.chunks(batch_size).list(), batch => {
+      batch.filter_map(second => source.hope(graph, second, bar))
+    })
 
     ranking.admit(hopefuls.flatten(), pair => source.link(graph, pair.second))
   }

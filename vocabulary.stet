@@ -2,7 +2,6 @@
 //
 // Indexing spends most of its time looking names up, so a cache stands in front of the Map. It
 // finds a name in one read of memory, and with hardly a branch on the name's size.
-import hint
 
 // A name is compared as overlapping words. Most need only the first few.
 const short_name = 32
@@ -50,7 +49,6 @@ pub fn Vocabulary.prefetch(self, name: Str) {
 }
 
 fn Vocabulary.find_away(self, name: Str, home: Size) -> u32? {
-  hint.no_inline()
   if @cache[home ^ 1].is_for(name.bytes, key_of(name.bytes)) { return @cache[home ^ 1].slot }
   copy try @slots.get(name)
 }

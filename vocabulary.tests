@@ -21,3 +21,15 @@ test "names that differ in any one byte, or only in size, are told apart" {
 
   expect_numbered_in_order(List.filled_by(10, size => "\u{0}".repeat(size)))
 }
+
+test "an entry is only for its own name, whichever place another is looked for in" {
+  for size in 0..=longest_name {
+    var cache = [free; 2]
+    enter(edit cache, "a".repeat(size).bytes, 7)
+    others = List.filled_by(size, at => "{"a".repeat(at)}b{"a".repeat(size - at - 1)}")
+    for name in others + ["a".repeat(size), "a".repeat(size + 1), "a".repeat(size) + "\u{0}"] {
+      is_found = cache.any(entry => entry.is_for(name.bytes, key_of(name.bytes)))
+      expect is_found == (name == "a".repeat(size))
+    }
+  }
+}
