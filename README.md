@@ -59,33 +59,40 @@ demo/main.stet is a longer example, which reads its papers from CSV. Build and r
 A pair's score is the sum of the weights of all its bridges. A bridge weighs 1000 × log2((all papers + 1) / papers with that term), rounded up. So a term on one paper in a thousand is worth about 10,000, one on half of them about 1,000, and one on all of them next to nothing.
 
 ## Speed
-Each term has a sorted list of its papers and one of its neighbors. Lists are intersected eight numbers against eight with SIMD, or by searching if one is far longer. Bounds on the scores rule out most pairs first, without changing the ranking.
+Each term has a sorted list of its papers and one of its neighbors. Lists are intersected eight numbers against eight with SIMD, or by searching if one is far longer. A dense list of neighbors is stored as bits, which give the bounds that rule out most pairs before any is scored, without changing the ranking.
 
-These times are for made-up papers with about 12 of 30,000 terms each, on four cores of a Xeon. To measure your own, run `stet build bench/main.stet -o tmp/bench && tmp/bench 1000000 30000`.
+`Index.of`, the replays and the suggestions use all cores. A `Builder` uses one until `finish`, so pass a list if your papers fit in one.
 
-| | 1 million papers | 30 million |
-|-|-|-|
-| Making the papers and adding them | 1.7 s | 59 s |
-| `finish` | 0.25 s | 6.7 s |
-| `suggest` | 3 to 20 ms | 4 to 230 ms |
-| `suggest_pairs` | 0.2 s | 1 s |
-| Peak memory | 0.4 GB | 8 GB |
+These times are for 3 million made-up papers shaped like MEDLINE, with 5 to 20 of 30,000 terms each, on four cores of a Xeon. To measure your own, run `stet build bench/load.stet -o tmp/load && tmp/load`.
 
-For two lists of 4,000, counting what they share is 8 times as fast as a plain merge, and listing it 3 times. Memory also grows with the number of pairs that share a paper, so a paper with n terms can cost 4n² bytes.
+| | Time |
+|-|-|
+| `Index.of`, for the 2.3 million papers up to 2009 | 0.5 s |
+| `suggest`, for 1,000 terms from common to rare | 0.45 s |
+| `suggest_pairs`, for the best 1,000 | 0.08 s |
+| The same, with a `min_bridges` that only 40 pairs meet | 0.02 s |
+| One replay, from 1985 to 2005 | 0.25 to 0.47 s |
+
+The peak memory is 3.0 GB, of which the caller's list of papers is 2.4 GB. Memory also grows with the number of pairs that share a paper, so a paper with n terms can cost up to 16n² bytes.
+
+bench/main.stet times a `Builder`, and the intersections against a plain merge. With `30000000 30000` as its arguments, it takes 39 s to make and add 30 million papers and 3 s to `finish`, in 4.6 GB. For two lists of 4,000, counting what they share is 10 times as fast as the merge, and listing it 4 times.
 
 ## What's proved, checked and tested
 **Proved**
-- A paper dated after the cutoff never changes a builder and is never refused. So an index is built from exactly what it would have had if later papers didn't exist.
-- A replay's suggestions are exactly that index's, and no paper that the replay sees changes one.
-- A suggestion is only ever confirmed by a paper that's dated after the cutoff and has both of its terms. That the first such paper is always found is only tested.
+- A paper dated after the cutoff never changes a `Builder`, and is never refused by one.
 - A paper that's refused leaves the builder as it was.
+- Once a replay has its suggestions, no paper that it sees changes one.
+- A suggestion is only ever confirmed by a paper that's dated after the cutoff and has both of its terms. That the first such paper is always found is only tested.
 
 **Checked on every call,** with a panic if it fails
 - The two terms of a suggestion have no paper in common in the index.
-- Each listed bridge cites at least one paper on each side, and the index has each of those papers under both terms of its side.
+- Each listed bridge cites at least one paper on each side. The index has each of those papers under both terms of its side, and each is dated by the cutoff.
 
 **Tested**
-- The vector intersections give exactly a plain merge's counts, items and weights.
+- Later papers change nothing that `Index.of` builds or that a replay suggests, and a replay's suggestions are exactly that index's.
+- `Index.of` builds the same index as a `Builder`, and refuses the same paper.
+- A citation has the id, title and date that were supplied.
+- The vector intersections give exactly a plain merge's counts, items and weights, and so do the lists that are stored as bits.
 - Terms, counts, scores, rankings and citations equal those of a slow model that works straight from the papers, and don't depend on the order in which papers arrive.
 - The bounds never drop a better pair, and a commoner bridge never weighs more.
-- On a million papers, test/large.stet checks suggestions and citations against the papers that were supplied.
+- On a million papers, test/large.stet checks suggestions and citations against the papers that were supplied, and the work on all cores against that of a paper at a time.
