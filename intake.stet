@@ -16,10 +16,19 @@ const group_bits = 6
 // Returns the papers that are dated on or before the cutoff, in order. An index is built from these
 // alone, so this is what keeps later papers out.
 pub fn up_to(papers: [Paper], cutoff: Date) -> List<read Paper> {
-  tested claim result.map(paper => copy paper) == papers.filter(paper => paper.date <= cutoff)
+  claim identical(result, papers.filter(paper => paper.date <= cutoff))
 
-  batches =
-    parallel.map(papers.chunks(batch_size).list(), batch => dated(batch, date => date <= cutoff))
+  batches = parallel.filled_by(papers.size.ceil_div(batch_size), batch => {
+    dated(papers.chunk_up_to(batch, batch_size), date => date <= cutoff)
+  })
+
+  prove every n in 0..batches.size + 1 {
+    identical(
+      batches[..n].flat_map(batch => batch),
+      papers[..min(n * batch_size, papers.size)].filter(paper => paper.date <= cutoff),
+    )
+  }
+
   batches.flatten()
 }
 

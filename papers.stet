@@ -68,6 +68,7 @@ pub inline fn prefetch_names(lists: [[Text]], at: Size) {
 // Returns the papers whose dates are wanted, in order.
 pub inline fn dated(all: [Paper], is_wanted: fn(Date) -> Bool) -> List<read Paper> {
   from all
+  claim identical(result, all.filter(paper => is_wanted(paper.date)))
 
   var chosen = List<read Paper>()
   chosen.reserve(all.size)

@@ -1,0 +1,77 @@
+// Rules that compare two calls of the package. Nothing here runs.
+import time { Date, Year }
+import ./bridges { BadPaper, Index, Options, Paper, Replay, Suggestion, UnknownTerm }
+
+// Whether two lists differ only in papers that are dated after the cutoff.
+spec fn have_same_past(ours: [Paper], theirs: [Paper], cutoff: Date) -> Bool {
+  ours.filter(paper => paper.date <= cutoff) == theirs.filter(paper => paper.date <= cutoff)
+}
+
+pub proof fn later_papers_change_no_index(ours: [Paper], theirs: [Paper], cutoff: Date) {
+  require have_same_past(ours, theirs, cutoff)
+
+  claim if indexed(ours, cutoff) returns one and indexed(theirs, cutoff) returns other {
+    identical(one, other)
+  }
+}
+
+pub proof fn later_papers_change_no_replay_of_a_term(
+  ours: [Paper],
+  theirs: [Paper],
+  year: Year,
+  term: Str,
+  options: Options,
+) {
+  require have_same_past(ours, theirs, Date { year, month: 12, day: 31 })
+
+  claim if replayed_term(ours, year, term, options) returns one
+      and replayed_term(theirs, year, term, options) returns other {
+    one == other
+  }
+}
+
+pub proof fn later_papers_change_no_replay_of_pairs(
+  ours: [Paper],
+  theirs: [Paper],
+  year: Year,
+  options: Options,
+) {
+  require have_same_past(ours, theirs, Date { year, month: 12, day: 31 })
+
+  claim if replayed_pairs(ours, year, options) returns one
+      and replayed_pairs(theirs, year, options) returns other {
+    one == other
+  }
+}
+
+// How a call ended. A refusal counts too, since one could give a later paper away.
+type Ending<T> = answered(T) | refused(BadPaper) | unknown(UnknownTerm)
+
+fn indexed(papers: [Paper], cutoff: Date) -> Ending<Index> {
+  :answered(Index.of(papers, cutoff) catch problem { return :refused(problem) })
+}
+
+fn replayed_term(
+  papers: [Paper],
+  year: Year,
+  term: Str,
+  options: Options,
+) -> Ending<List<Suggestion>> {
+  trial = bridges.replay_term(papers, year, term, options) catch e {
+    return match e {
+      BadPaper(problem) => :refused(problem)
+      UnknownTerm(problem) => :unknown(problem)
+    }
+  }
+
+  :answered(suggestions_of(trial))
+}
+
+fn replayed_pairs(papers: [Paper], year: Year, options: Options) -> Ending<List<Suggestion>> {
+  trial = bridges.replay_pairs(papers, year, options) catch problem { return :refused(problem) }
+  :answered(suggestions_of(trial))
+}
+
+fn suggestions_of(trial: Replay) -> List<Suggestion> {
+  trial.outcomes.map(outcome => outcome.suggestion)
+}
