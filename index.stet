@@ -3,7 +3,7 @@ import time { Date }
 import ./evidence
 import ./intake
 import ./network { Bridge, Network, Options, Suggestion, UnknownTerm }
-import ./papers { Paper }
+import ./papers { Citations, Paper }
 import ./records { BadPaper, Records }
 import ./shelf { Shelf }
 
@@ -27,6 +27,7 @@ pub fn Builder.finish(take self) -> Index {
 }
 
 pub type Index { network: Network, shelf: Shelf }
+  claim every citation in @shelf.all() { citation.date <= @network.cutoff }
 
 // Indexes the papers that are dated on or before the cutoff.
 pub fn Index.of(papers: [Paper], cutoff: Date) -> Index fails BadPaper {

@@ -36,6 +36,7 @@ pub fn up_to(papers: [Paper], cutoff: Date) -> List<read Paper> {
 pub data Borrowed { papers: [read Paper] }
 
 pub Borrowed is Citations {
+  spec fn all(self) -> List<Citation> { @papers.map(paper => paper.citation()) }
   fn date_code(self, paper: u32) -> u32 { date_code(@papers[paper].date) }
   fn id(self, paper: u32) -> Str { @papers[paper].id }
   fn citation(self, paper: u32) -> Citation { @papers[paper].citation() }

@@ -48,6 +48,8 @@ UnknownTerm is Shown {
 pub type Network { pub readonly cutoff: Date, pub readonly catalog: Catalog, graph: Graph }
 
 pub fn Network.new(cutoff: Date, take tagging: Tagging) -> Network {
+  claim result.cutoff == cutoff
+
   catalog = Catalog(tagging)
   Network { cutoff, graph: Graph(catalog, tagging), catalog }
 }

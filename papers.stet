@@ -13,7 +13,11 @@ Citation is Shown {
   }
 }
 
-pub fn Paper.citation(self) -> Citation { Citation { id: @id, title: @title, date: @date } }
+pub fn Paper.citation(self) -> Citation {
+  claim result.id == @id and result.title == @title and result.date == @date
+
+  Citation { id: @id, title: @title, date: @date }
+}
 
 // Ids settle ties, so that the order in which papers arrive never shows in a result.
 pub fn Citation.is_before(self, other: Citation) -> Bool {
@@ -22,9 +26,17 @@ pub fn Citation.is_before(self, other: Citation) -> Bool {
 
 // Where the citations of numbered papers are kept.
 pub trait Citations {
+  // The citation of each paper, in the order of their numbers.
+  spec all(self) -> List<Citation>
+
   date_code(self, paper: u32) -> u32
+    claim paper < @all().size and result == date_code(@all()[paper].date)
+
   id(self, paper: u32) -> Str
+    claim paper < @all().size and result == @all()[paper].id
+
   citation(self, paper: u32) -> Citation
+    claim paper < @all().size and result == @all()[paper]
 
   // Says that the paper will soon be asked about.
   prefetch(self, paper: u32)
@@ -37,15 +49,40 @@ pub fn date_of_code(code: u32) -> Date {
   Date { year: code / 32 / 16, month: code / 32 % 16, day: code % 32 }
 }
 
+pub proof fn codes_keep_order(one: Date, other: Date) {
+  claim (date_code(one) < date_code(other)) == (one < other)
+  claim (date_code(one) == date_code(other)) == (one == other)
+}
+
+// Whether these cut a list of this size into pieces, where piece p is starts[p]..starts[p + 1].
+pub spec fn are_starts(starts: [Size], size: Int) -> Bool {
+  starts.size >= 1
+    and starts[0] == 0
+    and starts[starts.size - 1] == size
+    and every later in 0..starts.size {
+      every p in 0..later + 1 { starts[p] <= starts[later] }
+    }
+}
+
 // If each paper takes this much of a list, returns where each starts, and where the last one ends.
 pub fn starts_of(chosen: [read Paper], size_of: pure fn(Paper) -> Size) -> List<Size> {
+  claim result.size == chosen.size + 1 and are_starts(result, result[chosen.size])
+  claim every p, paper in chosen { result[p + 1] == result[p] + size_of(paper) }
+
   var starts: List<Size> = List.filled(chosen.size + 1, 0)
   starts[1..].parallel_chunks(4096, (first, edit sizes) => {
     for at, edit size in sizes { size = size_of(chosen[first + at]) }
   })
 
+  prove every p, paper in chosen { starts[p + 1] == size_of(paper) }
+  spec sizes = starts
   var total: Size = 0
-  for edit start in starts {
+  for at, edit start in starts {
+    invariant every p in at..starts.size { starts[p] == sizes[p] }
+    invariant total == if at == 0 { 0 } else { starts[at - 1] }
+    invariant at == 0 or starts[0] == 0
+    invariant every p in 1..at { starts[p] == starts[p - 1] + sizes[p] }
+
     total += start
     start = total
   }

@@ -29,6 +29,7 @@ pub type Records {
   ids: Set<Text> = Set(),
   tagging: Tagging = Tagging(),
 }
+  claim every citation in @shelf.all() { citation.date <= @cutoff }
 
 pub fn Records.new(cutoff: Date) -> Records { Records { cutoff } }
 
@@ -37,9 +38,9 @@ pub fn Records.add(edit self, paper: Paper) fails BadPaper {
   claim if paper.date > @cutoff { succeeds and identical(self, old self) }
   claim if fails { identical(self, old self) }
   claim if succeeds and paper.date <= @cutoff { @shelf.count() == old @shelf.count() + 1 }
-  tested claim if succeeds and paper.date <= @cutoff {
-    @shelf.citation(u32(@shelf.count() - 1))
-      == Citation { id: paper.id, title: paper.title, date: paper.date }
+  claim if succeeds and paper.date <= @cutoff {
+    @shelf.all()
+      == (old @shelf).all() + [Citation { id: paper.id, title: paper.title, date: paper.date }]
   }
 
   // This comes first, since even a refusal would let a later paper affect a replay.
@@ -57,4 +58,8 @@ pub fn Records.add(edit self, paper: Paper) fails BadPaper {
   @shelf.add(paper)
 }
 
-pub fn Records.into_parts(take self) -> (Shelf, Tagging) { (take @shelf, take @tagging) }
+pub fn Records.into_parts(take self) -> (Shelf, Tagging) {
+  claim identical(result.0, old @shelf) and identical(result.1, old @tagging)
+
+  (take @shelf, take @tagging)
+}
