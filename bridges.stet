@@ -36,6 +36,7 @@ pub type Outcome = replay.Outcome
 pub fn replay_term(papers: [Paper], year: Year, term: Str, options: Options = Options {}) -> Replay
     fails BadPaper | UnknownTerm {
   claim if succeeds { result.cutoff == Date { year, month: 12, day: 31 } }
+  claim if succeeds { result.has_first_confirmations(papers) }
   tested claim if succeeds {
     result.holds(Index.of(papers, Date { year, month: 12, day: 31 }).suggest(term, options))
   }
@@ -49,6 +50,7 @@ pub fn replay_term(papers: [Paper], year: Year, term: Str, options: Options = Op
 pub fn replay_pairs(papers: [Paper], year: Year, options: Options = Options {}) -> Replay
     fails BadPaper {
   claim if succeeds { result.cutoff == Date { year, month: 12, day: 31 } }
+  claim if succeeds { result.has_first_confirmations(papers) }
   tested claim if succeeds {
     result.holds(Index.of(papers, Date { year, month: 12, day: 31 }).suggest_pairs(options))
   }
@@ -62,8 +64,16 @@ fn end_of(year: Year) -> Date { Date { year, month: 12, day: 31 } }
 
 fn follow_up(cutoff: Date, suggestions: [Suggestion], papers: [Paper]) -> Replay {
   claim result.cutoff == cutoff and result.holds(suggestions)
+  claim result.has_first_confirmations(papers)
 
   var trial = Replay(cutoff, suggestions)
-  for paper in replay.papers_that_matter(trial, papers) { trial.observe(paper) }
+  confirming = replay.papers_that_matter(trial, papers)
+  for done, paper in confirming {
+    invariant trial.cutoff == cutoff and trial.holds(suggestions)
+    invariant trial.has_first_confirmations(confirming[..done])
+
+    trial.observe(paper)
+  }
+
   trial
 }

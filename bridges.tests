@@ -169,6 +169,14 @@ test "a replay's outcomes are those of observing every paper" (seed: u64, limit:
   }
 }
 
+test "a confirmation is found at either edge of a core's batch" {
+  earlier = two_literatures().filter(each => each.id != "trial")
+  var literature = earlier + List.filled(8193 - earlier.size, paper("other", "1990-01-01", "oil"))
+  literature[each(4095, 4096, 8191, 8192)] = paper("trial", "1989-02-01", "oil raynaud")
+  expect verdicts(replay_term(literature, 1985, "raynaud")) == ["oil: trial"]
+  expect verdicts(replay_pairs(literature, 1985)) == ["oil: trial", "platelets: open"]
+}
+
 test "neither later papers nor the order of arrival changes a suggestion" (
   seed: u64,
   noise: List<Paper>,

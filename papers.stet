@@ -21,7 +21,13 @@ pub fn Paper.citation(self) -> Citation {
 
 // Ids settle ties, so that the order in which papers arrive never shows in a result.
 pub fn Citation.is_before(self, other: Citation) -> Bool {
+  claim result == comes_before(self, other)
+
   @date < other.date or (@date == other.date and @id < other.id)
+}
+
+pub spec fn comes_before(one: Citation, other: Citation) -> Bool {
+  if one.date == other.date { one.id < other.id } else { one.date < other.date }
 }
 
 // Where the citations of numbered papers are kept.

@@ -2,7 +2,7 @@
 import parallel
 import time { Date }
 import ./network { Suggestion }
-import ./papers { Citation, Paper, dated }
+import ./papers { Citation, Paper, comes_before, dated }
 import ./sieve { Sieve }
 
 // How many papers a core takes at a time.
@@ -23,6 +23,9 @@ pub type Replay {
   claim every _, positions in @positions_by_first_term {
     every at in positions { at < @outcomes.size }
   }
+  claim every at, outcome in @outcomes {
+    @positions_by_first_term.get(outcome.suggestion.first) is some(positions) and positions.has(at)
+  }
 
 // The cutoff is that of the index that made the suggestions.
 pub fn Replay.new(cutoff: Date, suggestions: [Suggestion]) -> Replay {
@@ -33,6 +36,10 @@ pub fn Replay.new(cutoff: Date, suggestions: [Suggestion]) -> Replay {
 
   var positions_by_first_term = Map<Text, List<Size>>()
   for at, suggestion in suggestions {
+    invariant every k in 0..at {
+      positions_by_first_term.get(suggestions[k].first) is some(positions) and positions.has(k)
+    }
+
     positions_by_first_term.get_or_insert(suggestion.first, []).push(at)
   }
 
@@ -44,36 +51,98 @@ pub fn Replay.new(cutoff: Date, suggestions: [Suggestion]) -> Replay {
 pub fn Replay.observe(edit self, paper: Paper) {
   claim @cutoff == old @cutoff and @outcomes.size == old @outcomes.size
   claim every at, outcome in @outcomes { follows_from(outcome, (old @outcomes)[at], paper) }
+  claim every at, outcome in @outcomes {
+    outcome
+      == if confirms(paper, outcome.suggestion, @cutoff) {
+        (old @outcomes)[at].with_earlier(paper)
+      } else {
+        (old @outcomes)[at]
+      }
+  }
 
   if paper.date <= @cutoff { return }
 
-  for term in paper.terms {
+  spec before = @outcomes
+  for done, term in paper.terms {
+    invariant is_part_way(@outcomes, before, paper)
+    invariant every at, outcome in before {
+      if paper.terms[..done].has(outcome.suggestion.first) {
+        @outcomes[at] == considered(outcome, paper)
+      }
+    }
+
     positions = @positions_by_first_term.get(term) else continue
-    for at in positions { @outcomes[at].consider(paper) }
+    for k, at in positions {
+      invariant is_part_way(@outcomes, before, paper)
+      invariant every each, outcome in before {
+        if paper.terms[..done].has(outcome.suggestion.first) or positions[..k].has(each) {
+          @outcomes[each] == considered(outcome, paper)
+        }
+      }
+
+      @outcomes[at].consider(paper)
+    }
   }
 }
 
 // Returns the later papers that have both terms of a suggestion. Observing any other does nothing.
 pub fn papers_that_matter(trial: Replay, papers: [Paper]) -> List<read Paper> {
   from papers
+  claim every paper in result { papers.has(paper) }
+  claim every paper in papers {
+    if trial.is_confirmed_by(paper) { result.has(paper) }
+  }
 
   if trial.outcomes.is_empty() { return [] }
 
   sieve = Sieve(trial.outcomes.map(each => (each.suggestion.first[..], each.suggestion.second[..])))
   batches = parallel.filled_by(papers.size.ceil_div(batch_size), batch => {
-    later = dated(papers.chunk_up_to(batch, batch_size), date => date > trial.cutoff)
-    var found = List<read Paper>()
-    for at in sieve.sift(later.map(paper => paper.terms[..])) {
-      if trial.has_pair(later[at]) { found.push(later[at]) }
-    }
-
-    found
+    sifted(trial, sieve, papers.chunk_up_to(batch, batch_size))
   })
+
+  prove every at, paper in papers {
+    if trial.is_confirmed_by(paper) { batches[at / batch_size].has(paper) }
+  } by {
+    prove papers.chunk_up_to(at / batch_size, batch_size)[at % batch_size] == paper
+  }
 
   batches.flatten()
 }
 
+fn sifted(trial: Replay, sieve: Sieve, papers: [Paper]) -> List<read Paper> {
+  from papers
+  proved require every each in trial.outcomes {
+    sieve.admits(each.suggestion.first, each.suggestion.second)
+  }
+
+  claim every paper in result { papers.has(paper) }
+  claim every paper in papers {
+    if trial.is_confirmed_by(paper) { result.has(paper) }
+  }
+
+  later = dated(papers, date => date > trial.cutoff)
+  passed = sieve.sift(later.map(paper => paper.terms[..]))
+  prove every at, paper in later {
+    if trial.is_confirmed_by(paper) { passed.has(at) }
+  }
+
+  var found = List<read Paper>()
+  for done, at in passed {
+    invariant every paper in found { later.has(paper) }
+    invariant every k in 0..done {
+      passed[k] < later.size
+        and if trial.is_confirmed_by(later[passed[k]]) { found.has(later[passed[k]]) }
+    }
+
+    if trial.has_pair(later[at]) { found.push(later[at]) }
+  }
+
+  found
+}
+
 fn Replay.has_pair(self, paper: Paper) -> Bool {
+  claim if @is_confirmed_by(paper) { result }
+
   paper.terms.any(term => {
     positions = @positions_by_first_term.get(term) else return false
     positions.any(at => paper.terms.has(@outcomes[at].suggestion.second))
@@ -85,6 +154,8 @@ pub fn Replay.confirmed_count(self) -> Int {
 }
 
 fn Outcome.consider(edit self, paper: Paper) {
+  claim self == considered(old self, paper)
+
   if not (paper.terms.has(@suggestion.second) and paper.terms.has(@suggestion.first)) { return }
 
   citation = paper.citation()
@@ -96,6 +167,49 @@ fn Outcome.consider(edit self, paper: Paper) {
 pub spec fn Replay.holds(self, suggestions: [Suggestion]) -> Bool {
   @outcomes.size == suggestions.size
     and every at, outcome in @outcomes { outcome.suggestion == suggestions[at] }
+}
+
+// Whether each outcome names the first of these papers that confirms it, or none if none does.
+pub spec fn Replay.has_first_confirmations(self, papers: [Paper]) -> Bool {
+  every outcome in @outcomes { is_first_confirmation(outcome, papers, @cutoff) }
+}
+
+pub spec fn is_first_confirmation(outcome: Outcome, papers: [Paper], cutoff: Date) -> Bool {
+  cited = outcome.confirmed_by
+    else return every paper in papers { not confirms(paper, outcome.suggestion, cutoff) }
+
+  (any paper in papers {
+    confirms(paper, outcome.suggestion, cutoff) and cited == paper.citation()
+  })
+    and every paper in papers {
+      if confirms(paper, outcome.suggestion, cutoff) { not comes_before(paper.citation(), cited) }
+    }
+}
+
+spec fn confirms(paper: Paper, pair: Suggestion, cutoff: Date) -> Bool {
+  paper.date > cutoff and paper.terms.has(pair.first) and paper.terms.has(pair.second)
+}
+
+pub spec fn Replay.is_confirmed_by(self, paper: Paper) -> Bool {
+  any outcome in @outcomes { confirms(paper, outcome.suggestion, @cutoff) }
+}
+
+// The outcome with this paper as its confirmation, unless it has one that's as early.
+spec fn Outcome.with_earlier(self, paper: Paper) -> Outcome {
+  if @confirmed_by is some(cited) and not comes_before(paper.citation(), cited) { return self }
+  Outcome { ..self, confirmed_by: paper.citation() }
+}
+
+spec fn considered(outcome: Outcome, paper: Paper) -> Outcome {
+  has_both =
+    paper.terms.has(outcome.suggestion.first) and paper.terms.has(outcome.suggestion.second)
+  if has_both { outcome.with_earlier(paper) } else { outcome }
+}
+
+spec fn is_part_way(outcomes: [Outcome], before: [Outcome], paper: Paper) -> Bool {
+  outcomes.size == before.size and every at, outcome in outcomes {
+    outcome == before[at] or outcome == considered(before[at], paper)
+  }
 }
 
 // A paper leaves the suggestion alone, and can only confirm it by having both of its terms.
