@@ -45,15 +45,26 @@ pub Borrowed is Citations {
 
 // Numbers the papers' terms, or refuses the first paper that Records would.
 pub fn tag(papers: [read Paper], cutoff: Date) -> Tagging fails BadPaper {
+  proved require every paper in papers { paper.date <= cutoff }
+  claim if succeeds { result.all() == papers.map(paper => paper.terms) }
+
   if tag_if_sound(papers) is some(tagged) { return tagged }
 
   var plain = Records(cutoff)
-  for paper in papers { plain.add(paper) }
+  for done, paper in papers {
+    invariant plain.cutoff == cutoff
+      and plain.tagging.all() == papers[..done].map(each => each.terms)
+
+    plain.add(paper)
+  }
+
   plain.into_parts().1
 }
 
 // Returns none if Records might refuse one of the papers.
 fn tag_if_sound(papers: [read Paper]) -> Tagging? {
+  claim if result is some(tagged) { tagged.all() == papers.map(paper => paper.terms) }
+
   starts = starts_of(papers, paper => paper.terms.size)
   if papers.size > max_count or starts[papers.size] > max_count { return none }
   if not are_ids_sound(papers) { return none }

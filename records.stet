@@ -27,11 +27,16 @@ pub type Records {
   pub readonly cutoff: Date,
   pub readonly shelf: Shelf = Shelf(),
   ids: Set<Text> = Set(),
-  tagging: Tagging = Tagging(),
+  pub readonly tagging: Tagging = Tagging(),
 }
   claim every citation in @shelf.all() { citation.date <= @cutoff }
+  claim @shelf.all().size == @tagging.all().size
 
-pub fn Records.new(cutoff: Date) -> Records { Records { cutoff } }
+pub fn Records.new(cutoff: Date) -> Records {
+  claim result.cutoff == cutoff and result.tagging.all().size == 0
+
+  Records { cutoff }
+}
 
 pub fn Records.add(edit self, paper: Paper) fails BadPaper {
   claim @cutoff == old @cutoff
@@ -41,6 +46,10 @@ pub fn Records.add(edit self, paper: Paper) fails BadPaper {
   claim if succeeds and paper.date <= @cutoff {
     @shelf.all()
       == (old @shelf).all() + [Citation { id: paper.id, title: paper.title, date: paper.date }]
+  }
+
+  claim if succeeds and paper.date <= @cutoff {
+    @tagging.all() == (old @tagging).all() + [paper.terms]
   }
 
   // This comes first, since even a refusal would let a later paper affect a replay.

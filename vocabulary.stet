@@ -3,6 +3,8 @@
 // Indexing spends most of its time looking names up, so a cache stands in front of the Map. It
 // finds a name in one read of memory, and with hardly a branch on the name's size.
 
+part proofs/vocabulary
+
 // A name is compared as overlapping words. Most need only the first few.
 const short_name = 32
 const longest_name = 56
@@ -17,6 +19,20 @@ pub type Vocabulary {
   cache: List<Entry> = List.filled(32, free),
 }
   claim @cache.size >= 32 and @cache.size % 2 == 0  // Places come in pairs.
+  claim every slot, entry in @slots.entry_list() { entry.value == slot }
+  claim every entry in @cache { entry.is_right(@slots) }
+
+// The name in each slot.
+pub spec fn Vocabulary.names(self) -> List<Text> {
+  claim result.size == @slots.size
+
+  @slots.keys()
+}
+
+// An entry is free, or else it's for the name in its slot.
+spec fn Entry.is_right(self, slots: Map<Text, u32>) -> Bool {
+  @size > longest_name or (@slot < slots.size and @matches(slots.key_at(@slot).bytes))
+}
 
 // An entry fills one line of the processor's cache.
 type Entry { key: Key, middle: Middle, size: u32, slot: u32 }
@@ -34,11 +50,19 @@ const free = Entry {
   slot: 0,
 }
 
-pub fn Vocabulary.new() -> Vocabulary { Vocabulary {} }
+pub fn Vocabulary.new() -> Vocabulary {
+  claim result.slots.size == 0
+
+  Vocabulary {}
+}
 
 pub inline fn Vocabulary.find(self, name: Str) -> u32? {
+  claim result == @slots.get(name)
+  claim if result is some(slot) { slot < @slots.size and @names()[slot] == name }
+
   key = key_of(name.bytes)
   home = hash(key, name.size) & (@cache.size - 1)
+  proof hit_is_right(@cache[home], @slots, name)
   if @cache[home].is_for(name.bytes, key) { return @cache[home].slot }
   @find_away(name, home)
 }
@@ -49,19 +73,30 @@ pub fn Vocabulary.prefetch(self, name: Str) {
 }
 
 fn Vocabulary.find_away(self, name: Str, home: Size) -> u32? {
+  proved require home < @cache.size
+  claim result == @slots.get(name)
+
+  proof hit_is_right(@cache[home ^ 1], @slots, name)
   if @cache[home ^ 1].is_for(name.bytes, key_of(name.bytes)) { return @cache[home ^ 1].slot }
   copy try @slots.get(name)
 }
 
 // Returns the name's slot, which is the next one if the name is new.
 pub fn Vocabulary.intern(edit self, name: Str) -> u32 {
+  claim result < @slots.size and @names()[result] == name
+  claim @names() == (old self).names() or @names() == (old self).names() + [name]
+
   if @find(name) is some(slot) { return slot }
 
   slot = u32(@slots.size)
   @slots[name] = slot
   if @cache.size < min(places_per_name * @slots.size, most_places) {
     @cache = List.filled(min(4 * @cache.size, most_places), free)
-    for each_name, each_slot in @slots { enter(edit @cache, each_name.bytes, each_slot) }
+    for each_name, each_slot in @slots {
+      invariant every entry in @cache { entry.is_right(@slots) }
+
+      enter(edit @cache, each_name.bytes, each_slot)
+    }
   } else {
     enter(edit @cache, name.bytes, slot)
   }
@@ -71,6 +106,10 @@ pub fn Vocabulary.intern(edit self, name: Str) -> u32 {
 
 // A name has two places to try. Earlier names tend to be commoner, so they keep theirs.
 fn enter(edit cache: [Entry], name: [u8], slot: u32) {
+  claim every at, entry in cache {
+    entry == (old cache)[at] or (entry.slot == slot and entry.matches(name))
+  }
+
   if name.size > longest_name { return }
 
   key = key_of(name)
@@ -83,6 +122,8 @@ fn enter(edit cache: [Entry], name: [u8], slot: u32) {
 }
 
 inline fn Entry.is_for(self, name: [u8], key: Key) -> Bool {
+  claim if key == key_of(name) { result == @matches(name) }
+
   @size == name.size
     and @key == key
     and (name.size <= short_name or (name.size <= longest_name and @middle == middle_of(name)))
