@@ -35,3 +35,61 @@ pub spec fn shared_weight(left: [u32], weights: [u16], right: [u32]) -> Int {
 
   range_list(0, left.size).sum(at => if right.has(left[at]) { Int(weights[at]) } else { 0 })
 }
+
+// Whether the list has, in order, just the numbers below `end` that are wanted.
+pub spec fn lists_just(numbers: [u32], end: Int, is_wanted: fn(Int) -> Bool) -> Bool {
+  ascends(numbers)
+    and (every number in numbers { number < end and is_wanted(number) })
+    and every number in 0..end {
+      if is_wanted(number) { is_in(numbers, number) }
+    }
+}
+
+pub spec fn is_in(numbers: [u32], number: Int) -> Bool {
+  any each in numbers { each == number }
+}
+
+// Whether the list has the highest `limit` of the wanted numbers below `end`, from the highest
+// down.
+pub spec fn lists_highest(
+  numbers: [u32],
+  limit: Int,
+  end: Int,
+  is_wanted: fn(Int) -> Bool,
+) -> Bool {
+  numbers.size <= limit
+    and (every later in 0..numbers.size {
+      every at in 0..later { numbers[at] > numbers[later] }
+    })
+    and (every number in numbers { number < end and is_wanted(number) })
+    and every number in 0..end {
+      if is_wanted(number) {
+        is_in(numbers, number)
+          or (numbers.size == limit and every each in numbers { each > number })
+      }
+    }
+}
+
+// A sum over such a list is a sum over all the numbers, where the others count for nothing.
+pub proof fn sum_over_range(
+  numbers: [u32],
+  end: Int,
+  value: fn(Int) -> Int,
+  or_nothing: fn(Int) -> Int,
+) {
+  require end >= 0, ascends(numbers), every number in numbers { number < end }
+  require every number in 0..end {
+    or_nothing(number) == if is_in(numbers, number) { value(number) } else { 0 }
+  }
+
+  decreases end
+  claim numbers.sum(number => value(number)) == range_list(0, end).sum(or_nothing)
+
+  if end > 0 {
+    if numbers.size > 0 and numbers[numbers.size - 1] == end - 1 {
+      sum_over_range(numbers[..numbers.size - 1], end - 1, value, or_nothing)
+    } else {
+      sum_over_range(numbers, end - 1, value, or_nothing)
+    }
+  }
+}

@@ -1,5 +1,6 @@
 // The ascending list of the terms that have shared a paper with one term.
-import ./bitmap { Bitmap }
+import ./ascending { ascends, is_in, lists_just }
+import ./bitmap { Bitmap, is_set }
 import ./intersect { Overlap }
 
 // A list is stored as bits if it has one term in this many, and fills a vector. The bits may then
@@ -12,15 +13,43 @@ const lopsided = 2
 
 pub type Neighbors = sparse(List<u32>) | dense(Bitmap)
 
-pub fn Neighbors.of(take ascending: List<u32>, term_count: Size) -> Neighbors {
-  if is_dense(ascending.size, term_count) {
-    :dense(Bitmap.of(ascending, term_count))
+pub spec fn Neighbors.holds(self, term: Int) -> Bool {
+  match self {
+    :sparse(terms) => is_in(terms, term)
+    :dense(bits) => is_set(bits.words, term)
+  }
+}
+
+// Whether these could be the neighbors of one of this many terms.
+pub spec fn Neighbors.fits(self, term_count: Size) -> Bool {
+  match self {
+    :sparse(terms) => ascends(terms) and every term in terms { term < term_count }
+    :dense(bits) => bits.words.size == bitmap.words_for(term_count)
+      and every term in term_count..64 * bits.words.size { not is_set(bits.words, term) }
+  }
+}
+
+pub spec fn Neighbors.is_in_order(self) -> Bool {
+  if self is :sparse(terms) { ascends(terms) }
+}
+
+pub fn Neighbors.of(take terms: List<u32>, term_count: Size) -> Neighbors {
+  proved require ascends(terms) and every term in terms { term < term_count }
+  claim result.fits(term_count)
+    and every term in 0..term_count { result.holds(term) == is_in(old terms, term) }
+
+  if is_dense(terms.size, term_count) {
+    :dense(Bitmap.of(terms, term_count))
   } else {
-    :sparse(ascending)
+    :sparse(terms)
   }
 }
 
 pub fn Neighbors.of_bitmap(take bits: Bitmap, term_count: Size) -> Neighbors {
+  proved require Neighbors.dense(bits).fits(term_count)
+  claim result.fits(term_count)
+    and every term in 0..term_count { result.holds(term) == is_set((old bits).words, term) }
+
   if is_dense(bits.size, term_count) { :dense(bits) } else { :sparse(bits.list()) }
 }
 
@@ -36,6 +65,10 @@ pub fn Neighbors.count(self) -> Size {
 }
 
 pub fn Neighbors.list(self) -> List<u32> {
+  claim every term_count: Size {
+    if @fits(term_count) { lists_just(result, term_count, term => @holds(term)) }
+  }
+
   match self {
     :sparse(terms) => terms
     :dense(bits) => bits.list()
@@ -43,6 +76,8 @@ pub fn Neighbors.list(self) -> List<u32> {
 }
 
 pub fn Neighbors.has(self, term: u32) -> Bool {
+  claim if @is_in_order() { result == @holds(term) }
+
   match self {
     :sparse(terms) => terms.get(terms.partition_point(other => other < term)) == term
     :dense(bits) => bits.has(term)
