@@ -51,6 +51,15 @@ pub spec fn Catalog.describes(self, terms_of: [List<Text>]) -> Bool {
     }
 }
 
+// Whether some paper is listed under both terms.
+pub spec fn Catalog.have_met(self, term: Int, other: Int) -> Bool {
+  claim if result { 0 <= term < @papers.size and 0 <= other < @papers.size }
+
+  0 <= term < @papers.size
+    and 0 <= other < @papers.size
+    and any paper in @papers[term] { @papers[other].has(paper) }
+}
+
 // Whether a paper is listed under just the terms of its slots.
 pub spec fn Catalog.inverts(self, tagging: Tagging) -> Bool {
   @paper_count == tagging.starts.size - 1

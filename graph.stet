@@ -22,9 +22,22 @@ pub type Graph {
   // The most that any term from this one on has.
   most_from: List<Tally>,
 }
+  claim every each in @neighbors { each.fits(@neighbors.size) }
+
+// Whether each term's neighbors are just the others that the catalog lists a paper under too.
+pub spec fn Graph.is_of(self, catalog: Catalog) -> Bool {
+  @neighbors.size == catalog.papers.size
+    and every term, each in @neighbors { meetings.are_neighbors(each, catalog, term) }
+}
 
 pub fn Graph.new(catalog: Catalog, take tagging: Tagging) -> Graph {
-  neighbors = meetings.neighbors_of_all(catalog, Digest(tagging, catalog.term_of_slot))
+  proved require catalog.inverts(tagging)
+  claim result.is_of(catalog)
+
+  spec digested = tagging
+  digest = Digest(tagging, catalog.term_of_slot)
+  proof meetings.digest_is_right(catalog, digest, digested)
+  neighbors = meetings.neighbors_of_all(catalog, digest)
   weights = catalog.papers.map(papers => bridge_weight(papers.size, catalog.paper_count))
   heaviest_in_word = List.filled_by(bitmap.words_for(weights.size), word => {
     weights[min(64 * word + 63, weights.size - 1)]

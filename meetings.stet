@@ -1,10 +1,15 @@
 // Works out which terms have shared a paper.
 import parallel
 import sorted/numbers
-import ./bitmap { Bitmap }
+import ./ascending { ascends, is_in, lists_just }
+import ./bitmap { Bitmap, is_set }
 import ./catalog { Catalog }
-import ./digest { CommonSet, Digest, common_count, narrow_terms }
+import ./digest { CommonSet, Digest, common_count, is_member, meet_in, narrow_terms }
 import ./neighbors { Neighbors }
+import ./postings
+import ./tagging { Tagging }
+
+part proofs/meetings
 
 // Each part needs a table of every term, so there are only enough to keep the cores busy.
 const most_parts = 64
@@ -14,17 +19,56 @@ const smallest_part = 1 << 14
 const marks_per_marked_paper = 128
 const marks_per_sorted_paper = 4096
 
+// Whether these are just the other terms that share a paper with this one.
+pub spec fn are_neighbors(neighbors: Neighbors, catalog: Catalog, term: Int) -> Bool {
+  neighbors.fits(catalog.papers.size) and every other in 0..catalog.papers.size {
+    neighbors.holds(other) == (other != term and catalog.have_met(term, other))
+  }
+}
+
+// Whether the digest's answers are those of the catalog's lists.
+pub spec fn is_digest_of(tags: Digest, catalog: Catalog) -> Bool {
+  tags.commons.size == catalog.papers.size
+    and (every term, set in tags.commons {
+      every common in 0..common_count { is_member(set, common) == catalog.have_met(term, common) }
+    })
+    and every term, list in catalog.papers {
+      every other: u32 {
+        if other >= common_count {
+          (any paper in list { tags.visits(paper).has(other) }) == catalog.have_met(term, other)
+        }
+      }
+    }
+}
+
 pub fn neighbors_of_all(catalog: Catalog, tags: Digest) -> List<Neighbors> {
+  proved require is_digest_of(tags, catalog)
+  claim result.size == catalog.papers.size
+    and every term, neighbors in result { are_neighbors(neighbors, catalog, term) }
+
   var all = List.filled(catalog.term_count(), Neighbors.sparse([]))
   bounds = even_bounds(catalog)
   parallel.parts(edit all, bounds, (part, edit lists) => {
-    var marks = List.filled(max(narrow_terms, 64 * bitmap.words_for(catalog.term_count())), u8(0))
-    for at, edit list in lists {
-      list = neighbors_of(catalog, tags, u32(bounds[part] + at), edit marks)
-    }
+    invariant every term in 0..bounds[part] { are_neighbors(all[term], catalog, term) }
+
+    find_run(catalog, tags, bounds[part], edit lists)
   })
 
   all
+}
+
+// `lists` are those of the terms from `first` on.
+fn find_run(catalog: Catalog, tags: Digest, first: Size, edit lists: [Neighbors]) {
+  proved require is_digest_of(tags, catalog) and first + lists.size <= catalog.papers.size
+  claim every at, list in lists { are_neighbors(list, catalog, first + at) }
+
+  var marks = List.filled(max(narrow_terms, 64 * bitmap.words_for(catalog.term_count())), u8(0))
+  for at, edit list in lists {
+    invariant every mark in marks { mark == 0 }
+    invariant every k in 0..at { are_neighbors(lists[k], catalog, first + k) }
+
+    list = neighbors_of(catalog, tags, u32(first + at), edit marks)
+  }
 }
 
 // Roughly how long a term takes, counted in papers.
@@ -37,6 +81,8 @@ fn cost_of(catalog: Catalog, term: Int) -> Int {
 
 // Cuts the terms into runs that take about the same time.
 fn even_bounds(catalog: Catalog) -> List<Int> {
+  claim result.size >= 1 and result[0] == 0 and result[result.size - 1] == catalog.papers.size
+
   costs = List.filled_by(catalog.term_count(), term => cost_of(catalog, term))
   share = max(smallest_part, costs.sum().ceil_div(most_parts))
   var bounds: List<Int> = [0], filled = 0
@@ -53,6 +99,11 @@ fn even_bounds(catalog: Catalog) -> List<Int> {
 
 // `marks` has a byte for each bit of a bitmap, and starts and ends all zero.
 fn neighbors_of(catalog: Catalog, tags: Digest, term: u32, edit marks: [u8]) -> Neighbors {
+  proved require is_digest_of(tags, catalog)
+    and term < catalog.papers.size
+    and every mark in marks { mark == 0 }
+  claim are_neighbors(result, catalog, term) and every mark in marks { mark == 0 }
+
   term_count = catalog.term_count()
   if term < common_count {
     mark_those_that_met(tags.commons, term, edit marks[..term_count])
@@ -60,7 +111,11 @@ fn neighbors_of(catalog: Catalog, tags: Digest, term: u32, edit marks: [u8]) -> 
     mark_others(tags, catalog.papers[term], edit marks)
     mark_commons(tags.commons[term], edit marks[..common_count])
   } else {
-    return Neighbors.of(sorted_beside(tags, catalog.papers[term], term), term_count)
+    return Neighbors.of(sorted_beside(catalog, tags, term), term_count)
+  }
+
+  prove every other, mark in marks {
+    mark == if catalog.have_met(term, other) { 255 } else { 0 }
   }
 
   marks[term] = 0
@@ -72,6 +127,9 @@ fn neighbors_of(catalog: Catalog, tags: Digest, term: u32, edit marks: [u8]) -> 
 
 simd fn mark_those_that_met(commons: [CommonSet], common: u32, edit marks: [u8]) {
   require common < common_count, marks.size == commons.size
+  claim every term, mark in marks {
+    mark == if is_member(commons[term], common) { 255 } else { 0 }
+  }
 
   for term, set in commons {
     marks[term] = if digest.has(set, common) { 255 } else { 0 }
@@ -81,31 +139,77 @@ simd fn mark_those_that_met(commons: [CommonSet], common: u32, edit marks: [u8])
 // This leaves the marks of the common terms wrong.
 simd fn mark_others(tags: Digest, papers: [u32], edit marks: [u8]) {
   require marks.size >= narrow_terms
+  claim every term, mark in marks {
+    mark
+      == if any paper in papers { is_in(tags.visits(paper), term) } {
+        255
+      } else {
+        (old marks)[term]
+      }
+  }
 
-  tags.each_other_term(papers, term => { marks[term] = 255 })
+  var visited: ProofOnly<List<u32>> = proof_only([])
+  tags.each_other_term(papers, edit visited, term => {
+    invariant every each, mark in marks {
+      mark == if is_in(visited, each) { 255 } else { (old marks)[each] }
+    }
+
+    marks[term] = 255
+  })
 }
 
 simd fn mark_commons(set: CommonSet, edit marks: [u8]) {
   require marks.size == common_count
+  claim every common, mark in marks {
+    mark == if is_member(set, common) { 255 } else { 0 }
+  }
 
   for word in 0..4 {
+    invariant every common in 0..64 * word {
+      marks[common] == if is_member(set, common) { 255 } else { 0 }
+    }
+
     for bit in 0..64 {
+      invariant every common in 0..64 * word + bit {
+        marks[common] == if is_member(set, common) { 255 } else { 0 }
+      }
+
       marks[64 * word + bit] = if (set[word] >> bit) & 1 != 0 { 255 } else { 0 }
     }
   }
 }
 
 // This suits a term with so few papers that reading every term's mark would take longer.
-fn sorted_beside(tags: Digest, papers: [u32], term: u32) -> List<u32> {
-  var others = List<u32>()
-  tags.each_other_term(papers, other => {
+fn sorted_beside(catalog: Catalog, tags: Digest, term: u32) -> List<u32> {
+  proved require is_digest_of(tags, catalog) and common_count <= term < catalog.papers.size
+  claim lists_just(
+    result,
+    catalog.papers.size,
+    other => other != term and catalog.have_met(term, other),
+  )
+
+  var others = List<u32>(), visited: ProofOnly<List<u32>> = proof_only([])
+  tags.each_other_term(catalog.papers[term], edit visited, other => {
+    invariant every each: u32 {
+      others.has(each) == (visited.has(each) and each >= common_count and each != term)
+    }
+
     if other >= common_count and other != term { others.push(other) }
   })
 
   numbers.sort_u32s(edit others)
   others.dedup()
+  prove ascends(others)
+  prove every each: u32 {
+    others.has(each) == (each >= common_count and each != term and catalog.have_met(term, each))
+  }
 
   var commons = List<u32>()
-  for at, word in tags.commons[term] { bitmap.push_positions(edit commons, word, 64 * at) }
+  for at, word in tags.commons[term] {
+    invariant lists_just(commons, 64 * at, common => is_member(tags.commons[term], common))
+
+    bitmap.push_positions(edit commons, word, 64 * at)
+  }
+
   commons + others
 }

@@ -46,9 +46,10 @@ UnknownTerm is Shown {
 }
 
 pub type Network { pub readonly cutoff: Date, pub readonly catalog: Catalog, graph: Graph }
+  claim @graph.is_of(@catalog)
 
 pub fn Network.new(cutoff: Date, take tagging: Tagging) -> Network {
-  claim result.cutoff == cutoff
+  claim result.cutoff == cutoff and result.catalog.describes((old tagging).all())
 
   catalog = Catalog(tagging)
   Network { cutoff, graph: Graph(catalog, tagging), catalog }

@@ -1,0 +1,59 @@
+part of meetings
+
+pub proof fn digest_is_right(catalog: Catalog, tags: Digest, tagging: Tagging) {
+  spec papers = digest.terms_by_paper(tagging, catalog.term_of_slot)
+
+  require catalog.inverts(tagging), tags.describes(papers), tags.commons.size == catalog.papers.size
+
+  claim is_digest_of(tags, catalog)
+
+  lists_agree(catalog, tagging)
+  prove every term, list in catalog.papers {
+    every other: u32 {
+      catalog.have_met(term, other) == any paper in list { papers[paper].has(other) }
+    }
+  } by {
+    prove every paper in list {
+      papers[paper].has(other) == (other < catalog.papers.size and catalog.papers[other].has(paper))
+    }
+  }
+
+  prove every term, list in catalog.papers {
+    every other in 0..common_count {
+      catalog.have_met(term, other) == meet_in(papers, 0, papers.size, term, other)
+    }
+  } by {
+    prove catalog.have_met(term, u32(other)) == any paper in list { papers[paper].has(u32(other)) }
+    prove every paper in list { is_in(papers[paper], term) }
+    prove every paper, terms in papers {
+      if is_in(terms, term) { is_in(list, paper) }
+    }
+  }
+}
+
+proof fn lists_agree(catalog: Catalog, tagging: Tagging) {
+  require catalog.inverts(tagging)
+
+  spec papers = digest.terms_by_paper(tagging, catalog.term_of_slot)
+  claim every terms in papers {
+    every term in terms { term < catalog.papers.size }
+  }
+
+  claim every term, list in catalog.papers {
+    every paper, terms in papers { is_in(list, paper) == is_in(terms, term) }
+  }
+
+  prove every slot, term in catalog.term_of_slot {
+    every paper, terms in papers {
+      postings.has_tag(tagging.tags, tagging.starts, paper, slot) == is_in(terms, term)
+    }
+  } by {
+    prove every at in tagging.starts[paper]..tagging.starts[paper + 1] {
+      terms[at - tagging.starts[paper]] == catalog.term_of_slot[tagging.tags[at]]
+    }
+  }
+
+  prove every term in 0..catalog.papers.size {
+    any each in catalog.term_of_slot { each == term }
+  }
+}
