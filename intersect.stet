@@ -3,11 +3,11 @@
 // Every list has to be ascending, with no repeats. That isn't tested here, since the test would
 // cost as much as the intersection.
 import masks
+import ./ascending { ascends, shared, shared_weight }
+import ./matches { Counter, Lister, Matches, Overlap, Weigher, lanes, positions_in, weight_at }
 import ./merge
 
-// Eight u32s fill an AVX2 vector.
-const lanes = 8
-const lane_bits: [u32; lanes] = [1, 2, 4, 8, 16, 32, 64, 128]
+part proofs/intersect
 
 // If one list is this many times as long as the other, searching it beats reading all of it.
 const lopsided = 16
@@ -18,75 +18,77 @@ const searches = 32
 // A search ends by comparing its number with a block of this many.
 const last_block = 16
 
-pub data Overlap { count: Int, weight: Int }
-
 // Returns how many numbers are in both lists.
 pub simd fn count(left: [u32], right: [u32]) -> Int {
-  tested claim if merge.is_ascending(left) and merge.is_ascending(right) {
-    result == merge.common(left, right).size
-  }
+  proved require ascends(left) and ascends(right)
+  claim result == shared(left, right).size
+  claim if merge.common(left, right) returns merged { result == merged.size }
 
-  var total = 0
-  each_match(left, right, (_, mask) => { total += mask.count_ones() })
-  total
+  var counter = Counter {}
+  find_matches(left, right, edit counter)
+  proof all_are_found(counter.added, left, right)
+  counter.total
 }
 
 // Returns the numbers that are in both lists, in order.
 pub simd fn common(left: [u32], right: [u32]) -> List<u32> {
-  tested claim if merge.is_ascending(left) and merge.is_ascending(right) {
-    result == merge.common(left, right)
-  }
+  proved require ascends(left) and ascends(right)
+  claim result == shared(left, right)
+  claim if merge.common(left, right) returns merged { result == merged }
 
-  var found = List<u32>()
-  each_match(left, right, (at, mask) => {
-    var rest = mask
-    while rest != 0 {
-      found.push(left[at + rest.trailing_zeros()])
-      rest &= rest - 1
-    }
-  })
-
-  found
+  var lister = Lister {}
+  find_matches(left, right, edit lister)
+  proof all_are_found(lister.added, left, right)
+  lister.found
 }
 
 // Counts the numbers that are in both lists, and adds up their weights. `weights` has one for each
 // number in `left`.
 pub simd fn weigh(left: [u32], weights: [u16], right: [u32]) -> Overlap {
   require weights.size == left.size
+  proved require ascends(left) and ascends(right)
+  claim result.count == shared(left, right).size
+    and result.weight == shared_weight(left, weights, right)
+  claim if merge.weight(left, weights, right) returns merged { result.weight == merged }
 
-  tested claim if merge.is_ascending(left) and merge.is_ascending(right) {
-    result.count == merge.common(left, right).size
-      and result.weight == merge.weight(left, weights, right)
-  }
-
-  // A lane gets fewer than 2^32 weights, each below 2^16, so its sum can't wrap.
-  var matches = 0, sums = [u64(0); lanes], lone_sum = 0
-  each_match(left, right, (at, mask) => {
-    matches += mask.count_ones()
-    if at + lanes <= weights.size {
-      var picked = [u32(0); lanes]
-      for k in 0..lanes { picked[k] = u32(weights[at + k]) }
-      for k in 0..lanes {
-        picked[k] = if mask & lane_bits[k] != 0 { picked[k] } else { 0 }
-      }
-
-      for k in 0..lanes { sums[k] = sums[k] +% u64(picked[k]) }
-    } else {
-      lone_sum += weights[at]  // There's no room for a block here, so this is a lone match.
-    }
-  })
-
-  Overlap { count: matches, weight: Int(sums.sum()) + lone_sum }
+  var weigher = Weigher { weights }
+  find_matches(left, right, edit weigher)
+  proof all_are_found(weigher.added, left, right)
+  proof filter_sum(
+    range_list(0, left.size),
+    at => right.has(left[at]),
+    at => weight_at(weights, at),
+  )
+  prove weigher.added.size == shared(left, right).size <= left.size
+  prove weigher.weights == weights
+  prove weigher.added.sum(at => weight_at(weights, at)) == shared_weight(left, weights, right)
+  prove weigher.sums.sum() == matches.sum_of_lanes(weigher.sums)
+  Overlap { count: weigher.count, weight: Int(weigher.sums.sum()) + weigher.lone_sum }
 }
 
-// Reports each match once, in order. Bit k of the mask is set if `left[at + k]` is a match.
-inline fn each_match(left: [u32], right: [u32], visit: fn(Size, u32)) {
+// Adds each match once, in order.
+inline fn find_matches<M: Matches>(left: [u32], right: [u32], edit found: M) {
+  proved require ascends(left)
+    and ascends(right)
+    and found.is_for(left)
+    and found.positions().size == 0
+  claim found.is_for(left) and are_matches(found.positions(), left, right, 1 << 32)
+
   var i: Size = 0, j: Size = 0
+  spec var floor = 0
   if left.size < right.size * lopsided and right.size < left.size * lopsided {
     while i + lanes <= left.size and j + lanes <= right.size {
+      invariant i <= left.size and j <= right.size and found.is_for(left)
+      invariant are_matches(found.positions(), left, right, floor)
+      invariant is_left_over(left, right, i, j, floor)
+
       ours = left[i..i + lanes]
       theirs = right[j..j + lanes]
-      visit(i, compare_blocks(ours, theirs))
+      mask = compare_blocks(ours, theirs)
+      spec next_floor = max(floor, min(ours[lanes - 1], theirs[lanes - 1]) + 1)
+      proof block_is_added(found.positions(), left, right, i, j, mask, floor, next_floor)
+      found.add(left, i, mask)
+      spec floor = next_floor
 
       // The block that ends lower can match nothing further on. Which one that is can't be
       // predicted, so this doesn't branch.
@@ -98,18 +100,21 @@ inline fn each_match(left: [u32], right: [u32], visit: fn(Size, u32)) {
   // What's left of one list is now short, so each of its numbers is looked up in the other. A
   // number that has matched can't match again, since its partner's block has been passed.
   if left.size - i <= right.size - j {
-    each_found(left[i..], right[j..], (at, _) => visit(i + at, 1))
+    search(left, right, i, j, true, proof_only(floor), edit found)
   } else {
-    each_found(right[j..], left[i..], (_, at) => visit(i + at, 1))
+    search(left, right, i, j, false, proof_only(floor), edit found)
   }
 }
 
 // Compares all 64 pairs, and returns a bit for each of our numbers that they have.
 inline fn compare_blocks(ours: [u32], theirs: [u32]) -> u32 {
   require ours.size == lanes, theirs.size == lanes
+  claim result < 1 << lanes and every k in 0..lanes { has_bit32(result, k) == theirs.has(ours[k]) }
 
   var hits = [u32(0); lanes]
   for other in 0..lanes {
+    invariant every k in 0..lanes { (hits[k] != 0) == theirs[..other].has(ours[k]) }
+
     for k in 0..lanes {
       hits[k] |= if ours[k] == theirs[other] { u32.max_value() } else { 0 }
     }
@@ -123,35 +128,105 @@ inline fn compare_blocks(ours: [u32], theirs: [u32]) -> u32 {
   mask
 }
 
-// Looks up each of the short list's numbers in the long one, and reports both positions of each
-// that's there. Several binary searches go in step, so that they wait for memory together.
-inline fn each_found(short: [u32], long: [u32], visit: fn(Size, Size)) {
-  var start: Size = 0, lows: [Size; searches] = [0; searches]
-  for first in 0..short.size by searches {
-    wanted = short[first..].first_items(searches)
+// Adds the matches of `left[i..]` with `right[j..]`, by looking up each number of the short one in
+// the long one.
+inline fn search<M: Matches>(
+  left: [u32],
+  right: [u32],
+  i: Size,
+  j: Size,
+  is_left_short: Bool,
+  floor: ProofOnly<Int>,
+  edit found: M,
+) {
+  proved require ascends(left)
+    and ascends(right)
+    and found.is_for(left)
+    and i <= left.size
+    and j <= right.size
+  proved require are_matches(found.positions(), left, right, floor)
+    and is_left_over(left, right, i, j, floor)
+  claim found.is_for(left) and are_matches(found.positions(), left, right, 1 << 32)
 
-    // Each number can only be among the `span` from its entry in `lows`.
-    var span = long.size - start
-    lows.fill(start)
-    while span > last_block {
-      half = span / 2
-      for k, number in wanted {
-        lows[k] = if long[lows[k] + half] <= number { lows[k] + half } else { lows[k] }
+  short = if is_left_short { left[i..] } else { right[j..] }
+  long = if is_left_short { right[j..] } else { left[i..] }
+  prove ascends(short) and ascends(long)
+  prove every number in left {
+    if number >= floor and right.has(number) { short.has(number) and long.has(number) }
+  }
+
+  prove every number in short {
+    if long.has(number) { number >= floor and left.has(number) and right.has(number) }
+  }
+
+  var start: Size = 0, lows: [Size; searches] = [0; searches], first: Size = 0
+  while first < short.size {
+    invariant first <= short.size and start <= long.size and found.is_for(left)
+    invariant are_matches(found.positions(), left, right, floor_at(short, first, floor))
+    invariant every at in 0..start { first > 0 and long[at] < short[first - 1] }
+
+    wanted = short[first..].first_items(searches)
+    narrow(long, start, wanted, edit lows)
+    for k, number in wanted {
+      invariant found.is_for(left)
+      invariant are_matches(found.positions(), left, right, floor_at(short, first + k, floor))
+
+      spec below = floor_at(short, first + k, floor)
+      spec next_floor = floor_at(short, first + k + 1, floor)
+      prove every other in left {
+        if below <= other < next_floor and right.has(other) { other == number and long.has(number) }
       }
 
-      span -= half
-    }
-
-    for k, number in wanted {
-      if position_near(long, lows[k], number) is some(at) { visit(first + k, at) }
+      if position_near(long, lows[k], number) is some(at) {
+        position = i + if is_left_short { first + k } else { at }
+        proof one_is_added(found.positions(), left, right, position, below, next_floor)
+        found.add(left, position, 1)
+      } else {
+        prove not long.has(number)
+      }
     }
 
     start = lows[wanted.size - 1]
+    first += wanted.size
+  }
+}
+
+// Finds the block where each wanted number would be. Several binary searches go in step, so that
+// they wait for memory together.
+inline fn narrow(long: [u32], start: Size, wanted: [u32], edit lows: [Size; searches]) {
+  require wanted.size <= searches
+  proved require ascends(long) and start <= long.size
+  proved require every number in wanted {
+    every at in 0..start { long[at] < number }
+  }
+
+  claim every k, number in wanted { is_within(long, number, lows[k], last_block) }
+
+  var span = long.size - start
+  lows.fill(start)
+  while span > last_block {
+    invariant every k, number in wanted { is_within(long, number, lows[k], span) }
+
+    half = span / 2
+    for k, number in wanted {
+      invariant every n, other in wanted {
+        is_within(long, other, lows[n], if n < k { span - half } else { span })
+      }
+
+      lows[k] = if long[lows[k] + half] <= number { lows[k] + half } else { lows[k] }
+    }
+
+    span -= half
   }
 }
 
 // Looks for a number that can only be in the block that starts at `low`.
 inline fn position_near(numbers: [u32], low: Size, wanted: u32) -> Int? {
+  claim if result is some(at) { 0 <= at < numbers.size and numbers[at] == wanted }
+  claim if result is none and is_within(numbers, wanted, low, last_block) {
+    not numbers.has(wanted)
+  }
+
   if numbers.size < last_block { return numbers.find(wanted) }
 
   start = min(low, numbers.size - last_block)

@@ -29,7 +29,6 @@ test "the plain merge finds the shared numbers" {
   expect merge.common([1, 3, 5, 9], [0, 3, 4, 9, 12]) == [3, 9]
   expect merge.weight([1, 3, 5, 9], [1, 20, 300, 4000], [0, 3, 4, 9, 12]) == 4020
   expect merge.common([], [1]).is_empty()
-  expect merge.is_ascending([1, 2]) and not merge.is_ascending([1, 1])
 }
 
 test "any two lists" (left: List<u32>, right: List<u32>) {

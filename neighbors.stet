@@ -1,7 +1,8 @@
 // The ascending list of the terms that have shared a paper with one term.
-import ./ascending { ascends, is_in, lists_just }
+import ./ascending { ascends, is_in, lists_highest, lists_just, shared, shared_weight }
 import ./bitmap { Bitmap, is_set }
-import ./intersect { Overlap }
+import ./intersect
+import ./matches { Overlap }
 
 // A list is stored as bits if it has one term in this many, and fills a vector. The bits may then
 // take four times the room, but they're far quicker to build, search and set bounds by.
@@ -87,20 +88,34 @@ pub fn Neighbors.has(self, term: u32) -> Bool {
 // Counts the ascending `terms` that are among these, and adds up their `weights`.
 pub fn Neighbors.weigh(self, terms: [u32], weights: [u16]) -> Overlap {
   require weights.size == terms.size
+  proved require ascends(terms) and @is_in_order()
+  claim result.count == terms.count(term => @holds(term))
+  claim result.weight
+    == range_list(0, terms.size).sum(at => if @holds(terms[at]) { Int(weights[at]) } else { 0 })
 
   match self {
     :sparse(ours) => intersect.weigh(terms, weights, ours)
-    :dense(bits) if bits.size < lopsided * terms.size =>
-      intersect.weigh(terms, weights, bits.list())
+    :dense(bits) if bits.size < lopsided * terms.size => {
+      ours = bits.list()
+      prove every term in terms { ours.has(term) == @holds(term) }
+      intersect.weigh(terms, weights, ours)
+    }
     :dense(bits) => weigh_by_search(terms, weights, bits)
   }
 }
 
 simd fn weigh_by_search(terms: [u32], weights: [u16], bits: Bitmap) -> Overlap {
   require weights.size == terms.size
+  claim result.count == terms.count(term => is_set(bits.words, term))
+  claim result.weight == range_list(0, terms.size)
+    .sum(at => if is_set(bits.words, terms[at]) { Int(weights[at]) } else { 0 })
 
   var count = 0, weight = 0
   for at, term in terms {
+    invariant count == terms[..at].count(each => is_set(bits.words, each))
+    invariant weight
+      == range_list(0, at).sum(k => if is_set(bits.words, terms[k]) { Int(weights[k]) } else { 0 })
+
     found = Int(bits.has(term))
     count += found
     weight += found * weights[at]
@@ -111,7 +126,10 @@ simd fn weigh_by_search(terms: [u32], weights: [u16], bits: Bitmap) -> Overlap {
 
 // Returns up to `limit` of the terms that both have, from the highest down.
 pub fn Neighbors.last_common(self, other: Neighbors, limit: Size) -> List<u32> {
-  shared = match (self, other) {
+  proved require @is_in_order() and other.is_in_order()
+  claim lists_highest(result, limit, 1 << 32, term => @holds(term) and other.holds(term))
+
+  both = match (self, other) {
     (:dense(ours), :dense(theirs)) => return ours.last_common(theirs, limit)
     (:sparse(ours), :sparse(theirs)) => intersect.common(ours, theirs)
     (:sparse(terms), :dense(bits)) | (:dense(bits), :sparse(terms)) => {
@@ -119,5 +137,8 @@ pub fn Neighbors.last_common(self, other: Neighbors, limit: Size) -> List<u32> {
     }
   }
 
-  shared.last_items(limit).reversed()
+  prove lists_just(both, 1 << 32, term => @holds(term) and other.holds(term))
+  highest = both.last_items(limit).reversed()
+  prove every at in both.size - highest.size..both.size { highest[both.size - 1 - at] == both[at] }
+  highest
 }

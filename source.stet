@@ -1,4 +1,5 @@
 // The first term of some pairs, and the ways to rule out or to score a second term for it.
+import ./ascending { ascends }
 import ./bitmap { Tally }
 import ./census
 import ./graph { Graph }
@@ -20,6 +21,7 @@ pub data Hopeful { first: u32, second: u32, ceiling: Int }
 
 // `weights` has one for each of the term's neighbors.
 pub type Source { term: u32, neighbors: List<u32>, weights: List<u16> }
+  claim ascends(@neighbors)
 
 pub fn Source.new(graph: Graph, term: u32) -> Source {
   neighbors = graph.neighbors[term].list()

@@ -3,6 +3,7 @@
 import random
 import time { Date }
 import extra/timing
+import ../ascending { ascends }
 import ../bridges { Builder, Replay }
 import ../intersect
 import ../merge
@@ -26,22 +27,27 @@ fn usage() -> u8 {
   2
 }
 
+type Pair { left: List<u32>, right: List<u32> }
+  claim ascends(@left) and ascends(@right)
+
 fn time_intersections(short: Size, long: Size) {
   var rng = random.new(1)
   pairs = timing.inputs(List.filled_by(64, _ => {
-    (draw(edit rng, short, 8 * long), draw(edit rng, long, 8 * long))
+    Pair { left: draw(edit rng, short, 8 * long), right: draw(edit rng, long, 8 * long) }
   }))
 
   report = timing.run((edit bench) => {
-    bench.time("merge", pairs, pair => merge.common(pair.0, pair.1).size)
-    bench.time("common", pairs, pair => intersect.common(pair.0, pair.1).size)
-    bench.time("count", pairs, pair => intersect.count(pair.0, pair.1))
+    bench.time("merge", pairs, pair => merge.common(pair.left, pair.right).size)
+    bench.time("common", pairs, pair => intersect.common(pair.left, pair.right).size)
+    bench.time("count", pairs, pair => intersect.count(pair.left, pair.right))
   })
 
   Console.print("Lists of about {short} and {long}\n{report.comparison_text("merge")}\n")
 }
 
 fn draw(edit rng: random.Rng, size: Size, span: Int) -> List<u32> {
+  claim ascends(result)
+
   var numbers = List.filled_by(size, _ => u32(rng.below(span)))
   numbers.sort()
   numbers.dedup()
