@@ -70,6 +70,8 @@ pub fn Neighbors.list(self) -> List<u32> {
     if @fits(term_count) { lists_just(result, term_count, term => @holds(term)) }
   }
 
+  claim if self is :sparse(terms) { result == terms }
+
   match self {
     :sparse(terms) => terms
     :dense(bits) => bits.list()
