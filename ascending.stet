@@ -93,3 +93,12 @@ pub proof fn sum_over_range(
     }
   }
 }
+
+pub proof fn sum_ends_early(end: Int, later_end: Int, value: fn(Int) -> Int) {
+  require 0 <= end <= later_end, every number in end..later_end { value(number) == 0 }
+  claim range_list(0, later_end).sum(value) == range_list(0, end).sum(value)
+
+  prove every number in end..later_end + 1 {
+    range_list(0, number).sum(value) == range_list(0, end).sum(value)
+  }
+}

@@ -23,6 +23,9 @@ pub type Catalog {
   claim every list in @papers {
     ascends(list) and every paper in list { paper < @paper_count }
   }
+  claim every later, list in @papers {
+    every term in 0..later { @papers[term].size >= list.size }
+  }
 
 spec fn are_inverse(there: [u32], back: [u32], count: Int) -> Bool {
   there.size == count
@@ -77,6 +80,10 @@ pub fn Catalog.new(tagging: Tagging) -> Catalog {
 
   var slot_of_term = List.filled_by(slots.size, slot => u32(slot))
   parallel.sort_by(edit slot_of_term, slot => (-by_slot[slot].size, slots.key_at(slot)[..]))
+  prove every later, slot in slot_of_term {
+    every term in 0..later { by_slot[slot_of_term[term]].size >= by_slot[slot].size }
+  }
+
   term_of_slot = inverse(slot_of_term)
 
   spec lists = by_slot
@@ -131,7 +138,12 @@ pub proof fn names_differ(catalog: Catalog, term: Int, other: Int) {
   claim (catalog.names()[term] == catalog.names()[other]) == (term == other)
 }
 
-pub fn Catalog.term_count(self) -> Size { @papers.size }
+pub fn Catalog.term_count(self) -> Size {
+  claim result == @papers.size <= 1 << 32
+
+  prove @papers.size == 0 or @slots.entry_list()[@papers.size - 1].value == @papers.size - 1
+  @papers.size
+}
 
 pub fn Catalog.find(self, name: Str) -> u32? {
   claim (result is not none) == @names().has(name)

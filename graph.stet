@@ -1,11 +1,14 @@
 // Which terms have shared a paper, and what each is worth as a bridge.
 import parallel
-import ./bitmap { Tally }
+import ./ascending
+import ./bitmap { Bitmap, Tally, rough_weight }
 import ./catalog { Catalog }
 import ./digest { Digest }
 import ./meetings
 import ./neighbors { Neighbors }
 import ./tagging { Tagging }
+
+part proofs/graph
 
 pub type Graph {
   // The other terms that share a paper with each term.
@@ -23,6 +26,52 @@ pub type Graph {
   most_from: List<Tally>,
 }
   claim every each in @neighbors { each.fits(@neighbors.size) }
+  claim @neighbors.size <= 1 << 32
+    and @weights.size == @neighbors.size
+    and @reach.size == @neighbors.size
+  claim every term, each in @neighbors {
+    every other, theirs in @neighbors { each.holds(other) == theirs.holds(term) }
+  }
+  claim are_rising(@weights) and are_heaviest(@heaviest_in_word, @weights)
+  claim every term, each in @neighbors {
+    @reach[term] == reach_of(each, @weights, @heaviest_in_word)
+  }
+  claim are_most_from(@most_from, @neighbors, @reach)
+
+pub spec fn Graph.are_joined(self, term: Int, other: Int) -> Bool {
+  0 <= term < @neighbors.size and @neighbors[term].holds(other)
+}
+
+pub spec fn Graph.is_bridge(self, term: Int, first: Int, second: Int) -> Bool {
+  @are_joined(first, term) and @are_joined(second, term)
+}
+
+pub spec fn Graph.weight(self, term: Int) -> Int { @weights.get(term) else 0 }
+
+// How many bridges a pair has, and their total weight.
+pub spec fn Graph.bridge_count(self, first: Int, second: Int) -> Int {
+  opaque
+
+  claim 0 <= result <= @neighbors.size
+
+  range_list(0, @neighbors.size).sum(term => Int(@is_bridge(term, first, second)))
+}
+
+pub spec fn Graph.score(self, first: Int, second: Int) -> Int {
+  opaque
+
+  claim 0 <= result <= 65_535 * @neighbors.size
+
+  range_list(0, @neighbors.size)
+    .sum(term => if @is_bridge(term, first, second) { @weight(term) } else { 0 })
+}
+
+// No weight is 0, and none is less than one before it.
+pub spec fn are_rising(weights: [u16]) -> Bool {
+  every later, weight in weights {
+    weight >= 1 and every term in 0..later { weights[term] <= weight }
+  }
+}
 
 // Whether each term's neighbors are just the others that the catalog lists a paper under too.
 pub spec fn Graph.is_of(self, catalog: Catalog) -> Bool {
@@ -39,27 +88,72 @@ pub fn Graph.new(catalog: Catalog, take tagging: Tagging) -> Graph {
   proof meetings.digest_is_right(catalog, digest, digested)
   neighbors = meetings.neighbors_of_all(catalog, digest)
   weights = catalog.papers.map(papers => bridge_weight(papers.size, catalog.paper_count))
+  if not rises(weights) {
+    panic("a rarer term weighs no less, and every term weighs something")
+  }
+
   heaviest_in_word = List.filled_by(bitmap.words_for(weights.size), word => {
     weights[min(64 * word + 63, weights.size - 1)]
   })
 
-  reach = parallel.map(neighbors, each => match each {
+  reach = parallel.map(neighbors, each => total_weight(each, weights, heaviest_in_word))
+  most_from = most_from_each(neighbors, reach)
+  prove catalog.term_count() <= 1 << 32
+  Graph { neighbors, weights, heaviest_in_word, reach, most_from }
+}
+
+// The ranking's bounds rest on this, and a proof can't follow the logarithm.
+fn rises(weights: [u16]) -> Bool {
+  claim result == are_rising(weights)
+
+  not weights.has(0) and weights.is_sorted()
+}
+
+fn total_weight(each: Neighbors, weights: [u16], heaviest_in_word: [u16]) -> Int {
+  claim if each.fits(weights.size) { result == reach_of(each, weights, heaviest_in_word) }
+
+  proof if each.fits(weights.size) { reach_is_summed(each, weights, heaviest_in_word) }
+  match each {
     :sparse(terms) => terms.sum(term => Int(weights[term]))
     :dense(bits) => bits.total(heaviest_in_word)
-  })
-
-  most_from = most_from_each(neighbors, reach)
-  Graph { neighbors, weights, heaviest_in_word, reach, most_from }
+  }
 }
 
 // No term from the result on has both this much reach and this many neighbors.
 pub fn Graph.end_of_terms_with(self, reach: Int, neighbor_count: Int) -> Size {
-  @most_from.partition_point(most => most.weight >= reach and most.count >= neighbor_count)
+  claim result <= @neighbors.size
+  claim every term in result..@neighbors.size {
+    @reach[term] < reach or @neighbors[term].size() < neighbor_count
+  }
+
+  end = @most_from.partition_point(most => most.weight >= reach and most.count >= neighbor_count)
+  prove if end < @most_from.size {
+    @most_from[end].weight < reach or @most_from[end].count < neighbor_count
+  }
+
+  prove every term in end..@neighbors.size {
+    @most_from[end].count >= @neighbors[term].size() and @most_from[end].weight >= @reach[term]
+  }
+
+  end
 }
 
 fn most_from_each(neighbors: [Neighbors], reach: [Int]) -> List<Tally> {
+  proved require reach.size == neighbors.size
+  claim are_most_from(result, neighbors, reach)
+
   var most = Tally { count: 0, weight: 0 }, all = List.filled(reach.size, most)
   for term in reverse 0..reach.size {
+    invariant every later in term..reach.size {
+      most.weight >= reach[later] and most.count >= neighbors[later].size()
+    }
+
+    invariant every at in term..reach.size {
+      every later in at..reach.size {
+        all[at].weight >= reach[later] and all[at].count >= neighbors[later].size()
+      }
+    }
+
     most = Tally {
       count: max(most.count, neighbors[term].count()),
       weight: max(most.weight, reach[term]),

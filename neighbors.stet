@@ -30,6 +30,30 @@ pub spec fn Neighbors.fits(self, term_count: Size) -> Bool {
   }
 }
 
+pub spec fn Neighbors.size(self) -> Int {
+  match self {
+    :sparse(terms) => terms.size
+    :dense(bits) => bits.size
+  }
+}
+
+pub proof fn size_is_counted(neighbors: Neighbors, term_count: Size) {
+  require neighbors.fits(term_count)
+  claim neighbors.size() == range_list(0, term_count).sum(term => Int(neighbors.holds(term)))
+
+  if neighbors is :sparse(terms) {
+    ascending.sum_over_range(terms, term_count, _ => 1, term => Int(neighbors.holds(term)))
+  }
+
+  if neighbors is :dense(bits) {
+    ascending.sum_ends_early(
+      term_count,
+      64 * bits.words.size,
+      term => Int(is_set(bits.words, term)),
+    )
+  }
+}
+
 pub spec fn Neighbors.is_in_order(self) -> Bool {
   if self is :sparse(terms) { ascends(terms) }
 }
@@ -59,6 +83,8 @@ fn is_dense(size: Size, term_count: Size) -> Bool {
 }
 
 pub fn Neighbors.count(self) -> Size {
+  claim result == @size()
+
   match self {
     :sparse(terms) => terms.size
     :dense(bits) => bits.size

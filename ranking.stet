@@ -5,7 +5,7 @@ import parallel
 import ./evidence { Positive }
 import ./graph { Graph }
 import ./shortlist { Shortlist }
-import ./source { Bar, Hopeful, Link, Source, could_clear }
+import ./source { Bar, Hopeful, Link, Source, could_clear, end_of_hope }
 
 // Common terms tend to score highest, so trying this many first sets a bar that few others reach.
 const first_tries = 64
@@ -45,7 +45,7 @@ pub fn best_overall(graph: Graph, limit: Size, min_bridges: Positive) -> List<Li
   term_count = graph.neighbors.size
   for start in 0..term_count by round_size {
     bar = ranking.bar()
-    if start >= graph.end_of_terms_with(bar.score, bar.bridge_count) { break }
+    if start >= end_of_hope(graph, bar) { break }
 
     hopefuls = parallel.filled_by(min(round_size, term_count - start), offset => {
       hopefuls_below(graph, u32(start + offset), bar)

@@ -1,8 +1,10 @@
 // The first term of some pairs, and the ways to rule out or to score a second term for it.
-import ./ascending { ascends }
+import ./ascending { ascends, is_in, lists_just }
 import ./bitmap { Tally }
-import ./census
-import ./graph { Graph }
+import ./census { votes }
+import ./graph { Graph, reach_is_a_bound, scores_are_fair, shortfall_is_a_bound }
+
+part proofs/source
 
 // A census takes this many times the bridges that a pair could miss and still clear the bar.
 const margin = 2
@@ -23,18 +25,71 @@ pub data Hopeful { first: u32, second: u32, ceiling: Int }
 pub type Source { term: u32, neighbors: List<u32>, weights: List<u16> }
   claim ascends(@neighbors)
 
+pub spec fn Source.is_for(self, graph: Graph, term: u32) -> Bool {
+  @term == term
+    and term < graph.neighbors.size
+    and lists_just(@neighbors, graph.neighbors.size, other => graph.are_joined(term, other))
+    and @weights.size == @neighbors.size
+    and every at, other in @neighbors { @weights[at] == graph.weight(other) }
+}
+
+// The link that two terms really have.
+pub spec fn link_of(graph: Graph, first: u32, second: u32) -> Link {
+  Link {
+    first,
+    second,
+    score: graph.score(first, second),
+    bridge_count: graph.bridge_count(first, second),
+  }
+}
+
+pub spec fn clears(graph: Graph, first: Int, second: Int, bar: Bar) -> Bool {
+  graph.score(first, second) >= bar.score and graph.bridge_count(first, second) >= bar.bridge_count
+}
+
+// Whether these are two different terms that aren't neighbors.
+pub spec fn are_strangers(graph: Graph, first: Int, second: Int) -> Bool {
+  0 <= first < graph.neighbors.size
+    and 0 <= second < graph.neighbors.size
+    and first != second
+    and not graph.are_joined(first, second)
+}
+
 pub fn Source.new(graph: Graph, term: u32) -> Source {
+  claim result.is_for(graph, term)
+
   neighbors = graph.neighbors[term].list()
   Source { term, weights: neighbors.map(other => graph.weights[other]), neighbors }
 }
 
 // Whether the term would clear the bar if all of its neighbors were bridges.
 pub fn could_clear(graph: Graph, term: u32, bar: Bar) -> Bool {
+  claim result or every other in 0..graph.neighbors.size {
+    not clears(graph, term, other, bar) and not clears(graph, other, term, bar)
+  }
+
+  proof if term < graph.neighbors.size { term_is_a_bound(graph, term) }
   graph.reach[term] >= bar.score and graph.neighbors[term].count() >= bar.bridge_count
+}
+
+// No pair that clears the bar has a term from the result on.
+pub fn end_of_hope(graph: Graph, bar: Bar) -> Size {
+  claim result <= graph.neighbors.size
+  claim every term in result..graph.neighbors.size {
+    every other in 0..graph.neighbors.size {
+      not clears(graph, term, other, bar) and not clears(graph, other, term, bar)
+    }
+  } by {
+    term_is_a_bound(graph, term)
+  }
+
+  graph.end_of_terms_with(bar.score, bar.bridge_count)
 }
 
 // Returns where the terms have to end for `count` of them not to be the source's neighbors.
 pub fn Source.end_of_strangers(self, count: Int, term_count: Size) -> Size {
+  claim result <= term_count
+
   var met = 0
   while @neighbors.get(met) is some(term) and term < count + met { met += 1 }
   min(count + met, term_count)
@@ -42,7 +97,14 @@ pub fn Source.end_of_strangers(self, count: Int, term_count: Size) -> Size {
 
 // Returns the terms in `start..end` that the source hasn't met, and might clear the bar with.
 pub fn Source.strangers(self, graph: Graph, start: Size, end: Size, bar: Bar) -> List<u32> {
-  last = min(end, graph.end_of_terms_with(bar.score, bar.bridge_count))
+  proved require @is_for(graph, @term)
+  claim ascends(result)
+    and every term in result { start <= term < end and are_strangers(graph, @term, term) }
+  claim every term in start..end {
+    if are_strangers(graph, @term, term) and clears(graph, @term, term, bar) { is_in(result, term) }
+  }
+
+  last = min(end, end_of_hope(graph, bar))
   if last <= start or not could_clear(graph, @term, bar) { return [] }
 
   // Either way finds all that can clear the bar. These are rough counts of the words that each
@@ -58,6 +120,13 @@ pub fn Source.strangers(self, graph: Graph, start: Size, end: Size, bar: Bar) ->
     List.filled_by(last - start, offset => u32(start + offset))
   }
 
+  prove ascends(found) and every term in found { start <= term < last }
+  prove every term in start..last {
+    if clears(graph, @term, term, bar) { is_in(found, term) }
+  } by {
+    prove if cost_of_census >= cost_of_trying_all { found[term - start] == term }
+  }
+
   found.retain(term => @may_pair(graph, term, bar))
   found
 }
@@ -66,6 +135,11 @@ pub fn Source.strangers(self, graph: Graph, start: Size, end: Size, bar: Bar) ->
 // to clear the bar. Few terms have met much of a rare set, so this leaves out the rest once the set
 // is a few times as large as what a pair can afford to miss.
 fn Source.telling_bridges(self, graph: Graph, bar: Bar) -> ([u32], Size) {
+  proved require @is_for(graph, @term)
+  claim every other in 0..graph.neighbors.size {
+    if clears(graph, @term, other, bar) { votes(graph.neighbors, result.0, other) >= result.1 }
+  }
+
   spare = Tally {
     count: @neighbors.size - bar.bridge_count,
     weight: graph.reach[@term] - bar.score,
@@ -81,10 +155,22 @@ fn Source.telling_bridges(self, graph: Graph, bar: Bar) -> ([u32], Size) {
 
   // A term can miss the most of them by missing the lightest.
   var missed: Size = 0, lost = 0
-  for light in @weights.last_items(size) {
+  spec rarest = @neighbors[@neighbors.size - size..]
+  for at, light in @weights.last_items(size) {
+    invariant missed == at and lost == rarest[..at].sum(term => graph.weight(term))
+
     lost += light
     if missed == spare.count or lost > spare.weight { break }
     missed += 1
+  }
+
+  prove missed == size
+    or missed == spare.count
+    or rarest[..missed + 1].sum(term => graph.weight(term)) > spare.weight
+  prove every other in 0..graph.neighbors.size {
+    if clears(graph, @term, other, bar) { votes(graph.neighbors, rarest, other) >= size - missed }
+  } by {
+    few_are_missed(self, graph, other, bar, size, missed)
   }
 
   (@neighbors.last_items(size), size - missed)
@@ -96,6 +182,15 @@ fn Source.may_pair(self, graph: Graph, term: u32, bar: Bar) -> Bool {
 
 // Returns none if the pair can't clear the bar.
 pub fn Source.hope(self, graph: Graph, second: u32, bar: Bar) -> Hopeful? {
+  proved require @is_for(graph, @term) and second < graph.neighbors.size
+  claim if result is none { not clears(graph, @term, second, bar) }
+  claim if result is some(pair) {
+    pair.first == @term
+      and pair.second == second
+      and pair.ceiling >= graph.score(@term, second)
+      and graph.bridge_count(@term, second) >= bar.bridge_count
+  }
+
   // The term that reaches less gives the tighter bound, since it has fewer neighbors to lose.
   (lesser, greater) = if graph.reach[@term] <= graph.reach[second] {
     (@term, second)
@@ -104,6 +199,12 @@ pub fn Source.hope(self, graph: Graph, second: u32, bar: Bar) -> Hopeful? {
   }
 
   if graph.neighbors[lesser] is :dense(ours) and graph.neighbors[greater] is :dense(theirs) {
+    proof scores_are_fair(graph, lesser, greater)
+    proof shortfall_is_a_bound(graph, lesser, greater, ours, theirs)
+    prove every term in 0..64 {
+      has_bit(ours.words[0] & theirs.words[0], term) == graph.is_bridge(term, lesser, greater)
+    }
+
     spare = Tally { count: ours.size - bar.bridge_count, weight: graph.reach[lesser] - bar.score }
     lost = try ours.shortfall(theirs, graph.heaviest_in_word, spare)
     ceiling = graph.reach[lesser] - lost.weight - excess(graph, ours.words[0] & theirs.words[0])
@@ -118,17 +219,33 @@ pub fn Source.hope(self, graph: Graph, second: u32, bar: Bar) -> Hopeful? {
 // How much too high it is to count some terms of the first word as its heaviest. The commonest
 // terms differ far more in weight than those of any other word.
 fn excess(graph: Graph, word: u64) -> Int {
+  claim result == excess_below(graph, word, 64)
+
   var rest = word, total = 0
+  spec var done = 0
   while rest != 0 {
+    invariant 0 <= done <= 64 and total == excess_below(graph, word, done)
+    invariant every k in 0..64 { has_bit(rest, k) == (k >= done and has_bit(word, k)) }
+
+    proof bitmap.lowest_bit(rest)
+    prove every k in done..rest.trailing_zeros() + 1 { excess_below(graph, word, k) == total }
+    spec done = rest.trailing_zeros() + 1
     total += graph.heaviest_in_word[0] - graph.weights[rest.trailing_zeros()]
     rest &= rest - 1
   }
 
+  prove every k in done..65 { excess_below(graph, word, k) == total }
   total
 }
 
 // Scores the pair exactly, by intersecting the two lists of neighbors.
 pub fn Source.link(self, graph: Graph, second: u32) -> Link {
+  claim if @is_for(graph, @term) { result == link_of(graph, @term, second) }
+
+  proof if @is_for(graph, @term) and second < graph.neighbors.size {
+    scored_by_list(self, graph, second)
+  }
+
   overlap = graph.neighbors[second].weigh(@neighbors, @weights)
   Link { first: @term, second, score: overlap.weight, bridge_count: overlap.count }
 }

@@ -1,0 +1,134 @@
+part of graph
+
+spec fn are_heaviest(heaviest_in_word: [u16], weights: [u16]) -> Bool {
+  heaviest_in_word.size == bitmap.words_for(weights.size)
+    and every term, weight in weights { weight <= rough_weight(heaviest_in_word, term) }
+}
+
+// What one of these neighbors counts for in their reach.
+spec fn share_of(each: Neighbors, weights: [u16], heaviest_in_word: [u16], term: Int) -> Int {
+  if not each.holds(term) { return 0 }
+  if each is :dense(_) { rough_weight(heaviest_in_word, term) } else { weights.get(term) else 0 }
+}
+
+spec fn reach_of(each: Neighbors, weights: [u16], heaviest_in_word: [u16]) -> Int {
+  opaque
+  range_list(0, weights.size).sum(term => share_of(each, weights, heaviest_in_word, term))
+}
+
+proof fn reach_is_summed(each: Neighbors, weights: [u16], heaviest_in_word: [u16]) {
+  require each.fits(weights.size)
+
+  spec reach = reach_of(each, weights, heaviest_in_word)
+  claim if each is :sparse(terms) { reach == terms.sum(term => Int(weights[term])) }
+  claim if each is :dense(bits) {
+    reach == range_list(0, 64 * bits.words.size).sum(term => if bitmap.is_set(bits.words, term) {
+      rough_weight(heaviest_in_word, term)
+    } else {
+      0
+    })
+  }
+
+  unfold reach_of(each, weights, heaviest_in_word)
+  if each is :sparse(terms) {
+    ascending.sum_over_range(
+      terms,
+      weights.size,
+      term => weights.get(term) else 0,
+      term => share_of(each, weights, heaviest_in_word, term),
+    )
+  }
+
+  if each is :dense(bits) {
+    ascending.sum_ends_early(
+      weights.size,
+      64 * bits.words.size,
+      term => share_of(each, weights, heaviest_in_word, term),
+    )
+  }
+}
+
+spec fn are_most_from(most_from: [Tally], neighbors: [Neighbors], reach: [Int]) -> Bool {
+  most_from.size == neighbors.size
+    and reach.size == neighbors.size
+    and every term, most in most_from {
+      every later in term..reach.size {
+        most.weight >= reach[later] and most.count >= neighbors[later].size()
+      }
+    }
+}
+
+// A pair's order doesn't matter, and each of its bridges is worth something.
+pub proof fn scores_are_fair(graph: Graph, first: Int, second: Int) {
+  claim graph.score(first, second) == graph.score(second, first)
+  claim graph.bridge_count(first, second) == graph.bridge_count(second, first)
+  claim graph.score(first, second) >= graph.bridge_count(first, second)
+
+  unfold graph.score(first, second)
+  unfold graph.score(second, first)
+  unfold graph.bridge_count(first, second)
+  unfold graph.bridge_count(second, first)
+}
+
+// No pair has more than either of its terms.
+pub proof fn reach_is_a_bound(graph: Graph, term: Int, other: Int) {
+  require 0 <= term < graph.neighbors.size
+  claim graph.score(term, other) <= graph.reach[term]
+    and graph.bridge_count(term, other) <= graph.neighbors[term].size()
+
+  neighbors.size_is_counted(graph.neighbors[term], graph.neighbors.size)
+  unfold graph.score(term, other)
+  unfold graph.bridge_count(term, other)
+  unfold reach_of(graph.neighbors[term], graph.weights, graph.heaviest_in_word)
+}
+
+// How much too high it is to count a term as the heaviest in its word.
+pub spec fn Graph.excess_of(self, term: Int) -> Int {
+  rough_weight(@heaviest_in_word, term) - @weight(term)
+}
+
+// Between two bitmaps, a pair has what one term has, less what the other lacks of that.
+pub proof fn shortfall_is_a_bound(
+  graph: Graph,
+  term: Int,
+  other: Int,
+  ours: Bitmap,
+  theirs: Bitmap,
+) {
+  require 0 <= term < graph.neighbors.size, 0 <= other < graph.neighbors.size
+  require graph.neighbors[term] == :dense(ours), graph.neighbors[other] == :dense(theirs)
+
+  spec excess = range_list(0, 64)
+    .sum(each => if graph.is_bridge(each, term, other) { graph.excess_of(each) } else { 0 })
+  claim graph.bridge_count(term, other) == ours.size - ours.count_missing(theirs)
+  claim excess >= 0
+    and graph.score(term, other)
+      <= graph.reach[term] - ours.weigh_missing(theirs, graph.heaviest_in_word) - excess
+
+  count = graph.neighbors.size
+  end = 64 * ours.words.size
+  reach_is_summed(graph.neighbors[term], graph.weights, graph.heaviest_in_word)
+  unfold graph.score(term, other)
+  unfold graph.bridge_count(term, other)
+  ascending.sum_ends_early(count, end, each => Int(graph.is_bridge(each, term, other)))
+  ascending.sum_ends_early(count, end, each => if graph.is_bridge(each, term, other) {
+    graph.weight(each)
+  } else {
+    0
+  })
+
+  prove every each in 0..end {
+    if graph.is_bridge(each, term, other) { graph.excess_of(each) >= 0 }
+  }
+
+  prove every last in 64..end + 1 {
+    excess <= range_list(0, last)
+      .sum(each => if graph.is_bridge(each, term, other) { graph.excess_of(each) } else { 0 })
+  }
+
+  prove graph.score(term, other)
+      + ours.weigh_missing(theirs, graph.heaviest_in_word)
+      + range_list(0, end)
+        .sum(each => if graph.is_bridge(each, term, other) { graph.excess_of(each) } else { 0 })
+    == graph.reach[term]
+}

@@ -1,0 +1,123 @@
+part of source
+
+proof fn term_is_a_bound(graph: Graph, term: Int) {
+  require 0 <= term < graph.neighbors.size
+  claim every other in 0..graph.neighbors.size {
+    max(graph.score(term, other), graph.score(other, term)) <= graph.reach[term]
+      and max(graph.bridge_count(term, other), graph.bridge_count(other, term))
+        <= graph.neighbors[term].size()
+  } by {
+    reach_is_a_bound(graph, term, other)
+    scores_are_fair(graph, term, other)
+  }
+}
+
+spec fn excess_below(graph: Graph, word: u64, end: Int) -> Int {
+  range_list(0, end).sum(term => if has_bit(word, term) { graph.excess_of(term) } else { 0 })
+}
+
+// A pair's bridges are those of the source's neighbors that the other term has too.
+proof fn scored_by_list(source: Source, graph: Graph, other: Int) {
+  require source.is_for(graph, source.term), 0 <= other < graph.neighbors.size
+
+  spec terms = source.neighbors
+  claim graph.bridge_count(source.term, other)
+    == terms.count(term => graph.neighbors[other].holds(term))
+  claim graph.score(source.term, other)
+    == terms.sum(term => if graph.are_joined(other, term) { graph.weight(term) } else { 0 })
+  claim graph.score(source.term, other)
+    == range_list(0, terms.size)
+      .sum(at => if graph.neighbors[other].holds(terms[at]) { Int(source.weights[at]) } else { 0 })
+
+  unfold graph.bridge_count(source.term, other)
+  unfold graph.score(source.term, other)
+  ascending.sum_over_range(
+    terms,
+    graph.neighbors.size,
+    term => Int(graph.are_joined(other, term)),
+    term => Int(graph.is_bridge(term, source.term, other)),
+  )
+  ascending.sum_over_range(
+    terms,
+    graph.neighbors.size,
+    term => if graph.are_joined(other, term) { graph.weight(term) } else { 0 },
+    term => if graph.is_bridge(term, source.term, other) { graph.weight(term) } else { 0 },
+  )
+  prove every n in 0..terms.size + 1 {
+    terms[..n].sum(term => if graph.are_joined(other, term) { graph.weight(term) } else { 0 })
+      == range_list(0, n).sum(at => if graph.neighbors[other].holds(terms[at]) {
+        Int(source.weights[at])
+      } else {
+        0
+      })
+  }
+}
+
+spec fn count_missed(graph: Graph, terms: [u32], other: Int) -> Int {
+  terms.count(term => not graph.are_joined(other, term))
+}
+
+spec fn weigh_missed(graph: Graph, terms: [u32], other: Int) -> Int {
+  terms.sum(term => if graph.are_joined(other, term) { 0 } else { graph.weight(term) })
+}
+
+// The terms that are missed weigh at least as much as the same number of the lightest.
+proof fn lightest_weigh_least(graph: Graph, terms: [u32], other: Int) {
+  require ascends(terms), every term in terms { term < graph.neighbors.size }
+  decreases terms.size
+  claim terms[..count_missed(graph, terms, other)].sum(term => graph.weight(term))
+    <= weigh_missed(graph, terms, other)
+
+  if terms.size > 0 {
+    before = terms[..terms.size - 1]
+    lightest_weigh_least(graph, before, other)
+    count = count_missed(graph, before, other)
+    prove before[..count] == terms[..count]
+      and graph.weight(terms[count]) <= graph.weight(terms[terms.size - 1])
+  }
+}
+
+// A pair that clears the bar can't miss more of the rarest `size` than it can afford to.
+proof fn few_are_missed(
+  source: Source,
+  graph: Graph,
+  other: Int,
+  bar: Bar,
+  size: Size,
+  most: Size,
+) {
+  require source.is_for(graph, source.term),
+    0 <= other < graph.neighbors.size,
+    most <= size <= source.neighbors.size
+  require clears(graph, source.term, other, bar)
+
+  spec terms = source.neighbors
+  spec rarest = terms[terms.size - size..]
+
+  require most == size
+    or most == terms.size - bar.bridge_count
+    or rarest[..most + 1].sum(term => graph.weight(term)) > graph.reach[source.term] - bar.score
+
+  claim votes(graph.neighbors, rarest, other) >= size - most
+
+  scored_by_list(source, graph, other)
+  scored_by_list(source, graph, source.term)
+  reach_is_a_bound(graph, source.term, source.term)
+  missed = count_missed(graph, rarest, other)
+  prove every term in rarest {
+    graph.neighbors[term].holds(other) == graph.are_joined(other, term)
+  }
+
+  prove votes(graph.neighbors, rarest, other) == size - missed
+  prove terms == terms[..terms.size - size] + rarest
+  prove missed <= count_missed(graph, terms, other) <= terms.size - bar.bridge_count
+  prove weigh_missed(graph, terms, other)
+    == graph.score(source.term, source.term) - graph.score(source.term, other)
+  prove weigh_missed(graph, rarest, other) <= weigh_missed(graph, terms, other)
+  lightest_weigh_least(graph, rarest, other)
+  if missed > most {
+    prove rarest[..missed] == rarest[..most + 1] + rarest[most + 1..missed]
+    prove rarest[..most + 1].sum(term => graph.weight(term))
+      <= rarest[..missed].sum(term => graph.weight(term))
+  }
+}
