@@ -2,7 +2,7 @@
 import time { Date }
 import ./catalog { Catalog }
 import ./intersect
-import ./papers { Citation, Citations }
+import ./papers { Citation, Citations, comes_before }
 import ./shortlist { Shortlist }
 
 pub type Positive = Size where it >= 1
@@ -37,8 +37,24 @@ pub fn gather(
 }
 
 fn is_earlier(citations: any Citations, paper: u32, other: u32) -> Bool {
+  claim never panics
+  claim terminates
+  claim result == precedes(citations.all(), paper, other)
+
+  if max(paper, other) >= citations.count() { return paper < other }
+
   (date, other_date) = (citations.date_code(paper), citations.date_code(other))
-  date < other_date or (date == other_date and citations.id(paper) < citations.id(other))
+  proof papers.codes_keep_order(citations.all()[paper].date, citations.all()[other].date)
+  if date != other_date { return date < other_date }
+  (citations.id(paper), paper) < (citations.id(other), other)
+}
+
+// The order in which papers are cited. No two have the same id, and all that are compared exist,
+// but the proofs of the heap and the sort need an order for any two numbers.
+spec fn precedes(all: [Citation], paper: u32, other: u32) -> Bool {
+  if max(paper, other) >= all.size { return paper < other }
+  comes_before(all[paper], all[other])
+    or (not comes_before(all[other], all[paper]) and paper < other)
 }
 
 // A false citation would be worse than a panic, so this doesn't trust the intersection, and looks

@@ -37,6 +37,7 @@ pub data Borrowed { papers: [read Paper] }
 
 pub Borrowed is Citations {
   spec fn all(self) -> List<Citation> { @papers.map(paper => paper.citation()) }
+  fn count(self) -> Size { @papers.size }
   fn date_code(self, paper: u32) -> u32 { date_code(@papers[paper].date) }
   fn id(self, paper: u32) -> Str { @papers[paper].id }
   fn citation(self, paper: u32) -> Citation { @papers[paper].citation() }

@@ -35,11 +35,22 @@ pub trait Citations {
   // The citation of each paper, in the order of their numbers.
   spec all(self) -> List<Citation>
 
+  count(self) -> Size
+    claim never panics
+    claim terminates
+    claim result == @all().size
+
   date_code(self, paper: u32) -> u32
-    claim paper < @all().size and result == date_code(@all()[paper].date)
+    proved require paper < @all().size
+    claim never panics
+    claim terminates
+    claim result == date_code(@all()[paper].date)
 
   id(self, paper: u32) -> Str
-    claim paper < @all().size and result == @all()[paper].id
+    proved require paper < @all().size
+    claim never panics
+    claim terminates
+    claim result == @all()[paper].id
 
   citation(self, paper: u32) -> Citation
     claim paper < @all().size and result == @all()[paper]

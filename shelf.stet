@@ -36,12 +36,6 @@ pub fn Shelf.new() -> Shelf {
   Shelf {}
 }
 
-pub fn Shelf.count(self) -> Size {
-  claim result == @all().size
-
-  @starts.size - 1
-}
-
 pub fn Shelf.add(edit self, paper: Paper) {
   claim @all() == (old self).all() + [paper.citation()]
 
@@ -120,6 +114,8 @@ pub Shelf is Citations {
     range_list(0, @starts.size - 1)
       .map(p => citation_in(@bytes[@starts[p]..@starts[p + 1]]) else never)
   }
+
+  fn count(self) -> Size { @starts.size - 1 }
 
   fn date_code(self, paper: u32) -> u32 { @bytes.load_le32(@starts[paper]) }
 

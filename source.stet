@@ -22,7 +22,7 @@ pub data Link { first: u32, second: u32, score: Int, bridge_count: Int }
 pub data Hopeful { first: u32, second: u32, ceiling: Int }
 
 // `weights` has one for each of the term's neighbors.
-pub type Source { term: u32, neighbors: List<u32>, weights: List<u16> }
+pub type Source { pub readonly term: u32, neighbors: List<u32>, weights: List<u16> }
   claim ascends(@neighbors)
 
 pub spec fn Source.is_for(self, graph: Graph, term: u32) -> Bool {
