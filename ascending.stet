@@ -102,3 +102,23 @@ pub proof fn sum_ends_early(end: Int, later_end: Int, value: fn(Int) -> Int) {
     range_list(0, number).sum(value) == range_list(0, end).sum(value)
   }
 }
+
+pub proof fn only_one_highest(
+  ours: [u32],
+  theirs: [u32],
+  limit: Int,
+  end: Int,
+  is_wanted: fn(Int) -> Bool,
+) {
+  require lists_highest(ours, limit, end, is_wanted), lists_highest(theirs, limit, end, is_wanted)
+  claim ours == theirs
+
+  size = min(ours.size, theirs.size)
+  prove every at in 0..size { ours[at] == theirs[at] } by {
+    prove is_wanted(ours[at]) and is_wanted(theirs[at])
+    prove ours[at] <= theirs[at]
+  }
+
+  if ours.size > size { prove is_wanted(ours[size]) }
+  if theirs.size > size { prove is_wanted(theirs[size]) }
+}

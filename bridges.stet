@@ -37,13 +37,42 @@ pub fn replay_term(papers: [Paper], year: Year, term: Str, options: Options = Op
     fails BadPaper | UnknownTerm {
   claim if succeeds { result.cutoff == Date { year, month: 12, day: 31 } }
   claim if succeeds { result.has_first_confirmations(papers) }
-  tested claim if succeeds {
-    result.holds(Index.of(papers, Date { year, month: 12, day: 31 }).suggest(term, options))
+
+  // It suggests what that year's index would, and fails where that would.
+  spec cutoff = Date { year, month: 12, day: 31 }
+  claim if Index.of(papers, cutoff) returns index
+      and index.suggest(term, options) returns expected {
+    succeeds and result.holds(expected)
+  }
+
+  claim if Index.of(papers, cutoff) returns index
+      and index.suggest(term, options) fails UnknownTerm(problem) {
+    fails UnknownTerm(same) and same == problem
+  }
+
+  claim if Index.of(papers, cutoff) fails BadPaper(problem) {
+    fails BadPaper(same) and same == problem
   }
 
   past = intake.up_to(papers, end_of(year))
-  then = Network(end_of(year), intake.tag(past, end_of(year)))
-  follow_up(end_of(year), then.suggest(Borrowed { papers: past }, term, options), papers)
+  then = Network.of(past, end_of(year))
+  found = then.suggest(Borrowed { papers: past }, term, options)
+  prove every other: List<Suggestion> {
+    if then.suggests(other, Borrowed { papers: past }.all(), then.find(term), options) {
+      other == found
+    }
+  } by {
+    network.only_one_answer(
+      then,
+      other,
+      found,
+      Borrowed { papers: past }.all(),
+      then.find(term),
+      options,
+    )
+  }
+
+  follow_up(end_of(year), found, papers)
 }
 
 // Does the same for the best pairs of the whole literature.
@@ -51,13 +80,27 @@ pub fn replay_pairs(papers: [Paper], year: Year, options: Options = Options {}) 
     fails BadPaper {
   claim if succeeds { result.cutoff == Date { year, month: 12, day: 31 } }
   claim if succeeds { result.has_first_confirmations(papers) }
-  tested claim if succeeds {
-    result.holds(Index.of(papers, Date { year, month: 12, day: 31 }).suggest_pairs(options))
+
+  spec cutoff = Date { year, month: 12, day: 31 }
+  claim if Index.of(papers, cutoff) returns index
+      and index.suggest_pairs(options) returns expected {
+    succeeds and result.holds(expected)
+  }
+
+  claim if Index.of(papers, cutoff) fails BadPaper(problem) {
+    fails BadPaper(same) and same == problem
   }
 
   past = intake.up_to(papers, end_of(year))
-  then = Network(end_of(year), intake.tag(past, end_of(year)))
-  follow_up(end_of(year), then.suggest_pairs(Borrowed { papers: past }, options), papers)
+  then = Network.of(past, end_of(year))
+  found = then.suggest_pairs(Borrowed { papers: past }, options)
+  prove every other: List<Suggestion> {
+    if then.suggests(other, Borrowed { papers: past }.all(), none, options) { other == found }
+  } by {
+    network.only_one_answer(then, other, found, Borrowed { papers: past }.all(), none, options)
+  }
+
+  follow_up(end_of(year), found, papers)
 }
 
 fn end_of(year: Year) -> Date { Date { year, month: 12, day: 31 } }

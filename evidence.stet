@@ -1,9 +1,11 @@
 // The papers that tie two terms together.
-import time { Date }
+import ./ascending { shared }
 import ./catalog { Catalog }
 import ./intersect
 import ./papers { Citation, Citations, comes_before }
 import ./shortlist { Shortlist }
+
+part proofs/evidence
 
 pub type Positive = Size where it >= 1
 
@@ -12,28 +14,69 @@ pub data Evidence { paper_count: Size, citations: List<Citation> }
   where 1 <= citations.size <= paper_count
 
 pub fn count_together(catalog: Catalog, term: u32, other: u32) -> Int {
+  claim result == shared(catalog.papers[term], catalog.papers[other]).size
+
   intersect.count(catalog.papers[term], catalog.papers[other])
 }
 
-// The two terms have to share a paper.
+// Whether the evidence counts these papers, and cites the earliest `limit` of them.
+pub spec fn Evidence.is_from(self, papers: [u32], all: [Citation], limit: Size) -> Bool {
+  opaque
+  @paper_count == papers.size and any cited: List<u32> {
+    are_earliest(cited, papers, all, limit) and are_citations_of(@citations, cited, all)
+  }
+}
+
 pub fn gather(
   catalog: Catalog,
   citations: any Citations,
-  cutoff: Date,
   term: u32,
   other: u32,
   max_citations: Positive,
 ) -> Evidence {
-  shared = intersect.common(catalog.papers[term], catalog.papers[other])
-  for paper in shared.first_items(8) { citations.prefetch(paper) }
-  var earliest = Shortlist<u32>.new(max_citations)
-  for paper in shared { earliest.offer(paper, (a, b) => is_earlier(citations, a, b)) }
+  proved require catalog.have_met(term, other) and citations.all().size == catalog.paper_count
+  claim result.is_from(
+    shared(catalog.papers[term], catalog.papers[other]),
+    citations.all(),
+    max_citations,
+  )
 
-  cited = earliest.best_first((a, b) => is_earlier(citations, a, b))
-  Evidence {
-    paper_count: shared.size,
-    citations: cited.map(paper => cite(catalog, citations, cutoff, paper, term, other)),
+  both = intersect.common(catalog.papers[term], catalog.papers[other])
+  for paper in both.first_items(8) { citations.prefetch(paper) }
+  cited = earliest(citations, both, max_citations)
+  prove 1 <= cited.size <= both.size
+  found = Evidence {
+    paper_count: both.size,
+    citations: cited.map(paper => citations.citation(paper)),
   }
+
+  prove are_citations_of(found.citations, cited, citations.all())
+  found
+}
+
+fn earliest(citations: any Citations, papers: [u32], limit: Positive) -> List<u32> {
+  spec all = citations.all()
+  proved require ascending.ascends(papers)
+  claim are_earliest(result, papers, all, limit)
+
+  var best = Shortlist<u32>.new(limit)
+  for done, paper in papers {
+    invariant best.limit == limit and best.is_ordered((a, b) => is_earlier(citations, a, b))
+    invariant has_earliest(best.items(), papers[..done], all, limit)
+
+    spec before = best.items()
+    proof precedes_is_an_order(all, before + [paper])
+    prove is_strict_weak_order(before + [paper], (a, b) => is_earlier(citations, a, b))
+    best.offer(paper, (a, b) => is_earlier(citations, a, b))
+    proof one_more_is_offered(before, best.items(), papers[..done], paper, all, limit)
+  }
+
+  proof precedes_is_an_order(all, best.items())
+  prove is_strict_weak_order(best.items(), (a, b) => is_earlier(citations, a, b))
+  cited = best.best_first((a, b) => is_earlier(citations, a, b))
+  prove cited.size == best.items().size
+    and every paper: u32 { cited.has(paper) == best.items().has(paper) }
+  cited
 }
 
 fn is_earlier(citations: any Citations, paper: u32, other: u32) -> Bool {
@@ -55,30 +98,4 @@ spec fn precedes(all: [Citation], paper: u32, other: u32) -> Bool {
   if max(paper, other) >= all.size { return paper < other }
   comes_before(all[paper], all[other])
     or (not comes_before(all[other], all[paper]) and paper < other)
-}
-
-// A false citation would be worse than a panic, so this doesn't trust the intersection, and looks
-// the paper up under both terms with a plain search.
-fn cite(
-  catalog: Catalog,
-  citations: any Citations,
-  cutoff: Date,
-  paper: u32,
-  term: u32,
-  other: u32,
-) -> Citation {
-  claim result == citations.citation(paper) and result.date <= cutoff
-  claim catalog.papers[term].has(paper) and catalog.papers[other].has(paper)
-
-  if not (is_listed(catalog.papers[term], paper) and is_listed(catalog.papers[other], paper)) {
-    panic("a cited paper has both terms")
-  }
-
-  citation = citations.citation(paper)
-  if citation.date > cutoff { panic("a cited paper is dated by the cutoff") }
-  citation
-}
-
-fn is_listed(papers: [u32], paper: u32) -> Bool {
-  papers.get(papers.partition_point(other => other < paper)) == paper
 }

@@ -28,11 +28,12 @@ pub fn Builder.finish(take self) -> Index {
 
 pub type Index { network: Network, shelf: Shelf }
   claim every citation in @shelf.all() { citation.date <= @network.cutoff }
+  claim @shelf.all().size == @network.catalog.paper_count
 
 // Indexes the papers that are dated on or before the cutoff.
 pub fn Index.of(papers: [Paper], cutoff: Date) -> Index fails BadPaper {
   past = intake.up_to(papers, cutoff)
-  Index { network: Network(cutoff, intake.tag(past, cutoff)), shelf: Shelf.of(past) }
+  Index { network: Network.of(past, cutoff), shelf: Shelf.of(past) }
 }
 
 pub fn Index.cutoff(self) -> Date { @network.cutoff }

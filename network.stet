@@ -2,13 +2,18 @@
 // which a replay takes from the caller's own papers.
 import parallel
 import time { Date }
+import ./ascending { lists_highest, shared }
 import ./catalog { Catalog }
 import ./evidence { Evidence, Positive }
 import ./graph { Graph }
-import ./papers { Citations }
-import ./ranking
+import ./intake
+import ./papers { Citation, Citations, Paper }
+import ./ranking { Query, is_ranking }
+import ./records { BadPaper }
 import ./source { Link }
 import ./tagging { Tagging }
+
+part proofs/network
 
 pub data Options {
   // How many suggestions to return.
@@ -55,8 +60,38 @@ pub fn Network.new(cutoff: Date, take tagging: Tagging) -> Network {
   Network { cutoff, graph: Graph(catalog, tagging), catalog }
 }
 
+// The papers have to be those up to the cutoff.
+pub fn Network.of(past: [read Paper], cutoff: Date) -> Network fails BadPaper {
+  proved require every paper in past { paper.date <= cutoff }
+  claim if succeeds {
+    result.cutoff == cutoff and result.catalog.describes(past.map(paper => paper.terms))
+  }
+
+  Network(cutoff, intake.tag(past, cutoff))
+}
+
 pub fn Network.find(self, name: Str) -> u32 fails UnknownTerm {
+  claim succeeds == @catalog.names().has(name)
+  claim if succeeds {
+    result < @catalog.papers.size and @catalog.names()[result] == name
+  }
+
   @catalog.find(name) else fail UnknownTerm { term: name }
+}
+
+// Whether these are the suggestions for a term, or else for the whole literature, where `all` has
+// each paper's citation.
+pub spec fn Network.suggests(
+  self,
+  found: [Suggestion],
+  all: [Citation],
+  first: u32?,
+  options: Options,
+) -> Bool {
+  opaque
+  any links: List<Link> {
+    is_ranking(links, @graph, query_for(first, options)) and @describe(found, links, all, options)
+  }
 }
 
 pub fn Network.suggest(
@@ -65,27 +100,55 @@ pub fn Network.suggest(
   term: Str,
   options: Options,
 ) -> List<Suggestion> fails UnknownTerm {
+  proved require citations.all().size == @catalog.paper_count
+  claim succeeds == @catalog.names().has(term)
+  claim if succeeds {
+    @find(term) returns first and @suggests(result, citations.all(), first, options)
+  }
+
   links = ranking.best_for(@graph, @find(term), options.max_suggestions, options.min_bridges)
-  parallel.map(links, link => @suggestion(citations, link, options))
+  @suggestions(citations, links, options)
 }
 
 pub fn Network.suggest_pairs(self, citations: any Citations, options: Options) -> List<Suggestion> {
+  proved require citations.all().size == @catalog.paper_count
+  claim @suggests(result, citations.all(), none, options)
+
   links = ranking.best_overall(@graph, options.max_suggestions, options.min_bridges)
-  parallel.map(links, link => @suggestion(citations, link, options))
+  @suggestions(citations, links, options)
 }
 
-fn Network.suggestion(self, citations: any Citations, link: Link, options: Options) -> Suggestion {
-  // The ranking went by lists of neighbors, so the lists of papers are a second witness.
-  if evidence.count_together(@catalog, link.first, link.second) > 0 {
-    panic("a suggested pair has no paper in common")
-  }
+fn Network.suggestions(
+  self,
+  citations: any Citations,
+  links: [Link],
+  options: Options,
+) -> List<Suggestion> {
+  proved require citations.all().size == @catalog.paper_count
+  claim @describe(result, links, citations.all(), options)
 
-  Suggestion {
+  parallel.map(links, link => Suggestion {
     first: @catalog.name(link.first),
     second: @catalog.name(link.second),
     score: link.score,
     bridge_count: link.bridge_count,
     bridges: @cite_bridges(citations, link.first, link.second, options),
+  })
+}
+
+// Whether these are the rarest bridges of two terms.
+pub spec fn Network.are_bridges(
+  self,
+  bridges: [Bridge],
+  all: [Citation],
+  first: u32,
+  second: u32,
+  options: Options,
+) -> Bool {
+  opaque
+  any terms: List<u32> {
+    @are_rarest(terms, first, second, options)
+      and @name(bridges, terms, all, first, second, options)
   }
 }
 
@@ -96,12 +159,24 @@ pub fn Network.cite_bridges(
   second: u32,
   options: Options,
 ) -> List<Bridge> {
+  proved require citations.all().size == @catalog.paper_count
+  claim @are_bridges(result, citations.all(), first, second, options)
+
   // The rarest terms have the highest numbers.
   rarest = @graph.neighbors[first].last_common(@graph.neighbors[second], options.max_bridges)
-  rarest.map(term => Bridge {
-    term: @catalog.name(term),
-    weight: @graph.weights[term],
-    with_first: evidence.gather(@catalog, citations, @cutoff, first, term, options.max_citations),
-    with_second: evidence.gather(@catalog, citations, @cutoff, second, term, options.max_citations),
-  })
+  prove @are_rarest(rarest, first, second, options)
+  var bridges = List<Bridge>()
+  bridges.reserve(rarest.size)
+  for done, term in rarest {
+    invariant @name(bridges, rarest[..done], citations.all(), first, second, options)
+
+    bridges.push(Bridge {
+      term: @catalog.name(term),
+      weight: @graph.weights[term],
+      with_first: evidence.gather(@catalog, citations, first, term, options.max_citations),
+      with_second: evidence.gather(@catalog, citations, second, term, options.max_citations),
+    })
+  }
+
+  bridges
 }

@@ -243,3 +243,21 @@ proof fn round_is_right(
 
   bar_is_fair(before, graph, query, start)
 }
+
+pub proof fn only_one_ranking(ours: [Link], theirs: [Link], graph: Graph, query: Query) {
+  require is_ranking(ours, graph, query), is_ranking(theirs, graph, query)
+  claim ours == theirs
+
+  prove every link in ours { covers(theirs, query.limit, link) }
+  prove every link in theirs { covers(ours, query.limit, link) }
+
+  size = min(ours.size, theirs.size)
+  prove every at in 0..size { ours[at] == theirs[at] } by {
+    prove covers(theirs, query.limit, ours[at]) and covers(ours, query.limit, theirs[at])
+    prove not is_ahead(ours[at], theirs[at])
+    prove not is_ahead(theirs[at], ours[at])
+  }
+
+  if ours.size > size { prove covers(theirs, query.limit, ours[size]) }
+  if theirs.size > size { prove covers(ours, query.limit, theirs[size]) }
+}

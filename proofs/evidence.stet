@@ -1,0 +1,88 @@
+part of evidence
+
+spec fn has_earliest(kept: [u32], papers: [u32], all: [Citation], limit: Size) -> Bool {
+  kept.size == min(limit, papers.size)
+    and (every paper in kept { papers.has(paper) })
+    and every paper in papers {
+      kept.has(paper) or (kept.size == limit and every each in kept { precedes(all, each, paper) })
+    }
+}
+
+spec fn are_earliest(cited: [u32], papers: [u32], all: [Citation], limit: Size) -> Bool {
+  has_earliest(cited, papers, all, limit) and every later, paper in cited {
+    every at in 0..later { precedes(all, cited[at], paper) }
+  }
+}
+
+spec fn are_citations_of(citations: [Citation], cited: [u32], all: [Citation]) -> Bool {
+  citations.size == cited.size
+    and every at, paper in cited { paper < all.size and citations[at] == all[paper] }
+}
+
+proof fn precedes_is_an_order(all: [Citation], papers: [u32]) {
+  claim is_strict_weak_order(papers, (a, b) => precedes(all, a, b))
+}
+
+proof fn one_more_is_offered(
+  before: [u32],
+  after: [u32],
+  papers: [u32],
+  paper: u32,
+  all: [Citation],
+  limit: Size,
+) {
+  require has_earliest(before, papers, all, limit),
+    not papers.has(paper),
+    after.size == min(limit, before.size + 1)
+  require every each in after { each == paper or before.has(each) }
+  require every each in before + [paper] {
+    after.has(each)
+      or (before.size == limit and every kept in after { not precedes(all, each, kept) })
+  }
+
+  require if before.size == limit and after.has(paper) {
+    any each in before { precedes(all, paper, each) }
+  }
+
+  claim has_earliest(after, papers + [paper], all, limit)
+}
+
+proof fn only_one_earliest(
+  ours: [u32],
+  theirs: [u32],
+  papers: [u32],
+  all: [Citation],
+  limit: Size,
+) {
+  require are_earliest(ours, papers, all, limit), are_earliest(theirs, papers, all, limit)
+  claim ours == theirs
+
+  prove every at in 0..ours.size { ours[at] == theirs[at] } by {
+    prove papers.has(ours[at]) and papers.has(theirs[at])
+    prove not precedes(all, ours[at], theirs[at])
+    prove not precedes(all, theirs[at], ours[at])
+  }
+}
+
+pub proof fn only_one_evidence(
+  ours: Evidence,
+  theirs: Evidence,
+  papers: [u32],
+  all: [Citation],
+  limit: Size,
+) {
+  require ours.is_from(papers, all, limit), theirs.is_from(papers, all, limit)
+  claim ours == theirs
+
+  unfold ours.is_from(papers, all, limit)
+  unfold theirs.is_from(papers, all, limit)
+  prove every one: List<u32> {
+    every other: List<u32> {
+      if are_earliest(one, papers, all, limit) and are_earliest(other, papers, all, limit) {
+        one == other
+      }
+    }
+  } by {
+    only_one_earliest(one, other, papers, all, limit)
+  }
+}
