@@ -10,10 +10,13 @@ import time { Date, Year }
 import ./evidence
 import ./index
 import ./intake { Borrowed }
+import ./literature { as_of, is_sound }
 import ./network { Network }
 import ./papers
 import ./records
 import ./replay
+
+pub type Literature = literature.Literature
 
 pub type Paper = papers.Paper
 pub type BadPaper = records.BadPaper
@@ -37,6 +40,11 @@ pub fn replay_term(papers: [Paper], year: Year, term: Str, options: Options = Op
     fails BadPaper | UnknownTerm {
   claim if succeeds { result.cutoff == Date { year, month: 12, day: 31 } }
   claim if succeeds { result.has_first_confirmations(papers) }
+  claim if succeeds {
+    every outcome in result.outcomes {
+      is_sound(outcome.suggestion, as_of(papers, result.cutoff), options)
+    }
+  }
 
   // It suggests what that year's index would, and fails where that would.
   spec cutoff = Date { year, month: 12, day: 31 }
@@ -57,6 +65,15 @@ pub fn replay_term(papers: [Paper], year: Year, term: Str, options: Options = Op
   past = intake.up_to(papers, end_of(year))
   then = Network.of(past, end_of(year))
   found = then.suggest(Borrowed { papers: past }, term, options)
+  proof network.suggestions_are_true(
+    then,
+    past,
+    Borrowed { papers: past }.all(),
+    found,
+    then.find(term),
+    term,
+    options,
+  )
   prove every other: List<Suggestion> {
     if then.suggests(other, Borrowed { papers: past }.all(), then.find(term), options) {
       other == found
@@ -80,6 +97,11 @@ pub fn replay_pairs(papers: [Paper], year: Year, options: Options = Options {}) 
     fails BadPaper {
   claim if succeeds { result.cutoff == Date { year, month: 12, day: 31 } }
   claim if succeeds { result.has_first_confirmations(papers) }
+  claim if succeeds {
+    every outcome in result.outcomes {
+      is_sound(outcome.suggestion, as_of(papers, result.cutoff), options)
+    }
+  }
 
   spec cutoff = Date { year, month: 12, day: 31 }
   claim if Index.of(papers, cutoff) returns index
@@ -94,6 +116,15 @@ pub fn replay_pairs(papers: [Paper], year: Year, options: Options = Options {}) 
   past = intake.up_to(papers, end_of(year))
   then = Network.of(past, end_of(year))
   found = then.suggest_pairs(Borrowed { papers: past }, options)
+  proof network.suggestions_are_true(
+    then,
+    past,
+    Borrowed { papers: past }.all(),
+    found,
+    none,
+    none,
+    options,
+  )
   prove every other: List<Suggestion> {
     if then.suggests(other, Borrowed { papers: past }.all(), none, options) { other == found }
   } by {

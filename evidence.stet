@@ -2,7 +2,8 @@
 import ./ascending { shared }
 import ./catalog { Catalog }
 import ./intersect
-import ./papers { Citation, Citations, comes_before }
+import ./literature
+import ./papers { Citation, Citations, Paper, comes_before }
 import ./shortlist { Shortlist }
 
 part proofs/evidence

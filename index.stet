@@ -1,7 +1,9 @@
 // A literature as it stood on one day, and the questions that it answers.
 import time { Date }
+import ./ascending
 import ./evidence
 import ./intake
+import ./literature { Literature, as_of, count_together, is_sound }
 import ./network { Bridge, Network, Options, Suggestion, UnknownTerm }
 import ./papers { Citations, Paper }
 import ./records { BadPaper, Records }
@@ -10,17 +12,40 @@ import ./shelf { Shelf }
 // Makes an Index from papers that arrive one at a time, in any order.
 pub type Builder { records: Records }
 
-pub fn Builder.new(cutoff: Date) -> Builder { Builder { records: Records(cutoff) } }
+// Whether these are the papers that it has taken in, in order.
+pub spec fn Builder.holds(self, papers: [Paper]) -> Bool {
+  @records.tagging.all() == papers.map(paper => paper.terms)
+    and @records.shelf.all() == papers.map(paper => paper.citation())
+}
+
+pub spec fn Builder.cutoff(self) -> Date { @records.cutoff }
+
+pub fn Builder.new(cutoff: Date) -> Builder {
+  claim result.cutoff() == cutoff and result.holds([])
+
+  Builder { records: Records(cutoff) }
+}
 
 // Adds a paper, unless it's dated after the cutoff. A failure leaves the builder as it was.
 pub fn Builder.add(edit self, paper: Paper) fails BadPaper {
   claim if paper.date > old @records.cutoff { succeeds and identical(self, old self) }
   claim if fails { identical(self, old self) }
+  claim @cutoff() == (old self).cutoff()
+  claim if succeeds and paper.date <= @cutoff() {
+    every papers: List<Paper> {
+      if (old self).holds(papers) { @holds(papers + [paper]) }
+    }
+  }
 
   @records.add(paper)
 }
 
 pub fn Builder.finish(take self) -> Index {
+  claim result.cutoff() == (old self).cutoff()
+  claim every papers: List<Paper> {
+    if (old self).holds(papers) { result.is_of(papers) }
+  }
+
   cutoff = @records.cutoff
   (shelf, tagging) = (take @records).into_parts()
   Index { network: Network(cutoff, tagging), shelf }
@@ -30,15 +55,38 @@ pub type Index { network: Network, shelf: Shelf }
   claim every citation in @shelf.all() { citation.date <= @network.cutoff }
   claim @shelf.all().size == @network.catalog.paper_count
 
+// Whether these are the papers that were indexed.
+pub spec fn Index.is_of(self, papers: [Paper]) -> Bool { @network.is_of(papers, @shelf.all()) }
+
+// Those papers, with the index's terms and their weights.
+pub spec fn Index.literature(self, papers: [Paper]) -> Literature {
+  claim result.papers == papers
+  claim if @is_of(papers) { result.is_fair() } by {
+    network.weights_are_fair(@network, papers, @shelf.all())
+  }
+
+  @network.literature(papers)
+}
+
 // Indexes the papers that are dated on or before the cutoff.
 pub fn Index.of(papers: [Paper], cutoff: Date) -> Index fails BadPaper {
+  claim if succeeds {
+    result.cutoff() == cutoff and result.is_of(as_of(papers, cutoff))
+  }
+
   past = intake.up_to(papers, cutoff)
   Index { network: Network.of(past, cutoff), shelf: Shelf.of(past) }
 }
 
 pub fn Index.cutoff(self) -> Date { @network.cutoff }
 
-pub fn Index.paper_count(self) -> Size { @network.catalog.paper_count }
+pub fn Index.paper_count(self) -> Size {
+  claim every papers: List<Paper> {
+    if @is_of(papers) { result == papers.size }
+  }
+
+  @network.catalog.paper_count
+}
 
 // Every term, from the one with the most papers to the one with the fewest, and then by name.
 pub fn Index.terms(self) -> List<Text> {
@@ -47,7 +95,28 @@ pub fn Index.terms(self) -> List<Text> {
 
 // Returns how many papers have both terms.
 pub fn Index.papers_together(self, first: Str, second: Str) -> Int fails UnknownTerm {
-  evidence.count_together(@network.catalog, @network.find(first), @network.find(second))
+  claim every papers: List<Paper> {
+    if @is_of(papers) {
+      if succeeds {
+        result == count_together(papers, first, second)
+      } else {
+        count_together(papers, first, second) == 0
+      }
+    }
+  }
+
+  proof network.every_term_is_known(@network, @shelf.all())
+  (one, other) = (@network.find(first), @network.find(second))
+  prove every papers: List<Paper> {
+    if @is_of(papers) {
+      ascending.shared(@network.catalog.papers[one], @network.catalog.papers[other]).size
+        == count_together(papers, first, second)
+    }
+  } by {
+    network.lists_are_true(@network, papers, @shelf.all(), one, other)
+  }
+
+  evidence.count_together(@network.catalog, one, other)
 }
 
 // Returns the bridges between two terms, rarest first, whether or not the two have met.
@@ -57,18 +126,83 @@ pub fn Index.bridges_between(
   second: Str,
   options: Options = Options {},
 ) -> List<Bridge> fails UnknownTerm {
-  @network.cite_bridges(@shelf, @network.find(first), @network.find(second), options)
+  claim if succeeds {
+    every papers: List<Paper> {
+      if @is_of(papers) {
+        @literature(papers).are_bridges(result, first, second, options)
+      }
+    }
+  }
+
+  (one, other) = (@network.find(first), @network.find(second))
+  bridges = @network.cite_bridges(@shelf, one, other, options)
+  prove every papers: List<Paper> {
+    if @is_of(papers) {
+      @literature(papers).are_bridges(bridges, first, second, options)
+    }
+  } by {
+    network.bridges_are_true(@network, papers, @shelf.all(), bridges, one, other, options)
+  }
+
+  bridges
 }
 
 // Returns the terms that have never shared a paper with this one, best bridged first. Ties go to
 // the one that's earlier in `terms`. The given term is the first of each pair.
 pub fn Index.suggest(self, term: Str, options: Options = Options {}) -> List<Suggestion>
     fails UnknownTerm {
-  @network.suggest(@shelf, term, options)
+  claim every papers: List<Paper> {
+    if @is_of(papers) {
+      if succeeds {
+        (every pair in result { is_sound(pair, papers, options) })
+          and @literature(papers).are_best(result, term, options)
+      } else {
+        every paper in papers { not paper.terms.has(term) }
+      }
+    }
+  }
+
+  proof network.every_term_is_known(@network, @shelf.all())
+  found = @network.suggest(@shelf, term, options)
+  prove every papers: List<Paper> {
+    if @is_of(papers) {
+      (every pair in found { is_sound(pair, papers, options) })
+        and @literature(papers).are_best(found, term, options)
+    }
+  } by {
+    network.suggestions_are_true(
+      @network,
+      papers,
+      @shelf.all(),
+      found,
+      @network.find(term),
+      term,
+      options,
+    )
+  }
+
+  found
 }
 
 // Returns the best bridged of all the pairs that have never shared a paper. The first term of each
 // is the one that's later in `terms`. Ties go by the order of the first terms, and then the second.
 pub fn Index.suggest_pairs(self, options: Options = Options {}) -> List<Suggestion> {
-  @network.suggest_pairs(@shelf, options)
+  claim every papers: List<Paper> {
+    if @is_of(papers) {
+      (every pair in result { is_sound(pair, papers, options) })
+        and @literature(papers).are_best(result, none, options)
+    }
+  }
+
+  found = @network.suggest_pairs(@shelf, options)
+  prove every papers: List<Paper> {
+    if @is_of(papers) {
+      (every pair in found { is_sound(pair, papers, options) })
+        and @literature(papers).are_best(found, none, options)
+    }
+  } by {
+    network.suggestions_are_true(@network, papers, @shelf.all(), found, none, none, options)
+  }
+
+  found
 }

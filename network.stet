@@ -7,13 +7,16 @@ import ./catalog { Catalog }
 import ./evidence { Evidence, Positive }
 import ./graph { Graph }
 import ./intake
+import ./literature {
+  Literature, count_together, has_both, have_met, is_bridge, is_cited, is_evidence, is_sound,
+}
 import ./papers { Citation, Citations, Paper }
 import ./ranking { Query, is_ranking }
 import ./records { BadPaper }
-import ./source { Link }
+import ./source { Link, link_of }
 import ./tagging { Tagging }
 
-part proofs/network
+part proofs/network, proofs/answers
 
 pub data Options {
   // How many suggestions to return.
@@ -52,6 +55,16 @@ UnknownTerm is Shown {
 
 pub type Network { pub readonly cutoff: Date, pub readonly catalog: Catalog, graph: Graph }
   claim @graph.is_of(@catalog)
+
+// Whether these are the papers that it was made from, and `all` has their citations.
+pub spec fn Network.is_of(self, papers: [Paper], all: [Citation]) -> Bool {
+  @catalog.describes(papers.map(paper => paper.terms))
+    and all == papers.map(paper => paper.citation())
+}
+
+pub spec fn Network.literature(self, papers: [Paper]) -> Literature {
+  Literature { papers, terms: @catalog.names(), weights: @graph.weights.map(weight => Int(weight)) }
+}
 
 pub fn Network.new(cutoff: Date, take tagging: Tagging) -> Network {
   claim result.cutoff == cutoff and result.catalog.describes((old tagging).all())

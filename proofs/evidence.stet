@@ -86,3 +86,48 @@ pub proof fn only_one_evidence(
     only_one_earliest(one, other, papers, all, limit)
   }
 }
+
+// What the papers' numbers say is true of the papers themselves.
+pub proof fn evidence_is_true(
+  side: Evidence,
+  both: [u32],
+  supplied: [Paper],
+  all: [Citation],
+  one: Text,
+  other: Text,
+  limit: Size,
+) {
+  require side.is_from(both, all, limit), all == supplied.map(paper => paper.citation())
+  require both.size == literature.count_together(supplied, one, other)
+  require ascending.lists_just(
+    both,
+    supplied.size,
+    at => 0 <= at < supplied.size and literature.has_both(supplied[at], one, other),
+  )
+  claim literature.is_evidence(side, supplied, one, other, limit)
+
+  unfold side.is_from(both, all, limit)
+  prove every cited: List<u32> {
+    if are_earliest(cited, both, all, limit) and are_citations_of(side.citations, cited, all) {
+      literature.is_evidence(side, supplied, one, other, limit)
+    }
+  } by {
+    prove every at, citation in side.citations {
+      both.has(cited[at])
+        and literature.has_both(supplied[cited[at]], one, other)
+        and literature.cites(citation, supplied[cited[at]])
+    }
+
+    prove every at, paper in supplied {
+      if literature.has_both(paper, one, other) and not side.citations.has(paper.citation()) {
+        every k, citation in side.citations { not comes_before(all[at], citation) }
+      }
+    } by {
+      prove ascending.is_in(both, at)
+      prove not cited.has(u32(at))
+      prove every each in cited { precedes(all, each, u32(at)) }
+    }
+
+    unfold literature.is_evidence(side, supplied, one, other, limit)
+  }
+}

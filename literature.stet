@@ -1,0 +1,176 @@
+// What makes an answer right, in terms of the papers that were supplied. The claims of the public
+// calls use these words. They share no code with the index, and never run.
+import time { Date }
+import ./evidence { Evidence }
+import ./network { Bridge, Options, Suggestion }
+import ./papers { Citation, Paper, comes_before }
+
+pub spec fn as_of(papers: [Paper], cutoff: Date) -> List<Paper> {
+  papers.filter(paper => paper.date <= cutoff)
+}
+
+pub spec fn has_both(paper: Paper, one: Text, other: Text) -> Bool {
+  paper.terms.has(one) and paper.terms.has(other)
+}
+
+pub spec fn have_met(papers: [Paper], one: Text, other: Text) -> Bool {
+  any paper in papers { has_both(paper, one, other) }
+}
+
+pub spec fn count_together(papers: [Paper], one: Text, other: Text) -> Int {
+  papers.count(paper => has_both(paper, one, other))
+}
+
+pub spec fn is_bridge(papers: [Paper], term: Text, first: Text, second: Text) -> Bool {
+  term != first
+    and term != second
+    and have_met(papers, first, term)
+    and have_met(papers, second, term)
+}
+
+pub spec fn cites(citation: Citation, paper: Paper) -> Bool {
+  citation.id == paper.id and citation.title == paper.title and citation.date == paper.date
+}
+
+// Whether this counts the papers that have both terms, and cites the earliest of them in order.
+pub spec fn is_evidence(
+  side: Evidence,
+  papers: [Paper],
+  one: Text,
+  other: Text,
+  limit: Size,
+) -> Bool {
+  opaque
+  side.paper_count == count_together(papers, one, other)
+    and side.citations.size == min(limit, side.paper_count) >= 1
+    and (every citation in side.citations {
+      any paper in papers { has_both(paper, one, other) and cites(citation, paper) }
+    })
+    and (every later, citation in side.citations {
+      every at in 0..later { not comes_before(citation, side.citations[at]) }
+    })
+    and every paper in papers {
+      if has_both(paper, one, other) and not side.citations.has(paper.citation()) {
+        every citation in side.citations { not comes_before(paper.citation(), citation) }
+      }
+    }
+}
+
+pub spec fn is_cited(
+  bridge: Bridge,
+  papers: [Paper],
+  first: Text,
+  second: Text,
+  options: Options,
+) -> Bool {
+  is_bridge(papers, bridge.term, first, second)
+    and is_evidence(bridge.with_first, papers, first, bridge.term, options.max_citations)
+    and is_evidence(bridge.with_second, papers, second, bridge.term, options.max_citations)
+}
+
+// The harm that must never happen: a pair that was studied together, or a false citation.
+pub spec fn is_sound(pair: Suggestion, papers: [Paper], options: Options) -> Bool {
+  pair.first != pair.second
+    and not have_met(papers, pair.first, pair.second)
+    and every bridge in pair.bridges { is_cited(bridge, papers, pair.first, pair.second, options) }
+}
+
+// Some papers, their terms, and what each of those is worth as a bridge.
+pub spec data Literature { papers: List<Paper>, terms: List<Text>, weights: List<Int> }
+
+// Whether every term is here once and is worth something, but never more than a rarer one.
+pub spec fn Literature.is_fair(self) -> Bool {
+  @weights.size == @terms.size
+    and (every paper in @papers {
+      every term in paper.terms { @terms.has(term) }
+    })
+    and every at, term in @terms {
+      @weights[at] >= 1 and every k, other in @terms {
+        (term == other) == (at == k)
+          and if count_together(@papers, term, term) > count_together(@papers, other, other) {
+            @weights[at] <= @weights[k]
+          }
+      }
+    }
+}
+
+pub spec fn Literature.weight(self, at: Int) -> Int { @weights.get(at) else 0 }
+
+pub spec fn Literature.bridge_count(self, first: Text, second: Text) -> Int {
+  opaque
+  @terms.count(term => is_bridge(@papers, term, first, second))
+}
+
+pub spec fn Literature.score(self, first: Text, second: Text) -> Int {
+  opaque
+  range_list(0, @terms.size)
+    .sum(at => if is_bridge(@papers, @terms[at], first, second) { @weight(at) } else { 0 })
+}
+
+// Whether these are a pair's heaviest bridges, each once and with its own weight and papers.
+pub spec fn Literature.are_bridges(
+  self,
+  bridges: [Bridge],
+  first: Text,
+  second: Text,
+  options: Options,
+) -> Bool {
+  opaque
+  bridges.size <= options.max_bridges
+    and (every later, bridge in bridges {
+      is_cited(bridge, @papers, first, second, options)
+        and (any at, term in @terms { term == bridge.term and bridge.weight == @weight(at) })
+        and every at in 0..later {
+          bridges[at].term != bridge.term and bridges[at].weight >= bridge.weight
+        }
+    })
+    and every at, term in @terms {
+      if is_bridge(@papers, term, first, second) {
+        (any bridge in bridges { bridge.term == term })
+          or (bridges.size == options.max_bridges
+            and every bridge in bridges { bridge.weight >= @weight(at) })
+      }
+    }
+}
+
+pub spec fn Literature.could_suggest(self, first: Text, second: Text, options: Options) -> Bool {
+  first != second
+    and not have_met(@papers, first, second)
+    and @bridge_count(first, second) >= options.min_bridges
+}
+
+pub spec fn is_about(pair: Suggestion, one: Text, other: Text) -> Bool {
+  (pair.first == one and pair.second == other) or (pair.first == other and pair.second == one)
+}
+
+// Whether these are the best pairs that have this first term, or else the best of all. Each is
+// there once with its true score, from the highest down, and one is only left out of a list that's
+// full of pairs that score as much.
+pub spec fn Literature.are_best(
+  self,
+  found: [Suggestion],
+  only_first: Text?,
+  options: Options,
+) -> Bool {
+  opaque
+  found.size <= options.max_suggestions
+    and (every later, pair in found {
+      (only_first is none or only_first == pair.first)
+        and @could_suggest(pair.first, pair.second, options)
+        and pair.score == @score(pair.first, pair.second)
+        and pair.bridge_count == @bridge_count(pair.first, pair.second)
+        and @are_bridges(pair.bridges, pair.first, pair.second, options)
+        and every at in 0..later {
+          found[at].score >= pair.score and not is_about(found[at], pair.first, pair.second)
+        }
+    })
+    and every first in @terms {
+      every second in @terms {
+        if (only_first is none or only_first == first) and @could_suggest(first, second, options) {
+          (any pair in found { is_about(pair, first, second) })
+            or (found.size == options.max_suggestions
+              and every pair in found { pair.score >= @score(first, second) })
+        }
+      }
+    }
+}
