@@ -16,8 +16,6 @@ import ./papers
 import ./records
 import ./replay
 
-pub type Literature = literature.Literature
-
 pub type Paper = papers.Paper
 pub type BadPaper = records.BadPaper
 pub type Builder = index.Builder
@@ -33,6 +31,9 @@ pub type Citation = papers.Citation
 
 pub type Replay = replay.Replay
 pub type Outcome = replay.Outcome
+
+// This is only for claims.
+pub type Literature = literature.Literature
 
 // Suggests links for a term from the papers up to the end of a year, and then looks for each link
 // in the rest. If the papers don't fit in a list, use a Builder and then a Replay.

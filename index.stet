@@ -3,7 +3,7 @@ import time { Date }
 import ./ascending
 import ./evidence
 import ./intake
-import ./literature { Literature, as_of, count_together, is_sound }
+import ./literature { Literature, are_few_enough, are_flawless, as_of, count_together, is_sound }
 import ./network { Bridge, Network, Options, Suggestion, UnknownTerm }
 import ./papers { Citations, Paper }
 import ./records { BadPaper, Records }
@@ -73,6 +73,8 @@ pub fn Index.of(papers: [Paper], cutoff: Date) -> Index fails BadPaper {
   claim if succeeds {
     result.cutoff() == cutoff and result.is_of(as_of(papers, cutoff))
   }
+
+  claim if are_few_enough(as_of(papers, cutoff)) { succeeds == are_flawless(as_of(papers, cutoff)) }
 
   past = intake.up_to(papers, cutoff)
   Index { network: Network.of(past, cutoff), shelf: Shelf.of(past) }

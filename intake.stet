@@ -3,9 +3,12 @@ import fnv
 import parallel
 import time { Date }
 import sorted/numbers
+import ./literature { are_few_enough, are_flawless, is_flawed }
 import ./papers { Citation, Citations, Paper, date_code, dated, starts_of }
 import ./records { BadPaper, Records, max_count }
 import ./tagging { Tagging }
+
+part proofs/intake
 
 // How many papers a core takes at a time.
 const batch_size = 1 << 15
@@ -48,6 +51,7 @@ pub Borrowed is Citations {
 pub fn tag(papers: [read Paper], cutoff: Date) -> Tagging fails BadPaper {
   proved require every paper in papers { paper.date <= cutoff }
   claim if succeeds { result.all() == papers.map(paper => paper.terms) }
+  claim if are_few_enough(papers) { succeeds == are_flawless(papers) }
 
   if tag_if_sound(papers) is some(tagged) { return tagged }
 
@@ -55,7 +59,15 @@ pub fn tag(papers: [read Paper], cutoff: Date) -> Tagging fails BadPaper {
   for done, paper in papers {
     invariant plain.cutoff == cutoff
       and plain.tagging.all() == papers[..done].map(each => each.terms)
+    invariant plain.shelf.all() == papers[..done].map(each => each.citation())
+      and are_flawless(papers[..done])
+    invariant plain.tagging.vocabulary.slots.size <= papers[..done].sum(each => each.terms.size)
 
+    prove plain.has_flaw(paper) == is_flawed(paper, papers[..done]) by {
+      prove every k in 0..done { plain.shelf.all()[k].id == papers[k].id }
+    }
+
+    prove papers[..done + 1].sum(each => each.terms.size) <= papers.sum(each => each.terms.size)
     plain.add(paper)
   }
 
@@ -65,47 +77,117 @@ pub fn tag(papers: [read Paper], cutoff: Date) -> Tagging fails BadPaper {
 // Returns none if Records might refuse one of the papers.
 fn tag_if_sound(papers: [read Paper]) -> Tagging? {
   claim if result is some(tagged) { tagged.all() == papers.map(paper => paper.terms) }
+  claim result is none or are_flawless(papers)
 
   starts = starts_of(papers, paper => paper.terms.size)
   if papers.size > max_count or starts[papers.size] > max_count { return none }
   if not are_ids_sound(papers) { return none }
 
   tagged = Tagging.of(papers, starts)
+  prove every at, paper in papers {
+    every k, term in paper.terms { tagged.vocabulary.slots.has(term) }
+  } by {
+    prove tagged.all()[at][k] == term
+  }
+
   if tagged.vocabulary.slots.any((name, _) => name.is_blank()) { none } else { tagged }
 }
 
 // Whether no id is blank, and no two have the same hash.
 fn are_ids_sound(papers: [read Paper]) -> Bool {
+  claim if result {
+    every later, paper in papers {
+      not paper.id.is_blank() and every at in 0..later { papers[at].id != paper.id }
+    }
+  }
+
   batches = parallel.filled_by(papers.size.ceil_div(batch_size), batch => {
     hashes_by_group(papers.chunk_up_to(batch, batch_size))
   })
 
   if batches.any(groups => groups is none) { return false }
 
-  verdicts = parallel.filled_by(1 << group_bits, group => {
-    are_distinct(batches.flat_map(groups => (groups else panic("no id is blank"))[group]))
-  })
+  prove every at, paper in papers { not paper.id.is_blank() } by {
+    chunk = papers.chunk_up_to(at / batch_size, batch_size)
+    prove batches[at / batch_size] is not none
+    prove every each in chunk { not each.id.is_blank() }
+    prove identical(chunk[at % batch_size], paper)
+  }
 
-  not verdicts.has(false)
+  verdicts = parallel.filled_by(1 << group_bits, group => are_distinct(hashes_in(batches, group)))
+  if verdicts.has(false) { return false }
+
+  prove every hash: u64 { count_with(papers, hash) <= 1 } by {
+    prove verdicts[group_of(hash)]
+    batches_add_up(papers, batches, hash)
+  }
+
+  prove every later, paper in papers {
+    every at in 0..later { papers[at].id != paper.id }
+  } by {
+    twice_is_too_often(papers, at, later)
+  }
+
+  true
+}
+
+fn hashes_in(batches: [List<List<u64>>?], group: Size) -> List<u64> {
+  claim every hash: u64 {
+    result.count_of(hash) == batches.sum(groups => count_in(groups, group, hash))
+  }
+
+  var hashes = List<u64>()
+  for done, groups in batches {
+    invariant every hash: u64 {
+      hashes.count_of(hash) == batches[..done].sum(each => count_in(each, group, hash))
+    }
+
+    hashes.extend((groups else panic("no id is blank"))[group])
+  }
+
+  hashes
 }
 
 // Returns none if an id is blank.
 fn hashes_by_group(papers: [read Paper]) -> List<List<u64>>? {
+  claim result is none or every paper in papers { not paper.id.is_blank() }
+  claim result is none or every hash: u64 {
+    count_in(result, group_of(hash), hash) == count_with(papers, hash)
+  }
+
   var groups = List.filled(1 << group_bits, List<u64>())
   for at, paper in papers {
+    invariant groups.size == 1 << group_bits and every k in 0..at { not papers[k].id.is_blank() }
+    invariant every each: u64 {
+      groups[group_of(each)].count_of(each) == count_with(papers[..at], each)
+    }
+
     if papers.get(at + 16) is some(ahead) { ahead.id.bytes.prefetch(0) }
     if paper.id.is_blank() { return none }
 
-    hash = fnv.hash_64(paper.id) *% 0x9e37_79b9_7f4a_7c15
-    groups[hash >> (64 - group_bits)].push(hash)
+    hash = hash_of(paper.id)
+    groups[group_of(hash)].push(hash)
   }
 
   groups
 }
 
+inline fn hash_of(id: Str) -> u64 { fnv.hash_64(id) *% 0x9e37_79b9_7f4a_7c15 }
+
+inline fn group_of(hash: u64) -> Size { Int(hash >> (64 - group_bits)) }
+
 fn are_distinct(take hashes: List<u64>) -> Bool {
+  claim if result {
+    every hash: u64 { (old hashes).count_of(hash) <= 1 }
+  }
+
   numbers.sort_u64s(edit hashes)
-  count = hashes.size
-  hashes.dedup()
-  hashes.size == count
+  for at in 1..hashes.size {
+    invariant every hash: u64 { hashes[..min(at, hashes.size)].count_of(hash) <= 1 }
+
+    if hashes[at - 1] == hashes[at] { return false }
+    prove not hashes[..at].has(hashes[at])
+  }
+
+  true
 }

@@ -9,6 +9,22 @@ pub spec fn as_of(papers: [Paper], cutoff: Date) -> List<Paper> {
   papers.filter(paper => paper.date <= cutoff)
 }
 
+// Whether an index has to refuse the paper, if these came before it.
+pub spec fn is_flawed(paper: Paper, earlier: [Paper]) -> Bool {
+  paper.id.is_blank()
+    or (any term in paper.terms { term.is_blank() })
+    or any other in earlier { other.id == paper.id }
+}
+
+pub spec fn are_flawless(papers: [Paper]) -> Bool {
+  every at, paper in papers { not is_flawed(paper, papers[..at]) }
+}
+
+// An index is sure to have room for this many papers and terms.
+pub spec fn are_few_enough(papers: [Paper]) -> Bool {
+  papers.size <= 1 << 32 and papers.sum(paper => paper.terms.size) <= 1 << 32
+}
+
 pub spec fn has_both(paper: Paper, one: Text, other: Text) -> Bool {
   paper.terms.has(one) and paper.terms.has(other)
 }

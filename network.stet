@@ -8,7 +8,8 @@ import ./evidence { Evidence, Positive }
 import ./graph { Graph }
 import ./intake
 import ./literature {
-  Literature, count_together, has_both, have_met, is_bridge, is_cited, is_evidence, is_sound,
+  are_few_enough, are_flawless, Literature, count_together, has_both, have_met, is_bridge, is_cited,
+  is_evidence, is_sound,
 }
 import ./papers { Citation, Citations, Paper }
 import ./ranking { Query, is_ranking }
@@ -79,6 +80,8 @@ pub fn Network.of(past: [read Paper], cutoff: Date) -> Network fails BadPaper {
   claim if succeeds {
     result.cutoff == cutoff and result.catalog.describes(past.map(paper => paper.terms))
   }
+
+  claim if are_few_enough(past) { succeeds == are_flawless(past) }
 
   Network(cutoff, intake.tag(past, cutoff))
 }

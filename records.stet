@@ -31,11 +31,26 @@ pub type Records {
 }
   claim every citation in @shelf.all() { citation.date <= @cutoff }
   claim @shelf.all().size == @tagging.all().size
+  claim every id: Text {
+    @ids.has(id) == any citation in @shelf.all() { citation.id == id }
+  }
 
 pub fn Records.new(cutoff: Date) -> Records {
-  claim result.cutoff == cutoff and result.tagging.all().size == 0
+  claim result.cutoff == cutoff
+    and result.tagging.all().size == 0
+    and result.tagging.vocabulary.slots.size == 0
 
   Records { cutoff }
+}
+
+pub spec fn Records.has_flaw(self, paper: Paper) -> Bool {
+  paper.id.is_blank()
+    or (any term in paper.terms { term.is_blank() })
+    or any citation in @shelf.all() { citation.id == paper.id }
+}
+
+pub spec fn Records.has_room_for(self, paper: Paper) -> Bool {
+  @shelf.all().size < max_count and @tagging.vocabulary.slots.size + paper.terms.size <= max_count
 }
 
 pub fn Records.add(edit self, paper: Paper) fails BadPaper {
@@ -50,6 +65,11 @@ pub fn Records.add(edit self, paper: Paper) fails BadPaper {
 
   claim if succeeds and paper.date <= @cutoff {
     @tagging.all() == (old @tagging).all() + [paper.terms]
+  }
+
+  claim @tagging.vocabulary.slots.size <= old @tagging.vocabulary.slots.size + paper.terms.size
+  claim if paper.date <= @cutoff {
+    fails == ((old self).has_flaw(paper) or not (old self).has_room_for(paper))
   }
 
   // This comes first, since even a refusal would let a later paper affect a replay.

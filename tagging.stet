@@ -30,18 +30,21 @@ pub spec fn Tagging.all(self) -> List<List<Text>> {
 }
 
 pub fn Tagging.new() -> Tagging {
-  claim result.all().size == 0
+  claim result.all().size == 0 and result.vocabulary.slots.size == 0
 
   Tagging {}
 }
 
 pub fn Tagging.add(edit self, terms: [Text]) {
   claim @all() == (old self).all() + [terms]
+  claim @vocabulary.slots.size <= old @vocabulary.slots.size + terms.size
 
   spec names = @tags.map(slot => @vocabulary.names()[slot]) + terms
   for done, name in terms {
     invariant @tags.size == old @tags.size + done
       and spell(@tags, @vocabulary.names(), names, @tags.size)
+
+    invariant @vocabulary.slots.size <= old @vocabulary.slots.size + done
 
     @tags.push(@vocabulary.intern(name))
   }
