@@ -52,3 +52,17 @@ test "a commoner term is never worth more, and every term is worth something" (
   counts = [Int(a) + 1, Int(b) + 1, Int(c) + 1].sorted()
   expect bridge_weight(counts[0], counts[2]) >= bridge_weight(counts[1], counts[2]) >= 1
 }
+
+test "one more paper never makes a term worth more" {
+  all_papers = each(1, 3000, 30_000_000, 1 << 32)
+  for most in [min(1500, all_papers), all_papers.ceil_div(2), all_papers] {
+    expect rises(List.filled_by(min(1500, most), fewer => bridge_weight(most - fewer, all_papers)))
+  }
+}
+
+test rises {
+  []        => true
+  [1, 1, 2] => true
+  [0, 1]    => false
+  [1, 3, 2] => false
+}
