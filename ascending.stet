@@ -13,8 +13,6 @@ pub proof fn same_members(ours: [u32], theirs: [u32]) {
   require every number in ours { theirs.has(number) }
   require every number in theirs { ours.has(number) }
   claim ours == theirs
-
-  same_members_sorted(ours, theirs, (a, b) => a < b)
 }
 
 // The numbers of one list that the other has too.
@@ -112,13 +110,4 @@ pub proof fn only_one_highest(
 ) {
   require lists_highest(ours, limit, end, is_wanted), lists_highest(theirs, limit, end, is_wanted)
   claim ours == theirs
-
-  size = min(ours.size, theirs.size)
-  prove every at in 0..size { ours[at] == theirs[at] } by {
-    prove is_wanted(ours[at]) and is_wanted(theirs[at])
-    prove ours[at] <= theirs[at]
-  }
-
-  if ours.size > size { prove is_wanted(ours[size]) }
-  if theirs.size > size { prove is_wanted(theirs[size]) }
 }

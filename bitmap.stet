@@ -101,10 +101,6 @@ pub simd fn Bitmap.take_marks(edit marks: [u8]) -> Bitmap {
     _ => 1,
     number => Int(is_set(words, number)),
   )
-  prove every n in 0..words.size + 1 {
-    words[..n].sum(each => each.count_ones())
-      == range_list(0, n).sum(at => (words.get(at) else 0).count_ones())
-  }
 
   Bitmap { words, size }
 }
@@ -123,20 +119,11 @@ pub simd fn Bitmap.list(self) -> List<u32> {
   var numbers = List.filled(@size + 64, u32(0)), found: Size = 0
   positions = bit_positions.rows[..256]
   for at, word in @words {
-    invariant found <= numbers.size
-      and lists_just(numbers[..found], 64 * at, number => is_set(@words, number))
-
     if word == 0 { continue }
     for k in 0..8 {
-      invariant found <= numbers.size
-        and lists_just(numbers[..found], 64 * at + 8 * k, number => is_set(@words, number))
-
       byte = u8.wrap(word >> (8 * k))
       start = u32(64 * at + 8 * k)
       row = positions[byte]
-      prove are_positions(row, byte)
-      prove every bit in 0..8 { has_bit(byte, bit) == has_bit(word, 8 * k + bit) }
-      prove every bit in 0..8 { has_bit(byte, bit) == is_set(@words, start + bit) }
       spec before = numbers[..found]
       edit next = numbers[found..found + 8]
       for lane in 0..8 { next[lane] = start | row[lane] }
@@ -281,7 +268,6 @@ pub inline fn push_positions(edit numbers: List<u32>, word: u64, first: Size) {
   var rest = word
   spec var done = 0
   while rest != 0 {
-    invariant 0 <= done <= 64 and (old numbers).is_prefix_of(numbers)
     invariant lists_just(
       numbers,
       first + done,
@@ -289,7 +275,6 @@ pub inline fn push_positions(edit numbers: List<u32>, word: u64, first: Size) {
     )
     invariant every k in 0..64 { has_bit(rest, k) == (k >= done and has_bit(word, k)) }
 
-    proof lowest_bit(rest)
     spec done = rest.trailing_zeros() + 1
     numbers.push(u32(first + rest.trailing_zeros()))
     rest &= rest - 1

@@ -144,7 +144,6 @@ fn follow_up(cutoff: Date, suggestions: [Suggestion], papers: [Paper]) -> Replay
   var trial = Replay(cutoff, suggestions)
   confirming = replay.papers_that_matter(trial, papers)
   for done, paper in confirming {
-    invariant trial.cutoff == cutoff and trial.holds(suggestions)
     invariant trial.has_first_confirmations(confirming[..done])
 
     trial.observe(paper)

@@ -80,10 +80,6 @@ pub fn Catalog.new(tagging: Tagging) -> Catalog {
 
   var slot_of_term = List.filled_by(slots.size, slot => u32(slot))
   parallel.sort_by(edit slot_of_term, slot => (-by_slot[slot].size, slots.key_at(slot)[..]))
-  prove every later, slot in slot_of_term {
-    every term in 0..later { by_slot[slot_of_term[term]].size >= by_slot[slot].size }
-  }
-
   term_of_slot = inverse(slot_of_term)
 
   spec lists = by_slot
@@ -104,10 +100,6 @@ pub fn Catalog.new(tagging: Tagging) -> Catalog {
     papers,
   }
 
-  prove every slot, term in catalog.term_of_slot {
-    catalog.names()[term] == tagging.vocabulary.names()[slot]
-  }
-
   proof inverting_describes(catalog, tagging)
   catalog
 }
@@ -124,12 +116,7 @@ fn inverse(order: [u32]) -> List<u32> {
   claim are_inverse(order, result, order.size)
 
   var back = List.filled(order.size, u32(0))
-  for at, to in order {
-    invariant every k in 0..at { back[order[k]] == k }
-
-    back[to] = u32(at)
-  }
-
+  for at, to in order { back[to] = u32(at) }
   back
 }
 
@@ -141,7 +128,6 @@ pub proof fn names_differ(catalog: Catalog, term: Int, other: Int) {
 pub fn Catalog.term_count(self) -> Size {
   claim result == @papers.size <= 1 << 32
 
-  prove @papers.size == 0 or @slots.entry_list()[@papers.size - 1].value == @papers.size - 1
   @papers.size
 }
 

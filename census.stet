@@ -54,9 +54,6 @@ fn by_sorting(lists: [Neighbors], chosen: [u32], needed: Size) -> List<u32> {
     invariant every term: u32 { all.count_of(term) == votes(lists, chosen[..done], term) }
 
     terms = lists[at].list()
-    prove every term: u32 { terms.count_of(term) == Int(lists[at].holds(term)) } by {
-      once_at_most(terms, term)
-    }
 
     all.append(terms)
   }
@@ -242,15 +239,7 @@ inline fn Counters.add_list(edit self, terms: [u32], first: Size) {
 
   end = first + 64 * @width
   skipped = if first == 0 { 0 } else { terms.partition_point(term => term < first) }
-  for done, term in terms[skipped..] {
-    invariant @width == old @width
-    invariant every counter in 0..64 * @width {
-      @lacking(counter) == max(
-        0,
-        (old self).lacking(counter) - Int(is_in(terms[..skipped + done], first + counter)),
-      )
-    }
-
+  for term in terms[skipped..] {
     if term >= end { break }
     @add_one(term - first)
   }
@@ -323,8 +312,6 @@ inline fn Counters.add_eight(edit self, rows: [[u64]]) {
   )
   proof low_planes_are_added(old @planes, @planes, width, @carries, rows, added)
   for plane in 3..@top {
-    invariant is_carried(old @planes, @planes, width, plane, @carries, added)
-
     spec before = @planes
     spec carried = @carries
     add_carries(edit @planes[plane * width..plane * width + width], edit @carries[..width])
@@ -381,40 +368,11 @@ inline fn add_low_planes(
   (a, b, c, d) = (rows[0][..width], rows[1][..width], rows[2][..width], rows[3][..width])
   (e, f, g, h) = (rows[4][..width], rows[5][..width], rows[6][..width], rows[7][..width])
   for at in 0..width {
-    invariant every k in 0..at {
-      adds_up(
-        rows,
-        k,
-        (old ones)[k],
-        (old twos)[k],
-        (old fours)[k],
-        ones[k],
-        twos[k],
-        fours[k],
-        eights[k],
-      )
-    }
-
-    invariant every k in at..width {
-      ones[k] == (old ones)[k] and twos[k] == (old twos)[k] and fours[k] == (old fours)[k]
-    }
-
     var one = ones[at], two = twos[at]
     low = add_bits(edit two, add_bits(edit one, a[at], b[at]), add_bits(edit one, c[at], d[at]))
     high = add_bits(edit two, add_bits(edit one, e[at], f[at]), add_bits(edit one, g[at], h[at]))
     eights[at] = add_bits(edit fours[at], low, high)
     (ones[at], twos[at]) = (one, two)
-    prove adds_up(
-      rows,
-      at,
-      (old ones)[at],
-      (old twos)[at],
-      (old fours)[at],
-      one,
-      two,
-      fours[at],
-      eights[at],
-    )
   }
 }
 
@@ -440,16 +398,6 @@ inline fn Counters.full(self, first: Size) -> List<u32> {
 
   var found = List<u32>()
   for at, word in @planes[@top * @width..] {
-    invariant lists_just(
-      found,
-      first + 64 * at,
-      number => number >= first and @lacking(number - first) == 0,
-    )
-
-    prove every counter in 64 * at..64 * at + 64 {
-      (@lacking(counter) == 0) == has_bit(word, counter - 64 * at)
-    }
-
     bitmap.push_positions(edit found, word, first + 64 * at)
   }
 

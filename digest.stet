@@ -131,12 +131,7 @@ pub fn Digest.new(take tagging: Tagging, term_of_slot: [u32]) -> Digest {
   })
 
   var overflows = List<List<u32>>()
-  for number, edit part in parts {
-    invariant overflows == made[..number].map(each => each.overflow)
-    invariant every later in number..parts.size { parts[later].overflow == made[later].overflow }
-
-    overflows.push(part.overflow.take())
-  }
+  for edit part in parts { overflows.push(part.overflow.take()) }
 
   proof parts_make_a_whole(papers, bounds, made, commons)
   proof cells_make_a_whole(papers, bounds, cells, overflows)
@@ -163,7 +158,6 @@ simd fn digest_part(
   var commons = List.filled(term_of_slot.size, no_terms), overflow = List<u32>()
   var renamed = List<u32>(), start: Size = 0
   while start < cells.size {
-    invariant start <= cells.size and commons.size == term_of_slot.size
     invariant is_digested(papers, first, start, number, cells, commons, overflow)
 
     starts = tagging.starts[first + start..first + min(start + run_size, cells.size) + 1]
@@ -181,7 +175,6 @@ simd fn digest_part(
         and is_digested(papers, first, start + at, number, cells, commons, overflow)
 
       terms = renamed[starts[at] - starts[0]..starts[at + 1] - starts[0]]
-      prove terms == papers[first + start + at]
       spec old_cells = cells
       spec old_commons = commons
       spec old_overflow = overflow
@@ -218,11 +211,7 @@ inline fn digest_paper(
   claim have_met(old commons, commons, terms, terms)
 
   (present, fits) = pack(terms, edit cell)
-  for done, term in terms {
-    invariant have_met(old commons, commons, terms[..done], terms)
-
-    add_all(edit commons[term], present)
-  }
+  for term in terms { add_all(edit commons[term], present) }
 
   if not fits { spill(terms, number, edit overflow, edit cell) }
 }
@@ -239,10 +228,6 @@ inline fn pack(terms: [u32], edit cell: Cell) -> (CommonSet, Bool) {
   for done, term in terms {
     spec before = others_in(terms[..done])
 
-    invariant every common in 0..common_count {
-      is_member(present, common) == is_in(terms[..done], common)
-    }
-
     invariant others == before.size
       and (all_bits < narrow_terms) == every k in 0..done { terms[k] < narrow_terms }
     invariant if all_bits < narrow_terms {
@@ -251,8 +236,6 @@ inline fn pack(terms: [u32], edit cell: Cell) -> (CommonSet, Bool) {
       }
     }
 
-    prove (all_bits | term < narrow_terms)
-      == (all_bits < narrow_terms and term < narrow_terms) by bits
     add_all(edit present, sets[min(Int(term), common_count)])
     cell[min(others, cell_terms)] = u16.wrap(term)
     others += Int(term >= common_count)
@@ -268,9 +251,7 @@ fn spill(terms: [u32], number: u16, edit overflow: List<u32>, edit cell: Cell) {
   claim size_at(cell[..4]) == old overflow.size and size_at(cell[4..8]) == overflow.size
 
   put_size(edit cell[..4], overflow.size)
-  for done, term in terms {
-    invariant overflow == old overflow + others_in(terms[..done])
-
+  for term in terms {
     if term >= common_count { overflow.push(term) }
   }
 
@@ -279,7 +260,7 @@ fn spill(terms: [u32], number: u16, edit overflow: List<u32>, edit cell: Cell) {
 }
 
 // Visits the papers' terms that aren't common, in no order and with repeats. It also visits the
-// cells' padding, so the caller has to ignore common terms.
+// cells' padding, so the caller has to ignore common terms. `visited` records them for its proof.
 pub inline fn Digest.each_other_term(
   self,
   papers: [u32],

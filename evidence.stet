@@ -45,14 +45,7 @@ pub fn gather(
   both = intersect.common(catalog.papers[term], catalog.papers[other])
   for paper in both.first_items(8) { citations.prefetch(paper) }
   cited = earliest(citations, both, max_citations)
-  prove 1 <= cited.size <= both.size
-  found = Evidence {
-    paper_count: both.size,
-    citations: cited.map(paper => citations.citation(paper)),
-  }
-
-  prove are_citations_of(found.citations, cited, citations.all())
-  found
+  Evidence { paper_count: both.size, citations: cited.map(paper => citations.citation(paper)) }
 }
 
 fn earliest(citations: any Citations, papers: [u32], limit: Positive) -> List<u32> {
@@ -88,7 +81,6 @@ fn is_earlier(citations: any Citations, paper: u32, other: u32) -> Bool {
   if max(paper, other) >= citations.count() { return paper < other }
 
   (date, other_date) = (citations.date_code(paper), citations.date_code(other))
-  proof papers.codes_keep_order(citations.all()[paper].date, citations.all()[other].date)
   if date != other_date { return date < other_date }
   (citations.id(paper), paper) < (citations.id(other), other)
 }

@@ -131,10 +131,6 @@ pub fn Graph.end_of_terms_with(self, reach: Int, neighbor_count: Int) -> Size {
     @most_from[end].weight < reach or @most_from[end].count < neighbor_count
   }
 
-  prove every term in end..@neighbors.size {
-    @most_from[end].count >= @neighbors[term].size() and @most_from[end].weight >= @reach[term]
-  }
-
   end
 }
 
@@ -146,12 +142,6 @@ fn most_from_each(neighbors: [Neighbors], reach: [Int]) -> List<Tally> {
   for term in reverse 0..reach.size {
     invariant every later in term..reach.size {
       most.weight >= reach[later] and most.count >= neighbors[later].size()
-    }
-
-    invariant every at in term..reach.size {
-      every later in at..reach.size {
-        all[at].weight >= reach[later] and all[at].count >= neighbors[later].size()
-      }
     }
 
     most = Tally {

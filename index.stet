@@ -107,7 +107,6 @@ pub fn Index.papers_together(self, first: Str, second: Str) -> Int fails Unknown
     }
   }
 
-  proof network.every_term_is_known(@network, @shelf.all())
   (one, other) = (@network.find(first), @network.find(second))
   prove every papers: List<Paper> {
     if @is_of(papers) {
@@ -164,7 +163,6 @@ pub fn Index.suggest(self, term: Str, options: Options = Options {}) -> List<Sug
     }
   }
 
-  proof network.every_term_is_known(@network, @shelf.all())
   found = @network.suggest(@shelf, term, options)
   prove every papers: List<Paper> {
     if @is_of(papers) {

@@ -137,13 +137,7 @@ fn hashes_in(batches: [List<List<u64>>?], group: Size) -> List<u64> {
   }
 
   var hashes = List<u64>()
-  for done, groups in batches {
-    invariant every hash: u64 {
-      hashes.count_of(hash) == batches[..done].sum(each => count_in(each, group, hash))
-    }
-
-    hashes.extend((groups else panic("no id is blank"))[group])
-  }
+  for groups in batches { hashes.extend((groups else panic("no id is blank"))[group]) }
 
   hashes
 }
@@ -157,11 +151,6 @@ fn hashes_by_group(papers: [read Paper]) -> List<List<u64>>? {
 
   var groups = List.filled(1 << group_bits, List<u64>())
   for at, paper in papers {
-    invariant groups.size == 1 << group_bits and every k in 0..at { not papers[k].id.is_blank() }
-    invariant every each: u64 {
-      groups[group_of(each)].count_of(each) == count_with(papers[..at], each)
-    }
-
     if papers.get(at + 16) is some(ahead) { ahead.id.bytes.prefetch(0) }
     if paper.id.is_blank() { return none }
 

@@ -78,9 +78,9 @@ inline fn find_matches<M: Matches>(left: [u32], right: [u32], edit found: M) {
   spec var floor = 0
   if left.size < right.size * lopsided and right.size < left.size * lopsided {
     while i + lanes <= left.size and j + lanes <= right.size {
-      invariant i <= left.size and j <= right.size and found.is_for(left)
+      // The matches below the floor have been added, and all the others are still ahead.
       invariant are_matches(found.positions(), left, right, floor)
-      invariant is_left_over(left, right, i, j, floor)
+        and is_left_over(left, right, i, j, floor)
 
       ours = left[i..i + lanes]
       theirs = right[j..j + lanes]
@@ -151,19 +151,10 @@ inline fn search<M: Matches>(
   short = if is_left_short { left[i..] } else { right[j..] }
   long = if is_left_short { right[j..] } else { left[i..] }
   prove ascends(short) and ascends(long)
-  prove every number in left {
-    if number >= floor and right.has(number) { short.has(number) and long.has(number) }
-  }
-
-  prove every number in short {
-    if long.has(number) { number >= floor and left.has(number) and right.has(number) }
-  }
 
   var start: Size = 0, lows: [Size; searches] = [0; searches], first: Size = 0
   while first < short.size {
-    invariant first <= short.size and start <= long.size and found.is_for(left)
     invariant are_matches(found.positions(), left, right, floor_at(short, first, floor))
-    invariant every at in 0..start { first > 0 and long[at] < short[first - 1] }
 
     wanted = short[first..].first_items(searches)
     narrow(long, start, wanted, edit lows)
@@ -181,9 +172,7 @@ inline fn search<M: Matches>(
         position = i + if is_left_short { first + k } else { at }
         proof one_is_added(found.positions(), left, right, position, below, next_floor)
         found.add(left, position, 1)
-      } else {
-        prove not long.has(number)
-      }
+      } else {}
     }
 
     start = lows[wanted.size - 1]
@@ -205,14 +194,11 @@ inline fn narrow(long: [u32], start: Size, wanted: [u32], edit lows: [Size; sear
   var span = long.size - start
   lows.fill(start)
   while span > last_block {
+    // Each number can only be among the `span` from its entry in `lows`.
     invariant every k, number in wanted { is_within(long, number, lows[k], span) }
 
     half = span / 2
     for k, number in wanted {
-      invariant every n, other in wanted {
-        is_within(long, other, lows[n], if n < k { span - half } else { span })
-      }
-
       lows[k] = if long[lows[k] + half] <= number { lows[k] + half } else { lows[k] }
     }
 

@@ -47,7 +47,6 @@ pub Counter is Matches {
   spec fn is_for(self, _left: [u32]) -> Bool { @total == @added.size }
 
   inline fn add(edit self, _left: [u32], at: Size, mask: u32) {
-    proof a_position_for_each_bit(at, mask)
     @total += mask.count_ones()
     @added = proof_only(@added + positions_in(at, mask, lanes))
   }
@@ -72,8 +71,6 @@ pub Lister is Matches {
       invariant every k in 0..32 { has_bit32(rest, k) == (k >= done and has_bit32(mask, k)) }
 
       lane = rest.trailing_zeros()
-      prove has_bit32(rest, lane) and done <= lane < lanes
-      prove every k in 0..lane { not has_bit32(rest, k) }
       prove every k in done..lane + 1 { positions_in(at, mask, k) == positions_in(at, mask, done) }
       @found.push(left[at + lane])
       @added = proof_only(@added + [at + lane])

@@ -49,8 +49,6 @@ pub fn neighbors_of_all(catalog: Catalog, tags: Digest) -> List<Neighbors> {
   var all = List.filled(catalog.term_count(), Neighbors.sparse([]))
   bounds = even_bounds(catalog)
   parallel.parts(edit all, bounds, (part, edit lists) => {
-    invariant every term in 0..bounds[part] { are_neighbors(all[term], catalog, term) }
-
     find_run(catalog, tags, bounds[part], edit lists)
   })
 
@@ -64,9 +62,6 @@ fn find_run(catalog: Catalog, tags: Digest, first: Size, edit lists: [Neighbors]
 
   var marks = List.filled(max(narrow_terms, 64 * bitmap.words_for(catalog.term_count())), u8(0))
   for at, edit list in lists {
-    invariant every mark in marks { mark == 0 }
-    invariant every k in 0..at { are_neighbors(lists[k], catalog, first + k) }
-
     list = neighbors_of(catalog, tags, u32(first + at), edit marks)
   }
 }
@@ -165,15 +160,7 @@ simd fn mark_commons(set: CommonSet, edit marks: [u8]) {
   }
 
   for word in 0..4 {
-    invariant every common in 0..64 * word {
-      marks[common] == if is_member(set, common) { 255 } else { 0 }
-    }
-
     for bit in 0..64 {
-      invariant every common in 0..64 * word + bit {
-        marks[common] == if is_member(set, common) { 255 } else { 0 }
-      }
-
       marks[64 * word + bit] = if (set[word] >> bit) & 1 != 0 { 255 } else { 0 }
     }
   }

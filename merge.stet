@@ -9,7 +9,6 @@ pub fn common(left: [u32], right: [u32]) -> List<u32> {
   spec are_in_order = ascends(left) and ascends(right)
   var found = List<u32>(), i: Size = 0, j: Size = 0
   while i < left.size and j < right.size {
-    invariant i <= left.size and j <= right.size
     invariant if are_in_order { found == left[..i].filter(number => right.has(number)) }
     invariant if are_in_order and i < left.size {
       every k in 0..j { right[k] < left[i] }

@@ -140,10 +140,6 @@ simd fn weigh_by_search(terms: [u32], weights: [u16], bits: Bitmap) -> Overlap {
 
   var count = 0, weight = 0
   for at, term in terms {
-    invariant count == terms[..at].count(each => is_set(bits.words, each))
-    invariant weight
-      == range_list(0, at).sum(k => if is_set(bits.words, terms[k]) { Int(weights[k]) } else { 0 })
-
     found = Int(bits.has(term))
     count += found
     weight += found * weights[at]
@@ -166,7 +162,5 @@ pub fn Neighbors.last_common(self, other: Neighbors, limit: Size) -> List<u32> {
   }
 
   prove lists_just(both, 1 << 32, term => @holds(term) and other.holds(term))
-  highest = both.last_items(limit).reversed()
-  prove every at in both.size - highest.size..both.size { highest[both.size - 1 - at] == both[at] }
-  highest
+  both.last_items(limit).reversed()
 }

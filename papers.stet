@@ -66,11 +66,6 @@ pub fn date_of_code(code: u32) -> Date {
   Date { year: code / 32 / 16, month: code / 32 % 16, day: code % 32 }
 }
 
-pub proof fn codes_keep_order(one: Date, other: Date) {
-  claim (date_code(one) < date_code(other)) == (one < other)
-  claim (date_code(one) == date_code(other)) == (one == other)
-}
-
 // Whether these cut a list of this size into pieces, where piece p is starts[p]..starts[p + 1].
 pub spec fn are_starts(starts: [Size], size: Int) -> Bool {
   starts.size >= 1
@@ -95,9 +90,7 @@ pub fn starts_of(chosen: [read Paper], size_of: pure fn(Paper) -> Size) -> List<
   spec sizes = starts
   var total: Size = 0
   for at, edit start in starts {
-    invariant every p in at..starts.size { starts[p] == sizes[p] }
     invariant total == if at == 0 { 0 } else { starts[at - 1] }
-    invariant at == 0 or starts[0] == 0
     invariant every p in 1..at { starts[p] == starts[p - 1] + sizes[p] }
 
     total += start

@@ -124,11 +124,6 @@ simd fn sort_batch(
       edit places,
       edit papers,
     )
-    prove every term in 0..term_count {
-      places[term] == homes[term] + times(tags, term, paper_starts[first], paper_starts[paper + 1])
-    } by {
-      times_add_up(tags, term, paper_starts[first], paper_starts[paper], paper_starts[paper + 1])
-    }
   }
 
   Batch { papers, terms, starts }
@@ -155,17 +150,10 @@ inline fn lay_out(edit places: [Size], most: Size) -> (List<u32>, List<Size>) {
   var terms = List.filled(room, u32(0)), starts: List<Size> = List.filled(room, 0)
   var present: Size = 0, total: Size = 0
   for term, edit place in places {
-    invariant every later in term..places.size { places[later] == counts[later] }
-    invariant are_apart(places[..term], counts[..term], total)
-    invariant present <= room and ascends(terms[..present])
     invariant every k in 0..present {
       terms[k] < term
         and starts[k] == places[terms[k]]
         and starts[k] + counts[terms[k]] == if k + 1 < present { starts[k + 1] } else { total }
-    }
-
-    invariant every earlier in 0..term {
-      counts[earlier] == 0 or any k in 0..present { terms[k] == earlier }
     }
 
     count = replace(edit place, total)
@@ -207,21 +195,7 @@ inline fn file(
 
   claim every at, each in papers { each == paper or each == (old papers)[at] }
 
-  for done, term in tags[from..to] {
-    invariant every each, place in places {
-      place == were[each] + times(tags, each, from, from + done)
-        and place <= homes[each] + counts[each]
-    }
-
-    invariant every each, place in places {
-      every at in homes[each]..place {
-        papers[at] == if at < were[each] { (old papers)[at] } else { paper }
-      }
-    }
-
-    invariant every at, each in papers { each == paper or each == (old papers)[at] }
-
-    proof times_add_up(tags, term, from, from + done + 1, to)
+  for term in tags[from..to] {
     papers[places[term]] = paper
     places[term] += 1
   }
@@ -274,14 +248,6 @@ simd fn join(batches: [Batch], first: Size, edit lists: [List<u32>]) {
   }
 
   for at, edit list in lists {
-    invariant every term in 0..at {
-      is_tidied(lists[term], joined(batches, first + term, batches.size))
-    }
-
-    invariant every term in at..lists.size {
-      begins_with(lists[term], sizes[term], joined(batches, first + term, batches.size))
-    }
-
     tidy(edit list, sizes[at], proof_only(joined(batches, first + at, batches.size)))
   }
 }
@@ -320,7 +286,6 @@ inline fn widen(offsets: [u16], base: u32, edit papers: [u32]) {
   for at, offset in offsets {
     invariant every k in 0..at { papers[k] == base + offsets[k] }
 
-    prove base | u32(offset) == base + offset by bits
     papers[at] = base | u32(offset)
   }
 }

@@ -115,9 +115,7 @@ fn hopefuls_among(graph: Graph, source: Source, seconds: [u32], bar: Bar) -> Lis
   claim are_among(result, graph, source.term, seconds, bar)
 
   var found = List<Hopeful>()
-  for done, second in seconds {
-    invariant are_among(found, graph, source.term, seconds[..done], bar)
-
+  for second in seconds {
     if source.hope(graph, second, bar) is some(pair) { found.push(pair) }
   }
 
@@ -134,6 +132,7 @@ pub fn best_overall(graph: Graph, limit: Size, min_bridges: Positive) -> List<Li
   var ranking = Ranking.new(limit, min_bridges), start: Size = 0
   term_count = graph.neighbors.size
   while start < end_of_hope(graph, ranking.bar()) {
+    // The list is already right for the pairs whose first terms are below `start`.
     invariant ranking.is_right_up_to(graph, query, start)
 
     end = min(start + round_size, term_count)
@@ -203,7 +202,6 @@ fn Ranking.score_to_beat(self) -> Int {
   claim result == @lowest_score()
   claim @best.items().size < @best.limit or every link in @best.items() { link.score >= result }
 
-  proof top_is_worst(@best.items(), outranks)
   @best.to_beat()?.score else 0
 }
 
@@ -214,14 +212,7 @@ fn Ranking.finish(self, graph: ProofOnly<Graph>, query: ProofOnly<Query>) -> Lis
 
   claim is_ranking(result, graph, query)
 
-  links = @best.best_first(outranks)
-  prove links.size == @best.items().size
-  prove every link: Link { links.has(link) == @best.items().has(link) }
-  prove every later, link in links {
-    every at in 0..later { is_ahead(links[at], link) }
-  }
-
-  links
+  @best.best_first(outranks)
 }
 
 // Scores the pairs from the most promising down, until the rest can't make the list.

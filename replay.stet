@@ -73,7 +73,6 @@ pub fn Replay.observe(edit self, paper: Paper) {
 
     positions = @positions_by_first_term.get(term) else continue
     for k, at in positions {
-      invariant is_part_way(@outcomes, before, paper)
       invariant every each, outcome in before {
         if paper.terms[..done].has(outcome.suggestion.first) or positions[..k].has(each) {
           @outcomes[each] == considered(outcome, paper)
@@ -102,8 +101,6 @@ pub fn papers_that_matter(trial: Replay, papers: [Paper]) -> List<read Paper> {
 
   prove every at, paper in papers {
     if trial.is_confirmed_by(paper) { batches[at / batch_size].has(paper) }
-  } by {
-    prove papers.chunk_up_to(at / batch_size, batch_size)[at % batch_size] == paper
   }
 
   batches.flatten()
@@ -128,7 +125,6 @@ fn sifted(trial: Replay, sieve: Sieve, papers: [Paper]) -> List<read Paper> {
 
   var found = List<read Paper>()
   for done, at in passed {
-    invariant every paper in found { later.has(paper) }
     invariant every k in 0..done {
       passed[k] < later.size
         and if trial.is_confirmed_by(later[passed[k]]) { found.has(later[passed[k]]) }

@@ -82,10 +82,6 @@ fn write_all(chosen: [read Paper], starts: [Size], first: Size, end: Size, edit 
 
   base = starts[first]
   for at in first..end {
-    invariant every p in first..at {
-      citation_in(records[starts[p] - base..starts[p + 1] - base]) == chosen[p].citation()
-    }
-
     if chosen.get(at + 8) is some(ahead) {
       ahead.id.bytes.prefetch(0)
       ahead.title.bytes.prefetch(0)

@@ -44,7 +44,6 @@ pub fn Shortlist.offer(edit self, item: Item, is_better: fn(Item, Item) -> Bool)
     proof order_of_some(before, before + [item], is_better)
     proof top_is_worst(before, is_better)
     if is_better(item, worst) {
-      prove every each in before.with_item_at(0, item) { (before + [item]).has(each) }
       proof order_of_some(before.with_item_at(0, item), before + [item], is_better)
       @kept.replace_first(item, (a, b) => is_better(b, a))
       proof permutation_distinct(@items(), before.with_item_at(0, item), each => each)

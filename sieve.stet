@@ -60,10 +60,6 @@ pub simd fn Sieve.sift(self, lists: [[Text]]) -> List<Size> {
 
   var passed = List<Size>()
   for at, terms in lists {
-    invariant every k in 0..at {
-      if @admits_some(lists[k]) { passed.has(k) }
-    }
-
     prefetch_lists(lists, at)
     if @only_first is some(first) {
       if not terms.has(first) { continue }
@@ -80,10 +76,6 @@ pub simd fn Sieve.sift(self, lists: [[Text]]) -> List<Size> {
       }
 
       seen |= @places[place_of(name.bytes)]
-    }
-
-    prove every bit in 0..32 {
-      if has_bit(seen, bit) and has_bit(seen, 32 + bit) { seen & (seen >> 32) != 0 }
     }
 
     if seen & (seen >> 32) != 0 { passed.push(at) }

@@ -164,9 +164,6 @@ fn Source.telling_bridges(self, graph: Graph, bar: Bar) -> ([u32], Size) {
     missed += 1
   }
 
-  prove missed == size
-    or missed == spare.count
-    or rarest[..missed + 1].sum(term => graph.weight(term)) > spare.weight
   prove every other in 0..graph.neighbors.size {
     if clears(graph, @term, other, bar) { votes(graph.neighbors, rarest, other) >= size - missed }
   } by {

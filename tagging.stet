@@ -51,7 +51,6 @@ pub fn Tagging.add(edit self, terms: [Text]) {
 
   @starts.push(@tags.size)
   prove every p in 0..@starts.size - 1 { @all()[p] == names[@starts[p]..@starts[p + 1]] }
-  prove every p in 0..@starts.size - 2 { (old self).all()[p] == names[@starts[p]..@starts[p + 1]] }
 }
 
 // Does what adding each paper would, on all cores. `starts` has to be what that would make.
@@ -63,7 +62,6 @@ pub fn Tagging.of(papers: [read Paper], take starts: List<Size>) -> Tagging {
   claim result.all() == papers.map(paper => paper.terms)
 
   spec names = names_in(papers)
-  proof names_of_a_run(papers, starts, 0, papers.size)
   var vocabulary = Vocabulary(), tags = List.filled(starts[papers.size], u32(0)), done: Size = 0
   while done < papers.size {
     invariant done <= papers.size and tags.size == names.size
@@ -75,7 +73,6 @@ pub fn Tagging.of(papers: [read Paper], take starts: List<Size>) -> Tagging {
     })
 
     unknown = parallel.map_parts(edit tags, bounds, (batch, edit part) => {
-      invariant spell(tags, vocabulary.names(), names, starts[done])
       invariant every at in starts[done]..bounds[batch] {
         is_looked_up(vocabulary, tags[at], names[at])
       }
@@ -96,7 +93,6 @@ pub fn Tagging.of(papers: [read Paper], take starts: List<Size>) -> Tagging {
     }
 
     for batch, misses in unknown {
-      invariant known.names().is_prefix_of(vocabulary.names())
       invariant spell(tags, vocabulary.names(), names, bounds[batch])
       invariant every at in bounds[batch]..starts[done + wave.size] {
         is_looked_up(known, tags[at], names[at])
@@ -143,7 +139,6 @@ inline fn learn(
     and spell(tags, vocabulary.names(), names, names.size)
 
   for at, miss in misses {
-    invariant (old vocabulary).names().is_prefix_of(vocabulary.names())
     invariant every k, tag in tags {
       if known.slots.has(names[k]) or (any n in 0..at { misses[n].tag == k }) {
         tag < vocabulary.slots.size and vocabulary.names()[tag] == names[k]
@@ -170,7 +165,6 @@ simd fn look_up(vocabulary: Vocabulary, papers: [read Paper], edit tags: [u32]) 
     spec before = names_in(papers[..at])
 
     invariant done == before.size <= tags.size and are_misses(misses, vocabulary, before)
-    invariant every k, name in before { is_looked_up(vocabulary, tags[k], name) }
 
     prove names_in(papers[..at + 1]) == before + terms
     prefetch_lists(lists, at)

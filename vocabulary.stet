@@ -92,11 +92,7 @@ pub fn Vocabulary.intern(edit self, name: Str) -> u32 {
   @slots[name] = slot
   if @cache.size < min(places_per_name * @slots.size, most_places) {
     @cache = List.filled(min(4 * @cache.size, most_places), free)
-    for each_name, each_slot in @slots {
-      invariant every entry in @cache { entry.is_right(@slots) }
-
-      enter(edit @cache, each_name.bytes, each_slot)
-    }
+    for each_name, each_slot in @slots { enter(edit @cache, each_name.bytes, each_slot) }
   } else {
     enter(edit @cache, name.bytes, slot)
   }

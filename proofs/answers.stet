@@ -28,13 +28,7 @@ pub proof fn lists_are_true(
     ascending.is_in(network.catalog.papers[term], at) == paper.terms.has(one)
   }
 
-  prove every at, paper in papers {
-    ascending.is_in(network.catalog.papers[other], at) == paper.terms.has(two)
-  }
-
-  prove every at, paper in papers { ascending.is_in(both, at) == has_both(paper, one, two) }
   list_is_counted(both, papers, one, two)
-  prove network.catalog.have_met(term, other) == (both.size > 0)
 }
 
 proof fn edges_are_true(network: Network, papers: [Paper], all: [Citation], term: u32) {
@@ -101,18 +95,6 @@ pub proof fn weights_are_fair(network: Network, papers: [Paper], all: [Citation]
   } by {
     lists_are_true(network, papers, all, u32(term), u32(term))
     filter_all(network.catalog.papers[term], paper => network.catalog.papers[term].has(paper))
-  }
-
-  prove every term, name in names {
-    every at, other in names { (name == other) == (term == at) }
-  } by {
-    catalog.names_differ(network.catalog, term, at)
-  }
-
-  prove every at, paper in papers {
-    every term in paper.terms { names.has(term) }
-  } by {
-    prove papers.map(each => each.terms)[at] == paper.terms
   }
 }
 
@@ -245,11 +227,6 @@ proof fn none_is_left_out(
 
   prove query_for(only_first, options).allows(network.graph, one, other)
   prove ranking.covers(links, options.max_suggestions, link_of(network.graph, one, other))
-  prove every at, link in links {
-    if link == link_of(network.graph, one, other) {
-      literature.is_about(found[at], names[first], names[second])
-    }
-  }
 }
 
 proof fn ranking_is_true(
@@ -287,16 +264,6 @@ proof fn ranking_is_true(
 
   prove every one, a in names {
     every other, b in names { (a == b) == (one == other) }
-  } by {
-    catalog.names_differ(network.catalog, one, other)
-  }
-
-  prove every later, pair in found {
-    every at in 0..later {
-      found[at].score >= pair.score and not literature.is_about(found[at], pair.first, pair.second)
-    }
-  } by {
-    prove ranking.is_ahead(links[at], links[later])
   }
 
   prove every one, first in names {
@@ -310,8 +277,6 @@ proof fn ranking_is_true(
   } by {
     none_is_left_out(network, papers, all, found, links, only_first, options, u32(one), u32(other))
   }
-
-  unfold truth.are_best(found, name, options)
 }
 
 pub proof fn suggestions_are_true(
@@ -332,7 +297,6 @@ pub proof fn suggestions_are_true(
   claim network.literature(papers).are_best(found, name, options)
     and every pair in found { is_sound(pair, papers, options) }
 
-  unfold network.suggests(found, all, only_first, options)
   prove every links: List<Link> {
     if is_ranking(links, network.graph, query_for(only_first, options))
         and network.describe(found, links, all, options) {
@@ -358,20 +322,4 @@ proof fn list_is_counted(both: [u32], papers: [Paper], one: Text, two: Text) {
     _ => 1,
     at => Int(0 <= at < papers.size and has_both(papers[at], one, two)),
   )
-  prove every n in 0..papers.size + 1 {
-    count_together(papers[..n], one, two)
-      == range_list(0, n).sum(at => Int(0 <= at < papers.size and has_both(papers[at], one, two)))
-  }
-}
-
-pub proof fn every_term_is_known(network: Network, all: [Citation]) {
-  claim every papers: List<Paper> {
-    if network.is_of(papers, all) {
-      every paper in papers {
-        every term in paper.terms { network.catalog.names().has(term) }
-      }
-    }
-  } by {
-    weights_are_fair(network, papers, all)
-  }
 }

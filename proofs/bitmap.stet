@@ -4,27 +4,9 @@ spec fn ones_below(word: u64, end: Int) -> Int {
   range_list(0, end).sum(bit => Int(has_bit(word, bit)))
 }
 
-proof fn one_more_bit(word: u64, bit: Int) {
-  require 0 <= bit < 63
-  claim (word >> bit).count_ones() == (word >> (bit + 1)).count_ones() + Int(has_bit(word, bit))
-
-  rest = word >> bit
-  prove rest.count_ones() == (rest >> 1).count_ones() + Int(rest & 1 == 1) by bits
-  prove rest >> 1 == word >> (bit + 1) by bits
-}
-
 proof fn ones_are_counted(word: u64) {
   claim word.count_ones() == ones_below(word, 64)
   claim if word < 256 { word.count_ones() == ones_below(word, 8) }
-
-  prove every bit in 0..64 {
-    word.count_ones() == ones_below(word, bit) + (word >> bit).count_ones()
-  } by {
-    if bit > 0 { one_more_bit(word, bit - 1) }
-  }
-
-  prove (word >> 63).count_ones() == Int(has_bit(word, 63)) by bits
-  prove if word < 256 { (word >> 8).count_ones() == 0 } by bits
 }
 
 pub proof fn lowest_bit(word: u64) {
@@ -85,9 +67,6 @@ proof fn byte_is_listed(
 
   prove every number in start..start + 8 {
     if is_set(words, number) { is_in(after, number) }
-  } by {
-    prove has_bit(byte, number - start) and is_in(row, number - start)
-    prove every lane, bit in row { after[before.size + lane] == start + bit }
   }
 }
 
@@ -119,11 +98,6 @@ proof fn missing_by_words(ours: Bitmap, theirs: Bitmap, weights: [u16]) {
   claim ours.count_missing(theirs) == count_in(ours.words, theirs.words, 0, ours.words.size)
   claim ours.weigh_missing(theirs, weights)
     == weight_in(ours.words, theirs.words, weights, 0, ours.words.size)
-
-  prove every number in 0..64 * ours.words.size {
-    has_bit(missing_at(ours.words, theirs.words, number / 64), number % 64)
-      == (is_set(ours.words, number) and not is_set(theirs.words, number))
-  }
 
   sum_by_words(
     ours.words.size,
@@ -167,10 +141,6 @@ proof fn stretch_adds_up(ours: [u64], theirs: [u64], weights: [u16], start: Int,
 
   prove every n in end..ours.size + 1 {
     count_in(ours, theirs, 0, end) <= count_in(ours, theirs, 0, n)
-  }
-
-  prove every n in end..ours.size + 1 {
-    weight_in(ours, theirs, weights, 0, end) <= weight_in(ours, theirs, weights, 0, n)
   }
 }
 

@@ -18,8 +18,4 @@ proof fn inverting_describes(catalog: Catalog, tagging: Tagging) {
       terms[at - tagging.starts[paper]] == names[tagging.tags[at]]
     }
   }
-
-  prove every term, slot in catalog.slot_of_term {
-    catalog.term_of_slot[slot] == term and catalog.names()[term] == names[slot]
-  }
 }

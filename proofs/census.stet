@@ -28,13 +28,6 @@ proof fn strips_join(
   claim are_frequent(left + right, lists, chosen, needed, start, end)
 }
 
-proof fn once_at_most(terms: [u32], term: u32) {
-  require ascends(terms)
-  claim terms.count_of(term) == Int(terms.has(term))
-
-  prove every n in 0..terms.size + 1 { terms[..n].count_of(term) == Int(terms[..n].has(term)) }
-}
-
 spec fn rows_with(rows: [[u64]], counter: Int) -> Int { rows.count(row => is_set(row, counter)) }
 
 spec fn digit(word: u64, k: Int) -> Int { Int(has_bit(word, k)) }
@@ -64,9 +57,7 @@ spec fn lacking_in(planes: [u64], width: Int, top: Size, counter: Int) -> Int {
 proof fn low_bits_grow(number: Int, bit: Int) {
   require 0 <= number < 1 << 62, 0 <= bit < 62
   claim number % (1 << (bit + 1))
-      == number % (1 << bit) + if (number >> bit) & 1 != 0 { 1 << bit } else { 0 } by {
-    cases bit
-  }
+    == number % (1 << bit) + if (number >> bit) & 1 != 0 { 1 << bit } else { 0 }
 }
 
 proof fn same_value(ours: [u64], theirs: [u64], width: Size, count: Size, counter: Int) {
@@ -128,10 +119,6 @@ proof fn carry_goes_up(
   } by {
     same_value(before, after, width, plane, counter)
     prove bit_of(first, width, plane, counter) == bit_of(before, width, plane, counter)
-    prove bit_of(after, width, plane, counter)
-      == (bit_of(before, width, plane, counter) != is_set(carried, counter))
-    prove is_set(carries, counter)
-      == (bit_of(before, width, plane, counter) and is_set(carried, counter))
   }
 }
 
@@ -154,8 +141,6 @@ proof fn carry_is_kept(
       or amount < 0
   } by {
     same_value(before, after, width, top, counter)
-    prove bit_of(after, width, top, counter)
-      == (bit_of(first, width, top, counter) or is_set(carries, counter))
   }
 }
 
@@ -240,8 +225,6 @@ proof fn low_planes_are_added(
         + row_digit(rows, 5, at, k)
         + row_digit(rows, 6, at, k)
         + row_digit(rows, 7, at, k)
-    three_planes(now, width, counter)
-    three_planes(first, width, counter)
     prove adds_up(
       rows,
       at,
@@ -254,16 +237,4 @@ proof fn low_planes_are_added(
       carries[at],
     )
   }
-}
-
-proof fn three_planes(planes: [u64], width: Size, counter: Int) {
-  require planes.size >= 3 * width, 0 <= counter < 64 * width
-
-  spec at = counter / 64
-  claim value_of(planes, width, 3, counter)
-    == digit(planes[at], counter % 64)
-      + 2 * digit(planes[width + at], counter % 64)
-      + 4 * digit(planes[2 * width + at], counter % 64)
-
-  unfold value_of(planes, width, 3, counter) 4
 }

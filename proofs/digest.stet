@@ -86,14 +86,6 @@ spec fn is_digested(
     and every at in done..cells.size { cells[at] == blank_cell }
 }
 
-proof fn cell_stays_right(cell: Cell, terms: [u32], part: Int, overflow: [u32], more: [u32]) {
-  require is_cell_for(cell, terms, part, overflow)
-  claim is_cell_for(cell, terms, part, overflow + more)
-
-  unfold is_cell_for(cell, terms, part, overflow)
-  prove visits_of(cell, overflow + more) == visits_of(cell, overflow)
-}
-
 proof fn one_more_paper(
   papers: [List<u32>],
   first: Size,
@@ -117,10 +109,6 @@ proof fn one_more_paper(
   require have_met(old_commons, commons, terms, terms)
 
   claim is_digested(papers, first, done + 1, part, cells, commons, overflow)
-
-  prove every at in 0..done { is_cell_for(cells[at], papers[first + at], part, overflow) } by {
-    cell_stays_right(cells[at], papers[first + at], part, old_overflow, spill_of(terms))
-  }
 }
 
 // Whether the set has just what the first `count` parts found for the term.
@@ -172,7 +160,6 @@ proof fn parts_make_a_whole(
   } by {
     k = part_of(bounds, p, parts.size)
     prove meet_in(papers, bounds[k], bounds[k + 1], term, common)
-    prove is_member(parts[k].commons[term], common)
   }
 }
 

@@ -60,7 +60,6 @@ proof fn only_one_earliest(
   prove every at in 0..ours.size { ours[at] == theirs[at] } by {
     prove papers.has(ours[at]) and papers.has(theirs[at])
     prove not precedes(all, ours[at], theirs[at])
-    prove not precedes(all, theirs[at], ours[at])
   }
 }
 
@@ -74,8 +73,6 @@ pub proof fn only_one_evidence(
   require ours.is_from(papers, all, limit), theirs.is_from(papers, all, limit)
   claim ours == theirs
 
-  unfold ours.is_from(papers, all, limit)
-  unfold theirs.is_from(papers, all, limit)
   prove every one: List<u32> {
     every other: List<u32> {
       if are_earliest(one, papers, all, limit) and are_earliest(other, papers, all, limit) {
@@ -106,7 +103,6 @@ pub proof fn evidence_is_true(
   )
   claim literature.is_evidence(side, supplied, one, other, limit)
 
-  unfold side.is_from(both, all, limit)
   prove every cited: List<u32> {
     if are_earliest(cited, both, all, limit) and are_citations_of(side.citations, cited, all) {
       literature.is_evidence(side, supplied, one, other, limit)
@@ -123,11 +119,8 @@ pub proof fn evidence_is_true(
         every k, citation in side.citations { not comes_before(all[at], citation) }
       }
     } by {
-      prove ascending.is_in(both, at)
       prove not cited.has(u32(at))
       prove every each in cited { precedes(all, each, u32(at)) }
     }
-
-    unfold literature.is_evidence(side, supplied, one, other, limit)
   }
 }

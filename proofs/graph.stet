@@ -29,7 +29,6 @@ proof fn reach_is_summed(each: Neighbors, weights: [u16], heaviest_in_word: [u16
     })
   }
 
-  unfold reach_of(each, weights, heaviest_in_word)
   if each is :sparse(terms) {
     ascending.sum_over_range(
       terms,
@@ -64,7 +63,6 @@ pub proof fn scores_are_fair(graph: Graph, first: Int, second: Int) {
   claim graph.bridge_count(first, second) == graph.bridge_count(second, first)
   claim graph.score(first, second) >= graph.bridge_count(first, second)
 
-  unfold graph.score(first, second)
   unfold graph.score(second, first)
   unfold graph.bridge_count(first, second)
   unfold graph.bridge_count(second, first)

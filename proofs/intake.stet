@@ -29,6 +29,4 @@ proof fn twice_is_too_often(papers: [Paper], at: Int, later: Int) {
 
   hash = hash_of(papers[at].id)
   prove count_with(papers[..later], hash) >= 1
-  prove count_with(papers, hash)
-    == count_with(papers[..later], hash) + count_with(papers[later..], hash)
 }

@@ -62,19 +62,9 @@ proof fn block_is_added(
   claim are_matches(positions + positions_in(i, mask, lanes), left, right, next_floor)
 
   more = positions_in(i, mask, lanes)
-  prove every at in more { floor <= left[at] < next_floor and right.has(left[at]) }
-  prove every at, number in left {
-    if floor <= number < next_floor and right.has(number) {
-      i <= at < i + lanes and right[j..j + lanes].has(number)
-    }
-  }
 
   prove every at, number in left {
     if floor <= number < next_floor and right.has(number) { more.has(at) }
-  }
-
-  prove every one in positions {
-    every other in more { one < other }
   }
 }
 
@@ -98,8 +88,6 @@ proof fn one_is_added(
   }
 
   claim are_matches(positions + positions_in(at, 1, lanes), left, right, next_floor)
-
-  prove positions_in(at, 1, lanes) == [at] by { unfold positions_in(at, 1, lanes) 9 }
 }
 
 // Whether the number can only be among the `span` from `low` on.

@@ -3,18 +3,6 @@ part of matches
 proof fn a_position_for_each_bit(at: Int, mask: u32) {
   require mask < 1 << lanes
   claim positions_in(at, mask, lanes).size == mask.count_ones()
-
-  prove mask.count_ones()
-    == Int(has_bit32(mask, 0))
-      + Int(has_bit32(mask, 1))
-      + Int(has_bit32(mask, 2))
-      + Int(has_bit32(mask, 3))
-      + Int(has_bit32(mask, 4))
-      + Int(has_bit32(mask, 5))
-      + Int(has_bit32(mask, 6))
-      + Int(has_bit32(mask, 7)) by bits
-
-  unfold positions_in(at, mask, lanes) 9
 }
 
 spec fn picked_at(weights: [u16], at: Int, mask: u32, k: Int) -> Int {

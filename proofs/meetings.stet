@@ -12,10 +12,6 @@ pub proof fn digest_is_right(catalog: Catalog, tags: Digest, tagging: Tagging) {
     every other: u32 {
       catalog.have_met(term, other) == any paper in list { papers[paper].has(other) }
     }
-  } by {
-    prove every paper in list {
-      papers[paper].has(other) == (other < catalog.papers.size and catalog.papers[other].has(paper))
-    }
   }
 
   prove every term, list in catalog.papers {
@@ -24,7 +20,6 @@ pub proof fn digest_is_right(catalog: Catalog, tags: Digest, tagging: Tagging) {
     }
   } by {
     prove catalog.have_met(term, u32(other)) == any paper in list { papers[paper].has(u32(other)) }
-    prove every paper in list { is_in(papers[paper], term) }
     prove every paper, terms in papers {
       if is_in(terms, term) { is_in(list, paper) }
     }
@@ -47,13 +42,5 @@ proof fn lists_agree(catalog: Catalog, tagging: Tagging) {
     every paper, terms in papers {
       postings.has_tag(tagging.tags, tagging.starts, paper, slot) == is_in(terms, term)
     }
-  } by {
-    prove every at in tagging.starts[paper]..tagging.starts[paper + 1] {
-      terms[at - tagging.starts[paper]] == catalog.term_of_slot[tagging.tags[at]]
-    }
-  }
-
-  prove every term in 0..catalog.papers.size {
-    any each in catalog.term_of_slot { each == term }
   }
 }

@@ -96,8 +96,6 @@ proof fn only_one_list_of_bridges(
     network.are_bridges(theirs, all, first, second, options)
   claim ours == theirs
 
-  unfold network.are_bridges(ours, all, first, second, options)
-  unfold network.are_bridges(theirs, all, first, second, options)
   prove every one: List<u32> {
     every other: List<u32> {
       if network.are_rarest(one, first, second, options)
@@ -156,8 +154,6 @@ pub proof fn only_one_answer(
   claim ours == theirs
 
   query = query_for(first, options)
-  unfold network.suggests(ours, all, first, options)
-  unfold network.suggests(theirs, all, first, options)
   prove every one: List<Link> {
     every other: List<Link> {
       if is_ranking(one, network.graph, query)

@@ -56,10 +56,7 @@ proof fn papers_are_right(tags: [u32], starts: [Size], term: Int, end: Int) {
 
   claim never_falls(papers)
 
-  if end > 0 {
-    papers_are_right(tags, starts, term, end - 1)
-    prove if has_tag(tags, starts, end - 1, term) { papers[papers.size - 1] == end - 1 }
-  }
+  if end > 0 { papers_are_right(tags, starts, term, end - 1) }
 }
 
 proof fn papers_add_up(tags: [u32], starts: [Size], term: Int, middle: Int, end: Int) {

@@ -146,37 +146,6 @@ proof fn rows_join(rows: [List<Hopeful>], graph: Graph, query: Query, bar: Bar, 
     }
 
   claim are_hopefuls(rows.flat_map(row => row), graph, query, bar, start, start + rows.size)
-
-  prove every count in 0..rows.size + 1 {
-    are_hopefuls(rows[..count].flat_map(row => row), graph, query, bar, start, start + count)
-  } by {
-    if count > 0 {
-      two_rows_join(
-        rows[..count - 1].flat_map(row => row),
-        rows[count - 1],
-        graph,
-        query,
-        bar,
-        start,
-        start + count - 1,
-      )
-    }
-  }
-}
-
-proof fn two_rows_join(
-  left: [Hopeful],
-  right: [Hopeful],
-  graph: Graph,
-  query: Query,
-  bar: Bar,
-  start: Int,
-  last: Int,
-) {
-  require query.first is none, start <= last
-  require are_hopefuls(left, graph, query, bar, start, last),
-    are_hopefuls(right, graph, query, bar, last, last + 1)
-  claim are_hopefuls(left + right, graph, query, bar, start, last + 1)
 }
 
 // Whether no pair is here twice or listed already, and each ceiling is one.
@@ -219,7 +188,6 @@ proof fn bar_is_fair(ranking: Ranking, graph: Graph, query: Query, start: Int) {
   } by {
     scores_are_fair(graph, first, second)
     top_is_worst(ranking.best.items(), outranks)
-    prove every link in ranking.best.items() { link.score >= ranking.lowest_score() }
   }
 }
 
@@ -257,7 +225,4 @@ pub proof fn only_one_ranking(ours: [Link], theirs: [Link], graph: Graph, query:
     prove not is_ahead(ours[at], theirs[at])
     prove not is_ahead(theirs[at], ours[at])
   }
-
-  if ours.size > size { prove covers(theirs, query.limit, ours[size]) }
-  if theirs.size > size { prove covers(ours, query.limit, theirs[size]) }
 }

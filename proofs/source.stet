@@ -8,7 +8,6 @@ proof fn term_is_a_bound(graph: Graph, term: Int) {
         <= graph.neighbors[term].size()
   } by {
     reach_is_a_bound(graph, term, other)
-    scores_are_fair(graph, term, other)
   }
 }
 
@@ -43,14 +42,6 @@ proof fn scored_by_list(source: Source, graph: Graph, other: Int) {
     term => if graph.are_joined(other, term) { graph.weight(term) } else { 0 },
     term => if graph.is_bridge(term, source.term, other) { graph.weight(term) } else { 0 },
   )
-  prove every n in 0..terms.size + 1 {
-    terms[..n].sum(term => if graph.are_joined(other, term) { graph.weight(term) } else { 0 })
-      == range_list(0, n).sum(at => if graph.neighbors[other].holds(terms[at]) {
-        Int(source.weights[at])
-      } else {
-        0
-      })
-  }
 }
 
 spec fn count_missed(graph: Graph, terms: [u32], other: Int) -> Int {
@@ -71,9 +62,6 @@ proof fn lightest_weigh_least(graph: Graph, terms: [u32], other: Int) {
   if terms.size > 0 {
     before = terms[..terms.size - 1]
     lightest_weigh_least(graph, before, other)
-    count = count_missed(graph, before, other)
-    prove before[..count] == terms[..count]
-      and graph.weight(terms[count]) <= graph.weight(terms[terms.size - 1])
   }
 }
 

@@ -15,11 +15,6 @@ proof fn names_of_a_run(papers: [Paper], starts: [Size], first: Int, end: Int) {
   claim names_in(papers[first..end]) == names_in(papers)[starts[first]..starts[end]]
 
   prove every n in 0..papers.size + 1 { names_in(papers[..n]).size == starts[n] }
-
-  flat_map_join(papers[..first], papers[first..end], paper => paper.terms)
-  flat_map_join(papers[..end], papers[end..], paper => paper.terms)
-  prove papers[..first] + papers[first..end] == papers[..end]
-  prove papers[..end] + papers[end..] == papers
 }
 
 // A tag is right if the vocabulary has its name.

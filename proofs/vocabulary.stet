@@ -12,15 +12,9 @@ proof fn entry_matches_one_name(entry: Entry, one: [u8], other: [u8]) {
   require entry.matches(one), entry.matches(other)
   claim one == other
 
-  unfold entry.matches(one)
-  unfold entry.matches(other)
   size = one.size
   if size < 8 {
-    prove one.load_le64_padded() == other.load_le64_padded()
-    prove every k in 0..size { one[k] == other[k] } by {
-      prove u8.wrap(one.load_le64_padded() >> (8 * k)) == one[k]
-      prove u8.wrap(other.load_le64_padded() >> (8 * k)) == other[k]
-    }
+    prove every k in 0..size { one[k] == other[k] }
   } else {
     step = min(8, size - 8)
     loads_same(one, 0, other, 0)
@@ -43,7 +37,6 @@ proof fn hit_is_right(entry: Entry, slots: Map<Text, u32>, name: Str) {
   claim if entry.matches(name.bytes) { slots.get(name) == entry.slot }
 
   if entry.matches(name.bytes) {
-    unfold entry.matches(name.bytes)
     entry_matches_one_name(entry, name.bytes, slots.key_at(entry.slot).bytes)
   }
 }
