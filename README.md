@@ -78,21 +78,27 @@ The peak memory is 3.0 GB, of which the caller's list of papers is 2.4 GB. Memor
 bench/main.stet times a `Builder`, and the intersections against a plain merge. With `30000000 30000` as its arguments, it takes 39 s to make and add 30 million papers and 3 s to `finish`, in 4.6 GB. For two lists of 4,000, counting what they share is 10 times as fast as the merge, and listing it 4 times.
 
 ## What's proved, checked and tested
-**Proved**
-- A paper dated after the cutoff never changes a `Builder`, and is never refused by one.
-- A paper that's refused leaves the builder as it was.
-- Once a replay has its suggestions, no paper that it sees changes one.
-- A suggestion is only ever confirmed by a paper that's dated after the cutoff and has both of its terms. That the first such paper is always found is only tested.
+**Proved** for any papers and options, from the supplied papers to the answer. literature.stet has the exact words, and proved.stet has the rules that compare two calls.
+- **Later papers change nothing.** Two lists that have the same papers up to the cutoff, in the same order, give the same `Index.of`, the same suggestions from `replay_term` and `replay_pairs`, and the same refusal. A later paper never changes a `Builder`, and is never refused by one. No index holds a citation that's dated after its cutoff.
+- **A replay suggests exactly what that year's `Index.of` would,** and fails where that would, with the same failure.
+- **A suggested pair never shared a paper** by the cutoff, whether it comes from `Index.of`, a `Builder` or a replay.
+- **Citations are real.** Each side of a listed bridge counts the supplied papers up to the cutoff that have both of its terms, and cites the earliest of them, with the id, title and date that were supplied.
+- **No better pair is left out.** Each suggestion has its true number of bridges and their total weight, is listed once and in order of score, and lists its heaviest bridges. A pair that qualifies is only missing from a full list of pairs that score at least as much. This covers every bound and early stop.
+- **The vector intersections equal a plain merge,** in counts, items and weights, and every caller passes them ascending lists. Lists that are stored as bits give the same answers.
+- **A replay finds the first confirming paper:** the earliest after the cutoff that has both terms, or none if there's none. `observe` keeps the earliest that it has seen, and never changes a suggestion.
+- **Only bad input is refused.** With up to 2^32 papers and 2^32 tags in all, `Index.of` fails just when a paper up to the cutoff has a blank id, a repeated id or a blank term. A refused paper leaves a `Builder` as it was. `suggest` only fails for a term that no indexed paper has.
+- `paper_count` and `papers_together` are the true counts.
 
-**Checked on every call,** with a panic if it fails
-- The two terms of a suggestion have no paper in common in the index.
-- Each listed bridge cites at least one paper on each side. The index has each of those papers under both terms of its side, and each is dated by the cutoff.
+**Where the proofs stop**
+- They're about calls that end with an answer or a refusal. That no call panics or runs forever is only tested.
+- They take each term's weight from the index. That it's the logarithm given above is only tested.
+- They assume Stet's own libraries, and that work on several cores gives a plain loop's result.
 
-**Tested**
-- Later papers change nothing that `Index.of` builds or that a replay suggests, and a replay's suggestions are exactly that index's.
-- `Index.of` builds the same index as a `Builder`, and refuses the same paper.
-- A citation has the id, title and date that were supplied.
-- The vector intersections give exactly a plain merge's counts, items and weights, and so do the lists that are stored as bits.
-- Terms, counts, scores, rankings and citations equal those of a slow model that works straight from the papers, and don't depend on the order in which papers arrive.
-- The bounds never drop a better pair, and a commoner bridge never weighs more.
-- On a million papers, test/large.stet checks suggestions and citations against the papers that were supplied, and the work on all cores against that of a paper at a time.
+**Checked whenever an index is built,** with a panic if it fails
+- Every term weighs something, and a commoner one never weighs more than a rarer one. The proof of the ranking relies on this check.
+
+**Only tested**
+- The answers don't depend on the order in which papers arrive. That includes the order of `terms`, which settles equal scores.
+- `Index.of` builds the very same index as a `Builder`, and names the same bad paper.
+- Terms, weights, scores, rankings and citations equal those of a slow model that works straight from the papers.
+- On a million papers and real threads, test/large.stet checks suggestions and citations against the papers that were supplied, and the work on all cores against that of a paper at a time.
