@@ -48,7 +48,14 @@ pub spec fn cites(citation: Citation, paper: Paper) -> Bool {
   citation.id == paper.id and citation.title == paper.title and citation.date == paper.date
 }
 
-// Whether this counts the papers that have both terms, and cites the earliest of them in order.
+pub spec fn repeat_an_id(papers: [Paper]) -> Bool {
+  any later, paper in papers {
+    any at in 0..later { papers[at].id == paper.id }
+  }
+}
+
+// Whether this counts the papers that have both terms, and cites the earliest of them in order,
+// once each.
 pub spec fn is_evidence(
   side: Evidence,
   papers: [Paper],
@@ -63,7 +70,10 @@ pub spec fn is_evidence(
       any paper in papers { has_both(paper, one, other) and cites(citation, paper) }
     })
     and (every later, citation in side.citations {
-      every at in 0..later { not comes_before(citation, side.citations[at]) }
+      every at in 0..later {
+        not comes_before(citation, side.citations[at])
+          and (citation.id != side.citations[at].id or repeat_an_id(papers))
+      }
     })
     and every paper in papers {
       if has_both(paper, one, other) and not side.citations.has(paper.citation()) {
