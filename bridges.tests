@@ -138,6 +138,15 @@ test "only a paper after the cutoff confirms, and the earliest is kept" {
   expect verdicts(trial) == ["oil: a"]
 }
 
+test "a later paper that's supplied again with another title is cited alike in either order" {
+  draft = Paper { ..paper("again", "1986-01-01", "oil raynaud"), title: "Fish oil in Raynauds" }
+  mended = Paper { ..draft, title: "Fish oil in Raynaud's" }
+  one = replay_term(two_literatures() + [draft, mended], 1985, "raynaud")
+  other = replay_term(two_literatures() + [mended, draft], 1985, "raynaud")
+  expect one.outcomes[0].confirmed_by == other.outcomes[0].confirmed_by
+  expect one.outcomes[0].confirmed_by == mended.citation()
+}
+
 test "a replay's outcomes are the first later papers with both terms" (seed: u64) {
   literature = random_papers(seed, 120, 20)
   trial = replay_pairs(literature, 1983)
