@@ -44,6 +44,31 @@ pub proof fn later_papers_change_no_replay_of_pairs(
   }
 }
 
+// Later papers aren't checked, so this has to hold even if their ids are blank or repeated.
+pub fn order_of_observing_changes_nothing(trial: Replay, one: Paper, other: Paper) -> Bool {
+  claim result
+
+  var ours = copy trial, theirs = copy trial
+  ours.observe(one)
+  ours.observe(other)
+  theirs.observe(other)
+  theirs.observe(one)
+  ours.outcomes == theirs.outcomes
+}
+
+// Every replay of a list claims to have its first confirmations, and those leave it no choice.
+pub proof fn order_of_a_list_changes_no_confirmation(
+  one: Replay,
+  other: Replay,
+  ours: [Paper],
+  theirs: [Paper],
+) {
+  require one.cutoff == other.cutoff and other.holds(one.outcomes.map(each => each.suggestion))
+  require one.has_first_confirmations(ours), other.has_first_confirmations(theirs)
+  require every paper: Paper { ours.has(paper) == theirs.has(paper) }
+  claim one.outcomes == other.outcomes
+}
+
 // How a call ended. A refusal counts too, since one could give a later paper away.
 type Ending<T> = answered(T) | refused(BadPaper) | unknown(UnknownTerm)
 
