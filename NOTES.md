@@ -21,5 +21,5 @@
 - One shared paper is enough to connect two terms, both for a side of a bridge and for ruling a pair out.
 - Terms are ordered from the most papers to the fewest, and then by name. Equal scores are settled in that order, and a pair's bridges are listed in its reverse.
 - In `suggest_pairs`, each pair appears once, and its first term is the later one in that order.
-- Each side of a bridge cites its earliest papers. Papers of the same day are ordered by id, there and in a replay.
+- Each side of a bridge cites its earliest papers. Papers of the same day are ordered by id, there and in a replay. If later papers have the same id too, a replay cites the one whose title sorts first.
 - An index holds at most 2^32 papers and 2^32 terms.

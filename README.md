@@ -85,7 +85,7 @@ bench/main.stet times a `Builder`, and the intersections against a plain merge. 
 - **Citations are real.** Each side of a listed bridge counts the supplied papers up to the cutoff that have both of its terms, and cites the earliest of them, with the id, title and date that were supplied.
 - **No better pair is left out.** Each suggestion has its true number of bridges and their total weight, is listed once and in order of score, and lists its heaviest bridges. A pair that qualifies is only missing from a full list of pairs that score at least as much. This covers every bound and early stop.
 - **The vector intersections equal a plain merge,** in counts, items and weights, and every caller passes them ascending lists. Lists that are stored as bits give the same answers.
-- **A replay finds the first confirming paper:** the earliest after the cutoff that has both terms, or none if there's none. `observe` keeps the earliest that it has seen, and never changes a suggestion.
+- **A replay finds the first confirming paper:** the earliest after the cutoff that has both terms, or none if there's none. `observe` keeps the earliest that it has seen, and never changes a suggestion. The order of the later papers makes no difference.
 - **Only bad input is refused.** With up to 2^32 papers and 2^32 tags in all, `Index.of` fails just when a paper up to the cutoff has a blank id, a repeated id or a blank term. A refused paper leaves a `Builder` as it was. `suggest` only fails for a term that no indexed paper has.
 - `paper_count` and `papers_together` are the true counts.
 
@@ -98,7 +98,7 @@ bench/main.stet times a `Builder`, and the intersections against a plain merge. 
 - Every term weighs something, and a commoner one never weighs more than a rarer one. The proof of the ranking relies on this check.
 
 **Only tested**
-- The answers don't depend on the order in which papers arrive. That includes the order of `terms`, which settles equal scores.
+- The suggestions don't depend on the order in which papers arrive. That includes the order of `terms`, which settles equal scores.
 - `Index.of` builds the very same index as a `Builder`, and names the same bad paper.
 - Terms, weights, scores, rankings and citations equal those of a slow model that works straight from the papers.
 - On a million papers and real threads, test/large.stet checks suggestions and citations against the papers that were supplied, and the work on all cores against that of a paper at a time.

@@ -19,13 +19,20 @@ pub fn Paper.citation(self) -> Citation {
   Citation { id: @id, title: @title, date: @date }
 }
 
-// Ids settle ties, so that the order in which papers arrive never shows in a result.
+// No two citations tie, so the order in which papers arrive never shows in a result.
 pub fn Citation.is_before(self, other: Citation) -> Bool {
-  claim result == comes_before(self, other)
+  claim result == sorts_before(self, other)
 
-  @date < other.date or (@date == other.date and @id < other.id)
+  (@date, @id[..], @title[..]) < (other.date, other.id[..], other.title[..])
 }
 
+// Papers after a cutoff aren't checked, so two can have the same id and date.
+pub spec fn sorts_before(one: Citation, other: Citation) -> Bool {
+  comes_before(one, other)
+    or (one.date == other.date and one.id == other.id and one.title < other.title)
+}
+
+// This is enough for the papers of an index, whose ids all differ.
 pub spec fn comes_before(one: Citation, other: Citation) -> Bool {
   if one.date == other.date { one.id < other.id } else { one.date < other.date }
 }

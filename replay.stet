@@ -2,7 +2,7 @@
 import parallel
 import time { Date }
 import ./network { Suggestion }
-import ./papers { Citation, Paper, comes_before, dated }
+import ./papers { Citation, Paper, dated, sorts_before }
 import ./sieve { Sieve }
 
 // How many papers a core takes at a time.
@@ -178,7 +178,7 @@ pub spec fn is_first_confirmation(outcome: Outcome, papers: [Paper], cutoff: Dat
     confirms(paper, outcome.suggestion, cutoff) and cited == paper.citation()
   })
     and every paper in papers {
-      if confirms(paper, outcome.suggestion, cutoff) { not comes_before(paper.citation(), cited) }
+      if confirms(paper, outcome.suggestion, cutoff) { not sorts_before(paper.citation(), cited) }
     }
 }
 
@@ -192,7 +192,7 @@ pub spec fn Replay.is_confirmed_by(self, paper: Paper) -> Bool {
 
 // The outcome with this paper as its confirmation, unless it has one that's as early.
 spec fn Outcome.with_earlier(self, paper: Paper) -> Outcome {
-  if @confirmed_by is some(cited) and not comes_before(paper.citation(), cited) { return self }
+  if @confirmed_by is some(cited) and not sorts_before(paper.citation(), cited) { return self }
   Outcome { ..self, confirmed_by: paper.citation() }
 }
 
