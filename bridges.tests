@@ -112,6 +112,14 @@ test "the whole literature's suggestions are the model's" (
   expect Index.of(literature, day("1985-12-31")).suggest_pairs(options) == expected
 }
 
+// Trying all 200 million pairs would pass the limit on a test's steps.
+test "pairs that only share the tags of every paper aren't all tried" {
+  literature = List.filled_by(10_000, n => paper("{n}", "1980-01-01", "humans male a{n} b{n}"))
+  found = Index.of(literature, day("1985-12-31")).suggest_pairs(Options { max_suggestions: 2 })
+  expect found.map(each => (each.first, each.second, each.score))
+    == [("a1", "a0", 2), ("a10", "a0", 2)]
+}
+
 fn verdicts(trial: Replay) -> List<Text> {
   trial.outcomes.map(each => "{each.suggestion.second}: {each.confirmed_by?.id else "open"}")
 }
