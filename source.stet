@@ -133,24 +133,37 @@ pub fn Source.strangers(self, graph: Graph, start: Size, end: Size, bar: Bar) ->
 
 // Returns the source's rarest neighbors, and how many of them a term has to share with it in order
 // to clear the bar. Few terms have met much of a rare set, so this leaves out the rest once the set
-// is a few times as large as what a pair can afford to miss.
+// is a few times as large as what a pair can afford to miss. It stops sooner at a neighbor that it
+// can do without, if that has met more terms than all the rarer ones, since each would get a vote.
 fn Source.telling_bridges(self, graph: Graph, bar: Bar) -> ([u32], Size) {
   proved require @is_for(graph, @term)
   claim every other in 0..graph.neighbors.size {
     if clears(graph, @term, other, bar) { votes(graph.neighbors, result.0, other) >= result.1 }
   }
 
+  // The term's reach can be too high by more than its commonest neighbors weigh, and then they'd
+  // seem to be needed.
   spare = Tally {
     count: @neighbors.size - bar.bridge_count,
-    weight: graph.reach[@term] - bar.score,
+    weight: max(0, @weights.sum(each => Int(each)) - bar.score),
   }
 
-  var size: Size = 0, weight = 0
+  var size: Size = 0, weight = 0, all_votes = 0
   while size < @neighbors.size
       and size <= margin * spare.count
       and weight <= margin * spare.weight {
+    next = @neighbors.size - 1 - size
+
+    // No list is longer than the list of all terms, so counting can stop there.
+    if all_votes < graph.neighbors.size {
+      more_votes = graph.neighbors[@neighbors[next]].count()
+      has_enough = size > spare.count or weight > spare.weight
+      if has_enough and more_votes > all_votes { break }
+      all_votes += more_votes
+    }
+
     size += 1
-    weight += @weights[@weights.size - size]
+    weight += @weights[next]
   }
 
   // A term can miss the most of them by missing the lightest.

@@ -84,13 +84,12 @@ proof fn few_are_missed(
 
   require most == size
     or most == terms.size - bar.bridge_count
-    or rarest[..most + 1].sum(term => graph.weight(term)) > graph.reach[source.term] - bar.score
+    or rarest[..most + 1].sum(term => graph.weight(term))
+      > terms.sum(term => graph.weight(term)) - bar.score
 
   claim votes(graph.neighbors, rarest, other) >= size - most
 
   scored_by_list(source, graph, other)
-  scored_by_list(source, graph, source.term)
-  reach_is_a_bound(graph, source.term, source.term)
   missed = count_missed(graph, rarest, other)
   prove every term in rarest {
     graph.neighbors[term].holds(other) == graph.are_joined(other, term)
@@ -100,7 +99,7 @@ proof fn few_are_missed(
   prove terms == terms[..terms.size - size] + rarest
   prove missed <= count_missed(graph, terms, other) <= terms.size - bar.bridge_count
   prove weigh_missed(graph, terms, other)
-    == graph.score(source.term, source.term) - graph.score(source.term, other)
+    == terms.sum(term => graph.weight(term)) - graph.score(source.term, other)
   prove weigh_missed(graph, rarest, other) <= weigh_missed(graph, terms, other)
   lightest_weigh_least(graph, rarest, other)
   if missed > most {
