@@ -194,6 +194,22 @@ test "a confirmation is found at either edge of a core's batch" {
   expect verdicts(replay_pairs(literature, 1985)) == ["oil: trial", "platelets: open"]
 }
 
+// `start` has 20,000 suggestions, and 60,000 later papers have it. Only the last confirms one.
+fn well_studied() -> List<Paper> {
+  [paper("first", "1980-01-01", "start bridge")]
+    + List.filled_by(20_000, n => paper("old{n}", "1980-01-01", "bridge t{n}"))
+    + List.filled_by(60_000, n => paper("new{n}", "1990-01-01", "start a b c d e f g h"))
+    + [paper("last", "1991-01-01", "start t7")]
+}
+
+// Comparing every paper with every suggestion would pass the limit on a test's steps.
+test "a replay of all of a term's suggestions doesn't try each on every paper" {
+  options = Options { max_suggestions: 20_000, min_bridges: 1 }
+  trial = replay_term(well_studied(), 1985, "start", options)
+  expect trial.outcomes.size == 20_000
+  expect verdicts(trial).filter(each => not each.ends_with("open")) == ["t7: last"]
+}
+
 test "neither later papers nor the order of arrival changes a suggestion" (
   seed: u64,
   noise: List<Paper>,
