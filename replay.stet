@@ -3,6 +3,7 @@ import parallel
 import time { Date }
 import ./network { Suggestion }
 import ./papers { Citation, Paper, dated, sorts_before }
+import ./positions { Positions }
 import ./sieve { Sieve }
 
 // How many papers a core takes at a time.
@@ -15,17 +16,12 @@ pub data Outcome { suggestion: Suggestion, confirmed_by: Citation? = none }
 pub type Replay {
   pub readonly cutoff: Date,
   pub readonly outcomes: List<Outcome>,
-  positions_by_first_term: Map<Text, List<Size>>,
+  positions: Positions,
 }
   claim every outcome in @outcomes {
     if outcome.confirmed_by is some(citation) { citation.date > @cutoff }
   }
-  claim every _, positions in @positions_by_first_term {
-    every at in positions { at < @outcomes.size }
-  }
-  claim every at, outcome in @outcomes {
-    @positions_by_first_term.get(outcome.suggestion.first) is some(positions) and positions.has(at)
-  }
+  claim @positions.are_of(@outcomes.map(outcome => outcome.suggestion))
 
 // The cutoff is that of the index that made the suggestions.
 pub fn Replay.new(cutoff: Date, suggestions: [Suggestion]) -> Replay {
@@ -34,17 +30,8 @@ pub fn Replay.new(cutoff: Date, suggestions: [Suggestion]) -> Replay {
     outcome.suggestion == suggestions[at] and outcome.confirmed_by is none
   }
 
-  var positions_by_first_term = Map<Text, List<Size>>()
-  for at, suggestion in suggestions {
-    invariant every k in 0..at {
-      positions_by_first_term.get(suggestions[k].first) is some(positions) and positions.has(k)
-    }
-
-    positions_by_first_term.get_or_insert(suggestion.first, []).push(at)
-  }
-
   outcomes = suggestions.map(suggestion => Outcome { suggestion })
-  Replay { cutoff, outcomes, positions_by_first_term }
+  Replay { cutoff, outcomes, positions: Positions(suggestions) }
 }
 
 // Papers may come in any order. One that's dated by the cutoff is ignored.
@@ -62,25 +49,14 @@ pub fn Replay.observe(edit self, paper: Paper) {
 
   if paper.date <= @cutoff { return }
 
-  spec before = @outcomes
-  for done, term in paper.terms {
-    invariant is_part_way(@outcomes, before, paper)
-    invariant every at, outcome in before {
-      if paper.terms[..done].has(outcome.suggestion.first) {
-        @outcomes[at] == considered(outcome, paper)
-      }
+  matched = @positions.within(paper.terms)
+  for done, at in matched {
+    invariant @outcomes.size == old @outcomes.size
+    invariant every k, outcome in old @outcomes {
+      @outcomes[k] == if matched[..done].has(k) { outcome.with_earlier(paper) } else { outcome }
     }
 
-    positions = @positions_by_first_term.get(term) else continue
-    for k, at in positions {
-      invariant every each, outcome in before {
-        if paper.terms[..done].has(outcome.suggestion.first) or positions[..k].has(each) {
-          @outcomes[each] == considered(outcome, paper)
-        }
-      }
-
-      @outcomes[at].consider(paper)
-    }
+    @outcomes[at].confirm(paper)
   }
 }
 
@@ -139,20 +115,15 @@ fn sifted(trial: Replay, sieve: Sieve, papers: [Paper]) -> List<read Paper> {
 fn Replay.has_pair(self, paper: Paper) -> Bool {
   claim if @is_confirmed_by(paper) { result }
 
-  paper.terms.any(term => {
-    positions = @positions_by_first_term.get(term) else return false
-    positions.any(at => paper.terms.has(@outcomes[at].suggestion.second))
-  })
+  not @positions.within(paper.terms).is_empty()
 }
 
 pub fn Replay.confirmed_count(self) -> Int {
   @outcomes.count(outcome => outcome.confirmed_by is not none)
 }
 
-fn Outcome.consider(edit self, paper: Paper) {
-  claim self == considered(old self, paper)
-
-  if not (paper.terms.has(@suggestion.second) and paper.terms.has(@suggestion.first)) { return }
+fn Outcome.confirm(edit self, paper: Paper) {
+  claim self == (old self).with_earlier(paper)
 
   citation = paper.citation()
   if @confirmed_by is some(earlier) and not citation.is_before(earlier) { return }
@@ -194,18 +165,6 @@ pub spec fn Replay.is_confirmed_by(self, paper: Paper) -> Bool {
 spec fn Outcome.with_earlier(self, paper: Paper) -> Outcome {
   if @confirmed_by is some(cited) and not sorts_before(paper.citation(), cited) { return self }
   Outcome { ..self, confirmed_by: paper.citation() }
-}
-
-spec fn considered(outcome: Outcome, paper: Paper) -> Outcome {
-  has_both =
-    paper.terms.has(outcome.suggestion.first) and paper.terms.has(outcome.suggestion.second)
-  if has_both { outcome.with_earlier(paper) } else { outcome }
-}
-
-spec fn is_part_way(outcomes: [Outcome], before: [Outcome], paper: Paper) -> Bool {
-  outcomes.size == before.size and every at, outcome in outcomes {
-    outcome == before[at] or outcome == considered(before[at], paper)
-  }
 }
 
 // A paper leaves the suggestion alone, and can only confirm it by having both of its terms.
