@@ -86,12 +86,12 @@ bench/main.stet times a `Builder`, and the intersections against a plain merge. 
 - **No better pair is left out.** Each suggestion has its true number of bridges and their total weight, is listed once and in order of score, and lists its heaviest bridges. A pair that qualifies is only missing from a full list of pairs that score at least as much. This covers every bound and early stop.
 - **The vector intersections equal a plain merge,** in counts, items and weights, and every caller passes them ascending lists. Lists that are stored as bits give the same answers.
 - **A replay finds the first confirming paper:** the earliest after the cutoff that has both terms, or none if there's none. `observe` keeps the earliest that it has seen, and never changes a suggestion. The order of the later papers makes no difference.
-- **Only bad input is refused.** With up to 2^32 papers and 2^32 tags in all, `Index.of` fails just when a paper up to the cutoff has a blank id, a repeated id or a blank term. A refused paper leaves a `Builder` as it was. `suggest` only fails for a term that no indexed paper has.
-- `paper_count` and `papers_together` are the true counts.
+- **Only bad input is refused.** With up to 2^32 papers and 2^32 tags in all, `Index.of` and `Builder.add` fail just when a paper up to the cutoff has a blank id, a repeated id or a blank term. A refused paper leaves a `Builder` as it was. `suggest`, `bridges_between` and `papers_together` only fail for a term that no indexed paper has.
+- `paper_count` and `papers_together` are the true counts, and `terms` has every indexed paper's terms, once each.
 
 **Where the proofs stop**
 - They're about calls that end with an answer or a refusal. That no call panics or runs forever is only tested.
-- They take each term's weight from the index. That it's the logarithm given above is only tested.
+- They take each term's weight from the index. That it's the logarithm given above, and so that a common bridge really is discounted, is only tested.
 - They assume Stet's own libraries, and that work on several cores gives a plain loop's result.
 
 **Checked whenever an index is built,** with a panic if it fails

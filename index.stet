@@ -3,7 +3,9 @@ import time { Date }
 import ./ascending
 import ./evidence
 import ./intake
-import ./literature { Literature, are_few_enough, are_flawless, as_of, count_together, is_sound }
+import ./literature {
+  Literature, are_few_enough, are_flawless, as_of, count_together, is_flawed, is_known, is_sound,
+}
 import ./network { Bridge, Network, Options, Suggestion, UnknownTerm }
 import ./papers { Citations, Paper }
 import ./records { BadPaper, Records }
@@ -16,6 +18,7 @@ pub type Builder { records: Records }
 pub spec fn Builder.holds(self, papers: [Paper]) -> Bool {
   @records.tagging.all() == papers.map(paper => paper.terms)
     and @records.shelf.all() == papers.map(paper => paper.citation())
+    and @records.tagging.vocabulary.slots.size <= papers.sum(paper => paper.terms.size)
 }
 
 pub spec fn Builder.cutoff(self) -> Date { @records.cutoff }
@@ -34,6 +37,14 @@ pub fn Builder.add(edit self, paper: Paper) fails BadPaper {
   claim if succeeds and paper.date <= @cutoff() {
     every papers: List<Paper> {
       if (old self).holds(papers) { @holds(papers + [paper]) }
+    }
+  }
+
+  claim if paper.date <= @cutoff() {
+    every papers: List<Paper> {
+      if (old self).holds(papers) and are_few_enough(papers + [paper]) {
+        fails == is_flawed(paper, papers)
+      }
     }
   }
 
@@ -92,6 +103,10 @@ pub fn Index.paper_count(self) -> Size {
 
 // Every term, from the one with the most papers to the one with the fewest, and then by name.
 pub fn Index.terms(self) -> List<Text> {
+  claim every papers: List<Paper> {
+    if @is_of(papers) { result == @literature(papers).terms }
+  }
+
   List.filled_by(@network.catalog.term_count(), term => copy @network.catalog.name(u32(term)))
 }
 
@@ -102,7 +117,7 @@ pub fn Index.papers_together(self, first: Str, second: Str) -> Int fails Unknown
       if succeeds {
         result == count_together(papers, first, second)
       } else {
-        count_together(papers, first, second) == 0
+        not is_known(papers, first) or not is_known(papers, second)
       }
     }
   }
@@ -127,10 +142,12 @@ pub fn Index.bridges_between(
   second: Str,
   options: Options = Options {},
 ) -> List<Bridge> fails UnknownTerm {
-  claim if succeeds {
-    every papers: List<Paper> {
-      if @is_of(papers) {
+  claim every papers: List<Paper> {
+    if @is_of(papers) {
+      if succeeds {
         @literature(papers).are_bridges(result, first, second, options)
+      } else {
+        not is_known(papers, first) or not is_known(papers, second)
       }
     }
   }
@@ -158,7 +175,7 @@ pub fn Index.suggest(self, term: Str, options: Options = Options {}) -> List<Sug
         (every pair in result { is_sound(pair, papers, options) })
           and @literature(papers).are_best(result, term, options)
       } else {
-        every paper in papers { not paper.terms.has(term) }
+        not is_known(papers, term)
       }
     }
   }

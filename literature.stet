@@ -25,6 +25,10 @@ pub spec fn are_few_enough(papers: [Paper]) -> Bool {
   papers.size <= 1 << 32 and papers.sum(paper => paper.terms.size) <= 1 << 32
 }
 
+pub spec fn is_known(papers: [Paper], term: Text) -> Bool {
+  any paper in papers { paper.terms.has(term) }
+}
+
 pub spec fn has_both(paper: Paper, one: Text, other: Text) -> Bool {
   paper.terms.has(one) and paper.terms.has(other)
 }
