@@ -4,6 +4,8 @@
 - **How much is a common bridge discounted?** The spec gives no formula. A bridge is worth the information in its term, log2((papers + 1) / papers with the term), and a pair scores the sum of its bridges. Only bridges are discounted. The two ends aren't, so well-studied terms tend to rank high.
 - **What date does a paper with only a year get?** The caller has to supply a whole date. The last day of the year is the safe choice, since it can't let the paper into a replay too early.
 - **What if the database tagged an old paper with a term that was coined later?** The package can't see that. It trusts each paper's date for all of its terms.
+- **Can a later paper with a bad id confirm a suggestion?** Today it can, and is cited as it was supplied, even if its id is blank or is that of an indexed paper. So an old record that's supplied again with more terms and a later date counts as a discovery. Refusing it would break rule 4, but a replay could skip it.
+- **Should a suggestion carry its cutoff?** `Replay(cutoff, suggestions)` trusts the caller to pass the index's own. Given a later one, it silently misses the confirmations in between. `replay_term` and `replay_pairs` can't get this wrong.
 
 ## Rules that must always hold
 1. The fast intersection finds exactly what a plain merge finds.
@@ -15,7 +17,7 @@
 
 ## Other rules
 - Terms and ids are compared exactly as they're spelled. Case and synonyms are the database's job.
-- A paper is refused if its id is blank or already indexed, or if one of its terms is blank. A paper after the cutoff isn't looked at, so it's never refused.
+- A paper is refused if its id is blank or already indexed, or if one of its terms is blank. A paper after the cutoff isn't checked, so it's never refused.
 - A term that a paper lists twice counts once. A paper with no terms still counts toward the total in a weight.
 - Asking about a term that no paper had by the cutoff fails with `UnknownTerm`, even if later papers have it.
 - One shared paper is enough to connect two terms, both for a side of a bridge and for ruling a pair out.

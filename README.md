@@ -75,6 +75,8 @@ These times are for 3 million made-up papers shaped like MEDLINE, with 5 to 20 o
 
 The peak memory is 3.0 GB, of which the caller's list of papers is 2.4 GB. Memory also grows with the number of pairs that share a paper, so a paper with n terms can cost up to 16n² bytes.
 
+Other shapes take longer. If all the terms are about equally common, few pairs can be ruled out, and the time of `suggest_pairs` grows with the square of their number, to 2 to 4 s for 70,000. With 900,000 terms, most of them rare keywords, it takes about 5 s. Each suggestion's citations are found afresh, so 100,000 suggestions for a term on half a million papers take 11 s.
+
 bench/main.stet times a `Builder`, and the intersections against a plain merge. With `30000000 30000` as its arguments, it takes 39 s to make and add 30 million papers and 3 s to `finish`, in 4.6 GB. For two lists of 4,000, counting what they share is 10 times as fast as the merge, and listing it 4 times.
 
 ## What's proved, checked and tested
@@ -101,4 +103,5 @@ bench/main.stet times a `Builder`, and the intersections against a plain merge. 
 - The suggestions don't depend on the order in which papers arrive. That includes the order of `terms`, which settles equal scores.
 - `Index.of` builds the very same index as a `Builder`, and names the same bad paper.
 - Terms, weights, scores, rankings and citations equal those of a slow model that works straight from the papers.
+- Common tags alone don't make a ranking try every pair, and a replay doesn't try every suggestion on every paper.
 - On a million papers and real threads, test/large.stet checks suggestions and citations against the papers that were supplied, and the work on all cores against that of a paper at a time.
