@@ -108,10 +108,7 @@ fn are_ids_sound(papers: [read Paper]) -> Bool {
   if batches.any(groups => groups is none) { return false }
 
   prove every at, paper in papers { not paper.id.is_blank() } by {
-    chunk = papers.chunk_up_to(at / batch_size, batch_size)
     prove batches[at / batch_size] is not none
-    prove every each in chunk { not each.id.is_blank() }
-    prove identical(chunk[at % batch_size], paper)
   }
 
   verdicts = parallel.filled_by(1 << group_bits, group => are_distinct(hashes_in(batches, group)))

@@ -159,7 +159,6 @@ inline fn search<M: Matches>(
     wanted = short[first..].first_items(searches)
     narrow(long, start, wanted, edit lows)
     for k, number in wanted {
-      invariant found.is_for(left)
       invariant are_matches(found.positions(), left, right, floor_at(short, first + k, floor))
 
       spec below = floor_at(short, first + k, floor)

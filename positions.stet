@@ -41,6 +41,7 @@ pub fn Positions.within(self, terms: [Text]) -> List<Size> {
 
   var found = List<Size>()
   for done, first in terms {
+    // It has just the pairs whose first terms are done.
     invariant every at: Size { found.has(at) == @has_any(terms[..done], terms, at) }
 
     by_second = @by_first.get(first) else continue

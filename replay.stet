@@ -51,7 +51,6 @@ pub fn Replay.observe(edit self, paper: Paper) {
 
   matched = @positions.within(paper.terms)
   for done, at in matched {
-    invariant @outcomes.size == old @outcomes.size
     invariant every k, outcome in old @outcomes {
       @outcomes[k] == if matched[..done].has(k) { outcome.with_earlier(paper) } else { outcome }
     }

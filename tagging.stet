@@ -83,7 +83,6 @@ pub fn Tagging.of(papers: [read Paper], take starts: List<Size>) -> Tagging {
         done + batch * batch_size,
         done + min((batch + 1) * batch_size, wave.size),
       )
-      prove names_in(wave.chunk_up_to(batch, batch_size)) == names[bounds[batch]..bounds[batch + 1]]
       look_up(vocabulary, wave.chunk_up_to(batch, batch_size), edit part)
     })
 

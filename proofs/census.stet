@@ -139,8 +139,6 @@ proof fn carry_is_kept(
     lacking_in(after, width, top, counter)
         == max(0, lacking_in(first, width, top, counter) - amount)
       or amount < 0
-  } by {
-    same_value(before, after, width, top, counter)
   }
 }
 

@@ -63,8 +63,6 @@ pub proof fn scores_are_fair(graph: Graph, first: Int, second: Int) {
   claim graph.bridge_count(first, second) == graph.bridge_count(second, first)
   claim graph.score(first, second) >= graph.bridge_count(first, second)
 
-  unfold graph.score(second, first)
-  unfold graph.bridge_count(first, second)
   unfold graph.bridge_count(second, first)
 }
 

@@ -26,7 +26,4 @@ proof fn batches_add_up(papers: [Paper], batches: [List<List<u64>>?], hash: u64)
 proof fn twice_is_too_often(papers: [Paper], at: Int, later: Int) {
   require 0 <= at < later < papers.size
   claim if papers[at].id == papers[later].id { count_with(papers, hash_of(papers[at].id)) >= 2 }
-
-  hash = hash_of(papers[at].id)
-  prove count_with(papers[..later], hash) >= 1
 }

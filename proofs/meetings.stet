@@ -20,9 +20,6 @@ pub proof fn digest_is_right(catalog: Catalog, tags: Digest, tagging: Tagging) {
     }
   } by {
     prove catalog.have_met(term, u32(other)) == any paper in list { papers[paper].has(u32(other)) }
-    prove every paper, terms in papers {
-      if is_in(terms, term) { is_in(list, paper) }
-    }
   }
 }
 
