@@ -1,9 +1,6 @@
 # Notes
 
 ## Open questions about the spec
-- **How much is a common bridge discounted?** The spec gives no formula. A bridge is worth the information in its term, log2((papers + 1) / papers with the term), and a pair scores the sum of its bridges. Only bridges are discounted. The two ends aren't, so well-studied terms tend to rank high.
-- **What date does a paper with only a year get?** The caller has to supply a whole date. The last day of the year is the safe choice, since it can't let the paper into a replay too early.
-- **What if the database tagged an old paper with a term that was coined later?** The package can't see that. It trusts each paper's date for all of its terms.
 - **Can a later paper with a bad id confirm a suggestion?** Today it can, and is cited as it was supplied, even if its id is blank or is that of an indexed paper. So an old record that's supplied again with more terms and a later date counts as a discovery. Refusing it would break rule 4, but a replay could skip it.
 - **Should a suggestion carry its cutoff?** `Replay(cutoff, suggestions)` trusts the caller to pass the index's own. Given a later one, it silently misses the confirmations in between. `replay_term` and `replay_pairs` can't get this wrong.
 
@@ -16,6 +13,9 @@
 6. The same papers give the same answers, in whatever order they arrive.
 
 ## Other rules
+- A bridge weighs the logarithm that README.md gives. Only bridges are discounted. The two ends of a pair aren't, so well-studied terms tend to rank high.
+- The caller supplies a whole date, and should use the last day of the year if only the year is known.
+- A paper's date is trusted for all of its terms, even one that was coined later.
 - Terms and ids are compared exactly as they're spelled. Case and synonyms are the database's job.
 - A paper is refused if its id is blank or already indexed, or if one of its terms is blank. A paper after the cutoff isn't checked, so it's never refused.
 - A term that a paper lists twice counts once. A paper with no terms still counts toward the total in a weight.

@@ -58,6 +58,10 @@ demo/main.stet is a longer example, which reads its papers from CSV. Build and r
 
 A pair's score is the sum of the weights of all its bridges. A bridge weighs 1000 × log2((all papers + 1) / papers with that term), rounded up. So a term on one paper in a thousand is worth about 10,000, one on half of them about 1,000, and one on all of them next to nothing.
 
+## How far to trust a replay
+- **Every paper needs a whole date.** If you only know the year, use its last day. An earlier one could let the paper into an index before it was published.
+- **A paper's date is trusted for all of its terms.** If the database tagged an old paper with a term that was coined later, the package can't see that, and a replay knows more than a reader could have at the time.
+
 ## Speed
 Each term has a sorted list of its papers and one of its neighbors. Lists are intersected eight numbers against eight with SIMD, or by searching if one is far longer. A dense list of neighbors is stored as bits, which give the bounds that rule out most pairs before any is scored, without changing the ranking.
 
