@@ -2,7 +2,7 @@
 
 ## Open questions about the spec
 - **Can a later paper with a bad id confirm a suggestion?** Today it can, and is cited as it was supplied, even if its id is blank or is that of an indexed paper. So an old record that's supplied again with more terms and a later date counts as a discovery. Refusing it would break rule 4, but a replay could skip it.
-- **Should a suggestion carry its cutoff?** `Replay(cutoff, suggestions)` trusts the caller to pass the index's own. Given a later one, it silently misses the confirmations in between. `replay_term` and `replay_pairs` can't get this wrong.
+- **Should a suggestion carry its cutoff?** `Replay(index, suggestions)` trusts the caller to pass the index that made them. Given a later one, it silently misses the confirmations in between. `replay_term` and `replay_pairs` can't get this wrong.
 
 ## Rules that must always hold
 1. The fast intersection finds exactly what a plain merge finds.

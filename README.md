@@ -52,7 +52,7 @@ demo/main.stet is a longer example, which reads its papers from CSV. Build and r
 | `index.papers_together(a, b)` | Counts the papers that have both terms. |
 | `index.terms()`, `paper_count()`, `cutoff()` | Say what was indexed. |
 | `replay_term(papers, year, term, options)`, `replay_pairs(papers, year, options)` | Suggest from the papers up to the end of a year, and find the first later paper that has each pair. |
-| `Replay(cutoff, suggestions)`, `observe(paper)` | Looks for those later papers one at a time. The answers are in `outcomes`. |
+| `Replay(index, suggestions)`, `observe(paper)` | Looks for those later papers one at a time. The answers are in `outcomes`. |
 
 `options` can be left out. Its defaults are `Options { max_suggestions: 20, min_bridges: 2, max_bridges: 10, max_citations: 3 }`. The last two limit how many bridges are listed for a pair, and how many papers are cited on each side of one.
 

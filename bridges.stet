@@ -141,7 +141,7 @@ fn follow_up(cutoff: Date, suggestions: [Suggestion], papers: [Paper]) -> Replay
   claim result.cutoff == cutoff and result.holds(suggestions)
   claim result.has_first_confirmations(papers)
 
-  var trial = Replay(cutoff, suggestions)
+  var trial = replay.start(cutoff, suggestions)
   confirming = replay.papers_that_matter(trial, papers)
   for done, paper in confirming {
     invariant trial.has_first_confirmations(confirming[..done])

@@ -137,7 +137,7 @@ test "a replay can't start from a term that only later papers have" {
 }
 
 test "only a paper after the cutoff confirms, and the earliest is kept" {
-  var trial = Replay(day("1985-12-31"), in_1985().suggest("raynaud"))
+  var trial = Replay(in_1985(), in_1985().suggest("raynaud"))
   trial.observe(paper("same day", "1985-12-31", "oil raynaud"))
   trial.observe(paper("one side", "1986-01-01", "raynaud viscosity"))
   expect verdicts(trial) == ["oil: open"]
@@ -153,6 +153,22 @@ test "a later paper that's supplied again with another title is cited alike in e
   other = replay_term(two_literatures() + [mended, draft], 1985, "raynaud")
   expect one.outcomes[0].confirmed_by == other.outcomes[0].confirmed_by
   expect one.outcomes[0].confirmed_by == mended.citation()
+}
+
+// A paper of 1 June.
+fn of_year(id: Str, year: Int, terms: Str) -> Paper { paper(id, "{year}-06-01", terms) }
+
+// In 1980, m and n join x to y.
+fn a_and_b() -> List<Paper> { [of_year("a", 1980, "x m n"), of_year("b", 1980, "y m n")] }
+
+test "a replay starts from any list of an index's suggestions" {
+  past = Index.of(a_and_b(), day("1985-12-31"))
+  empty = Replay(past, [])
+  expect empty.outcomes.is_empty() and empty.cutoff == day("1985-12-31")
+
+  var trial = Replay(past, past.suggest("y") + past.suggest("x"))
+  trial.observe(of_year("c", 1992, "x y"))
+  expect verdicts(trial) == ["x: c", "y: c"] and past.paper_count() == 2
 }
 
 test "a replay's outcomes are the first later papers with both terms" (seed: u64) {
@@ -180,7 +196,7 @@ test "a replay's outcomes are those of observing every paper" (seed: u64, limit:
   }
 
   for trial in trials {
-    var plain = Replay(past.cutoff(), trial.outcomes.map(each => each.suggestion))
+    var plain = Replay(past, trial.outcomes.map(each => each.suggestion))
     for each in literature { plain.observe(each) }
     expect trial.outcomes == plain.outcomes
   }

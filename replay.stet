@@ -1,6 +1,7 @@
 // Tests the suggestions of an earlier date against the papers that came after it.
 import parallel
 import time { Date }
+import ./index { Index }
 import ./network { Suggestion }
 import ./papers { Citation, Paper, dated, sorts_before }
 import ./positions { Positions }
@@ -23,12 +24,18 @@ pub type Replay {
   }
   claim @positions.are_of(@outcomes.map(outcome => outcome.suggestion))
 
-// The cutoff is that of the index that made the suggestions.
-pub fn Replay.new(cutoff: Date, suggestions: [Suggestion]) -> Replay {
-  claim result.cutoff == cutoff and result.outcomes.size == suggestions.size
-  claim every at, outcome in result.outcomes {
-    outcome.suggestion == suggestions[at] and outcome.confirmed_by is none
-  }
+// Starts to test some of an index's suggestions.
+pub fn Replay.new(index: Index, suggestions: [Suggestion]) -> Replay {
+  claim result.cutoff == index.cutoff() and result.holds(suggestions)
+  claim every outcome in result.outcomes { outcome.confirmed_by is none }
+
+  start(index.cutoff(), suggestions)
+}
+
+// A replay of a list builds no Index. This isn't a method, so that other packages can't call it.
+pub fn start(cutoff: Date, suggestions: [Suggestion]) -> Replay {
+  claim result.cutoff == cutoff and result.holds(suggestions)
+  claim every outcome in result.outcomes { outcome.confirmed_by is none }
 
   outcomes = suggestions.map(suggestion => Outcome { suggestion })
   Replay { cutoff, outcomes, positions: Positions(suggestions) }

@@ -25,7 +25,7 @@ test "a paper costs little, however many suggestions it has one term of" {
     paper("{n}", "1990-01-01", "a b c d e f shared {if n % 2 == 0 { "g" } else { "t7" }}")
   })
 
-  var trial = Replay(day("1985-12-31"), suggestions)
+  var trial = Replay(Index.of([], day("1985-12-31")), suggestions)
   if each(true, false) {
     expect papers_that_matter(trial, later).size == 30_000
   } else {

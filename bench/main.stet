@@ -73,7 +73,7 @@ fn time_literature(paper_count: Size, term_count: Size) {
   pairs = index.suggest_pairs()
   lap(edit watch, "{pairs.size} best pairs, which score {pairs.sum(pair => pair.score)} in all")
 
-  var trial = Replay(cutoff, pairs)
+  var trial = Replay(index, pairs)
   for number in 0..paper_count { trial.observe(synthetic.paper(number, term_count)) }
   lap(edit watch, "made the papers again, and confirmed {trial.confirmed_count()} pairs")
 }

@@ -35,8 +35,8 @@ fn check_whole_list(index: Index, term: Str) {
   papers = List.filled_by(paper_count, number => synthetic.paper(number, term_count))
   check(Index.of(papers, cutoff) == index, "a list gives the same index as a builder")
 
-  var for_pairs = Replay(cutoff, index.suggest_pairs())
-  var for_term = Replay(cutoff, index.suggest(term))
+  var for_pairs = Replay(index, index.suggest_pairs())
+  var for_term = Replay(index, index.suggest(term))
   for paper in papers {
     for_pairs.observe(paper)
     for_term.observe(paper)
