@@ -31,6 +31,7 @@ pub type Citation = papers.Citation
 
 pub type Replay = replay.Replay
 pub type Outcome = replay.Outcome
+pub type WrongCutoff = replay.WrongCutoff
 
 // This is only for claims.
 pub type Literature = literature.Literature

@@ -171,6 +171,22 @@ test "a replay starts from any list of an index's suggestions" {
   expect verdicts(trial) == ["x: c", "y: c"] and past.paper_count() == 2
 }
 
+test "a replay refuses a suggestion from another cutoff than its index's" {
+  then = day("1985-12-31")
+  other = day(each("1990-12-31", "1975-12-31", "1985-12-30"))
+  found = Index.of(a_and_b(), then).suggest("x")
+  expect Replay(Index.of(a_and_b(), other), found) fails WrongCutoff(problem)
+    and problem == WrongCutoff { index: other, suggestion: then }
+}
+
+test "a replay names the first suggestion from another cutoff, wherever it is" {
+  cutoffs = ["1990-12-31", "1985-12-31", "1995-12-31"].map(date => day(date))
+  found = cutoffs.flat_map(cutoff => Index.of(a_and_b(), cutoff).suggest("x"))
+  expect Replay(Index.of(a_and_b(), cutoffs[0]), found) fails WrongCutoff(problem)
+    and "{problem}"
+      == "a suggestion has the cutoff 1985-12-31, but the index has the cutoff 1990-12-31"
+}
+
 test "a replay's outcomes are the first later papers with both terms" (seed: u64) {
   literature = random_papers(seed, 120, 20)
   trial = replay_pairs(literature, 1983)

@@ -13,6 +13,15 @@ const batch_size = 4096
 // `confirmed_by` is the first paper after the cutoff that had both terms, if there was one.
 pub data Outcome { suggestion: Suggestion, confirmed_by: Citation? = none }
 
+// A suggestion was made at another cutoff than that of the index it was to be replayed from.
+pub data WrongCutoff { index: Date, suggestion: Date }
+
+WrongCutoff is Shown {
+  fn text(self) -> Text {
+    "a suggestion has the cutoff {@suggestion}, but the index has the cutoff {@index}"
+  }
+}
+
 // The suggestions are fixed before any later paper is seen, and keep their order.
 pub type Replay {
   pub readonly cutoff: Date,
@@ -25,9 +34,12 @@ pub type Replay {
   claim @positions.are_of(@outcomes.map(outcome => outcome.suggestion))
 
 // Starts to test some of an index's suggestions.
-pub fn Replay.new(index: Index, suggestions: [Suggestion]) -> Replay {
-  claim result.cutoff == index.cutoff() and result.holds(suggestions)
-  claim every outcome in result.outcomes { outcome.confirmed_by is none }
+pub fn Replay.new(index: Index, suggestions: [Suggestion]) -> Replay fails WrongCutoff {
+  claim if succeeds {
+    result.cutoff == index.cutoff()
+      and result.holds(suggestions)
+      and every outcome in result.outcomes { outcome.confirmed_by is none }
+  }
 
   start(index.cutoff(), suggestions)
 }
