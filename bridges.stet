@@ -10,7 +10,7 @@ import time { Date, Year }
 import ./evidence
 import ./index
 import ./intake { Borrowed }
-import ./literature { as_of, is_sound }
+import ./literature { are_made_at, as_of, is_sound }
 import ./network { Network }
 import ./papers
 import ./records
@@ -139,6 +139,7 @@ pub fn replay_pairs(papers: [Paper], year: Year, options: Options = Options {}) 
 fn end_of(year: Year) -> Date { Date { year, month: 12, day: 31 } }
 
 fn follow_up(cutoff: Date, suggestions: [Suggestion], papers: [Paper]) -> Replay {
+  proved require are_made_at(suggestions, cutoff)
   claim result.cutoff == cutoff and result.holds(suggestions)
   claim result.has_first_confirmations(papers)
 

@@ -4,7 +4,8 @@ import ./ascending
 import ./evidence
 import ./intake
 import ./literature {
-  Literature, are_few_enough, are_flawless, as_of, count_together, is_flawed, is_known, is_sound,
+  Literature, are_few_enough, are_flawless, are_made_at, as_of, count_together, is_flawed, is_known,
+  is_sound,
 }
 import ./network { Bridge, Network, Options, Suggestion, UnknownTerm }
 import ./papers { Citations, Paper }
@@ -169,6 +170,7 @@ pub fn Index.bridges_between(
 // the one that's earlier in `terms`. The given term is the first of each pair.
 pub fn Index.suggest(self, term: Str, options: Options = Options {}) -> List<Suggestion>
     fails UnknownTerm {
+  claim if succeeds { are_made_at(result, @cutoff()) }
   claim every papers: List<Paper> {
     if @is_of(papers) {
       if succeeds {
@@ -204,6 +206,7 @@ pub fn Index.suggest(self, term: Str, options: Options = Options {}) -> List<Sug
 // Returns the best bridged of all the pairs that have never shared a paper. The first term of each
 // is the one that's later in `terms`. Ties go by the order of the first terms, and then the second.
 pub fn Index.suggest_pairs(self, options: Options = Options {}) -> List<Suggestion> {
+  claim are_made_at(result, @cutoff())
   claim every papers: List<Paper> {
     if @is_of(papers) {
       (every pair in result { is_sound(pair, papers, options) })

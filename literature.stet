@@ -105,6 +105,10 @@ pub spec fn is_sound(pair: Suggestion, papers: [Paper], options: Options) -> Boo
     and every bridge in pair.bridges { is_cited(bridge, papers, pair.first, pair.second, options) }
 }
 
+pub spec fn are_made_at(found: [Suggestion], cutoff: Date) -> Bool {
+  every pair in found { pair.cutoff == cutoff }
+}
+
 // Some papers, their terms, and what each of those is worth as a bridge.
 pub spec data Literature { papers: List<Paper>, terms: List<Text>, weights: List<Int> }
 

@@ -3,10 +3,10 @@
 import time { Date }
 import ./bridges { Bridge, Citation, Evidence, Options, Paper, Suggestion }
 
-pub type Model { papers: List<Paper> }
+pub type Model { papers: List<Paper>, cutoff: Date }
 
 pub fn Model.new(papers: [Paper], cutoff: Date) -> Model {
-  Model { papers: papers.filter(paper => paper.date <= cutoff) }
+  Model { papers: papers.filter(paper => paper.date <= cutoff), cutoff }
 }
 
 pub fn Model.terms(self) -> List<Text> {
@@ -59,6 +59,7 @@ fn Model.suggestion(self, first: Str, second: Str, options: Options) -> Suggesti
   Suggestion {
     first,
     second,
+    cutoff: @cutoff,
     score,
     bridge_count: all.size,
     bridges: all.first_items(options.max_bridges),

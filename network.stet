@@ -8,8 +8,8 @@ import ./evidence { Evidence, Positive }
 import ./graph { Graph }
 import ./intake
 import ./literature {
-  are_few_enough, are_flawless, Literature, count_together, has_both, have_met, is_bridge, is_cited,
-  is_evidence, is_sound,
+  are_few_enough, are_flawless, are_made_at, Literature, count_together, has_both, have_met,
+  is_bridge, is_cited, is_evidence, is_sound,
 }
 import ./papers { Citation, Citations, Paper }
 import ./ranking { Query, is_ranking }
@@ -38,6 +38,7 @@ pub data Options {
 pub data Suggestion {
   first: Text,
   second: Text,
+  cutoff: Date,
   score: Int,
   bridge_count: Int,
   bridges: List<Bridge>,
@@ -122,13 +123,15 @@ pub fn Network.suggest(
     @find(term) returns first and @suggests(result, citations.all(), first, options)
   }
 
+  claim if succeeds { are_made_at(result, @cutoff) }
+
   links = ranking.best_for(@graph, @find(term), options.max_suggestions, options.min_bridges)
   @suggestions(citations, links, options)
 }
 
 pub fn Network.suggest_pairs(self, citations: any Citations, options: Options) -> List<Suggestion> {
   proved require citations.all().size == @catalog.paper_count
-  claim @suggests(result, citations.all(), none, options)
+  claim @suggests(result, citations.all(), none, options) and are_made_at(result, @cutoff)
 
   links = ranking.best_overall(@graph, options.max_suggestions, options.min_bridges)
   @suggestions(citations, links, options)
@@ -146,6 +149,7 @@ fn Network.suggestions(
   parallel.map(links, link => Suggestion {
     first: @catalog.name(link.first),
     second: @catalog.name(link.second),
+    cutoff: @cutoff,
     score: link.score,
     bridge_count: link.bridge_count,
     bridges: @cite_bridges(citations, link.first, link.second, options),

@@ -2,6 +2,7 @@
 import parallel
 import time { Date }
 import ./index { Index }
+import ./literature { are_made_at }
 import ./network { Suggestion }
 import ./papers { Citation, Paper, dated, sorts_before }
 import ./positions { Positions }
@@ -28,6 +29,7 @@ pub type Replay {
   pub readonly outcomes: List<Outcome>,
   positions: Positions,
 }
+  claim every outcome in @outcomes { outcome.suggestion.cutoff == @cutoff }
   claim every outcome in @outcomes {
     if outcome.confirmed_by is some(citation) { citation.date > @cutoff }
   }
@@ -35,6 +37,15 @@ pub type Replay {
 
 // Starts to test some of an index's suggestions.
 pub fn Replay.new(index: Index, suggestions: [Suggestion]) -> Replay fails WrongCutoff {
+  claim succeeds == are_made_at(suggestions, index.cutoff())
+  claim if fails WrongCutoff(problem) {
+    problem.index == index.cutoff()
+      and problem.suggestion != problem.index
+      and any at, pair in suggestions {
+        pair.cutoff == problem.suggestion and are_made_at(suggestions[..at], index.cutoff())
+      }
+  }
+
   claim if succeeds {
     result.cutoff == index.cutoff()
       and result.holds(suggestions)
@@ -46,6 +57,7 @@ pub fn Replay.new(index: Index, suggestions: [Suggestion]) -> Replay fails Wrong
 
 // A replay of a list builds no Index. This isn't a method, so that other packages can't call it.
 pub fn start(cutoff: Date, suggestions: [Suggestion]) -> Replay {
+  proved require are_made_at(suggestions, cutoff)
   claim result.cutoff == cutoff and result.holds(suggestions)
   claim every outcome in result.outcomes { outcome.confirmed_by is none }
 

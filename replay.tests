@@ -1,11 +1,13 @@
 import ./evidence { Evidence }
 import ./network { Bridge }
-import ./samples { day, paper }
+import ./samples { paper }
+
+const cutoff = Date { year: 1985, month: 12, day: 31 }
 
 fn suggestion(first: Str, second: Str) -> Suggestion {
   side = Evidence { paper_count: 1, citations: [paper("old", "1980-01-01", "").citation()] }
   bridge = Bridge { term: "bridge", weight: 1, with_first: side, with_second: side }
-  Suggestion { first, second, score: 1, bridge_count: 1, bridges: [bridge] }
+  Suggestion { first, second, cutoff, score: 1, bridge_count: 1, bridges: [bridge] }
 }
 
 // Which end of each suggestion the later papers have.
@@ -25,7 +27,7 @@ test "a paper costs little, however many suggestions it has one term of" {
     paper("{n}", "1990-01-01", "a b c d e f shared {if n % 2 == 0 { "g" } else { "t7" }}")
   })
 
-  var trial = Replay(Index.of([], day("1985-12-31")), suggestions)
+  var trial = Replay(Index.of([], cutoff), suggestions)
   if each(true, false) {
     expect papers_that_matter(trial, later).size == 30_000
   } else {

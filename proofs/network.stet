@@ -45,6 +45,7 @@ spec fn Network.describe(
   found.size == links.size and every at, pair in found {
     @is_named(links[at].first, pair.first)
       and @is_named(links[at].second, pair.second)
+      and pair.cutoff == @cutoff
       and pair.score == links[at].score
       and pair.bridge_count == links[at].bridge_count
       and @are_bridges(pair.bridges, all, links[at].first, links[at].second, options)
