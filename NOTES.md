@@ -2,7 +2,6 @@
 
 ## Open questions about the spec
 - **Can a later paper with a bad id confirm a suggestion?** Today it can, and is cited as it was supplied, even if its id is blank or is that of an indexed paper. So an old record that's supplied again with more terms and a later date counts as a discovery. Refusing it would break rule 4, but a replay could skip it.
-- **Should a suggestion carry its cutoff?** `Replay(index, suggestions)` trusts the caller to pass the index that made them. Given a later one, it silently misses the confirmations in between. `replay_term` and `replay_pairs` can't get this wrong.
 
 ## Rules that must always hold
 1. The fast intersection finds exactly what a plain merge finds.
@@ -11,6 +10,7 @@
 4. Papers after the cutoff change nothing that a replay suggests: not a score, an order, a citation or an error.
 5. No better pair is left out of a ranking, and a common bridge never counts for more than a rarer one.
 6. The same papers give the same answers, in whatever order they arrive.
+7. A replay's cutoff is always that of its index and of every one of its suggestions.
 
 ## Other rules
 - A bridge weighs the logarithm that README.md gives. Only bridges are discounted. The two ends of a pair aren't, so well-studied terms tend to rank high.
@@ -24,4 +24,5 @@
 - Terms are ordered from the most papers to the fewest, and then by name. Equal scores are settled in that order, and a pair's bridges are listed in its reverse.
 - In `suggest_pairs`, each pair appears once, and its first term is the later one in that order.
 - Each side of a bridge cites its earliest papers. Papers of the same day are ordered by id, there and in a replay. If later papers have the same id too, a replay cites the one whose title sorts first.
+- Starting a `Replay` only compares cutoffs, so it takes the suggestions of another index that has the same one.
 - An index holds at most 2^32 papers and 2^32 terms.

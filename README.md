@@ -52,7 +52,7 @@ demo/main.stet is a longer example, which reads its papers from CSV. Build and r
 | `index.papers_together(a, b)` | Counts the papers that have both terms. |
 | `index.terms()`, `paper_count()`, `cutoff()` | Say what was indexed. |
 | `replay_term(papers, year, term, options)`, `replay_pairs(papers, year, options)` | Suggest from the papers up to the end of a year, and find the first later paper that has each pair. |
-| `Replay(index, suggestions)`, `observe(paper)` | Looks for those later papers one at a time. The answers are in `outcomes`. |
+| `Replay(index, suggestions)`, `observe(paper)` | Looks for those later papers one at a time. The answers are in `outcomes`. You may drop, reorder or combine suggestions first. Each carries its `cutoff`, and the first that differs from the index's is refused with `WrongCutoff`, which gives both dates. |
 
 `options` can be left out. Its defaults are `Options { max_suggestions: 20, min_bridges: 2, max_bridges: 10, max_citations: 3 }`. The last two limit how many bridges are listed for a pair, and how many papers are cited on each side of one.
 
@@ -92,6 +92,7 @@ bench/main.stet times a `Builder`, and the intersections against a plain merge. 
 - **No better pair is left out.** Each suggestion has its true number of bridges and their total weight, is listed once and in order of score, and lists its heaviest bridges. A pair that qualifies is only missing from a full list of pairs that score at least as much. This covers every bound and early stop.
 - **The vector intersections equal a plain merge,** in counts, items and weights, and every caller passes them ascending lists. Lists that are stored as bits give the same answers.
 - **A replay finds the first confirming paper:** the earliest after the cutoff that has both terms, or none if there's none. `observe` keeps the earliest that it has seen, and never changes a suggestion. The order of the later papers makes no difference.
+- **A replay has one cutoff.** A suggestion carries its index's, and a replay's is that of its index and of each of its suggestions. Starting one fails just when a suggestion's differs, and names the first that does.
 - **Only bad input is refused.** With up to 2^32 papers and 2^32 tags in all, `Index.of` and `Builder.add` fail just when a paper up to the cutoff has a blank id, a repeated id or a blank term. A refused paper leaves a `Builder` as it was. `suggest`, `bridges_between` and `papers_together` only fail for a term that no indexed paper has.
 - `paper_count` and `papers_together` are the true counts, and `terms` has every indexed paper's terms, once each.
 

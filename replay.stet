@@ -35,7 +35,7 @@ pub type Replay {
   }
   claim @positions.are_of(@outcomes.map(outcome => outcome.suggestion))
 
-// Starts to test some of an index's suggestions.
+// Starts to test some of an index's suggestions, or refuses the first that has another cutoff.
 pub fn Replay.new(index: Index, suggestions: [Suggestion]) -> Replay fails WrongCutoff {
   claim succeeds == are_made_at(suggestions, index.cutoff())
   claim if fails WrongCutoff(problem) {
@@ -50,6 +50,10 @@ pub fn Replay.new(index: Index, suggestions: [Suggestion]) -> Replay fails Wrong
     result.cutoff == index.cutoff()
       and result.holds(suggestions)
       and every outcome in result.outcomes { outcome.confirmed_by is none }
+  }
+
+  if suggestions.first_where(pair => pair.cutoff != index.cutoff()) is some(stray) {
+    fail WrongCutoff { index: index.cutoff(), suggestion: stray.cutoff }
   }
 
   start(index.cutoff(), suggestions)
