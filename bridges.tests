@@ -187,6 +187,67 @@ test "a replay names the first suggestion from another cutoff, wherever it is" {
       == "a suggestion has the cutoff 1985-12-31, but the index has the cutoff 1990-12-31"
 }
 
+// The one outcome of replaying 1985 for x, with these papers after a and b.
+fn outcome_with(more: [Paper]) -> Outcome {
+  trial = replay_term(a_and_b() + more, 1985, "x")
+  [only] = trial.outcomes else panic("one suggestion")
+  expect only.suggestion.second == "y"
+  expect trial.confirmed_count() == Int(only.confirmed_by is not none)
+  only
+}
+
+test "an indexed paper that's sent again confirms nothing" {
+  again = of_year("a", 1987, "x m n y")
+  discovery = of_year("c", 1992, "x y")
+  found = outcome_with([again, discovery])
+  expect found.suggestion.score == 1170 and found.confirmed_by == discovery.citation()
+  expect outcome_with([again]) == Outcome { suggestion: found.suggestion }
+}
+
+test "a later record with a blank id confirms nothing" {
+  trial = replay_pairs(a_and_b() + [of_year("", 1987, "x y"), of_year(" ", 1988, "x y")], 1985)
+  expect verdicts(trial) == ["x: open"] and trial.outcomes[0].suggestion.first == "y"
+}
+
+test "an id is only passed over if the index has it, spelled the same" {
+  on_the_day = paper("e", "1985-12-31", "")
+  later = of_year("e", 1987, "x y")
+  indexed = outcome_with([on_the_day, later])
+  expect indexed.suggestion.score == 2000 and indexed.confirmed_by is none
+  expect outcome_with([on_the_day, of_year("E", 1987, "x y")]).confirmed_by?.id == "E"
+
+  too_late = outcome_with([paper("e", "1986-01-01", ""), later])
+  expect too_late.suggestion.score == 1170 and too_late.confirmed_by == later.citation()
+}
+
+test "a later paper with a blank term still confirms" {
+  expect outcome_with([Paper { ..of_year("d", 1987, ""), terms: ["x", "y", ""] }]).confirmed_by?.id
+    == "d"
+}
+
+fn builder_of_a_and_b() -> Builder {
+  var builder = Builder(day("1985-12-31"))
+  for each in a_and_b() { builder.add(each) }
+  builder
+}
+
+test "a replay knows its index's ids without being shown the older papers" {
+  past = builder_of_a_and_b().finish()
+  var trial = each(Replay(past, past.suggest("x")), replay_term(a_and_b(), 1985, "x"))
+  later = [of_year("a", 1987, "x m n y"), of_year("c", 1992, "x y")].list()
+  for each in each(later, later.reversed()) { trial.observe(each) }
+  expect verdicts(trial) == ["y: c"]
+}
+
+test "a later paper can confirm with the id of one that was refused" {
+  var builder = builder_of_a_and_b()
+  expect builder.add(Paper { ..of_year("f", 1980, ""), terms: ["x", ""] }) fails :blank_term("f")
+  past = builder.finish()
+  var trial = Replay(past, past.suggest("x"))
+  trial.observe(of_year("f", 1987, "x y"))
+  expect verdicts(trial) == ["y: f"]
+}
+
 test "a replay's outcomes are the first later papers with both terms" (seed: u64) {
   literature = random_papers(seed, 120, 20)
   trial = replay_pairs(literature, 1983)
