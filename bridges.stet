@@ -10,7 +10,7 @@ import time { Date, Year }
 import ./evidence
 import ./index
 import ./intake { Borrowed }
-import ./literature { are_made_at, as_of, is_sound }
+import ./literature { are_made_at, as_of, is_new, is_sound }
 import ./network { Network }
 import ./papers
 import ./records
@@ -45,6 +45,7 @@ pub fn replay_term(papers: [Paper], year: Year, term: Str, options: Options = Op
   claim if succeeds {
     every outcome in result.outcomes {
       is_sound(outcome.suggestion, as_of(papers, result.cutoff), options)
+        and if outcome.confirmed_by is some(cited) { is_new(cited, as_of(papers, result.cutoff)) }
     }
   }
 
@@ -102,6 +103,7 @@ pub fn replay_pairs(papers: [Paper], year: Year, options: Options = Options {}) 
   claim if succeeds {
     every outcome in result.outcomes {
       is_sound(outcome.suggestion, as_of(papers, result.cutoff), options)
+        and if outcome.confirmed_by is some(cited) { is_new(cited, as_of(papers, result.cutoff)) }
     }
   }
 

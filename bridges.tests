@@ -279,6 +279,48 @@ test "a replay's outcomes are those of observing every paper" (seed: u64, limit:
   }
 }
 
+// Later papers get any of a few ids: blank, an earlier paper's, nearly that, or each other's.
+fn with_later_ids_mixed_up(seed: u64, cutoff: Date) -> List<Paper> {
+  var literature = random_papers(seed, 150, 14), rng = random.new(seed)
+  for edit each in literature {
+    if each.date <= cutoff { continue }
+    number = rng.below(80)
+    each.id = match rng.below(8) {
+      0 => " \t\n".first_bytes(number % 4)
+      1 => "P{number}"
+      2 => "p{number} "
+      else => "p{number}"
+    }
+  }
+
+  literature
+}
+
+test "every kind of replay has the model's confirmations, whatever the later ids" (seed: u64) {
+  cutoff = day("1982-12-31")
+  literature = with_later_ids_mixed_up(seed, cutoff)
+  later = literature.filter(each => each.date > cutoff)
+  options = Options { min_bridges: 1, max_bridges: 1 }
+  past = Index.of(literature, cutoff)
+  var trials = [replay_pairs(literature, 1982, options)].list()
+  for term in past.terms() { trials.push(replay_term(literature, 1982, term, options)) }
+
+  // These two see the later papers one at a time, and the second comes from a list without them.
+  for start in [
+    Replay(past, past.suggest_pairs(options)),
+    replay_pairs(literature.filter(each => each.date <= cutoff), 1982, options),
+  ] {
+    var trial = start
+    for each in later { trial.observe(each) }
+    trials.push(trial)
+  }
+
+  plain = Model(literature, cutoff)
+  for outcome in trials.flat_map(trial => trial.outcomes) {
+    expect outcome.confirmed_by == plain.confirmation(outcome.suggestion, literature)
+  }
+}
+
 test "a confirmation is found at either edge of a core's batch" {
   earlier = two_literatures().filter(each => each.id != "trial")
   var literature = earlier + List.filled(8193 - earlier.size, paper("other", "1990-01-01", "oil"))

@@ -45,6 +45,17 @@ pub fn Model.suggest_pairs(self, options: Options) -> List<Suggestion> {
   best_of(all, options)
 }
 
+// The first of all the supplied papers that confirms a pair.
+pub fn Model.confirmation(self, pair: Suggestion, supplied: [Paper]) -> Citation? {
+  real = supplied.filter(paper => {
+    paper.date > @cutoff and not paper.id.is_blank() and @papers.all(past => past.id != paper.id)
+  })
+
+  both = real.filter(paper => paper.terms.has(pair.first) and paper.terms.has(pair.second))
+  first = try both.min_by(paper => (paper.date, paper.id[..], paper.title[..]))
+  Citation { id: first.id, title: first.title, date: first.date }
+}
+
 // The sort is stable, so ties stay in the order of their terms.
 fn best_of(all: [Suggestion], options: Options) -> List<Suggestion> {
   copy all.sorted_by(each => -each.score).first_items(options.max_suggestions)
