@@ -14,7 +14,7 @@ part proofs/intake
 const batch_size = 1 << 15
 
 // Ids are compared within groups that have the same top bits in their hashes.
-const group_bits = 6
+pub const group_bits = 6
 
 // Returns the papers that are dated on or before the cutoff, in order. An index is built from these
 // alone, so this is what keeps later papers out.
@@ -158,9 +158,9 @@ fn hashes_by_group(papers: [read Paper]) -> List<List<u64>>? {
   groups
 }
 
-inline fn hash_of(id: Str) -> u64 { fnv.hash_64(id) *% 0x9e37_79b9_7f4a_7c15 }
+pub inline fn hash_of(id: [u8]) -> u64 { fnv.hash_64(id) *% 0x9e37_79b9_7f4a_7c15 }
 
-inline fn group_of(hash: u64) -> Size { Int(hash >> (64 - group_bits)) }
+pub inline fn group_of(hash: u64) -> Size { Int(hash >> (64 - group_bits)) }
 
 fn are_distinct(take hashes: List<u64>) -> Bool {
   claim if result {
