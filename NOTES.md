@@ -1,16 +1,17 @@
 # Notes
 
 ## Open questions about the spec
-- **Can a later paper with a bad id confirm a suggestion?** Today it can, and is cited as it was supplied, even if its id is blank or is that of an indexed paper. So an old record that's supplied again with more terms and a later date counts as a discovery. Refusing it would break rule 4, but a replay could skip it.
+None.
 
 ## Rules that must always hold
 1. The fast intersection finds exactly what a plain merge finds.
 2. I'm never told that two topics are unconnected if a paper had both by the cutoff date.
 3. Every bridge cites at least one paper on each side. Each is a paper that I supplied, dated by the cutoff, and tagged with both terms of its side.
-4. Papers after the cutoff change nothing that a replay suggests: not a score, an order, a citation or an error.
+4. Papers after the cutoff change nothing that a replay suggests: not a score, an order, a citation or an error. They never make it fail.
 5. No better pair is left out of a ranking, and a common bridge never counts for more than a rarer one.
 6. The same papers give the same answers, in whatever order they arrive.
 7. A replay's cutoff is always that of its index and of every one of its suggestions.
+8. A confirmation always cites a paper after the cutoff that has both terms, and whose id is neither blank nor in the index. It's the first such paper.
 
 ## Other rules
 - A bridge weighs the logarithm that README.md gives. Only bridges are discounted. The two ends of a pair aren't, so well-studied terms tend to rank high.
@@ -18,6 +19,7 @@
 - A paper's date is trusted for all of its terms, even one that was coined later.
 - Terms and ids are compared exactly as they're spelled. Case and synonyms are the database's job.
 - A paper is refused if its id is blank or already indexed, or if one of its terms is blank. A paper after the cutoff isn't checked, so it's never refused.
+- A later paper can confirm a pair even if it has a blank term, shares its id with other later records, or has the id of a paper that a `Builder` refused.
 - A term that a paper lists twice counts once. A paper with no terms still counts toward the total in a weight.
 - Asking about a term that no paper had by the cutoff fails with `UnknownTerm`, even if later papers have it.
 - One shared paper is enough to connect two terms, both for a side of a bridge and for ruling a pair out.

@@ -59,6 +59,7 @@ demo/main.stet is a longer example, which reads its papers from CSV. Build and r
 A pair's score is the sum of the weights of all its bridges. A bridge weighs 1000 × log2((all papers + 1) / papers with that term), rounded up. So a term on one paper in a thousand is worth about 10,000, one on half of them about 1,000, and one on all of them next to nothing.
 
 ## How far to trust a replay
+- **Only a new record confirms a pair.** Databases send old papers again, with new tags and the date of the revision. So a replay passes over a later record whose id is blank or is that of a paper in the index. Ids are compared as they're spelled, so an old paper under another id still counts.
 - **Every paper needs a whole date.** If you only know the year, use its last day. An earlier one could let the paper into an index before it was published.
 - **A paper's date is trusted for all of its terms.** If the database tagged an old paper with a term that was coined later, the package can't see that, and a replay knows more than a reader could have at the time.
 
@@ -91,7 +92,7 @@ bench/main.stet times a `Builder`, and the intersections against a plain merge. 
 - **Citations are real.** Each side of a listed bridge counts the supplied papers up to the cutoff that have both of its terms, and cites the earliest of them, with the id, title and date that were supplied.
 - **No better pair is left out.** Each suggestion has its true number of bridges and their total weight, is listed once and in order of score, and lists its heaviest bridges. A pair that qualifies is only missing from a full list of pairs that score at least as much. This covers every bound and early stop.
 - **The vector intersections equal a plain merge,** in counts, items and weights, and every caller passes them ascending lists. Lists that are stored as bits give the same answers.
-- **A replay finds the first confirming paper:** the earliest after the cutoff that has both terms, or none if there's none. `observe` keeps the earliest that it has seen, and never changes a suggestion. The order of the later papers makes no difference.
+- **A replay finds the first confirming paper:** the earliest after the cutoff that has both terms and an id that's neither blank nor in the index, or none if there's none. `observe` keeps the earliest such paper that it has seen, even if it's never shown the older ones, and never changes a suggestion. The order of the later papers makes no difference.
 - **A replay has one cutoff.** A suggestion carries its index's, and a replay's is that of its index and of each of its suggestions. Starting one fails just when a suggestion's differs, and names the first that does.
 - **Only bad input is refused.** With up to 2^32 papers and 2^32 tags in all, `Index.of` and `Builder.add` fail just when a paper up to the cutoff has a blank id, a repeated id or a blank term. A refused paper leaves a `Builder` as it was. `suggest`, `bridges_between` and `papers_together` only fail for a term that no indexed paper has.
 - `paper_count` and `papers_together` are the true counts, and `terms` has every indexed paper's terms, once each.
@@ -107,6 +108,6 @@ bench/main.stet times a `Builder`, and the intersections against a plain merge. 
 **Only tested**
 - The suggestions don't depend on the order in which papers arrive. That includes the order of `terms`, which settles equal scores.
 - `Index.of` builds the very same index as a `Builder`, and names the same bad paper.
-- Terms, weights, scores, rankings and citations equal those of a slow model that works straight from the papers.
-- Common tags alone don't make a ranking try every pair, and a replay doesn't try every suggestion on every paper.
+- Terms, weights, scores, rankings, citations and confirmations equal those of a slow model that works straight from the papers.
+- Common tags alone don't make a ranking try every pair, and a replay doesn't try every suggestion on every paper, or every indexed id on a later one.
 - On a million papers and real threads, test/large.stet checks suggestions and citations against the papers that were supplied, and the work on all cores against that of a paper at a time.

@@ -8,6 +8,7 @@ pub module
 
 import time { Date, Year }
 import ./evidence
+import ./ids { Ids }
 import ./index
 import ./intake { Borrowed }
 import ./literature { are_made_at, as_of, is_new, is_sound }
@@ -41,11 +42,16 @@ pub type Literature = literature.Literature
 pub fn replay_term(papers: [Paper], year: Year, term: Str, options: Options = Options {}) -> Replay
     fails BadPaper | UnknownTerm {
   claim if succeeds { result.cutoff == Date { year, month: 12, day: 31 } }
-  claim if succeeds { result.has_first_confirmations(papers) }
+  claim if succeeds {
+    result.comes_after(as_of(papers, result.cutoff)) and result.has_first_confirmations(papers)
+  }
+
   claim if succeeds {
     every outcome in result.outcomes {
       is_sound(outcome.suggestion, as_of(papers, result.cutoff), options)
-        and if outcome.confirmed_by is some(cited) { is_new(cited, as_of(papers, result.cutoff)) }
+        and if outcome.confirmed_by is some(cited) {
+          is_new(cited.id, as_of(papers, result.cutoff))
+        }
     }
   }
 
@@ -92,18 +98,23 @@ pub fn replay_term(papers: [Paper], year: Year, term: Str, options: Options = Op
     )
   }
 
-  follow_up(end_of(year), found, papers)
+  follow_up(end_of(year), past, found, papers)
 }
 
 // Does the same for the best pairs of the whole literature.
 pub fn replay_pairs(papers: [Paper], year: Year, options: Options = Options {}) -> Replay
     fails BadPaper {
   claim if succeeds { result.cutoff == Date { year, month: 12, day: 31 } }
-  claim if succeeds { result.has_first_confirmations(papers) }
+  claim if succeeds {
+    result.comes_after(as_of(papers, result.cutoff)) and result.has_first_confirmations(papers)
+  }
+
   claim if succeeds {
     every outcome in result.outcomes {
       is_sound(outcome.suggestion, as_of(papers, result.cutoff), options)
-        and if outcome.confirmed_by is some(cited) { is_new(cited, as_of(papers, result.cutoff)) }
+        and if outcome.confirmed_by is some(cited) {
+          is_new(cited.id, as_of(papers, result.cutoff))
+        }
     }
   }
 
@@ -135,17 +146,22 @@ pub fn replay_pairs(papers: [Paper], year: Year, options: Options = Options {}) 
     network.only_one_answer(then, other, found, Borrowed { papers: past }.all(), none, options)
   }
 
-  follow_up(end_of(year), found, papers)
+  follow_up(end_of(year), past, found, papers)
 }
 
 fn end_of(year: Year) -> Date { Date { year, month: 12, day: 31 } }
 
-fn follow_up(cutoff: Date, suggestions: [Suggestion], papers: [Paper]) -> Replay {
+fn follow_up(
+  cutoff: Date,
+  past: [read Paper],
+  suggestions: [Suggestion],
+  papers: [Paper],
+) -> Replay {
   proved require are_made_at(suggestions, cutoff)
   claim result.cutoff == cutoff and result.holds(suggestions)
-  claim result.has_first_confirmations(papers)
+  claim result.comes_after(past) and result.has_first_confirmations(papers)
 
-  var trial = replay.start(cutoff, suggestions)
+  var trial = replay.start(cutoff, Frozen.of(Ids.of(Borrowed { papers: past })), suggestions)
   confirming = replay.papers_that_matter(trial, papers)
   for done, paper in confirming {
     invariant trial.has_first_confirmations(confirming[..done])

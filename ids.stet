@@ -4,6 +4,8 @@ import parallel
 import ./intake { group_bits, group_of, hash_of }
 import ./papers { Citation, Citations }
 
+part proofs/ids
+
 // No text has this among its bytes.
 const separator: u8 = 0xff
 
@@ -23,24 +25,55 @@ type Group { buckets: List<Bucket> }
 // Each id comes after a separator.
 type Bucket { bytes: List<u8> = [] }
 
+pub spec fn Ids.lacks(self, id: Text) -> Bool {
+  not id.is_blank() and not @groups[group_of(hash_of(id))].holds(id.bytes)
+}
+
+pub spec fn Ids.are_of(self, all: [Citation]) -> Bool {
+  every id: Text {
+    @lacks(id) == (not id.is_blank() and every citation in all { citation.id != id })
+  }
+}
+
 pub fn Ids.of(citations: any Citations) -> Ids {
+  claim result.are_of(citations.all())
+
   batches = parallel.filled_by(citations.count().ceil_div(batch_size), batch => {
-    by_group(citations, batch * batch_size, min((batch + 1) * batch_size, citations.count()))
+    first = batch * batch_size
+    size = min(batch_size, citations.count() - first)
+    by_group(List.filled_by(size, at => citations.id(u32(first + at))))
   })
 
-  Ids { groups: parallel.filled_by(1 << group_bits, group => Group.of(batches, group)) }
+  spec all = citations.all().map(citation => citation.id)
+  prove every batch, buckets in batches {
+    are_grouped(buckets, all[batch * batch_size..min((batch + 1) * batch_size, all.size)])
+  }
+
+  groups = parallel.filled_by(1 << group_bits, group => Group.of(batches, group))
+  prove every id: Text {
+    id.is_empty() or groups[group_of(hash_of(id))].holds(id.bytes) == all.has(id)
+  } by {
+    batches_have_all(batches, all, id)
+  }
+
+  Ids { groups }
 }
 
 // Whether an id is neither blank nor one of these.
 pub fn Ids.is_new(self, id: Str) -> Bool {
+  claim result == @lacks(id)
+
   not id.is_blank() and not @groups[group_of(hash_of(id))].has(id.bytes)
 }
 
-// Returns a bucket for each group, with the ids of the papers in `first..end`.
-fn by_group(citations: any Citations, first: Size, end: Size) -> List<Bucket> {
+// Returns a bucket for each group.
+fn by_group(ids: [Str]) -> List<Bucket> {
+  claim are_grouped(result, ids.map(id => copy id))
+
   var buckets = List.filled(1 << group_bits, Bucket {})
-  for paper in first..end {
-    id = citations.id(u32(paper))
+  for at, id in ids {
+    if ids.get(at + 16) is some(ahead) { ahead.bytes.prefetch(0) }
+    proof has_no_separator(id)
     buckets[group_of(hash_of(id))].add(id.bytes)
   }
 
@@ -49,6 +82,11 @@ fn by_group(citations: any Citations, first: Size, end: Size) -> List<Bucket> {
 
 // Spreads out what the batches have for one group.
 fn Group.of(batches: [List<Bucket>], group: Size) -> Group {
+  proved require every batch in batches { group < batch.size }
+  claim every id: List<u8> {
+    result.holds(id) == any batch in batches { batch[group].holds(id) }
+  }
+
   count = 1 + batches.sum(batch => batch[group].bytes.size) / bucket_size
   var buckets = List.filled(count, Bucket {})
   for batch in batches {
@@ -60,13 +98,27 @@ fn Group.of(batches: [List<Bucket>], group: Size) -> Group {
   Group { buckets }
 }
 
+spec fn Group.holds(self, id: [u8]) -> Bool { @buckets[bucket_of(id, @buckets.size)].holds(id) }
+
 fn Group.has(self, id: [u8]) -> Bool { @buckets[bucket_of(id, @buckets.size)].has(id) }
 
 inline fn bucket_of(id: [u8], count: Size) -> Size { Int(hash_of(id) >> 24) % count }
 
+spec fn Bucket.holds(self, id: [u8]) -> Bool { id.size > 0 and @bytes.parts(separator).has(id) }
+
 fn Bucket.add(edit self, id: [u8]) {
+  proved require not id.has(separator)
+  claim every other: List<u8> {
+    @holds(other) == ((old self).holds(other) or (other == id and id.size > 0))
+  }
+
+  proof parts_join(@bytes, separator, id)
   @bytes.push(separator)
   @bytes.extend(id)
 }
 
-fn Bucket.has(self, id: [u8]) -> Bool { @bytes.split(separator).has(id) }
+fn Bucket.has(self, id: [u8]) -> Bool {
+  claim id.is_empty() or result == @holds(id)
+
+  @bytes.split(separator).has(id)
+}

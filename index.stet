@@ -2,6 +2,7 @@
 import time { Date }
 import ./ascending
 import ./evidence
+import ./ids { Ids }
 import ./intake
 import ./literature {
   Literature, are_few_enough, are_flawless, are_made_at, as_of, count_together, is_flawed, is_known,
@@ -60,12 +61,14 @@ pub fn Builder.finish(take self) -> Index {
 
   cutoff = @records.cutoff
   (shelf, tagging) = (take @records).into_parts()
-  Index { network: Network(cutoff, tagging), shelf }
+  Index { network: Network(cutoff, tagging), ids: Frozen.of(Ids.of(shelf)), shelf }
 }
 
-pub type Index { network: Network, shelf: Shelf }
+// The ids are shared with each replay that starts from the index.
+pub type Index { network: Network, shelf: Shelf, internal readonly ids: Frozen<Ids> }
   claim every citation in @shelf.all() { citation.date <= @network.cutoff }
   claim @shelf.all().size == @network.catalog.paper_count
+  claim @ids.are_of(@shelf.all())
 
 // Whether these are the papers that were indexed.
 pub spec fn Index.is_of(self, papers: [Paper]) -> Bool { @network.is_of(papers, @shelf.all()) }
@@ -89,7 +92,9 @@ pub fn Index.of(papers: [Paper], cutoff: Date) -> Index fails BadPaper {
   claim if are_few_enough(as_of(papers, cutoff)) { succeeds == are_flawless(as_of(papers, cutoff)) }
 
   past = intake.up_to(papers, cutoff)
-  Index { network: Network.of(past, cutoff), shelf: Shelf.of(past) }
+  network = Network.of(past, cutoff)
+  shelf = Shelf.of(past)
+  Index { network, ids: Frozen.of(Ids.of(shelf)), shelf }
 }
 
 pub fn Index.cutoff(self) -> Date { @network.cutoff }

@@ -105,9 +105,9 @@ pub spec fn is_sound(pair: Suggestion, papers: [Paper], options: Options) -> Boo
     and every bridge in pair.bridges { is_cited(bridge, papers, pair.first, pair.second, options) }
 }
 
-// The harm that a replay must never do: count an old or nameless record as a discovery.
-pub spec fn is_new(citation: Citation, past: [Paper]) -> Bool {
-  not citation.id.is_blank() and every paper in past { paper.id != citation.id }
+// A later record with any other id is an old or nameless one, and must never count as a discovery.
+pub spec fn is_new(id: Text, past: [Paper]) -> Bool {
+  not id.is_blank() and every paper in past { paper.id != id }
 }
 
 pub spec fn are_made_at(found: [Suggestion], cutoff: Date) -> Bool {

@@ -1,6 +1,7 @@
 // Rules that compare two calls of the package. Nothing here runs.
 import time { Date, Year }
 import ./bridges { BadPaper, Index, Options, Paper, Replay, Suggestion, UnknownTerm }
+import ./literature { as_of, is_new }
 
 // Whether two lists differ only in papers that are dated after the cutoff.
 spec fn have_same_past(ours: [Paper], theirs: [Paper], cutoff: Date) -> Bool {
@@ -64,9 +65,20 @@ pub proof fn order_of_a_list_changes_no_confirmation(
   theirs: [Paper],
 ) {
   require one.cutoff == other.cutoff and other.holds(one.outcomes.map(each => each.suggestion))
+  require one.comes_after(as_of(ours, one.cutoff)), other.comes_after(as_of(theirs, one.cutoff))
   require one.has_first_confirmations(ours), other.has_first_confirmations(theirs)
   require every paper: Paper { ours.has(paper) == theirs.has(paper) }
   claim one.outcomes == other.outcomes
+
+  prove every paper: Paper {
+    as_of(ours, one.cutoff).has(paper) == as_of(theirs, one.cutoff).has(paper)
+  }
+
+  prove every id: Text {
+    is_new(id, as_of(ours, one.cutoff)) == is_new(id, as_of(theirs, one.cutoff))
+  }
+
+  prove every at, outcome in one.outcomes { outcome == other.outcomes[at] }
 }
 
 // How a call ended. A refusal counts too, since one could give a later paper away.

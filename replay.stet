@@ -1,8 +1,9 @@
 // Tests the suggestions of an earlier date against the papers that came after it.
 import parallel
 import time { Date }
+import ./ids { Ids }
 import ./index { Index }
-import ./literature { are_made_at }
+import ./literature { are_made_at, is_new }
 import ./network { Suggestion }
 import ./papers { Citation, Paper, dated, sorts_before }
 import ./positions { Positions }
@@ -28,10 +29,15 @@ pub type Replay {
   pub readonly cutoff: Date,
   pub readonly outcomes: List<Outcome>,
   positions: Positions,
+
+  // Those of the index. A later record with one of them is an old paper that was sent again.
+  ids: Frozen<Ids>,
 }
   claim every outcome in @outcomes { outcome.suggestion.cutoff == @cutoff }
   claim every outcome in @outcomes {
-    if outcome.confirmed_by is some(citation) { citation.date > @cutoff }
+    if outcome.confirmed_by is some(citation) {
+      citation.date > @cutoff and @ids.lacks(citation.id)
+    }
   }
   claim @positions.are_of(@outcomes.map(outcome => outcome.suggestion))
 
@@ -52,30 +58,39 @@ pub fn Replay.new(index: Index, suggestions: [Suggestion]) -> Replay fails Wrong
       and every outcome in result.outcomes { outcome.confirmed_by is none }
   }
 
+  claim if succeeds {
+    every papers: List<Paper> {
+      if index.is_of(papers) { result.comes_after(papers) }
+    }
+  }
+
   if suggestions.first_where(pair => pair.cutoff != index.cutoff()) is some(stray) {
     fail WrongCutoff { index: index.cutoff(), suggestion: stray.cutoff }
   }
 
-  start(index.cutoff(), suggestions)
+  start(index.cutoff(), index.ids, suggestions)
 }
 
 // A replay of a list builds no Index. This isn't a method, so that other packages can't call it.
-pub fn start(cutoff: Date, suggestions: [Suggestion]) -> Replay {
+pub fn start(cutoff: Date, take ids: Frozen<Ids>, suggestions: [Suggestion]) -> Replay {
   proved require are_made_at(suggestions, cutoff)
   claim result.cutoff == cutoff and result.holds(suggestions)
   claim every outcome in result.outcomes { outcome.confirmed_by is none }
+  claim identical(result.ids, old ids)
 
   outcomes = suggestions.map(suggestion => Outcome { suggestion })
-  Replay { cutoff, outcomes, positions: Positions(suggestions) }
+  Replay { cutoff, outcomes, positions: Positions(suggestions), ids }
 }
 
-// Papers may come in any order. One that's dated by the cutoff is ignored.
+// Papers may come in any order. One is ignored if it's dated by the cutoff, or if its id is blank
+// or in the index.
 pub fn Replay.observe(edit self, paper: Paper) {
   claim @cutoff == old @cutoff and @outcomes.size == old @outcomes.size
+  claim identical(@ids, old @ids)
   claim every at, outcome in @outcomes { follows_from(outcome, (old @outcomes)[at], paper) }
   claim every at, outcome in @outcomes {
     outcome
-      == if confirms(paper, outcome.suggestion, @cutoff) {
+      == if @confirms(paper, outcome.suggestion) {
         (old @outcomes)[at].with_earlier(paper)
       } else {
         (old @outcomes)[at]
@@ -85,6 +100,11 @@ pub fn Replay.observe(edit self, paper: Paper) {
   if paper.date <= @cutoff { return }
 
   matched = @positions.within(paper.terms)
+  if matched.all(at => @outcomes[at].is_confirmed_before(paper.date)) { return }
+
+  // This is the slowest test, and few papers get this far.
+  if not @ids.is_new(paper.id) { return }
+
   for done, at in matched {
     invariant every k, outcome in old @outcomes {
       @outcomes[k] == if matched[..done].has(k) { outcome.with_earlier(paper) } else { outcome }
@@ -94,7 +114,7 @@ pub fn Replay.observe(edit self, paper: Paper) {
   }
 }
 
-// Returns the later papers that have both terms of a suggestion. Observing any other does nothing.
+// Returns the papers that confirm a suggestion. Observing any other does nothing.
 pub fn papers_that_matter(trial: Replay, papers: [Paper]) -> List<read Paper> {
   from papers
   claim every paper in result { papers.has(paper) }
@@ -140,20 +160,24 @@ fn sifted(trial: Replay, sieve: Sieve, papers: [Paper]) -> List<read Paper> {
         and if trial.is_confirmed_by(later[passed[k]]) { found.has(later[passed[k]]) }
     }
 
-    if trial.has_pair(later[at]) { found.push(later[at]) }
+    if trial.has_new_pair(later[at]) { found.push(later[at]) }
   }
 
   found
 }
 
-fn Replay.has_pair(self, paper: Paper) -> Bool {
+fn Replay.has_new_pair(self, paper: Paper) -> Bool {
   claim if @is_confirmed_by(paper) { result }
 
-  not @positions.within(paper.terms).is_empty()
+  not @positions.within(paper.terms).is_empty() and @ids.is_new(paper.id)
 }
 
 pub fn Replay.confirmed_count(self) -> Int {
   @outcomes.count(outcome => outcome.confirmed_by is not none)
+}
+
+fn Outcome.is_confirmed_before(self, date: Date) -> Bool {
+  @confirmed_by is some(cited) and cited.date < date
 }
 
 fn Outcome.confirm(edit self, paper: Paper) {
@@ -170,29 +194,37 @@ pub spec fn Replay.holds(self, suggestions: [Suggestion]) -> Bool {
     and every at, outcome in @outcomes { outcome.suggestion == suggestions[at] }
 }
 
-// Whether each outcome names the first of these papers that confirms it, or none if none does.
-pub spec fn Replay.has_first_confirmations(self, papers: [Paper]) -> Bool {
-  every outcome in @outcomes { is_first_confirmation(outcome, papers, @cutoff) }
+// Whether the ids that it passes over are just the blank ones, and those of these papers.
+pub spec fn Replay.comes_after(self, past: [Paper]) -> Bool {
+  every id: Text { @ids.lacks(id) == is_new(id, past) }
 }
 
-pub spec fn is_first_confirmation(outcome: Outcome, papers: [Paper], cutoff: Date) -> Bool {
+// Whether each outcome names the first of these papers that confirms it, or none if none does.
+pub spec fn Replay.has_first_confirmations(self, papers: [Paper]) -> Bool {
+  every outcome in @outcomes { @is_first_confirmation(outcome, papers) }
+}
+
+spec fn Replay.is_first_confirmation(self, outcome: Outcome, papers: [Paper]) -> Bool {
   cited = outcome.confirmed_by
-    else return every paper in papers { not confirms(paper, outcome.suggestion, cutoff) }
+    else return every paper in papers { not @confirms(paper, outcome.suggestion) }
 
   (any paper in papers {
-    confirms(paper, outcome.suggestion, cutoff) and cited == paper.citation()
+    @confirms(paper, outcome.suggestion) and cited == paper.citation()
   })
     and every paper in papers {
-      if confirms(paper, outcome.suggestion, cutoff) { not sorts_before(paper.citation(), cited) }
+      if @confirms(paper, outcome.suggestion) { not sorts_before(paper.citation(), cited) }
     }
 }
 
-spec fn confirms(paper: Paper, pair: Suggestion, cutoff: Date) -> Bool {
-  paper.date > cutoff and paper.terms.has(pair.first) and paper.terms.has(pair.second)
+spec fn Replay.confirms(self, paper: Paper, pair: Suggestion) -> Bool {
+  paper.date > @cutoff
+    and @ids.lacks(paper.id)
+    and paper.terms.has(pair.first)
+    and paper.terms.has(pair.second)
 }
 
 pub spec fn Replay.is_confirmed_by(self, paper: Paper) -> Bool {
-  any outcome in @outcomes { confirms(paper, outcome.suggestion, @cutoff) }
+  any outcome in @outcomes { @confirms(paper, outcome.suggestion) }
 }
 
 // The outcome with this paper as its confirmation, unless it has one that's as early.
