@@ -102,7 +102,12 @@ spec fn Group.holds(self, id: [u8]) -> Bool { @buckets[bucket_of(id, @buckets.si
 
 fn Group.has(self, id: [u8]) -> Bool { @buckets[bucket_of(id, @buckets.size)].has(id) }
 
-inline fn bucket_of(id: [u8], count: Size) -> Size { Int(hash_of(id) >> 24) % count }
+inline fn bucket_of(id: [u8], count: Size) -> Size {
+  proved require count >= 1
+  claim never panics
+
+  Int(hash_of(id) >> 24) % count
+}
 
 spec fn Bucket.holds(self, id: [u8]) -> Bool { id.size > 0 and @bytes.parts(separator).has(id) }
 
