@@ -110,4 +110,4 @@ bench/main.stet times a `Builder`, and the intersections against a plain merge. 
 - `Index.of` builds the very same index as a `Builder`, and names the same bad paper.
 - Terms, weights, scores, rankings, citations and confirmations equal those of a slow model that works straight from the papers.
 - Common tags alone don't make a ranking try every pair, and a replay doesn't try every suggestion on every paper, or every indexed id on a later one.
-- On a million papers and real threads, test/large.stet checks suggestions and citations against the papers that were supplied, and the work on all cores against that of a paper at a time.
+- On a million papers and real threads, test/large.stet checks suggestions and citations against the papers that were supplied, and the work on all cores against that of a paper at a time. It then sends every indexed paper again, with a suggestion's terms, and checks that no outcome changes.

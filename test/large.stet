@@ -1,7 +1,7 @@
 // Runs the built package on a million papers, on real threads, and checks its answers against
 // the papers themselves.
 import time { Date }
-import ../bridges { Builder, Evidence, Index, Options, Replay, Suggestion }
+import ../bridges { Builder, Evidence, Index, Options, Paper, Replay, Suggestion }
 import ../bench/synthetic
 
 const paper_count = 1_000_000
@@ -32,7 +32,7 @@ fn main() {
 
 // What's done with a whole list on all cores has to agree with what's done a paper at a time.
 fn check_whole_list(index: Index, term: Str) {
-  papers = List.filled_by(paper_count, number => synthetic.paper(number, term_count))
+  var papers = List.filled_by(paper_count, number => synthetic.paper(number, term_count))
   check(Index.of(papers, cutoff) == index, "a list gives the same index as a builder")
 
   var for_pairs = Replay(index, index.suggest_pairs())
@@ -51,6 +51,31 @@ fn check_whole_list(index: Index, term: Str) {
     bridges.replay_term(papers, cutoff.year, term).outcomes == for_term.outcomes,
     "the term's replays agree",
   )
+
+  before = for_pairs.outcomes + for_term.outcomes
+  again = sent_again(papers, before.map(outcome => outcome.suggestion))
+  for paper in again {
+    for_pairs.observe(paper)
+    for_term.observe(paper)
+  }
+
+  check(for_pairs.outcomes + for_term.outcomes == before, "observing old papers changes nothing")
+
+  papers.append(again)
+  after = bridges.replay_pairs(papers, cutoff.year).outcomes
+    + bridges.replay_term(papers, cutoff.year, term).outcomes
+  check(after == before, "old papers in a list change nothing")
+}
+
+// Each indexed paper, with the terms of a suggestion and the first date after the cutoff.
+fn sent_again(papers: [Paper], found: [Suggestion]) -> List<Paper> {
+  var again = papers.filter(paper => paper.date <= cutoff)
+  for at, edit paper in again {
+    paper.date = Date { year: cutoff.year + 1, month: 1, day: 1 }
+    paper.terms.extend([found[at % found.size].first, found[at % found.size].second])
+  }
+
+  again
 }
 
 // The search of all pairs has to agree with the search for one term.
