@@ -80,6 +80,8 @@ These times are for 3 million made-up papers shaped like MEDLINE, with 5 to 20 o
 
 The peak memory is 3.0 GB, of which the caller's list of papers is 2.4 GB. Memory also grows with the number of pairs that share a paper, so a paper with n terms can cost up to 16n² bytes.
 
+An index keeps its ids and shares them with its replays, so starting a `Replay` costs no more for a large one. A later record's id is only looked up if it has a suggestion's terms. If 1.5 million old papers all come back with such terms, a list's replay takes about 0.5 s, and observing all 3 million takes 1 s and not 0.3 s.
+
 Other shapes take longer. If all the terms are about equally common, few pairs can be ruled out, and the time of `suggest_pairs` grows with the square of their number, to 2 to 4 s for 70,000. With 900,000 terms, most of them rare keywords, it takes about 5 s. Each suggestion's citations are found afresh, so 100,000 suggestions for a term on half a million papers take 11 s.
 
 bench/main.stet times a `Builder`, and the intersections against a plain merge. With `30000000 30000` as its arguments, it takes 39 s to make and add 30 million papers and 3 s to `finish`, in 4.6 GB. For two lists of 4,000, counting what they share is 10 times as fast as the merge, and listing it 4 times.
