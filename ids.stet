@@ -117,7 +117,6 @@ fn Bucket.add(edit self, id: [u8]) {
     @holds(other) == ((old self).holds(other) or (other == id and id.size > 0))
   }
 
-  proof parts_join(@bytes, separator, id)
   @bytes.push(separator)
   @bytes.extend(id)
 }

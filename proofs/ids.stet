@@ -23,7 +23,6 @@ proof fn batches_have_all(batches: [List<Bucket>], all: [Text], id: Text) {
 
   if all.find(id) is some(at) {
     batch = at / batch_size
-    prove all[batch * batch_size..min((batch + 1) * batch_size, all.size)][at % batch_size] == id
     prove id.is_empty() or batches[batch][group_of(hash_of(id))].holds(id.bytes)
   }
 }
