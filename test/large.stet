@@ -1,5 +1,6 @@
 // Runs the built package on a million papers, on real threads, and checks its answers against
 // the papers themselves.
+import parallel
 import time { Date }
 import ../bridges { Builder, Evidence, Index, Options, Paper, Replay, Suggestion }
 import ../bench/synthetic
@@ -7,6 +8,7 @@ import ../bench/synthetic
 const paper_count = 1_000_000
 const term_count = 30_000
 const cutoff = Date { year: 1994, month: 12, day: 31 }
+const day_after_cutoff = Date { year: 1995, month: 1, day: 1 }
 
 fn main() {
   var builder = Builder(cutoff)
@@ -27,7 +29,23 @@ fn main() {
   for rank in [300, 3000, 29_000] { found.append(index.suggest(terms[rank])) }
   check(found.size == 110, "each term has suggestions")
   check_against_papers(found)
+  check_replays_on_all_cores(index, found)
   check_whole_list(index, terms[3000])
+}
+
+// Replays of one index share its ids.
+fn check_replays_on_all_cores(index: Index, found: [Suggestion]) {
+  cited = parallel.filled_by(10_000, number => {
+    pair = found[number % found.size]
+    var trial = Replay(index, [pair])
+    for id in [pair.bridges[0].with_first.citations[0].id, "new"] {
+      trial.observe(Paper { id, date: day_after_cutoff, terms: [pair.first, pair.second] })
+    }
+
+    trial.outcomes[0].confirmed_by?.id == "new"
+  })
+
+  check(not cited.has(false), "each core's replays cite the new paper")
 }
 
 // What's done with a whole list on all cores has to agree with what's done a paper at a time.
@@ -71,7 +89,7 @@ fn check_whole_list(index: Index, term: Str) {
 fn sent_again(papers: [Paper], found: [Suggestion]) -> List<Paper> {
   var again = papers.filter(paper => paper.date <= cutoff)
   for at, edit paper in again {
-    paper.date = Date { year: cutoff.year + 1, month: 1, day: 1 }
+    paper.date = day_after_cutoff
     paper.terms.extend([found[at % found.size].first, found[at % found.size].second])
   }
 
