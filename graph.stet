@@ -12,7 +12,7 @@ part proofs/graph
 
 pub type Graph {
   // The other terms that share a paper with each term.
-  pub readonly neighbors: List<Neighbors>,
+  pub readonly neighbors: Frozen<List<Neighbors>>,
 
   // A higher term never weighs less. So the last term in a bitmap's word is its heaviest.
   pub readonly weights: List<u16>,
@@ -99,7 +99,7 @@ pub fn Graph.new(catalog: Catalog, take tagging: Tagging) -> Graph {
   reach = parallel.map(neighbors, each => total_weight(each, weights, heaviest_in_word))
   most_from = most_from_each(neighbors, reach)
   prove catalog.term_count() <= 1 << 32
-  Graph { neighbors, weights, heaviest_in_word, reach, most_from }
+  Graph { neighbors: Frozen.of(neighbors), weights, heaviest_in_word, reach, most_from }
 }
 
 // The ranking's bounds rest on this, and a proof can't follow the logarithm.

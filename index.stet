@@ -61,11 +61,15 @@ pub fn Builder.finish(take self) -> Index {
 
   cutoff = @records.cutoff
   (shelf, tagging) = (take @records).into_parts()
-  Index { network: Network(cutoff, tagging), ids: Frozen.of(Ids.of(shelf)), shelf }
+  Index {
+    network: Network(cutoff, tagging),
+    ids: Frozen.of(Ids.of(shelf)),
+    shelf: Frozen.of(shelf),
+  }
 }
 
 // The ids are shared with each replay that starts from the index.
-pub type Index { network: Network, shelf: Shelf, internal readonly ids: Frozen<Ids> }
+pub type Index { network: Network, shelf: Frozen<Shelf>, internal readonly ids: Frozen<Ids> }
   claim every citation in @shelf.all() { citation.date <= @network.cutoff }
   claim @shelf.all().size == @network.catalog.paper_count
   claim @ids.are_of(@shelf.all())
@@ -94,7 +98,7 @@ pub fn Index.of(papers: [Paper], cutoff: Date) -> Index fails BadPaper {
   past = intake.up_to(papers, cutoff)
   network = Network.of(past, cutoff)
   shelf = Shelf.of(past)
-  Index { network, ids: Frozen.of(Ids.of(shelf)), shelf }
+  Index { network, ids: Frozen.of(Ids.of(shelf)), shelf: Frozen.of(shelf) }
 }
 
 pub fn Index.cutoff(self) -> Date { @network.cutoff }
@@ -159,7 +163,7 @@ pub fn Index.bridges_between(
   }
 
   (one, other) = (@network.find(first), @network.find(second))
-  bridges = @network.cite_bridges(@shelf, one, other, options)
+  bridges = @network.cite_bridges(@shelf.value, one, other, options)
   prove every papers: List<Paper> {
     if @is_of(papers) {
       @literature(papers).are_bridges(bridges, first, second, options)
@@ -187,7 +191,7 @@ pub fn Index.suggest(self, term: Str, options: Options = Options {}) -> List<Sug
     }
   }
 
-  found = @network.suggest(@shelf, term, options)
+  found = @network.suggest(@shelf.value, term, options)
   prove every papers: List<Paper> {
     if @is_of(papers) {
       (every pair in found { is_sound(pair, papers, options) })
@@ -219,7 +223,7 @@ pub fn Index.suggest_pairs(self, options: Options = Options {}) -> List<Suggesti
     }
   }
 
-  found = @network.suggest_pairs(@shelf, options)
+  found = @network.suggest_pairs(@shelf.value, options)
   prove every papers: List<Paper> {
     if @is_of(papers) {
       (every pair in found { is_sound(pair, papers, options) })

@@ -55,7 +55,7 @@ UnknownTerm is Shown {
   fn text(self) -> Text { "no paper has the term {@term} by the cutoff date" }
 }
 
-pub type Network { pub readonly cutoff: Date, pub readonly catalog: Catalog, graph: Graph }
+pub type Network { pub readonly cutoff: Date, pub readonly catalog: Frozen<Catalog>, graph: Graph }
   claim @graph.is_of(@catalog)
 
 // Whether these are the papers that it was made from, and `all` has their citations.
@@ -72,7 +72,7 @@ pub fn Network.new(cutoff: Date, take tagging: Tagging) -> Network {
   claim result.cutoff == cutoff and result.catalog.describes((old tagging).all())
 
   catalog = Catalog(tagging)
-  Network { cutoff, graph: Graph(catalog, tagging), catalog }
+  Network { cutoff, graph: Graph(catalog, tagging), catalog: Frozen.of(catalog) }
 }
 
 // The papers have to be those up to the cutoff.
