@@ -8,6 +8,7 @@ pub module
 
 import time { Date, Year }
 import ./evidence
+import ./focus
 import ./ids { Ids }
 import ./index
 import ./intake { Borrowed }
@@ -23,6 +24,7 @@ pub type Builder = index.Builder
 pub type Index = index.Index
 
 pub type Options = network.Options
+pub type Focus = focus.Focus
 pub type Positive = evidence.Positive
 pub type UnknownTerm = network.UnknownTerm
 pub type Suggestion = network.Suggestion

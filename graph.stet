@@ -4,6 +4,7 @@ import ./ascending
 import ./bitmap { Bitmap, Tally, rough_weight }
 import ./catalog { Catalog }
 import ./digest { Digest }
+import ./focus { Focus, Role }
 import ./meetings
 import ./neighbors { Neighbors }
 import ./tagging { Tagging }
@@ -13,6 +14,9 @@ part proofs/graph
 pub type Graph {
   // The other terms that share a paper with each term.
   pub readonly neighbors: Frozen<List<Neighbors>>,
+
+  // What the focus lets each term be.
+  pub readonly roles: List<Role>,
 
   // A higher term never weighs less. So the last term in a bitmap's word is its heaviest.
   pub readonly weights: List<u16>,
@@ -99,8 +103,23 @@ pub fn Graph.new(catalog: Catalog, take tagging: Tagging) -> Graph {
   reach = parallel.map(neighbors, each => total_weight(each, weights, heaviest_in_word))
   most_from = most_from_each(neighbors, reach)
   prove catalog.term_count() <= 1 << 32
-  Graph { neighbors: Frozen.of(neighbors), weights, heaviest_in_word, reach, most_from }
+  Graph {
+    neighbors: Frozen.of(neighbors),
+    roles: List.filled(weights.size, Role.wanted),
+    weights,
+    heaviest_in_word,
+    reach,
+    most_from,
+  }
 }
+
+// Returns the graph of the same catalog under another focus.
+pub fn Graph.with_focus(self, catalog: Catalog, chosen: Focus) -> Graph {
+  Graph { ..self, roles: focus.roles(chosen, catalog) }
+}
+
+// Whether the focus lets the term be suggested.
+pub fn Graph.wants(self, term: u32) -> Bool { @roles[term] == :wanted }
 
 // The ranking's bounds rest on this, and a proof can't follow the logarithm.
 fn rises(weights: [u16]) -> Bool {

@@ -2,6 +2,7 @@
 import time { Date }
 import ./ascending
 import ./evidence
+import ./focus { Focus }
 import ./ids { Ids }
 import ./intake
 import ./literature {
@@ -99,6 +100,12 @@ pub fn Index.of(papers: [Paper], cutoff: Date) -> Index fails BadPaper {
   network = Network.of(past, cutoff)
   shelf = Shelf.of(past)
   Index { network, ids: Frozen.of(Ids.of(shelf)), shelf: Frozen.of(shelf) }
+}
+
+// Returns an index of the same papers whose searches keep to this focus, in place of any that this
+// one has. The two share most of their memory.
+pub fn Index.with_focus(self, focus: Focus) -> Index {
+  Index { network: @network.with_focus(focus), shelf: @shelf, ids: @ids }
 }
 
 pub fn Index.cutoff(self) -> Date { @network.cutoff }

@@ -1,12 +1,12 @@
 // What the package should answer, worked out slowly from the papers themselves. It uses the
 // package's result types, but none of its code.
 import time { Date }
-import ./bridges { Bridge, Citation, Evidence, Options, Paper, Suggestion }
+import ./bridges { Bridge, Citation, Evidence, Focus, Options, Paper, Suggestion }
 
-pub type Model { papers: List<Paper>, cutoff: Date }
+pub type Model { papers: List<Paper>, cutoff: Date, focus: Focus }
 
-pub fn Model.new(papers: [Paper], cutoff: Date) -> Model {
-  Model { papers: papers.filter(paper => paper.date <= cutoff), cutoff }
+pub fn Model.new(papers: [Paper], cutoff: Date, focus: Focus = Focus {}) -> Model {
+  Model { papers: papers.filter(paper => paper.date <= cutoff), cutoff, focus }
 }
 
 pub fn Model.terms(self) -> List<Text> {
@@ -32,11 +32,11 @@ pub fn Model.bridges(self, first: Str, second: Str, options: Options) -> List<Br
 }
 
 pub fn Model.suggest(self, first: Str, options: Options) -> List<Suggestion> {
-  best_of(@terms().filter_map(second => @suggestion(first, second, options)), options)
+  best_of(@allowed_terms().filter_map(second => @suggestion(first, second, options)), options)
 }
 
 pub fn Model.suggest_pairs(self, options: Options) -> List<Suggestion> {
-  terms = @terms()
+  terms = @allowed_terms()
   var all = List<Suggestion>()
   for at, first in terms {
     all.append(terms[..at].filter_map(second => @suggestion(first, second, options)))
@@ -59,6 +59,10 @@ pub fn Model.confirmation(self, pair: Suggestion, supplied: [Paper]) -> Citation
 // The sort is stable, so ties stay in the order of their terms.
 fn best_of(all: [Suggestion], options: Options) -> List<Suggestion> {
   copy all.sorted_by(each => -each.score).first_items(options.max_suggestions)
+}
+
+fn Model.allowed_terms(self) -> List<Text> {
+  @terms().filter(term => if @focus.wanted is some(wanted) { wanted.has(term) } else { true })
 }
 
 fn Model.suggestion(self, first: Str, second: Str, options: Options) -> Suggestion? {

@@ -5,6 +5,7 @@ import time { Date }
 import ./ascending { lists_highest, shared }
 import ./catalog { Catalog }
 import ./evidence { Evidence, Positive }
+import ./focus { Focus }
 import ./graph { Graph }
 import ./intake
 import ./literature {
@@ -85,6 +86,10 @@ pub fn Network.of(past: [read Paper], cutoff: Date) -> Network fails BadPaper {
   claim if are_few_enough(past) { succeeds == are_flawless(past) }
 
   Network(cutoff, intake.tag(past, cutoff))
+}
+
+pub fn Network.with_focus(self, focus: Focus) -> Network {
+  Network { cutoff: @cutoff, catalog: @catalog, graph: @graph.with_focus(@catalog, focus) }
 }
 
 pub fn Network.find(self, name: Str) -> u32 fails UnknownTerm {

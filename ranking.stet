@@ -169,7 +169,7 @@ fn hopefuls_below(graph: Graph, term: u32, bar: Bar, query: ProofOnly<Query>) ->
   proved require query.first is none and query.min_bridges == bar.bridge_count
   claim are_hopefuls(result, graph, query, bar, term, term + 1)
 
-  if not could_clear(graph, term, bar) { return [] }
+  if not graph.wants(term) or not could_clear(graph, term, bar) { return [] }
 
   source = Source(graph, term)
   hopefuls_among(graph, source, source.strangers(graph, 0, term, bar), bar)

@@ -95,7 +95,8 @@ pub fn Source.end_of_strangers(self, count: Int, term_count: Size) -> Size {
   min(count + met, term_count)
 }
 
-// Returns the terms in `start..end` that the source hasn't met, and might clear the bar with.
+// Returns the wanted terms in `start..end` that the source hasn't met, and might clear the bar
+// with.
 pub fn Source.strangers(self, graph: Graph, start: Size, end: Size, bar: Bar) -> List<u32> {
   proved require @is_for(graph, @term)
   claim ascends(result)
@@ -187,7 +188,10 @@ fn Source.telling_bridges(self, graph: Graph, bar: Bar) -> ([u32], Size) {
 }
 
 fn Source.may_pair(self, graph: Graph, term: u32, bar: Bar) -> Bool {
-  term != @term and not graph.neighbors[@term].has(term) and could_clear(graph, term, bar)
+  graph.wants(term)
+    and term != @term
+    and not graph.neighbors[@term].has(term)
+    and could_clear(graph, term, bar)
 }
 
 // Returns none if the pair can't clear the bar.

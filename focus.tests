@@ -1,0 +1,84 @@
+import random
+import ./bridges { Index, Options, Suggestion }
+import ./model { Model }
+import ./papers { Paper }
+import ./samples { day, paper, random_papers }
+
+// k weighs 4427, m and n 2619, and h 69.
+fn forty_two() -> List<Paper> {
+  groups = [
+    (2, "x m h"),
+    (2, "x n h"),
+    (2, "y m n h"),
+    (2, "w m n h"),
+    (1, "x k h"),
+    (1, "z k m n h"),
+    (1, "x w"),
+    (31, "h"),
+  ]
+  tags = groups.flat_map(((count, terms)) => List.filled(count, terms))
+  List.filled_by(tags.size, at => paper("p{at + 1}", "1980-06-01", tags[at]))
+}
+
+fn in_1985() -> Index { Index.of(forty_two(), day("1985-12-31")) }
+
+fn summary(pair: Suggestion) -> Text {
+  expect pair.bridge_count == pair.bridges.size
+  "{pair.second} {pair.score} via {pair.bridges.map(bridge => bridge.term).join(" ")}"
+}
+
+const unfocused: List<Text> = ["z 9734 via k n m h", "y 5307 via n m h"]
+
+// The suggestions for x. No focus may change the index, or leave anything behind for the next.
+fn about_x(focus: Focus, options: Options = Options {}) -> List<Text> {
+  index = in_1985()
+  focused = index.with_focus(focus)
+  found = focused.suggest("x", options).map(summary)
+  expect index.suggest("x").map(summary) == unfocused
+  expect focused.with_focus(Focus {}) == index
+  found
+}
+
+fn best_pairs(focus: Focus) -> List<Text> {
+  in_1985().with_focus(focus).suggest_pairs().map(pair => "{pair.first} {pair.second} {pair.score}")
+}
+
+test "the default focus changes nothing" { expect about_x(Focus {}) == unfocused }
+
+test "only wanted terms are suggested, and the limit applies to those" {
+  expect about_x(Focus { wanted: ["y", "q"] }, Options { max_suggestions: 1 })
+    == ["y 5307 via n m h"]
+  expect about_x(Focus { wanted: ["y", "x", "y", "", "Z", "z "] }) == ["y 5307 via n m h"]
+  expect about_x(Focus { wanted: [] }).is_empty()
+}
+
+test "both terms of a best pair are wanted" {
+  expect best_pairs(Focus { wanted: ["x", "y", "z"] }) == ["z x 9734", "y x 5307", "z y 5307"]
+  expect best_pairs(Focus { wanted: ["z"] }).is_empty()
+}
+
+// Its lists have repeats, and terms that no paper has.
+fn any_focus(seed: u64, max_terms: Int) -> Focus {
+  var rng = random.new(~seed)
+  wanted = List.filled_by(rng.below(2 * max_terms), _ => "t{rng.below(max_terms)}")
+  Focus { wanted: if rng.below(2) == 0 { none } else { wanted } }
+}
+
+type Small = Size where 1 <= it <= 4
+
+test "every answer under a focus is the model's" (seed: u64, limit: Small, min_bridges: Small) {
+  literature = random_papers(seed, 70, 12)
+  focus = any_focus(seed, 12)
+  options = Options { max_suggestions: limit, min_bridges: min_bridges.ceil_div(2), max_bridges: 2 }
+  index = Index.of(literature, day("1987-12-31")).with_focus(focus)
+  plain = Model(literature, day("1987-12-31"), focus)
+  expect index.terms() == plain.terms()
+  expect index.suggest_pairs(options) == plain.suggest_pairs(options)
+  for first in index.terms() {
+    expect index.suggest(first, options) == plain.suggest(first, options)
+    for second in index.terms() {
+      expect index.papers_together(first, second) == plain.count(first, second)
+      expect index.bridges_between(first, second, options) == plain.bridges(first, second, options)
+    }
+  }
+}
