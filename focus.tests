@@ -57,11 +57,25 @@ test "both terms of a best pair are wanted" {
   expect best_pairs(Focus { wanted: ["z"] }).is_empty()
 }
 
+test "an ignored term is never a bridge, and never suggested" {
+  rest: List<Text> = ["y 5238 via n m", "z 5238 via n m"]
+  expect about_x(Focus { ignored: ["h", "k", "q"] }) == rest
+  expect about_x(Focus { ignored: ["h", "k", "q", "x", "h", ""] }) == rest
+  expect about_x(Focus { ignored: ["z"] }) == ["y 5307 via n m h"]
+  expect about_x(Focus { ignored: ["y"], wanted: ["y"] }).is_empty()
+}
+
+test "an ignored term can still be asked about" {
+  expect about_x(Focus { ignored: ["x"] }) == unfocused
+  expect in_1985().with_focus(Focus { ignored: ["x"] }).papers_together("x", "w") == 1
+}
+
 // Its lists have repeats, and terms that no paper has.
 fn any_focus(seed: u64, max_terms: Int) -> Focus {
   var rng = random.new(~seed)
   wanted = List.filled_by(rng.below(2 * max_terms), _ => "t{rng.below(max_terms)}")
-  Focus { wanted: if rng.below(2) == 0 { none } else { wanted } }
+  ignored = List.filled_by(rng.below(4), _ => "t{rng.below(max_terms)}")
+  Focus { ignored, wanted: if rng.below(2) == 0 { none } else { wanted } }
 }
 
 type Small = Size where 1 <= it <= 4

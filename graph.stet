@@ -8,11 +8,15 @@ import ./focus { Focus, Role }
 import ./meetings
 import ./neighbors { Neighbors }
 import ./tagging { Tagging }
+import ./ties
 
 part proofs/graph
 
 pub type Graph {
   // The other terms that share a paper with each term.
+  pub readonly met: Frozen<List<Neighbors>>,
+
+  // Those of them that the focus lets be its bridges. If it drops none, the two share their lists.
   pub readonly neighbors: Frozen<List<Neighbors>>,
 
   // What the focus lets each term be.
@@ -90,32 +94,36 @@ pub fn Graph.new(catalog: Catalog, take tagging: Tagging) -> Graph {
   spec digested = tagging
   digest = Digest(tagging, catalog.term_of_slot)
   proof meetings.digest_is_right(catalog, digest, digested)
-  neighbors = meetings.neighbors_of_all(catalog, digest)
+  met = Frozen.of(meetings.neighbors_of_all(catalog, digest))
   weights = catalog.papers.map(papers => bridge_weight(papers.size, catalog.paper_count))
   if not rises(weights) {
     panic("a rarer term weighs no less, and every term weighs something")
   }
 
+  prove catalog.term_count() <= 1 << 32
+  with_bounds(met, met, List.filled(weights.size, Role.wanted), weights)
+}
+
+// Returns the graph of the same catalog under another focus.
+pub fn Graph.with_focus(self, catalog: Catalog, chosen: Focus) -> Graph {
+  roles = focus.roles(chosen, catalog)
+  neighbors = if roles.has(:ignored) { Frozen.of(ties.without_ignored(@met, roles)) } else { @met }
+  with_bounds(@met, neighbors, roles, @weights)
+}
+
+fn with_bounds(
+  take met: Frozen<List<Neighbors>>,
+  take neighbors: Frozen<List<Neighbors>>,
+  take roles: List<Role>,
+  take weights: List<u16>,
+) -> Graph {
   heaviest_in_word = List.filled_by(bitmap.words_for(weights.size), word => {
     weights[min(64 * word + 63, weights.size - 1)]
   })
 
   reach = parallel.map(neighbors, each => total_weight(each, weights, heaviest_in_word))
   most_from = most_from_each(neighbors, reach)
-  prove catalog.term_count() <= 1 << 32
-  Graph {
-    neighbors: Frozen.of(neighbors),
-    roles: List.filled(weights.size, Role.wanted),
-    weights,
-    heaviest_in_word,
-    reach,
-    most_from,
-  }
-}
-
-// Returns the graph of the same catalog under another focus.
-pub fn Graph.with_focus(self, catalog: Catalog, chosen: Focus) -> Graph {
-  Graph { ..self, roles: focus.roles(chosen, catalog) }
+  Graph { met, neighbors, roles, weights, heaviest_in_word, reach, most_from }
 }
 
 // Whether the focus lets the term be suggested.

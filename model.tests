@@ -20,7 +20,11 @@ pub fn Model.count(self, one: Str, other: Str) -> Int {
 
 pub fn Model.bridges(self, first: Str, second: Str, options: Options) -> List<Bridge> {
   between = @terms().reversed().filter(term => {
-    term != first and term != second and @count(first, term) > 0 and @count(second, term) > 0
+    term != first
+      and term != second
+      and not @focus.ignored.has(term)
+      and @count(first, term) > 0
+      and @count(second, term) > 0
   })
 
   between.first_items(options.max_bridges).map(term => Bridge {
@@ -62,7 +66,9 @@ fn best_of(all: [Suggestion], options: Options) -> List<Suggestion> {
 }
 
 fn Model.allowed_terms(self) -> List<Text> {
-  @terms().filter(term => if @focus.wanted is some(wanted) { wanted.has(term) } else { true })
+  kept = @terms().filter(term => not @focus.ignored.has(term))
+  wanted = @focus.wanted else return kept
+  kept.filter(term => wanted.has(term))
 }
 
 fn Model.suggestion(self, first: Str, second: Str, options: Options) -> Suggestion? {
