@@ -18,6 +18,10 @@ import ./papers
 import ./records
 import ./replay
 
+pub type Percentage = focus.Percentage
+
+pub type PaperCount = focus.PaperCount
+
 pub type Paper = papers.Paper
 pub type BadPaper = records.BadPaper
 pub type Builder = index.Builder

@@ -1,5 +1,5 @@
 import random
-import ./bridges { Index, Options, Suggestion }
+import ./bridges { Evidence, Index, Options, Suggestion }
 import ./model { Model }
 import ./papers { Paper }
 import ./samples { day, paper, random_papers }
@@ -70,12 +70,53 @@ test "an ignored term can still be asked about" {
   expect in_1985().with_focus(Focus { ignored: ["x"] }).papers_together("x", "w") == 1
 }
 
+test "each side needs the least papers, but one paper still rules a pair out" {
+  expect about_x(Focus { min_papers: 2 }) == ["y 5307 via n m h"]
+  expect about_x(Focus { min_papers: each(3, Int.max_value()) }).is_empty()
+}
+
+test "each side needs the least strength, and equal is enough" {
+  expect about_x(Focus { min_strength: 200 }) == ["z 9665 via k n m", "y 5238 via n m"]
+  expect about_x(Focus { min_strength: 201 }).is_empty()
+  expect about_x(Focus { min_strength: 201 }, Options { min_bridges: 1 }) == ["z 4427 via k"]
+  expect about_x(Focus { min_strength: each(9_000_000_000_000_000_000, Int.max_value()) })
+    .is_empty()
+}
+
+test "strengths are compared exactly in the largest index" {
+  most = 1 << 32
+  expect is_firm(Focus { min_strength: 100 }, most, most, most, most)
+  expect not is_firm(Focus { min_strength: 100 }, most - 2, most - 1, most - 1, most)
+  expect not is_firm(Focus { min_strength: Int.max_value() }, most, most, most, most)
+  expect is_firm(Focus { min_strength: 100 * most }, 1, 1, 1, most)
+  expect not is_firm(Focus { min_strength: 100 * most + 1 }, 1, 1, 1, most)
+}
+
+const firm = Focus { min_papers: 2, min_strength: 200 }
+
+test "the best pairs have firm ties" { expect best_pairs(firm) == ["y x 5238", "y w 5238"] }
+
+fn ids(side: Evidence) -> Text { side.citations.map(citation => citation.id).join(" ") }
+
+test "the bridges between two named terms keep to a focus, but not to its wanted list" {
+  index = in_1985().with_focus(Focus { ..firm, wanted: [] })
+  found = index.bridges_between("x", "w")
+  expect found.map(bridge => "{bridge.term}: {ids(bridge.with_first)}, {ids(bridge.with_second)}")
+    == ["n: p3 p4, p7 p8", "m: p1 p2, p7 p8"]
+  expect index.papers_together("x", "w") == 1
+}
+
 // Its lists have repeats, and terms that no paper has.
 fn any_focus(seed: u64, max_terms: Int) -> Focus {
   var rng = random.new(~seed)
   wanted = List.filled_by(rng.below(2 * max_terms), _ => "t{rng.below(max_terms)}")
   ignored = List.filled_by(rng.below(4), _ => "t{rng.below(max_terms)}")
-  Focus { ignored, wanted: if rng.below(2) == 0 { none } else { wanted } }
+  Focus {
+    min_papers: 1 + rng.below(1 + rng.below(4)),
+    min_strength: 25 * rng.below(1 + rng.below(10)),
+    ignored,
+    wanted: if rng.below(2) == 0 { none } else { wanted },
+  }
 }
 
 type Small = Size where 1 <= it <= 4

@@ -107,7 +107,12 @@ pub fn Graph.new(catalog: Catalog, take tagging: Tagging) -> Graph {
 // Returns the graph of the same catalog under another focus.
 pub fn Graph.with_focus(self, catalog: Catalog, chosen: Focus) -> Graph {
   roles = focus.roles(chosen, catalog)
-  neighbors = if roles.has(:ignored) { Frozen.of(ties.without_ignored(@met, roles)) } else { @met }
+  var neighbors = @met
+  if not focus.takes_any_tie(chosen) { neighbors = Frozen.of(ties.firm(catalog, @met, chosen)) }
+  if roles.has(:ignored) {
+    neighbors = Frozen.of(ties.without_ignored(neighbors, roles))
+  }
+
   with_bounds(@met, neighbors, roles, @weights)
 }
 

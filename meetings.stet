@@ -47,7 +47,7 @@ pub fn neighbors_of_all(catalog: Catalog, tags: Digest) -> List<Neighbors> {
     and every term, neighbors in result { are_neighbors(neighbors, catalog, term) }
 
   var all = List.filled(catalog.term_count(), Neighbors.sparse([]))
-  bounds = even_bounds(catalog)
+  bounds = even_bounds(List.filled_by(all.size, term => cost_of(catalog, term)))
   parallel.parts(edit all, bounds, (part, edit lists) => {
     find_run(catalog, tags, bounds[part], edit lists)
   })
@@ -74,11 +74,10 @@ fn cost_of(catalog: Catalog, term: Int) -> Int {
   papers + min(catalog.term_count(), papers * marks_per_sorted_paper) / marks_per_marked_paper
 }
 
-// Cuts the terms into runs that take about the same time.
-fn even_bounds(catalog: Catalog) -> List<Int> {
-  claim result.size >= 1 and result[0] == 0 and result[result.size - 1] == catalog.papers.size
+// Cuts the terms into runs that take about the same time, given each term's cost in papers.
+pub fn even_bounds(costs: [Int]) -> List<Int> {
+  claim result.size >= 1 and result[0] == 0 and result[result.size - 1] == costs.size
 
-  costs = List.filled_by(catalog.term_count(), term => cost_of(catalog, term))
   share = max(smallest_part, costs.sum().ceil_div(most_parts))
   var bounds: List<Int> = [0], filled = 0
   for term, cost in costs {

@@ -23,8 +23,8 @@ pub fn Model.bridges(self, first: Str, second: Str, options: Options) -> List<Br
     term != first
       and term != second
       and not @focus.ignored.has(term)
-      and @count(first, term) > 0
-      and @count(second, term) > 0
+      and @is_firm(first, term)
+      and @is_firm(second, term)
   })
 
   between.first_items(options.max_bridges).map(term => Bridge {
@@ -63,6 +63,15 @@ pub fn Model.confirmation(self, pair: Suggestion, supplied: [Paper]) -> Citation
 // The sort is stable, so ties stay in the order of their terms.
 fn best_of(all: [Suggestion], options: Options) -> List<Suggestion> {
   copy all.sorted_by(each => -each.score).first_items(options.max_suggestions)
+}
+
+// This divides where the package multiplies. Rounding down can't change how the strength compares
+// with a whole number.
+fn Model.is_firm(self, one: Str, other: Str) -> Bool {
+  together = @count(one, other)
+  together >= @focus.min_papers
+    and 100 * together * @papers.size / (@count(one, one) * @count(other, other))
+      >= @focus.min_strength
 }
 
 fn Model.allowed_terms(self) -> List<Text> {
