@@ -18,23 +18,22 @@ import ./papers
 import ./records
 import ./replay
 
-pub type Percentage = focus.Percentage
-
-pub type PaperCount = focus.PaperCount
-
 pub type Paper = papers.Paper
 pub type BadPaper = records.BadPaper
 pub type Builder = index.Builder
 pub type Index = index.Index
 
 pub type Options = network.Options
-pub type Focus = focus.Focus
 pub type Positive = evidence.Positive
 pub type UnknownTerm = network.UnknownTerm
 pub type Suggestion = network.Suggestion
 pub type Bridge = network.Bridge
 pub type Evidence = evidence.Evidence
 pub type Citation = papers.Citation
+
+pub type Focus = focus.Focus
+pub type PaperCount = focus.PaperCount
+pub type Percentage = focus.Percentage
 
 pub type Replay = replay.Replay
 pub type Outcome = replay.Outcome
@@ -45,8 +44,13 @@ pub type Literature = literature.Literature
 
 // Suggests links for a term from the papers up to the end of a year, and then looks for each link
 // in the rest. If the papers don't fit in a list, use a Builder and then a Replay.
-pub fn replay_term(papers: [Paper], year: Year, term: Str, options: Options = Options {}) -> Replay
-    fails BadPaper | UnknownTerm {
+pub fn replay_term(
+  papers: [Paper],
+  year: Year,
+  term: Str,
+  options: Options = Options {},
+  focus: Focus = Focus {},
+) -> Replay fails BadPaper | UnknownTerm {
   claim if succeeds { result.cutoff == Date { year, month: 12, day: 31 } }
   claim if succeeds {
     result.comes_after(as_of(papers, result.cutoff)) and result.has_first_confirmations(papers)
@@ -78,7 +82,7 @@ pub fn replay_term(papers: [Paper], year: Year, term: Str, options: Options = Op
   }
 
   past = intake.up_to(papers, end_of(year))
-  then = Network.of(past, end_of(year))
+  then = Network.of(past, end_of(year)).with_focus(focus)
   found = then.suggest(Borrowed { papers: past }, term, options)
   proof network.suggestions_are_true(
     then,
@@ -108,8 +112,12 @@ pub fn replay_term(papers: [Paper], year: Year, term: Str, options: Options = Op
 }
 
 // Does the same for the best pairs of the whole literature.
-pub fn replay_pairs(papers: [Paper], year: Year, options: Options = Options {}) -> Replay
-    fails BadPaper {
+pub fn replay_pairs(
+  papers: [Paper],
+  year: Year,
+  options: Options = Options {},
+  focus: Focus = Focus {},
+) -> Replay fails BadPaper {
   claim if succeeds { result.cutoff == Date { year, month: 12, day: 31 } }
   claim if succeeds {
     result.comes_after(as_of(papers, result.cutoff)) and result.has_first_confirmations(papers)
@@ -135,7 +143,7 @@ pub fn replay_pairs(papers: [Paper], year: Year, options: Options = Options {}) 
   }
 
   past = intake.up_to(papers, end_of(year))
-  then = Network.of(past, end_of(year))
+  then = Network.of(past, end_of(year)).with_focus(focus)
   found = then.suggest_pairs(Borrowed { papers: past }, options)
   proof network.suggestions_are_true(
     then,

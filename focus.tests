@@ -1,5 +1,5 @@
 import random
-import ./bridges { Evidence, Index, Options, Suggestion }
+import ./bridges { Evidence, Index, Options, Replay, Suggestion }
 import ./model { Model }
 import ./papers { Paper }
 import ./samples { day, paper, random_papers }
@@ -106,6 +106,31 @@ test "the bridges between two named terms keep to a focus, but not to its wanted
   expect index.papers_together("x", "w") == 1
 }
 
+fn verdicts(trial: Replay) -> List<Text> {
+  trial.outcomes.map(each => {
+    pair = each.suggestion
+    "{pair.first} {pair.second} {pair.score}: {each.confirmed_by?.id else "open"}"
+  })
+}
+
+test "every kind of replay keeps to a focus, and one paper still confirms a pair" {
+  later = [
+    paper("r1", "1987-06-01", "x z k m n"),
+    paper("r2", "1988-06-01", "z k m n"),
+    paper("r3", "1990-06-01", "x y"),
+  ].list()
+
+  for_x = bridges.replay_term(forty_two() + later, 1985, "x", focus: firm)
+  for_pairs = bridges.replay_pairs(forty_two() + later, 1985, focus: firm)
+  expect verdicts(for_x) == ["x y 5238: r3"]
+  expect verdicts(for_pairs) == ["y x 5238: r3", "y w 5238: open"]
+
+  index = in_1985().with_focus(firm)
+  var trial = Replay(each(index, in_1985()), index.suggest("x") + index.suggest_pairs())
+  for each in later { trial.observe(each) }
+  expect trial.outcomes == for_x.outcomes + for_pairs.outcomes
+}
+
 // Its lists have repeats, and terms that no paper has.
 fn any_focus(seed: u64, max_terms: Int) -> Focus {
   var rng = random.new(~seed)
@@ -136,4 +161,33 @@ test "every answer under a focus is the model's" (seed: u64, limit: Small, min_b
       expect index.bridges_between(first, second, options) == plain.bridges(first, second, options)
     }
   }
+}
+
+test "later papers change nothing that a focused replay suggests" (seed: u64, noise: List<Paper>) {
+  cutoff = day("1985-12-31")
+  earlier = random_papers(seed, 120, 14).filter(each => each.date <= cutoff)
+
+  // These reuse the earlier papers' ids, and only they have some of the focus's terms.
+  later = (random_papers(seed +% 1, 200, 20) + noise).map(each => Paper {
+    ..each,
+    date: day("1986-01-01"),
+  })
+
+  var mixed = earlier + later, rng = random.new(seed)
+  rng.shuffle(edit mixed)
+
+  focus = any_focus(seed, 20)
+  options = Options { min_bridges: 1 }
+  alone = Index.of(earlier, cutoff).with_focus(focus)
+  plain = Model(earlier, cutoff)
+  var replayed = bridges.replay_pairs(mixed, 1985, options, focus).outcomes
+  var expected = alone.suggest_pairs(options)
+  for term in alone.terms() {
+    replayed += bridges.replay_term(mixed, 1985, term, options, focus).outcomes
+    expected += alone.suggest(term, options)
+  }
+
+  expect replayed.map(each => each.suggestion) == expected
+  expect replayed.map(each => each.confirmed_by)
+    == expected.map(pair => plain.confirmation(pair, mixed))
 }

@@ -2,7 +2,7 @@
 // ends with a checksum of the answers, so that two builds can be compared.
 import fnv
 import time { Date }
-import ../bridges { Index, Options, Paper, Replay, Suggestion }
+import ../bridges { Focus, Index, Options, Paper, Replay, Suggestion }
 import ./medline
 
 const asked_terms = 1000
@@ -22,16 +22,7 @@ fn study(papers: [Paper]) -> Duration {
   watch.lap("indexed {index.paper_count()} papers")
 
   terms = index.terms()
-  for k in 0..asked_terms {
-    watch.note(watch.time(() => index.suggest(terms[k * terms.size / asked_terms])))
-  }
-
-  watch.lap("suggestions for {asked_terms} terms")
-
-  pairs = watch.time(() => index.suggest_pairs(Options { max_suggestions: 1000 }))
-  watch.note(pairs)
-  watch.lap("{pairs.size} best pairs")
-
+  pairs = search(edit watch, index)
   min_bridges = pairs.map(pair => pair.bridge_count).sorted().last_items(40).first() else 1
   few = watch.time(() => index.suggest_pairs(Options { max_suggestions: 1000, min_bridges }))
   watch.note(few)
@@ -45,7 +36,40 @@ fn study(papers: [Paper]) -> Duration {
     watch.lap("replayed {year} for one term")
   }
 
+  firm = Focus {
+    min_papers: 3,
+    min_strength: 200,
+    ignored: terms.first_items(6) + spread(terms, 300),
+  }
+
+  narrow = Focus { ..firm, wanted: spread(terms.reversed(), 5000) }
+  for (focus, name) in [(narrow, "5000 wanted terms"), (firm, "no wanted list")] {
+    focused = watch.time(() => index.with_focus(focus))
+    watch.lap("focused, with {name}")
+    _ = search(edit watch, focused)
+  }
+
+  watch.note_replay(watch.time(() => bridges.replay_pairs(papers, 2005, focus: narrow)))
+  watch.lap("replayed 2005 under a focus")
   watch.total
+}
+
+// Asks about terms from common to rare, and then for the best pairs, which it returns.
+fn search(edit watch: Watch, index: Index) -> List<Suggestion> {
+  for term in spread(index.terms(), asked_terms) {
+    watch.note(watch.time(() => index.suggest(term)))
+  }
+
+  watch.lap("suggestions for {asked_terms} terms")
+
+  pairs = watch.time(() => index.suggest_pairs(Options { max_suggestions: 1000 }))
+  watch.note(pairs)
+  watch.lap("{pairs.size} best pairs")
+  pairs
+}
+
+fn spread(terms: [Text], count: Size) -> List<Text> {
+  List.filled_by(count, k => terms[k * terms.size / count])
 }
 
 type Watch { total: Duration = 0s, since_lap: Duration = 0s, checksum: u64 = 0 }
