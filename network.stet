@@ -56,7 +56,12 @@ UnknownTerm is Shown {
   fn text(self) -> Text { "no paper has the term {@term} by the cutoff date" }
 }
 
-pub type Network { pub readonly cutoff: Date, pub readonly catalog: Frozen<Catalog>, graph: Graph }
+pub type Network {
+  pub readonly cutoff: Date,
+  pub readonly catalog: Frozen<Catalog>,
+  pub readonly focus: Focus,
+  graph: Graph,
+}
   claim @graph.is_of(@catalog)
 
 // Whether these are the papers that it was made from, and `all` has their citations.
@@ -73,7 +78,7 @@ pub fn Network.new(cutoff: Date, take tagging: Tagging) -> Network {
   claim result.cutoff == cutoff and result.catalog.describes((old tagging).all())
 
   catalog = Catalog(tagging)
-  Network { cutoff, graph: Graph(catalog, tagging), catalog: Frozen.of(catalog) }
+  Network { cutoff, focus: Focus {}, graph: Graph(catalog, tagging), catalog: Frozen.of(catalog) }
 }
 
 // The papers have to be those up to the cutoff.
@@ -88,8 +93,9 @@ pub fn Network.of(past: [read Paper], cutoff: Date) -> Network fails BadPaper {
   Network(cutoff, intake.tag(past, cutoff))
 }
 
-pub fn Network.with_focus(self, focus: Focus) -> Network {
-  Network { cutoff: @cutoff, catalog: @catalog, graph: @graph.with_focus(@catalog, focus) }
+pub fn Network.with_focus(take self, focus: Focus) -> Network {
+  if focus == @focus { return self }
+  Network { cutoff: @cutoff, catalog: @catalog, focus, graph: @graph.with_focus(@catalog, focus) }
 }
 
 pub fn Network.find(self, name: Str) -> u32 fails UnknownTerm {

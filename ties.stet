@@ -8,8 +8,8 @@ import ./focus { Focus, Role, is_firm }
 import ./meetings
 import ./neighbors { Neighbors }
 
-// How many papers' terms a core collects at a time.
-const batch_size = 1 << 14
+// Each batch of papers searches every term's list, so it should have at least a paper for each.
+const smallest_batch = 1 << 14
 
 // How many papers ahead to ask for memory, since a term's papers are scattered.
 const lookahead = 16
@@ -64,6 +64,7 @@ fn firm_among(
     is_firm(focus, counts[other], papers.size, catalog.papers[other].size, catalog.paper_count)
   })
 
+  // The copy has no room left over from the terms that were dropped.
   Neighbors.of(copy others, counts.size)
 }
 
@@ -78,6 +79,7 @@ fn count_terms(papers: [u32], terms_of: [List<u32>], edit counts: [Int]) {
 // Returns each paper's terms, in order.
 fn terms_of_papers(catalog: Catalog) -> List<List<u32>> {
   var all = List.filled(catalog.paper_count, List<u32>())
+  batch_size = max(smallest_batch, catalog.term_count())
   all.parallel_chunks(batch_size, (first, edit lists) => collect(catalog, first, edit lists))
   all
 }

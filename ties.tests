@@ -29,7 +29,7 @@ test "firm ties are those that a plain merge finds" (seed: u64, min_papers: u8, 
 test "several batches of papers and several runs of terms" {
   var rng = random.new(1)
   date = day("1980-01-01")
-  papers = List.filled_by(2 * batch_size + 1, n => {
+  papers = List.filled_by(2 * smallest_batch + 1, n => {
     Paper { id: "{n}", date, terms: List.filled_by(3, _ => "t{rng.below(1 + rng.below(20))}") }
   })
 
