@@ -58,22 +58,24 @@ pub fn replay_term(
 
   claim if succeeds {
     every outcome in result.outcomes {
-      is_sound(outcome.suggestion, as_of(papers, result.cutoff), options)
+      is_sound(outcome.suggestion, as_of(papers, result.cutoff), options, focus)
         and if outcome.confirmed_by is some(cited) {
           is_new(cited.id, as_of(papers, result.cutoff))
         }
     }
   }
 
-  // It suggests what that year's index would, and fails where that would.
+  // It suggests what that year's index would under the focus, and fails where that would.
   spec cutoff = Date { year, month: 12, day: 31 }
   claim if Index.of(papers, cutoff) returns index
-      and index.suggest(term, options) returns expected {
+      and index.with_focus(focus) returns focused
+      and focused.suggest(term, options) returns expected {
     succeeds and result.holds(expected)
   }
 
   claim if Index.of(papers, cutoff) returns index
-      and index.suggest(term, options) fails UnknownTerm(problem) {
+      and index.with_focus(focus) returns focused
+      and focused.suggest(term, options) fails UnknownTerm(problem) {
     fails UnknownTerm(same) and same == problem
   }
 
@@ -125,7 +127,7 @@ pub fn replay_pairs(
 
   claim if succeeds {
     every outcome in result.outcomes {
-      is_sound(outcome.suggestion, as_of(papers, result.cutoff), options)
+      is_sound(outcome.suggestion, as_of(papers, result.cutoff), options, focus)
         and if outcome.confirmed_by is some(cited) {
           is_new(cited.id, as_of(papers, result.cutoff))
         }
@@ -134,7 +136,8 @@ pub fn replay_pairs(
 
   spec cutoff = Date { year, month: 12, day: 31 }
   claim if Index.of(papers, cutoff) returns index
-      and index.suggest_pairs(options) returns expected {
+      and index.with_focus(focus) returns focused
+      and focused.suggest_pairs(options) returns expected {
     succeeds and result.holds(expected)
   }
 

@@ -33,18 +33,41 @@ pub type Graph {
   // The most that any term from this one on has.
   most_from: List<Tally>,
 }
-  claim every each in @neighbors { each.fits(@neighbors.size) }
+  claim are_lists(@met, @neighbors, @roles)
   claim @neighbors.size <= 1 << 32
     and @weights.size == @neighbors.size
     and @reach.size == @neighbors.size
-  claim every term, each in @neighbors {
-    every other, theirs in @neighbors { each.holds(other) == theirs.holds(term) }
-  }
   claim are_rising(@weights) and are_heaviest(@heaviest_in_word, @weights)
   claim every term, each in @neighbors {
     @reach[term] == reach_of(each, @weights, @heaviest_in_word)
   }
   claim are_most_from(@most_from, @neighbors, @reach)
+
+// Every list is mutual, except that an ignored term has neighbors without being one.
+spec fn are_lists(met: [Neighbors], neighbors: [Neighbors], roles: [Role]) -> Bool {
+  met.size == neighbors.size
+    and roles.size == neighbors.size
+    and (every each in met { each.fits(neighbors.size) })
+    and (every each in neighbors { each.fits(neighbors.size) })
+    and every term, each in neighbors {
+      every other, theirs in neighbors {
+        met[term].holds(other) == met[other].holds(term)
+          and if roles[other] == :ignored {
+            not each.holds(other)
+          } else {
+            roles[term] == :ignored or each.holds(other) == theirs.holds(term)
+          }
+      }
+    }
+}
+
+pub spec fn Graph.have_met(self, term: Int, other: Int) -> Bool {
+  0 <= term < @met.size and @met[term].holds(other)
+}
+
+pub spec fn Graph.is_wanted(self, term: Int) -> Bool {
+  0 <= term < @roles.size and @roles[term] == :wanted
+}
 
 pub spec fn Graph.are_joined(self, term: Int, other: Int) -> Bool {
   0 <= term < @neighbors.size and @neighbors[term].holds(other)
@@ -81,15 +104,17 @@ pub spec fn are_rising(weights: [u16]) -> Bool {
   }
 }
 
-// Whether each term's neighbors are just the others that the catalog lists a paper under too.
-pub spec fn Graph.is_of(self, catalog: Catalog) -> Bool {
-  @neighbors.size == catalog.papers.size
-    and every term, each in @neighbors { meetings.are_neighbors(each, catalog, term) }
+// Whether each term has met just the others that the catalog lists a paper under too, and its
+// neighbors are just those of them that the focus keeps.
+pub spec fn Graph.is_of(self, catalog: Catalog, chosen: Focus) -> Bool {
+  have_met_in(@met, catalog)
+    and focus.are_roles(@roles, chosen, catalog)
+    and are_kept(@neighbors, @met, @roles, catalog, chosen)
 }
 
 pub fn Graph.new(catalog: Catalog, take tagging: Tagging) -> Graph {
   proved require catalog.inverts(tagging)
-  claim result.is_of(catalog)
+  claim result.is_of(catalog, Focus {})
 
   spec digested = tagging
   digest = Digest(tagging, catalog.term_of_slot)
@@ -101,18 +126,26 @@ pub fn Graph.new(catalog: Catalog, take tagging: Tagging) -> Graph {
   }
 
   prove catalog.term_count() <= 1 << 32
-  with_bounds(met, met, List.filled(weights.size, Role.wanted), weights)
+  roles = focus.roles(Focus {}, catalog)
+  proof all_are_firm(met, catalog, Focus {})
+  proof kept_are_lists(met, met, roles, catalog, Focus {})
+  with_bounds(met, met, roles, weights)
 }
 
 // Returns the graph of the same catalog under another focus.
 pub fn Graph.with_focus(self, catalog: Catalog, chosen: Focus) -> Graph {
+  proved require have_met_in(@met, catalog)
+  claim result.is_of(catalog, chosen) and result.weights == @weights
+
   roles = focus.roles(chosen, catalog)
+  proof all_are_firm(@met, catalog, chosen)
   var neighbors = @met
   if not focus.takes_any_tie(chosen) { neighbors = Frozen.of(ties.firm(catalog, @met, chosen)) }
   if roles.has(:ignored) {
     neighbors = Frozen.of(ties.without_ignored(neighbors, roles))
   }
 
+  proof kept_are_lists(neighbors, @met, roles, catalog, chosen)
   with_bounds(@met, neighbors, roles, @weights)
 }
 
@@ -122,6 +155,12 @@ fn with_bounds(
   take roles: List<Role>,
   take weights: List<u16>,
 ) -> Graph {
+  proved require are_lists(met, neighbors, roles)
+    and weights.size == neighbors.size <= 1 << 32
+    and are_rising(weights)
+  claim identical(result.met, old met) and identical(result.neighbors, old neighbors)
+  claim result.roles == old roles and result.weights == old weights
+
   heaviest_in_word = List.filled_by(bitmap.words_for(weights.size), word => {
     weights[min(64 * word + 63, weights.size - 1)]
   })
@@ -132,7 +171,11 @@ fn with_bounds(
 }
 
 // Whether the focus lets the term be suggested.
-pub fn Graph.wants(self, term: u32) -> Bool { @roles[term] == :wanted }
+pub fn Graph.wants(self, term: u32) -> Bool {
+  claim result == @is_wanted(term)
+
+  @roles[term] == :wanted
+}
 
 // The ranking's bounds rest on this, and a proof can't follow the logarithm.
 fn rises(weights: [u16]) -> Bool {

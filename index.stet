@@ -55,7 +55,7 @@ pub fn Builder.add(edit self, paper: Paper) fails BadPaper {
 }
 
 pub fn Builder.finish(take self) -> Index {
-  claim result.cutoff() == (old self).cutoff()
+  claim result.cutoff() == (old self).cutoff() and result.focus() == Focus {}
   claim every papers: List<Paper> {
     if (old self).holds(papers) { result.is_of(papers) }
   }
@@ -78,9 +78,11 @@ pub type Index { network: Network, shelf: Frozen<Shelf>, internal readonly ids: 
 // Whether these are the papers that were indexed.
 pub spec fn Index.is_of(self, papers: [Paper]) -> Bool { @network.is_of(papers, @shelf.all()) }
 
-// Those papers, with the index's terms and their weights.
+pub spec fn Index.focus(self) -> Focus { @network.focus }
+
+// Those papers, with the index's terms, their weights and its focus.
 pub spec fn Index.literature(self, papers: [Paper]) -> Literature {
-  claim result.papers == papers
+  claim result.papers == papers and result.focus == @focus()
   claim if @is_of(papers) { result.is_fair() } by {
     network.weights_are_fair(@network, papers, @shelf.all())
   }
@@ -91,7 +93,7 @@ pub spec fn Index.literature(self, papers: [Paper]) -> Literature {
 // Indexes the papers that are dated on or before the cutoff.
 pub fn Index.of(papers: [Paper], cutoff: Date) -> Index fails BadPaper {
   claim if succeeds {
-    result.cutoff() == cutoff and result.is_of(as_of(papers, cutoff))
+    result.cutoff() == cutoff and result.focus() == Focus {} and result.is_of(as_of(papers, cutoff))
   }
 
   claim if are_few_enough(as_of(papers, cutoff)) { succeeds == are_flawless(as_of(papers, cutoff)) }
@@ -105,6 +107,14 @@ pub fn Index.of(papers: [Paper], cutoff: Date) -> Index fails BadPaper {
 // Returns an index of the same papers whose searches keep to this focus, in place of any that this
 // one has. The two share most of their memory.
 pub fn Index.with_focus(self, focus: Focus) -> Index {
+  claim result.focus() == focus and result.cutoff() == @cutoff()
+  claim if focus == @focus() { identical(result, self) }
+  claim every papers: List<Paper> {
+    result.is_of(papers) == @is_of(papers)
+      and result.literature(papers).terms == @literature(papers).terms
+      and result.literature(papers).weights == @literature(papers).weights
+  }
+
   Index { network: @network.with_focus(focus), shelf: @shelf, ids: @ids }
 }
 
@@ -190,7 +200,7 @@ pub fn Index.suggest(self, term: Str, options: Options = Options {}) -> List<Sug
   claim every papers: List<Paper> {
     if @is_of(papers) {
       if succeeds {
-        (every pair in result { is_sound(pair, papers, options) })
+        (every pair in result { is_sound(pair, papers, options, @focus()) })
           and @literature(papers).are_best(result, term, options)
       } else {
         not is_known(papers, term)
@@ -201,7 +211,7 @@ pub fn Index.suggest(self, term: Str, options: Options = Options {}) -> List<Sug
   found = @network.suggest(@shelf.value, term, options)
   prove every papers: List<Paper> {
     if @is_of(papers) {
-      (every pair in found { is_sound(pair, papers, options) })
+      (every pair in found { is_sound(pair, papers, options, @focus()) })
         and @literature(papers).are_best(found, term, options)
     }
   } by {
@@ -225,7 +235,7 @@ pub fn Index.suggest_pairs(self, options: Options = Options {}) -> List<Suggesti
   claim are_made_at(result, @cutoff())
   claim every papers: List<Paper> {
     if @is_of(papers) {
-      (every pair in result { is_sound(pair, papers, options) })
+      (every pair in result { is_sound(pair, papers, options, @focus()) })
         and @literature(papers).are_best(result, none, options)
     }
   }
@@ -233,7 +243,7 @@ pub fn Index.suggest_pairs(self, options: Options = Options {}) -> List<Suggesti
   found = @network.suggest_pairs(@shelf.value, options)
   prove every papers: List<Paper> {
     if @is_of(papers) {
-      (every pair in found { is_sound(pair, papers, options) })
+      (every pair in found { is_sound(pair, papers, options, @focus()) })
         and @literature(papers).are_best(found, none, options)
     }
   } by {

@@ -2,6 +2,7 @@
 // calls use these words. They share no code with the index, and never run.
 import time { Date }
 import ./evidence { Evidence }
+import ./focus { Focus }
 import ./network { Bridge, Options, Suggestion }
 import ./papers { Citation, Paper, comes_before }
 
@@ -41,11 +42,34 @@ pub spec fn count_together(papers: [Paper], one: Text, other: Text) -> Int {
   papers.count(paper => has_both(paper, one, other))
 }
 
-pub spec fn is_bridge(papers: [Paper], term: Text, first: Text, second: Text) -> Bool {
+// Whether two terms have the focus's least papers and least strength. A claim's sums are exact.
+pub spec fn is_firm(papers: [Paper], one: Text, other: Text, focus: Focus) -> Bool {
+  opaque
+  together = count_together(papers, one, other)
+  together >= focus.min_papers
+    and 100 * together * papers.size
+      >= focus.min_strength * count_together(papers, one, one)
+        * count_together(papers, other, other)
+}
+
+pub spec fn is_allowed(term: Text, focus: Focus) -> Bool {
+  not focus.ignored.has(term) and if focus.wanted is some(wanted) { wanted.has(term) }
+}
+
+pub spec fn is_bridge(
+  papers: [Paper],
+  term: Text,
+  first: Text,
+  second: Text,
+  focus: Focus,
+) -> Bool {
   term != first
     and term != second
     and have_met(papers, first, term)
     and have_met(papers, second, term)
+    and not focus.ignored.has(term)
+    and is_firm(papers, first, term, focus)
+    and is_firm(papers, second, term, focus)
 }
 
 pub spec fn cites(citation: Citation, paper: Paper) -> Bool {
@@ -92,17 +116,22 @@ pub spec fn is_cited(
   first: Text,
   second: Text,
   options: Options,
+  focus: Focus,
 ) -> Bool {
-  is_bridge(papers, bridge.term, first, second)
+  is_bridge(papers, bridge.term, first, second, focus)
     and is_evidence(bridge.with_first, papers, first, bridge.term, options.max_citations)
     and is_evidence(bridge.with_second, papers, second, bridge.term, options.max_citations)
 }
 
-// The harm that must never happen: a pair that was studied together, or a false citation.
-pub spec fn is_sound(pair: Suggestion, papers: [Paper], options: Options) -> Bool {
+// The harm that must never happen: a pair that was studied together, a false citation, or a term
+// or a bridge that the focus rules out.
+pub spec fn is_sound(pair: Suggestion, papers: [Paper], options: Options, focus: Focus) -> Bool {
   pair.first != pair.second
+    and is_allowed(pair.second, focus)
     and not have_met(papers, pair.first, pair.second)
-    and every bridge in pair.bridges { is_cited(bridge, papers, pair.first, pair.second, options) }
+    and every bridge in pair.bridges {
+      is_cited(bridge, papers, pair.first, pair.second, options, focus)
+    }
 }
 
 // A later record with any other id is an old or nameless one, and must never count as a discovery.
@@ -114,8 +143,13 @@ pub spec fn are_made_at(found: [Suggestion], cutoff: Date) -> Bool {
   every pair in found { pair.cutoff == cutoff }
 }
 
-// Some papers, their terms, and what each of those is worth as a bridge.
-pub spec data Literature { papers: List<Paper>, terms: List<Text>, weights: List<Int> }
+// Some papers, their terms, what each of those is worth as a bridge, and the focus of a search.
+pub spec data Literature {
+  papers: List<Paper>,
+  terms: List<Text>,
+  weights: List<Int>,
+  focus: Focus,
+}
 
 // Whether every term is here once and is worth something, but never more than a rarer one.
 pub spec fn Literature.is_fair(self) -> Bool {
@@ -137,13 +171,13 @@ pub spec fn Literature.weight(self, at: Int) -> Int { @weights.get(at) else 0 }
 
 pub spec fn Literature.bridge_count(self, first: Text, second: Text) -> Int {
   opaque
-  @terms.count(term => is_bridge(@papers, term, first, second))
+  @terms.count(term => is_bridge(@papers, term, first, second, @focus))
 }
 
 pub spec fn Literature.score(self, first: Text, second: Text) -> Int {
   opaque
   range_list(0, @terms.size)
-    .sum(at => if is_bridge(@papers, @terms[at], first, second) { @weight(at) } else { 0 })
+    .sum(at => if is_bridge(@papers, @terms[at], first, second, @focus) { @weight(at) } else { 0 })
 }
 
 // Whether these are a pair's heaviest bridges, each once and with its own weight and papers.
@@ -157,14 +191,14 @@ pub spec fn Literature.are_bridges(
   opaque
   bridges.size <= options.max_bridges
     and (every later, bridge in bridges {
-      is_cited(bridge, @papers, first, second, options)
+      is_cited(bridge, @papers, first, second, options, @focus)
         and (any at, term in @terms { term == bridge.term and bridge.weight == @weight(at) })
         and every at in 0..later {
           bridges[at].term != bridge.term and bridges[at].weight >= bridge.weight
         }
     })
     and every at, term in @terms {
-      if is_bridge(@papers, term, first, second) {
+      if is_bridge(@papers, term, first, second, @focus) {
         (any bridge in bridges { bridge.term == term })
           or (bridges.size == options.max_bridges
             and every bridge in bridges { bridge.weight >= @weight(at) })
@@ -175,7 +209,13 @@ pub spec fn Literature.are_bridges(
 pub spec fn Literature.could_suggest(self, first: Text, second: Text, options: Options) -> Bool {
   first != second
     and not have_met(@papers, first, second)
+    and is_allowed(second, @focus)
     and @bridge_count(first, second) >= options.min_bridges
+}
+
+// A term that's asked about by name may be on either of the focus's lists, or neither.
+pub spec fn Literature.could_be_first(self, term: Text, only_first: Text?) -> Bool {
+  if only_first is some(name) { term == name } else { is_allowed(term, @focus) }
 }
 
 pub spec fn is_about(pair: Suggestion, one: Text, other: Text) -> Bool {
@@ -194,7 +234,7 @@ pub spec fn Literature.are_best(
   opaque
   found.size <= options.max_suggestions
     and (every later, pair in found {
-      (only_first is none or only_first == pair.first)
+      @could_be_first(pair.first, only_first)
         and @could_suggest(pair.first, pair.second, options)
         and pair.score == @score(pair.first, pair.second)
         and pair.bridge_count == @bridge_count(pair.first, pair.second)
@@ -205,7 +245,7 @@ pub spec fn Literature.are_best(
     })
     and every first in @terms {
       every second in @terms {
-        if (only_first is none or only_first == first) and @could_suggest(first, second, options) {
+        if @could_be_first(first, only_first) and @could_suggest(first, second, options) {
           (any pair in found { is_about(pair, first, second) })
             or (found.size == options.max_suggestions
               and every pair in found { pair.score >= @score(first, second) })

@@ -10,13 +10,14 @@ import ./graph { Graph }
 import ./intake
 import ./literature {
   are_few_enough, are_flawless, are_made_at, Literature, count_together, has_both, have_met,
-  is_bridge, is_cited, is_evidence, is_sound,
+  is_allowed, is_bridge, is_cited, is_evidence, is_sound,
 }
 import ./papers { Citation, Citations, Paper }
 import ./ranking { Query, is_ranking }
 import ./records { BadPaper }
 import ./source { Link, link_of }
 import ./tagging { Tagging }
+import ./ties
 
 part proofs/network, proofs/answers
 
@@ -62,7 +63,7 @@ pub type Network {
   pub readonly focus: Focus,
   graph: Graph,
 }
-  claim @graph.is_of(@catalog)
+  claim @graph.is_of(@catalog, @focus)
 
 // Whether these are the papers that it was made from, and `all` has their citations.
 pub spec fn Network.is_of(self, papers: [Paper], all: [Citation]) -> Bool {
@@ -71,11 +72,18 @@ pub spec fn Network.is_of(self, papers: [Paper], all: [Citation]) -> Bool {
 }
 
 pub spec fn Network.literature(self, papers: [Paper]) -> Literature {
-  Literature { papers, terms: @catalog.names(), weights: @graph.weights.map(weight => Int(weight)) }
+  Literature {
+    papers,
+    terms: @catalog.names(),
+    weights: @graph.weights.map(weight => Int(weight)),
+    focus: @focus,
+  }
 }
 
 pub fn Network.new(cutoff: Date, take tagging: Tagging) -> Network {
-  claim result.cutoff == cutoff and result.catalog.describes((old tagging).all())
+  claim result.cutoff == cutoff
+    and result.focus == Focus {}
+    and result.catalog.describes((old tagging).all())
 
   catalog = Catalog(tagging)
   Network { cutoff, focus: Focus {}, graph: Graph(catalog, tagging), catalog: Frozen.of(catalog) }
@@ -85,7 +93,9 @@ pub fn Network.new(cutoff: Date, take tagging: Tagging) -> Network {
 pub fn Network.of(past: [read Paper], cutoff: Date) -> Network fails BadPaper {
   proved require every paper in past { paper.date <= cutoff }
   claim if succeeds {
-    result.cutoff == cutoff and result.catalog.describes(past.map(paper => paper.terms))
+    result.cutoff == cutoff
+      and result.focus == Focus {}
+      and result.catalog.describes(past.map(paper => paper.terms))
   }
 
   claim if are_few_enough(past) { succeeds == are_flawless(past) }
@@ -94,6 +104,12 @@ pub fn Network.of(past: [read Paper], cutoff: Date) -> Network fails BadPaper {
 }
 
 pub fn Network.with_focus(take self, focus: Focus) -> Network {
+  claim result.focus == focus
+    and result.cutoff == old @cutoff
+    and identical(result.catalog, old @catalog)
+  claim result.graph.weights == old @graph.weights
+  claim if focus == old @focus { identical(result, old self) }
+
   if focus == @focus { return self }
   Network { cutoff: @cutoff, catalog: @catalog, focus, graph: @graph.with_focus(@catalog, focus) }
 }

@@ -1,7 +1,7 @@
 // Rules that compare two calls of the package. Nothing here runs.
 import time { Date, Year }
-import ./bridges { BadPaper, Index, Options, Paper, Replay, Suggestion, UnknownTerm }
-import ./literature { as_of, is_new }
+import ./bridges { BadPaper, Focus, Index, Options, Paper, Replay, Suggestion, UnknownTerm }
+import ./literature { as_of, have_met, is_allowed, is_bridge, is_firm, is_new }
 
 // Whether two lists differ only in papers that are dated after the cutoff.
 spec fn have_same_past(ours: [Paper], theirs: [Paper], cutoff: Date) -> Bool {
@@ -22,11 +22,12 @@ pub proof fn later_papers_change_no_replay_of_a_term(
   year: Year,
   term: Str,
   options: Options,
+  focus: Focus,
 ) {
   require have_same_past(ours, theirs, Date { year, month: 12, day: 31 })
 
-  claim if replayed_term(ours, year, term, options) returns one
-      and replayed_term(theirs, year, term, options) returns other {
+  claim if replayed_term(ours, year, term, options, focus) returns one
+      and replayed_term(theirs, year, term, options, focus) returns other {
     one == other
   }
 }
@@ -36,13 +37,32 @@ pub proof fn later_papers_change_no_replay_of_pairs(
   theirs: [Paper],
   year: Year,
   options: Options,
+  focus: Focus,
 ) {
   require have_same_past(ours, theirs, Date { year, month: 12, day: 31 })
 
-  claim if replayed_pairs(ours, year, options) returns one
-      and replayed_pairs(theirs, year, options) returns other {
+  claim if replayed_pairs(ours, year, options, focus) returns one
+      and replayed_pairs(theirs, year, options, focus) returns other {
     one == other
   }
+}
+
+// So where an index has no focus, the claims are about every term and every shared paper.
+pub proof fn the_default_focus_drops_nothing(
+  papers: [Paper],
+  term: Text,
+  first: Text,
+  second: Text,
+) {
+  claim is_allowed(term, Focus {})
+  claim is_bridge(papers, term, first, second, Focus {})
+    == (term != first
+      and term != second
+      and have_met(papers, first, term)
+      and have_met(papers, second, term))
+
+  unfold is_firm(papers, first, term, Focus {})
+  unfold is_firm(papers, second, term, Focus {})
 }
 
 // Later papers aren't checked, so this has to hold even if their ids are blank or repeated.
@@ -93,8 +113,9 @@ fn replayed_term(
   year: Year,
   term: Str,
   options: Options,
+  focus: Focus,
 ) -> Ending<List<Suggestion>> {
-  trial = bridges.replay_term(papers, year, term, options) catch e {
+  trial = bridges.replay_term(papers, year, term, options, focus) catch e {
     return match e {
       BadPaper(problem) => :refused(problem)
       UnknownTerm(problem) => :unknown(problem)
@@ -104,8 +125,16 @@ fn replayed_term(
   :answered(suggestions_of(trial))
 }
 
-fn replayed_pairs(papers: [Paper], year: Year, options: Options) -> Ending<List<Suggestion>> {
-  trial = bridges.replay_pairs(papers, year, options) catch problem { return :refused(problem) }
+fn replayed_pairs(
+  papers: [Paper],
+  year: Year,
+  options: Options,
+  focus: Focus,
+) -> Ending<List<Suggestion>> {
+  trial = bridges.replay_pairs(papers, year, options, focus) catch problem {
+    return :refused(problem)
+  }
+
   :answered(suggestions_of(trial))
 }
 

@@ -21,14 +21,14 @@ const round_size = 128
 // The fewest pairs that are worth scoring side by side, and how many one core bounds at a time.
 const batch_size = 8
 
-// What's asked for: the pairs that have one first term, or else each pair with its higher term
-// first.
+// What's asked for: the pairs that have one first term, or else each pair of wanted terms with its
+// higher term first.
 pub spec data Query { first: u32?, limit: Size, min_bridges: Positive }
 
 pub spec fn Query.allows(self, graph: Graph, first: u32, second: u32) -> Bool {
   are_strangers(graph, first, second)
     and graph.bridge_count(first, second) >= @min_bridges
-    and if @first is some(term) { first == term } else { second < first }
+    and if @first is some(term) { first == term } else { second < first and graph.is_wanted(first) }
 }
 
 // Whether these are the best links that the query allows, from the best down.

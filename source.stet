@@ -47,12 +47,13 @@ pub spec fn clears(graph: Graph, first: Int, second: Int, bar: Bar) -> Bool {
   graph.score(first, second) >= bar.score and graph.bridge_count(first, second) >= bar.bridge_count
 }
 
-// Whether these are two different terms that aren't neighbors.
+// Whether these are two different terms that haven't met, and the second is wanted.
 pub spec fn are_strangers(graph: Graph, first: Int, second: Int) -> Bool {
   0 <= first < graph.neighbors.size
     and 0 <= second < graph.neighbors.size
     and first != second
-    and not graph.are_joined(first, second)
+    and not graph.have_met(first, second)
+    and graph.is_wanted(second)
 }
 
 pub fn Source.new(graph: Graph, term: u32) -> Source {
@@ -123,7 +124,7 @@ pub fn Source.strangers(self, graph: Graph, start: Size, end: Size, bar: Bar) ->
 
   prove ascends(found) and every term in found { start <= term < last }
   prove every term in start..last {
-    if clears(graph, @term, term, bar) { is_in(found, term) }
+    if graph.is_wanted(term) and clears(graph, @term, term, bar) { is_in(found, term) }
   } by {
     prove if cost_of_census >= cost_of_trying_all { found[term - start] == term }
   }
@@ -139,7 +140,9 @@ pub fn Source.strangers(self, graph: Graph, start: Size, end: Size, bar: Bar) ->
 fn Source.telling_bridges(self, graph: Graph, bar: Bar) -> ([u32], Size) {
   proved require @is_for(graph, @term)
   claim every other in 0..graph.neighbors.size {
-    if clears(graph, @term, other, bar) { votes(graph.neighbors, result.0, other) >= result.1 }
+    if graph.is_wanted(other) and clears(graph, @term, other, bar) {
+      votes(graph.neighbors, result.0, other) >= result.1
+    }
   }
 
   // The term's reach can be too high by more than its commonest neighbors weigh, and then they'd
@@ -179,7 +182,9 @@ fn Source.telling_bridges(self, graph: Graph, bar: Bar) -> ([u32], Size) {
   }
 
   prove every other in 0..graph.neighbors.size {
-    if clears(graph, @term, other, bar) { votes(graph.neighbors, rarest, other) >= size - missed }
+    if graph.is_wanted(other) and clears(graph, @term, other, bar) {
+      votes(graph.neighbors, rarest, other) >= size - missed
+    }
   } by {
     few_are_missed(self, graph, other, bar, size, missed)
   }

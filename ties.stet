@@ -3,10 +3,13 @@
 // An index doesn't keep how many papers each pair shares, which would take many times the room of
 // its neighbors. So a focus that needs those counts makes them again from the catalog.
 import parallel
+import ./ascending { ascends, is_in, lists_just, shared }
 import ./catalog { Catalog }
-import ./focus { Focus, Role, is_firm }
+import ./focus { Focus, Role, is_enough, is_firm }
 import ./meetings
 import ./neighbors { Neighbors }
+
+part proofs/ties
 
 // Each batch of papers searches every term's list, so it should have at least a paper for each.
 const smallest_batch = 1 << 14
@@ -14,15 +17,55 @@ const smallest_batch = 1 << 14
 // How many papers ahead to ask for memory, since a term's papers are scattered.
 const lookahead = 16
 
+// Whether the papers that two terms share are enough for the focus.
+pub spec fn are_firm(catalog: Catalog, focus: Focus, term: Int, other: Int) -> Bool {
+  opaque
+  0 <= term < catalog.papers.size
+    and 0 <= other < catalog.papers.size
+    and is_enough(
+      focus,
+      shared(catalog.papers[term], catalog.papers[other]).size,
+      catalog.papers[term].size,
+      catalog.papers[other].size,
+      catalog.paper_count,
+    )
+}
+
+// Whether these are just those of a term's neighbors that it has a firm tie to.
+pub spec fn are_firm_among(
+  kept: Neighbors,
+  met: Neighbors,
+  catalog: Catalog,
+  focus: Focus,
+  term: Int,
+) -> Bool {
+  kept.fits(catalog.papers.size) and every other in 0..catalog.papers.size {
+    kept.holds(other) == (met.holds(other) and are_firm(catalog, focus, term, other))
+  }
+}
+
 // An ignored term keeps its own list, since it can still be asked about by name.
 pub fn without_ignored(lists: [Neighbors], roles: [Role]) -> List<Neighbors> {
-  parallel.map(lists, each => {
-    Neighbors.of(each.list().filter(term => roles[term] != :ignored), roles.size)
-  })
+  proved require every each in lists { each.fits(roles.size) }
+  claim result.size == lists.size
+    and every at, kept in result { are_not_ignored(kept, lists[at], roles) }
+
+  parallel.map(lists, each => not_ignored(each, roles))
+}
+
+fn not_ignored(all: Neighbors, roles: [Role]) -> Neighbors {
+  proved require all.fits(roles.size)
+  claim are_not_ignored(result, all, roles)
+
+  Neighbors.of(all.list().filter(term => roles[term] != :ignored), roles.size)
 }
 
 // Returns those of the terms that each has `met` whose ties to it have enough papers and strength.
 pub fn firm(catalog: Catalog, met: [Neighbors], focus: Focus) -> List<Neighbors> {
+  proved require are_lists_of(met, catalog)
+  claim result.size == met.size
+    and every term, kept in result { are_firm_among(kept, met[term], catalog, focus, term) }
+
   terms_of = terms_of_papers(catalog)
   var all = List.filled(met.size, Neighbors.sparse([]))
   bounds = meetings.even_bounds(catalog.papers.map(papers => Int(papers.size)))
@@ -42,24 +85,50 @@ fn find_run(
   first: Size,
   edit lists: [Neighbors],
 ) {
+  proved require are_lists_of(met, catalog)
+    and are_terms_of(terms_of, catalog)
+    and first + lists.size <= met.size
+  claim every at, kept in lists {
+    are_firm_among(kept, met[first + at], catalog, focus, first + at)
+  }
+
   var counts = List.filled(met.size, 0)
   for at, edit list in lists {
-    list = firm_among(catalog, met[first + at].list(), terms_of, focus, first + at, edit counts)
+    list = firm_among(catalog, met[first + at], terms_of, focus, first + at, edit counts)
   }
 }
 
-// `counts` has room for every term. Only those of `others` are cleared or read.
+// `counts` has room for every term. Only those of the terms that it has `met` are cleared or read.
 fn firm_among(
   catalog: Catalog,
-  take others: List<u32>,
+  met: Neighbors,
   terms_of: [List<u32>],
   focus: Focus,
   term: Size,
   edit counts: [Int],
 ) -> Neighbors {
+  proved require term < counts.size == catalog.papers.size
+    and met.fits(counts.size)
+    and are_terms_of(terms_of, catalog)
+  claim are_firm_among(result, met, catalog, focus, term)
+
   papers = catalog.papers[term]
-  for other in others { counts[other] = 0 }
+  var others = met.list()
+  for done, other in others {
+    invariant every each in others[..done] { counts[each] == 0 }
+
+    counts[other] = 0
+  }
+
   count_terms(papers, terms_of, edit counts)
+  prove every other in others {
+    is_enough(focus, counts[other], papers.size, catalog.papers[other].size, catalog.paper_count)
+      == are_firm(catalog, focus, term, other)
+  } by {
+    counts_are_shared(catalog, terms_of, term, other)
+    unfold are_firm(catalog, focus, term, other)
+  }
+
   others.retain(other => {
     is_firm(focus, counts[other], papers.size, catalog.papers[other].size, catalog.paper_count)
   })
@@ -69,26 +138,73 @@ fn firm_among(
 }
 
 fn count_terms(papers: [u32], terms_of: [List<u32>], edit counts: [Int]) {
+  proved require every terms in terms_of { ascends(terms) }
+  claim every term, count in counts {
+    count == (old counts)[term] + times_among(papers, terms_of, term)
+  }
+
   for at, paper in papers {
+    invariant every term, count in counts {
+      count == (old counts)[term] + times_among(papers[..at], terms_of, term)
+    }
+
     if papers.get(at + 2 * lookahead) is some(ahead) { terms_of.prefetch(ahead) }
     if papers.get(at + lookahead) is some(ahead) { terms_of[ahead].prefetch(0) }
-    for term in terms_of[paper] { counts[term] += 1 }
+    count_each(terms_of[paper], edit counts)
+  }
+}
+
+inline fn count_each(terms: [u32], edit counts: [Int]) {
+  proved require ascends(terms)
+  claim every term, count in counts { count == (old counts)[term] + Int(is_in(terms, term)) }
+
+  for done, term in terms {
+    invariant every each, count in counts {
+      count == (old counts)[each] + Int(is_in(terms[..done], each))
+    }
+
+    counts[term] += 1
   }
 }
 
 // Returns each paper's terms, in order.
 fn terms_of_papers(catalog: Catalog) -> List<List<u32>> {
+  claim are_terms_of(result, catalog)
+
   var all = List.filled(catalog.paper_count, List<u32>())
   batch_size = max(smallest_batch, catalog.term_count())
-  all.parallel_chunks(batch_size, (first, edit lists) => collect(catalog, first, edit lists))
+  all.parallel_chunks(batch_size, (first, edit lists) => {
+    invariant every paper, terms in all {
+      if paper < first { has_terms_below(terms, catalog, paper, catalog.papers.size) }
+    }
+
+    collect(catalog, first, edit lists)
+  })
+
   all
 }
 
 // `lists` are those of the papers from `first` on.
 fn collect(catalog: Catalog, first: Size, edit lists: [List<u32>]) {
+  claim every at, terms in lists {
+    has_terms_below(terms, catalog, first + at, catalog.papers.size)
+  }
+
+  for edit terms in lists { terms.clear() }
   for term, papers in catalog.papers {
+    invariant every at, terms in lists { has_terms_below(terms, catalog, first + at, term) }
+
     start = papers.partition_point(paper => paper < first)
     end = papers.partition_point(paper => paper < first + lists.size)
-    for paper in papers[start..end] { lists[paper - first].push(u32(term)) }
+    ours = papers[start..end]
+    prove every at in 0..lists.size { is_in(ours, first + at) == is_in(papers, first + at) }
+    spec before = lists
+    for done, paper in ours {
+      invariant every at, terms in lists {
+        terms == if is_in(ours[..done], first + at) { before[at] + [u32(term)] } else { before[at] }
+      }
+
+      lists[paper - first].push(u32(term))
+    }
   }
 }

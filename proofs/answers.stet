@@ -31,6 +31,32 @@ pub proof fn lists_are_true(
   list_is_counted(both, papers, one, two)
 }
 
+proof fn sizes_are_true(network: Network, papers: [Paper], all: [Citation], term: u32) {
+  spec names = network.catalog.names()
+
+  require network.is_of(papers, all), term < names.size
+
+  claim count_together(papers, names[term], names[term]) == network.catalog.papers[term].size
+
+  lists_are_true(network, papers, all, term, term)
+  filter_all(network.catalog.papers[term], paper => network.catalog.papers[term].has(paper))
+}
+
+proof fn ties_are_true(network: Network, papers: [Paper], all: [Citation], term: u32, other: u32) {
+  spec names = network.catalog.names()
+
+  require network.is_of(papers, all), term < names.size, other < names.size
+
+  claim ties.are_firm(network.catalog, network.focus, term, other)
+    == literature.is_firm(papers, names[term], names[other], network.focus)
+
+  lists_are_true(network, papers, all, term, other)
+  sizes_are_true(network, papers, all, term)
+  sizes_are_true(network, papers, all, other)
+  unfold ties.are_firm(network.catalog, network.focus, term, other)
+  unfold literature.is_firm(papers, names[term], names[other], network.focus)
+}
+
 proof fn edges_are_true(network: Network, papers: [Paper], all: [Citation], term: u32) {
   spec names = network.catalog.names()
 
@@ -38,10 +64,15 @@ proof fn edges_are_true(network: Network, papers: [Paper], all: [Citation], term
 
   claim every other, name in names {
     (name == names[term]) == (other == term)
-      and network.graph.are_joined(term, other)
+      and network.graph.have_met(term, other)
         == (other != term and have_met(papers, names[term], name))
+      and network.graph.are_joined(term, other)
+        == (network.graph.have_met(term, other)
+          and not network.focus.ignored.has(name)
+          and literature.is_firm(papers, names[term], name, network.focus))
   } by {
     lists_are_true(network, papers, all, term, u32(other))
+    ties_are_true(network, papers, all, term, u32(other))
     catalog.names_differ(network.catalog, term, other)
   }
 }
@@ -60,19 +91,22 @@ proof fn scores_are_true(
 
   claim every term, name in names {
     network.graph.is_bridge(term, first, second)
-      == is_bridge(papers, name, names[first], names[second])
+      == is_bridge(papers, name, names[first], names[second], network.focus)
   }
 
   claim network.graph.score(first, second) == truth.score(names[first], names[second])
   claim network.graph.bridge_count(first, second) == truth.bridge_count(names[first], names[second])
   claim source.are_strangers(network.graph, first, second)
-    == (names[first] != names[second] and not have_met(papers, names[first], names[second]))
+    == (names[first] != names[second]
+      and not have_met(papers, names[first], names[second])
+      and is_allowed(names[second], network.focus))
+  claim network.graph.is_wanted(first) == is_allowed(names[first], network.focus)
 
   edges_are_true(network, papers, all, first)
   edges_are_true(network, papers, all, second)
   prove every term, name in names {
     network.graph.is_bridge(term, first, second)
-      == is_bridge(papers, name, names[first], names[second])
+      == is_bridge(papers, name, names[first], names[second], network.focus)
   }
 
   unfold network.graph.score(first, second)
@@ -80,7 +114,7 @@ proof fn scores_are_true(
   unfold truth.score(names[first], names[second])
   unfold truth.bridge_count(names[first], names[second])
   prove every n in 0..names.size + 1 {
-    names[..n].count(name => is_bridge(papers, name, names[first], names[second]))
+    names[..n].count(name => is_bridge(papers, name, names[first], names[second], network.focus))
       == range_list(0, n).sum(term => Int(network.graph.is_bridge(term, first, second)))
   }
 }
@@ -93,8 +127,7 @@ pub proof fn weights_are_fair(network: Network, papers: [Paper], all: [Citation]
   prove every term, name in names {
     count_together(papers, name, name) == network.catalog.papers[term].size
   } by {
-    lists_are_true(network, papers, all, u32(term), u32(term))
-    filter_all(network.catalog.papers[term], paper => network.catalog.papers[term].has(paper))
+    sizes_are_true(network, papers, all, u32(term))
   }
 }
 
@@ -147,7 +180,7 @@ pub proof fn bridges_are_true(
 
   claim truth.are_bridges(bridges, names[first], names[second], options)
   claim every bridge in bridges {
-    is_cited(bridge, papers, names[first], names[second], options)
+    is_cited(bridge, papers, names[first], names[second], options, network.focus)
   }
 
   unfold network.are_bridges(bridges, all, first, second, options)
@@ -159,7 +192,7 @@ pub proof fn bridges_are_true(
   } by {
     scores_are_true(network, papers, all, first, second)
     prove every at, bridge in bridges {
-      is_cited(bridge, papers, names[first], names[second], options)
+      is_cited(bridge, papers, names[first], names[second], options, network.focus)
     } by {
       side_is_true(network, papers, all, bridge.with_first, first, terms[at], options.max_citations)
       side_is_true(
@@ -185,6 +218,14 @@ pub proof fn bridges_are_true(
       truth.terms[terms[at]] == bridge.term and bridge.weight == truth.weight(terms[at])
     }
 
+    prove every term, name in names {
+      if is_bridge(papers, name, names[first], names[second], network.focus) {
+        (any bridge in bridges { bridge.term == name })
+          or (bridges.size == options.max_bridges
+            and every bridge in bridges { bridge.weight >= truth.weight(term) })
+      }
+    }
+
     unfold truth.are_bridges(bridges, names[first], names[second], options)
   }
 
@@ -208,7 +249,7 @@ proof fn none_is_left_out(
   require network.is_of(papers, all),
     first < names.size,
     second < names.size,
-    only_first is none or only_first == first
+    if only_first is some(term) { term == first } else { is_allowed(names[first], network.focus) }
   require is_ranking(links, network.graph, query_for(only_first, options)),
     network.describe(found, links, all, options)
   require truth.could_suggest(names[first], names[second], options)
@@ -248,11 +289,11 @@ proof fn ranking_is_true(
     network.describe(found, links, all, options)
 
   claim truth.are_best(found, name, options)
-    and every pair in found { is_sound(pair, papers, options) }
+    and every pair in found { is_sound(pair, papers, options, network.focus) }
 
   prove every at, pair in found {
-    (name is none or name == pair.first)
-      and is_sound(pair, papers, options)
+    truth.could_be_first(pair.first, name)
+      and is_sound(pair, papers, options, network.focus)
       and truth.could_suggest(pair.first, pair.second, options)
       and pair.score == truth.score(pair.first, pair.second)
       and pair.bridge_count == truth.bridge_count(pair.first, pair.second)
@@ -268,7 +309,7 @@ proof fn ranking_is_true(
 
   prove every one, first in names {
     every other, second in names {
-      if (name is none or name == first) and truth.could_suggest(first, second, options) {
+      if truth.could_be_first(first, name) and truth.could_suggest(first, second, options) {
         (any pair in found { literature.is_about(pair, first, second) })
           or (found.size == options.max_suggestions
             and every pair in found { pair.score >= truth.score(first, second) })
@@ -295,13 +336,13 @@ pub proof fn suggestions_are_true(
   require network.suggests(found, all, only_first, options)
 
   claim network.literature(papers).are_best(found, name, options)
-    and every pair in found { is_sound(pair, papers, options) }
+    and every pair in found { is_sound(pair, papers, options, network.focus) }
 
   prove every links: List<Link> {
     if is_ranking(links, network.graph, query_for(only_first, options))
         and network.describe(found, links, all, options) {
       network.literature(papers).are_best(found, name, options)
-        and every pair in found { is_sound(pair, papers, options) }
+        and every pair in found { is_sound(pair, papers, options, network.focus) }
     }
   } by {
     ranking_is_true(network, papers, all, found, links, only_first, name, options)

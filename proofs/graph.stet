@@ -1,5 +1,61 @@
 part of graph
 
+spec fn have_met_in(met: [Neighbors], catalog: Catalog) -> Bool {
+  met.size == catalog.papers.size
+    and every term, each in met { meetings.are_neighbors(each, catalog, term) }
+}
+
+spec fn are_kept(
+  neighbors: [Neighbors],
+  met: [Neighbors],
+  roles: [Role],
+  catalog: Catalog,
+  chosen: Focus,
+) -> Bool {
+  neighbors.size == met.size == roles.size and every term, each in neighbors {
+    each.fits(met.size) and every other, role in roles {
+      each.holds(other)
+        == (met[term].holds(other)
+          and role != :ignored
+          and ties.are_firm(catalog, chosen, term, other))
+    }
+  }
+}
+
+proof fn all_are_firm(met: [Neighbors], catalog: Catalog, chosen: Focus) {
+  require have_met_in(met, catalog)
+  claim every term, each in met {
+    every other in 0..met.size {
+      if chosen.min_papers == 1 and chosen.min_strength == 0 and each.holds(other) {
+        ties.are_firm(catalog, chosen, term, other)
+      }
+    }
+  } by {
+    ties.one_paper_is_enough(catalog, chosen, term, other)
+  }
+}
+
+proof fn kept_are_lists(
+  neighbors: [Neighbors],
+  met: [Neighbors],
+  roles: [Role],
+  catalog: Catalog,
+  chosen: Focus,
+) {
+  require have_met_in(met, catalog), are_kept(neighbors, met, roles, catalog, chosen)
+  claim are_lists(met, neighbors, roles)
+
+  prove every term in 0..met.size {
+    every other in 0..met.size {
+      met[term].holds(other) == met[other].holds(term)
+        and ties.are_firm(catalog, chosen, term, other)
+          == ties.are_firm(catalog, chosen, other, term)
+    }
+  } by {
+    ties.ties_are_mutual(catalog, chosen, term, other)
+  }
+}
+
 spec fn are_heaviest(heaviest_in_word: [u16], weights: [u16]) -> Bool {
   heaviest_in_word.size == bitmap.words_for(weights.size)
     and every term, weight in weights { weight <= rough_weight(heaviest_in_word, term) }

@@ -77,7 +77,7 @@ proof fn few_are_missed(
   require source.is_for(graph, source.term),
     0 <= other < graph.neighbors.size,
     most <= size <= source.neighbors.size
-  require clears(graph, source.term, other, bar)
+  require graph.is_wanted(other), clears(graph, source.term, other, bar)
 
   spec terms = source.neighbors
   spec rarest = terms[terms.size - size..]

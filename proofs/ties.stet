@@ -1,0 +1,61 @@
+part of ties
+
+spec fn are_lists_of(met: [Neighbors], catalog: Catalog) -> Bool {
+  met.size == catalog.papers.size and every each in met { each.fits(met.size) }
+}
+
+spec fn are_not_ignored(kept: Neighbors, all: Neighbors, roles: [Role]) -> Bool {
+  kept.fits(roles.size)
+    and every term, role in roles { kept.holds(term) == (all.holds(term) and role != :ignored) }
+}
+
+// Whether these are the terms below `end` that the paper is listed under.
+spec fn has_terms_below(terms: [u32], catalog: Catalog, paper: Int, end: Int) -> Bool {
+  lists_just(
+    terms,
+    end,
+    term => 0 <= term < catalog.papers.size and is_in(catalog.papers[term], paper),
+  )
+}
+
+spec fn are_terms_of(terms_of: [List<u32>], catalog: Catalog) -> Bool {
+  terms_of.size == catalog.paper_count and every paper, terms in terms_of {
+    has_terms_below(terms, catalog, paper, catalog.papers.size)
+  }
+}
+
+// How many of the papers have the term.
+spec fn times_among(papers: [u32], terms_of: [List<u32>], term: Int) -> Int {
+  papers.count(paper => paper < terms_of.size and is_in(terms_of[paper], term))
+}
+
+proof fn counts_are_shared(catalog: Catalog, terms_of: [List<u32>], term: Int, other: Int) {
+  require are_terms_of(terms_of, catalog),
+    0 <= term < catalog.papers.size,
+    0 <= other < catalog.papers.size
+  claim times_among(catalog.papers[term], terms_of, other)
+    == shared(catalog.papers[term], catalog.papers[other]).size
+
+  prove every paper in catalog.papers[term] {
+    paper < terms_of.size and is_in(terms_of[paper], other) == catalog.papers[other].has(paper)
+  }
+}
+
+// A tie is as firm from either end.
+pub proof fn ties_are_mutual(catalog: Catalog, focus: Focus, term: Int, other: Int) {
+  require 0 <= term < catalog.papers.size, 0 <= other < catalog.papers.size
+  claim are_firm(catalog, focus, term, other) == are_firm(catalog, focus, other, term)
+
+  (ours, theirs) = (catalog.papers[term], catalog.papers[other])
+  ascending.same_members(shared(ours, theirs), shared(theirs, ours))
+  unfold are_firm(catalog, focus, term, other)
+  unfold are_firm(catalog, focus, other, term)
+}
+
+pub proof fn one_paper_is_enough(catalog: Catalog, focus: Focus, term: Int, other: Int) {
+  claim if focus.min_papers == 1 and focus.min_strength == 0 and catalog.have_met(term, other) {
+    are_firm(catalog, focus, term, other)
+  }
+
+  unfold are_firm(catalog, focus, term, other)
+}
