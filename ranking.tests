@@ -1,15 +1,24 @@
 // The package's model is too slow for a graph that takes several rounds or fills many blocks. These
 // tests compare the ranking with one that scores every pair by a plain merge.
 import random
+import ./focus { Focus }
 import ./merge
-import ./samples { paper, random_papers, graph_of }
+import ./samples { catalog_of, paper, random_papers, graph_of }
 
-type PlainGraph { neighbors: List<List<u32>>, weights: List<u16> }
+type PlainGraph {
+  met: List<List<u32>>,
+  neighbors: List<List<u32>>,
+  is_wanted: List<Bool>,
+  weights: List<u16>,
+}
 
 fn plain_links(graph: PlainGraph, first: Int, end: Int, min_bridges: Int) -> List<Link> {
   var links = List<Link>()
   for second in 0..end {
-    if second == first or graph.neighbors[first].has(u32(second)) { continue }
+    if second == first or graph.met[first].has(u32(second)) or not graph.is_wanted[second] {
+      continue
+    }
+
     shared = merge.common(graph.neighbors[first], graph.neighbors[second])
     if shared.size < min_bridges { continue }
     score = shared.sum(term => Int(graph.weights[term]))
@@ -25,9 +34,18 @@ fn plain_best(links: [Link], limit: Size) -> List<Link> {
 
 fn expect_plain_rankings(graph: Graph, limit: Size, min_bridges: Positive) {
   term_count = graph.neighbors.size
-  plain = PlainGraph { neighbors: graph.neighbors.map(each => each.list()), weights: graph.weights }
+  plain = PlainGraph {
+    met: graph.met.map(each => each.list()),
+    neighbors: graph.neighbors.map(each => each.list()),
+    is_wanted: graph.roles.map(role => role == :wanted),
+    weights: graph.weights,
+  }
+
   var all = List<Link>()
-  for first in 0..term_count { all.append(plain_links(plain, first, first, min_bridges)) }
+  for first in 0..term_count {
+    if plain.is_wanted[first] { all.append(plain_links(plain, first, first, min_bridges)) }
+  }
+
   expect best_overall(graph, limit, min_bridges) == plain_best(all, limit)
 
   for first in 0..term_count by 13 {
@@ -40,6 +58,24 @@ test "no better link is passed over" (seed: u64, limit: u8, min_bridges: u8) {
   set_time_limit(120s)
   graph = graph_of(random_papers(seed, 600, 300))
   expect_plain_rankings(graph, limit, 1 + min_bridges % 4)
+}
+
+test "no better link is passed over under a focus" (seed: u64, limit: u8, min_strength: u8) {
+  set_time_limit(120s)
+  var rng = random.new(~seed)
+  focus = Focus {
+    min_papers: 1 + rng.below(2),
+    min_strength,
+    ignored: List.filled_by(rng.below(30), _ => "t{rng.below(200)}"),
+    wanted: List.filled_by(rng.below(600), _ => "t{rng.below(200)}"),
+  }
+
+  papers = random_papers(seed, 1000, 200)
+  expect_plain_rankings(
+    graph_of(papers).with_focus(catalog_of(papers), focus),
+    limit,
+    1 + rng.below(4),
+  )
 }
 
 test "a dense literature" {

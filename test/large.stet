@@ -2,7 +2,7 @@
 // the papers themselves.
 import parallel
 import time { Date }
-import ../bridges { Builder, Evidence, Index, Options, Paper, Replay, Suggestion }
+import ../bridges { Builder, Evidence, Focus, Index, Options, Paper, Replay, Suggestion }
 import ../bench/synthetic
 
 const paper_count = 1_000_000
@@ -31,6 +31,65 @@ fn main() {
   check_against_papers(found)
   check_replays_on_all_cores(index, found)
   check_whole_list(index, terms[3000])
+  check_focus(index)
+}
+
+// Works out some terms' ties from the papers, and compares their suggestions under a focus.
+fn check_focus(index: Index) {
+  terms = index.terms()
+  wanted = terms.chunks(6).map(chunk => chunk[0])
+  focus = Focus { min_papers: 3, min_strength: 200, ignored: terms.first_items(300), wanted }
+
+  // Each core tries its own focus on the one index.
+  answers = parallel.map([focus, Focus {}, Focus { wanted }, focus], each => {
+    focused = index.with_focus(each)
+    var found = focused.suggest_pairs()
+    for rank in [200, 601, 3000] { found.append(focused.suggest(terms[rank])) }
+    found
+  })
+
+  found = answers[0]
+  check(found.size == 80 and found == answers[3], "a focus gives the same suggestions each time")
+  check(answers[1].starts_with(index.suggest_pairs()), "the default focus changes nothing")
+
+  var papers_with = Map<Text, Int>(), together = Map<Text, Map<Text, Int>>()
+  for pair in found {
+    together[pair.first] = Map()
+    together[pair.second] = Map()
+  }
+
+  for number in 0..paper_count {
+    paper = synthetic.paper(number, term_count)
+    if paper.date > cutoff { continue }
+    tags = Set.of(paper.terms)
+    for term in tags {
+      papers_with.increment(term)
+      if edit together.get(term) is some(counts) {
+        for other in tags { counts.increment(other) }
+      }
+    }
+  }
+
+  for at, pair in found {
+    for term in if at < 20 { [pair.first, pair.second].list() } else { [pair.second].list() } {
+      check(wanted.has(term) and not focus.ignored.has(term), "{term} is allowed")
+    }
+
+    check(not together[pair.first].has(pair.second), "{pair.first} hasn't met {pair.second}")
+    firm = together[pair.first].keys().filter(term => {
+      not focus.ignored.has(term) and [pair.first, pair.second].all(end => {
+        count = together[end].get(term) else 0
+        count >= 3 and count * index.paper_count() >= 2 * papers_with[end] * papers_with[term]
+      })
+    })
+
+    check(pair.bridge_count == firm.size, "{pair.first} and {pair.second} have {firm.size} bridges")
+    for bridge in pair.bridges {
+      check(firm.has(bridge.term), "{bridge.term} meets the focus")
+      check_citations(bridge.with_first, pair.first, bridge.term)
+      check_citations(bridge.with_second, pair.second, bridge.term)
+    }
+  }
 }
 
 // Replays of one index share its ids.
