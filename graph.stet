@@ -125,9 +125,7 @@ pub fn Graph.new(catalog: Catalog, take tagging: Tagging) -> Graph {
     panic("a rarer term weighs no less, and every term weighs something")
   }
 
-  prove catalog.term_count() <= 1 << 32
   roles = focus.roles(Focus {}, catalog)
-  proof all_are_firm(met, catalog, Focus {})
   proof kept_are_lists(met, met, roles, catalog, Focus {})
   with_bounds(met, met, roles, weights)
 }
@@ -138,7 +136,6 @@ pub fn Graph.with_focus(self, catalog: Catalog, chosen: Focus) -> Graph {
   claim result.is_of(catalog, chosen) and result.weights == @weights
 
   roles = focus.roles(chosen, catalog)
-  proof all_are_firm(@met, catalog, chosen)
   var neighbors = @met
   if not focus.takes_any_tie(chosen) { neighbors = Frozen.of(ties.firm(catalog, @met, chosen)) }
   if roles.has(:ignored) {

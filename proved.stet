@@ -60,9 +60,6 @@ pub proof fn the_default_focus_drops_nothing(
       and term != second
       and have_met(papers, first, term)
       and have_met(papers, second, term))
-
-  unfold is_firm(papers, first, term, Focus {})
-  unfold is_firm(papers, second, term, Focus {})
 }
 
 // Later papers aren't checked, so this has to hold even if their ids are blank or repeated.

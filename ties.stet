@@ -126,7 +126,6 @@ fn firm_among(
       == are_firm(catalog, focus, term, other)
   } by {
     counts_are_shared(catalog, terms_of, term, other)
-    unfold are_firm(catalog, focus, term, other)
   }
 
   others.retain(other => {
@@ -144,10 +143,6 @@ fn count_terms(papers: [u32], terms_of: [List<u32>], edit counts: [Int]) {
   }
 
   for at, paper in papers {
-    invariant every term, count in counts {
-      count == (old counts)[term] + times_among(papers[..at], terms_of, term)
-    }
-
     if papers.get(at + 2 * lookahead) is some(ahead) { terms_of.prefetch(ahead) }
     if papers.get(at + lookahead) is some(ahead) { terms_of[ahead].prefetch(0) }
     count_each(terms_of[paper], edit counts)
@@ -158,13 +153,7 @@ inline fn count_each(terms: [u32], edit counts: [Int]) {
   proved require ascends(terms)
   claim every term, count in counts { count == (old counts)[term] + Int(is_in(terms, term)) }
 
-  for done, term in terms {
-    invariant every each, count in counts {
-      count == (old counts)[each] + Int(is_in(terms[..done], each))
-    }
-
-    counts[term] += 1
-  }
+  for term in terms { counts[term] += 1 }
 }
 
 // Returns each paper's terms, in order.
@@ -173,14 +162,7 @@ fn terms_of_papers(catalog: Catalog) -> List<List<u32>> {
 
   var all = List.filled(catalog.paper_count, List<u32>())
   batch_size = max(smallest_batch, catalog.term_count())
-  all.parallel_chunks(batch_size, (first, edit lists) => {
-    invariant every paper, terms in all {
-      if paper < first { has_terms_below(terms, catalog, paper, catalog.papers.size) }
-    }
-
-    collect(catalog, first, edit lists)
-  })
-
+  all.parallel_chunks(batch_size, (first, edit lists) => collect(catalog, first, edit lists))
   all
 }
 
@@ -197,7 +179,6 @@ fn collect(catalog: Catalog, first: Size, edit lists: [List<u32>]) {
     start = papers.partition_point(paper => paper < first)
     end = papers.partition_point(paper => paper < first + lists.size)
     ours = papers[start..end]
-    prove every at in 0..lists.size { is_in(ours, first + at) == is_in(papers, first + at) }
     spec before = lists
     for done, paper in ours {
       invariant every at, terms in lists {

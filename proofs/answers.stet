@@ -39,7 +39,6 @@ proof fn sizes_are_true(network: Network, papers: [Paper], all: [Citation], term
   claim count_together(papers, names[term], names[term]) == network.catalog.papers[term].size
 
   lists_are_true(network, papers, all, term, term)
-  filter_all(network.catalog.papers[term], paper => network.catalog.papers[term].has(paper))
 }
 
 proof fn ties_are_true(network: Network, papers: [Paper], all: [Citation], term: u32, other: u32) {
@@ -51,10 +50,10 @@ proof fn ties_are_true(network: Network, papers: [Paper], all: [Citation], term:
     == literature.is_firm(papers, names[term], names[other], network.focus)
 
   lists_are_true(network, papers, all, term, other)
+
+  // The strength needs the papers of both terms.
   sizes_are_true(network, papers, all, term)
   sizes_are_true(network, papers, all, other)
-  unfold ties.are_firm(network.catalog, network.focus, term, other)
-  unfold literature.is_firm(papers, names[term], names[other], network.focus)
 }
 
 proof fn edges_are_true(network: Network, papers: [Paper], all: [Citation], term: u32) {

@@ -22,19 +22,6 @@ spec fn are_kept(
   }
 }
 
-proof fn all_are_firm(met: [Neighbors], catalog: Catalog, chosen: Focus) {
-  require have_met_in(met, catalog)
-  claim every term, each in met {
-    every other in 0..met.size {
-      if chosen.min_papers == 1 and chosen.min_strength == 0 and each.holds(other) {
-        ties.are_firm(catalog, chosen, term, other)
-      }
-    }
-  } by {
-    ties.one_paper_is_enough(catalog, chosen, term, other)
-  }
-}
-
 proof fn kept_are_lists(
   neighbors: [Neighbors],
   met: [Neighbors],

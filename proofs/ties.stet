@@ -48,14 +48,4 @@ pub proof fn ties_are_mutual(catalog: Catalog, focus: Focus, term: Int, other: I
 
   (ours, theirs) = (catalog.papers[term], catalog.papers[other])
   ascending.same_members(shared(ours, theirs), shared(theirs, ours))
-  unfold are_firm(catalog, focus, term, other)
-  unfold are_firm(catalog, focus, other, term)
-}
-
-pub proof fn one_paper_is_enough(catalog: Catalog, focus: Focus, term: Int, other: Int) {
-  claim if focus.min_papers == 1 and focus.min_strength == 0 and catalog.have_met(term, other) {
-    are_firm(catalog, focus, term, other)
-  }
-
-  unfold are_firm(catalog, focus, term, other)
 }
