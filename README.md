@@ -49,14 +49,45 @@ demo/main.stet is a longer example, which reads its papers from CSV. Build and r
 | `index.suggest(term, options)` | Ranks the terms that never shared a paper with this one. |
 | `index.suggest_pairs(options)` | Ranks all the pairs that never shared a paper. |
 | `index.bridges_between(a, b, options)` | Lists the bridges between any two terms. |
+| `index.with_focus(focus)` | Returns an index of the same papers, on which those three calls keep to a [focus](#focus-a-search). |
 | `index.papers_together(a, b)` | Counts the papers that have both terms. |
 | `index.terms()`, `paper_count()`, `cutoff()` | Say what was indexed. |
-| `replay_term(papers, year, term, options)`, `replay_pairs(papers, year, options)` | Suggest from the papers up to the end of a year, and find the first later paper that has each pair. |
+| `replay_term(papers, year, term, options, focus)`, `replay_pairs(papers, year, options, focus)` | Suggest from the papers up to the end of a year, and find the first later paper that has each pair. |
 | `Replay(index, suggestions)`, `observe(paper)` | Looks for those later papers one at a time. The answers are in `outcomes`. You may drop, reorder or combine suggestions first. Each carries its `cutoff`, and the first that differs from the index's is refused with `WrongCutoff`, which gives both dates. |
 
-`options` can be left out. Its defaults are `Options { max_suggestions: 20, min_bridges: 2, max_bridges: 10, max_citations: 3 }`. The last two limit how many bridges are listed for a pair, and how many papers are cited on each side of one.
+`options` and a replay's `focus` can be left out. The default options are `Options { max_suggestions: 20, min_bridges: 2, max_bridges: 10, max_citations: 3 }`. The last two limit how many bridges are listed for a pair, and how many papers are cited on each side of one.
 
 A pair's score is the sum of the weights of all its bridges. A bridge weighs 1000 × log2((all papers + 1) / papers with that term), rounded up. So a term on one paper in a thousand is worth about 10,000, one on half of them about 1,000, and one on all of them next to nothing.
+
+## Focus a search
+In a large literature, nearly every term has met every popular one by accident, so most searches give much the same answer. A `Focus` counts only firm ties, and only the terms that you care about.
+
+```stet
+import lit/bridges { Focus, Index, Paper }
+
+fn study(index: Index, papers: [Paper], drugs: List<Text>) {
+  focus = Focus { min_papers: 3, min_strength: 200, ignored: ["Humans", "Rats"], wanted: drugs }
+
+  focused = index.with_focus(focus)  // Do this once, and ask as often as you like.
+  for pair in focused.suggest("Raynaud Disease") { Console.print("{pair.second}: {pair.score}") }
+
+  trial = bridges.replay_term(papers, 1985, "Raynaud Disease", focus: focus)
+  Console.print("{trial.confirmed_count()} came true")
+}
+```
+
+| Setting | Default | What it does |
+|-|-|-|
+| `min_papers` | 1 | Each side of a bridge needs this many papers. |
+| `min_strength` | 0 | Each side must be this common, as a percentage of chance: 100 × the papers with both terms × all papers ≥ `min_strength` × the papers with one × the papers with the other. |
+| `ignored` | `[]` | These terms are never a bridge and never suggested, even if they're wanted too. |
+| `wanted` | `none` | Given a list, only its terms are suggested, so an empty one gives nothing. In `suggest_pairs` both terms must be on it. A bridge needn't be, so `bridges_between` takes no notice of it. |
+
+**Start from `min_papers: 3` and `min_strength: 200`,** and ignore the tags that say who was studied, such as Humans, Animals, Male and Female. The front of `index.terms()` is the place to look for those. Set both numbers, since one paper makes a very strong tie between two rare terms, and three are no surprise between two common ones. If a rare term or a small literature gets too few suggestions, lower `min_papers` to 2 or 1. If the suggestions are still too general, raise `min_strength`.
+
+A bridge that's dropped is gone from a pair's score, count and list before any limit applies. Weights still come from all the papers, one shared paper still rules a pair out, and one new paper still confirms it. A term that you ask about by name may be on either list, and the lists may have terms that the index lacks.
+
+`with_focus` leaves the first index as it was. On an index that has a focus already, it replaces that focus.
 
 ## How far to trust a replay
 - **Only a new record confirms a pair.** Databases send old papers again, with new tags and the date of the revision. So a replay passes over a later record whose id is blank or is that of a paper in the index. Ids are compared as they're spelled, so an old paper under another id still counts.
@@ -66,7 +97,7 @@ A pair's score is the sum of the weights of all its bridges. A bridge weighs 100
 ## Speed
 Each term has a sorted list of its papers and one of its neighbors. Lists are intersected eight numbers against eight with SIMD, or by searching if one is far longer. A dense list of neighbors is stored as bits, which give the bounds that rule out most pairs before any is scored, without changing the ranking.
 
-`Index.of`, the replays and the suggestions use all cores. A `Builder` uses one until `finish`, so pass a list if your papers fit in one.
+`Index.of`, `with_focus`, the replays and the suggestions use all cores. A `Builder` uses one until `finish`, so pass a list if your papers fit in one.
 
 These times are for 3 million made-up papers shaped like MEDLINE, with 5 to 20 of 30,000 terms each, on four cores of a Xeon. To measure your own, run `stet build bench/load.stet -o tmp/load && tmp/load`.
 
@@ -80,6 +111,17 @@ These times are for 3 million made-up papers shaped like MEDLINE, with 5 to 20 o
 
 The peak memory is 3.0 GB, of which the caller's list of papers is 2.4 GB. Memory also grows with the number of pairs that share a paper, so a paper with n terms can cost up to 16n² bytes.
 
+These are for the same index under a focus with `min_papers` 3, `min_strength` 200 and 300 ignored terms, on four cores of an EPYC.
+
+| | 5,000 wanted terms | No wanted list |
+|-|-|-|
+| `with_focus` | 0.85 s | 0.9 s |
+| `suggest`, for 1,000 terms | 0.6 s | 0.95 s |
+| `suggest_pairs`, for the best 1,000 | 0.1 s | 0.3 s |
+| In all | 1.6 s | 2.2 s |
+
+A replay of a list takes longer by what `with_focus` does. Nearly all of that goes on counting the papers that each pair shares, which raises the peak memory by 0.35 GB. A focus that only has lists needs no counts, and takes under 0.1 s. With 30 million papers, `with_focus` takes 15 s, and raises the peak by 0.8 GB. A looser focus can be slower to search: with just one of the four settings, 1,000 terms took from 0.6 to 8 s.
+
 An index keeps its ids and shares them with its replays, so starting a `Replay` costs no more for a large one. A later record's id is only looked up if it has a suggestion's terms. If 1.5 million old papers all come back with such terms, a list's replay takes about 0.5 s, and observing all 3 million takes 1 s and not 0.3 s.
 
 Other shapes take longer. If all the terms are about equally common, few pairs can be ruled out, and the time of `suggest_pairs` grows with the square of their number, to 2 to 4 s for 70,000. With 900,000 terms, most of them rare keywords, it takes about 5 s. Each suggestion's citations are found afresh, so 100,000 suggestions for a term on half a million papers take 11 s.
@@ -87,12 +129,13 @@ Other shapes take longer. If all the terms are about equally common, few pairs c
 bench/main.stet times a `Builder`, and the intersections against a plain merge. With `30000000 30000` as its arguments, it takes 39 s to make and add 30 million papers and 3 s to `finish`, in 4.6 GB. For two lists of 4,000, counting what they share is 10 times as fast as the merge, and listing it 4 times.
 
 ## What's proved, checked and tested
-**Proved** for any papers and options, from the supplied papers to the answer. literature.stet has the exact words, and proved.stet has the rules that compare two calls.
-- **Later papers change nothing.** Two lists that have the same papers up to the cutoff, in the same order, give the same `Index.of`, the same suggestions from `replay_term` and `replay_pairs`, and the same refusal. A later paper never changes a `Builder`, and is never refused by one. No index holds a citation that's dated after its cutoff.
-- **A replay suggests exactly what that year's `Index.of` would,** and fails where that would, with the same failure.
-- **A suggested pair never shared a paper** by the cutoff, whether it comes from `Index.of`, a `Builder` or a replay.
+**Proved** for any papers, options and focus, from the supplied papers to the answer. literature.stet has the exact words, and proved.stet has the rules that compare two calls.
+- **Later papers change nothing.** Two lists that have the same papers up to the cutoff, in the same order, give the same `Index.of`, the same suggestions from `replay_term` and `replay_pairs` under any one focus, and the same refusal. A later paper never changes a `Builder`, and is never refused by one. No index holds a citation that's dated after its cutoff.
+- **A replay suggests exactly what that year's `Index.of` would** under the same focus, and fails where that would, with the same failure.
+- **A suggested pair never shared a paper** by the cutoff, whether it comes from `Index.of`, a `Builder` or a replay, and whatever the focus.
+- **A focus is kept.** A term is counted or listed as a bridge only if it isn't ignored and both sides have the least papers and strength, by exact arithmetic on the supplied papers. Every suggested term is allowed, and so are both terms of a best pair. The default focus drops nothing, and no focus changes the terms, their order or their weights.
 - **Citations are real.** Each side of a listed bridge counts the supplied papers up to the cutoff that have both of its terms, and cites the earliest of them, with the id, title and date that were supplied.
-- **No better pair is left out.** Each suggestion has its true number of bridges and their total weight, is listed once and in order of score, and lists its heaviest bridges. A pair that qualifies is only missing from a full list of pairs that score at least as much. This covers every bound and early stop.
+- **No better pair is left out.** Each suggestion has the true number and total weight of the bridges that its focus keeps, is listed once and in order of score, and lists its heaviest bridges. A pair that qualifies under the focus is only missing from a full list of pairs that score at least as much. This covers every bound and early stop.
 - **The vector intersections equal a plain merge,** in counts, items and weights, and every caller passes them ascending lists. Lists that are stored as bits give the same answers.
 - **A replay finds the first confirming paper:** the earliest after the cutoff that has both terms and an id that's neither blank nor in the index, or none if there's none. `observe` keeps the earliest such paper that it has seen, even if it's never shown the older ones, and never changes a suggestion. The order of the later papers makes no difference.
 - **A replay has one cutoff.** A suggestion carries its index's, and a replay's is that of its index and of each of its suggestions. Starting one fails just when a suggestion's differs, and names the first that does.
@@ -110,6 +153,7 @@ bench/main.stet times a `Builder`, and the intersections against a plain merge. 
 **Only tested**
 - The suggestions don't depend on the order in which papers arrive. That includes the order of `terms`, which settles equal scores.
 - `Index.of` builds the very same index as a `Builder`, and names the same bad paper.
-- Terms, weights, scores, rankings, citations and confirmations equal those of a slow model that works straight from the papers.
+- Terms, weights, scores, rankings, citations and confirmations equal those of a slow model that works straight from the papers, with and without a focus.
+- A term that's asked about by name gets the very same answer whichever of a focus's lists it's on.
 - Common tags alone don't make a ranking try every pair, and a replay doesn't try every suggestion on every paper, or every indexed id on a later one.
-- On a million papers and real threads, test/large.stet checks suggestions and citations against the papers that were supplied, and the work on all cores against that of a paper at a time. It then sends every indexed paper again, with a suggestion's terms, and checks that no outcome changes.
+- On a million papers and real threads, test/large.stet checks suggestions and citations against the papers that were supplied, and the work on all cores against that of a paper at a time. It then sends every indexed paper again, with a suggestion's terms, and checks that no outcome changes. It also tries several focuses on one index at once, and checks one's bridges against the papers.

@@ -163,6 +163,26 @@ test "every answer under a focus is the model's" (seed: u64, limit: Small, min_b
   }
 }
 
+test "a named term gets the same answer on either list or neither" (seed: u64) {
+  index = Index.of(random_papers(seed, 70, 12), day("1989-12-31"))
+  focus = any_focus(seed, 12)
+  drawn = index.with_focus(focus)
+  for term in index.terms() {
+    ignored = focus.ignored.filter(name => name != term)
+    wanted = focus.wanted.map(names => names.filter(name => name != term))
+    for other in [
+      Focus { ..focus, ignored, wanted },
+      Focus { ..focus, ignored: ignored + [term], wanted },
+      Focus { ..focus, ignored, wanted: wanted.map(names => names + [term]) },
+    ] {
+      moved = index.with_focus(other)
+      expect moved.suggest(term) == drawn.suggest(term)
+      expect moved.bridges_between(index.terms()[0], term)
+        == drawn.bridges_between(index.terms()[0], term)
+    }
+  }
+}
+
 test "later papers change nothing that a focused replay suggests" (seed: u64, noise: List<Paper>) {
   cutoff = day("1985-12-31")
   earlier = random_papers(seed, 120, 14).filter(each => each.date <= cutoff)
