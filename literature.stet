@@ -42,6 +42,16 @@ pub spec fn count_together(papers: [Paper], one: Text, other: Text) -> Int {
   papers.count(paper => has_both(paper, one, other))
 }
 
+// Whether this is a notice that has the id, or retracts it.
+pub spec fn bars(notice: Paper, id: Text) -> Bool {
+  not notice.retracts.is_blank() and (notice.id == id or notice.retracts == id)
+}
+
+// No two papers of an index have the same id, so this says whether one is retracted or a notice.
+pub spec fn is_barred(id: Text, papers: [Paper]) -> Bool {
+  any notice in papers { bars(notice, id) }
+}
+
 // Whether two terms have the focus's least papers and least strength. A claim's sums are exact.
 pub spec fn is_firm(papers: [Paper], one: Text, other: Text, focus: Focus) -> Bool {
   opaque

@@ -3,7 +3,18 @@ import time { Date }
 
 // The id is the database's own, such as a PMID or a DOI. Terms are compared exactly as they're
 // spelled, and one that's listed twice counts once.
-pub data Paper { id: Text, title: Text = "", date: Date, terms: List<Text> }
+pub data Paper {
+  id: Text,
+  title: Text = "",
+  date: Date,
+  terms: List<Text>,
+
+  // The id of a paper that this one retracts. Unless it's blank, this one is a notice, and neither
+  // of the two supports a bridge.
+  retracts: Text = "",
+}
+
+pub fn Paper.is_notice(self) -> Bool { not @retracts.is_blank() }
 
 pub data Citation { id: Text, title: Text, date: Date }
 

@@ -1,6 +1,8 @@
 // The papers up to a cutoff date, with their terms turned into numbers. They arrive one at a
 // time, and this is the one place that says which are refused.
 import time { Date }
+import ./barred { Notices }
+import ./literature
 import ./papers { Citation, Paper }
 import ./shelf { Shelf }
 import ./tagging { Tagging }
@@ -28,6 +30,7 @@ pub type Records {
   pub readonly shelf: Shelf = Shelf(),
   ids: Set<Text> = Set(),
   pub readonly tagging: Tagging = Tagging(),
+  pub readonly notices: Notices = Notices(),
 }
   claim every citation in @shelf.all() { citation.date <= @cutoff }
   claim @shelf.all().size == @tagging.all().size
@@ -39,6 +42,7 @@ pub fn Records.new(cutoff: Date) -> Records {
   claim result.cutoff == cutoff
     and result.tagging.all().size == 0
     and result.tagging.vocabulary.slots.size == 0
+    and result.notices.are_of([])
 
   Records { cutoff }
 }
@@ -67,6 +71,12 @@ pub fn Records.add(edit self, paper: Paper) fails BadPaper {
     @tagging.all() == (old @tagging).all() + [paper.terms]
   }
 
+  claim if succeeds and paper.date <= @cutoff {
+    every id: Text {
+      @notices.bar(id) == ((old @notices).bar(id) or literature.bars(paper, id))
+    }
+  }
+
   claim @tagging.vocabulary.slots.size <= old @tagging.vocabulary.slots.size + paper.terms.size
   claim if paper.date <= @cutoff {
     fails == ((old self).has_flaw(paper) or not (old self).has_room_for(paper))
@@ -85,6 +95,7 @@ pub fn Records.add(edit self, paper: Paper) fails BadPaper {
   @tagging.add(paper.terms)
   @ids.add(paper.id)
   @shelf.add(paper)
+  @notices.add(paper)
 }
 
 pub fn Records.into_parts(take self) -> (Shelf, Tagging) {

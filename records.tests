@@ -1,5 +1,5 @@
 import ./catalog { Catalog }
-import ./samples { day, paper }
+import ./samples { day, notice, paper }
 
 fn one_paper() -> Records {
   var records = Records(day("1985-06-30"))
@@ -31,6 +31,16 @@ test "a refused paper changes nothing" {
   expect records.add(paper("p1", "1981-01-01", "new")) fails :repeated_id("p1")
   blank = Paper { id: "p2", date: day("1980-01-01"), terms: ["new", ""] }
   expect records.add(blank) fails :blank_term("p2")
+  expect records == one_paper()
+}
+
+test "a refused notice retracts nothing" {
+  var records = one_paper()
+  expect records.add(notice(" ", "1984-01-01", "p1")) fails :blank_id
+  expect records.add(notice("p1", "1984-01-01", "p2")) fails :repeated_id("p1")
+  expect records.add(Paper { ..notice("r", "1984-01-01", "p1"), terms: [""] }) fails :blank_term(
+    "r"
+  )
   expect records == one_paper()
 }
 

@@ -13,6 +13,11 @@ pub fn paper(id: Str, date: Str, terms: Str) -> Paper {
   Paper { id, title: "On {terms}", date: day(date), terms: terms.words().map(word => copy word) }
 }
 
+// It has no terms.
+pub fn notice(id: Str, date: Str, retracts: Str) -> Paper {
+  Paper { id, date: day(date), terms: [], retracts }
+}
+
 // Up to `max_papers` papers from 1980 to 1989, in no order. Some terms are far more common than
 // others, and there are few dates, so ties are frequent.
 pub fn random_papers(seed: u64, max_papers: Int, max_terms: Int) -> List<Paper> {
