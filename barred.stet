@@ -63,6 +63,14 @@ pub fn Barred.new(notices: Notices, citations: any Citations) -> Barred {
   Barred { flags }
 }
 
+pub fn Barred.is_empty(self) -> Bool {
+  claim if result {
+    every paper: Int { not @holds(paper) }
+  }
+
+  @flags.is_empty()
+}
+
 pub inline fn Barred.has(self, paper: Size) -> Bool {
   claim result == @holds(paper)
 

@@ -3,7 +3,8 @@
 // A `term` is a number. The term with the most papers is 0, and names settle ties, so the numbers
 // don't depend on the order in which papers arrived.
 import parallel
-import ./ascending { ascends }
+import ./ascending { ascends, shared }
+import ./barred { Barred }
 import ./postings { has_tag }
 import ./tagging { Tagging }
 
@@ -17,6 +18,9 @@ pub type Catalog {
 
   // Each term's papers, in ascending order.
   pub readonly papers: List<List<u32>>,
+
+  // These are listed like any other paper, but don't support a bridge.
+  pub readonly barred: Barred,
 }
   claim @slots.size == @papers.size and are_inverse(@slot_of_term, @term_of_slot, @papers.size)
   claim every slot, entry in @slots.entry_list() { entry.value == slot }
@@ -63,6 +67,28 @@ pub spec fn Catalog.have_met(self, term: Int, other: Int) -> Bool {
     and any paper in @papers[term] { @papers[other].has(paper) }
 }
 
+// Whether one that isn't barred is.
+pub spec fn Catalog.are_tied(self, term: Int, other: Int) -> Bool {
+  claim if result { 0 <= term < @papers.size and 0 <= other < @papers.size }
+
+  0 <= term < @papers.size
+    and 0 <= other < @papers.size
+    and any paper in @papers[term] { @papers[other].has(paper) and not @barred.holds(paper) }
+}
+
+// Whether one that's barred is.
+pub spec fn Catalog.share_barred(self, term: Int, other: Int) -> Bool {
+  0 <= term < @papers.size
+    and 0 <= other < @papers.size
+    and any paper in @papers[term] { @papers[other].has(paper) and @barred.holds(paper) }
+}
+
+// The papers that support the side of a bridge between two terms.
+pub spec fn Catalog.support(self, term: Int, other: Int) -> List<u32> {
+  shared(@papers.get(term) else [], @papers.get(other) else [])
+    .filter(paper => not @barred.holds(paper))
+}
+
 // Whether a paper is listed under just the terms of its slots.
 pub spec fn Catalog.inverts(self, tagging: Tagging) -> Bool {
   @paper_count == tagging.starts.size - 1
@@ -72,8 +98,9 @@ pub spec fn Catalog.inverts(self, tagging: Tagging) -> Bool {
     }
 }
 
-pub fn Catalog.new(tagging: Tagging) -> Catalog {
+pub fn Catalog.new(tagging: Tagging, take barred: Barred) -> Catalog {
   claim result.inverts(tagging) and result.describes(tagging.all())
+  claim identical(result.barred, old barred)
 
   slots = tagging.vocabulary.slots
   var by_slot = postings.invert(tagging.tags, tagging.starts, slots.size)
@@ -98,6 +125,7 @@ pub fn Catalog.new(tagging: Tagging) -> Catalog {
     term_of_slot,
     paper_count: tagging.paper_count(),
     papers,
+    barred,
   }
 
   proof inverting_describes(catalog, tagging)

@@ -3,8 +3,10 @@
 // The plain way is to read the tags of each paper of each term, and nearly every one of those reads
 // misses the cache. So the commonest terms, which have the most papers, are all done here in one
 // pass over the papers. That pass also packs each paper's other terms into half a line of cache.
+// A barred paper is digested as if it had no terms.
 import parallel
 import ./ascending { is_in }
+import ./barred { Barred }
 import ./tagging { Tagging }
 
 part proofs/digest
@@ -66,6 +68,18 @@ pub spec fn terms_by_paper(tagging: Tagging, term_of_slot: [u32]) -> List<List<u
   )
 }
 
+// The same, but with none for a barred paper.
+pub spec fn supporting_terms(
+  tagging: Tagging,
+  term_of_slot: [u32],
+  barred: Barred,
+) -> List<List<u32>> {
+  claim result.size == tagging.starts.size - 1
+
+  all = terms_by_paper(tagging, term_of_slot)
+  range_list(0, all.size).map(p => if barred.holds(p) { List<u32>() } else { all[p] })
+}
+
 // Whether one of the papers in `first..end` has both terms.
 pub spec fn meet_in(papers: [List<u32>], first: Int, end: Int, term: Int, other: Int) -> Bool {
   any p in first..end {
@@ -87,8 +101,8 @@ pub spec fn Digest.visits(self, paper: Int) -> List<u32> {
 }
 
 // The tagging is taken so that its memory is free for what's built next.
-pub fn Digest.new(take tagging: Tagging, term_of_slot: [u32]) -> Digest {
-  spec papers = terms_by_paper(old tagging, term_of_slot)
+pub fn Digest.new(take tagging: Tagging, term_of_slot: [u32], barred: Barred) -> Digest {
+  spec papers = supporting_terms(old tagging, term_of_slot, barred)
   claim result.commons.size == term_of_slot.size and result.describes(papers)
 
   var cells: List<Cell> = List.filled(tagging.paper_count(), blank_cell)
@@ -107,7 +121,7 @@ pub fn Digest.new(take tagging: Tagging, term_of_slot: [u32]) -> Digest {
       }
     }
 
-    digest_part(tagging, term_of_slot, u16(part), bounds[part], edit ours)
+    digest_part(tagging, term_of_slot, barred, u16(part), bounds[part], edit ours)
   })
 
   prove every number, part in parts {
@@ -142,11 +156,12 @@ pub fn Digest.new(take tagging: Tagging, term_of_slot: [u32]) -> Digest {
 simd fn digest_part(
   tagging: Tagging,
   term_of_slot: [u32],
+  barred: Barred,
   number: u16,
   first: Size,
   edit cells: [Cell],
 ) -> Part {
-  spec papers = terms_by_paper(tagging, term_of_slot)
+  spec papers = supporting_terms(tagging, term_of_slot, barred)
   proved require first + cells.size <= papers.size and every cell in cells { cell == blank_cell }
   claim result.commons.size == term_of_slot.size
     and are_commons(result.commons, papers, first, first + cells.size)
@@ -174,7 +189,8 @@ simd fn digest_part(
       invariant commons.size == term_of_slot.size
         and is_digested(papers, first, start + at, number, cells, commons, overflow)
 
-      terms = renamed[starts[at] - starts[0]..starts[at + 1] - starts[0]]
+      end = if barred.has(first + start + at) { starts[at] } else { starts[at + 1] }
+      terms = renamed[starts[at] - starts[0]..end - starts[0]]
       spec old_cells = cells
       spec old_commons = commons
       spec old_overflow = overflow

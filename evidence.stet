@@ -10,7 +10,8 @@ part proofs/evidence
 
 pub type Positive = Size where it >= 1
 
-// How many papers have both terms, and the earliest of them in order of date.
+// How many papers have both terms, and the earliest of them in order of date. Retracted papers and
+// notices are left out.
 pub data Evidence { paper_count: Size, citations: List<Citation> }
   where 1 <= citations.size <= paper_count
 
@@ -35,14 +36,11 @@ pub fn gather(
   other: u32,
   max_citations: Positive,
 ) -> Evidence {
-  proved require catalog.have_met(term, other) and citations.all().size == catalog.paper_count
-  claim result.is_from(
-    shared(catalog.papers[term], catalog.papers[other]),
-    citations.all(),
-    max_citations,
-  )
+  proved require catalog.are_tied(term, other) and citations.all().size == catalog.paper_count
+  claim result.is_from(catalog.support(term, other), citations.all(), max_citations)
 
-  both = intersect.common(catalog.papers[term], catalog.papers[other])
+  var both = intersect.common(catalog.papers[term], catalog.papers[other])
+  if not catalog.barred.is_empty() { both.retain(paper => not catalog.barred.has(paper)) }
   for paper in both.first_items(8) { citations.prefetch(paper) }
   cited = earliest(citations, both, max_citations)
   Evidence { paper_count: both.size, citations: cited.map(paper => citations.citation(paper)) }

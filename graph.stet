@@ -3,9 +3,8 @@ import parallel
 import ./ascending
 import ./bitmap { Bitmap, Tally, rough_weight }
 import ./catalog { Catalog }
-import ./digest { Digest }
 import ./focus { Focus, Role }
-import ./meetings
+import ./meetings { Meetings }
 import ./neighbors { Neighbors }
 import ./tagging { Tagging }
 import ./ties
@@ -14,9 +13,10 @@ part proofs/graph
 
 pub type Graph {
   // The other terms that share a paper with each term.
-  pub readonly met: Frozen<List<Neighbors>>,
+  pub readonly met: Meetings,
 
-  // Those of them that the focus lets be its bridges. If it drops none, the two share their lists.
+  // Those of the supported ones that the focus lets be its bridges. If it drops none, the two share
+  // their lists.
   pub readonly neighbors: Frozen<List<Neighbors>>,
 
   // What the focus lets each term be.
@@ -44,14 +44,13 @@ pub type Graph {
   claim are_most_from(@most_from, @neighbors, @reach)
 
 // Every list is mutual, except that an ignored term has neighbors without being one.
-spec fn are_lists(met: [Neighbors], neighbors: [Neighbors], roles: [Role]) -> Bool {
-  met.size == neighbors.size
+spec fn are_lists(met: Meetings, neighbors: [Neighbors], roles: [Role]) -> Bool {
+  met.fit(neighbors.size)
     and roles.size == neighbors.size
-    and (every each in met { each.fits(neighbors.size) })
     and (every each in neighbors { each.fits(neighbors.size) })
     and every term, each in neighbors {
       every other, theirs in neighbors {
-        met[term].holds(other) == met[other].holds(term)
+        met.hold(term, other) == met.hold(other, term)
           and if roles[other] == :ignored {
             not each.holds(other)
           } else {
@@ -61,9 +60,7 @@ spec fn are_lists(met: [Neighbors], neighbors: [Neighbors], roles: [Role]) -> Bo
     }
 }
 
-pub spec fn Graph.have_met(self, term: Int, other: Int) -> Bool {
-  0 <= term < @met.size and @met[term].holds(other)
-}
+pub spec fn Graph.have_met(self, term: Int, other: Int) -> Bool { @met.hold(term, other) }
 
 pub spec fn Graph.is_wanted(self, term: Int) -> Bool {
   0 <= term < @roles.size and @roles[term] == :wanted
@@ -105,39 +102,39 @@ pub spec fn are_rising(weights: [u16]) -> Bool {
 }
 
 // Whether each term has met just the others that the catalog lists a paper under too, and its
-// neighbors are just those of them that the focus keeps.
+// neighbors are just those of them whose ties are supported, and kept by the focus.
 pub spec fn Graph.is_of(self, catalog: Catalog, chosen: Focus) -> Bool {
-  have_met_in(@met, catalog)
+  @met.are_of(catalog)
     and focus.are_roles(@roles, chosen, catalog)
-    and are_kept(@neighbors, @met, @roles, catalog, chosen)
+    and are_kept(@neighbors, @met.supported, @roles, catalog, chosen)
 }
 
 pub fn Graph.new(catalog: Catalog, take tagging: Tagging) -> Graph {
   proved require catalog.inverts(tagging)
   claim result.is_of(catalog, Focus {})
 
-  spec digested = tagging
-  digest = Digest(tagging, catalog.term_of_slot)
-  proof meetings.digest_is_right(catalog, digest, digested)
-  met = Frozen.of(meetings.neighbors_of_all(catalog, digest))
+  met = Meetings(catalog, tagging)
   weights = catalog.papers.map(papers => bridge_weight(papers.size, catalog.paper_count))
   if not rises(weights) {
     panic("a rarer term weighs no less, and every term weighs something")
   }
 
   roles = focus.roles(Focus {}, catalog)
-  proof kept_are_lists(met, met, roles, catalog, Focus {})
-  with_bounds(met, met, roles, weights)
+  proof kept_are_lists(met.supported, met, roles, catalog, Focus {})
+  with_bounds(met, met.supported, roles, weights)
 }
 
 // Returns the graph of the same catalog under another focus.
 pub fn Graph.with_focus(self, catalog: Catalog, chosen: Focus) -> Graph {
-  proved require have_met_in(@met, catalog)
+  proved require @met.are_of(catalog)
   claim result.is_of(catalog, chosen) and result.weights == @weights
 
   roles = focus.roles(chosen, catalog)
-  var neighbors = @met
-  if not focus.takes_any_tie(chosen) { neighbors = Frozen.of(ties.firm(catalog, @met, chosen)) }
+  var neighbors = @met.supported
+  if not focus.takes_any_tie(chosen) {
+    neighbors = Frozen.of(ties.firm(catalog, @met.supported, chosen))
+  }
+
   if roles.has(:ignored) {
     neighbors = Frozen.of(ties.without_ignored(neighbors, roles))
   }
@@ -147,7 +144,7 @@ pub fn Graph.with_focus(self, catalog: Catalog, chosen: Focus) -> Graph {
 }
 
 fn with_bounds(
-  take met: Frozen<List<Neighbors>>,
+  take met: Meetings,
   take neighbors: Frozen<List<Neighbors>>,
   take roles: List<Role>,
   take weights: List<u16>,

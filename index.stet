@@ -1,6 +1,7 @@
 // A literature as it stood on one day, and the questions that it answers.
 import time { Date }
 import ./ascending
+import ./barred { Barred }
 import ./evidence
 import ./focus { Focus }
 import ./ids { Ids }
@@ -21,6 +22,7 @@ pub type Builder { records: Records }
 pub spec fn Builder.holds(self, papers: [Paper]) -> Bool {
   @records.tagging.all() == papers.map(paper => paper.terms)
     and @records.shelf.all() == papers.map(paper => paper.citation())
+    and @records.notices.are_of(papers)
     and @records.tagging.vocabulary.slots.size <= papers.sum(paper => paper.terms.size)
 }
 
@@ -61,9 +63,10 @@ pub fn Builder.finish(take self) -> Index {
   }
 
   cutoff = @records.cutoff
+  barred = Barred(@records.notices, @records.shelf)
   (shelf, tagging) = (take @records).into_parts()
   Index {
-    network: Network(cutoff, tagging),
+    network: Network(cutoff, tagging, barred),
     ids: Frozen.of(Ids.of(shelf)),
     shelf: Frozen.of(shelf),
   }
@@ -137,7 +140,7 @@ pub fn Index.terms(self) -> List<Text> {
   List.filled_by(@network.catalog.term_count(), term => copy @network.catalog.name(u32(term)))
 }
 
-// Returns how many papers have both terms.
+// Returns how many papers have both terms, including retracted ones and notices.
 pub fn Index.papers_together(self, first: Str, second: Str) -> Int fails UnknownTerm {
   claim every papers: List<Paper> {
     if @is_of(papers) {

@@ -19,10 +19,76 @@ const smallest_part = 1 << 14
 const marks_per_marked_paper = 128
 const marks_per_sorted_paper = 4096
 
-// Whether these are just the other terms that share a paper with this one.
+// The other terms that each term has met, by the kind of paper that they share. Either kind rules a
+// pair out, but a barred one doesn't make a side of a bridge.
+pub data Meetings { supported: Frozen<List<Neighbors>>, barred: Frozen<List<Neighbors>> }
+
+pub spec fn Meetings.fit(self, term_count: Size) -> Bool {
+  @supported.size == term_count
+    and @barred.size == term_count
+    and (every each in @supported { each.fits(term_count) })
+    and every each in @barred { each.fits(term_count) }
+}
+
+pub spec fn Meetings.hold(self, term: Int, other: Int) -> Bool {
+  (0 <= term < @supported.size and @supported[term].holds(other))
+    or (0 <= term < @barred.size and @barred[term].holds(other))
+}
+
+pub spec fn Meetings.are_of(self, catalog: Catalog) -> Bool {
+  @supported.size == catalog.papers.size
+    and @barred.size == catalog.papers.size
+    and (every term, each in @supported { are_neighbors(each, catalog, term) })
+    and every term, each in @barred { are_on_barred(each, catalog, term) }
+}
+
+pub fn Meetings.new(catalog: Catalog, take tagging: Tagging) -> Meetings {
+  proved require catalog.inverts(tagging)
+  claim result.are_of(catalog)
+
+  barred = parallel.filled_by(catalog.term_count(), term => on_barred(catalog, tagging, u32(term)))
+  spec digested = tagging
+  tags = Digest(tagging, catalog.term_of_slot, catalog.barred)
+  proof digest_is_right(catalog, tags, digested)
+  Meetings { supported: Frozen.of(neighbors_of_all(catalog, tags)), barred: Frozen.of(barred) }
+}
+
+pub fn Meetings.has(self, term: u32, other: u32) -> Bool {
+  claim if @fit(@supported.size) { result == @hold(term, other) }
+
+  @supported[term].has(other) or @barred[term].has(other)
+}
+
+// Whether these are just the other terms that share a barred paper with this one.
+pub spec fn are_on_barred(others: Neighbors, catalog: Catalog, term: Int) -> Bool {
+  others.fits(catalog.papers.size) and every other in 0..catalog.papers.size {
+    others.holds(other) == (other != term and catalog.share_barred(term, other))
+  }
+}
+
+// Few papers are barred, so this reads their tags the plain way.
+fn on_barred(catalog: Catalog, tagging: Tagging, term: u32) -> Neighbors {
+  proved require catalog.inverts(tagging) and term < catalog.papers.size
+  claim are_on_barred(result, catalog, term)
+
+  if catalog.barred.is_empty() { return :sparse([]) }
+
+  var others = List<u32>()
+  for paper in catalog.papers[term] {
+    if not catalog.barred.has(paper) { continue }
+    slots = tagging.tags[tagging.starts[paper]..tagging.starts[Int(paper) + 1]]
+    others.append(slots.map(slot => catalog.term_of_slot[slot]))
+  }
+
+  numbers.sort_u32s(edit others)
+  others.dedup()
+  Neighbors.of(others.filter(other => other != term), catalog.term_count())
+}
+
+// Whether these are just the other terms that share a paper with this one that isn't barred.
 pub spec fn are_neighbors(neighbors: Neighbors, catalog: Catalog, term: Int) -> Bool {
   neighbors.fits(catalog.papers.size) and every other in 0..catalog.papers.size {
-    neighbors.holds(other) == (other != term and catalog.have_met(term, other))
+    neighbors.holds(other) == (other != term and catalog.are_tied(term, other))
   }
 }
 
@@ -30,18 +96,18 @@ pub spec fn are_neighbors(neighbors: Neighbors, catalog: Catalog, term: Int) -> 
 pub spec fn is_digest_of(tags: Digest, catalog: Catalog) -> Bool {
   tags.commons.size == catalog.papers.size
     and (every term, set in tags.commons {
-      every common in 0..common_count { is_member(set, common) == catalog.have_met(term, common) }
+      every common in 0..common_count { is_member(set, common) == catalog.are_tied(term, common) }
     })
     and every term, list in catalog.papers {
       every other: u32 {
         if other >= common_count {
-          (any paper in list { tags.visits(paper).has(other) }) == catalog.have_met(term, other)
+          (any paper in list { tags.visits(paper).has(other) }) == catalog.are_tied(term, other)
         }
       }
     }
 }
 
-pub fn neighbors_of_all(catalog: Catalog, tags: Digest) -> List<Neighbors> {
+fn neighbors_of_all(catalog: Catalog, tags: Digest) -> List<Neighbors> {
   proved require is_digest_of(tags, catalog)
   claim result.size == catalog.papers.size
     and every term, neighbors in result { are_neighbors(neighbors, catalog, term) }
@@ -109,7 +175,7 @@ fn neighbors_of(catalog: Catalog, tags: Digest, term: u32, edit marks: [u8]) -> 
   }
 
   prove every other, mark in marks {
-    mark == if catalog.have_met(term, other) { 255 } else { 0 }
+    mark == if catalog.are_tied(term, other) { 255 } else { 0 }
   }
 
   marks[term] = 0
@@ -171,7 +237,7 @@ fn sorted_beside(catalog: Catalog, tags: Digest, term: u32) -> List<u32> {
   claim lists_just(
     result,
     catalog.papers.size,
-    other => other != term and catalog.have_met(term, other),
+    other => other != term and catalog.are_tied(term, other),
   )
 
   var others = List<u32>(), visited: ProofOnly<List<u32>> = proof_only([])
@@ -187,7 +253,7 @@ fn sorted_beside(catalog: Catalog, tags: Digest, term: u32) -> List<u32> {
   others.dedup()
   prove ascends(others)
   prove every each: u32 {
-    others.has(each) == (each >= common_count and each != term and catalog.have_met(term, each))
+    others.has(each) == (each >= common_count and each != term and catalog.are_tied(term, each))
   }
 
   var commons = List<u32>()

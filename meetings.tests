@@ -1,18 +1,30 @@
 import random
-import ./tagging { Tagging }
+import ./papers { Paper }
+import ./samples { catalog_of, day, tagging_of }
 
-fn expect_plain_neighbors(papers: [List<Int>]) {
-  var tagging = Tagging()
-  for numbers in papers { tagging.add(numbers.map(number => "{number}")) }
-  catalog = Catalog(tagging)
+fn expect_plain_neighbors(terms_of: [List<Int>], notices: Set<Int> = Set()) {
+  date = day("1980-01-01")
+  papers = List.filled_by(terms_of.size, at => Paper {
+    id: "{at}",
+    date,
+    terms: terms_of[at].map(number => "{number}"),
+    retracts: if notices.has(at) { "missing" } else { "" },
+  })
 
+  catalog = catalog_of(papers)
+  met = Meetings(catalog, tagging_of(papers))
+  expect_met_on(papers.filter(each => each.retracts == ""), met.supported, catalog)
+  expect_met_on(papers.filter(each => each.retracts != ""), met.barred, catalog)
+}
+
+fn expect_met_on(papers: [Paper], lists: [Neighbors], catalog: Catalog) {
   var met = List.filled(catalog.term_count(), Set<u32>())
-  for numbers in papers {
-    terms = numbers.map(number => catalog.find("{number}") else panic("it was added"))
+  for each in papers {
+    terms = each.terms.map(name => catalog.find(name) else panic("it was added"))
     for term in terms { met[term].extend(terms) }
   }
 
-  for term, found in neighbors_of_all(catalog, Digest(tagging, catalog.term_of_slot)) {
+  for term, found in lists {
     expect found.list() == met[term].keys().filter(other => other != term).sorted()
   }
 }
@@ -23,6 +35,16 @@ test "common terms, other terms, and papers that don't fit in a cell" (seed: u64
   expect_plain_neighbors(List.filled_by(rng.below(80), _ => {
     List.filled_by(rng.below(40), _ => rng.below(term_count))
   }))
+}
+
+test "terms that meet on barred papers are listed apart" (seed: u64) {
+  var rng = random.new(seed)
+  term_count = 1 + rng.below(1500)
+  terms_of = List.filled_by(rng.below(80), _ => {
+    List.filled_by(rng.below(40), _ => rng.below(term_count))
+  })
+
+  expect_plain_neighbors(terms_of, Set.of(List.filled_by(rng.below(80), _ => rng.below(80))))
 }
 
 test "more terms than a cell can name" {

@@ -3,10 +3,16 @@
 import time { Date }
 import ./bridges { Bridge, Citation, Evidence, Focus, Options, Paper, Suggestion }
 
-pub type Model { papers: List<Paper>, cutoff: Date, focus: Focus }
+// `standing` has the papers that are neither retracted nor notices.
+pub type Model { papers: List<Paper>, standing: List<Paper>, cutoff: Date, focus: Focus }
 
 pub fn Model.new(papers: [Paper], cutoff: Date, focus: Focus = Focus {}) -> Model {
-  Model { papers: papers.filter(paper => paper.date <= cutoff), cutoff, focus }
+  past = papers.filter(paper => paper.date <= cutoff)
+  standing = past.filter(paper => {
+    paper.retracts.is_blank() and past.all(other => other.retracts != paper.id)
+  })
+
+  Model { papers: past, standing, cutoff, focus }
 }
 
 pub fn Model.terms(self) -> List<Text> {
@@ -68,7 +74,7 @@ fn best_of(all: [Suggestion], options: Options) -> List<Suggestion> {
 // This divides where the package multiplies. Rounding down can't change how the strength compares
 // with a whole number.
 fn Model.is_firm(self, one: Str, other: Str) -> Bool {
-  together = @count(one, other)
+  together = @side(one, other).size
   together >= @focus.min_papers
     and 100 * together * @papers.size / (@count(one, one) * @count(other, other))
       >= @focus.min_strength
@@ -101,8 +107,12 @@ fn Model.weight(self, term: Str) -> Int {
   (bits * 1000.0).ceil().to_int() else panic("the term has a paper")
 }
 
+fn Model.side(self, one: Str, other: Str) -> List<Paper> {
+  @standing.filter(paper => paper.terms.has(one) and paper.terms.has(other))
+}
+
 fn Model.evidence(self, one: Str, other: Str, options: Options) -> Evidence {
-  both = @papers.filter(paper => paper.terms.has(one) and paper.terms.has(other))
+  both = @side(one, other)
   in_order = both.sorted_by(paper => (paper.date, paper.id[..]))
   citations = in_order.first_items(options.max_citations).map(paper => {
     Citation { id: paper.id, title: paper.title, date: paper.date }

@@ -3,11 +3,12 @@
 import parallel
 import time { Date }
 import ./ascending { lists_highest, shared }
+import ./barred { Barred, Notices }
 import ./catalog { Catalog }
 import ./evidence { Evidence, Positive }
 import ./focus { Focus }
 import ./graph { Graph }
-import ./intake
+import ./intake { Borrowed }
 import ./literature {
   are_few_enough, are_flawless, are_made_at, Literature, count_together, has_both, have_met,
   is_allowed, is_bridge, is_cited, is_evidence, is_sound,
@@ -68,6 +69,7 @@ pub type Network {
 // Whether these are the papers that it was made from, and `all` has their citations.
 pub spec fn Network.is_of(self, papers: [Paper], all: [Citation]) -> Bool {
   @catalog.describes(papers.map(paper => paper.terms))
+    and @catalog.barred.are_of(papers)
     and all == papers.map(paper => paper.citation())
 }
 
@@ -80,12 +82,13 @@ pub spec fn Network.literature(self, papers: [Paper]) -> Literature {
   }
 }
 
-pub fn Network.new(cutoff: Date, take tagging: Tagging) -> Network {
+pub fn Network.new(cutoff: Date, take tagging: Tagging, take barred: Barred) -> Network {
   claim result.cutoff == cutoff
     and result.focus == Focus {}
     and result.catalog.describes((old tagging).all())
+    and identical(result.catalog.barred, old barred)
 
-  catalog = Catalog(tagging)
+  catalog = Catalog(tagging, barred)
   Network { cutoff, focus: Focus {}, graph: Graph(catalog, tagging), catalog: Frozen.of(catalog) }
 }
 
@@ -96,11 +99,13 @@ pub fn Network.of(past: [read Paper], cutoff: Date) -> Network fails BadPaper {
     result.cutoff == cutoff
       and result.focus == Focus {}
       and result.catalog.describes(past.map(paper => paper.terms))
+      and result.catalog.barred.are_of(past)
   }
 
   claim if are_few_enough(past) { succeeds == are_flawless(past) }
 
-  Network(cutoff, intake.tag(past, cutoff))
+  tagging = intake.tag(past, cutoff)
+  Network(cutoff, tagging, Barred(Notices.of(past), Borrowed { papers: past }))
 }
 
 pub fn Network.with_focus(take self, focus: Focus) -> Network {

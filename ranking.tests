@@ -35,7 +35,10 @@ fn plain_best(links: [Link], limit: Size) -> List<Link> {
 fn expect_plain_rankings(graph: Graph, limit: Size, min_bridges: Positive) {
   term_count = graph.neighbors.size
   plain = PlainGraph {
-    met: graph.met.map(each => each.list()),
+    met: List.filled_by(
+      term_count,
+      term => graph.met.supported[term].list() + graph.met.barred[term].list(),
+    ),
     neighbors: graph.neighbors.map(each => each.list()),
     is_wanted: graph.roles.map(role => role == :wanted),
     weights: graph.weights,

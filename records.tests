@@ -1,3 +1,4 @@
+import ./barred { Barred }
 import ./catalog { Catalog }
 import ./samples { day, notice, paper }
 
@@ -11,7 +12,7 @@ test "a paper is listed under each of its terms, once" {
   var records = one_paper()
   records.add(paper("p2", "1979-01-01", "cold blood cold"))
   records.add(paper("p3", "1979-01-01", ""))
-  catalog = Catalog(records.tagging)
+  catalog = Catalog(records.tagging, Barred(records.notices, records.shelf))
   expect ["blood", "cold", "oil"].map(name => catalog.find(name)) == [0, 1, 2]
   expect catalog.papers == [[0, 1], [1], [0]]
   expect records.tagging.tags == [0, 1, 2, 1, 2] and records.tagging.starts == [0, 2, 5, 5]

@@ -1,9 +1,11 @@
 // Papers for the other tests.
 import random
 import time { Date }
+import ./barred { Barred, Notices }
 import ./catalog { Catalog }
 import ./graph { Graph }
-import ./papers { Paper }
+import ./intake { Borrowed }
+import ./papers { Paper, dated }
 import ./tagging { Tagging }
 
 pub fn day(text: Str) -> Date { Date.parse(text) else panic("not a date: {text}") }
@@ -36,12 +38,33 @@ pub fn random_papers(seed: u64, max_papers: Int, max_terms: Int) -> List<Paper> 
   papers
 }
 
+// Makes notices of some of those papers. They keep their terms and dates, and each names any paper,
+// itself included, or one that's missing, misspelled or blank.
+pub fn with_notices(seed: u64, take papers: List<Paper>) -> List<Paper> {
+  var rng = random.new(seed ^ 0xff)
+  (rarity, count) = (2 + rng.below(12), papers.size)
+  for edit each in papers {
+    if rng.below(rarity) > 0 { continue }
+    number = rng.below(count + 2)
+    each.retracts = match rng.below(10) {
+      0 => " "
+      1 => "P{number}"
+      else => "p{number}"
+    }
+  }
+
+  papers
+}
+
 pub fn tagging_of(papers: [Paper]) -> Tagging {
   var tagging = Tagging()
   for each in papers { tagging.add(each.terms) }
   tagging
 }
 
-pub fn catalog_of(papers: [Paper]) -> Catalog { Catalog(tagging_of(papers)) }
+pub fn catalog_of(papers: [Paper]) -> Catalog {
+  all = dated(papers, _ => true)
+  Catalog(tagging_of(papers), Barred(Notices.of(all), Borrowed { papers: all }))
+}
 
 pub fn graph_of(papers: [Paper]) -> Graph { Graph(catalog_of(papers), tagging_of(papers)) }

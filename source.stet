@@ -195,7 +195,7 @@ fn Source.telling_bridges(self, graph: Graph, bar: Bar) -> ([u32], Size) {
 fn Source.may_pair(self, graph: Graph, term: u32, bar: Bar) -> Bool {
   graph.wants(term)
     and term != @term
-    and not graph.met[@term].has(term)
+    and not graph.met.has(@term, term)
     and could_clear(graph, term, bar)
 }
 

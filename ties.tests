@@ -5,7 +5,7 @@ import ./samples { catalog_of, day, graph_of, random_papers }
 
 fn expect_plain_ties(papers: [Paper], focus: Focus) {
   catalog = catalog_of(papers)
-  met = graph_of(papers).met
+  met = graph_of(papers).met.supported
   for term, found in firm(catalog, met, focus) {
     ours = catalog.papers[term]
     expected = met[term].list().filter(other => {

@@ -1,10 +1,5 @@
 part of graph
 
-spec fn have_met_in(met: [Neighbors], catalog: Catalog) -> Bool {
-  met.size == catalog.papers.size
-    and every term, each in met { meetings.are_neighbors(each, catalog, term) }
-}
-
 spec fn are_kept(
   neighbors: [Neighbors],
   met: [Neighbors],
@@ -24,17 +19,18 @@ spec fn are_kept(
 
 proof fn kept_are_lists(
   neighbors: [Neighbors],
-  met: [Neighbors],
+  met: Meetings,
   roles: [Role],
   catalog: Catalog,
   chosen: Focus,
 ) {
-  require have_met_in(met, catalog), are_kept(neighbors, met, roles, catalog, chosen)
+  require met.are_of(catalog), are_kept(neighbors, met.supported, roles, catalog, chosen)
   claim are_lists(met, neighbors, roles)
 
-  prove every term in 0..met.size {
-    every other in 0..met.size {
-      met[term].holds(other) == met[other].holds(term)
+  prove every term in 0..neighbors.size {
+    every other in 0..neighbors.size {
+      met.supported[term].holds(other) == met.supported[other].holds(term)
+        and met.hold(term, other) == met.hold(other, term)
         and ties.are_firm(catalog, chosen, term, other)
           == ties.are_firm(catalog, chosen, other, term)
     }

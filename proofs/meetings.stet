@@ -1,7 +1,7 @@
 part of meetings
 
-pub proof fn digest_is_right(catalog: Catalog, tags: Digest, tagging: Tagging) {
-  spec papers = digest.terms_by_paper(tagging, catalog.term_of_slot)
+proof fn digest_is_right(catalog: Catalog, tags: Digest, tagging: Tagging) {
+  spec papers = digest.supporting_terms(tagging, catalog.term_of_slot, catalog.barred)
 
   require catalog.inverts(tagging), tags.describes(papers), tags.commons.size == catalog.papers.size
 
@@ -10,16 +10,16 @@ pub proof fn digest_is_right(catalog: Catalog, tags: Digest, tagging: Tagging) {
   lists_agree(catalog, tagging)
   prove every term, list in catalog.papers {
     every other: u32 {
-      catalog.have_met(term, other) == any paper in list { papers[paper].has(other) }
+      catalog.are_tied(term, other) == any paper in list { papers[paper].has(other) }
     }
   }
 
   prove every term, list in catalog.papers {
     every other in 0..common_count {
-      catalog.have_met(term, other) == meet_in(papers, 0, papers.size, term, other)
+      catalog.are_tied(term, other) == meet_in(papers, 0, papers.size, term, other)
     }
   } by {
-    prove catalog.have_met(term, u32(other)) == any paper in list { papers[paper].has(u32(other)) }
+    prove catalog.are_tied(term, u32(other)) == any paper in list { papers[paper].has(u32(other)) }
   }
 }
 
