@@ -7,7 +7,7 @@ pub type Percentage = Int where it >= 0
 
 // The lists may repeat a term, or have terms that no indexed paper has.
 pub data Focus {
-  // How many papers each side of a bridge must have.
+  // How many papers each side of a bridge must have, leaving out retracted ones and notices.
   min_papers: PaperCount = 1,
 
   // How common each side must be, where 100 is as common as chance.

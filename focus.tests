@@ -2,7 +2,7 @@ import random
 import ./bridges { Evidence, Index, Options, Replay, Suggestion }
 import ./model { Model }
 import ./papers { Paper }
-import ./samples { day, paper, random_papers }
+import ./samples { any_focus, day, paper, random_papers }
 
 // k weighs 4427, m and n 2619, and h 69.
 fn forty_two() -> List<Paper> {
@@ -129,19 +129,6 @@ test "every kind of replay keeps to a focus, and one paper still confirms a pair
   var trial = Replay(each(index, in_1985()), index.suggest("x") + index.suggest_pairs())
   for each in later { trial.observe(each) }
   expect trial.outcomes == for_x.outcomes + for_pairs.outcomes
-}
-
-// Its lists have repeats, and terms that no paper has.
-fn any_focus(seed: u64, max_terms: Int) -> Focus {
-  var rng = random.new(~seed)
-  wanted = List.filled_by(rng.below(2 * max_terms), _ => "t{rng.below(max_terms)}")
-  ignored = List.filled_by(rng.below(4), _ => "t{rng.below(max_terms)}")
-  Focus {
-    min_papers: 1 + rng.below(1 + rng.below(4)),
-    min_strength: 25 * rng.below(1 + rng.below(10)),
-    ignored,
-    wanted: if rng.below(2) == 0 { none } else { wanted },
-  }
 }
 
 type Small = Size where 1 <= it <= 4

@@ -1,8 +1,8 @@
 import random
 import time { Date }
-import ./bridges { Builder, Evidence, Index, Options, Paper, Replay, Suggestion }
+import ./bridges { Builder, Focus, Index, Options, Paper, Replay, Suggestion }
 import ./model { Model }
-import ./samples { day, notice, paper, random_papers, with_notices }
+import ./samples { any_focus, day, notice, paper, random_papers, with_notices }
 
 const cutoff = Date { year: 1985, month: 12, day: 31 }
 const one_is_enough = Options { min_bridges: 1 }
@@ -80,6 +80,20 @@ test "a notice may come before its paper, be dated before it, or have its terms"
   expect about_x(seven_and([Paper { ..r1("p6"), terms: ["x", "k"] }])) == only_y
 }
 
+test "a retracted paper doesn't count toward the least papers" {
+  expect about_x(seven_and([r1("p1")]).with_focus(Focus { min_papers: 2 }), one_is_enough)
+    .is_empty()
+  expect about_x(seven_and([r1("p99")]).with_focus(Focus { min_papers: 2 }), one_is_enough)
+    == ["y 848 via m"]
+}
+
+test "a strength loses a retracted paper from its side, but not from its terms or its total" {
+  index = seven_and([r1("p1")])
+  expect about_x(index.with_focus(Focus { min_strength: 40 }), one_is_enough) == z_and_y
+  expect about_x(index.with_focus(Focus { min_strength: 41 }), one_is_enough)
+    == ["z 2170 via k", "y 1585 via n"]
+}
+
 test "retracting a notice, or its paper again, undoes nothing" {
   expect about_x(seven_and([r1("p6"), notice("r2", "1985-06-01", each("r1", "p6"))]))
     == ["y 2737 via n m"]
@@ -129,9 +143,10 @@ type Small = Size where 1 <= it <= 3
 test "every answer is the model's" (seed: u64, limit: Small, min_bridges: Small) {
   papers = with_notices(seed, random_papers(seed, 70, 12))
   options = Options { max_suggestions: limit, min_bridges, max_bridges: 2, max_citations: 2 }
-  index = Index.of(papers, cutoff)
-  plain = Model(papers, cutoff)
-  expect index == one_at_a_time(papers) and index.terms() == plain.terms()
+  focus = each(Focus {}, any_focus(seed, 12))
+  index = Index.of(papers, cutoff).with_focus(focus)
+  plain = Model(papers, cutoff, focus)
+  expect index.with_focus(Focus {}) == one_at_a_time(papers) and index.terms() == plain.terms()
   expect index.suggest_pairs(options) == plain.suggest_pairs(options)
   for first in index.terms() {
     expect index.suggest(first, options) == plain.suggest(first, options)
@@ -147,11 +162,12 @@ test "neither the order of arrival nor later notices change a suggestion" (seed:
   var earlier = papers.filter(each => each.date <= cutoff), rng = random.new(seed)
   rng.shuffle(edit earlier)
 
-  alone = one_at_a_time(earlier)
-  var replayed = bridges.replay_pairs(papers, 1985, one_is_enough).outcomes
+  focus = each(Focus {}, any_focus(seed, 20))
+  alone = one_at_a_time(earlier).with_focus(focus)
+  var replayed = bridges.replay_pairs(papers, 1985, one_is_enough, focus).outcomes
   var expected = alone.suggest_pairs(one_is_enough)
   for term in alone.terms() {
-    replayed += bridges.replay_term(papers, 1985, term, one_is_enough).outcomes
+    replayed += bridges.replay_term(papers, 1985, term, one_is_enough, focus).outcomes
     expected += alone.suggest(term, one_is_enough)
   }
 

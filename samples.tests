@@ -3,6 +3,7 @@ import random
 import time { Date }
 import ./barred { Barred, Notices }
 import ./catalog { Catalog }
+import ./focus { Focus }
 import ./graph { Graph }
 import ./intake { Borrowed }
 import ./papers { Paper, dated }
@@ -54,6 +55,19 @@ pub fn with_notices(seed: u64, take papers: List<Paper>) -> List<Paper> {
   }
 
   papers
+}
+
+// Its lists have repeats, and terms that no paper has.
+pub fn any_focus(seed: u64, max_terms: Int) -> Focus {
+  var rng = random.new(~seed)
+  wanted = List.filled_by(rng.below(2 * max_terms), _ => "t{rng.below(max_terms)}")
+  ignored = List.filled_by(rng.below(4), _ => "t{rng.below(max_terms)}")
+  Focus {
+    min_papers: 1 + rng.below(1 + rng.below(4)),
+    min_strength: 25 * rng.below(1 + rng.below(10)),
+    ignored,
+    wanted: if rng.below(2) == 0 { none } else { wanted },
+  }
 }
 
 pub fn tagging_of(papers: [Paper]) -> Tagging {

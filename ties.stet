@@ -4,6 +4,7 @@
 // its neighbors. So a focus that needs those counts makes them again from the catalog.
 import parallel
 import ./ascending { ascends, is_in, lists_just, shared }
+import ./barred { Barred }
 import ./catalog { Catalog }
 import ./focus { Focus, Role, is_enough, is_firm }
 import ./meetings
@@ -17,14 +18,14 @@ const smallest_batch = 1 << 14
 // How many papers ahead to ask for memory, since a term's papers are scattered.
 const lookahead = 16
 
-// Whether the papers that two terms share are enough for the focus.
+// Whether the papers that support two terms' tie are enough for the focus.
 pub spec fn are_firm(catalog: Catalog, focus: Focus, term: Int, other: Int) -> Bool {
   opaque
   0 <= term < catalog.papers.size
     and 0 <= other < catalog.papers.size
     and is_enough(
       focus,
-      shared(catalog.papers[term], catalog.papers[other]).size,
+      catalog.support(term, other).size,
       catalog.papers[term].size,
       catalog.papers[other].size,
       catalog.paper_count,
@@ -120,7 +121,7 @@ fn firm_among(
     counts[other] = 0
   }
 
-  count_terms(papers, terms_of, edit counts)
+  count_terms(papers, catalog.barred, terms_of, edit counts)
   prove every other in others {
     is_enough(focus, counts[other], papers.size, catalog.papers[other].size, catalog.paper_count)
       == are_firm(catalog, focus, term, other)
@@ -136,16 +137,16 @@ fn firm_among(
   Neighbors.of(copy others, counts.size)
 }
 
-fn count_terms(papers: [u32], terms_of: [List<u32>], edit counts: [Int]) {
+fn count_terms(papers: [u32], barred: Barred, terms_of: [List<u32>], edit counts: [Int]) {
   proved require every terms in terms_of { ascends(terms) }
   claim every term, count in counts {
-    count == (old counts)[term] + times_among(papers, terms_of, term)
+    count == (old counts)[term] + times_among(papers, barred, terms_of, term)
   }
 
   for at, paper in papers {
     if papers.get(at + 2 * lookahead) is some(ahead) { terms_of.prefetch(ahead) }
     if papers.get(at + lookahead) is some(ahead) { terms_of[ahead].prefetch(0) }
-    count_each(terms_of[paper], edit counts)
+    if not barred.has(paper) { count_each(terms_of[paper], edit counts) }
   }
 }
 

@@ -1,7 +1,7 @@
 import random
 import ./merge
 import ./papers { Paper }
-import ./samples { catalog_of, day, graph_of, random_papers }
+import ./samples { catalog_of, day, graph_of, random_papers, with_notices }
 
 fn expect_plain_ties(papers: [Paper], focus: Focus) {
   catalog = catalog_of(papers)
@@ -10,7 +10,7 @@ fn expect_plain_ties(papers: [Paper], focus: Focus) {
     ours = catalog.papers[term]
     expected = met[term].list().filter(other => {
       theirs = catalog.papers[other]
-      together = merge.common(ours, theirs).size
+      together = merge.common(ours, theirs).count(paper => not catalog.barred.has(paper))
       together >= focus.min_papers
         and 100 * together * papers.size >= focus.min_strength * ours.size * theirs.size
     })
@@ -21,6 +21,13 @@ fn expect_plain_ties(papers: [Paper], focus: Focus) {
 
 test "firm ties are those that a plain merge finds" (seed: u64, min_papers: u8, min_strength: u8) {
   expect_plain_ties(random_papers(seed, 400, 60), Focus {
+    min_papers: 1 + min_papers % 3,
+    min_strength,
+  })
+}
+
+test "barred papers don't make a tie firm" (seed: u64, min_papers: u8, min_strength: u8) {
+  expect_plain_ties(with_notices(seed, random_papers(seed, 400, 60)), Focus {
     min_papers: 1 + min_papers % 3,
     min_strength,
   })

@@ -24,17 +24,19 @@ spec fn are_terms_of(terms_of: [List<u32>], catalog: Catalog) -> Bool {
   }
 }
 
-// How many of the papers have the term.
-spec fn times_among(papers: [u32], terms_of: [List<u32>], term: Int) -> Int {
-  papers.count(paper => paper < terms_of.size and is_in(terms_of[paper], term))
+// How many of the papers have the term, and aren't barred.
+spec fn times_among(papers: [u32], barred: Barred, terms_of: [List<u32>], term: Int) -> Int {
+  papers.count(
+    paper => not barred.holds(paper) and paper < terms_of.size and is_in(terms_of[paper], term)
+  )
 }
 
 proof fn counts_are_shared(catalog: Catalog, terms_of: [List<u32>], term: Int, other: Int) {
   require are_terms_of(terms_of, catalog),
     0 <= term < catalog.papers.size,
     0 <= other < catalog.papers.size
-  claim times_among(catalog.papers[term], terms_of, other)
-    == shared(catalog.papers[term], catalog.papers[other]).size
+  claim times_among(catalog.papers[term], catalog.barred, terms_of, other)
+    == catalog.support(term, other).size
 
   prove every paper in catalog.papers[term] {
     paper < terms_of.size and is_in(terms_of[paper], other) == catalog.papers[other].has(paper)
