@@ -1,5 +1,6 @@
 // Times a whole study of a literature like MEDLINE, through the package's public calls. Each line
-// ends with a checksum of the answers, so that two builds can be compared.
+// ends with a checksum of the answers, so that two builds can be compared. Its arguments are the
+// numbers of papers and of notices.
 import fnv
 import time { Date }
 import ../bridges { Focus, Index, Options, Paper, Replay, Suggestion }
@@ -9,9 +10,11 @@ const asked_terms = 1000
 
 fn main() {
   paper_count = Size.of(Env.args().first()?.to_int() else 3_000_000) else 0
+  notice_count = Size.of(Env.args().get(1)?.to_int() else 0) else 0
   start = Clock.monotonic()
-  papers = medline.literature(paper_count)
-  report(Clock.monotonic() - start, "made {paper_count} papers")
+  var papers = medline.literature(paper_count)
+  papers.append(medline.notices(papers, notice_count))
+  report(Clock.monotonic() - start, "made {paper_count} papers and {notice_count} notices")
   report(study(papers), "in the package")
 }
 

@@ -35,6 +35,14 @@ pub fn literature(paper_count: Size) -> List<Paper> {
   })
 }
 
+// Notices for papers from all through the list. Each has its paper's terms and date.
+pub fn notices(papers: [Paper], count: Size) -> List<Paper> {
+  List.filled_by(count, number => {
+    paper = papers[number * papers.size / count]
+    Paper { ..paper, id: "R{number}", retracts: paper.id }
+  })
+}
+
 // Each year has more papers than the last.
 fn any_date(edit rng: random.Rng) -> Date {
   year = 1960 + max(rng.below(60), rng.below(60) * rng.below(2))

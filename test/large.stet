@@ -32,6 +32,69 @@ fn main() {
   check_replays_on_all_cores(index, found)
   check_whole_list(index, terms[3000])
   check_focus(index)
+  check_retractions(found)
+}
+
+// Retracts the papers that these suggestions cite and thousands more, and checks what's left.
+fn check_retractions(before: [Suggestion]) {
+  var papers = List.filled_by(paper_count, number => synthetic.paper(number, term_count))
+  var retracted = Set.of(papers.chunks(300).map(chunk => chunk[0].id))
+  for bridge in before.flat_map(pair => pair.bridges) {
+    cited = bridge.with_first.citations + bridge.with_second.citations
+    retracted.extend(cited.map(citation => citation.id))
+  }
+
+  notices = papers
+    .filter(paper => retracted.has(paper.id))
+    .map(paper => { Paper { ..paper, id: "R{paper.id}", retracts: paper.id } })
+
+  var builder = Builder(cutoff)
+  for paper in notices { builder.add(paper) }
+  for paper in papers { builder.add(paper) }
+  index = builder.finish()
+
+  var found = index.suggest_pairs()
+  papers.append(notices)
+  replayed = bridges.replay_pairs(papers, cutoff.year).outcomes.map(outcome => outcome.suggestion)
+  check(found == replayed, "notices that come first have the effect of those that come last")
+
+  for pair in before.last_items(60).chunks(20).map(chunk => chunk[0]) {
+    found.append(index.suggest(pair.first))
+  }
+
+  check(found.size == 80, "there are still suggestions")
+
+  // For each suggested term, the terms that it has met, and how many standing papers each has.
+  var standing = Map<Text, Map<Text, Int>>()
+  for pair in found {
+    standing[pair.first] = Map()
+    standing[pair.second] = Map()
+  }
+
+  for paper in papers {
+    if paper.date > cutoff { continue }
+    stands = paper.retracts == "" and not retracted.has(paper.id)
+    tags = Set.of(paper.terms)
+    for term in tags {
+      if edit standing.get(term) is some(counts) {
+        for other in tags { counts.get_or_insert(other, 0) += Int(stands) }
+      }
+    }
+  }
+
+  for pair in found {
+    (ours, theirs) = (standing[pair.first], standing[pair.second])
+    check(not ours.has(pair.second), "{pair.first} hasn't met {pair.second}")
+    left = ours.count((term, count) => count > 0 and (theirs.get(term) else 0) > 0)
+    check(pair.bridge_count == left, "{pair.first} and {pair.second} have {left} bridges")
+    for bridge in pair.bridges {
+      for (side, end) in [(bridge.with_first, pair.first), (bridge.with_second, pair.second)] {
+        check(side.paper_count == standing[end][bridge.term], "{bridge.term} counts what stands")
+        check(not side.citations.any(cited => retracted.has(cited.id)), "no retraction is cited")
+        check_citations(side, end, bridge.term)
+      }
+    }
+  }
 }
 
 // Works out some terms' ties from the papers, and compares their suggestions under a focus.
