@@ -52,10 +52,23 @@ pub spec fn is_barred(id: Text, papers: [Paper]) -> Bool {
   any notice in papers { bars(notice, id) }
 }
 
+// Whether one of the papers can stand on the side of a bridge between two terms.
+pub spec fn supports(paper: Paper, papers: [Paper], one: Text, other: Text) -> Bool {
+  has_both(paper, one, other) and not is_barred(paper.id, papers)
+}
+
+pub spec fn is_supported(papers: [Paper], one: Text, other: Text) -> Bool {
+  any paper in papers { supports(paper, papers, one, other) }
+}
+
+pub spec fn count_support(papers: [Paper], one: Text, other: Text) -> Int {
+  papers.count(paper => supports(paper, papers, one, other))
+}
+
 // Whether two terms have the focus's least papers and least strength. A claim's sums are exact.
 pub spec fn is_firm(papers: [Paper], one: Text, other: Text, focus: Focus) -> Bool {
   opaque
-  together = count_together(papers, one, other)
+  together = count_support(papers, one, other)
   together >= focus.min_papers
     and 100 * together * papers.size
       >= focus.min_strength * count_together(papers, one, one)
@@ -75,8 +88,8 @@ pub spec fn is_bridge(
 ) -> Bool {
   term != first
     and term != second
-    and have_met(papers, first, term)
-    and have_met(papers, second, term)
+    and is_supported(papers, first, term)
+    and is_supported(papers, second, term)
     and not focus.ignored.has(term)
     and is_firm(papers, first, term, focus)
     and is_firm(papers, second, term, focus)
@@ -92,8 +105,8 @@ pub spec fn repeat_an_id(papers: [Paper]) -> Bool {
   }
 }
 
-// Whether this counts the papers that have both terms, and cites the earliest of them in order,
-// once each.
+// Whether this counts the papers that support two terms' side, and cites the earliest of them in
+// order, once each.
 pub spec fn is_evidence(
   side: Evidence,
   papers: [Paper],
@@ -102,10 +115,12 @@ pub spec fn is_evidence(
   limit: Size,
 ) -> Bool {
   opaque
-  side.paper_count == count_together(papers, one, other)
+  side.paper_count == count_support(papers, one, other)
     and side.citations.size == min(limit, side.paper_count) >= 1
     and (every citation in side.citations {
-      any paper in papers { has_both(paper, one, other) and cites(citation, paper) }
+      any paper in papers {
+        supports(paper, papers, one, other) and cites(citation, paper)
+      }
     })
     and (every later, citation in side.citations {
       every at in 0..later {
@@ -114,7 +129,7 @@ pub spec fn is_evidence(
       }
     })
     and every paper in papers {
-      if has_both(paper, one, other) and not side.citations.has(paper.citation()) {
+      if supports(paper, papers, one, other) and not side.citations.has(paper.citation()) {
         every citation in side.citations { not comes_before(paper.citation(), citation) }
       }
     }

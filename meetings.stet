@@ -73,15 +73,28 @@ fn on_barred(catalog: Catalog, tagging: Tagging, term: u32) -> Neighbors {
 
   if catalog.barred.is_empty() { return :sparse([]) }
 
+  spec terms_of = digest.terms_by_paper(tagging, catalog.term_of_slot)
+  proof lists_agree(catalog, tagging)
+  papers = catalog.papers[term]
   var others = List<u32>()
-  for paper in catalog.papers[term] {
+  for done, paper in papers {
+    invariant every other: u32 {
+      others.has(other)
+        == any each in papers[..done] { catalog.barred.holds(each) and terms_of[each].has(other) }
+    }
+
     if not catalog.barred.has(paper) { continue }
     slots = tagging.tags[tagging.starts[paper]..tagging.starts[Int(paper) + 1]]
-    others.append(slots.map(slot => catalog.term_of_slot[slot]))
+    terms = slots.map(slot => catalog.term_of_slot[slot])
+    prove terms == terms_of[paper]
+    others.append(terms)
   }
 
+  prove every other: u32 { others.has(other) == catalog.share_barred(term, other) }
   numbers.sort_u32s(edit others)
   others.dedup()
+  prove ascends(others)
+  prove every other: u32 { others.has(other) == catalog.share_barred(term, other) }
   Neighbors.of(others.filter(other => other != term), catalog.term_count())
 }
 

@@ -10,8 +10,8 @@ import ./focus { Focus }
 import ./graph { Graph }
 import ./intake { Borrowed }
 import ./literature {
-  are_few_enough, are_flawless, are_made_at, Literature, count_together, has_both, have_met,
-  is_allowed, is_bridge, is_cited, is_evidence, is_sound,
+  are_few_enough, are_flawless, are_made_at, Literature, count_support, count_together, has_both,
+  have_met, is_allowed, is_bridge, is_cited, is_evidence, is_sound, is_supported, supports,
 }
 import ./papers { Citation, Citations, Paper }
 import ./ranking { Query, is_ranking }

@@ -1,7 +1,12 @@
 // Rules that compare two calls of the package. Nothing here runs.
 import time { Date, Year }
-import ./bridges { BadPaper, Focus, Index, Options, Paper, Replay, Suggestion, UnknownTerm }
-import ./literature { as_of, have_met, is_allowed, is_bridge, is_firm, is_new }
+import ./bridges {
+  BadPaper, Evidence, Focus, Index, Options, Paper, Replay, Suggestion, UnknownTerm,
+}
+import ./literature {
+  as_of, count_support, count_together, have_met, is_allowed, is_barred, is_bridge, is_evidence,
+  is_firm, is_new, is_supported, supports,
+}
 
 // Whether two lists differ only in papers that are dated after the cutoff.
 spec fn have_same_past(ours: [Paper], theirs: [Paper], cutoff: Date) -> Bool {
@@ -47,7 +52,7 @@ pub proof fn later_papers_change_no_replay_of_pairs(
   }
 }
 
-// So where an index has no focus, the claims are about every term and every shared paper.
+// So where an index has no focus, the claims are about every term and every supported side.
 pub proof fn the_default_focus_drops_nothing(
   papers: [Paper],
   term: Text,
@@ -58,8 +63,79 @@ pub proof fn the_default_focus_drops_nothing(
   claim is_bridge(papers, term, first, second, Focus {})
     == (term != first
       and term != second
-      and have_met(papers, first, term)
-      and have_met(papers, second, term))
+      and is_supported(papers, first, term)
+      and is_supported(papers, second, term))
+}
+
+// And where there are no notices, every paper that has both terms supports their side.
+pub proof fn only_notices_drop_papers(papers: [Paper], one: Text, other: Text) {
+  require every paper in papers { paper.retracts.is_blank() }
+  claim is_supported(papers, one, other) == have_met(papers, one, other)
+  claim count_support(papers, one, other) == count_together(papers, one, other)
+}
+
+// Every side of a listed bridge is claimed to be evidence. This is the harm that it rules out.
+pub proof fn no_side_rests_on_a_retraction(
+  side: Evidence,
+  papers: [Paper],
+  one: Text,
+  other: Text,
+  limit: Size,
+  notice: Paper,
+) {
+  require is_evidence(side, papers, one, other, limit)
+  require papers.has(notice), not notice.retracts.is_blank()
+  claim every citation in side.citations {
+    citation.id != notice.id and citation.id != notice.retracts
+  }
+
+  claim side.paper_count <= papers.count(paper => {
+    paper.terms.has(one)
+      and paper.terms.has(other)
+      and paper.retracts.is_blank()
+      and paper.id != notice.retracts
+  })
+}
+
+// So it makes no difference to a bridge whether a notice arrives before or after its paper.
+pub proof fn order_changes_no_bridge(
+  ours: [Paper],
+  theirs: [Paper],
+  term: Text,
+  first: Text,
+  second: Text,
+  focus: Focus,
+) {
+  require is_permutation(ours, theirs)
+  claim is_bridge(ours, term, first, second, focus) == is_bridge(theirs, term, first, second, focus)
+  claim count_support(ours, first, term) == count_support(theirs, first, term)
+
+  order_changes_no_side(ours, theirs, first, term, focus)
+  order_changes_no_side(ours, theirs, second, term, focus)
+}
+
+proof fn order_changes_no_side(
+  ours: [Paper],
+  theirs: [Paper],
+  one: Text,
+  other: Text,
+  focus: Focus,
+) {
+  require is_permutation(ours, theirs)
+  claim count_support(ours, one, other) == count_support(theirs, one, other)
+  claim is_supported(ours, one, other) == is_supported(theirs, one, other)
+  claim is_firm(ours, one, other, focus) == is_firm(theirs, one, other, focus)
+
+  prove every paper: Paper { ours.has(paper) == theirs.has(paper) }
+  prove every id: Text { is_barred(id, ours) == is_barred(id, theirs) }
+
+  permutation_sum(ours, theirs, paper => Int(supports(paper, ours, one, other)))
+  prove count_support(ours, one, other) == theirs.count(paper => supports(paper, ours, one, other))
+  prove count_support(ours, one, other) == count_support(theirs, one, other)
+  prove count_together(ours, one, one) == count_together(theirs, one, one)
+  prove count_together(ours, other, other) == count_together(theirs, other, other)
+  unfold is_firm(ours, one, other, focus)
+  unfold is_firm(theirs, one, other, focus)
 }
 
 // Later papers aren't checked, so this has to hold even if their ids are blank or repeated.

@@ -31,6 +31,33 @@ pub proof fn lists_are_true(
   list_is_counted(both, papers, one, two)
 }
 
+// Those of them that aren't barred are the ones that support the terms' side of a bridge.
+proof fn support_is_true(
+  network: Network,
+  papers: [Paper],
+  all: [Citation],
+  term: u32,
+  other: u32,
+) {
+  spec names = network.catalog.names()
+
+  require network.is_of(papers, all), term < names.size, other < names.size
+
+  spec one = names[term]
+  spec two = names[other]
+  spec support = network.catalog.support(term, other)
+  claim ascending.lists_just(
+    support,
+    papers.size,
+    at => 0 <= at < papers.size and supports(papers[at], papers, one, two),
+  )
+  claim support.size == count_support(papers, one, two)
+  claim network.catalog.are_tied(term, other) == is_supported(papers, one, two)
+
+  lists_are_true(network, papers, all, term, other)
+  support_is_counted(support, papers, one, two)
+}
+
 proof fn sizes_are_true(network: Network, papers: [Paper], all: [Citation], term: u32) {
   spec names = network.catalog.names()
 
@@ -49,7 +76,7 @@ proof fn ties_are_true(network: Network, papers: [Paper], all: [Citation], term:
   claim ties.are_firm(network.catalog, network.focus, term, other)
     == literature.is_firm(papers, names[term], names[other], network.focus)
 
-  lists_are_true(network, papers, all, term, other)
+  support_is_true(network, papers, all, term, other)
 
   // The strength needs the papers of both terms.
   sizes_are_true(network, papers, all, term)
@@ -66,11 +93,13 @@ proof fn edges_are_true(network: Network, papers: [Paper], all: [Citation], term
       and network.graph.have_met(term, other)
         == (other != term and have_met(papers, names[term], name))
       and network.graph.are_joined(term, other)
-        == (network.graph.have_met(term, other)
+        == (other != term
+          and is_supported(papers, names[term], name)
           and not network.focus.ignored.has(name)
           and literature.is_firm(papers, names[term], name, network.focus))
   } by {
     lists_are_true(network, papers, all, term, u32(other))
+    support_is_true(network, papers, all, term, u32(other))
     ties_are_true(network, papers, all, term, u32(other))
     catalog.names_differ(network.catalog, term, other)
   }
@@ -144,14 +173,14 @@ proof fn side_is_true(
   require network.is_of(papers, all),
     term < names.size,
     other < names.size,
-    side.is_from(network.papers_of(term, other), all, limit)
+    side.is_from(network.catalog.support(term, other), all, limit)
 
   claim is_evidence(side, papers, names[term], names[other], limit)
 
-  lists_are_true(network, papers, all, term, other)
+  support_is_true(network, papers, all, term, other)
   evidence.evidence_is_true(
     side,
-    network.papers_of(term, other),
+    network.catalog.support(term, other),
     papers,
     all,
     names[term],
@@ -361,5 +390,21 @@ proof fn list_is_counted(both: [u32], papers: [Paper], one: Text, two: Text) {
     papers.size,
     _ => 1,
     at => Int(0 <= at < papers.size and has_both(papers[at], one, two)),
+  )
+}
+
+proof fn support_is_counted(support: [u32], papers: [Paper], one: Text, two: Text) {
+  require ascending.lists_just(
+    support,
+    papers.size,
+    at => 0 <= at < papers.size and supports(papers[at], papers, one, two),
+  )
+  claim support.size == count_support(papers, one, two)
+
+  ascending.sum_over_range(
+    support,
+    papers.size,
+    _ => 1,
+    at => Int(0 <= at < papers.size and supports(papers[at], papers, one, two)),
   )
 }

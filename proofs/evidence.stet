@@ -95,11 +95,11 @@ pub proof fn evidence_is_true(
   limit: Size,
 ) {
   require side.is_from(both, all, limit), all == supplied.map(paper => paper.citation())
-  require both.size == literature.count_together(supplied, one, other)
+  require both.size == literature.count_support(supplied, one, other)
   require ascending.lists_just(
     both,
     supplied.size,
-    at => 0 <= at < supplied.size and literature.has_both(supplied[at], one, other),
+    at => 0 <= at < supplied.size and literature.supports(supplied[at], supplied, one, other),
   )
   claim literature.is_evidence(side, supplied, one, other, limit)
 
@@ -110,12 +110,13 @@ pub proof fn evidence_is_true(
   } by {
     prove every at, citation in side.citations {
       both.has(cited[at])
-        and literature.has_both(supplied[cited[at]], one, other)
+        and literature.supports(supplied[cited[at]], supplied, one, other)
         and literature.cites(citation, supplied[cited[at]])
     }
 
     prove every at, paper in supplied {
-      if literature.has_both(paper, one, other) and not side.citations.has(paper.citation()) {
+      if literature.supports(paper, supplied, one, other)
+          and not side.citations.has(paper.citation()) {
         every k, citation in side.citations { not comes_before(all[at], citation) }
       }
     } by {

@@ -8,10 +8,6 @@ spec fn Network.is_named(self, term: u32, name: Str) -> Bool {
   term < @catalog.papers.size and @catalog.names()[term] == name
 }
 
-spec fn Network.papers_of(self, term: u32, other: u32) -> List<u32> {
-  shared(@catalog.papers.get(term) else [], @catalog.papers.get(other) else [])
-}
-
 spec fn Network.are_rarest(self, terms: [u32], first: u32, second: u32, options: Options) -> Bool {
   lists_highest(terms, options.max_bridges, 1 << 32, term => @graph.is_bridge(term, first, second))
 }
@@ -29,8 +25,12 @@ spec fn Network.name(
   bridges.size == terms.size and every at, bridge in bridges {
     @is_named(terms[at], bridge.term)
       and bridge.weight == @graph.weight(terms[at])
-      and bridge.with_first.is_from(@papers_of(first, terms[at]), all, options.max_citations)
-      and bridge.with_second.is_from(@papers_of(second, terms[at]), all, options.max_citations)
+      and bridge.with_first.is_from(@catalog.support(first, terms[at]), all, options.max_citations)
+      and bridge.with_second.is_from(
+        @catalog.support(second, terms[at]),
+        all,
+        options.max_citations,
+      )
   }
 }
 
@@ -70,14 +70,14 @@ proof fn only_one_naming(
     evidence.only_one_evidence(
       ours[at].with_first,
       theirs[at].with_first,
-      network.papers_of(first, term),
+      network.catalog.support(first, term),
       all,
       options.max_citations,
     )
     evidence.only_one_evidence(
       ours[at].with_second,
       theirs[at].with_second,
-      network.papers_of(second, term),
+      network.catalog.support(second, term),
       all,
       options.max_citations,
     )
