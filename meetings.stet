@@ -85,9 +85,7 @@ fn on_barred(catalog: Catalog, tagging: Tagging, term: u32) -> Neighbors {
 
     if not catalog.barred.has(paper) { continue }
     slots = tagging.tags[tagging.starts[paper]..tagging.starts[Int(paper) + 1]]
-    terms = slots.map(slot => catalog.term_of_slot[slot])
-    prove terms == terms_of[paper]
-    others.append(terms)
+    others.append(slots.map(slot => catalog.term_of_slot[slot]))
   }
 
   prove every other: u32 { others.has(other) == catalog.share_barred(term, other) }

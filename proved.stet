@@ -5,7 +5,7 @@ import ./bridges {
 }
 import ./literature {
   as_of, count_support, count_together, have_met, is_allowed, is_barred, is_bridge, is_evidence,
-  is_firm, is_new, is_supported, supports,
+  is_firm, is_new, is_supported,
 }
 
 // Whether two lists differ only in papers that are dated after the cutoff.
@@ -126,14 +126,11 @@ proof fn order_changes_no_side(
   claim is_supported(ours, one, other) == is_supported(theirs, one, other)
   claim is_firm(ours, one, other, focus) == is_firm(theirs, one, other, focus)
 
-  prove every paper: Paper { ours.has(paper) == theirs.has(paper) }
   prove every id: Text { is_barred(id, ours) == is_barred(id, theirs) }
-
-  permutation_sum(ours, theirs, paper => Int(supports(paper, ours, one, other)))
-  prove count_support(ours, one, other) == theirs.count(paper => supports(paper, ours, one, other))
   prove count_support(ours, one, other) == count_support(theirs, one, other)
   prove count_together(ours, one, one) == count_together(theirs, one, one)
   prove count_together(ours, other, other) == count_together(theirs, other, other)
+
   unfold is_firm(ours, one, other, focus)
   unfold is_firm(theirs, one, other, focus)
 }
