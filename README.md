@@ -50,7 +50,7 @@ demo/main.stet is a longer example, which reads its papers from CSV. Build and r
 | `index.suggest_pairs(options)` | Ranks all the pairs that never shared a paper. |
 | `index.bridges_between(a, b, options)` | Lists the bridges between any two terms. |
 | `index.with_focus(focus)` | Returns an index of the same papers, on which those three calls keep to a [focus](#focus-a-search). |
-| `index.papers_together(a, b)` | Counts the papers that have both terms. |
+| `index.papers_together(a, b)` | Counts the papers that have both terms, even [retracted](#pass-on-retractions) ones. |
 | `index.terms()`, `paper_count()`, `cutoff()` | Say what was indexed. |
 | `replay_term(papers, year, term, options, focus)`, `replay_pairs(papers, year, options, focus)` | Suggest from the papers up to the end of a year, and find the first later paper that has each pair. |
 | `Replay(index, suggestions)`, `observe(paper)` | Looks for those later papers one at a time. The answers are in `outcomes`. You may drop, reorder or combine suggestions first. Each carries its `cutoff`, and the first that differs from the index's is refused with `WrongCutoff`, which gives both dates. |
@@ -79,7 +79,7 @@ fn study(index: Index, papers: [Paper], drugs: List<Text>) {
 | Setting | Default | What it does |
 |-|-|-|
 | `min_papers` | 1 | Each side of a bridge needs this many papers. |
-| `min_strength` | 0 | Each side must be this common, as a percentage of chance: 100 × the papers with both terms × all papers ≥ `min_strength` × the papers with one × the papers with the other. |
+| `min_strength` | 0 | Each side must be this common, as a percentage of chance: 100 × the side's papers × all papers ≥ `min_strength` × the papers with one × the papers with the other. |
 | `ignored` | `[]` | These terms are never a bridge and never suggested, even if they're wanted too. |
 | `wanted` | `none` | Given a list, only its terms are suggested, so an empty one gives nothing. In `suggest_pairs` both terms must be on it. A bridge needn't be, so `bridges_between` takes no notice of it. |
 
@@ -89,8 +89,28 @@ A bridge that's dropped is gone from a pair's score, count and list before any l
 
 `with_focus` leaves the first index as it was. On an index that has a focus already, it replaces that focus.
 
+## Pass on retractions
+A paper that names another's id in `retracts` is a *notice*. Supply it like any other paper, in a list or to a `Builder`, before or after the paper that it retracts.
+
+```stet
+import time { Date }
+import lit/bridges { Index, Paper }
+
+fn without_p2(papers: [Paper], cutoff: Date) -> Index {
+  notice = Paper { id: "r1", date: Date { year: 1984, month: 6, day: 1 }, terms: [], retracts: "p2" }
+  Index.of(papers + [notice], cutoff)
+}
+```
+
+Neither a retracted paper nor a notice supports a bridge. Neither is cited on a side or counted among its papers, including for a focus's `min_papers` and `min_strength`. If a side has no papers left, the bridge is gone from the pair's score, count and list before any limit applies.
+
+Otherwise both are papers like any other. They count toward weights, the order of terms, `paper_count`, `papers_together`, and each term's papers and the total in a strength. Either one still rules out a pair whose terms it has, and a later one can confirm a pair.
+
+A blank `retracts`, which is the default, names no paper, and other ids are compared as they're spelled. A notice may be dated before its paper, or name an id that you never supply or that another notice names. Retracting a notice doesn't undo it. One that's refused, or dated after the cutoff, retracts nothing.
+
 ## How far to trust a replay
 - **Only a new record confirms a pair.** Databases send old papers again, with new tags and the date of the revision. So a replay passes over a later record whose id is blank or is that of a paper in the index. Ids are compared as they're spelled, so an old paper under another id still counts.
+- **A retraction only counts from its notice's date.** Later papers never influence a replay, so one of 1985 can cite a paper that was retracted in 1990.
 - **Every paper needs a whole date.** If you only know the year, use its last day. An earlier one could let the paper into an index before it was published.
 - **A paper's date is trusted for all of its terms.** If the database tagged an old paper with a term that was coined later, the package can't see that, and a replay knows more than a reader could have at the time.
 
@@ -122,6 +142,8 @@ These are for the same index under a focus with `min_papers` 3, `min_strength` 2
 
 A replay of a list takes longer by what `with_focus` does. Nearly all of that goes on counting the papers that each pair shares, which raises the peak memory by 0.35 GB. A focus that only has lists needs no counts, and takes under 0.1 s. With 30 million papers, `with_focus` takes 15 s, and raises the peak by 0.8 GB. A looser focus can be slower to search: with just one of the four settings, 1,000 terms took from 0.6 to 8 s.
 
+5,000 notices among the 3 million papers add about 0.1 s to `Index.of` or to a replay of a list, and 20 MB to the peak. To try that, run `tmp/load 3000000 5000`. With a million notices, `Index.of` takes 3.4 s. The field `retracts` makes the caller's list about 75 MB larger than it was in the tables above, and `Index.of` about 0.03 s slower.
+
 An index keeps its ids and shares them with its replays, so starting a `Replay` costs no more for a large one. A later record's id is only looked up if it has a suggestion's terms. If 1.5 million old papers all come back with such terms, a list's replay takes about 0.5 s, and observing all 3 million takes 1 s and not 0.3 s.
 
 Other shapes take longer. If all the terms are about equally common, few pairs can be ruled out, and the time of `suggest_pairs` grows with the square of their number, to 2 to 4 s for 70,000. With 900,000 terms, most of them rare keywords, it takes about 5 s. Each suggestion's citations are found afresh, so 100,000 suggestions for a term on half a million papers take 11 s.
@@ -132,9 +154,10 @@ bench/main.stet times a `Builder`, and the intersections against a plain merge. 
 **Proved** for any papers, options and focus, from the supplied papers to the answer. literature.stet has the exact words, and proved.stet has the rules that compare two calls.
 - **Later papers change nothing.** Two lists that have the same papers up to the cutoff, in the same order, give the same `Index.of`, the same suggestions from `replay_term` and `replay_pairs` under any one focus, and the same refusal. A later paper never changes a `Builder`, and is never refused by one. No index holds a citation that's dated after its cutoff.
 - **A replay suggests exactly what that year's `Index.of` would** under the same focus, and fails where that would, with the same failure.
-- **A suggested pair never shared a paper** by the cutoff, whether it comes from `Index.of`, a `Builder` or a replay, and whatever the focus.
+- **A suggested pair never shared a paper** by the cutoff, whether it comes from `Index.of`, a `Builder` or a replay, and whatever the focus, and even if that paper is retracted or a notice.
 - **A focus is kept.** A term is counted or listed as a bridge only if it isn't ignored and both sides have the least papers and strength, by exact arithmetic on the supplied papers. Every suggested term is allowed, and so are both terms of a best pair. The default focus drops nothing, and no focus changes the terms, their order or their weights.
-- **Citations are real.** Each side of a listed bridge counts the supplied papers up to the cutoff that have both of its terms, and cites the earliest of them, with the id, title and date that were supplied.
+- **Citations are real.** Each side of a listed bridge counts the supplied papers up to the cutoff that have both of its terms and are neither retracted nor notices, and cites the earliest of them, with the id, title and date that were supplied.
+- **No bridge rests on a retraction.** No side cites or counts a notice, or a paper that a notice up to the cutoff retracts, and a term is only counted or listed as a bridge if each side has another paper. Without notices, no paper is left out. Which terms are a pair's bridges, and how many papers each side has, don't depend on the order of the papers and notices.
 - **No better pair is left out.** Each suggestion has the true number and total weight of the bridges that its focus keeps, is listed once and in order of score, and lists its heaviest bridges. A pair that qualifies under the focus is only missing from a full list of pairs that score at least as much. This covers every bound and early stop.
 - **The vector intersections equal a plain merge,** in counts, items and weights, and every caller passes them ascending lists. Lists that are stored as bits give the same answers.
 - **A replay finds the first confirming paper:** the earliest after the cutoff that has both terms and an id that's neither blank nor in the index, or none if there's none. `observe` keeps the earliest such paper that it has seen, even if it's never shown the older ones, and never changes a suggestion. The order of the later papers makes no difference.
@@ -151,9 +174,9 @@ bench/main.stet times a `Builder`, and the intersections against a plain merge. 
 - Every term weighs something, and a commoner one never weighs more than a rarer one. The proof of the ranking relies on this check.
 
 **Only tested**
-- The suggestions don't depend on the order in which papers arrive. That includes the order of `terms`, which settles equal scores.
+- The suggestions don't depend on the order in which papers and notices arrive, beyond what's proved above. That includes their citations and the order of `terms`, which settles equal scores.
 - `Index.of` builds the very same index as a `Builder`, and names the same bad paper.
-- Terms, weights, scores, rankings, citations and confirmations equal those of a slow model that works straight from the papers, with and without a focus.
+- Terms, weights, scores, rankings, citations and confirmations equal those of a slow model that works straight from the papers, with and without a focus or notices.
 - A term that's asked about by name gets the very same answer whichever of a focus's lists it's on.
 - Common tags alone don't make a ranking try every pair, and a replay doesn't try every suggestion on every paper, or every indexed id on a later one.
-- On a million papers and real threads, test/large.stet checks suggestions and citations against the papers that were supplied, and the work on all cores against that of a paper at a time. It then sends every indexed paper again, with a suggestion's terms, and checks that no outcome changes. It also tries several focuses on one index at once, and checks one's bridges against the papers.
+- On a million papers and real threads, test/large.stet checks suggestions and citations against the papers that were supplied, and the work on all cores against that of a paper at a time. It then sends every indexed paper again, with a suggestion's terms, and checks that no outcome changes. It also tries several focuses on one index at once, and checks one's bridges against the papers. Last, it retracts thousands of papers, with the notices first and then last, and checks the bridges that are left.
