@@ -151,32 +151,35 @@ Other shapes take longer. If all the terms are about equally common, few pairs c
 bench/main.stet times a `Builder`, and the intersections against a plain merge. With `30000000 30000` as its arguments, it takes 39 s to make and add 30 million papers and 3 s to `finish`, in 4.6 GB. For two lists of 4,000, counting what they share is 10 times as fast as the merge, and listing it 4 times.
 
 ## What's proved, checked and tested
-**Proved** for any papers, options and focus, from the supplied papers to the answer. literature.stet has the exact words, and proved.stet has the rules that compare two calls.
-- **Later papers change nothing.** Two lists that have the same papers up to the cutoff, in the same order, give the same `Index.of`, the same suggestions from `replay_term` and `replay_pairs` under any one focus, and the same refusal. A later paper never changes a `Builder`, and is never refused by one. No index holds a citation that's dated after its cutoff.
-- **A replay suggests exactly what that year's `Index.of` would** under the same focus, and fails where that would, with the same failure.
-- **A suggested pair never shared a paper** by the cutoff, whether it comes from `Index.of`, a `Builder` or a replay, and whatever the focus, and even if that paper is retracted or a notice.
-- **A focus is kept.** A term is counted or listed as a bridge only if it isn't ignored and both sides have the least papers and strength, by exact arithmetic on the supplied papers. Every suggested term is allowed, and so are both terms of a best pair. The default focus drops nothing, and no focus changes the terms, their order or their weights.
-- **Citations are real.** Each side of a listed bridge counts the supplied papers up to the cutoff that have both of its terms and are neither retracted nor notices, and cites the earliest of them, with the id, title and date that were supplied.
-- **No bridge rests on a retraction.** No side cites or counts a notice, or a paper that a notice up to the cutoff retracts, and a term is only counted or listed as a bridge if each side has another paper. Without notices, no paper is left out. Which terms are a pair's bridges, and how many papers each side has, don't depend on the order of the papers and notices.
-- **No better pair is left out.** Each suggestion has the true number and total weight of the bridges that its focus keeps, is listed once and in order of score, and lists its heaviest bridges. A pair that qualifies under the focus is only missing from a full list of pairs that score at least as much. This covers every bound and early stop.
-- **The vector intersections equal a plain merge,** in counts, items and weights, and every caller passes them ascending lists. Lists that are stored as bits give the same answers.
-- **A replay finds the first confirming paper:** the earliest after the cutoff that has both terms and an id that's neither blank nor in the index, or none if there's none. `observe` keeps the earliest such paper that it has seen, even if it's never shown the older ones, and never changes a suggestion. The order of the later papers makes no difference.
-- **A replay has one cutoff.** A suggestion carries its index's, and a replay's is that of its index and of each of its suggestions. Starting one fails just when a suggestion's differs, and names the first that does.
-- **Only bad input is refused.** With up to 2^32 papers and 2^32 tags in all, `Index.of` and `Builder.add` fail just when a paper up to the cutoff has a blank id, a repeated id or a blank term. A refused paper leaves a `Builder` as it was. `suggest`, `bridges_between` and `papers_together` only fail for a term that no indexed paper has.
-- `paper_count` and `papers_together` are the true counts, and `terms` has every indexed paper's terms, once each.
+**Proved** for any papers, options and focus, and for a list, a `Builder` or a replay alike. literature.stet has the exact words, and proved.stet has the rules that compare two calls.
+- **Later papers change nothing.** Adding, dropping or changing papers after the cutoff changes no index, no suggestion of a replay and no refusal. A `Builder` ignores such a paper, and never refuses it.
+- **A replay suggests what that year's index would.** Under the same focus, `replay_term` and `replay_pairs` give the same suggestions as `Index.of`, or the same failure.
+- **A suggested pair never shared an indexed paper,** even a retracted one or a notice, whatever the focus.
+- **A focus is kept.** No bridge is an ignored term, and both of its sides have the least papers and strength. Only terms that the focus allows are suggested. The default focus drops nothing, and no focus changes the terms, their order or their weights.
+- **Citations are real.** Each side of a listed bridge counts the indexed papers that have both of its terms, other than retracted ones and notices. It cites the earliest of them, with the id, title and date that you supplied.
+- **No bridge rests on a paper that was retracted by the cutoff,** or on a notice. If a side has only such papers, the bridge is neither counted nor listed. Whether a term is a bridge, and how many papers its sides have, don't depend on the order in which papers and notices arrive.
+- **No better pair is left out.** Suggestions come once each, from the highest score down. Each has its true score and number of bridges under the focus, and lists its heaviest bridges. A pair that qualifies is only missing if the list is full of pairs that score at least as much.
+- **The SIMD intersections equal a plain merge,** in counts, items and weights. Lists that are stored as bits give the same answers.
+- **A replay finds the first confirming paper,** in whatever order the later papers come. That's the earliest one after the cutoff that has both terms, and whose id is neither blank nor in the index. It may be retracted or a notice. `observe` picks from the papers that you've shown it, and never changes a suggestion.
+- **A replay has one cutoff,** which is that of its index and of each of its suggestions. Starting one fails just when a suggestion has another, and the error gives the first such date.
+- **Only bad input is refused.** `Index.of` and `Builder.add` fail just when a paper up to the cutoff has a blank id, a repeated id or a blank term, as long as there are at most 2^32 papers and 2^32 tags in all. A refused paper leaves a `Builder` as it was. `suggest`, `bridges_between` and `papers_together` only fail for a term that no indexed paper has.
+- **The counts are true.** `paper_count` and `papers_together` count the indexed papers, and `terms` has every term of theirs, once each.
 
 **Where the proofs stop**
-- They're about calls that end with an answer or a refusal. That no call panics or runs forever is only tested.
+- They're about the indexed papers, which are those up to the cutoff that weren't refused. If you carry on after a `Builder` refuses a paper, that paper rules out no pair and retracts nothing.
+- If you start a `Replay` yourself, only the cutoffs are compared. It's up to you to pass suggestions that came from that index.
 - They take each term's weight from the index. That it's the logarithm given above, and so that a common bridge really is discounted, is only tested.
-- They assume Stet's own libraries, and that work on several cores gives a plain loop's result.
+- They're about calls that end with an answer or a refusal. That no call panics or runs forever is only tested.
+- They assume that Stet's own libraries are right, and that work on several cores gives the same result as on one.
 
 **Checked whenever an index is built,** with a panic if it fails
 - Every term weighs something, and a commoner one never weighs more than a rarer one. The proof of the ranking relies on this check.
 
 **Only tested**
-- The suggestions don't depend on the order in which papers and notices arrive, beyond what's proved above. That includes their citations and the order of `terms`, which settles equal scores.
-- `Index.of` builds the very same index as a `Builder`, and names the same bad paper.
+- Whole answers are the same in whatever order papers and notices arrive, down to their citations and the order of `terms`, which settles equal scores.
+- `Index.of` builds the very same index as a `Builder`. A refusal names the right paper and reason.
+- `confirmed_count` is the number of outcomes that have a confirmation.
 - Terms, weights, scores, rankings, citations and confirmations equal those of a slow model that works straight from the papers, with and without a focus or notices.
 - A term that's asked about by name gets the very same answer whichever of a focus's lists it's on.
-- Common tags alone don't make a ranking try every pair, and a replay doesn't try every suggestion on every paper, or every indexed id on a later one.
+- A few common tags don't make a ranking try every pair, though many tied pairs can still take minutes (see REVIEWS.md). A replay doesn't try every suggestion on every paper, or every indexed id on a later one.
 - On a million papers and real threads, test/large.stet checks suggestions and citations against the papers that were supplied, and the work on all cores against that of a paper at a time. It then sends every indexed paper again, with a suggestion's terms, and checks that no outcome changes. It also tries several focuses on one index at once, and checks one's bridges against the papers. Last, it retracts thousands of papers, with the notices first and then last, and checks the bridges that are left.
