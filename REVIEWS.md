@@ -1,5 +1,51 @@
 # Reviews
 
+## 2027-01-09, second review (f0ff2fd)
+I found four bugs. One stops a caller from releasing, and three are about time. I saw no wrong answer, lost paper or panic. Times are for a `stet build` on four cores, with the cutoff at the end of 2009 and the default options unless I say otherwise.
+
+### Bug 1: a program that adds the package can't be released
+- **Input.** Run `stet new ex tool`, and remove its sample code and tests. Run `stet add PATH_TO_THIS_FOLDER lit/bridges`, put README.md's first example in src/main.stet, and run `stet release`. This is with stet 20270105-b000e3838.
+- **The right result** is a release in out/. SPEC.md asks for a package that other programs import, README.md says to add it this way, and a `stet build` isn't for shipping.
+- **The program** builds and prints the right answer, but its release ends with `FAILED: 6 claims aren't proved`, and writes no program. All six are the package's own, so the caller has nothing to mend. They're reported at census.stet:93, bitmap.stet:53, bridges.stet:177, proofs/graph.stet:138, proofs/ties.stet:38 and proofs/ids.stet:21.
+- **The same six fail** with `--fresh --thorough`, and a release still fails after `stet prove deps`, which passes. A program that only calls `Index.of([], cutoff).paper_count()` fails too, at proofs/ids.stet:21.
+- **It doesn't show inside this project.** `stet prove --thorough` and `stet release` pass here, and so does a release of the same example from demo/. So the toolchain may have a part in it. I didn't try `stet publish`, or marking the package as trusted.
+
+### Bug 2: among many terms, one paper with thousands of them makes `suggest_pairs` take minutes
+This needs no ties, unlike the last review's bug. The large paper is in none of the first input's best pairs, and the second input has no pair to suggest.
+
+| Input | Time | Nearly the same input | Time |
+|-|-|-|-|
+| bench/medline.stet's 3 million papers, where paper k also has `kw{k % 900000}`. One more paper, of 2000, has `gene0` to `gene4999`. | **159 s** | Without that paper, or with 3,000 genes on it | 6.5 s |
+| 200 papers of 2000, one for each genome. Paper j has `Genome`, and its own 1,000 genes `o{j}g0` to `o{j}g999`. | **160 s** | 120 such papers | 8.5 s |
+
+- **The right result** is the same answer in seconds. README.md gives about 5 s for 900,000 terms, and only warns that a large paper costs memory. The 5,000 genes have met nothing but each other, so none of them can be suggested.
+- **The program** takes the times in bold. Indexing takes under 3 s, and `suggest` for a gene under 0.1 s. With `min_papers` 3 and `min_strength` 200, the first input takes 0.3 s.
+- **A quicker case.** Take 700,000 papers that each have one term of their own, and two with x, m, n and y, m, n. Adding one paper of 1,000, 2,000 or 3,000 new terms gives 1, 8 or 28 s.
+
+### Bug 3: a replay takes minutes when later papers have many terms
+- **Input.** 100,000 papers of 2000 each have six random genes of 20,000. 1,000 screens, dated from 2010 to 2019, each have a random half of those genes. Call `replay_pairs` for 2009 with `max_suggestions: 10000`.
+- **The right result** takes a second or two. Even trying every suggestion on every screen is only 10 million checks, and README.md says that a replay does less than that. The same number of later tags, on 500,000 papers of 20 genes, takes 0.8 s.
+- **The program** takes **275 s**, of which making the suggestions is under 0.5 s. With the default 20 suggestions it takes 1.3 s.
+- **Repeated terms do it too,** though NOTES.md counts them once. Replay x for the two papers x, m, n and y, m, n. 100,000 later papers that list x and y 200 times each, as a text miner might, take 30 s. Papers of the same length that list them once take 0.4 s. A single later paper that lists each 10,000 times takes 790 MB.
+
+### Bug 4: retracting papers that have many terms costs far more than the ticket allows
+- **Input.** Add 3,000 papers of 2000, each with 1,000 random genes of 20,000, to bench/medline.stet's 3 million. Then add a notice for each, which has its paper's terms and date.
+- **The right result** is an `Index.of` of at most about 3 s. It takes 1.1 s without the notices, and TICKET.md says that a few thousand add "no more than a second or two in all".
+- **The program** takes **10.7 s**. The same records with a blank `retracts` take 2.4 s. With 300 genes a paper, it's within the limit.
+- **Larger papers are worse.** Add 300 screens, dated 2000, to bug 3's 100,000 papers. `Index.of` takes 3 s, and 45 s once each screen has a notice with no terms.
+
+### For the owner to decide
+These add to the last review's list. Each follows README.md or NOTES.md, and uses a (1980: x, m, n) and b (1980: y, m, n).
+
+1. **A notice with its paper's own id depends on the order.** Give a `Builder` the notice a (1982, no terms, retracts a), and carry on after the refusal. If it comes last, it's refused and a is cited. If it comes first, a is refused and x is unknown. Rule 11 of NOTES.md doesn't mention this exception.
+2. **One revised record lets early replays work and makes later ones fail.** README.md says that databases send old papers again. With a sent again in 1988, a replay of 1985 works, but one of 1990 fails with `repeated_id`.
+3. **A revision of a later paper confirms a pair, with the revision's date.** With d (1987: x) and d again (1999: x, y), a replay of 1985 cites "d (1999-06-01)". README.md's heading says that only a new record confirms.
+
+### What I tried
+- **Large vocabularies.** 240 random literatures of 255 to 200,000 terms, mostly at the edges of words, strips and 16-bit numbers, with notices, focuses and tied dates. The best pairs, five terms' suggestions and a replay all matched a new model in Python, down to ties and citations. 169 had some best pairs.
+- **Other builds.** Each of those ran in a plain build, with `--dev`, with `--no-avx512`, on one core and on three, as JavaScript and as WASI. Node 22 itself crashed on some WASI runs, which all matched once I passed it `--no-turbo-fast-api-calls`.
+- **Callers.** Releases inside and outside the project. A copy of a `Builder` finished before a notice arrives, a copy of a `Replay`, a replay with repeated suggestions, a term paired with itself, and 20,000 focused searches in a caller's own parallel loop.
+
 ## 2027-01-09, after retractions (2413c8b)
 I found one bug, which is about time. I saw no wrong answer, lost paper or panic.
 
