@@ -1,7 +1,7 @@
 # Notes
 
 ## Open questions about the spec
-- Should a notice that's dated after the cutoff retract an earlier paper? The ticket on retractions doesn't say, and rule 4 rules it out, so it doesn't. A replay of 1985 can still cite a paper that was retracted in 1990, as a reader in 1985 could have.
+None.
 
 ## Rules that must always hold
 1. The fast intersection finds exactly what a plain merge finds.
@@ -9,12 +9,13 @@
 3. Every bridge cites at least one paper on each side. Each is a paper that I supplied, dated by the cutoff, and tagged with both terms of its side.
 4. Papers after the cutoff change nothing that a replay suggests, with or without a focus: not a score, an order, a citation or an error. They never make it fail.
 5. No better pair is left out of a ranking, and a common bridge never counts for more than a rarer one.
-6. The same papers give the same answers, in whatever order they arrive.
+6. The same papers give the same answers, in whatever order they arrive. The one exception is when I supply a paper at a time and two records by the cutoff share an id: the first that's accepted stays, and the other is refused.
 7. A replay's cutoff is always that of its index and of every one of its suggestions.
 8. A confirmation always cites a paper after the cutoff that has both terms, and whose id is neither blank nor in the index. It's the first such paper.
 9. Under a focus, every bridge that's counted or listed meets it on both sides, every suggested term is allowed by it, and no better pair that meets it is left out.
 10. No bridge cites or counts a notice, or a paper that a notice dated by the cutoff retracts.
-11. A notice has the same effect whether it arrives before or after its paper.
+11. A notice has the same effect whether it arrives before or after its paper, with rule 6's exception for records that share an id.
+12. A notice that's dated after the cutoff retracts nothing.
 
 ## Other rules
 - A bridge weighs the logarithm that README.md gives. Only bridges are discounted. The two ends of a pair aren't, so well-studied terms tend to rank high.
