@@ -1,0 +1,30 @@
+#!/bin/sh
+# Releases programs that add the package as README.md says, and checks what they print. Run it from
+# the package's folder after changing a proof, or code that one is about. It takes a few minutes.
+#
+# The gate can't stand in for this. A caller's release proves the package's claims again, without
+# proofs/found/, and a proof that only just passes here may fail there.
+set -eu
+
+package=$PWD
+work=$(mktemp -d)
+trap 'rm -rf "$work"' EXIT
+
+# Releases the program in $work/NAME.stet, which has to print $work/NAME.txt.
+check_release() (
+  stet new "$work/$1" tool empty > /dev/null
+  cd "$work/$1"
+  cp "../$1.stet" src/main.stet
+  stet add "$package" lit/bridges > /dev/null
+  stet release --fresh
+  "out/$1" | diff "../$1.txt" -
+)
+
+# Prints README.md's first block in this language.
+first_block() {
+  awk -v opening="\`\`\`$1" 'inside && /^```/ { exit } inside { print } $0 == opening { inside = 1 }' README.md
+}
+
+first_block stet > "$work/readme.stet"
+first_block text > "$work/readme.txt"
+check_release readme
