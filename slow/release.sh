@@ -28,3 +28,25 @@ first_block() {
 first_block stet > "$work/readme.stet"
 first_block text > "$work/readme.txt"
 check_release readme
+
+sed 's|^import \.\./bridges|import lit/bridges|' slow/every_call.stet > "$work/every_call.stet"
+cat > "$work/every_call.txt" <<'END'
+4 papers by 1985-12-31: m n x y z
+3 with m and n
+2 bridges
+1 for x
+y and x: 1 confirmed
+y and x: 1 confirmed
+x and y: 1 confirmed
+END
+check_release every_call
+
+# The search for a proof depends on what else the program has, so this one has next to nothing.
+cat > "$work/least.stet" <<'END'
+import time { Date }
+import lit/bridges { Index }
+
+fn main() { Console.print("{Index.of([], Date { year: 1985, month: 12, day: 31 }).paper_count()}") }
+END
+echo 0 > "$work/least.txt"
+check_release least
