@@ -99,31 +99,9 @@ fn by_counting(
     count_strip(lists, chosen, needed, from, min(from + width, end))
   })
 
-  prove every count in 0..strips.size + 1 {
-    are_frequent(
-      strips[..count].flat_map(strip => strip),
-      lists,
-      chosen,
-      needed,
-      start,
-      min(start + count * width, end),
-    )
-  } by {
-    if count > 0 {
-      from = start + (count - 1) * width
-      strips_join(
-        strips[..count - 1].flat_map(strip => strip),
-        strips[count - 1],
-        lists,
-        chosen,
-        needed,
-        start,
-        from,
-        min(from + width, end),
-      )
-    }
-  }
-
+  spec edges = range_list(0, strips.size + 1).map(strip => min(start + strip * width, end))
+  prove edges[0] == start and edges[strips.size] == end
+  proof all_strips_join(strips, edges, lists, chosen, needed)
   strips.flatten()
 }
 

@@ -1,7 +1,7 @@
 // Which terms have shared a paper, and what each is worth as a bridge.
 import parallel
 import ./ascending
-import ./bitmap { Bitmap, Tally, rough_weight }
+import ./bitmap { Bitmap, Tally, is_set, rough_weight }
 import ./catalog { Catalog }
 import ./focus { Focus, Role }
 import ./meetings { Meetings }

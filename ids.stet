@@ -38,25 +38,29 @@ pub spec fn Ids.are_of(self, all: [Citation]) -> Bool {
 pub fn Ids.of(citations: any Citations) -> Ids {
   claim result.are_of(citations.all())
 
+  spec all = citations.all().map(citation => citation.id)
   batches = parallel.filled_by(citations.count().ceil_div(batch_size), batch => {
     first = batch * batch_size
     size = min(batch_size, citations.count() - first)
-    by_group(List.filled_by(size, at => citations.id(u32(first + at))))
+    ours = List.filled_by(size, at => citations.id(u32(first + at)))
+    prove ours.map(id => copy id) == all[first..first + size]
+    by_group(ours)
   })
 
-  spec all = citations.all().map(citation => citation.id)
   prove every batch, buckets in batches {
     are_grouped(buckets, all[batch * batch_size..min((batch + 1) * batch_size, all.size)])
   }
 
-  groups = parallel.filled_by(1 << group_bits, group => Group.of(batches, group))
-  prove every id: Text {
-    id.is_empty() or groups[group_of(hash_of(id))].holds(id.bytes) == all.has(id)
-  } by {
+  ids = Ids { groups: parallel.filled_by(1 << group_bits, group => Group.of(batches, group)) }
+  prove every id: Text { ids.lacks(id) == (not id.is_blank() and not all.has(id)) } by {
     batches_have_all(batches, all, id)
   }
 
-  Ids { groups }
+  prove every id: Text {
+    ids.lacks(id) == (not id.is_blank() and every citation in citations.all() { citation.id != id })
+  }
+
+  ids
 }
 
 // Whether an id is neither blank nor one of these.
@@ -72,6 +76,8 @@ fn by_group(ids: [Str]) -> List<Bucket> {
 
   var buckets = List.filled(1 << group_bits, Bucket {})
   for at, id in ids {
+    invariant are_grouped(buckets, ids[..at].map(each => copy each))
+
     if ids.get(at + 16) is some(ahead) { ahead.bytes.prefetch(0) }
     proof has_no_separator(id)
     buckets[group_of(hash_of(id))].add(id.bytes)
@@ -89,13 +95,27 @@ fn Group.of(batches: [List<Bucket>], group: Size) -> Group {
 
   count = 1 + batches.sum(batch => batch[group].bytes.size) / bucket_size
   var buckets = List.filled(count, Bucket {})
-  for batch in batches {
-    for id in batch[group].bytes.split(separator) {
-      if not id.is_empty() { buckets[bucket_of(id, count)].add(id) }
+  for done, batch in batches {
+    invariant buckets.size == count and every id: List<u8> {
+      Group { buckets }.holds(id) == any each in batches[..done] { each[group].holds(id) }
     }
+
+    spread(batch[group], edit buckets)
   }
 
   Group { buckets }
+}
+
+fn spread(bucket: Bucket, edit buckets: [Bucket]) {
+  proved require buckets.size >= 1
+  claim every id: List<u8> {
+    buckets[bucket_of(id, buckets.size)].holds(id)
+      == ((old buckets)[bucket_of(id, buckets.size)].holds(id) or bucket.holds(id))
+  }
+
+  for id in bucket.bytes.split(separator) {
+    if not id.is_empty() { buckets[bucket_of(id, buckets.size)].add(id) }
+  }
 }
 
 spec fn Group.holds(self, id: [u8]) -> Bool { @buckets[bucket_of(id, @buckets.size)].holds(id) }

@@ -30,6 +30,14 @@ pub fn up_to(papers: [Paper], cutoff: Date) -> List<read Paper> {
       batches[..n].flat_map(batch => batch),
       papers[..min(n * batch_size, papers.size)].filter(paper => paper.date <= cutoff),
     )
+  } by {
+    // The search takes long to find this, and a caller's release may not.
+    if n > 0 {
+      prove identical(
+        papers[..min(n * batch_size, papers.size)],
+        papers[..(n - 1) * batch_size] + papers.chunk_up_to(n - 1, batch_size),
+      )
+    }
   }
 
   batches.flatten()

@@ -178,13 +178,17 @@ fn Network.suggestions(
   proved require citations.all().size == @catalog.paper_count
   claim @describe(result, links, citations.all(), options)
 
-  parallel.map(links, link => Suggestion {
-    first: @catalog.name(link.first),
-    second: @catalog.name(link.second),
-    cutoff: @cutoff,
-    score: link.score,
-    bridge_count: link.bridge_count,
-    bridges: @cite_bridges(citations, link.first, link.second, options),
+  // With `parallel.map`, a caller's release can't follow the closure's `proved require`.
+  parallel.filled_by(links.size, at => {
+    link = links[at]
+    Suggestion {
+      first: @catalog.name(link.first),
+      second: @catalog.name(link.second),
+      cutoff: @cutoff,
+      score: link.score,
+      bridge_count: link.bridge_count,
+      bridges: @cite_bridges(citations, link.first, link.second, options),
+    }
   })
 }
 

@@ -2,7 +2,7 @@
 import ./ascending { ascends, is_in, lists_just }
 import ./bitmap { Tally }
 import ./census { votes }
-import ./graph { Graph, reach_is_a_bound, scores_are_fair, shortfall_is_a_bound }
+import ./graph { Graph, reach_is_a_bound, scores_are_fair, shortfall_is_exact, excess_grows }
 
 part proofs/source
 
@@ -219,7 +219,8 @@ pub fn Source.hope(self, graph: Graph, second: u32, bar: Bar) -> Hopeful? {
 
   if graph.neighbors[lesser] is :dense(ours) and graph.neighbors[greater] is :dense(theirs) {
     proof scores_are_fair(graph, lesser, greater)
-    proof shortfall_is_a_bound(graph, lesser, greater, ours, theirs)
+    proof shortfall_is_exact(graph, lesser, greater, ours, theirs)
+    proof excess_grows(graph, lesser, greater, 64, 64 * ours.words.size)
     prove every term in 0..64 {
       has_bit(ours.words[0] & theirs.words[0], term) == graph.is_bridge(term, lesser, greater)
     }

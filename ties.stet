@@ -51,7 +51,8 @@ pub fn without_ignored(lists: [Neighbors], roles: [Role]) -> List<Neighbors> {
   claim result.size == lists.size
     and every at, kept in result { are_not_ignored(kept, lists[at], roles) }
 
-  parallel.map(lists, each => not_ignored(each, roles))
+  // With `parallel.map`, a caller's release can't follow the closure's `proved require`.
+  parallel.filled_by(lists.size, at => not_ignored(lists[at], roles))
 }
 
 fn not_ignored(all: Neighbors, roles: [Role]) -> Neighbors {

@@ -252,12 +252,44 @@ pub proof fn bridges_are_true(
           or (bridges.size == options.max_bridges
             and every bridge in bridges { bridge.weight >= truth.weight(term) })
       }
+    } by {
+      prove truth.weight(term) == network.graph.weight(term)
+      listed_or_lighter(network, all, bridges, terms, first, second, options, term)
     }
 
     unfold truth.are_bridges(bridges, names[first], names[second], options)
   }
 
   unfold truth.are_bridges(bridges, names[first], names[second], options)
+}
+
+// A bridge is only left out of a full list of heavier ones.
+proof fn listed_or_lighter(
+  network: Network,
+  all: [Citation],
+  bridges: [Bridge],
+  terms: [u32],
+  first: u32,
+  second: u32,
+  options: Options,
+  term: Int,
+) {
+  require network.are_rarest(terms, first, second, options),
+    network.name(bridges, terms, all, first, second, options),
+    0 <= term < network.catalog.papers.size
+  claim if network.graph.is_bridge(term, first, second) {
+    (any bridge in bridges { bridge.term == network.catalog.names()[term] })
+      or (bridges.size == options.max_bridges
+        and every bridge in bridges { bridge.weight >= network.graph.weight(term) })
+  }
+
+  if terms.find(u32(term)) is some(at) {
+    prove bridges[at].term == network.catalog.names()[term]
+  } else if network.graph.is_bridge(term, first, second) {
+    prove every at, bridge in bridges {
+      term < terms[at] < network.graph.weights.size and bridge.weight >= network.graph.weight(term)
+    }
+  }
 }
 
 proof fn none_is_left_out(

@@ -28,6 +28,39 @@ proof fn strips_join(
   claim are_frequent(left + right, lists, chosen, needed, start, end)
 }
 
+// Each strip lies between two of the edges.
+proof fn all_strips_join(
+  strips: [List<u32>],
+  edges: [Int],
+  lists: [Neighbors],
+  chosen: [u32],
+  needed: Int,
+) {
+  require edges.size == strips.size + 1,
+    every at, strip in strips {
+      edges[0] <= edges[at] <= edges[at + 1]
+        and are_frequent(strip, lists, chosen, needed, edges[at], edges[at + 1])
+    }
+
+  decreases strips.size
+  claim are_frequent(
+    strips.flat_map(strip => strip),
+    lists,
+    chosen,
+    needed,
+    edges[0],
+    edges[strips.size],
+  )
+
+  if strips.size > 0 {
+    last = strips.size - 1
+    before = strips[..last].flat_map(strip => strip)
+    all_strips_join(strips[..last], edges[..last + 1], lists, chosen, needed)
+    prove strips.flat_map(strip => strip) == before + strips[last]
+    strips_join(before, strips[last], lists, chosen, needed, edges[0], edges[last], edges[last + 1])
+  }
+}
+
 spec fn rows_with(rows: [[u64]], counter: Int) -> Int { rows.count(row => is_set(row, counter)) }
 
 spec fn digit(word: u64, k: Int) -> Int { Int(has_bit(word, k)) }

@@ -122,48 +122,86 @@ pub spec fn Graph.excess_of(self, term: Int) -> Int {
   rough_weight(@heaviest_in_word, term) - @weight(term)
 }
 
+// The same for all of a pair's bridges below `end`.
+pub spec fn Graph.excess_below(self, first: Int, second: Int, end: Int) -> Int {
+  range_list(0, end).sum(term => if @is_bridge(term, first, second) { @excess_of(term) } else { 0 })
+}
+
+pub proof fn excess_grows(graph: Graph, first: Int, second: Int, end: Int, later_end: Int) {
+  require 0 <= end <= later_end
+  decreases later_end
+  claim graph.excess_below(first, second, end) <= graph.excess_below(first, second, later_end)
+
+  if end < later_end {
+    excess_grows(graph, first, second, end, later_end - 1)
+    prove not graph.is_bridge(later_end - 1, first, second) or graph.excess_of(later_end - 1) >= 0
+  }
+}
+
 // Between two bitmaps, a pair has what one term has, less what the other lacks of that.
-pub proof fn shortfall_is_a_bound(
-  graph: Graph,
-  term: Int,
-  other: Int,
-  ours: Bitmap,
-  theirs: Bitmap,
-) {
+pub proof fn shortfall_is_exact(graph: Graph, term: Int, other: Int, ours: Bitmap, theirs: Bitmap) {
   require 0 <= term < graph.neighbors.size, 0 <= other < graph.neighbors.size
   require graph.neighbors[term] == :dense(ours), graph.neighbors[other] == :dense(theirs)
 
-  spec excess = range_list(0, 64)
-    .sum(each => if graph.is_bridge(each, term, other) { graph.excess_of(each) } else { 0 })
+  spec end = 64 * ours.words.size
   claim graph.bridge_count(term, other) == ours.size - ours.count_missing(theirs)
-  claim excess >= 0
-    and graph.score(term, other)
-      <= graph.reach[term] - ours.weigh_missing(theirs, graph.heaviest_in_word) - excess
+  claim graph.score(term, other)
+    == graph.reach[term]
+      - ours.weigh_missing(theirs, graph.heaviest_in_word)
+      - graph.excess_below(term, other, end)
+
+  prove every each in 0..end {
+    graph.is_bridge(each, term, other) == (is_set(ours.words, each) and is_set(theirs.words, each))
+  }
+
+  sums_go_on(graph, term, other, end)
+  reach_is_summed(graph.neighbors[term], graph.weights, graph.heaviest_in_word)
+  bits_add_up(graph, term, other, ours.words, theirs.words, end)
+}
+
+// There are no bridges past the last term.
+proof fn sums_go_on(graph: Graph, first: Int, second: Int, end: Int) {
+  require end >= graph.neighbors.size
+  claim graph.bridge_count(first, second)
+    == range_list(0, end).sum(term => Int(graph.is_bridge(term, first, second)))
+  claim graph.score(first, second)
+    == range_list(0, end)
+      .sum(term => if graph.is_bridge(term, first, second) { graph.weight(term) } else { 0 })
 
   count = graph.neighbors.size
-  end = 64 * ours.words.size
-  reach_is_summed(graph.neighbors[term], graph.weights, graph.heaviest_in_word)
-  unfold graph.score(term, other)
-  unfold graph.bridge_count(term, other)
-  ascending.sum_ends_early(count, end, each => Int(graph.is_bridge(each, term, other)))
-  ascending.sum_ends_early(count, end, each => if graph.is_bridge(each, term, other) {
-    graph.weight(each)
+  unfold graph.score(first, second)
+  unfold graph.bridge_count(first, second)
+  ascending.sum_ends_early(count, end, term => Int(graph.is_bridge(term, first, second)))
+  ascending.sum_ends_early(count, end, term => if graph.is_bridge(term, first, second) {
+    graph.weight(term)
   } else {
     0
   })
+}
 
-  prove every each in 0..end {
-    if graph.is_bridge(each, term, other) { graph.excess_of(each) >= 0 }
-  }
+// Each of our terms is either a bridge or missing from theirs.
+proof fn bits_add_up(graph: Graph, first: Int, second: Int, ours: [u64], theirs: [u64], end: Int) {
+  require end >= 0,
+    every term in 0..end {
+      graph.is_bridge(term, first, second) == (is_set(ours, term) and is_set(theirs, term))
+    }
 
-  prove every last in 64..end + 1 {
-    excess <= range_list(0, last)
-      .sum(each => if graph.is_bridge(each, term, other) { graph.excess_of(each) } else { 0 })
-  }
+  spec terms = range_list(0, end)
+  spec heaviest = graph.heaviest_in_word
 
-  prove graph.score(term, other)
-      + ours.weigh_missing(theirs, graph.heaviest_in_word)
-      + range_list(0, end)
-        .sum(each => if graph.is_bridge(each, term, other) { graph.excess_of(each) } else { 0 })
-    == graph.reach[term]
+  decreases end
+
+  claim terms.sum(term => Int(is_set(ours, term)))
+    == terms.sum(term => Int(graph.is_bridge(term, first, second)))
+      + terms.sum(term => Int(is_set(ours, term) and not is_set(theirs, term)))
+  claim terms.sum(term => if is_set(ours, term) { rough_weight(heaviest, term) } else { 0 })
+    == terms.sum(term => if graph.is_bridge(term, first, second) { graph.weight(term) } else { 0 })
+      + graph.excess_below(first, second, end)
+      + terms.sum(term => if is_set(ours, term) and not is_set(theirs, term) {
+        rough_weight(heaviest, term)
+      } else {
+        0
+      })
+
+  if end > 0 { bits_add_up(graph, first, second, ours, theirs, end - 1) }
 }

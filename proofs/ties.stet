@@ -41,6 +41,32 @@ proof fn counts_are_shared(catalog: Catalog, terms_of: [List<u32>], term: Int, o
   prove every paper in catalog.papers[term] {
     paper < terms_of.size and is_in(terms_of[paper], other) == catalog.papers[other].has(paper)
   }
+
+  shared_are_counted(catalog.papers[term], catalog.papers[other], catalog.barred, terms_of, other)
+}
+
+// This is apart from the catalog, whose claims slow the induction down.
+proof fn shared_are_counted(
+  ours: [u32],
+  theirs: [u32],
+  barred: Barred,
+  terms_of: [List<u32>],
+  other: Int,
+) {
+  require every paper in ours {
+    paper < terms_of.size and is_in(terms_of[paper], other) == theirs.has(paper)
+  }
+
+  decreases ours.size
+  claim times_among(ours, barred, terms_of, other)
+    == shared(ours, theirs).filter(paper => not barred.holds(paper)).size
+
+  if ours.size > 0 {
+    (before, last) = (ours[..ours.size - 1], ours[ours.size - 1])
+    shared_are_counted(before, theirs, barred, terms_of, other)
+    prove shared(ours, theirs)
+      == if theirs.has(last) { shared(before, theirs) + [last] } else { shared(before, theirs) }
+  }
 }
 
 // A tie is as firm from either end.

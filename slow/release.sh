@@ -17,7 +17,7 @@ check_release() (
   cp "../$1.stet" src/main.stet
   stet add "$package" lit/bridges > /dev/null
   stet release --fresh
-  "out/$1" | diff "../$1.txt" -
+  out/main | diff "../$1.txt" -
 )
 
 # Prints README.md's first block in this language.
