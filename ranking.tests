@@ -3,7 +3,8 @@
 import random
 import ./focus { Focus }
 import ./merge
-import ./samples { catalog_of, paper, random_papers, graph_of }
+import ./papers { Paper }
+import ./samples { any_focus, catalog_of, paper, random_papers, graph_of }
 
 type PlainGraph {
   met: List<List<u32>>,
@@ -78,6 +79,28 @@ test "no better link is passed over under a focus" (seed: u64, limit: u8, min_st
     graph_of(papers).with_focus(catalog_of(papers), focus),
     limit,
     1 + rng.below(4),
+  )
+}
+
+// Some of the large papers overlap or are notices, and some of their terms have no other paper.
+test "no better link is passed over among large papers" (seed: u64, limit: u8) {
+  set_time_limit(120s)
+  var rng = random.new(~seed)
+  var papers = random_papers(seed, 150, 300)
+  for n in 0..1 + rng.below(4) {
+    (start, size) = (rng.below(300), 60 + rng.below(80))
+    terms = List.filled_by(size, k => "t{start + k}").filter(_ => rng.below(20) > 0)
+    papers.push(Paper {
+      ..paper("large{n}", "1980-01-01", terms.join(" ")),
+      retracts: if rng.below(6) == 0 { "missing" } else { "" },
+    })
+  }
+
+  focus = if rng.below(2) == 0 { Focus {} } else { any_focus(seed, 400) }
+  expect_plain_rankings(
+    graph_of(papers).with_focus(catalog_of(papers), focus),
+    limit >> rng.below(8),
+    1 + rng.below(3),
   )
 }
 

@@ -1,6 +1,7 @@
 // Runs the built package on inputs of awkward shapes, each of which has to be answered in seconds.
+import random
 import time { Date }
-import ../bridges { Index, Paper, Suggestion }
+import ../bridges { Focus, Index, Options, Paper, Suggestion }
 
 const time_limit = 10s
 const cutoff = Date { year: 2009, month: 12, day: 31 }
@@ -8,6 +9,7 @@ const cutoff = Date { year: 2009, month: 12, day: 31 }
 fn main() {
   one_large_paper()
   many_genomes()
+  for seed in 0..6 { any_large_papers(seed) }
 }
 
 fn one_large_paper() {
@@ -21,6 +23,42 @@ fn many_genomes() {
   papers = List.filled_by(200, k => paper("p{k}", names("o{k}g", 0, 1000) + ["Genome"]))
   found = timed("many genomes", () => Index.of(papers, cutoff).suggest_pairs())
   check(found.is_empty(), "one shared tag makes no pair")
+}
+
+// A few large papers among many rare keywords. Their terms are new, or keywords, or some of each.
+fn any_large_papers(seed: Int) {
+  var rng = random.new(u64(seed))
+  keywords = 600_000
+  var papers = List.filled_by(keywords, k => paper("k{k}", ["kw{k}", "kw{rng.below(keywords)}"]))
+  for n in 0..1 + rng.below(3) {
+    terms = List.filled_by(2500 + rng.below(2000), k => {
+      if k % 2 < seed % 3 { "kw{rng.below(keywords)}" } else { "gene{n}.{k}" }
+    })
+
+    papers.push(paper("large{n}", terms + names("tag", 0, rng.below(3))))
+  }
+
+  focus = if seed < 3 { Focus {} } else { Focus { min_strength: 200, ignored: ["kw7"] } }
+  check_best_pairs("large papers {seed}", papers + two_strangers(), focus)
+}
+
+// A search for one term takes none of the shortcuts between sources, so it can check the best
+// pairs.
+fn check_best_pairs(what: Str, papers: [Paper], focus: Focus) {
+  (index, found) = timed(what, () => {
+    focused = Index.of(papers, cutoff).with_focus(focus)
+    best = focused.suggest_pairs()
+    (focused, best)
+  })
+
+  check(not found.is_empty(), "{what} have a pair")
+  lowest = if found.size == 20 { found[19].score } else { 0 }
+  for term in [found[0].first, found[found.size - 1].second] + papers[papers.size - 3].terms[..3] {
+    alone = index.suggest(term, Options { max_bridges: 1 }).map(pair => pair.score)
+    listed = found.filter(pair => pair.first == term or pair.second == term).map(pair => pair.score)
+    check(alone.starts_with(listed), "{term} has its best pairs listed")
+    check(alone[listed.size..].all(score => score <= lowest), "no better pair has {term}")
+  }
 }
 
 fn two_strangers() -> List<Paper> { [paper("a", ["x", "m", "n"]), paper("b", ["y", "m", "n"])] }
