@@ -14,46 +14,37 @@ const widest_strip = 32 * block_words
 // Sorting a number takes about as long as keeping counts for this many terms.
 const terms_per_sorted_number = 256
 
-// How many of the chosen lists have the term.
-pub spec fn votes(lists: [Neighbors], chosen: [u32], term: Int) -> Int {
-  chosen.count(at => at < lists.size and lists[at].holds(term))
-}
+// How many of the lists have the term.
+pub spec fn votes(lists: [Neighbors], term: Int) -> Int { lists.count(list => list.holds(term)) }
 
-// Returns, in order, the terms in `start..end` that are on at least `needed` of the chosen lists.
-pub fn frequent(
-  lists: [Neighbors],
-  chosen: [u32],
-  needed: Size,
-  start: Size,
-  end: Size,
-) -> List<u32> {
+// Returns, in order, the terms in `start..end` that are on at least `needed` of the lists.
+pub fn frequent(lists: [read Neighbors], needed: Size, start: Size, end: Size) -> List<u32> {
   require needed >= 1, start <= end
   proved require every list in lists { list.is_in_order() }
-  claim lists_just(result, end, term => term >= start and votes(lists, chosen, term) >= needed)
+  claim lists_just(result, end, term => term >= start and votes(lists, term) >= needed)
 
-  var found = if chosen.all(at => lists[at] is :sparse(_))
-      and chosen.sum(at => lists[at].count()) < end / terms_per_sorted_number {
-    by_sorting(lists, chosen, needed)
+  var found = if lists.all(list => list is :sparse(_))
+      and lists.sum(list => list.count()) < end / terms_per_sorted_number {
+    by_sorting(lists, needed)
   } else {
     first_word = (start / 64).round_down(block_words)
-    by_counting(lists, chosen, needed, first_word, bitmap.words_for(end))
+    by_counting(lists, needed, first_word, bitmap.words_for(end))
   }
 
   found.retain(term => start <= term < end)
   found
 }
 
-fn by_sorting(lists: [Neighbors], chosen: [u32], needed: Size) -> List<u32> {
+fn by_sorting(lists: [read Neighbors], needed: Size) -> List<u32> {
   proved require needed >= 1 and every list in lists { list.is_in_order() }
-  proved require every at in chosen { at < lists.size and lists[at] is :sparse(_) }
-  claim ascends(result)
-    and every term: u32 { result.has(term) == (votes(lists, chosen, term) >= needed) }
+  proved require every list in lists { list is :sparse(_) }
+  claim ascends(result) and every term: u32 { result.has(term) == (votes(lists, term) >= needed) }
 
   var all = List<u32>()
-  for done, at in chosen {
-    invariant every term: u32 { all.count_of(term) == votes(lists, chosen[..done], term) }
+  for done, list in lists {
+    invariant every term: u32 { all.count_of(term) == votes(lists[..done], term) }
 
-    terms = lists[at].list()
+    terms = list.list()
 
     all.append(terms)
   }
@@ -82,51 +73,38 @@ fn repeated(all: [u32], needed: Size) -> List<u32> {
 }
 
 // From here on, `start` and `end` count the words of a bitmap.
-fn by_counting(
-  lists: [Neighbors],
-  chosen: [u32],
-  needed: Size,
-  start: Size,
-  end: Size,
-) -> List<u32> {
+fn by_counting(lists: [read Neighbors], needed: Size, start: Size, end: Size) -> List<u32> {
   proved require needed >= 1 and start <= end and every list in lists { list.is_in_order() }
-  claim are_frequent(result, lists, chosen, needed, start, end)
+  claim are_frequent(result, lists, needed, start, end)
 
   width =
     (end - start).ceil_div(strip_count).round_up(block_words).clamp(2 * block_words, widest_strip)
   strips = parallel.filled_by((end - start).ceil_div(width), strip => {
     from = start + strip * width
-    count_strip(lists, chosen, needed, from, min(from + width, end))
+    count_strip(lists, needed, from, min(from + width, end))
   })
 
   spec edges = range_list(0, strips.size + 1).map(strip => min(start + strip * width, end))
   prove edges[0] == start and edges[strips.size] == end
-  proof all_strips_join(strips, edges, lists, chosen, needed)
+  proof all_strips_join(strips, edges, lists, needed)
   strips.flatten()
 }
 
-simd fn count_strip(
-  lists: [Neighbors],
-  chosen: [u32],
-  needed: Size,
-  start: Size,
-  end: Size,
-) -> List<u32> {
+simd fn count_strip(lists: [read Neighbors], needed: Size, start: Size, end: Size) -> List<u32> {
   proved require needed >= 1 and start <= end and every list in lists { list.is_in_order() }
-  claim are_frequent(result, lists, chosen, needed, start, end)
+  claim are_frequent(result, lists, needed, start, end)
 
   var counters = Counters.new(end - start, needed), rows = List<[u64]>()
-  for k, at in chosen {
+  for k, list in lists {
     invariant counters.width == end - start and every row in rows { row.size == end - start }
     invariant every counter in 0..64 * (end - start) {
       max(0, counters.lacking(counter) - rows_with(rows, counter))
-        == max(0, needed - votes(lists, chosen[..k], 64 * start + counter))
+        == max(0, needed - votes(lists[..k], 64 * start + counter))
     }
 
-    if chosen.get(k + 16) is some(far) { lists.prefetch(far) }
-    if chosen.get(k + 8) is some(near) and lists[near] is :sparse(terms) { terms.prefetch(0) }
+    if lists.get(k + 8) is some(:sparse(terms)) { terms.prefetch(0) }
 
-    match lists[at] {
+    match list {
       :dense(bits) => rows.push(bits.words[start..end])
       :sparse(terms) => counters.add_list(terms, 64 * start)
     }

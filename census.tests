@@ -6,7 +6,9 @@ fn expect_plain_count(lists: [List<u32>], term_count: Size, needed: Size, start:
   expected = counts.keys().filter(term => start <= term < end and counts[term] >= needed).sorted()
 
   stored = lists.map(terms => Neighbors.of(terms, term_count))
-  expect frequent(stored, List.filled_by(lists.size, at => u32(at)), needed, start, end) == expected
+  var borrowed = List<read Neighbors>()
+  for each in stored { borrowed.push(each) }
+  expect frequent(borrowed, needed, start, end) == expected
 }
 
 test "long and short lists together, over several strips" (seed: u64) {

@@ -3,6 +3,7 @@ import parallel
 import ./ascending
 import ./bitmap { Bitmap, Tally, is_set, rough_weight }
 import ./catalog { Catalog }
+import ./crowds { Crowds, Homes }
 import ./focus { Focus, Role }
 import ./meetings { Meetings }
 import ./neighbors { Neighbors }
@@ -32,6 +33,8 @@ pub type Graph {
 
   // The most that any term from this one on has.
   most_from: List<Tally>,
+
+  crowds: Crowds,
 }
   claim are_lists(@met, @neighbors, @roles)
   claim @neighbors.size <= 1 << 32
@@ -42,6 +45,7 @@ pub type Graph {
     @reach[term] == reach_of(each, @weights, @heaviest_in_word)
   }
   claim are_most_from(@most_from, @neighbors, @reach)
+  claim @crowds.are_for(@met, @neighbors)
 
 // Every list is mutual, except that an ignored term has neighbors without being one.
 spec fn are_lists(met: Meetings, neighbors: [Neighbors], roles: [Role]) -> Bool {
@@ -105,6 +109,7 @@ pub spec fn are_rising(weights: [u16]) -> Bool {
 // neighbors are just those of them whose ties are supported, and kept by the focus.
 pub spec fn Graph.is_of(self, catalog: Catalog, chosen: Focus) -> Bool {
   @met.are_of(catalog)
+    and @crowds.homes.are_of(catalog)
     and focus.are_roles(@roles, chosen, catalog)
     and are_kept(@neighbors, @met.supported, @roles, catalog, chosen)
 }
@@ -113,6 +118,7 @@ pub fn Graph.new(catalog: Catalog, take tagging: Tagging) -> Graph {
   proved require catalog.inverts(tagging)
   claim result.is_of(catalog, Focus {})
 
+  homes = Frozen.of(Homes(catalog, tagging))
   met = Meetings(catalog, tagging)
   weights = catalog.papers.map(papers => bridge_weight(papers.size, catalog.paper_count))
   if not rises(weights) {
@@ -121,12 +127,13 @@ pub fn Graph.new(catalog: Catalog, take tagging: Tagging) -> Graph {
 
   roles = focus.roles(Focus {}, catalog)
   proof kept_are_lists(met.supported, met, roles, catalog, Focus {})
-  with_bounds(met, met.supported, roles, weights)
+  crowds = Crowds(homes, catalog, proof_only(met), met.supported)
+  with_bounds(met, met.supported, roles, weights, crowds)
 }
 
 // Returns the graph of the same catalog under another focus.
 pub fn Graph.with_focus(self, catalog: Catalog, chosen: Focus) -> Graph {
-  proved require @met.are_of(catalog)
+  proved require @met.are_of(catalog) and @crowds.homes.are_of(catalog)
   claim result.is_of(catalog, chosen) and result.weights == @weights
 
   roles = focus.roles(chosen, catalog)
@@ -140,7 +147,8 @@ pub fn Graph.with_focus(self, catalog: Catalog, chosen: Focus) -> Graph {
   }
 
   proof kept_are_lists(neighbors, @met, roles, catalog, chosen)
-  with_bounds(@met, neighbors, roles, @weights)
+  crowds = Crowds(@crowds.homes, catalog, proof_only(@met), neighbors)
+  with_bounds(@met, neighbors, roles, @weights, crowds)
 }
 
 fn with_bounds(
@@ -148,12 +156,15 @@ fn with_bounds(
   take neighbors: Frozen<List<Neighbors>>,
   take roles: List<Role>,
   take weights: List<u16>,
+  take crowds: Crowds,
 ) -> Graph {
   proved require are_lists(met, neighbors, roles)
     and weights.size == neighbors.size <= 1 << 32
     and are_rising(weights)
+    and crowds.are_for(met, neighbors)
   claim identical(result.met, old met) and identical(result.neighbors, old neighbors)
   claim result.roles == old roles and result.weights == old weights
+  claim identical(result.crowds, old crowds)
 
   heaviest_in_word = List.filled_by(bitmap.words_for(weights.size), word => {
     weights[min(64 * word + 63, weights.size - 1)]
@@ -161,7 +172,7 @@ fn with_bounds(
 
   reach = parallel.map(neighbors, each => total_weight(each, weights, heaviest_in_word))
   most_from = most_from_each(neighbors, reach)
-  Graph { met, neighbors, roles, weights, heaviest_in_word, reach, most_from }
+  Graph { met, neighbors, roles, weights, heaviest_in_word, reach, most_from, crowds }
 }
 
 // Whether the focus lets the term be suggested.
@@ -169,6 +180,18 @@ pub fn Graph.wants(self, term: u32) -> Bool {
   claim result == @is_wanted(term)
 
   @roles[term] == :wanted
+}
+
+// Returns the terms that a bridge leads to, but perhaps not those that this term has met.
+pub fn Graph.leads(self, term: u32, bridge: u32) -> read Neighbors {
+  proved require term < @neighbors.size and bridge < @neighbors.size
+  claim result.is_in_order() and every other in 0..@neighbors.size {
+    if other != term and not @have_met(term, other) {
+      result.holds(other) == @are_joined(bridge, other)
+    }
+  }
+
+  @crowds.leads(@neighbors, term, bridge)
 }
 
 // The ranking's bounds rest on this, and a proof can't follow the logarithm.

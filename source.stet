@@ -3,6 +3,7 @@ import ./ascending { ascends, is_in, lists_just }
 import ./bitmap { Tally }
 import ./census { votes }
 import ./graph { Graph, reach_is_a_bound, scores_are_fair, shortfall_is_exact, excess_grows }
+import ./neighbors { Neighbors }
 
 part proofs/source
 
@@ -117,14 +118,14 @@ pub fn Source.strangers(self, graph: Graph, start: Size, end: Size, bar: Bar) ->
   cost_of_trying_all = (last - start - met) * min(@neighbors.size, graph.heaviest_in_word.size) / 2
   cost_of_census = rarest.size * (census_overhead + (last - start) / 64)
   var found = if cost_of_census < cost_of_trying_all {
-    census.frequent(graph.neighbors, rarest, needed, start, last)
+    census.frequent(@leads(graph, rarest), needed, start, last)
   } else {
     List.filled_by(last - start, offset => u32(start + offset))
   }
 
   prove ascends(found) and every term in found { start <= term < last }
   prove every term in start..last {
-    if graph.is_wanted(term) and clears(graph, @term, term, bar) { is_in(found, term) }
+    if are_strangers(graph, @term, term) and clears(graph, @term, term, bar) { is_in(found, term) }
   } by {
     prove if cost_of_census >= cost_of_trying_all { found[term - start] == term }
   }
@@ -139,9 +140,10 @@ pub fn Source.strangers(self, graph: Graph, start: Size, end: Size, bar: Bar) ->
 // can do without, if that has met more terms than all the rarer ones, since each would get a vote.
 fn Source.telling_bridges(self, graph: Graph, bar: Bar) -> ([u32], Size) {
   proved require @is_for(graph, @term)
+  claim every term in result.0 { term < graph.neighbors.size }
   claim every other in 0..graph.neighbors.size {
     if graph.is_wanted(other) and clears(graph, @term, other, bar) {
-      votes(graph.neighbors, result.0, other) >= result.1
+      count_joined(graph, result.0, other) >= result.1
     }
   }
 
@@ -183,13 +185,31 @@ fn Source.telling_bridges(self, graph: Graph, bar: Bar) -> ([u32], Size) {
 
   prove every other in 0..graph.neighbors.size {
     if graph.is_wanted(other) and clears(graph, @term, other, bar) {
-      votes(graph.neighbors, rarest, other) >= size - missed
+      count_joined(graph, rarest, other) >= size - missed
     }
   } by {
     few_are_missed(self, graph, other, bar, size, missed)
   }
 
   (@neighbors.last_items(size), size - missed)
+}
+
+// Returns a list for each bridge, which has the source's strangers that it leads to.
+fn Source.leads(self, graph: Graph, bridges: [u32]) -> List<read Neighbors> {
+  from graph
+  proved require @term < graph.neighbors.size
+    and every bridge in bridges { bridge < graph.neighbors.size }
+  claim are_leads(result, graph, @term, bridges)
+
+  var lists = List<read Neighbors>()
+  lists.reserve(bridges.size)
+  for done, bridge in bridges {
+    invariant are_leads(lists, graph, @term, bridges[..done])
+
+    lists.push(graph.leads(@term, bridge))
+  }
+
+  lists
 }
 
 fn Source.may_pair(self, graph: Graph, term: u32, bar: Bar) -> Bool {

@@ -186,3 +186,12 @@ simd fn look_up(vocabulary: Vocabulary, papers: [read Paper], edit tags: [u32]) 
 }
 
 pub fn Tagging.paper_count(self) -> Size { @starts.size - 1 }
+
+// How many tags a paper has, with any repeats.
+pub fn Tagging.size_of(self, paper: Size) -> Size { @starts[paper + 1] - @starts[paper] }
+
+pub fn Tagging.largest_size(self) -> Size {
+  var most: Size = 0
+  for paper in 0..@paper_count() { most = max(most, @size_of(paper)) }
+  most
+}

@@ -1,63 +1,42 @@
 part of census
 
 // Whether these are just the frequent terms of the words in `start..end`.
-spec fn are_frequent(
-  found: [u32],
-  lists: [Neighbors],
-  chosen: [u32],
-  needed: Int,
-  start: Int,
-  end: Int,
-) -> Bool {
-  lists_just(found, 64 * end, term => term >= 64 * start and votes(lists, chosen, term) >= needed)
+spec fn are_frequent(found: [u32], lists: [Neighbors], needed: Int, start: Int, end: Int) -> Bool {
+  lists_just(found, 64 * end, term => term >= 64 * start and votes(lists, term) >= needed)
 }
 
 proof fn strips_join(
   left: [u32],
   right: [u32],
   lists: [Neighbors],
-  chosen: [u32],
   needed: Int,
   start: Int,
   middle: Int,
   end: Int,
 ) {
   require start <= middle <= end
-  require are_frequent(left, lists, chosen, needed, start, middle),
-    are_frequent(right, lists, chosen, needed, middle, end)
-  claim are_frequent(left + right, lists, chosen, needed, start, end)
+  require are_frequent(left, lists, needed, start, middle),
+    are_frequent(right, lists, needed, middle, end)
+  claim are_frequent(left + right, lists, needed, start, end)
 }
 
 // Each strip lies between two of the edges.
-proof fn all_strips_join(
-  strips: [List<u32>],
-  edges: [Int],
-  lists: [Neighbors],
-  chosen: [u32],
-  needed: Int,
-) {
+proof fn all_strips_join(strips: [List<u32>], edges: [Int], lists: [Neighbors], needed: Int) {
   require edges.size == strips.size + 1,
     every at, strip in strips {
       edges[0] <= edges[at] <= edges[at + 1]
-        and are_frequent(strip, lists, chosen, needed, edges[at], edges[at + 1])
+        and are_frequent(strip, lists, needed, edges[at], edges[at + 1])
     }
 
   decreases strips.size
-  claim are_frequent(
-    strips.flat_map(strip => strip),
-    lists,
-    chosen,
-    needed,
-    edges[0],
-    edges[strips.size],
-  )
+  claim are_frequent(strips.flat_map(strip => strip), lists, needed, edges[0], edges[strips.size])
 
   if strips.size > 0 {
     last = strips.size - 1
     before = strips[..last].flat_map(strip => strip)
-    all_strips_join(strips[..last], edges[..last + 1], lists, chosen, needed)
+    all_strips_join(strips[..last], edges[..last + 1], lists, needed)
     prove strips.flat_map(strip => strip) == before + strips[last]
-    strips_join(before, strips[last], lists, chosen, needed, edges[0], edges[last], edges[last + 1])
+    strips_join(before, strips[last], lists, needed, edges[0], edges[last], edges[last + 1])
   }
 }
 

@@ -44,6 +44,20 @@ proof fn scored_by_list(source: Source, graph: Graph, other: Int) {
   )
 }
 
+// How many of the terms have the other as a neighbor.
+spec fn count_joined(graph: Graph, terms: [u32], other: Int) -> Int {
+  terms.count(term => graph.are_joined(term, other))
+}
+
+// Whether each of the term's strangers is on a list for each of the bridges that it's joined to.
+spec fn are_leads(lists: [Neighbors], graph: Graph, term: u32, bridges: [u32]) -> Bool {
+  (every list in lists { list.is_in_order() }) and every other in 0..graph.neighbors.size {
+    if are_strangers(graph, term, other) {
+      votes(lists, other) == count_joined(graph, bridges, other)
+    }
+  }
+}
+
 spec fn count_missed(graph: Graph, terms: [u32], other: Int) -> Int {
   terms.count(term => not graph.are_joined(other, term))
 }
@@ -87,15 +101,15 @@ proof fn few_are_missed(
     or rarest[..most + 1].sum(term => graph.weight(term))
       > terms.sum(term => graph.weight(term)) - bar.score
 
-  claim votes(graph.neighbors, rarest, other) >= size - most
+  claim count_joined(graph, rarest, other) >= size - most
 
   scored_by_list(source, graph, other)
   missed = count_missed(graph, rarest, other)
   prove every term in rarest {
-    graph.neighbors[term].holds(other) == graph.are_joined(other, term)
+    graph.are_joined(term, other) == graph.are_joined(other, term)
   }
 
-  prove votes(graph.neighbors, rarest, other) == size - missed
+  prove count_joined(graph, rarest, other) == size - missed
   prove terms == terms[..terms.size - size] + rarest
   prove missed <= count_missed(graph, terms, other) <= terms.size - bar.bridge_count
   prove weigh_missed(graph, terms, other)
