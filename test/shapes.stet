@@ -10,6 +10,8 @@ fn main() {
   one_large_paper()
   many_genomes()
   for seed in 0..6 { any_large_papers(seed) }
+  two_screens()
+  drugs_and_assays()
 }
 
 fn one_large_paper() {
@@ -40,6 +42,31 @@ fn any_large_papers(seed: Int) {
 
   focus = if seed < 3 { Focus {} } else { Focus { min_strength: 200, ignored: ["kw7"] } }
   check_best_pairs("large papers {seed}", papers + two_strangers(), focus)
+}
+
+fn two_screens() {
+  papers = [paper("a", names("g", 0, 12_000)), paper("b", names("g", 6000, 18_000))]
+  found = timed("two screens", () => Index.of(papers, cutoff).suggest_pairs())
+  seconds = names("g", 0, 6000).sorted().first_items(20).map(name => name)
+  check(seconds[..3] == ["g0", "g1", "g10"] and seconds[19] == "g1014", "ties go by name")
+  check(summaries(found) == seconds.map(name => "g12000 {name} 3510000 6000"), "the first ties win")
+}
+
+fn drugs_and_assays() {
+  papers = List.filled_by(20_000, k => paper("p{k}", names("assay", 0, 200) + ["drug{k}"]))
+  drugs = names("drug", 0, 20_000).sorted()
+  var expected = List<Text>()
+  for first in 1..7 {
+    for second in 0..first { expected.push("{drugs[first]} {drugs[second]} 200 200") }
+  }
+
+  check(expected[0] == "drug1 drug0 200 200", "the best pair is the ticket's")
+  check(expected[19] == "drug10001 drug1000 200 200", "the last pair is the ticket's")
+  for focus in [Focus {}, Focus { wanted: drugs }] {
+    found =
+      timed("drugs and assays", () => Index.of(papers, cutoff).with_focus(focus).suggest_pairs())
+    check(summaries(found) == expected[..20], "the first tied drugs win")
+  }
 }
 
 // A search for one term takes none of the shortcuts between sources, so it can check the best
