@@ -12,6 +12,8 @@ fn main() {
   for seed in 0..6 { any_large_papers(seed) }
   two_screens()
   drugs_and_assays()
+  for seed in 0..4 { any_screens(seed) }
+  for seed in 0..2 { any_drugs(seed) }
 }
 
 fn one_large_paper() {
@@ -67,6 +69,34 @@ fn drugs_and_assays() {
       timed("drugs and assays", () => Index.of(papers, cutoff).with_focus(focus).suggest_pairs())
     check(summaries(found) == expected[..20], "the first tied drugs win")
   }
+}
+
+// A few screens that overlap in a chain or at random, alone or among many keywords.
+fn any_screens(seed: Int) {
+  var rng = random.new(u64(seed))
+  var papers = List.filled_by(if seed < 2 { 0 } else { 400_000 }, k => paper("k{k}", ["kw{k}"]))
+  size = 8000 + rng.below(2000)
+  for n in 0..2 + rng.below(3) {
+    terms = if seed % 2 == 0 {
+      names("g", n * size * 2 / 3, n * size * 2 / 3 + size)
+    } else {
+      names("g", 0, 2 * size).filter(_ => rng.below(2) == 0)
+    }
+
+    papers.push(paper("screen{n}", terms))
+  }
+
+  check_best_pairs("screens {seed}", papers + two_strangers(), Focus {})
+}
+
+// A few groups of drugs, each with its own run of assays.
+fn any_drugs(seed: Int) {
+  var rng = random.new(u64(seed))
+  panels =
+    List.filled_by(1 + rng.below(4), _ => names("assay", rng.below(50), 100 + rng.below(200)))
+  papers = List.filled_by(25_000, k => paper("p{k}", ["drug{k}"] + panels[k % panels.size]))
+  wanted = if seed == 0 { none } else { names("drug", 0, 25_000) }
+  check_best_pairs("drugs {seed}", papers, Focus { wanted })
 }
 
 // A search for one term takes none of the shortcuts between sources, so it can check the best
