@@ -12,6 +12,9 @@ import ./ties
 
 part proofs/graph
 
+// How many words of a bitmap a pair's ceiling takes the exact weights of.
+const most_steep_words = 8
+
 pub type Graph {
   // The other terms that share a paper with each term.
   pub readonly met: Meetings,
@@ -27,6 +30,10 @@ pub type Graph {
   pub readonly weights: List<u16>,
   pub readonly heaviest_in_word: List<u16>,
 
+  // The few words whose terms differ most in weight, in order. The commonest terms are usually in
+  // these. Where most pairs tie, there are few weights, and no other word has two.
+  pub readonly steep_words: List<u32>,
+
   // The total weight of each term's neighbors, where those in a bitmap count as the heaviest in
   // their word. No pair that has the term can score more.
   pub readonly reach: List<Int>,
@@ -41,6 +48,7 @@ pub type Graph {
     and @weights.size == @neighbors.size
     and @reach.size == @neighbors.size
   claim are_rising(@weights) and are_heaviest(@heaviest_in_word, @weights)
+  claim ascending.ascends(@steep_words) and every word in @steep_words { 64 * word < @weights.size }
   claim every term, each in @neighbors {
     @reach[term] == reach_of(each, @weights, @heaviest_in_word)
   }
@@ -172,7 +180,17 @@ fn with_bounds(
 
   reach = parallel.map(neighbors, each => total_weight(each, weights, heaviest_in_word))
   most_from = most_from_each(neighbors, reach)
-  Graph { met, neighbors, roles, weights, heaviest_in_word, reach, most_from, crowds }
+  steep_words = steepest(weights)
+  Graph { met, neighbors, roles, weights, heaviest_in_word, steep_words, reach, most_from, crowds }
+}
+
+fn steepest(weights: [u16]) -> List<u32> {
+  claim ascending.ascends(result) and every word in result { 64 * word < weights.size }
+
+  spreads = weights.chunks(64).map(word => Int(word[word.size - 1]) - word[0])
+  words = List.filled_by(weights.size.ceil_div(64), word => u32(word))
+  best = words.sorted_by(word => -spreads[word]).first_items(most_steep_words).map(word => word)
+  words.filter(word => spreads[word] > 0 and best.has(word))
 }
 
 // Whether the focus lets the term be suggested.

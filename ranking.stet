@@ -249,22 +249,54 @@ fn Ranking.admit(
       break
     }
 
-    links = parallel.map(batch, score)
-    prove every at, link in links {
-      link == link_of(graph, hopefuls[done + at].first, hopefuls[done + at].second)
+    // Thousands of pairs may tie with the worst that's listed, and only an earlier one can replace
+    // it.
+    worst = @best.to_beat()
+    worthy = batch.filter(pair => could_replace(pair, worst))
+    proof top_is_worst(@best.items(), outranks)
+    prove every pair in batch {
+      worthy.has(pair) or @covers(link_of(graph, pair.first, pair.second))
     }
 
-    for at, link in links {
-      invariant @has_admitted(old self, hopefuls[..done + at], graph)
-
-      @offer(link)
-    }
-
+    spec before = self
+    @offer_each(worthy, graph, score)
+    proof admissions_join(old self, before, self, hopefuls[..done], batch, worthy, graph)
+    prove hopefuls[..done + batch.size] == hopefuls[..done] + batch
     done += batch.size
   }
 
   prove @has_admitted(old self, hopefuls, graph)
   prove every pair: Hopeful { hopefuls.has(pair) == unsorted.has(pair) }
+}
+
+fn could_replace(pair: Hopeful, worst: Link?) -> Bool {
+  listed = worst else return true
+  outranks(
+    Link { first: pair.first, second: pair.second, score: pair.ceiling, bridge_count: 0 },
+    listed,
+  )
+}
+
+fn Ranking.offer_each(
+  edit self,
+  pairs: [Hopeful],
+  graph: ProofOnly<Graph>,
+  score: pure fn(Hopeful) -> Link,
+) {
+  proved require are_new(pairs, @best.items(), graph)
+  proved require every pair in pairs {
+    if score(pair) returns link { link == link_of(graph, pair.first, pair.second) }
+  }
+
+  claim @has_admitted(old self, pairs, graph)
+
+  links = parallel.map(pairs, score)
+  prove every at, link in links { link == link_of(graph, pairs[at].first, pairs[at].second) }
+  for at, link in links {
+    invariant @has_admitted(old self, pairs[..at], graph)
+
+    @offer(link)
+  }
 }
 
 inline fn Ranking.offer(edit self, link: Link) {

@@ -1,6 +1,6 @@
 // The first term of some pairs, and the ways to rule out or to score a second term for it.
 import ./ascending { ascends, is_in, lists_just }
-import ./bitmap { Tally }
+import ./bitmap { Bitmap, Tally }
 import ./census { votes }
 import ./graph { Graph, reach_is_a_bound, scores_are_fair, shortfall_is_exact, excess_grows }
 import ./neighbors { Neighbors }
@@ -22,8 +22,8 @@ pub data Link { first: u32, second: u32, score: Int, bridge_count: Int }
 // A pair that has enough bridges, and can't score more than its ceiling.
 pub data Hopeful { first: u32, second: u32, ceiling: Int }
 
-// `weights` has one for each of the term's neighbors.
-pub type Source { pub readonly term: u32, neighbors: List<u32>, weights: List<u16> }
+// `weights` has one for each of the term's neighbors. Their total is exact, unlike its reach.
+pub type Source { pub readonly term: u32, neighbors: List<u32>, weights: List<u16>, total: Int }
   claim ascends(@neighbors)
 
 pub spec fn Source.is_for(self, graph: Graph, term: u32) -> Bool {
@@ -31,6 +31,7 @@ pub spec fn Source.is_for(self, graph: Graph, term: u32) -> Bool {
     and term < graph.neighbors.size
     and lists_just(@neighbors, graph.neighbors.size, other => graph.are_joined(term, other))
     and @weights.size == @neighbors.size
+    and @total == @weights.sum(each => Int(each))
     and every at, other in @neighbors { @weights[at] == graph.weight(other) }
 }
 
@@ -61,7 +62,8 @@ pub fn Source.new(graph: Graph, term: u32) -> Source {
   claim result.is_for(graph, term)
 
   neighbors = graph.neighbors[term].list()
-  Source { term, weights: neighbors.map(other => graph.weights[other]), neighbors }
+  weights = neighbors.map(other => graph.weights[other])
+  Source { term, total: weights.sum(each => Int(each)), weights, neighbors }
 }
 
 // Whether the term would clear the bar if all of its neighbors were bridges.
@@ -108,7 +110,8 @@ pub fn Source.strangers(self, graph: Graph, start: Size, end: Size, bar: Bar) ->
   }
 
   last = min(end, end_of_hope(graph, bar))
-  if last <= start or not could_clear(graph, @term, bar) { return [] }
+  proof total_is_a_bound(self, graph)
+  if last <= start or @total < bar.score or @neighbors.size < bar.bridge_count { return [] }
 
   // Either way finds all that can clear the bar. These are rough counts of the words that each
   // reads.
@@ -139,7 +142,7 @@ pub fn Source.strangers(self, graph: Graph, start: Size, end: Size, bar: Bar) ->
 // is a few times as large as what a pair can afford to miss. It stops sooner at a neighbor that it
 // can do without, if that has met more terms than all the rarer ones, since each would get a vote.
 fn Source.telling_bridges(self, graph: Graph, bar: Bar) -> ([u32], Size) {
-  proved require @is_for(graph, @term)
+  proved require @is_for(graph, @term) and @total >= bar.score
   claim every term in result.0 { term < graph.neighbors.size }
   claim every other in 0..graph.neighbors.size {
     if graph.is_wanted(other) and clears(graph, @term, other, bar) {
@@ -147,12 +150,7 @@ fn Source.telling_bridges(self, graph: Graph, bar: Bar) -> ([u32], Size) {
     }
   }
 
-  // The term's reach can be too high by more than its commonest neighbors weigh, and then they'd
-  // seem to be needed.
-  spare = Tally {
-    count: @neighbors.size - bar.bridge_count,
-    weight: max(0, @weights.sum(each => Int(each)) - bar.score),
-  }
+  spare = Tally { count: @neighbors.size - bar.bridge_count, weight: @total - bar.score }
 
   var size: Size = 0, weight = 0, all_votes = 0
   while size < @neighbors.size
@@ -240,14 +238,9 @@ pub fn Source.hope(self, graph: Graph, second: u32, bar: Bar) -> Hopeful? {
   if graph.neighbors[lesser] is :dense(ours) and graph.neighbors[greater] is :dense(theirs) {
     proof scores_are_fair(graph, lesser, greater)
     proof shortfall_is_exact(graph, lesser, greater, ours, theirs)
-    proof excess_grows(graph, lesser, greater, 64, 64 * ours.words.size)
-    prove every term in 0..64 {
-      has_bit(ours.words[0] & theirs.words[0], term) == graph.is_bridge(term, lesser, greater)
-    }
-
     spare = Tally { count: ours.size - bar.bridge_count, weight: graph.reach[lesser] - bar.score }
     lost = try ours.shortfall(theirs, graph.heaviest_in_word, spare)
-    ceiling = graph.reach[lesser] - lost.weight - excess(graph, ours.words[0] & theirs.words[0])
+    ceiling = graph.reach[lesser] - lost.weight - excess(graph, lesser, greater, ours, theirs)
     return if ceiling < bar.score { none } else { Hopeful { first: @term, second, ceiling } }
   }
 
@@ -256,25 +249,52 @@ pub fn Source.hope(self, graph: Graph, second: u32, bar: Bar) -> Hopeful? {
   Hopeful { first: @term, second, ceiling: link.score }
 }
 
-// How much too high it is to count some terms of the first word as its heaviest. The commonest
-// terms differ far more in weight than those of any other word.
-fn excess(graph: Graph, word: u64) -> Int {
-  claim result == excess_below(graph, word, 64)
+// How much too high it is to count each of a pair's bridges in the steep words as its word's
+// heaviest.
+fn excess(graph: Graph, first: u32, second: u32, ours: Bitmap, theirs: Bitmap) -> Int {
+  proved require are_bitmaps_of(ours, theirs, graph, first, second)
+  claim result <= graph.excess_below(first, second, 64 * ours.words.size)
+
+  var total = 0
+  spec var done = 0
+  for k, at in graph.steep_words {
+    invariant done == if k == 0 { 0 } else { 64 * graph.steep_words[k - 1] + 64 }
+    invariant total <= graph.excess_below(first, second, done)
+
+    proof excess_grows(graph, first, second, done, 64 * at)
+    total += excess_in(graph, first, second, at, ours.words[at] & theirs.words[at])
+    spec done = 64 * at + 64
+  }
+
+  proof excess_grows(graph, first, second, done, 64 * ours.words.size)
+  total
+}
+
+// `word` has the pair's bridges among the terms of word number `at`.
+inline fn excess_in(graph: Graph, first: u32, second: u32, at: Size, word: u64) -> Int {
+  proved require every k in 0..64 {
+    has_bit(word, k) == graph.is_bridge(64 * at + k, first, second)
+  }
+
+  spec before = graph.excess_below(first, second, 64 * at)
+  claim before + result == graph.excess_below(first, second, 64 * at + 64)
 
   var rest = word, total = 0
   spec var done = 0
   while rest != 0 {
-    invariant 0 <= done <= 64 and total == excess_below(graph, word, done)
+    invariant 0 <= done <= 64
+      and before + total == graph.excess_below(first, second, 64 * at + done)
     invariant every k in 0..64 { has_bit(rest, k) == (k >= done and has_bit(word, k)) }
 
+    term = 64 * at + rest.trailing_zeros()
     proof bitmap.lowest_bit(rest)
-    prove every k in done..rest.trailing_zeros() + 1 { excess_below(graph, word, k) == total }
+    proof excess_stays(graph, first, second, 64 * at + done, term)
     spec done = rest.trailing_zeros() + 1
-    total += graph.heaviest_in_word[0] - graph.weights[rest.trailing_zeros()]
+    total += graph.heaviest_in_word[at] - graph.weights[term]
     rest &= rest - 1
   }
 
-  prove every k in done..65 { excess_below(graph, word, k) == total }
+  proof excess_stays(graph, first, second, 64 * at + done, 64 * at + 64)
   total
 }
 

@@ -170,6 +170,25 @@ spec fn Ranking.has_admitted(self, before: Ranking, pairs: [Hopeful], graph: Gra
     }
 }
 
+// A batch has been considered once those of its pairs have that weren't covered already.
+proof fn admissions_join(
+  first: Ranking,
+  before: Ranking,
+  after: Ranking,
+  earlier: [Hopeful],
+  batch: [Hopeful],
+  worthy: [Hopeful],
+  graph: Graph,
+) {
+  require before.has_admitted(first, earlier, graph), after.has_admitted(before, worthy, graph)
+  require every pair in worthy { batch.has(pair) }
+  require every pair in batch {
+    worthy.has(pair) or before.covers(link_of(graph, pair.first, pair.second))
+  }
+
+  claim after.has_admitted(first, earlier + batch, graph)
+}
+
 spec fn Ranking.is_at_bar(self, bar: Bar) -> Bool {
   bar.score == @lowest_score() + 1 and bar.bridge_count == @min_bridges
 }

@@ -11,8 +11,36 @@ proof fn term_is_a_bound(graph: Graph, term: Int) {
   }
 }
 
-spec fn excess_below(graph: Graph, word: u64, end: Int) -> Int {
-  range_list(0, end).sum(term => if has_bit(word, term) { graph.excess_of(term) } else { 0 })
+spec fn are_bitmaps_of(
+  ours: Bitmap,
+  theirs: Bitmap,
+  graph: Graph,
+  first: u32,
+  second: u32,
+) -> Bool {
+  max(first, second) < graph.neighbors.size
+    and graph.neighbors[first] == :dense(ours)
+    and graph.neighbors[second] == :dense(theirs)
+}
+
+proof fn excess_stays(graph: Graph, first: Int, second: Int, end: Int, later_end: Int) {
+  require 0 <= end <= later_end,
+    every term in end..later_end { not graph.is_bridge(term, first, second) }
+  decreases later_end
+  claim graph.excess_below(first, second, later_end) == graph.excess_below(first, second, end)
+
+  if end < later_end { excess_stays(graph, first, second, end, later_end - 1) }
+}
+
+// No pair has more than all of the source's neighbors.
+proof fn total_is_a_bound(source: Source, graph: Graph) {
+  require source.is_for(graph, source.term)
+  claim every other in 0..graph.neighbors.size {
+    graph.score(source.term, other) <= source.total
+      and graph.bridge_count(source.term, other) <= source.neighbors.size
+  } by {
+    scored_by_list(source, graph, other)
+  }
 }
 
 // A pair's bridges are those of the source's neighbors that the other term has too.
