@@ -41,7 +41,9 @@ fn home_among(papers: [u32], tagging: Tagging) -> Home? {
   if size < smallest_crowd { none } else { Home { paper, size } }
 }
 
-fn Homes.get(self, term: Int) -> Home? { try @of_term.get(term) }
+pub fn Homes.is_empty(self) -> Bool { @of_term.is_empty() }
+
+pub fn Homes.get(self, term: Int) -> Home? { try @of_term.get(term) }
 
 fn Homes.are_shared(self, term: Int, other: Int) -> Bool {
   @get(term) is some(ours) and @get(other) is some(theirs) and ours.paper == theirs.paper

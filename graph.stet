@@ -9,6 +9,7 @@ import ./meetings { Meetings }
 import ./neighbors { Neighbors }
 import ./tagging { Tagging }
 import ./ties
+import ./twins { Twins }
 
 part proofs/graph
 
@@ -42,6 +43,7 @@ pub type Graph {
   most_from: List<Tally>,
 
   crowds: Crowds,
+  twins: Twins,
 }
   claim are_lists(@met, @neighbors, @roles)
   claim @neighbors.size <= 1 << 32
@@ -53,7 +55,7 @@ pub type Graph {
     @reach[term] == reach_of(each, @weights, @heaviest_in_word)
   }
   claim are_most_from(@most_from, @neighbors, @reach)
-  claim @crowds.are_for(@met, @neighbors)
+  claim @crowds.are_for(@met, @neighbors) and are_twins(@twins, @met, @neighbors, @roles)
 
 // Every list is mutual, except that an ignored term has neighbors without being one.
 spec fn are_lists(met: Meetings, neighbors: [Neighbors], roles: [Role]) -> Bool {
@@ -136,7 +138,9 @@ pub fn Graph.new(catalog: Catalog, take tagging: Tagging) -> Graph {
   roles = focus.roles(Focus {}, catalog)
   proof kept_are_lists(met.supported, met, roles, catalog, Focus {})
   crowds = Crowds(homes, catalog, proof_only(met), met.supported)
-  with_bounds(met, met.supported, roles, weights, crowds)
+  twins = Twins(catalog, homes, roles)
+  proof twins_are_alike(twins, met.supported, met, roles, catalog, Focus {})
+  with_bounds(met, met.supported, roles, weights, crowds, twins)
 }
 
 // Returns the graph of the same catalog under another focus.
@@ -156,7 +160,9 @@ pub fn Graph.with_focus(self, catalog: Catalog, chosen: Focus) -> Graph {
 
   proof kept_are_lists(neighbors, @met, roles, catalog, chosen)
   crowds = Crowds(@crowds.homes, catalog, proof_only(@met), neighbors)
-  with_bounds(@met, neighbors, roles, @weights, crowds)
+  twins = Twins(catalog, @crowds.homes, roles)
+  proof twins_are_alike(twins, neighbors, @met, roles, catalog, chosen)
+  with_bounds(@met, neighbors, roles, @weights, crowds, twins)
 }
 
 fn with_bounds(
@@ -165,11 +171,13 @@ fn with_bounds(
   take roles: List<Role>,
   take weights: List<u16>,
   take crowds: Crowds,
+  take twins: Twins,
 ) -> Graph {
   proved require are_lists(met, neighbors, roles)
     and weights.size == neighbors.size <= 1 << 32
     and are_rising(weights)
     and crowds.are_for(met, neighbors)
+    and are_twins(twins, met, neighbors, roles)
   claim identical(result.met, old met) and identical(result.neighbors, old neighbors)
   claim result.roles == old roles and result.weights == old weights
   claim identical(result.crowds, old crowds)
@@ -181,7 +189,18 @@ fn with_bounds(
   reach = parallel.map(neighbors, each => total_weight(each, weights, heaviest_in_word))
   most_from = most_from_each(neighbors, reach)
   steep_words = steepest(weights)
-  Graph { met, neighbors, roles, weights, heaviest_in_word, steep_words, reach, most_from, crowds }
+  Graph {
+    met,
+    neighbors,
+    roles,
+    weights,
+    heaviest_in_word,
+    steep_words,
+    reach,
+    most_from,
+    crowds,
+    twins,
+  }
 }
 
 fn steepest(weights: [u16]) -> List<u32> {
@@ -210,6 +229,29 @@ pub fn Graph.leads(self, term: u32, bridge: u32) -> read Neighbors {
   }
 
   @crowds.leads(@neighbors, term, bridge)
+}
+
+// Returns an earlier wanted term that does as well as this one with each of its strangers, if it
+// knows of one.
+pub fn Graph.earlier_twin(self, term: u32) -> u32? {
+  proved require term < @neighbors.size
+  claim if result is some(twin) { twin < term and @is_wanted(twin) and @are_alike(twin, term) }
+
+  twin = try @twins.get(term)
+  proof twins_score_alike(self, twin, term)
+  twin
+}
+
+pub spec fn Graph.are_alike(self, twin: Int, term: Int) -> Bool {
+  every other in 0..@neighbors.size {
+    if other != term and not @have_met(term, other) {
+      other != twin
+        and not @have_met(twin, other)
+        and not @have_met(other, twin)
+        and @score(twin, other) == @score(term, other)
+        and @bridge_count(twin, other) == @bridge_count(term, other)
+    }
+  }
 }
 
 // The ranking's bounds rest on this, and a proof can't follow the logarithm.
