@@ -12,7 +12,7 @@ fn main() {
   for seed in 0..6 { any_large_papers(seed) }
   two_screens()
   drugs_and_assays()
-  for seed in 0..4 { any_screens(seed) }
+  for seed in 0..6 { any_screens(seed) }
   for seed in 0..2 { any_drugs(seed) }
 }
 
@@ -71,16 +71,17 @@ fn drugs_and_assays() {
   }
 }
 
-// A few screens that overlap in a chain or at random, alone or among many keywords.
+// A few screens that overlap in a chain or at random, alone or among many keywords. In the last
+// draws their genes are some of those keywords, so no two have the same papers.
 fn any_screens(seed: Int) {
   var rng = random.new(u64(seed))
   var papers = List.filled_by(if seed < 2 { 0 } else { 400_000 }, k => paper("k{k}", ["kw{k}"]))
-  size = 8000 + rng.below(2000)
+  (prefix, size) = (if seed < 4 { "g" } else { "kw" }, 8000 + rng.below(2000))
   for n in 0..2 + rng.below(3) {
     terms = if seed % 2 == 0 {
-      names("g", n * size * 2 / 3, n * size * 2 / 3 + size)
+      names(prefix, n * size * 2 / 3, n * size * 2 / 3 + size)
     } else {
-      names("g", 0, 2 * size).filter(_ => rng.below(2) == 0)
+      names(prefix, 0, 2 * size).filter(_ => rng.below(2) == 0)
     }
 
     papers.push(paper("screen{n}", terms))
