@@ -92,6 +92,34 @@ pub proof fn sum_over_range(
   }
 }
 
+// One sum is at most another, apart from the values of one number and of those on a list.
+pub proof fn sum_within(
+  end: Int,
+  one: Int,
+  numbers: [u32],
+  value: fn(Int) -> Int,
+  lesser: fn(Int) -> Int,
+  greater: fn(Int) -> Int,
+) {
+  require end >= 0, one >= 0, ascends(numbers), every number in numbers { number < end }
+  require every number in 0..end {
+    value(number) >= 0
+      and lesser(number)
+        <= greater(number) + if number == one or is_in(numbers, number) { value(number) } else { 0 }
+  }
+
+  decreases end
+  claim range_list(0, end).sum(lesser)
+    <= range_list(0, end).sum(greater)
+      + (if one < end { value(one) } else { 0 })
+      + numbers.sum(number => value(number))
+
+  if end > 0 {
+    is_listed = numbers.size > 0 and numbers[numbers.size - 1] == end - 1
+    sum_within(end - 1, one, numbers[..numbers.size - Int(is_listed)], value, lesser, greater)
+  }
+}
+
 pub proof fn sum_ends_early(end: Int, later_end: Int, value: fn(Int) -> Int) {
   require 0 <= end <= later_end, every number in end..later_end { value(number) == 0 }
   claim range_list(0, later_end).sum(value) == range_list(0, end).sum(value)

@@ -1,104 +1,103 @@
-// The terms of large papers, and what a search for the best pairs can skip among them.
+// The terms that have the same large papers, which are a crowd.
 //
-// All the terms of a paper have met, so none can be suggested for another. Yet a search from each
-// of them would read every other's list, which takes the cube of their number.
+// They have nearly the same long list of neighbors. A search from each term of a paper that read
+// every other's list would take the cube of their number. So one term leads each crowd, and a
+// search reads its list once, and then just the few other neighbors of each follower.
 import parallel
 import ./catalog { Catalog }
-import ./meetings { Meetings }
 import ./neighbors { Neighbors }
 import ./tagging { Tagging }
 
-// A paper with fewer tags isn't worth treating apart.
-const smallest_crowd = 64
+// A paper is large if it has this many tags.
+const fewest_tags = 64
 
-// A term's largest paper.
-pub data Home { paper: u32, size: Size }
+// A term's crowd takes no notice of papers that are this many times smaller than its largest.
+const lopsided = 4
 
-// Each term's home, if that's large. The list is empty if no paper is.
-pub type Homes { of_term: List<Home?> }
+// The leader of each term that follows one. The list is empty if no paper is large. Any choice of
+// leaders gives the same answers.
+pub type Leaders { of_term: List<u32?> }
 
-pub spec fn Homes.are_of(self, catalog: Catalog) -> Bool {
-  every term, home in @of_term {
-    term < catalog.papers.size and if home is some(large) { catalog.papers[term].has(large.paper) }
+pub fn Leaders.new(catalog: Catalog, tagging: Tagging) -> Leaders {
+  if tagging.largest_size() < fewest_tags { return Leaders { of_term: [] } }
+
+  large = parallel.map(catalog.papers, papers => large_among(papers, tagging))
+
+  // A crowd's rarest term is likely to have the fewest neighbors of its own.
+  var leader_of = Map<List<u32>, u32>(), of_term = List<u32?>.filled(large.size, none)
+  for term, papers in reverse large {
+    if papers.is_empty() { continue }
+    leader = leader_of.get_or_insert(papers, u32(term))
+    if leader != term { of_term[term] = leader }
   }
+
+  Leaders { of_term }
 }
 
-pub fn Homes.new(catalog: Catalog, tagging: Tagging) -> Homes {
-  claim result.are_of(catalog)
-
-  if tagging.largest_size() < smallest_crowd { return Homes { of_term: [] } }
-
-  of_term =
-    parallel.filled_by(catalog.term_count(), term => home_among(catalog.papers[term], tagging))
-  Homes { of_term }
+fn large_among(papers: [u32], tagging: Tagging) -> List<u32> {
+  large = papers.filter(paper => tagging.size_of(paper) >= fewest_tags)
+  largest = large.map(paper => tagging.size_of(paper)).max() else return []
+  large.filter(paper => lopsided * tagging.size_of(paper) > largest)
 }
 
-fn home_among(papers: [u32], tagging: Tagging) -> Home? {
-  claim if result is some(home) { papers.has(home.paper) }
+// `rest` has those of the follower's neighbors that are neither its leader nor next to it.
+pub data Follower { leader: u32, rest: Neighbors }
 
-  paper = try papers.max_by(each => tagging.size_of(each))
-  size = tagging.size_of(paper)
-  if size < smallest_crowd { none } else { Home { paper, size } }
+pub spec fn Follower.covers(self, neighbors: [Neighbors], term: Int) -> Bool {
+  0 <= term < neighbors.size
+    and @leader < neighbors.size
+    and @rest.fits(neighbors.size)
+    and every other in 0..neighbors.size {
+      @rest.holds(other)
+        == (neighbors[term].holds(other)
+          and other != @leader
+          and not neighbors[@leader].holds(other))
+    }
 }
 
-pub fn Homes.is_empty(self) -> Bool { @of_term.is_empty() }
+pub type Crowds { pub readonly leaders: Frozen<Leaders>, followers: List<Follower?> }
 
-pub fn Homes.get(self, term: Int) -> Home? { try @of_term.get(term) }
-
-fn Homes.are_shared(self, term: Int, other: Int) -> Bool {
-  @get(term) is some(ours) and @get(other) is some(theirs) and ours.paper == theirs.paper
-}
-
-pub type Crowds {
-  pub readonly homes: Frozen<Homes>,
-
-  // A term's neighbors that have another home or none, where that might leave out half of them.
-  outside: List<Neighbors?>,
-}
-
-pub spec fn Crowds.are_for(self, met: Meetings, neighbors: [Neighbors]) -> Bool {
+pub spec fn Crowds.are_for(self, neighbors: [Neighbors]) -> Bool {
   opaque
-  every term in 0..neighbors.size {
-    (every other in 0..neighbors.size {
-      if other != term and @homes.are_shared(term, other) { met.hold(term, other) }
-    }) and if @outside.get(term) is some(some(list)) { are_outside(list, neighbors, @homes, term) }
+  every term, each in @followers {
+    if each is some(follower) { follower.covers(neighbors, term) }
   }
 }
 
-spec fn are_outside(list: Neighbors, neighbors: [Neighbors], homes: Homes, term: Int) -> Bool {
-  0 <= term < neighbors.size and list.fits(neighbors.size) and every other in 0..neighbors.size {
-    list.holds(other) == (neighbors[term].holds(other) and not homes.are_shared(term, other))
+pub fn Crowds.new(take leaders: Frozen<Leaders>, neighbors: [Neighbors]) -> Crowds {
+  proved require every each in neighbors { each.fits(neighbors.size) }
+  claim result.are_for(neighbors)
+
+  followers = parallel.filled_by(leaders.of_term.size, term => {
+    follow(neighbors, term, try leaders.of_term[term])
+  })
+
+  Crowds { leaders, followers }
+}
+
+// Returns none unless the leader has half of the term's neighbors.
+fn follow(neighbors: [Neighbors], term: Size, leader: u32) -> Follower? {
+  proved require every each in neighbors { each.fits(neighbors.size) }
+  claim if result is some(follower) { follower.covers(neighbors, term) }
+
+  (ours, theirs) = (neighbors[term], neighbors[leader])
+  rest = ours.list().filter(other => other != leader and not theirs.has(other))
+  if 2 * rest.size >= ours.count() { return none }
+  Follower { leader, rest: Neighbors.of(copy rest, neighbors.size) }
+}
+
+pub fn Crowds.follower(self, term: u32) -> read Follower? {
+  if @followers.get(term) is some(some(follower)) { follower } else { none }
+}
+
+// Returns the leaders that at least this many of the terms follow.
+pub fn Crowds.leaders_of(self, terms: [u32], least: Int) -> Set<u32> {
+  if @followers.is_empty() { return Set() }
+
+  var counts = Map<u32, Int>()
+  for term in terms {
+    if @follower(term) is some(follower) { counts.increment(follower.leader) }
   }
-}
 
-pub fn Crowds.new(
-  take homes: Frozen<Homes>,
-  catalog: Catalog,
-  met: ProofOnly<Meetings>,
-  neighbors: [Neighbors],
-) -> Crowds {
-  proved require homes.are_of(catalog) and met.are_of(catalog)
-  proved require neighbors.size == catalog.papers.size
-    and every each in neighbors { each.fits(neighbors.size) }
-  claim identical(result.homes, old homes) and result.are_for(met, neighbors)
-
-  outside = parallel.filled_by(homes.of_term.size, term => outside_of(neighbors, homes, term))
-  Crowds { homes, outside }
-}
-
-fn outside_of(neighbors: [Neighbors], homes: Homes, term: Size) -> Neighbors? {
-  proved require term < neighbors.size and neighbors[term].fits(neighbors.size)
-  claim if result is some(list) { are_outside(list, neighbors, homes, term) }
-
-  home = try homes.get(term)
-  if neighbors[term].count() > 2 * home.size { return none }
-
-  others = neighbors[term].list().filter(other => not homes.are_shared(term, other))
-  Neighbors.of(others, neighbors.size)
-}
-
-// Returns the bridge's neighbors, but perhaps not those that the term has met.
-pub fn Crowds.leads(self, neighbors: [Neighbors], term: u32, bridge: u32) -> read Neighbors {
-  if @homes.are_shared(term, bridge) and @outside[bridge] is some(list) { return list }
-  neighbors[bridge]
+  Set.of(counts.keys().filter(leader => counts[leader] >= least))
 }

@@ -3,13 +3,12 @@ import parallel
 import ./ascending
 import ./bitmap { Bitmap, Tally, is_set, rough_weight }
 import ./catalog { Catalog }
-import ./crowds { Crowds, Homes }
+import ./crowds { Crowds, Follower, Leaders }
 import ./focus { Focus, Role }
 import ./meetings { Meetings }
 import ./neighbors { Neighbors }
 import ./tagging { Tagging }
 import ./ties
-import ./twins { Twins }
 
 part proofs/graph
 
@@ -42,8 +41,7 @@ pub type Graph {
   // The most that any term from this one on has.
   most_from: List<Tally>,
 
-  crowds: Crowds,
-  twins: Twins,
+  pub readonly crowds: Crowds,
 }
   claim are_lists(@met, @neighbors, @roles)
   claim @neighbors.size <= 1 << 32
@@ -55,7 +53,7 @@ pub type Graph {
     @reach[term] == reach_of(each, @weights, @heaviest_in_word)
   }
   claim are_most_from(@most_from, @neighbors, @reach)
-  claim @crowds.are_for(@met, @neighbors) and are_twins(@twins, @met, @neighbors, @roles)
+  claim @crowds.are_for(@neighbors)
 
 // Every list is mutual, except that an ignored term has neighbors without being one.
 spec fn are_lists(met: Meetings, neighbors: [Neighbors], roles: [Role]) -> Bool {
@@ -119,7 +117,6 @@ pub spec fn are_rising(weights: [u16]) -> Bool {
 // neighbors are just those of them whose ties are supported, and kept by the focus.
 pub spec fn Graph.is_of(self, catalog: Catalog, chosen: Focus) -> Bool {
   @met.are_of(catalog)
-    and @crowds.homes.are_of(catalog)
     and focus.are_roles(@roles, chosen, catalog)
     and are_kept(@neighbors, @met.supported, @roles, catalog, chosen)
 }
@@ -128,7 +125,7 @@ pub fn Graph.new(catalog: Catalog, take tagging: Tagging) -> Graph {
   proved require catalog.inverts(tagging)
   claim result.is_of(catalog, Focus {})
 
-  homes = Frozen.of(Homes(catalog, tagging))
+  leaders = Frozen.of(Leaders(catalog, tagging))
   met = Meetings(catalog, tagging)
   weights = catalog.papers.map(papers => bridge_weight(papers.size, catalog.paper_count))
   if not rises(weights) {
@@ -137,15 +134,12 @@ pub fn Graph.new(catalog: Catalog, take tagging: Tagging) -> Graph {
 
   roles = focus.roles(Focus {}, catalog)
   proof kept_are_lists(met.supported, met, roles, catalog, Focus {})
-  crowds = Crowds(homes, catalog, proof_only(met), met.supported)
-  twins = Twins(catalog, homes, roles)
-  proof twins_are_alike(twins, met.supported, met, roles, catalog, Focus {})
-  with_bounds(met, met.supported, roles, weights, crowds, twins)
+  with_bounds(met, met.supported, roles, weights, leaders)
 }
 
 // Returns the graph of the same catalog under another focus.
 pub fn Graph.with_focus(self, catalog: Catalog, chosen: Focus) -> Graph {
-  proved require @met.are_of(catalog) and @crowds.homes.are_of(catalog)
+  proved require @met.are_of(catalog)
   claim result.is_of(catalog, chosen) and result.weights == @weights
 
   roles = focus.roles(chosen, catalog)
@@ -159,10 +153,7 @@ pub fn Graph.with_focus(self, catalog: Catalog, chosen: Focus) -> Graph {
   }
 
   proof kept_are_lists(neighbors, @met, roles, catalog, chosen)
-  crowds = Crowds(@crowds.homes, catalog, proof_only(@met), neighbors)
-  twins = Twins(catalog, @crowds.homes, roles)
-  proof twins_are_alike(twins, neighbors, @met, roles, catalog, chosen)
-  with_bounds(@met, neighbors, roles, @weights, crowds, twins)
+  with_bounds(@met, neighbors, roles, @weights, @crowds.leaders)
 }
 
 fn with_bounds(
@@ -170,17 +161,13 @@ fn with_bounds(
   take neighbors: Frozen<List<Neighbors>>,
   take roles: List<Role>,
   take weights: List<u16>,
-  take crowds: Crowds,
-  take twins: Twins,
+  take leaders: Frozen<Leaders>,
 ) -> Graph {
   proved require are_lists(met, neighbors, roles)
     and weights.size == neighbors.size <= 1 << 32
     and are_rising(weights)
-    and crowds.are_for(met, neighbors)
-    and are_twins(twins, met, neighbors, roles)
   claim identical(result.met, old met) and identical(result.neighbors, old neighbors)
   claim result.roles == old roles and result.weights == old weights
-  claim identical(result.crowds, old crowds)
 
   heaviest_in_word = List.filled_by(bitmap.words_for(weights.size), word => {
     weights[min(64 * word + 63, weights.size - 1)]
@@ -189,18 +176,8 @@ fn with_bounds(
   reach = parallel.map(neighbors, each => total_weight(each, weights, heaviest_in_word))
   most_from = most_from_each(neighbors, reach)
   steep_words = steepest(weights)
-  Graph {
-    met,
-    neighbors,
-    roles,
-    weights,
-    heaviest_in_word,
-    steep_words,
-    reach,
-    most_from,
-    crowds,
-    twins,
-  }
+  crowds = Crowds(leaders, neighbors)
+  Graph { met, neighbors, roles, weights, heaviest_in_word, steep_words, reach, most_from, crowds }
 }
 
 fn steepest(weights: [u16]) -> List<u32> {
@@ -219,39 +196,15 @@ pub fn Graph.wants(self, term: u32) -> Bool {
   @roles[term] == :wanted
 }
 
-// Returns the terms that a bridge leads to, but perhaps not those that this term has met.
-pub fn Graph.leads(self, term: u32, bridge: u32) -> read Neighbors {
-  proved require term < @neighbors.size and bridge < @neighbors.size
-  claim result.is_in_order() and every other in 0..@neighbors.size {
-    if other != term and not @have_met(term, other) {
-      result.holds(other) == @are_joined(bridge, other)
-    }
+// Returns how the term differs from its leader, if that's one of these.
+pub fn Graph.following(self, term: u32, leaders: Set<u32>) -> read Follower? {
+  from self
+  claim if result is some(follower) {
+    leaders.has(follower.leader) and follower.covers(@neighbors, term)
   }
 
-  @crowds.leads(@neighbors, term, bridge)
-}
-
-// Returns an earlier wanted term that does as well as this one with each of its strangers, if it
-// knows of one.
-pub fn Graph.earlier_twin(self, term: u32) -> u32? {
-  proved require term < @neighbors.size
-  claim if result is some(twin) { twin < term and @is_wanted(twin) and @are_alike(twin, term) }
-
-  twin = try @twins.get(term)
-  proof twins_score_alike(self, twin, term)
-  twin
-}
-
-pub spec fn Graph.are_alike(self, twin: Int, term: Int) -> Bool {
-  every other in 0..@neighbors.size {
-    if other != term and not @have_met(term, other) {
-      other != twin
-        and not @have_met(twin, other)
-        and not @have_met(other, twin)
-        and @score(twin, other) == @score(term, other)
-        and @bridge_count(twin, other) == @bridge_count(term, other)
-    }
-  }
+  follower = try @crowds.follower(term)
+  if leaders.has(follower.leader) { follower } else { none }
 }
 
 // The ranking's bounds rest on this, and a proof can't follow the logarithm.

@@ -146,18 +146,15 @@ pub fn best_overall(graph: Graph, limit: Size, min_bridges: Positive) -> List<Li
 
 fn Ranking.try_firsts(edit self, graph: Graph, start: Size, end: Size, query: ProofOnly<Query>) {
   proved require query.first is none
-    and query.limit > 0
     and start <= end <= graph.neighbors.size
     and @is_right_up_to(graph, query, start)
   claim @is_right_up_to(graph, query, end)
 
   bar = @bar()
-  rows = parallel.filled_by(end - start, offset => {
-    term = u32(start + offset)
-    lowest = if @has_beaten_twin(graph, term, start, query) { start } else { 0 }
-    hopefuls_below(graph, term, lowest, bar, query)
-  })
-
+  rows = parallel.filled_by(
+    end - start,
+    offset => hopefuls_below(graph, u32(start + offset), bar, query),
+  )
   proof rows_join(rows, graph, query, bar, start)
   spec before = self
   @admit(
@@ -168,66 +165,14 @@ fn Ranking.try_firsts(edit self, graph: Graph, start: Size, end: Size, query: Pr
   proof round_is_right(before, self, rows.flat_map(row => row), graph, query, start, end)
 }
 
-// Whether a twin of the term has been tried with all the terms below `start`, and did no better
-// than the worst that's listed. Then so would the term.
-fn Ranking.has_beaten_twin(
-  self,
-  graph: Graph,
-  term: u32,
-  start: Size,
-  query: ProofOnly<Query>,
-) -> Bool {
-  proved require query.first is none
-    and query.limit > 0
-    and start <= term < graph.neighbors.size
-    and @is_right_up_to(graph, query, start)
-  claim if result {
-    every second: u32 {
-      if second < start and query.allows(graph, term, second) {
-        graph.score(term, second) <= @lowest_score()
-      }
-    }
-  }
-
-  twin = graph.earlier_twin(term) else return false
-  to_beat = @score_to_beat()
-  if twin >= start
-      or @best.any(link => link.score > to_beat and (link.first == twin or link.second == twin)) {
-    return false
-  }
-
-  prove every second: u32 {
-    if second < start and query.allows(graph, term, second) {
-      graph.score(term, second) <= @lowest_score()
-    }
-  } by {
-    twin_was_tried(self, graph, query, start, twin, term, second)
-  }
-
-  true
-}
-
-// No second term below `lowest` clears the bar.
-fn hopefuls_below(
-  graph: Graph,
-  term: u32,
-  lowest: Size,
-  bar: Bar,
-  query: ProofOnly<Query>,
-) -> List<Hopeful> {
+fn hopefuls_below(graph: Graph, term: u32, bar: Bar, query: ProofOnly<Query>) -> List<Hopeful> {
   proved require query.first is none and query.min_bridges == bar.bridge_count
-  proved require every second: u32 {
-    if second < lowest and query.allows(graph, term, second) {
-      not clears(graph, term, second, bar)
-    }
-  }
-
   claim are_hopefuls(result, graph, query, bar, term, term + 1)
 
   if not graph.wants(term) or not could_clear(graph, term, bar) { return [] }
 
   source = Source(graph, term)
-  hopefuls_among(graph, source, source.strangers(graph, lowest, term, bar), bar)
+  hopefuls_among(graph, source, source.strangers(graph, 0, term, bar), bar)
 }
 
 // The best links so far. Each call of `admit` has to bring later pairs than the calls before it,

@@ -76,12 +76,6 @@ pub proof fn top_is_worst<Item: Exact>(items: [Item], is_better: fn(Item, Item) 
   }
 }
 
-pub fn Shortlist.any(self, test: fn(Item) -> Bool) -> Bool {
-  claim result == @items().any(test)
-
-  @kept.unordered().any(test)
-}
-
 // How many more items fit before one has to be replaced.
 pub fn Shortlist.room(self) -> Int { @limit - @kept.size }
 

@@ -39,105 +39,6 @@ proof fn kept_are_lists(
   }
 }
 
-spec fn are_twins(twins: Twins, met: Meetings, neighbors: [Neighbors], roles: [Role]) -> Bool {
-  opaque
-  every term: u32 {
-    if twins.get(term) is some(twin) {
-      twin < term < roles.size and roles[twin] == :wanted and stands_in(twin, term, met, neighbors)
-    }
-  }
-}
-
-// Whether each of the term's strangers is one to the twin too, and has the same bridges to it.
-spec fn stands_in(twin: Int, term: Int, met: Meetings, neighbors: [Neighbors]) -> Bool {
-  0 <= twin < term < neighbors.size and every other, theirs in neighbors {
-    if other != term and not met.hold(term, other) {
-      other != twin and not met.hold(twin, other) and every bridge in 0..neighbors.size {
-        if theirs.holds(bridge) {
-          neighbors[twin].holds(bridge) == neighbors[term].holds(bridge)
-        }
-      }
-    }
-  }
-}
-
-proof fn twins_are_alike(
-  twins: Twins,
-  neighbors: [Neighbors],
-  met: Meetings,
-  roles: [Role],
-  catalog: Catalog,
-  chosen: Focus,
-) {
-  require met.are_of(catalog), are_kept(neighbors, met.supported, roles, catalog, chosen)
-  require twins.are_of(catalog, roles)
-  claim are_twins(twins, met, neighbors, roles)
-
-  prove every term: u32 {
-    if twins.get(term) is some(twin) { stands_in(twin, term, met, neighbors) }
-  } by {
-    if twins.get(term) is some(twin) {
-      same_papers_stand_in(twin, term, neighbors, met, roles, catalog, chosen)
-    }
-  }
-}
-
-proof fn same_papers_stand_in(
-  twin: Int,
-  term: Int,
-  neighbors: [Neighbors],
-  met: Meetings,
-  roles: [Role],
-  catalog: Catalog,
-  chosen: Focus,
-) {
-  require met.are_of(catalog), are_kept(neighbors, met.supported, roles, catalog, chosen)
-  require 0 <= twin < term < neighbors.size, catalog.papers[twin] == catalog.papers[term]
-  require catalog.papers[term].size > 0
-  claim stands_in(twin, term, met, neighbors)
-
-  kept_are_lists(neighbors, met, roles, catalog, chosen)
-  prove catalog.papers[twin].has(catalog.papers[term][0])
-  prove met.hold(term, twin)
-  prove every other in 0..neighbors.size {
-    if other != term and other != twin {
-      met.hold(twin, other) == met.hold(term, other)
-        and neighbors[twin].holds(other) == neighbors[term].holds(other)
-    }
-  } by {
-    unfold ties.are_firm(catalog, chosen, twin, other)
-    unfold ties.are_firm(catalog, chosen, term, other)
-  }
-
-  prove every other, theirs in neighbors {
-    (if theirs.holds(term) { met.hold(term, other) })
-      and if theirs.holds(twin) { met.hold(twin, other) }
-  }
-}
-
-proof fn twins_score_alike(graph: Graph, twin: u32, term: u32) {
-  require graph.twins.get(term) == twin
-  claim twin < term and graph.is_wanted(twin) and graph.are_alike(twin, term)
-
-  unfold are_twins(graph.twins, graph.met, graph.neighbors, graph.roles)
-  prove stands_in(twin, term, graph.met, graph.neighbors)
-  prove every other in 0..graph.neighbors.size {
-    if other != term and not graph.have_met(term, other) {
-      graph.score(twin, other) == graph.score(term, other)
-        and graph.bridge_count(twin, other) == graph.bridge_count(term, other)
-    }
-  } by {
-    prove every bridge in 0..graph.neighbors.size {
-      graph.is_bridge(bridge, twin, other) == graph.is_bridge(bridge, term, other)
-    }
-
-    unfold graph.score(twin, other)
-    unfold graph.score(term, other)
-    unfold graph.bridge_count(twin, other)
-    unfold graph.bridge_count(term, other)
-  }
-}
-
 spec fn are_heaviest(heaviest_in_word: [u16], weights: [u16]) -> Bool {
   heaviest_in_word.size == bitmap.words_for(weights.size)
     and every term, weight in weights { weight <= rough_weight(heaviest_in_word, term) }

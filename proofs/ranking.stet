@@ -210,34 +210,6 @@ proof fn bar_is_fair(ranking: Ranking, graph: Graph, query: Query, start: Int) {
   }
 }
 
-// The twin's pair with the second term has had its turn, whichever of them is the higher.
-proof fn twin_was_tried(
-  ranking: Ranking,
-  graph: Graph,
-  query: Query,
-  start: Int,
-  twin: u32,
-  term: u32,
-  second: u32,
-) {
-  require query.first is none, ranking.is_right_up_to(graph, query, start), query.limit > 0
-  require twin < start, graph.is_wanted(twin), graph.are_alike(twin, term)
-  require every link in ranking.best.items() {
-    link.score <= ranking.lowest_score() or (link.first != twin and link.second != twin)
-  }
-
-  claim if second < start and query.allows(graph, term, second) {
-    graph.score(term, second) <= ranking.lowest_score()
-  }
-
-  if second < start and query.allows(graph, term, second) {
-    scores_are_fair(graph, twin, second)
-    (higher, lower) = (max(twin, second), min(twin, second))
-    prove query.allows(graph, higher, lower)
-    prove ranking.covers(link_of(graph, higher, lower))
-  }
-}
-
 proof fn round_is_right(
   before: Ranking,
   after: Ranking,

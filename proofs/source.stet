@@ -77,13 +77,58 @@ spec fn count_joined(graph: Graph, terms: [u32], other: Int) -> Int {
   terms.count(term => graph.are_joined(term, other))
 }
 
-// Whether each of the term's strangers is on a list for each of the bridges that it's joined to.
-spec fn are_leads(lists: [Neighbors], graph: Graph, term: u32, bridges: [u32]) -> Bool {
+spec fn is_near_any(graph: Graph, terms: [u32], other: Int) -> Bool {
+  any term in terms { term == other or graph.are_joined(term, other) }
+}
+
+// Whether a term that's near no leader is on a list for each of the bridges that it's joined to.
+spec fn are_voters(lists: [Neighbors], graph: Graph, bridges: [u32], leaders: Set<u32>) -> Bool {
   (every list in lists { list.is_in_order() }) and every other in 0..graph.neighbors.size {
-    if are_strangers(graph, term, other) {
-      votes(lists, other) == count_joined(graph, bridges, other)
-    }
+    is_near_any(graph, leaders.keys(), other)
+      or votes(lists, other) == count_joined(graph, bridges, other)
   }
+}
+
+// Each of a follower's bridges is its leader, or one of its leader's, or among the rest.
+proof fn leader_is_a_bound(graph: Graph, first: Int, term: Int, follower: Follower, rest: [u32]) {
+  require follower.covers(graph.neighbors, term),
+    lists_just(rest, graph.neighbors.size, other => follower.rest.holds(other))
+
+  spec leader = follower.leader
+  claim graph.bridge_count(first, term)
+    <= graph.bridge_count(first, leader)
+      + Int(graph.are_joined(first, leader))
+      + rest.count(other => graph.are_joined(first, other))
+  claim graph.score(first, term)
+    <= graph.score(first, leader)
+      + weight_for(graph, first, leader)
+      + rest.sum(other => weight_for(graph, first, other))
+
+  count = graph.neighbors.size
+  unfold graph.score(first, term)
+  unfold graph.score(first, leader)
+  unfold graph.bridge_count(first, term)
+  unfold graph.bridge_count(first, leader)
+  ascending.sum_within(
+    count,
+    leader,
+    rest,
+    other => Int(graph.are_joined(first, other)),
+    other => Int(graph.is_bridge(other, first, term)),
+    other => Int(graph.is_bridge(other, first, leader)),
+  )
+  ascending.sum_within(
+    count,
+    leader,
+    rest,
+    other => weight_for(graph, first, other),
+    other => if graph.is_bridge(other, first, term) { graph.weight(other) } else { 0 },
+    other => if graph.is_bridge(other, first, leader) { graph.weight(other) } else { 0 },
+  )
+}
+
+spec fn weight_for(graph: Graph, first: Int, term: Int) -> Int {
+  if graph.are_joined(first, term) { graph.weight(term) } else { 0 }
 }
 
 spec fn count_missed(graph: Graph, terms: [u32], other: Int) -> Int {
