@@ -1,7 +1,7 @@
 // Runs the built package on inputs of awkward shapes, each of which has to be answered in seconds.
 import random
 import time { Date }
-import ../bridges { Focus, Index, Options, Paper, Suggestion }
+import ../bridges { Focus, Index, Options, Paper, Replay, Suggestion }
 
 const time_limit = 10s
 const cutoff = Date { year: 2009, month: 12, day: 31 }
@@ -14,6 +14,8 @@ fn main() {
   drugs_and_assays()
   for seed in 0..6 { any_screens(seed) }
   for seed in 0..2 { any_drugs(seed) }
+  later_screens()
+  repeated_terms()
 }
 
 fn one_large_paper() {
@@ -117,6 +119,72 @@ fn check_best_pairs(what: Str, papers: [Paper], focus: Focus) {
     check(alone.starts_with(listed), "{term} has its best pairs listed")
     check(alone[listed.size..].all(score => score <= lowest), "no better pair has {term}")
   }
+}
+
+fn later_screens() {
+  var rng = random.new(6)
+  screens = List.filled_by(1000, k => Paper {
+    id: "s{k}",
+    date: Date { year: 2010 + rng.below(10), month: 1 + rng.below(12), day: 1 },
+    terms: half_the_genes(edit rng),
+  })
+
+  papers = small_studies(edit rng) + screens
+  options = Options { max_suggestions: 10_000 }
+  trial = timed("later screens", () => bridges.replay_pairs(papers, 2009, options))
+  check(trial.outcomes.size == 10_000, "there are enough pairs")
+  check_confirmations(trial, screens)
+  check_one_at_a_time("later screens", trial, papers)
+}
+
+fn repeated_terms() {
+  terms = List.filled_by(400, k => if k % 2 == 0 { "x" } else { "y" }).map(name => copy name)
+  later = List.filled_by(100_000, k => Paper {
+    id: "l{k}",
+    date: Date { year: 2012, month: 6, day: 1 },
+    terms,
+  })
+
+  papers = two_strangers() + later
+  trial = timed("repeated terms", () => bridges.replay_term(papers, 2009, "x"))
+  check(summaries(trial.outcomes.map(each => each.suggestion)) == ["x y 1170 2"], "y is suggested")
+  check(trial.outcomes[0].confirmed_by?.id == "l0", "the first paper confirms it")
+  check_one_at_a_time("repeated terms", trial, papers)
+}
+
+fn check_confirmations(trial: Replay, later: [Paper]) {
+  in_order = later.sorted_by(each => (each.date, each.id[..]))
+  var waiting = copy trial.outcomes
+  for each in in_order {
+    if waiting.is_empty() { return }
+
+    terms = Set.of(each.terms)
+    waiting.retain(outcome => {
+      has_both = terms.has(outcome.suggestion.first) and terms.has(outcome.suggestion.second)
+      check(has_both == (outcome.confirmed_by?.id == each.id), "the first with both is cited")
+      not has_both
+    })
+  }
+
+  check(waiting.all(outcome => outcome.confirmed_by is none), "nothing else is confirmed")
+}
+
+fn check_one_at_a_time(what: Str, expected: Replay, papers: [Paper]) {
+  outcomes = timed("{what}, one at a time", () => {
+    var trial = Replay(Index.of(papers, cutoff), expected.outcomes.map(each => each.suggestion))
+    for each in papers { trial.observe(each) }
+    trial.outcomes
+  })
+
+  check(outcomes == expected.outcomes, "a paper at a time gives what a list does")
+}
+
+fn small_studies(edit rng: random.Rng) -> List<Paper> {
+  List.filled_by(100_000, k => paper("p{k}", List.filled_by(6, _ => "g{rng.below(20_000)}")))
+}
+
+fn half_the_genes(edit rng: random.Rng) -> List<Text> {
+  names("g", 0, 20_000).filter(_ => rng.below(2) == 0)
 }
 
 fn two_strangers() -> List<Paper> { [paper("a", ["x", "m", "n"]), paper("b", ["y", "m", "n"])] }
