@@ -1,3 +1,4 @@
+import random
 import ./evidence { Evidence }
 import ./network { Bridge }
 import ./samples { paper }
@@ -34,4 +35,22 @@ test "a paper costs little, however many suggestions it has one term of" {
     for each in later { trial.observe(each) }
     expect trial.confirmed_count() == 1 and trial.outcomes[7].confirmed_by?.id == "1"
   }
+}
+
+// Pairing each of a paper's terms with every other would pass the limit on a test's steps.
+test "a paper costs little, however many terms it has or repeats" (seed: u64) {
+  var rng = random.new(seed)
+  name_count = 2 << rng.below(14)
+  suggestions = List.filled_by(rng.below(2000), _ => {
+    suggestion("t{rng.below(1 + rng.below(name_count))}", "t{rng.below(name_count)}")
+  })
+
+  terms = List.filled_by(1 + rng.below(20_000), _ => "t{rng.below(name_count)}")
+  present = Set.of(terms)
+  expected = List
+    .filled_by(suggestions.size, at => at)
+    .filter(at => present.has(suggestions[at].first) and present.has(suggestions[at].second))
+
+  // Each pair is found once.
+  expect Positions(suggestions).within(terms).sorted() == expected
 }
