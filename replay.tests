@@ -45,7 +45,7 @@ test "a paper costs little, however many terms it has or repeats" (seed: u64) {
     suggestion("t{rng.below(1 + rng.below(name_count))}", "t{rng.below(name_count)}")
   })
 
-  terms = List.filled_by(1 + rng.below(20_000), _ => "t{rng.below(name_count)}")
+  terms = List.filled_by(1 + rng.below(20_000 >> rng.below(12)), _ => "t{rng.below(name_count)}")
   present = Set.of(terms)
   expected = List
     .filled_by(suggestions.size, at => at)
