@@ -16,6 +16,7 @@ fn main() {
   for seed in 0..2 { any_drugs(seed) }
   later_screens()
   repeated_terms()
+  retracted_screens()
 }
 
 fn one_large_paper() {
@@ -150,6 +151,28 @@ fn repeated_terms() {
   check(summaries(trial.outcomes.map(each => each.suggestion)) == ["x y 1170 2"], "y is suggested")
   check(trial.outcomes[0].confirmed_by?.id == "l0", "the first paper confirms it")
   check_one_at_a_time("repeated terms", trial, papers)
+}
+
+fn retracted_screens() {
+  var rng = random.new(8)
+  studies = small_studies(edit rng)
+  screens = List.filled_by(300, k => paper("s{k}", half_the_genes(edit rng)))
+  notices = screens.map(each => Paper { ..paper("r{each.id}", []), retracts: each.id })
+  papers = studies + screens + notices
+  index = timed("retracted screens", () => Index.of(papers, cutoff))
+  check(index.paper_count() == 100_600, "screens and notices are counted")
+  check(index.suggest("g0").is_empty(), "the screens still rule every pair out")
+
+  standing = Index.of(studies, cutoff)
+  for study in studies[..20] {
+    (first, second) = (study.terms[0], study.terms[1])
+    check(sides(index, first, second) == sides(standing, first, second), "no screen is on a side")
+  }
+}
+
+fn sides(index: Index, first: Str, second: Str) -> List<Text> {
+  all = index.bridges_between(first, second, Options { max_bridges: 20_000 })
+  all.map(bridge => "{bridge.term} {bridge.with_first} {bridge.with_second}").sorted()
 }
 
 fn check_confirmations(trial: Replay, later: [Paper]) {
