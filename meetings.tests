@@ -47,6 +47,16 @@ test "terms that meet on barred papers are listed apart" (seed: u64) {
   expect_plain_neighbors(terms_of, Set.of(List.filled_by(rng.below(80), _ => rng.below(80))))
 }
 
+test "a few long papers, barred or not, among many terms" (seed: u64) {
+  set_time_limit(120s)
+  var rng = random.new(seed)
+  long = List.filled_by(rng.below(8), _ => List.filled_by(rng.below(150), _ => rng.below(600)))
+  expect_plain_neighbors(
+    long + List.filled_by(rng.below(9000), n => [n]),
+    Set.of(List.filled_by(rng.below(8), _ => rng.below(8))),
+  )
+}
+
 test "more terms than a cell can name" {
   set_time_limit(120s)
 

@@ -17,6 +17,7 @@ fn main() {
   later_screens()
   repeated_terms()
   retracted_screens()
+  for seed in 0..3 { any_retractions(seed) }
 }
 
 fn one_large_paper() {
@@ -168,6 +169,28 @@ fn retracted_screens() {
     (first, second) = (study.terms[0], study.terms[1])
     check(sides(index, first, second) == sides(standing, first, second), "no screen is on a side")
   }
+}
+
+// Many large papers, alone or among many keywords, which are retracted or stand.
+fn any_retractions(seed: Int) {
+  var rng = random.new(u64(seed))
+  (count, gene_count) = (200 + rng.below(40), 8000 + rng.below(2000))
+  large = List.filled_by(count, k => {
+    paper("s{k}", names("g", 0, gene_count).filter(_ => rng.below(2) == 0))
+  })
+
+  (are_retracted, keyword_count) = (seed != 2, if seed == 0 { 0 } else { 600_000 })
+  var papers = List.filled_by(keyword_count, k => paper("k{k}", ["kw{k}"])) + large
+  if are_retracted {
+    papers.append(large.map(each => Paper { ..each, id: "r{each.id}", retracts: each.id }))
+  }
+
+  index = timed("retractions {seed}", () => Index.of(papers, cutoff))
+  check(
+    index.bridges_between("g0", "g1").is_empty() == are_retracted,
+    "only standing papers bridge",
+  )
+  check(index.suggest("g0").is_empty(), "any paper rules a pair out")
 }
 
 fn sides(index: Index, first: Str, second: Str) -> List<Text> {
