@@ -332,6 +332,14 @@ pub inline fn Digest.each_other_term(
   }
 }
 
+// How many tags are on those of the papers that don't fit in a cell.
+pub fn Digest.spilled_count(self, papers: [u32]) -> Int {
+  papers.sum(paper => {
+    cell = @cells[paper][..]
+    if cell[cell_terms] == 0 { 0 } else { size_in(cell[4..8]) - size_in(cell[..4]) }
+  })
+}
+
 pub inline fn has(set: CommonSet, term: u32) -> Bool {
   claim result == is_member(set, term)
 

@@ -19,6 +19,9 @@ const smallest_part = 1 << 14
 const marks_per_marked_paper = 128
 const marks_per_sorted_paper = 4096
 
+// The same for each tag of a long paper.
+const marks_per_sorted_tag = 64
+
 // The other terms that each term has met, by the kind of paper that they share. Either kind rules a
 // pair out, but a barred one doesn't make a side of a bridge.
 pub data Meetings { supported: Frozen<List<Neighbors>>, barred: Frozen<List<Neighbors>> }
@@ -73,27 +76,52 @@ fn on_barred(catalog: Catalog, tagging: Tagging, term: u32) -> Neighbors {
 
   if catalog.barred.is_empty() { return :sparse([]) }
 
-  spec terms_of = digest.terms_by_paper(tagging, catalog.term_of_slot)
-  proof lists_agree(catalog, tagging)
-  papers = catalog.papers[term]
-  var others = List<u32>()
-  for done, paper in papers {
-    invariant every other: u32 {
-      others.has(other)
-        == any each in papers[..done] { catalog.barred.holds(each) and terms_of[each].has(other) }
-    }
-
-    if not catalog.barred.has(paper) { continue }
-    slots = tagging.tags[tagging.starts[paper]..tagging.starts[Int(paper) + 1]]
-    others.append(slots.map(slot => catalog.term_of_slot[slot]))
-  }
-
-  prove every other: u32 { others.has(other) == catalog.share_barred(term, other) }
+  papers = catalog.papers[term].filter(paper => catalog.barred.has(paper))
+  slots = slots_on(tagging, papers)
+  var others = slots.map(slot => catalog.term_of_slot[slot])
+  proof slots_are_barred(catalog, tagging, term, papers, slots, others)
   numbers.sort_u32s(edit others)
   others.dedup()
   prove ascends(others)
   prove every other: u32 { others.has(other) == catalog.share_barred(term, other) }
   Neighbors.of(others.filter(other => other != term), catalog.term_count())
+}
+
+// Returns the slots that the papers have. Repeats are only left in if there are few tags in all.
+fn slots_on(tagging: Tagging, papers: [u32]) -> List<u32> {
+  claim every slot: u32 { result.has(slot) == is_on_any(tagging, papers, slot) }
+
+  slot_count = tagging.vocabulary.slots.size
+  if papers.sum(paper => tagging.size_of(paper)) <= slot_count / marks_per_sorted_tag {
+    var slots = List<u32>()
+    for done, paper in papers {
+      invariant every slot: u32 { slots.has(slot) == is_on_any(tagging, papers[..done], slot) }
+
+      slots.extend(tagging.slots_of(paper))
+    }
+
+    return slots
+  }
+
+  var marks = List.filled(64 * bitmap.words_for(slot_count), u8(0))
+  for done, paper in papers {
+    invariant every slot, mark in marks {
+      mark == if is_on_any(tagging, papers[..done], slot) { 255 } else { 0 }
+    }
+
+    mark_each(tagging.slots_of(paper), edit marks)
+  }
+
+  Bitmap.take_marks(edit marks).list()
+}
+
+fn mark_each(slots: [u32], edit marks: [u8]) {
+  claim every slot in slots { slot < marks.size }
+  claim every slot, mark in marks {
+    mark == if is_in(slots, slot) { 255 } else { (old marks)[slot] }
+  }
+
+  for slot in slots { marks[slot] = 255 }
 }
 
 // Whether these are just the other terms that share a paper with this one that isn't barred.
@@ -178,7 +206,8 @@ fn neighbors_of(catalog: Catalog, tags: Digest, term: u32, edit marks: [u8]) -> 
   term_count = catalog.term_count()
   if term < common_count {
     mark_those_that_met(tags.commons, term, edit marks[..term_count])
-  } else if catalog.papers[term].size >= term_count / marks_per_sorted_paper {
+  } else if catalog.papers[term].size >= term_count / marks_per_sorted_paper
+      or tags.spilled_count(catalog.papers[term]) > term_count / marks_per_sorted_tag {
     mark_others(tags, catalog.papers[term], edit marks)
     mark_commons(tags.commons[term], edit marks[..common_count])
   } else {
@@ -242,7 +271,8 @@ simd fn mark_commons(set: CommonSet, edit marks: [u8]) {
   }
 }
 
-// This suits a term with so few papers that reading every term's mark would take longer.
+// This suits a term with so few tags on its papers that reading every term's mark would take
+// longer.
 fn sorted_beside(catalog: Catalog, tags: Digest, term: u32) -> List<u32> {
   proved require is_digest_of(tags, catalog) and common_count <= term < catalog.papers.size
   claim lists_just(

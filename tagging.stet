@@ -195,3 +195,9 @@ pub fn Tagging.largest_size(self) -> Size {
   for paper in 0..@paper_count() { most = max(most, @size_of(paper)) }
   most
 }
+
+pub fn Tagging.slots_of(self, paper: Size) -> [u32] {
+  claim paper < @paper_count() and result == @tags[@starts[paper]..@starts[paper + 1]]
+
+  @tags[@starts[paper]..@starts[paper + 1]]
+}
