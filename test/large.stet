@@ -1,9 +1,10 @@
 // Runs the built package on a million papers, on real threads, and checks its answers against
-// the papers themselves.
+// the papers themselves. Then it times some inputs of awkward shapes.
 import parallel
 import time { Date }
 import ../bridges { Builder, Evidence, Focus, Index, Options, Paper, Replay, Suggestion }
 import ../bench/synthetic
+import ./shapes
 
 const paper_count = 1_000_000
 const term_count = 30_000
@@ -33,6 +34,7 @@ fn main() {
   check_whole_list(index, terms[3000])
   check_focus(index)
   check_retractions(found)
+  shapes.check_all()
 }
 
 // Retracts the papers that these suggestions cite and thousands more, and checks what's left.
