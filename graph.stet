@@ -133,6 +133,7 @@ pub fn Graph.new(catalog: Catalog, take tagging: Tagging) -> Graph {
   }
 
   roles = focus.roles(Focus {}, catalog)
+  proof default_keeps_all(met, roles, catalog)
   proof kept_are_lists(met.supported, met, roles, catalog, Focus {})
   with_bounds(met, met.supported, roles, weights, leaders)
 }

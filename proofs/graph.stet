@@ -17,6 +17,21 @@ spec fn are_kept(
   }
 }
 
+proof fn default_keeps_all(met: Meetings, roles: [Role], catalog: Catalog) {
+  require met.are_of(catalog), focus.are_roles(roles, Focus {}, catalog)
+  claim are_kept(met.supported, met.supported, roles, catalog, Focus {})
+
+  // The search takes long to find these, and a caller's release may not.
+  prove every role in roles { role != :ignored }
+  prove every term in 0..roles.size {
+    every other in 0..roles.size {
+      if catalog.are_tied(term, other) { ties.are_firm(catalog, Focus {}, term, other) }
+    }
+  } by {
+    ties.any_tie_is_firm(catalog, term, other)
+  }
+}
+
 proof fn kept_are_lists(
   neighbors: [Neighbors],
   met: Meetings,

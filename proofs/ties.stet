@@ -77,3 +77,10 @@ pub proof fn ties_are_mutual(catalog: Catalog, focus: Focus, term: Int, other: I
   (ours, theirs) = (catalog.papers[term], catalog.papers[other])
   ascending.same_members(shared(ours, theirs), shared(theirs, ours))
 }
+
+pub proof fn any_tie_is_firm(catalog: Catalog, term: Int, other: Int) {
+  claim if catalog.are_tied(term, other) { are_firm(catalog, Focus {}, term, other) }
+
+  unfold are_firm(catalog, Focus {}, term, other)
+  if catalog.are_tied(term, other) { prove catalog.support(term, other).size >= 1 }
+}
