@@ -3,7 +3,7 @@
 A Stet package that finds topics that were never studied together, but are joined by many shared intermediate topics. If some papers tie fish oil to blood viscosity, and others tie blood viscosity to Raynaud's disease, then viscosity is a *bridge* between the two. The package ranks such pairs, cites the papers on both sides of each bridge, and can replay an earlier year to see which suggestions came true.
 
 ## Use it
-Add it to your project with `stet add PATH_TO_THIS_FOLDER lit/bridges`.
+Add it to your project with `stet add PATH_TO_THIS_FOLDER lit/bridges`. Your first `stet release` proves the package's claims again, which takes about two minutes on four cores. Commit the proofs/found/ that it writes.
 
 ```stet
 import time { Date }
@@ -115,7 +115,7 @@ A blank `retracts`, which is the default, names no paper, and other ids are comp
 - **A paper's date is trusted for all of its terms.** If the database tagged an old paper with a term that was coined later, the package can't see that, and a replay knows more than a reader could have at the time.
 
 ## Speed
-Each term has a sorted list of its papers and one of its neighbors. Lists are intersected eight numbers against eight with SIMD, or by searching if one is far longer. A dense list of neighbors is stored as bits, which give the bounds that rule out most pairs before any is scored, without changing the ranking.
+Each term has a sorted list of its papers and one of its neighbors. Lists are intersected eight numbers against eight with SIMD, or by searching if one is far longer. A dense list of neighbors is stored as bits, which give the bounds that rule out most pairs before any is scored, without changing the ranking. Terms that have the same large papers are searched as one crowd.
 
 `Index.of`, `with_focus`, the replays and the suggestions use all cores. A `Builder` uses one until `finish`, so pass a list if your papers fit in one.
 
@@ -142,11 +142,27 @@ These are for the same index under a focus with `min_papers` 3, `min_strength` 2
 
 A replay of a list takes longer by what `with_focus` does. Nearly all of that goes on counting the papers that each pair shares, which raises the peak memory by 0.35 GB. A focus that only has lists needs no counts, and takes under 0.1 s. With 30 million papers, `with_focus` takes 15 s, and raises the peak by 0.8 GB. A looser focus can be slower to search: with just one of the four settings, 1,000 terms took from 0.6 to 8 s.
 
-5,000 notices among the 3 million papers add about 0.1 s to `Index.of` or to a replay of a list, and 20 MB to the peak. To try that, run `tmp/load 3000000 5000`. With a million notices, `Index.of` takes 3.4 s. The field `retracts` makes the caller's list about 75 MB larger than it was in the tables above, and `Index.of` about 0.03 s slower.
+5,000 notices among the 3 million papers add about 0.1 s to `Index.of` or to a replay of a list, and 20 MB to the peak. To try that, run `tmp/load 3000000 5000`. With a million notices, `Index.of` takes 1.2 s. 3,000 notices for papers of 1,000 terms add 0.6 s. The field `retracts` makes the caller's list about 75 MB larger than it was in the tables above, and `Index.of` about 0.03 s slower.
 
 An index keeps its ids and shares them with its replays, so starting a `Replay` costs no more for a large one. A later record's id is only looked up if it has a suggestion's terms. If 1.5 million old papers all come back with such terms, a list's replay takes about 0.5 s, and observing all 3 million takes 1 s and not 0.3 s.
 
-Other shapes take longer. If all the terms are about equally common, few pairs can be ruled out, and the time of `suggest_pairs` grows with the square of their number, to 2 to 4 s for 70,000. With 900,000 terms, most of them rare keywords, it takes about 5 s. Each suggestion's citations are found afresh, so 100,000 suggestions for a term on half a million papers take 11 s.
+A few papers with thousands of terms, many tied pairs, and later papers that are long or repeat their terms all take seconds. These times include indexing.
+
+| | Time |
+|-|-|
+| The best pairs, with one paper of 3,000 terms among 700,000 | 0.5 s |
+| The same, for 200 papers of 1,000 genes each | 2 s |
+| The same, for two overlapping screens of 12,000 genes | 0.7 s |
+| The same, for 20,000 drugs that share 200 assays | 0.1 s |
+| A replay of 10,000 pairs against 1,000 screens of 10,000 genes | 1.3 s |
+| `Index.of`, with 300 such screens, whether or not they're retracted | 3 s |
+
+**These shapes are still slow.**
+- **Many large papers that overlap at random, among very many terms.** `suggest_pairs` takes 1 s for six papers of 5,000 terms among 700,000, but 35 s for twenty, and over three minutes for 300 papers of 1,000. `suggest` for one term isn't affected.
+- **Very many terms.** With 900,000, most of them rare keywords, `suggest_pairs` takes about 5 s. Under a focus with a `min_strength` but a `min_papers` of 1, it can take ten times as long.
+- **Terms that are all about equally common.** Few pairs can be ruled out, and the time of `suggest_pairs` grows with the square of their number, to 2 to 4 s for 70,000.
+- **Very large papers.** Indexing a paper takes time in the square of its terms, and so does `with_focus` with a `min_papers` or a `min_strength`. One of 20,000 terms takes about 1 s to index, and the 300 screens 3 s more to focus.
+- **Very many suggestions.** Each one's citations are found afresh, so 100,000 for a term on half a million papers take 11 s.
 
 bench/main.stet times a `Builder`, and the intersections against a plain merge. With `30000000 30000` as its arguments, it takes 39 s to make and add 30 million papers and 3 s to `finish`, in 4.6 GB. For two lists of 4,000, counting what they share is 10 times as fast as the merge, and listing it 4 times.
 
@@ -176,10 +192,12 @@ bench/main.stet times a `Builder`, and the intersections against a plain merge. 
 - Every term weighs something, and a commoner one never weighs more than a rarer one. The proof of the ranking relies on this check.
 
 **Only tested**
-- Whole answers are the same in whatever order papers and notices arrive, down to their citations and the order of `terms`, which settles equal scores.
+- Whole answers are the same in whatever order papers and notices arrive, down to their citations and the order of `terms`, which settles equal scores. The exception is two records by the cutoff that share an id: a `Builder` keeps the first that it accepts, and refuses the other.
 - `Index.of` builds the very same index as a `Builder`. A refusal names the right paper and reason.
 - `confirmed_count` is the number of outcomes that have a confirmation.
 - Terms, weights, scores, rankings, citations and confirmations equal those of a slow model that works straight from the papers, with and without a focus or notices.
 - A term that's asked about by name gets the very same answer whichever of a focus's lists it's on.
-- A few common tags don't make a ranking try every pair, though many tied pairs can still take minutes (see REVIEWS.md). A replay doesn't try every suggestion on every paper, or every indexed id on a later one.
+- A few common tags don't make a ranking try every pair. A replay doesn't try every suggestion on every paper, or every indexed id on a later one.
+- No time is proved. test/shapes.stet gives large papers, ties, repeated terms and retracted screens 10 s each, and slow/drawn_shapes.stet draws more of those kinds.
+- A program that adds the package can be released. slow/release.sh tries three, so run it after any change to the package's code or proofs. The proofs passing here doesn't show that they will for a caller.
 - On a million papers and real threads, test/large.stet checks suggestions and citations against the papers that were supplied, and the work on all cores against that of a paper at a time. It then sends every indexed paper again, with a suggestion's terms, and checks that no outcome changes. It also tries several focuses on one index at once, and checks one's bridges against the papers. Last, it retracts thousands of papers, with the notices first and then last, and checks the bridges that are left.

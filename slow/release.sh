@@ -1,6 +1,6 @@
 #!/bin/sh
 # Releases programs that add the package as README.md says, and checks what they print. Run it from
-# the package's folder after changing a proof, or code that one is about. It takes a few minutes.
+# the package's folder after changing its code or proofs. It takes a few minutes.
 #
 # The gate can't stand in for this. A caller's release proves the package's claims again, without
 # proofs/found/, and a proof that only just passes here may fail there.
