@@ -85,7 +85,6 @@ fn by_counting(lists: [read Neighbors], needed: Size, start: Size, end: Size) ->
   })
 
   spec edges = range_list(0, strips.size + 1).map(strip => min(start + strip * width, end))
-  prove edges[0] == start and edges[strips.size] == end
   proof all_strips_join(strips, edges, lists, needed)
   strips.flatten()
 }

@@ -94,11 +94,7 @@ fn slots_on(tagging: Tagging, papers: [u32]) -> List<u32> {
   slot_count = tagging.vocabulary.slots.size
   if papers.sum(paper => tagging.size_of(paper)) <= slot_count / marks_per_sorted_tag {
     var slots = List<u32>()
-    for done, paper in papers {
-      invariant every slot: u32 { slots.has(slot) == is_on_any(tagging, papers[..done], slot) }
-
-      slots.extend(tagging.slots_of(paper))
-    }
+    for paper in papers { slots.extend(tagging.slots_of(paper)) }
 
     return slots
   }

@@ -127,12 +127,6 @@ proof fn order_changes_no_side(
   claim is_firm(ours, one, other, focus) == is_firm(theirs, one, other, focus)
 
   prove every id: Text { is_barred(id, ours) == is_barred(id, theirs) }
-  prove count_support(ours, one, other) == count_support(theirs, one, other)
-  prove count_together(ours, one, one) == count_together(theirs, one, one)
-  prove count_together(ours, other, other) == count_together(theirs, other, other)
-
-  unfold is_firm(ours, one, other, focus)
-  unfold is_firm(theirs, one, other, focus)
 }
 
 // Later papers aren't checked, so this has to hold even if their ids are blank or repeated.

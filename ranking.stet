@@ -261,7 +261,6 @@ fn Ranking.admit(
     spec before = self
     @offer_each(worthy, graph, score)
     proof admissions_join(old self, before, self, hopefuls[..done], batch, worthy, graph)
-    prove hopefuls[..done + batch.size] == hopefuls[..done] + batch
     done += batch.size
   }
 

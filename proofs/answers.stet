@@ -253,7 +253,6 @@ pub proof fn bridges_are_true(
             and every bridge in bridges { bridge.weight >= truth.weight(term) })
       }
     } by {
-      prove truth.weight(term) == network.graph.weight(term)
       listed_or_lighter(network, all, bridges, terms, first, second, options, term)
     }
 
@@ -281,14 +280,6 @@ proof fn listed_or_lighter(
     (any bridge in bridges { bridge.term == network.catalog.names()[term] })
       or (bridges.size == options.max_bridges
         and every bridge in bridges { bridge.weight >= network.graph.weight(term) })
-  }
-
-  if terms.find(u32(term)) is some(at) {
-    prove bridges[at].term == network.catalog.names()[term]
-  } else if network.graph.is_bridge(term, first, second) {
-    prove every at, bridge in bridges {
-      term < terms[at] < network.graph.weights.size and bridge.weight >= network.graph.weight(term)
-    }
   }
 }
 

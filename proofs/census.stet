@@ -5,21 +5,6 @@ spec fn are_frequent(found: [u32], lists: [Neighbors], needed: Int, start: Int, 
   lists_just(found, 64 * end, term => term >= 64 * start and votes(lists, term) >= needed)
 }
 
-proof fn strips_join(
-  left: [u32],
-  right: [u32],
-  lists: [Neighbors],
-  needed: Int,
-  start: Int,
-  middle: Int,
-  end: Int,
-) {
-  require start <= middle <= end
-  require are_frequent(left, lists, needed, start, middle),
-    are_frequent(right, lists, needed, middle, end)
-  claim are_frequent(left + right, lists, needed, start, end)
-}
-
 // Each strip lies between two of the edges.
 proof fn all_strips_join(strips: [List<u32>], edges: [Int], lists: [Neighbors], needed: Int) {
   require edges.size == strips.size + 1,
@@ -33,10 +18,7 @@ proof fn all_strips_join(strips: [List<u32>], edges: [Int], lists: [Neighbors], 
 
   if strips.size > 0 {
     last = strips.size - 1
-    before = strips[..last].flat_map(strip => strip)
     all_strips_join(strips[..last], edges[..last + 1], lists, needed)
-    prove strips.flat_map(strip => strip) == before + strips[last]
-    strips_join(before, strips[last], lists, needed, edges[0], edges[last], edges[last + 1])
   }
 }
 

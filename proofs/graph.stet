@@ -27,8 +27,6 @@ proof fn default_keeps_all(met: Meetings, roles: [Role], catalog: Catalog) {
     every other in 0..roles.size {
       if catalog.are_tied(term, other) { ties.are_firm(catalog, Focus {}, term, other) }
     }
-  } by {
-    ties.any_tie_is_firm(catalog, term, other)
   }
 }
 
@@ -147,10 +145,7 @@ pub proof fn excess_grows(graph: Graph, first: Int, second: Int, end: Int, later
   decreases later_end
   claim graph.excess_below(first, second, end) <= graph.excess_below(first, second, later_end)
 
-  if end < later_end {
-    excess_grows(graph, first, second, end, later_end - 1)
-    prove not graph.is_bridge(later_end - 1, first, second) or graph.excess_of(later_end - 1) >= 0
-  }
+  if end < later_end { excess_grows(graph, first, second, end, later_end - 1) }
 }
 
 // Between two bitmaps, a pair has what one term has, less what the other lacks of that.
@@ -164,10 +159,6 @@ pub proof fn shortfall_is_exact(graph: Graph, term: Int, other: Int, ours: Bitma
     == graph.reach[term]
       - ours.weigh_missing(theirs, graph.heaviest_in_word)
       - graph.excess_below(term, other, end)
-
-  prove every each in 0..end {
-    graph.is_bridge(each, term, other) == (is_set(ours.words, each) and is_set(theirs.words, each))
-  }
 
   sums_go_on(graph, term, other, end)
   reach_is_summed(graph.neighbors[term], graph.weights, graph.heaviest_in_word)
@@ -184,8 +175,6 @@ proof fn sums_go_on(graph: Graph, first: Int, second: Int, end: Int) {
       .sum(term => if graph.is_bridge(term, first, second) { graph.weight(term) } else { 0 })
 
   count = graph.neighbors.size
-  unfold graph.score(first, second)
-  unfold graph.bridge_count(first, second)
   ascending.sum_ends_early(count, end, term => Int(graph.is_bridge(term, first, second)))
   ascending.sum_ends_early(count, end, term => if graph.is_bridge(term, first, second) {
     graph.weight(term)

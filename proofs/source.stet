@@ -105,10 +105,6 @@ proof fn leader_is_a_bound(graph: Graph, first: Int, term: Int, follower: Follow
       + rest.sum(other => weight_for(graph, first, other))
 
   count = graph.neighbors.size
-  unfold graph.score(first, term)
-  unfold graph.score(first, leader)
-  unfold graph.bridge_count(first, term)
-  unfold graph.bridge_count(first, leader)
   ascending.sum_within(
     count,
     leader,

@@ -38,10 +38,6 @@ proof fn counts_are_shared(catalog: Catalog, terms_of: [List<u32>], term: Int, o
   claim times_among(catalog.papers[term], catalog.barred, terms_of, other)
     == catalog.support(term, other).size
 
-  prove every paper in catalog.papers[term] {
-    paper < terms_of.size and is_in(terms_of[paper], other) == catalog.papers[other].has(paper)
-  }
-
   shared_are_counted(catalog.papers[term], catalog.papers[other], catalog.barred, terms_of, other)
 }
 
@@ -64,8 +60,6 @@ proof fn shared_are_counted(
   if ours.size > 0 {
     (before, last) = (ours[..ours.size - 1], ours[ours.size - 1])
     shared_are_counted(before, theirs, barred, terms_of, other)
-    prove shared(ours, theirs)
-      == if theirs.has(last) { shared(before, theirs) + [last] } else { shared(before, theirs) }
   }
 }
 
@@ -76,11 +70,4 @@ pub proof fn ties_are_mutual(catalog: Catalog, focus: Focus, term: Int, other: I
 
   (ours, theirs) = (catalog.papers[term], catalog.papers[other])
   ascending.same_members(shared(ours, theirs), shared(theirs, ours))
-}
-
-pub proof fn any_tie_is_firm(catalog: Catalog, term: Int, other: Int) {
-  claim if catalog.are_tied(term, other) { are_firm(catalog, Focus {}, term, other) }
-
-  unfold are_firm(catalog, Focus {}, term, other)
-  if catalog.are_tied(term, other) { prove catalog.support(term, other).size >= 1 }
 }
