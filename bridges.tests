@@ -1,6 +1,7 @@
 import random
+import ./answers { ids, verdicts }
 import ./model { Model }
-import ./samples { day, paper, random_papers }
+import ./samples { Small, day, paper, random_papers }
 
 // Oil and Raynaud's meet only in 1989. Before that, humans, viscosity and platelets join them.
 fn two_literatures() -> List<Paper> {
@@ -18,8 +19,6 @@ fn two_literatures() -> List<Paper> {
 
 fn in_1985() -> Index { Index.of(two_literatures(), day("1985-12-31")) }
 
-fn ids(side: Evidence) -> List<Text> { side.citations.map(citation => citation.id) }
-
 test "an index knows only the papers up to its cutoff" {
   past = in_1985()
   expect past.cutoff() == day("1985-12-31") and past.paper_count() == 7
@@ -34,8 +33,8 @@ test "bridges come rarest first, with the earliest papers on each side" {
   found = in_1985().bridges_between("oil", "raynaud", Options { max_citations: 2 })
   expect found.map(bridge => bridge.term) == ["viscosity", "platelets", "humans"]
   expect found.map(bridge => bridge.weight) == [2000, 1000, 679]
-  expect found[1].with_first.paper_count == 3 and ids(found[1].with_first) == ["o4", "o2"]
-  expect found[1].with_second.paper_count == 1 and ids(found[1].with_second) == ["r2"]
+  expect found[1].with_first.paper_count == 3 and ids(found[1].with_first) == "o4 o2"
+  expect found[1].with_second.paper_count == 1 and ids(found[1].with_second) == "r2"
 }
 
 test "a bad paper is refused by name" {
@@ -82,8 +81,6 @@ test "two rare bridges outrank three very common ones" {
   expect seconds(Index.of(literature, day("1985-12-31")).suggest("start")) == ["hidden", "popular"]
 }
 
-type Small = Size where 1 <= it <= 4
-
 test "a term's suggestions are the model's" (seed: u64, limit: Small, min_bridges: Small) {
   literature = random_papers(seed, 50, 16)
   options = Options { max_suggestions: limit, min_bridges, max_bridges: 3 }
@@ -120,15 +117,16 @@ test "pairs that only share the tags of every paper aren't all tried" {
     == [("a1", "a0", 2), ("a10", "a0", 2)]
 }
 
-fn verdicts(trial: Replay) -> List<Text> {
-  trial.outcomes.map(each => "{each.suggestion.second}: {each.confirmed_by?.id else "open"}")
-}
+// What's said of each pair of those papers, before its confirmation.
+const oil = "raynaud oil 3679 via viscosity platelets humans"
+const asthma = "raynaud asthma 679 via humans"
+const platelets = "viscosity platelets 3679 via raynaud oil humans"
 
 test "a replay finds the paper that later confirmed a suggestion" {
   trial = replay_term(two_literatures(), 1985, "raynaud", Options { min_bridges: 1 })
   expect trial.cutoff == day("1985-12-31")
-  expect verdicts(trial) == ["oil: trial", "asthma: open"] and trial.confirmed_count() == 1
-  expect verdicts(replay_pairs(two_literatures(), 1985)) == ["oil: trial", "platelets: open"]
+  expect verdicts(trial) == ["{oil}: trial", "{asthma}: open"] and trial.confirmed_count() == 1
+  expect verdicts(replay_pairs(two_literatures(), 1985)) == ["{oil}: trial", "{platelets}: open"]
 }
 
 test "a replay can't start from a term that only later papers have" {
@@ -140,10 +138,10 @@ test "only a paper after the cutoff confirms, and the earliest is kept" {
   var trial = Replay(in_1985(), in_1985().suggest("raynaud"))
   trial.observe(paper("same day", "1985-12-31", "oil raynaud"))
   trial.observe(paper("one side", "1986-01-01", "raynaud viscosity"))
-  expect verdicts(trial) == ["oil: open"]
+  expect verdicts(trial) == ["{oil}: open"]
   for id in ["b", "a", "c", "a"] { trial.observe(paper(id, "1986-01-01", "oil raynaud")) }
   trial.observe(paper("0", "1986-01-02", "oil raynaud"))
-  expect verdicts(trial) == ["oil: a"]
+  expect verdicts(trial) == ["{oil}: a"]
 }
 
 test "a later paper that's supplied again with another title is cited alike in either order" {
@@ -168,7 +166,8 @@ test "a replay starts from any list of an index's suggestions" {
 
   var trial = Replay(past, past.suggest("y") + past.suggest("x"))
   trial.observe(of_year("c", 1992, "x y"))
-  expect verdicts(trial) == ["x: c", "y: c"] and past.paper_count() == 2
+  expect verdicts(trial) == ["y x 1170 via n m: c", "x y 1170 via n m: c"]
+    and past.paper_count() == 2
 }
 
 test "a replay refuses a suggestion from another cutoff than its index's" {
@@ -206,7 +205,7 @@ test "an indexed paper that's sent again confirms nothing" {
 
 test "a later record with a blank id confirms nothing" {
   trial = replay_pairs(a_and_b() + [of_year("", 1987, "x y"), of_year(" ", 1988, "x y")], 1985)
-  expect verdicts(trial) == ["x: open"] and trial.outcomes[0].suggestion.first == "y"
+  expect verdicts(trial) == ["y x 1170 via n m: open"]
 }
 
 test "an id is only passed over if the index has it, spelled the same" {
@@ -236,7 +235,7 @@ test "a replay knows its index's ids without being shown the older papers" {
   var trial = each(Replay(past, past.suggest("x")), replay_term(a_and_b(), 1985, "x"))
   later = [of_year("a", 1987, "x m n y"), of_year("c", 1992, "x y")].list()
   for each in each(later, later.reversed()) { trial.observe(each) }
-  expect verdicts(trial) == ["y: c"]
+  expect verdicts(trial) == ["x y 1170 via n m: c"]
 }
 
 test "a later paper can confirm with the id of one that was refused" {
@@ -245,7 +244,7 @@ test "a later paper can confirm with the id of one that was refused" {
   past = builder.finish()
   var trial = Replay(past, past.suggest("x"))
   trial.observe(of_year("f", 1987, "x y"))
-  expect verdicts(trial) == ["y: f"]
+  expect verdicts(trial) == ["x y 1170 via n m: f"]
 }
 
 test "a replay's outcomes are the first later papers with both terms" (seed: u64) {
@@ -325,8 +324,8 @@ test "a confirmation is found at either edge of a core's batch" {
   earlier = two_literatures().filter(each => each.id != "trial")
   var literature = earlier + List.filled(8193 - earlier.size, paper("other", "1990-01-01", "oil"))
   literature[each(4095, 4096, 8191, 8192)] = paper("trial", "1989-02-01", "oil raynaud")
-  expect verdicts(replay_term(literature, 1985, "raynaud")) == ["oil: trial"]
-  expect verdicts(replay_pairs(literature, 1985)) == ["oil: trial", "platelets: open"]
+  expect verdicts(replay_term(literature, 1985, "raynaud")) == ["{oil}: trial"]
+  expect verdicts(replay_pairs(literature, 1985)) == ["{oil}: trial", "{platelets}: open"]
 }
 
 // `start` has 20,000 suggestions, and 60,000 later papers have it. Only the last confirms one.
@@ -342,7 +341,8 @@ test "a replay of all of a term's suggestions doesn't try each on every paper" {
   options = Options { max_suggestions: 20_000, min_bridges: 1 }
   trial = replay_term(well_studied(), 1985, "start", options)
   expect trial.outcomes.size == 20_000
-  expect verdicts(trial).filter(each => not each.ends_with("open")) == ["t7: last"]
+  expect verdicts(trial).filter(each => not each.ends_with("open"))
+    == ["start t7 1 via bridge: last"]
 }
 
 test "neither later papers nor the order of arrival changes a suggestion" (

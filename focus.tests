@@ -1,8 +1,9 @@
 import random
-import ./bridges { Evidence, Index, Options, Replay, Suggestion }
+import ./answers { ids, summary, verdicts }
+import ./bridges { Index, Options, Replay }
 import ./model { Model }
 import ./papers { Paper }
-import ./samples { any_focus, day, paper, random_papers }
+import ./samples { Small, any_focus, day, paper, random_papers }
 
 // k weighs 4427, m and n 2619, and h 69.
 fn forty_two() -> List<Paper> {
@@ -21,11 +22,6 @@ fn forty_two() -> List<Paper> {
 }
 
 fn in_1985() -> Index { Index.of(forty_two(), day("1985-12-31")) }
-
-fn summary(pair: Suggestion) -> Text {
-  expect pair.bridge_count == pair.bridges.size
-  "{pair.second} {pair.score} via {pair.bridges.map(bridge => bridge.term).join(" ")}"
-}
 
 const unfocused: List<Text> = ["z 9734 via k n m h", "y 5307 via n m h"]
 
@@ -96,21 +92,12 @@ const firm = Focus { min_papers: 2, min_strength: 200 }
 
 test "the best pairs have firm ties" { expect best_pairs(firm) == ["y x 5238", "y w 5238"] }
 
-fn ids(side: Evidence) -> Text { side.citations.map(citation => citation.id).join(" ") }
-
 test "the bridges between two named terms keep to a focus, but not to its wanted list" {
   index = in_1985().with_focus(Focus { ..firm, wanted: [] })
   found = index.bridges_between("x", "w")
   expect found.map(bridge => "{bridge.term}: {ids(bridge.with_first)}, {ids(bridge.with_second)}")
     == ["n: p3 p4, p7 p8", "m: p1 p2, p7 p8"]
   expect index.papers_together("x", "w") == 1
-}
-
-fn verdicts(trial: Replay) -> List<Text> {
-  trial.outcomes.map(each => {
-    pair = each.suggestion
-    "{pair.first} {pair.second} {pair.score}: {each.confirmed_by?.id else "open"}"
-  })
 }
 
 test "every kind of replay keeps to a focus, and one paper still confirms a pair" {
@@ -122,16 +109,14 @@ test "every kind of replay keeps to a focus, and one paper still confirms a pair
 
   for_x = bridges.replay_term(forty_two() + later, 1985, "x", focus: firm)
   for_pairs = bridges.replay_pairs(forty_two() + later, 1985, focus: firm)
-  expect verdicts(for_x) == ["x y 5238: r3"]
-  expect verdicts(for_pairs) == ["y x 5238: r3", "y w 5238: open"]
+  expect verdicts(for_x) == ["x y 5238 via n m: r3"]
+  expect verdicts(for_pairs) == ["y x 5238 via n m: r3", "y w 5238 via n m: open"]
 
   index = in_1985().with_focus(firm)
   var trial = Replay(each(index, in_1985()), index.suggest("x") + index.suggest_pairs())
   for each in later { trial.observe(each) }
   expect trial.outcomes == for_x.outcomes + for_pairs.outcomes
 }
-
-type Small = Size where 1 <= it <= 4
 
 test "every answer under a focus is the model's" (seed: u64, limit: Small, min_bridges: Small) {
   literature = random_papers(seed, 70, 12)

@@ -1,11 +1,5 @@
 import random
-import ./samples { day, paper, random_papers }
-
-fn one_at_a_time(papers: [Paper], cutoff: Date) -> Index fails BadPaper {
-  var builder = Builder(cutoff)
-  for each in papers { builder.add(each) }
-  builder.finish()
-}
+import ./samples { day, one_at_a_time, paper, random_papers }
 
 // Returns the index, or else why it was refused.
 fn outcome(build: fn() -> Index fails BadPaper) -> (Index?, BadPaper?) {

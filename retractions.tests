@@ -1,8 +1,9 @@
 import random
 import time { Date }
-import ./bridges { Builder, Focus, Index, Options, Paper, Replay, Suggestion }
+import ./answers { ids, summary, verdicts }
+import ./bridges { Builder, Focus, Index, Options, Paper }
 import ./model { Model }
-import ./samples { any_focus, day, notice, paper, random_papers, with_notices }
+import ./samples { Small, any_focus, notice, one_at_a_time, paper, random_papers, with_notices }
 
 const cutoff = Date { year: 1985, month: 12, day: 31 }
 const one_is_enough = Options { min_bridges: 1 }
@@ -17,17 +18,6 @@ fn r1(retracts: Str) -> Paper { notice("r1", "1984-06-01", retracts) }
 
 fn seven_and(more: [Paper]) -> Index { Index.of(seven() + more, cutoff) }
 
-fn one_at_a_time(papers: [Paper]) -> Index {
-  var builder = Builder(cutoff)
-  for each in papers { builder.add(each) }
-  builder.finish()
-}
-
-fn summary(pair: Suggestion) -> Text {
-  expect pair.bridge_count == pair.bridges.size
-  "{pair.second} {pair.score} via {pair.bridges.map(bridge => bridge.term).join(" ")}"
-}
-
 fn about_x(index: Index, options: Options = Options {}) -> List<Text> {
   index.suggest("x", options).map(summary)
 }
@@ -36,7 +26,7 @@ fn about_x(index: Index, options: Options = Options {}) -> List<Text> {
 fn sides_of_m(index: Index, options: Options = Options {}) -> List<Text> {
   index.suggest("x", options).map(pair => {
     side = pair.bridges[1].with_first
-    "{side.paper_count}: {side.citations.map(citation => citation.id).join(" ")}"
+    "{side.paper_count}: {ids(side)}"
   })
 }
 
@@ -75,7 +65,7 @@ test "a notice rules its pairs out too" {
 }
 
 test "a notice may come before its paper, be dated before it, or have its terms" {
-  expect about_x(one_at_a_time([r1("p6")] + seven())) == only_y
+  expect about_x(one_at_a_time([r1("p6")] + seven(), cutoff)) == only_y
   expect about_x(seven_and([notice("r1", "1975-06-01", "p6")])) == only_y
   expect about_x(seven_and([Paper { ..r1("p6"), terms: ["x", "k"] }])) == only_y
 }
@@ -107,19 +97,15 @@ test "a notice that's refused retracts nothing" {
   expect about_x(index) == z_and_y and sides_of_m(index) == ["2: p1 p2", "2: p1 p2"]
 }
 
-fn verdicts(trial: Replay) -> List<Text> {
-  trial.outcomes.map(each => "{summary(each.suggestion)}: {each.confirmed_by?.id else "open"}")
-}
-
 test "a replay suggests nothing that rests on a retracted paper" {
   papers = seven() + [r1("p6"), paper("p8", "1990-06-01", "x y")]
-  expect verdicts(bridges.replay_term(papers, 1985, "x")) == ["y 2433 via n m: p8"]
-  expect verdicts(bridges.replay_pairs(papers, 1985)) == ["x 2433 via n m: p8"]
+  expect verdicts(bridges.replay_term(papers, 1985, "x")) == ["x y 2433 via n m: p8"]
+  expect verdicts(bridges.replay_pairs(papers, 1985)) == ["y x 2433 via n m: p8"]
 }
 
 test "a notice after the cutoff retracts nothing" {
   papers = seven() + [r1(""), notice("r2", "1986-01-01", "p6")]
-  expect verdicts(bridges.replay_term(papers, 1985, "x")) == z_and_y.map(each => "{each}: open")
+  expect verdicts(bridges.replay_term(papers, 1985, "x")) == z_and_y.map(each => "x {each}: open")
 }
 
 test "a later paper confirms even if it's a notice or retracted" {
@@ -128,7 +114,7 @@ test "a later paper confirms even if it's a notice or retracted" {
     paper("p8", "1990-06-01", "x y"),
   ]
   expect verdicts(bridges.replay_term(seven() + [r1("p8")] + later, 1985, "x"))
-    == ["z 3018 via k m: r2", "y 2433 via n m: p8"]
+    == ["x z 3018 via k m: r2", "x y 2433 via n m: p8"]
 }
 
 test "if every paper is barred, the terms are known but have no bridges" {
@@ -138,15 +124,14 @@ test "if every paper is barred, the terms are known but have no bridges" {
   expect index.bridges_between("x", "y").is_empty()
 }
 
-type Small = Size where 1 <= it <= 3
-
 test "every answer is the model's" (seed: u64, limit: Small, min_bridges: Small) {
   papers = with_notices(seed, random_papers(seed, 70, 12))
   options = Options { max_suggestions: limit, min_bridges, max_bridges: 2, max_citations: 2 }
   focus = each(Focus {}, any_focus(seed, 12))
   index = Index.of(papers, cutoff).with_focus(focus)
   plain = Model(papers, cutoff, focus)
-  expect index.with_focus(Focus {}) == one_at_a_time(papers) and index.terms() == plain.terms()
+  expect index.with_focus(Focus {}) == one_at_a_time(papers, cutoff)
+    and index.terms() == plain.terms()
   expect index.suggest_pairs(options) == plain.suggest_pairs(options)
   for first in index.terms() {
     expect index.suggest(first, options) == plain.suggest(first, options)
@@ -163,7 +148,7 @@ test "neither the order of arrival nor later notices change a suggestion" (seed:
   rng.shuffle(edit earlier)
 
   focus = each(Focus {}, any_focus(seed, 20))
-  alone = one_at_a_time(earlier).with_focus(focus)
+  alone = one_at_a_time(earlier, cutoff).with_focus(focus)
   var replayed = bridges.replay_pairs(papers, 1985, one_is_enough, focus).outcomes
   var expected = alone.suggest_pairs(one_is_enough)
   for term in alone.terms() {

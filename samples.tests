@@ -2,12 +2,16 @@
 import random
 import time { Date }
 import ./barred { Barred, Notices }
+import ./bridges { BadPaper, Builder, Index }
 import ./catalog { Catalog }
 import ./focus { Focus }
 import ./graph { Graph }
 import ./intake { Borrowed }
 import ./papers { Paper, dated }
 import ./tagging { Tagging }
+
+// A limit for a test to draw, which a small literature can reach.
+pub type Small = Size where 1 <= it <= 4
 
 pub fn day(text: Str) -> Date { Date.parse(text) else panic("not a date: {text}") }
 
@@ -68,6 +72,13 @@ pub fn any_focus(seed: u64, max_terms: Int) -> Focus {
     ignored,
     wanted: if rng.below(2) == 0 { none } else { wanted },
   }
+}
+
+// Indexes the papers with a Builder.
+pub fn one_at_a_time(papers: [Paper], cutoff: Date) -> Index fails BadPaper {
+  var builder = Builder(cutoff)
+  for each in papers { builder.add(each) }
+  builder.finish()
 }
 
 pub fn tagging_of(papers: [Paper]) -> Tagging {
