@@ -1,7 +1,8 @@
 import random
 import ./answers { ids, verdicts }
+import ./comparisons { expect_later_papers_only_confirm, expect_model_answers }
 import ./model { Model }
-import ./samples { Small, day, paper, random_papers }
+import ./samples { Small, day, mixed_with_1986, paper, random_papers }
 
 // Oil and Raynaud's meet only in 1989. Before that, humans, viscosity and platelets join them.
 fn two_literatures() -> List<Paper> {
@@ -42,18 +43,14 @@ test "a bad paper is refused by name" {
   expect Index.of(twice, day("1985-12-31")) fails :repeated_id("o1")
 }
 
+fn expect_model_answers_in_1985(literature: [Paper], options: Options) {
+  cutoff = day("1985-12-31")
+  expect_model_answers(Index.of(literature, cutoff), Model(literature, cutoff), options)
+}
+
 test "counts and bridges are the model's" (seed: u64, max_bridges: u8, max_citations: u8) {
-  literature = random_papers(seed, 80, 8)
   options = Options { max_bridges: 1 + max_bridges % 8, max_citations: 1 + max_citations % 4 }
-  past = Index.of(literature, day("1985-12-31"))
-  plain = Model(literature, day("1985-12-31"))
-  expect past.terms() == plain.terms()
-  for first in past.terms() {
-    for second in past.terms() {
-      expect past.papers_together(first, second) == plain.count(first, second)
-      expect past.bridges_between(first, second, options) == plain.bridges(first, second, options)
-    }
-  }
+  expect_model_answers_in_1985(random_papers(seed, 80, 8), options)
 }
 
 fn seconds(found: [Suggestion]) -> List<Text> { found.map(each => each.second) }
@@ -82,13 +79,8 @@ test "two rare bridges outrank three very common ones" {
 }
 
 test "a term's suggestions are the model's" (seed: u64, limit: Small, min_bridges: Small) {
-  literature = random_papers(seed, 50, 16)
   options = Options { max_suggestions: limit, min_bridges, max_bridges: 3 }
-  past = Index.of(literature, day("1985-12-31"))
-  plain = Model(literature, day("1985-12-31"))
-  for term in past.terms() {
-    expect past.suggest(term, options) == plain.suggest(term, options)
-  }
+  expect_model_answers_in_1985(random_papers(seed, 50, 16), options)
 }
 
 test "the whole literature's suggestions name each pair once" {
@@ -103,10 +95,8 @@ test "the whole literature's suggestions are the model's" (
   limit: u8,
   min_bridges: Small,
 ) {
-  literature = random_papers(seed, 50, 16)
   options = Options { max_suggestions: limit % 32, min_bridges, max_bridges: 3 }
-  expected = Model(literature, day("1985-12-31")).suggest_pairs(options)
-  expect Index.of(literature, day("1985-12-31")).suggest_pairs(options) == expected
+  expect_model_answers_in_1985(random_papers(seed, 50, 16), options)
 }
 
 // Trying all 200 million pairs would pass the limit on a test's steps.
@@ -353,20 +343,8 @@ test "neither later papers nor the order of arrival changes a suggestion" (
   earlier = random_papers(seed, 120, 20).filter(each => each.date <= cutoff)
 
   // These reuse the earlier papers' ids and terms, and the noise has blank and odd ones.
-  later = (random_papers(seed +% 1, 200, 30) + noise).map(each => Paper {
-    ..each,
-    date: day("1986-01-01"),
-  })
-
-  var mixed = earlier + later, rng = random.new(seed)
-  rng.shuffle(edit mixed)
-
-  alone = Index.of(earlier, cutoff)
-  expect replay_pairs(mixed, 1985).outcomes.map(each => each.suggestion) == alone.suggest_pairs()
-  for term in alone.terms() {
-    replayed = replay_term(mixed, 1985, term).outcomes.map(each => each.suggestion)
-    expect replayed == alone.suggest(term)
-  }
+  mixed = mixed_with_1986(seed, earlier, random_papers(seed +% 1, 200, 30) + noise)
+  expect_later_papers_only_confirm(Index.of(earlier, cutoff), mixed)
 }
 
 test "failures and citations read as text" {

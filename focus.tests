@@ -1,9 +1,9 @@
-import random
 import ./answers { ids, summary, verdicts }
 import ./bridges { Index, Options, Replay }
+import ./comparisons { expect_later_papers_only_confirm, expect_model_answers }
 import ./model { Model }
 import ./papers { Paper }
-import ./samples { Small, any_focus, day, paper, random_papers }
+import ./samples { Small, any_focus, day, mixed_with_1986, paper, random_papers }
 
 // k weighs 4427, m and n 2619, and h 69.
 fn forty_two() -> List<Paper> {
@@ -123,16 +123,7 @@ test "every answer under a focus is the model's" (seed: u64, limit: Small, min_b
   focus = any_focus(seed, 12)
   options = Options { max_suggestions: limit, min_bridges: min_bridges.ceil_div(2), max_bridges: 2 }
   index = Index.of(literature, day("1987-12-31")).with_focus(focus)
-  plain = Model(literature, day("1987-12-31"), focus)
-  expect index.terms() == plain.terms()
-  expect index.suggest_pairs(options) == plain.suggest_pairs(options)
-  for first in index.terms() {
-    expect index.suggest(first, options) == plain.suggest(first, options)
-    for second in index.terms() {
-      expect index.papers_together(first, second) == plain.count(first, second)
-      expect index.bridges_between(first, second, options) == plain.bridges(first, second, options)
-    }
-  }
+  expect_model_answers(index, Model(literature, day("1987-12-31"), focus), options)
 }
 
 test "a named term gets the same answer on either list or neither" (seed: u64) {
@@ -160,26 +151,7 @@ test "later papers change nothing that a focused replay suggests" (seed: u64, no
   earlier = random_papers(seed, 120, 14).filter(each => each.date <= cutoff)
 
   // These reuse the earlier papers' ids, and only they have some of the focus's terms.
-  later = (random_papers(seed +% 1, 200, 20) + noise).map(each => Paper {
-    ..each,
-    date: day("1986-01-01"),
-  })
-
-  var mixed = earlier + later, rng = random.new(seed)
-  rng.shuffle(edit mixed)
-
-  focus = any_focus(seed, 20)
+  mixed = mixed_with_1986(seed, earlier, random_papers(seed +% 1, 200, 20) + noise)
   options = Options { min_bridges: 1 }
-  alone = Index.of(earlier, cutoff).with_focus(focus)
-  plain = Model(earlier, cutoff)
-  var replayed = bridges.replay_pairs(mixed, 1985, options, focus).outcomes
-  var expected = alone.suggest_pairs(options)
-  for term in alone.terms() {
-    replayed += bridges.replay_term(mixed, 1985, term, options, focus).outcomes
-    expected += alone.suggest(term, options)
-  }
-
-  expect replayed.map(each => each.suggestion) == expected
-  expect replayed.map(each => each.confirmed_by)
-    == expected.map(pair => plain.confirmation(pair, mixed))
+  expect_later_papers_only_confirm(Index.of(earlier, cutoff), mixed, options, any_focus(seed, 20))
 }

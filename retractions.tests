@@ -2,6 +2,7 @@ import random
 import time { Date }
 import ./answers { ids, summary, verdicts }
 import ./bridges { Builder, Focus, Index, Options, Paper }
+import ./comparisons { expect_later_papers_only_confirm, expect_model_answers }
 import ./model { Model }
 import ./samples { Small, any_focus, notice, one_at_a_time, paper, random_papers, with_notices }
 
@@ -129,17 +130,8 @@ test "every answer is the model's" (seed: u64, limit: Small, min_bridges: Small)
   options = Options { max_suggestions: limit, min_bridges, max_bridges: 2, max_citations: 2 }
   focus = each(Focus {}, any_focus(seed, 12))
   index = Index.of(papers, cutoff).with_focus(focus)
-  plain = Model(papers, cutoff, focus)
   expect index.with_focus(Focus {}) == one_at_a_time(papers, cutoff)
-    and index.terms() == plain.terms()
-  expect index.suggest_pairs(options) == plain.suggest_pairs(options)
-  for first in index.terms() {
-    expect index.suggest(first, options) == plain.suggest(first, options)
-    for second in index.terms() {
-      expect index.papers_together(first, second) == plain.count(first, second)
-      expect index.bridges_between(first, second, options) == plain.bridges(first, second, options)
-    }
-  }
+  expect_model_answers(index, Model(papers, cutoff, focus), options)
 }
 
 test "neither the order of arrival nor later notices change a suggestion" (seed: u64) {
@@ -148,16 +140,5 @@ test "neither the order of arrival nor later notices change a suggestion" (seed:
   rng.shuffle(edit earlier)
 
   focus = each(Focus {}, any_focus(seed, 20))
-  alone = one_at_a_time(earlier, cutoff).with_focus(focus)
-  var replayed = bridges.replay_pairs(papers, 1985, one_is_enough, focus).outcomes
-  var expected = alone.suggest_pairs(one_is_enough)
-  for term in alone.terms() {
-    replayed += bridges.replay_term(papers, 1985, term, one_is_enough, focus).outcomes
-    expected += alone.suggest(term, one_is_enough)
-  }
-
-  plain = Model(earlier, cutoff)
-  expect replayed.map(each => each.suggestion) == expected
-  expect replayed.map(each => each.confirmed_by)
-    == expected.map(pair => plain.confirmation(pair, papers))
+  expect_later_papers_only_confirm(one_at_a_time(earlier, cutoff), papers, one_is_enough, focus)
 }

@@ -61,6 +61,14 @@ pub fn with_notices(seed: u64, take papers: List<Paper>) -> List<Paper> {
   papers
 }
 
+// Dates the later papers 1 January 1986, and shuffles them in among the earlier ones.
+pub fn mixed_with_1986(seed: u64, earlier: [Paper], later: [Paper]) -> List<Paper> {
+  var mixed = earlier + later.map(each => Paper { ..each, date: day("1986-01-01") })
+  var rng = random.new(seed)
+  rng.shuffle(edit mixed)
+  mixed
+}
+
 // Its lists have repeats, and terms that no paper has.
 pub fn any_focus(seed: u64, max_terms: Int) -> Focus {
   var rng = random.new(~seed)
