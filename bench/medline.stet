@@ -3,6 +3,7 @@
 import random
 import time { Date }
 import ../bridges { Paper }
+import ./zipf { zipf }
 
 const term_count = 30_000
 const terms_per_field = 200
@@ -80,9 +81,4 @@ fn word(edit rng: random.Rng) -> Text {
   var letters = ""
   for _ in 0..2 + rng.below(3) { letters.add(syllables[rng.below(syllables.size)]) }
   letters
-}
-
-// Draws n from 0..count with a chance of about 1 / (n + 1).
-fn zipf(edit rng: random.Rng, count: Size) -> Int {
-  F64(count + 1).pow(rng.float()).to_int_clamped(1, count) - 1
 }

@@ -3,6 +3,7 @@
 import random
 import time { Date }
 import ../bridges { Paper }
+import ./zipf { zipf }
 
 const terms_per_field = 100
 const field_tags = 7
@@ -29,8 +30,3 @@ pub fn paper(number: Size, term_count: Size) -> Paper {
 
 // Lower numbers tend to be more common.
 pub fn name(number: Int) -> Text { "Term {number}" }
-
-// Draws n from 0..count with a chance of about 1 / (n + 1).
-fn zipf(edit rng: random.Rng, count: Size) -> Int {
-  F64(count + 1).pow(rng.float()).to_int_clamped(1, count) - 1
-}

@@ -2,7 +2,8 @@
 // `stet build slow/drawn_shapes.stet -o tmp/drawn && tmp/drawn`.
 import random
 import ../bridges { Focus, Index, Options, Paper }
-import ../test/shapes { check, cutoff, names, paper, timed, two_strangers }
+import ../test/checks { check }
+import ../test/shapes { cutoff, names, paper, timed, two_strangers }
 
 fn main() {
   for seed in 0..6 { any_large_papers(seed) }

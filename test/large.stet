@@ -4,6 +4,7 @@ import parallel
 import time { Date }
 import ../bridges { Builder, Evidence, Focus, Index, Options, Paper, Replay, Suggestion }
 import ../bench/synthetic
+import ./checks { check }
 import ./shapes
 
 const paper_count = 1_000_000
@@ -12,8 +13,14 @@ const cutoff = Date { year: 1994, month: 12, day: 31 }
 const day_after_cutoff = Date { year: 1995, month: 1, day: 1 }
 
 fn main() {
+  check_a_million_papers()
+  shapes.check_all()
+}
+
+fn check_a_million_papers() {
+  papers = List.filled_by(paper_count, number => synthetic.paper(number, term_count))
   var builder = Builder(cutoff)
-  for number in 0..paper_count { builder.add(synthetic.paper(number, term_count)) }
+  for paper in papers { builder.add(paper) }
   index = builder.finish()
 
   pairs = index.suggest_pairs(Options { max_suggestions: 50 })
@@ -29,17 +36,15 @@ fn main() {
   var found = pairs
   for rank in [300, 3000, 29_000] { found.append(index.suggest(terms[rank])) }
   check(found.size == 110, "each term has suggestions")
-  check_against_papers(found)
+  check_against_papers(found, papers)
   check_replays_on_all_cores(index, found)
-  check_whole_list(index, terms[3000])
-  check_focus(index)
-  check_retractions(found)
-  shapes.check_all()
+  check_whole_list(index, papers, terms[3000])
+  check_focus(index, papers)
+  check_retractions(found, papers)
 }
 
 // Retracts the papers that these suggestions cite and thousands more, and checks what's left.
-fn check_retractions(before: [Suggestion]) {
-  var papers = List.filled_by(paper_count, number => synthetic.paper(number, term_count))
+fn check_retractions(before: [Suggestion], take papers: List<Paper>) {
   var retracted = Set.of(papers.chunks(300).map(chunk => chunk[0].id))
   for bridge in before.flat_map(pair => pair.bridges) {
     cited = bridge.with_first.citations + bridge.with_second.citations
@@ -65,42 +70,11 @@ fn check_retractions(before: [Suggestion]) {
   }
 
   check(found.size == 80, "there are still suggestions")
-
-  // For each suggested term, the terms that it has met, and how many standing papers each has.
-  var standing = Map<Text, Map<Text, Int>>()
-  for pair in found {
-    standing[pair.first] = Map()
-    standing[pair.second] = Map()
-  }
-
-  for paper in papers {
-    if paper.date > cutoff { continue }
-    stands = paper.retracts == "" and not retracted.has(paper.id)
-    tags = Set.of(paper.terms)
-    for term in tags {
-      if edit standing.get(term) is some(counts) {
-        for other in tags { counts.get_or_insert(other, 0) += Int(stands) }
-      }
-    }
-  }
-
-  for pair in found {
-    (ours, theirs) = (standing[pair.first], standing[pair.second])
-    check(not ours.has(pair.second), "{pair.first} hasn't met {pair.second}")
-    left = ours.count((term, count) => count > 0 and (theirs.get(term) else 0) > 0)
-    check(pair.bridge_count == left, "{pair.first} and {pair.second} have {left} bridges")
-    for bridge in pair.bridges {
-      for (side, end) in [(bridge.with_first, pair.first), (bridge.with_second, pair.second)] {
-        check(side.paper_count == standing[end][bridge.term], "{bridge.term} counts what stands")
-        check(not side.citations.any(cited => retracted.has(cited.id)), "no retraction is cited")
-        check_citations(side, end, bridge.term)
-      }
-    }
-  }
+  check_against_papers(found, papers, retracted: retracted)
 }
 
-// Works out some terms' ties from the papers, and compares their suggestions under a focus.
-fn check_focus(index: Index) {
+// Tries several focuses on one index at once, and checks the suggestions of the narrowest.
+fn check_focus(index: Index, papers: [Paper]) {
   terms = index.terms()
   wanted = terms.chunks(6).map(chunk => chunk[0])
   focus = Focus { min_papers: 3, min_strength: 200, ignored: terms.first_items(300), wanted }
@@ -117,44 +91,13 @@ fn check_focus(index: Index) {
   check(found.size == 80 and found == answers[3], "a focus gives the same suggestions each time")
   check(answers[1].starts_with(index.suggest_pairs()), "the default focus changes nothing")
 
-  var papers_with = Map<Text, Int>(), together = Map<Text, Map<Text, Int>>()
-  for pair in found {
-    together[pair.first] = Map()
-    together[pair.second] = Map()
-  }
-
-  for number in 0..paper_count {
-    paper = synthetic.paper(number, term_count)
-    if paper.date > cutoff { continue }
-    tags = Set.of(paper.terms)
-    for term in tags {
-      papers_with.increment(term)
-      if edit together.get(term) is some(counts) {
-        for other in tags { counts.increment(other) }
-      }
-    }
-  }
-
   for at, pair in found {
     for term in if at < 20 { [pair.first, pair.second].list() } else { [pair.second].list() } {
       check(wanted.has(term) and not focus.ignored.has(term), "{term} is allowed")
     }
-
-    check(not together[pair.first].has(pair.second), "{pair.first} hasn't met {pair.second}")
-    firm = together[pair.first].keys().filter(term => {
-      not focus.ignored.has(term) and [pair.first, pair.second].all(end => {
-        count = together[end].get(term) else 0
-        count >= 3 and count * index.paper_count() >= 2 * papers_with[end] * papers_with[term]
-      })
-    })
-
-    check(pair.bridge_count == firm.size, "{pair.first} and {pair.second} have {firm.size} bridges")
-    for bridge in pair.bridges {
-      check(firm.has(bridge.term), "{bridge.term} meets the focus")
-      check_citations(bridge.with_first, pair.first, bridge.term)
-      check_citations(bridge.with_second, pair.second, bridge.term)
-    }
   }
+
+  check_against_papers(found, papers, focus)
 }
 
 // Replays of one index share its ids.
@@ -173,8 +116,7 @@ fn check_replays_on_all_cores(index: Index, found: [Suggestion]) {
 }
 
 // What's done with a whole list on all cores has to agree with what's done a paper at a time.
-fn check_whole_list(index: Index, term: Str) {
-  var papers = List.filled_by(paper_count, number => synthetic.paper(number, term_count))
+fn check_whole_list(index: Index, take papers: List<Paper>, term: Str) {
   check(Index.of(papers, cutoff) == index, "a list gives the same index as a builder")
 
   var for_pairs = Replay(index, index.suggest_pairs())
@@ -232,29 +174,70 @@ fn check_pairs_against_terms(index: Index, pairs: [Suggestion]) {
   }
 }
 
-fn check_against_papers(found: [Suggestion]) {
-  // Each suggested term gets the set of terms on its papers, which includes itself.
-  var met = Map<Text, Set<Text>>()
+// What the papers up to the cutoff say about the terms of some suggestions.
+type Counts {
+  all_papers: Int = 0,
+  papers_with: Map<Text, Int> = Map(),
+
+  // The terms that each of those has met, with how many papers support that side, which may be 0.
+  support: Map<Text, Map<Text, Int>> = Map(),
+}
+
+fn Counts.new(found: [Suggestion], papers: [Paper], retracted: Set<Text>) -> Counts {
+  var counts = Counts {}
   for pair in found {
-    met[pair.first] = Set()
-    met[pair.second] = Set()
+    counts.support[pair.first] = Map()
+    counts.support[pair.second] = Map()
   }
 
-  for number in 0..paper_count {
-    paper = synthetic.paper(number, term_count)
+  for paper in papers {
     if paper.date > cutoff { continue }
-    for term in paper.terms {
-      if edit met.get(term) is some(others) { others.extend(paper.terms) }
+    is_barred = paper.retracts != "" or retracted.has(paper.id)
+    tags = Set.of(paper.terms)
+    counts.all_papers += 1
+    for term in tags {
+      counts.papers_with.increment(term)
+      if edit counts.support.get(term) is some(met) {
+        for other in tags { met.get_or_insert(other, 0) += Int(not is_barred) }
+      }
     }
   }
 
+  counts
+}
+
+fn Counts.is_firm(self, end: Str, bridge: Str, focus: Focus) -> Bool {
+  count = @support[end].get(bridge) else 0
+  count >= focus.min_papers
+    and 100 * count * @all_papers >= focus.min_strength * @papers_with[end] * @papers_with[bridge]
+}
+
+// Works out each pair's bridges from the papers. `retracted` has the ids that their notices name.
+fn check_against_papers(
+  found: [Suggestion],
+  papers: [Paper],
+  focus: Focus = Focus {},
+  retracted: Set<Text> = Set(),
+) {
+  counts = Counts(found, papers, retracted)
   for pair in found {
-    check(not met[pair.first].has(pair.second), "{pair.first} hasn't met {pair.second}")
-    shared = met[pair.first].count(term => met[pair.second].has(term))
-    check(pair.bridge_count == shared, "{pair.first} and {pair.second} have {shared} bridges")
+    met = counts.support[pair.first]
+    check(not met.has(pair.second), "{pair.first} hasn't met {pair.second}")
+
+    all = met.keys().filter(term => {
+      not focus.ignored.has(term)
+        and counts.is_firm(pair.first, term, focus)
+        and counts.is_firm(pair.second, term, focus)
+    })
+
+    check(pair.bridge_count == all.size, "{pair.first} and {pair.second} have {all.size} bridges")
     for bridge in pair.bridges {
-      check_citations(bridge.with_first, pair.first, bridge.term)
-      check_citations(bridge.with_second, pair.second, bridge.term)
+      check(all.has(bridge.term), "{bridge.term} is one of them")
+      for (side, end) in [(bridge.with_first, pair.first), (bridge.with_second, pair.second)] {
+        check(side.paper_count == counts.support[end][bridge.term], "a side counts its support")
+        check(not side.citations.any(cited => retracted.has(cited.id)), "no retraction is cited")
+        check_citations(side, end, bridge.term)
+      }
     }
   }
 }
@@ -268,8 +251,4 @@ fn check_citations(side: Evidence, end: Str, bridge: Str) {
     check(paper.date <= cutoff, "{citation.id} is early enough")
     check(paper.terms.has(end) and paper.terms.has(bridge), "{citation.id} has both terms")
   }
-}
-
-fn check(holds: Bool, what: Str) {
-  if not holds { panic("expected that {what}") }
 }

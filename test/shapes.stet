@@ -3,6 +3,7 @@
 import random
 import time { Date }
 import ../bridges { Focus, Index, Options, Paper, Replay, Suggestion }
+import ./checks { check }
 
 const time_limit = 10s
 pub const cutoff = Date { year: 2009, month: 12, day: 31 }
@@ -46,8 +47,8 @@ fn drugs_and_assays() {
     for second in 0..first { expected.push("{drugs[first]} {drugs[second]} 200 200") }
   }
 
-  check(expected[0] == "drug1 drug0 200 200", "the best pair is the ticket's")
-  check(expected[19] == "drug10001 drug1000 200 200", "the last pair is the ticket's")
+  check(expected[0] == "drug1 drug0 200 200", "the first two drugs by name are the best pair")
+  check(expected[19] == "drug10001 drug1000 200 200", "ties go by the first name, then the second")
   for focus in [Focus {}, Focus { wanted: drugs }] {
     found =
       timed("drugs and assays", () => Index.of(papers, cutoff).with_focus(focus).suggest_pairs())
@@ -164,8 +165,4 @@ pub fn timed<T, E>(what: Str, call: fn() -> T fails E) -> T fails E {
   Console.print("{what}: {took.float_seconds().to_fixed(2)} s")
   check(took < time_limit, "{what} takes under {time_limit}, and not {took}")
   answer
-}
-
-pub fn check(holds: Bool, what: Str) {
-  if not holds { panic("expected that {what}") }
 }
