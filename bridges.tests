@@ -2,7 +2,7 @@ import random
 import ./answers { ids, verdicts }
 import ./comparisons { expect_later_papers_only_confirm, expect_model_answers }
 import ./model { Model }
-import ./samples { Small, day, mixed_with_1986, paper, random_papers }
+import ./samples { Small, a_and_b, day, mixed_with_1986, of_year, paper, random_papers }
 
 // Oil and Raynaud's meet only in 1989. Before that, humans, viscosity and platelets join them.
 fn two_literatures() -> List<Paper> {
@@ -142,12 +142,6 @@ test "a later paper that's supplied again with another title is cited alike in e
   expect one.outcomes[0].confirmed_by == other.outcomes[0].confirmed_by
   expect one.outcomes[0].confirmed_by == mended.citation()
 }
-
-// A paper of 1 June.
-fn of_year(id: Str, year: Int, terms: Str) -> Paper { paper(id, "{year}-06-01", terms) }
-
-// In 1980, m and n join x to y.
-fn a_and_b() -> List<Paper> { [of_year("a", 1980, "x m n"), of_year("b", 1980, "y m n")] }
 
 test "a replay starts from any list of an index's suggestions" {
   past = Index.of(a_and_b(), day("1985-12-31"))

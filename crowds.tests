@@ -1,9 +1,5 @@
 import ./papers { Paper }
-import ./samples { catalog_of, graph_of, paper }
-
-fn genes(start: Int, end: Int) -> Text {
-  List.filled_by(end - start, k => "g{start + k}").join(" ")
-}
+import ./samples { catalog_of, genes, graph_of, paper }
 
 // Each term that follows a leader, with that leader and the rest of its neighbors.
 fn followers_of(papers: [Paper]) -> Map<Text, Text> {

@@ -25,6 +25,17 @@ pub fn notice(id: Str, date: Str, retracts: Str) -> Paper {
   Paper { id, date: day(date), terms: [], retracts }
 }
 
+// A paper of 1 June.
+pub fn of_year(id: Str, year: Int, terms: Str) -> Paper { paper(id, "{year}-06-01", terms) }
+
+// In 1980, m and n join x to y.
+pub fn a_and_b() -> List<Paper> { [of_year("a", 1980, "x m n"), of_year("b", 1980, "y m n")] }
+
+// Terms for `paper`, such as "g1 g2 g3".
+pub fn genes(start: Int, end: Int) -> Text {
+  List.filled_by(end - start, k => "g{start + k}").join(" ")
+}
+
 // Up to `max_papers` papers from 1980 to 1989, in no order. Some terms are far more common than
 // others, and there are few dates, so ties are frequent.
 pub fn random_papers(seed: u64, max_papers: Int, max_terms: Int) -> List<Paper> {
