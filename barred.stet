@@ -1,7 +1,8 @@
 // The papers that are barred from supporting a bridge: each notice, and the paper that it retracts.
 import parallel
+import ./citing { Citations }
 import ./literature { is_barred }
-import ./papers { Citation, Citations, Paper }
+import ./papers { Citation, Paper }
 
 // The ids that notices have or name. They're only matched with papers once all have arrived, so a
 // notice can come before its paper or after it.

@@ -1,4 +1,5 @@
-import ./intake { Borrowed }
+import ./citing { Borrowed }
+import ./intake
 import ./records { Records }
 import ./samples { day, notice, paper }
 

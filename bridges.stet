@@ -7,11 +7,12 @@
 pub module
 
 import time { Date, Year }
+import ./citing { Borrowed }
 import ./evidence
 import ./focus
 import ./ids { Ids }
 import ./index
-import ./intake { Borrowed }
+import ./intake
 import ./literature { are_made_at, as_of, is_new, is_sound }
 import ./network { Network }
 import ./papers

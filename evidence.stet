@@ -1,9 +1,10 @@
 // The papers that tie two terms together.
 import ./ascending { shared }
 import ./catalog { Catalog }
+import ./citing { Citations }
 import ./intersect
 import ./literature
-import ./papers { Citation, Citations, Paper, comes_before }
+import ./papers { Citation, Paper, comes_before }
 import ./shortlist { Shortlist }
 
 part proofs/evidence

@@ -1,8 +1,9 @@
 // The ids of an index's papers, for a replay to look later ones up in. A Set<Text> would take an
 // allocation for each, so they're packed in buckets, and a lookup reads through one of those.
 import parallel
-import ./intake { group_bits, group_of, hash_of }
-import ./papers { Citation, Citations }
+import ./citing { Citations }
+import ./hashing { group_bits, group_of, hash_of }
+import ./papers { Citation }
 
 part proofs/ids
 

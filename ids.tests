@@ -1,5 +1,6 @@
 import time { Date }
-import ./intake { Borrowed }
+import ./citing { Borrowed }
+import ./intake
 import ./papers { Paper }
 import ./shelf { Shelf }
 

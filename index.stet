@@ -11,7 +11,7 @@ import ./literature {
   is_sound,
 }
 import ./network { Bridge, Network, Options, Suggestion, UnknownTerm }
-import ./papers { Citations, Paper }
+import ./papers { Paper }
 import ./records { BadPaper, Records }
 import ./shelf { Shelf }
 

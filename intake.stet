@@ -1,10 +1,11 @@
 // Takes in a whole list of papers on all cores, where Records takes them one at a time.
-import fnv
 import parallel
 import time { Date }
 import sorted/numbers
+import ./hashing { group_bits, group_of, hash_of }
 import ./literature { are_few_enough, are_flawless, is_flawed }
-import ./papers { Citation, Citations, Paper, date_code, dated, starts_of }
+import ./papers { Paper }
+import ./pieces { starts_of }
 import ./records { BadPaper, Records, max_count }
 import ./tagging { Tagging }
 
@@ -12,9 +13,6 @@ part proofs/intake
 
 // How many papers a core takes at a time.
 const batch_size = 1 << 15
-
-// Ids are compared within groups that have the same top bits in their hashes.
-pub const group_bits = 6
 
 // Returns the papers that are dated on or before the cutoff, in order. An index is built from these
 // alone, so this is what keeps later papers out.
@@ -43,16 +41,19 @@ pub fn up_to(papers: [Paper], cutoff: Date) -> List<read Paper> {
   batches.flatten()
 }
 
-// The caller's own papers can be cited for as long as they're borrowed, with nothing copied.
-pub data Borrowed { papers: [read Paper] }
+// Returns the papers whose dates are wanted, in order.
+pub inline fn dated(all: [Paper], is_wanted: fn(Date) -> Bool) -> List<read Paper> {
+  from all
+  claim identical(result, all.filter(paper => is_wanted(paper.date)))
 
-pub Borrowed is Citations {
-  spec fn all(self) -> List<Citation> { @papers.map(paper => paper.citation()) }
-  fn count(self) -> Size { @papers.size }
-  fn date_code(self, paper: u32) -> u32 { date_code(@papers[paper].date) }
-  fn id(self, paper: u32) -> Str { @papers[paper].id }
-  fn citation(self, paper: u32) -> Citation { @papers[paper].citation() }
-  fn prefetch(self, paper: u32) { @papers.prefetch(paper) }
+  var chosen = List<read Paper>()
+  chosen.reserve(all.size)
+  for at, paper in all {
+    all.prefetch(at + 24)
+    if is_wanted(paper.date) { chosen.push(paper) }
+  }
+
+  chosen
 }
 
 // Numbers the papers' terms, or refuses the first paper that Records would.
@@ -165,10 +166,6 @@ fn hashes_by_group(papers: [read Paper]) -> List<List<u64>>? {
 
   groups
 }
-
-pub inline fn hash_of(id: [u8]) -> u64 { fnv.hash_64(id) *% 0x9e37_79b9_7f4a_7c15 }
-
-pub inline fn group_of(hash: u64) -> Size { Int(hash >> (64 - group_bits)) }
 
 fn are_distinct(take hashes: List<u64>) -> Bool {
   claim if result {

@@ -7,13 +7,10 @@ import ./catalog { Catalog }
 import ./digest { CommonSet, Digest, common_count, is_member, meet_in, narrow_terms }
 import ./neighbors { Neighbors }
 import ./postings
+import ./runs
 import ./tagging { Tagging }
 
 part proofs/meetings
-
-// Each part needs a table of every term, so there are only enough to keep the cores busy.
-const most_parts = 64
-const smallest_part = 1 << 14
 
 // Marking one paper's terms, or sorting them, takes about as long as reading this many marks.
 const marks_per_marked_paper = 128
@@ -148,7 +145,7 @@ fn neighbors_of_all(catalog: Catalog, tags: Digest) -> List<Neighbors> {
     and every term, neighbors in result { are_neighbors(neighbors, catalog, term) }
 
   var all = List.filled(catalog.term_count(), Neighbors.sparse([]))
-  bounds = even_bounds(List.filled_by(all.size, term => cost_of(catalog, term)))
+  bounds = runs.even_bounds(List.filled_by(all.size, term => cost_of(catalog, term)))
   parallel.parts(edit all, bounds, (part, edit lists) => {
     find_run(catalog, tags, bounds[part], edit lists)
   })
@@ -173,23 +170,6 @@ fn cost_of(catalog: Catalog, term: Int) -> Int {
 
   papers = catalog.papers[term].size
   papers + min(catalog.term_count(), papers * marks_per_sorted_paper) / marks_per_marked_paper
-}
-
-// Cuts the terms into runs that take about the same time, given each term's cost in papers.
-pub fn even_bounds(costs: [Int]) -> List<Int> {
-  claim result.size >= 1 and result[0] == 0 and result[result.size - 1] == costs.size
-
-  share = max(smallest_part, costs.sum().ceil_div(most_parts))
-  var bounds: List<Int> = [0], filled = 0
-  for term, cost in costs {
-    filled += cost
-    if filled >= share or term == costs.size - 1 {
-      bounds.push(term + 1)
-      filled = 0
-    }
-  }
-
-  bounds
 }
 
 // `marks` has a byte for each bit of a bitmap, and starts and ends all zero.

@@ -5,15 +5,16 @@ import time { Date }
 import ./ascending { lists_highest, shared }
 import ./barred { Barred, Notices }
 import ./catalog { Catalog }
+import ./citing { Borrowed, Citations }
 import ./evidence { Evidence, Positive }
 import ./focus { Focus }
 import ./graph { Graph }
-import ./intake { Borrowed }
+import ./intake
 import ./literature {
   are_few_enough, are_flawless, are_made_at, Literature, count_support, count_together, has_both,
   have_met, is_allowed, is_bridge, is_cited, is_evidence, is_sound, is_supported, supports,
 }
-import ./papers { Citation, Citations, Paper }
+import ./papers { Citation, Paper }
 import ./ranking { Query, is_ranking }
 import ./records { BadPaper }
 import ./source { Link, link_of }

@@ -4,7 +4,7 @@
 // is sorted by term within a core's cache, and then each term's pieces are joined.
 import parallel
 import ./ascending { ascends }
-import ./papers { are_starts }
+import ./pieces { are_starts }
 
 part proofs/postings
 

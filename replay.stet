@@ -3,9 +3,10 @@ import parallel
 import time { Date }
 import ./ids { Ids }
 import ./index { Index }
+import ./intake { dated }
 import ./literature { are_made_at, is_new }
 import ./network { Suggestion }
-import ./papers { Citation, Paper, dated, sorts_before }
+import ./papers { Citation, Paper, sorts_before }
 import ./positions { Positions }
 import ./sieve { Sieve }
 

@@ -4,10 +4,11 @@ import time { Date }
 import ./barred { Barred, Notices }
 import ./bridges { BadPaper, Builder, Index }
 import ./catalog { Catalog }
+import ./citing { Borrowed }
 import ./focus { Focus }
 import ./graph { Graph }
-import ./intake { Borrowed }
-import ./papers { Paper, dated }
+import ./intake { dated }
+import ./papers { Paper }
 import ./tagging { Tagging }
 
 // A limit for a test to draw, which a small literature can reach.

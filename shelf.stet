@@ -1,7 +1,9 @@
 // The ids, titles and dates of an index's papers, packed end to end.
 import parallel
 import time { Date }
-import ./papers { Citation, Citations, Paper, are_starts }
+import ./citing { Citations }
+import ./papers { Citation, Paper }
+import ./pieces { are_starts, starts_of }
 
 // A record is a date, an id, a separator and a title. No text has the separator among its bytes.
 const date_size = 4
@@ -52,7 +54,7 @@ pub fn Shelf.add(edit self, paper: Paper) {
 pub fn Shelf.of(chosen: [read Paper]) -> Shelf {
   claim result.all() == chosen.map(paper => paper.citation())
 
-  starts = papers.starts_of(chosen, record_size)
+  starts = starts_of(chosen, record_size)
   bounds: List<Int> = List.filled_by(chosen.size.ceil_div(batch_size) + 1, batch => {
     starts[min(batch * batch_size, chosen.size)]
   })
@@ -98,11 +100,11 @@ fn write(paper: Paper, edit record: [u8]) {
   claim citation_in(record) == paper.citation()
 
   id_end = date_size + paper.id.size
-  record.store_le32(0, papers.date_code(paper.date))
+  record.store_le32(0, citing.date_code(paper.date))
   record[date_size..id_end].copy_from(paper.id.bytes)
   record[id_end] = separator
   record[id_end + 1..].copy_from(paper.title.bytes)
-  prove record.load_le32(0) == papers.date_code(paper.date)
+  prove record.load_le32(0) == citing.date_code(paper.date)
 }
 
 pub Shelf is Citations {
@@ -119,7 +121,7 @@ pub Shelf is Citations {
 
   fn citation(self, paper: u32) -> Citation {
     (id, title) = @id_and_title(paper)
-    date = papers.date_of_code(@date_code(paper))
+    date = citing.date_of_code(@date_code(paper))
     Citation { id: text_of(id), title: text_of(title), date }
   }
 

@@ -27,5 +27,5 @@ test "several cores fill one shelf" {
 }
 
 test "the codes of dates are in the dates' order" (a: Date, b: Date) {
-  expect (papers.date_code(a) < papers.date_code(b)) == (a < b)
+  expect (citing.date_code(a) < citing.date_code(b)) == (a < b)
 }

@@ -1,6 +1,6 @@
 // A quick test of whether a paper might have both terms of one of some pairs. It never wrongly says
 // no.
-import ./papers { prefetch_lists, prefetch_names }
+import ./prefetch { prefetch_lists, prefetch_names }
 
 const place_bits = 11
 

@@ -1,6 +1,8 @@
 // Each paper's terms as slots in a vocabulary. Papers are numbered in the order that they arrived.
 import parallel
-import ./papers { Paper, are_starts, prefetch_lists, prefetch_names }
+import ./papers { Paper }
+import ./pieces { are_starts }
+import ./prefetch { prefetch_lists, prefetch_names }
 import ./vocabulary { Vocabulary }
 
 part proofs/tagging

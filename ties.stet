@@ -7,8 +7,8 @@ import ./ascending { ascends, is_in, lists_just, shared }
 import ./barred { Barred }
 import ./catalog { Catalog }
 import ./focus { Focus, Role, is_enough, is_firm }
-import ./meetings
 import ./neighbors { Neighbors }
+import ./runs
 
 part proofs/ties
 
@@ -70,7 +70,7 @@ pub fn firm(catalog: Catalog, met: [Neighbors], focus: Focus) -> List<Neighbors>
 
   terms_of = terms_of_papers(catalog)
   var all = List.filled(met.size, Neighbors.sparse([]))
-  bounds = meetings.even_bounds(catalog.papers.map(papers => Int(papers.size)))
+  bounds = runs.even_bounds(catalog.papers.map(papers => Int(papers.size)))
   parallel.parts(edit all, bounds, (part, edit lists) => {
     find_run(catalog, met, terms_of, focus, bounds[part], edit lists)
   })
