@@ -1,6 +1,7 @@
 // An ascending list of numbers that's stored as a bit for each number that it might hold.
 import masks
 import ./ascending { ascends, is_in, lists_highest, lists_just }
+import ./tally { Tally }
 
 part proofs/bitmap
 
@@ -42,9 +43,6 @@ pub spec fn Bitmap.weigh_missing(self, other: Bitmap, weights: [u16]) -> Int {
       0
     })
 }
-
-// Some numbers, and a total of their weights.
-pub data Tally { count: Int, weight: Int }
 
 // How many words it takes to hold numbers below `span`.
 pub fn words_for(span: Size) -> Size { span.ceil_div(64).round_up(block_words) }

@@ -1,13 +1,14 @@
 // Which terms have shared a paper, and what each is worth as a bridge.
 import parallel
 import ./ascending
-import ./bitmap { Bitmap, Tally, is_set, rough_weight }
+import ./bitmap { Bitmap, is_set, rough_weight }
 import ./catalog { Catalog }
 import ./crowds { Crowds, Follower, Leaders }
 import ./focus { Focus, Role }
 import ./meetings { Meetings }
 import ./neighbors { Neighbors }
 import ./tagging { Tagging }
+import ./tally { Tally }
 import ./ties
 
 part proofs/graph

@@ -4,8 +4,9 @@
 // cost as much as the intersection.
 import masks
 import ./ascending { ascends, shared, shared_weight }
-import ./matches { Counter, Lister, Matches, Overlap, Weigher, lanes, positions_in, weight_at }
+import ./matches { Counter, Lister, Matches, Weigher, lanes, positions_in, weight_at }
 import ./merge
+import ./tally { Tally }
 
 part proofs/intersect
 
@@ -44,7 +45,7 @@ pub simd fn common(left: [u32], right: [u32]) -> List<u32> {
 
 // Counts the numbers that are in both lists, and adds up their weights. `weights` has one for each
 // number in `left`.
-pub simd fn weigh(left: [u32], weights: [u16], right: [u32]) -> Overlap {
+pub simd fn weigh(left: [u32], weights: [u16], right: [u32]) -> Tally {
   require weights.size == left.size
   proved require ascends(left) and ascends(right)
   claim result.count == shared(left, right).size
@@ -63,7 +64,7 @@ pub simd fn weigh(left: [u32], weights: [u16], right: [u32]) -> Overlap {
   prove weigher.weights == weights
   prove weigher.added.sum(at => weight_at(weights, at)) == shared_weight(left, weights, right)
   prove weigher.sums.sum() == matches.sum_of_lanes(weigher.sums)
-  Overlap { count: weigher.count, weight: Int(weigher.sums.sum()) + weigher.lone_sum }
+  Tally { count: weigher.count, weight: Int(weigher.sums.sum()) + weigher.lone_sum }
 }
 
 // Adds each match once, in order.

@@ -7,7 +7,7 @@ fn expect_same_as_merge(left: [u32], right: [u32]) {
 
   weights = List.filled_by(left.size, at => u16(65_535 - at * 251 % 65_536))
   weight = merge.weight(left, weights, right)
-  expect weigh(left, weights, right) == Overlap { count: shared.size, weight }
+  expect weigh(left, weights, right) == Tally { count: shared.size, weight }
 }
 
 fn expect_same_both_ways(left: [u32], right: [u32]) {

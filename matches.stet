@@ -6,8 +6,6 @@ part proofs/matches
 pub const lanes = 8
 const lane_bits: [u32; lanes] = [1, 2, 4, 8, 16, 32, 64, 128]
 
-pub data Overlap { count: Int, weight: Int }
-
 // A match is known by its position in the left list.
 pub trait Matches {
   spec positions(self) -> List<Int>

@@ -2,7 +2,7 @@
 import ./ascending { ascends, is_in, lists_highest, lists_just, shared, shared_weight }
 import ./bitmap { Bitmap, is_set }
 import ./intersect
-import ./matches { Overlap }
+import ./tally { Tally }
 
 // A list is stored as bits if it has one term in this many, and fills a vector. The bits may then
 // take four times the room, but they're far quicker to build, search and set bounds by.
@@ -114,7 +114,7 @@ pub fn Neighbors.has(self, term: u32) -> Bool {
 }
 
 // Counts the ascending `terms` that are among these, and adds up their `weights`.
-pub fn Neighbors.weigh(self, terms: [u32], weights: [u16]) -> Overlap {
+pub fn Neighbors.weigh(self, terms: [u32], weights: [u16]) -> Tally {
   require weights.size == terms.size
   proved require ascends(terms) and @is_in_order()
   claim result.count == terms.count(term => @holds(term))
@@ -132,7 +132,7 @@ pub fn Neighbors.weigh(self, terms: [u32], weights: [u16]) -> Overlap {
   }
 }
 
-simd fn weigh_by_search(terms: [u32], weights: [u16], bits: Bitmap) -> Overlap {
+simd fn weigh_by_search(terms: [u32], weights: [u16], bits: Bitmap) -> Tally {
   require weights.size == terms.size
   claim result.count == terms.count(term => is_set(bits.words, term))
   claim result.weight == range_list(0, terms.size)
@@ -145,7 +145,7 @@ simd fn weigh_by_search(terms: [u32], weights: [u16], bits: Bitmap) -> Overlap {
     weight += found * weights[at]
   }
 
-  Overlap { count, weight }
+  Tally { count, weight }
 }
 
 // Returns up to `limit` of the terms that both have, from the highest down.

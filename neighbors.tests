@@ -27,7 +27,7 @@ test "either form answers as its list would" (seed: u64, limit: u8) {
   weights = left.map(_ => u16(rng.below(1 << 16)))
   weight = merge.weight(left, weights, right)
   expect left.filter(term => ours.has(term)) == shared
-  expect ours.weigh(left, weights) == Overlap { count: shared.size, weight }
+  expect ours.weigh(left, weights) == Tally { count: shared.size, weight }
   expect ours.last_common(Neighbors.of(left, term_count), limit)
     == shared.last_items(limit).reversed()
 }

@@ -1,11 +1,12 @@
 // The first term of some pairs, and the ways to rule out or to score a second term for it.
 import sorted/numbers
 import ./ascending { ascends, is_in, lists_just }
-import ./bitmap { Bitmap, Tally }
+import ./bitmap { Bitmap }
 import ./census { votes }
 import ./crowds { Follower }
 import ./graph { Graph, reach_is_a_bound, scores_are_fair, shortfall_is_exact, excess_grows }
 import ./neighbors { Neighbors }
+import ./tally { Tally }
 
 part proofs/source
 
@@ -430,6 +431,6 @@ pub fn Source.link(self, graph: Graph, second: u32) -> Link {
     scored_by_list(self, graph, second)
   }
 
-  overlap = graph.neighbors[second].weigh(@neighbors, @weights)
-  Link { first: @term, second, score: overlap.weight, bridge_count: overlap.count }
+  bridges = graph.neighbors[second].weigh(@neighbors, @weights)
+  Link { first: @term, second, score: bridges.weight, bridge_count: bridges.count }
 }
