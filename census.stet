@@ -1,9 +1,9 @@
-// Finds the terms that are on many lists of neighbors at once.
+// Finds the terms that are on many lists at once.
 import parallel
 import sorted/numbers
 import ./ascending { ascends, is_in, lists_just }
 import ./bitmap { block_words, is_set }
-import ./neighbors { Neighbors }
+import ./term_list { TermList }
 
 part proofs/census
 
@@ -15,10 +15,10 @@ const widest_strip = 32 * block_words
 const terms_per_sorted_number = 256
 
 // How many of the lists have the term.
-pub spec fn votes(lists: [Neighbors], term: Int) -> Int { lists.count(list => list.holds(term)) }
+pub spec fn votes(lists: [TermList], term: Int) -> Int { lists.count(list => list.holds(term)) }
 
 // Returns, in order, the terms in `start..end` that are on at least `needed` of the lists.
-pub fn frequent(lists: [read Neighbors], needed: Size, start: Size, end: Size) -> List<u32> {
+pub fn frequent(lists: [read TermList], needed: Size, start: Size, end: Size) -> List<u32> {
   require needed >= 1, start <= end
   proved require every list in lists { list.is_in_order() }
   claim lists_just(result, end, term => term >= start and votes(lists, term) >= needed)
@@ -35,7 +35,7 @@ pub fn frequent(lists: [read Neighbors], needed: Size, start: Size, end: Size) -
   found
 }
 
-fn by_sorting(lists: [read Neighbors], needed: Size) -> List<u32> {
+fn by_sorting(lists: [read TermList], needed: Size) -> List<u32> {
   proved require needed >= 1 and every list in lists { list.is_in_order() }
   proved require every list in lists { list is :sparse(_) }
   claim ascends(result) and every term: u32 { result.has(term) == (votes(lists, term) >= needed) }
@@ -73,7 +73,7 @@ fn repeated(all: [u32], needed: Size) -> List<u32> {
 }
 
 // From here on, `start` and `end` count the words of a bitmap.
-fn by_counting(lists: [read Neighbors], needed: Size, start: Size, end: Size) -> List<u32> {
+fn by_counting(lists: [read TermList], needed: Size, start: Size, end: Size) -> List<u32> {
   proved require needed >= 1 and start <= end and every list in lists { list.is_in_order() }
   claim are_frequent(result, lists, needed, start, end)
 
@@ -89,7 +89,7 @@ fn by_counting(lists: [read Neighbors], needed: Size, start: Size, end: Size) ->
   strips.flatten()
 }
 
-simd fn count_strip(lists: [read Neighbors], needed: Size, start: Size, end: Size) -> List<u32> {
+simd fn count_strip(lists: [read TermList], needed: Size, start: Size, end: Size) -> List<u32> {
   proved require needed >= 1 and start <= end and every list in lists { list.is_in_order() }
   claim are_frequent(result, lists, needed, start, end)
 

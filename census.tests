@@ -5,8 +5,8 @@ fn expect_plain_count(lists: [List<u32>], term_count: Size, needed: Size, start:
   for term in lists.flatten() { counts.increment(term) }
   expected = counts.keys().filter(term => start <= term < end and counts[term] >= needed).sorted()
 
-  stored = lists.map(terms => Neighbors.of(terms, term_count))
-  var borrowed = List<read Neighbors>()
+  stored = lists.map(terms => TermList.of(terms, term_count))
+  var borrowed = List<read TermList>()
   for each in stored { borrowed.push(each) }
   expect frequent(borrowed, needed, start, end) == expected
 }

@@ -5,8 +5,8 @@
 // search reads its list once, and then just the few other neighbors of each follower.
 import parallel
 import ./catalog { Catalog }
-import ./neighbors { Neighbors }
 import ./tagging { Tagging }
+import ./term_list { TermList }
 
 // A paper is large if it has this many tags.
 const fewest_tags = 64
@@ -41,9 +41,9 @@ fn large_among(papers: [u32], tagging: Tagging) -> List<u32> {
 }
 
 // `rest` has those of the follower's neighbors that are neither its leader nor next to it.
-pub data Follower { leader: u32, rest: Neighbors }
+pub data Follower { leader: u32, rest: TermList }
 
-pub spec fn Follower.covers(self, neighbors: [Neighbors], term: Int) -> Bool {
+pub spec fn Follower.covers(self, neighbors: [TermList], term: Int) -> Bool {
   0 <= term < neighbors.size
     and @leader < neighbors.size
     and @rest.fits(neighbors.size)
@@ -57,14 +57,14 @@ pub spec fn Follower.covers(self, neighbors: [Neighbors], term: Int) -> Bool {
 
 pub type Crowds { pub readonly leaders: Frozen<Leaders>, followers: List<Follower?> }
 
-pub spec fn Crowds.are_for(self, neighbors: [Neighbors]) -> Bool {
+pub spec fn Crowds.are_for(self, neighbors: [TermList]) -> Bool {
   opaque
   every term, each in @followers {
     if each is some(follower) { follower.covers(neighbors, term) }
   }
 }
 
-pub fn Crowds.new(take leaders: Frozen<Leaders>, neighbors: [Neighbors]) -> Crowds {
+pub fn Crowds.new(take leaders: Frozen<Leaders>, neighbors: [TermList]) -> Crowds {
   proved require every each in neighbors { each.fits(neighbors.size) }
   claim result.are_for(neighbors)
 
@@ -76,14 +76,14 @@ pub fn Crowds.new(take leaders: Frozen<Leaders>, neighbors: [Neighbors]) -> Crow
 }
 
 // Returns none unless the leader has half of the term's neighbors.
-fn follow(neighbors: [Neighbors], term: Size, leader: u32) -> Follower? {
+fn follow(neighbors: [TermList], term: Size, leader: u32) -> Follower? {
   proved require every each in neighbors { each.fits(neighbors.size) }
   claim if result is some(follower) { follower.covers(neighbors, term) }
 
   (ours, theirs) = (neighbors[term], neighbors[leader])
   rest = ours.list().filter(other => other != leader and not theirs.has(other))
   if 2 * rest.size >= ours.count() { return none }
-  Follower { leader, rest: Neighbors.of(copy rest, neighbors.size) }
+  Follower { leader, rest: TermList.of(copy rest, neighbors.size) }
 }
 
 pub fn Crowds.follower(self, term: u32) -> read Follower? {

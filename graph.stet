@@ -6,9 +6,9 @@ import ./catalog { Catalog }
 import ./crowds { Crowds, Follower, Leaders }
 import ./focus { Focus, Role }
 import ./meetings { Meetings }
-import ./neighbors { Neighbors }
 import ./tagging { Tagging }
 import ./tally { Tally }
+import ./term_list { TermList }
 import ./ties
 
 part proofs/graph
@@ -22,7 +22,7 @@ pub type Graph {
 
   // Those of the supported ones that the focus lets be its bridges. If it drops none, the two share
   // their lists.
-  pub readonly neighbors: Frozen<List<Neighbors>>,
+  pub readonly neighbors: Frozen<List<TermList>>,
 
   // What the focus lets each term be.
   pub readonly roles: List<Role>,
@@ -57,7 +57,7 @@ pub type Graph {
   claim @crowds.are_for(@neighbors)
 
 // Every list is mutual, except that an ignored term has neighbors without being one.
-spec fn are_lists(met: Meetings, neighbors: [Neighbors], roles: [Role]) -> Bool {
+spec fn are_lists(met: Meetings, neighbors: [TermList], roles: [Role]) -> Bool {
   met.fit(neighbors.size)
     and roles.size == neighbors.size
     and (every each in neighbors { each.fits(neighbors.size) })
@@ -160,7 +160,7 @@ pub fn Graph.with_focus(self, catalog: Catalog, chosen: Focus) -> Graph {
 
 fn with_bounds(
   take met: Meetings,
-  take neighbors: Frozen<List<Neighbors>>,
+  take neighbors: Frozen<List<TermList>>,
   take roles: List<Role>,
   take weights: List<u16>,
   take leaders: Frozen<Leaders>,
@@ -216,7 +216,7 @@ fn rises(weights: [u16]) -> Bool {
   not weights.has(0) and weights.is_sorted()
 }
 
-fn total_weight(each: Neighbors, weights: [u16], heaviest_in_word: [u16]) -> Int {
+fn total_weight(each: TermList, weights: [u16], heaviest_in_word: [u16]) -> Int {
   claim if each.fits(weights.size) { result == reach_of(each, weights, heaviest_in_word) }
 
   proof if each.fits(weights.size) { reach_is_summed(each, weights, heaviest_in_word) }
@@ -241,7 +241,7 @@ pub fn Graph.end_of_terms_with(self, reach: Int, neighbor_count: Int) -> Size {
   end
 }
 
-fn most_from_each(neighbors: [Neighbors], reach: [Int]) -> List<Tally> {
+fn most_from_each(neighbors: [TermList], reach: [Int]) -> List<Tally> {
   proved require reach.size == neighbors.size
   claim are_most_from(result, neighbors, reach)
 

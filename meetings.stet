@@ -5,10 +5,10 @@ import ./ascending { ascends, is_in, lists_just }
 import ./bitmap { Bitmap, is_set }
 import ./catalog { Catalog }
 import ./digest { CommonSet, Digest, common_count, is_member, meet_in, narrow_terms }
-import ./neighbors { Neighbors }
 import ./postings
 import ./runs
 import ./tagging { Tagging }
+import ./term_list { TermList }
 
 part proofs/meetings
 
@@ -21,7 +21,7 @@ const marks_per_sorted_tag = 64
 
 // The other terms that each term has met, by the kind of paper that they share. Either kind rules a
 // pair out, but a barred one doesn't make a side of a bridge.
-pub data Meetings { supported: Frozen<List<Neighbors>>, barred: Frozen<List<Neighbors>> }
+pub data Meetings { supported: Frozen<List<TermList>>, barred: Frozen<List<TermList>> }
 
 pub spec fn Meetings.fit(self, term_count: Size) -> Bool {
   @supported.size == term_count
@@ -60,14 +60,14 @@ pub fn Meetings.has(self, term: u32, other: u32) -> Bool {
 }
 
 // Whether these are just the other terms that share a barred paper with this one.
-pub spec fn are_on_barred(others: Neighbors, catalog: Catalog, term: Int) -> Bool {
+pub spec fn are_on_barred(others: TermList, catalog: Catalog, term: Int) -> Bool {
   others.fits(catalog.papers.size) and every other in 0..catalog.papers.size {
     others.holds(other) == (other != term and catalog.share_barred(term, other))
   }
 }
 
 // Few papers are barred, so this reads their tags the plain way.
-fn on_barred(catalog: Catalog, tagging: Tagging, term: u32) -> Neighbors {
+fn on_barred(catalog: Catalog, tagging: Tagging, term: u32) -> TermList {
   proved require catalog.inverts(tagging) and term < catalog.papers.size
   claim are_on_barred(result, catalog, term)
 
@@ -81,7 +81,7 @@ fn on_barred(catalog: Catalog, tagging: Tagging, term: u32) -> Neighbors {
   others.dedup()
   prove ascends(others)
   prove every other: u32 { others.has(other) == catalog.share_barred(term, other) }
-  Neighbors.of(others.filter(other => other != term), catalog.term_count())
+  TermList.of(others.filter(other => other != term), catalog.term_count())
 }
 
 // Returns the slots that the papers have. Repeats are only left in if there are few tags in all.
@@ -118,7 +118,7 @@ fn mark_each(slots: [u32], edit marks: [u8]) {
 }
 
 // Whether these are just the other terms that share a paper with this one that isn't barred.
-pub spec fn are_neighbors(neighbors: Neighbors, catalog: Catalog, term: Int) -> Bool {
+pub spec fn are_neighbors(neighbors: TermList, catalog: Catalog, term: Int) -> Bool {
   neighbors.fits(catalog.papers.size) and every other in 0..catalog.papers.size {
     neighbors.holds(other) == (other != term and catalog.are_tied(term, other))
   }
@@ -139,12 +139,12 @@ pub spec fn is_digest_of(tags: Digest, catalog: Catalog) -> Bool {
     }
 }
 
-fn neighbors_of_all(catalog: Catalog, tags: Digest) -> List<Neighbors> {
+fn neighbors_of_all(catalog: Catalog, tags: Digest) -> List<TermList> {
   proved require is_digest_of(tags, catalog)
   claim result.size == catalog.papers.size
     and every term, neighbors in result { are_neighbors(neighbors, catalog, term) }
 
-  var all = List.filled(catalog.term_count(), Neighbors.sparse([]))
+  var all = List.filled(catalog.term_count(), TermList.sparse([]))
   bounds = runs.even_bounds(List.filled_by(all.size, term => cost_of(catalog, term)))
   parallel.parts(edit all, bounds, (part, edit lists) => {
     find_run(catalog, tags, bounds[part], edit lists)
@@ -154,7 +154,7 @@ fn neighbors_of_all(catalog: Catalog, tags: Digest) -> List<Neighbors> {
 }
 
 // `lists` are those of the terms from `first` on.
-fn find_run(catalog: Catalog, tags: Digest, first: Size, edit lists: [Neighbors]) {
+fn find_run(catalog: Catalog, tags: Digest, first: Size, edit lists: [TermList]) {
   proved require is_digest_of(tags, catalog) and first + lists.size <= catalog.papers.size
   claim every at, list in lists { are_neighbors(list, catalog, first + at) }
 
@@ -173,7 +173,7 @@ fn cost_of(catalog: Catalog, term: Int) -> Int {
 }
 
 // `marks` has a byte for each bit of a bitmap, and starts and ends all zero.
-fn neighbors_of(catalog: Catalog, tags: Digest, term: u32, edit marks: [u8]) -> Neighbors {
+fn neighbors_of(catalog: Catalog, tags: Digest, term: u32, edit marks: [u8]) -> TermList {
   proved require is_digest_of(tags, catalog)
     and term < catalog.papers.size
     and every mark in marks { mark == 0 }
@@ -187,7 +187,7 @@ fn neighbors_of(catalog: Catalog, tags: Digest, term: u32, edit marks: [u8]) -> 
     mark_others(tags, catalog.papers[term], edit marks)
     mark_commons(tags.commons[term], edit marks[..common_count])
   } else {
-    return Neighbors.of(sorted_beside(catalog, tags, term), term_count)
+    return TermList.of(sorted_beside(catalog, tags, term), term_count)
   }
 
   prove every other, mark in marks {
@@ -195,10 +195,7 @@ fn neighbors_of(catalog: Catalog, tags: Digest, term: u32, edit marks: [u8]) -> 
   }
 
   marks[term] = 0
-  Neighbors.of_bitmap(
-    Bitmap.take_marks(edit marks[..64 * bitmap.words_for(term_count)]),
-    term_count,
-  )
+  TermList.of_bitmap(Bitmap.take_marks(edit marks[..64 * bitmap.words_for(term_count)]), term_count)
 }
 
 simd fn mark_those_that_met(commons: [CommonSet], common: u32, edit marks: [u8]) {

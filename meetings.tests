@@ -17,7 +17,7 @@ fn expect_plain_neighbors(terms_of: [List<Int>], notices: Set<Int> = Set()) {
   expect_met_on(papers.filter(each => each.retracts != ""), met.barred, catalog)
 }
 
-fn expect_met_on(papers: [Paper], lists: [Neighbors], catalog: Catalog) {
+fn expect_met_on(papers: [Paper], lists: [TermList], catalog: Catalog) {
   var met = List.filled(catalog.term_count(), Set<u32>())
   for each in papers {
     terms = each.terms.map(name => catalog.find(name) else panic("it was added"))

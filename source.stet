@@ -5,8 +5,8 @@ import ./bitmap { Bitmap }
 import ./census { votes }
 import ./crowds { Follower }
 import ./graph { Graph, reach_is_a_bound, scores_are_fair, shortfall_is_exact, excess_grows }
-import ./neighbors { Neighbors }
 import ./tally { Tally }
+import ./term_list { TermList }
 
 part proofs/source
 
@@ -232,12 +232,12 @@ fn Source.well_joined(
   with_neighbors(found, graph, leaders.keys(), start, end)
 }
 
-fn voters(graph: Graph, bridges: [u32], leaders: Set<u32>) -> List<read Neighbors> {
+fn voters(graph: Graph, bridges: [u32], leaders: Set<u32>) -> List<read TermList> {
   from graph
   proved require every bridge in bridges { bridge < graph.neighbors.size }
   claim are_voters(result, graph, bridges, leaders)
 
-  var lists = List<read Neighbors>()
+  var lists = List<read TermList>()
   lists.reserve(bridges.size)
   for done, bridge in bridges {
     invariant are_voters(lists, graph, bridges[..done], leaders)

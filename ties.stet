@@ -7,8 +7,8 @@ import ./ascending { ascends, is_in, lists_just, shared }
 import ./barred { Barred }
 import ./catalog { Catalog }
 import ./focus { Focus, Role, is_enough, is_firm }
-import ./neighbors { Neighbors }
 import ./runs
+import ./term_list { TermList }
 
 part proofs/ties
 
@@ -34,8 +34,8 @@ pub spec fn are_firm(catalog: Catalog, focus: Focus, term: Int, other: Int) -> B
 
 // Whether these are just those of a term's neighbors that it has a firm tie to.
 pub spec fn are_firm_among(
-  kept: Neighbors,
-  met: Neighbors,
+  kept: TermList,
+  met: TermList,
   catalog: Catalog,
   focus: Focus,
   term: Int,
@@ -46,7 +46,7 @@ pub spec fn are_firm_among(
 }
 
 // An ignored term keeps its own list, since it can still be asked about by name.
-pub fn without_ignored(lists: [Neighbors], roles: [Role]) -> List<Neighbors> {
+pub fn without_ignored(lists: [TermList], roles: [Role]) -> List<TermList> {
   proved require every each in lists { each.fits(roles.size) }
   claim result.size == lists.size
     and every at, kept in result { are_not_ignored(kept, lists[at], roles) }
@@ -55,21 +55,21 @@ pub fn without_ignored(lists: [Neighbors], roles: [Role]) -> List<Neighbors> {
   parallel.filled_by(lists.size, at => not_ignored(lists[at], roles))
 }
 
-fn not_ignored(all: Neighbors, roles: [Role]) -> Neighbors {
+fn not_ignored(all: TermList, roles: [Role]) -> TermList {
   proved require all.fits(roles.size)
   claim are_not_ignored(result, all, roles)
 
-  Neighbors.of(all.list().filter(term => roles[term] != :ignored), roles.size)
+  TermList.of(all.list().filter(term => roles[term] != :ignored), roles.size)
 }
 
 // Returns those of the terms that each has `met` whose ties to it have enough papers and strength.
-pub fn firm(catalog: Catalog, met: [Neighbors], focus: Focus) -> List<Neighbors> {
+pub fn firm(catalog: Catalog, met: [TermList], focus: Focus) -> List<TermList> {
   proved require are_lists_of(met, catalog)
   claim result.size == met.size
     and every term, kept in result { are_firm_among(kept, met[term], catalog, focus, term) }
 
   terms_of = terms_of_papers(catalog)
-  var all = List.filled(met.size, Neighbors.sparse([]))
+  var all = List.filled(met.size, TermList.sparse([]))
   bounds = runs.even_bounds(catalog.papers.map(papers => Int(papers.size)))
   parallel.parts(edit all, bounds, (part, edit lists) => {
     find_run(catalog, met, terms_of, focus, bounds[part], edit lists)
@@ -81,11 +81,11 @@ pub fn firm(catalog: Catalog, met: [Neighbors], focus: Focus) -> List<Neighbors>
 // `lists` are those of the terms from `first` on.
 fn find_run(
   catalog: Catalog,
-  met: [Neighbors],
+  met: [TermList],
   terms_of: [List<u32>],
   focus: Focus,
   first: Size,
-  edit lists: [Neighbors],
+  edit lists: [TermList],
 ) {
   proved require are_lists_of(met, catalog)
     and are_terms_of(terms_of, catalog)
@@ -103,12 +103,12 @@ fn find_run(
 // `counts` has room for every term. Only those of the terms that it has `met` are cleared or read.
 fn firm_among(
   catalog: Catalog,
-  met: Neighbors,
+  met: TermList,
   terms_of: [List<u32>],
   focus: Focus,
   term: Size,
   edit counts: [Int],
-) -> Neighbors {
+) -> TermList {
   proved require term < counts.size == catalog.papers.size
     and met.fits(counts.size)
     and are_terms_of(terms_of, catalog)
@@ -135,7 +135,7 @@ fn firm_among(
   })
 
   // The copy has no room left over from the terms that were dropped.
-  Neighbors.of(copy others, counts.size)
+  TermList.of(copy others, counts.size)
 }
 
 fn count_terms(papers: [u32], barred: Barred, terms_of: [List<u32>], edit counts: [Int]) {

@@ -1,12 +1,12 @@
 part of census
 
 // Whether these are just the frequent terms of the words in `start..end`.
-spec fn are_frequent(found: [u32], lists: [Neighbors], needed: Int, start: Int, end: Int) -> Bool {
+spec fn are_frequent(found: [u32], lists: [TermList], needed: Int, start: Int, end: Int) -> Bool {
   lists_just(found, 64 * end, term => term >= 64 * start and votes(lists, term) >= needed)
 }
 
 // Each strip lies between two of the edges.
-proof fn all_strips_join(strips: [List<u32>], edges: [Int], lists: [Neighbors], needed: Int) {
+proof fn all_strips_join(strips: [List<u32>], edges: [Int], lists: [TermList], needed: Int) {
   require edges.size == strips.size + 1,
     every at, strip in strips {
       edges[0] <= edges[at] <= edges[at + 1]

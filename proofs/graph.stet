@@ -1,8 +1,8 @@
 part of graph
 
 spec fn are_kept(
-  neighbors: [Neighbors],
-  met: [Neighbors],
+  neighbors: [TermList],
+  met: [TermList],
   roles: [Role],
   catalog: Catalog,
   chosen: Focus,
@@ -31,7 +31,7 @@ proof fn default_keeps_all(met: Meetings, roles: [Role], catalog: Catalog) {
 }
 
 proof fn kept_are_lists(
-  neighbors: [Neighbors],
+  neighbors: [TermList],
   met: Meetings,
   roles: [Role],
   catalog: Catalog,
@@ -58,17 +58,17 @@ spec fn are_heaviest(heaviest_in_word: [u16], weights: [u16]) -> Bool {
 }
 
 // What one of these neighbors counts for in their reach.
-spec fn share_of(each: Neighbors, weights: [u16], heaviest_in_word: [u16], term: Int) -> Int {
+spec fn share_of(each: TermList, weights: [u16], heaviest_in_word: [u16], term: Int) -> Int {
   if not each.holds(term) { return 0 }
   if each is :dense(_) { rough_weight(heaviest_in_word, term) } else { weights.get(term) else 0 }
 }
 
-spec fn reach_of(each: Neighbors, weights: [u16], heaviest_in_word: [u16]) -> Int {
+spec fn reach_of(each: TermList, weights: [u16], heaviest_in_word: [u16]) -> Int {
   opaque
   range_list(0, weights.size).sum(term => share_of(each, weights, heaviest_in_word, term))
 }
 
-proof fn reach_is_summed(each: Neighbors, weights: [u16], heaviest_in_word: [u16]) {
+proof fn reach_is_summed(each: TermList, weights: [u16], heaviest_in_word: [u16]) {
   require each.fits(weights.size)
 
   spec reach = reach_of(each, weights, heaviest_in_word)
@@ -99,7 +99,7 @@ proof fn reach_is_summed(each: Neighbors, weights: [u16], heaviest_in_word: [u16
   }
 }
 
-spec fn are_most_from(most_from: [Tally], neighbors: [Neighbors], reach: [Int]) -> Bool {
+spec fn are_most_from(most_from: [Tally], neighbors: [TermList], reach: [Int]) -> Bool {
   most_from.size == neighbors.size
     and reach.size == neighbors.size
     and every term, most in most_from {
@@ -124,7 +124,7 @@ pub proof fn reach_is_a_bound(graph: Graph, term: Int, other: Int) {
   claim graph.score(term, other) <= graph.reach[term]
     and graph.bridge_count(term, other) <= graph.neighbors[term].size()
 
-  neighbors.size_is_counted(graph.neighbors[term], graph.neighbors.size)
+  term_list.size_is_counted(graph.neighbors[term], graph.neighbors.size)
   unfold graph.score(term, other)
   unfold graph.bridge_count(term, other)
   unfold reach_of(graph.neighbors[term], graph.weights, graph.heaviest_in_word)

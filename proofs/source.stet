@@ -82,7 +82,7 @@ spec fn is_near_any(graph: Graph, terms: [u32], other: Int) -> Bool {
 }
 
 // Whether a term that's near no leader is on a list for each of the bridges that it's joined to.
-spec fn are_voters(lists: [Neighbors], graph: Graph, bridges: [u32], leaders: Set<u32>) -> Bool {
+spec fn are_voters(lists: [TermList], graph: Graph, bridges: [u32], leaders: Set<u32>) -> Bool {
   (every list in lists { list.is_in_order() }) and every other in 0..graph.neighbors.size {
     is_near_any(graph, leaders.keys(), other)
       or votes(lists, other) == count_joined(graph, bridges, other)

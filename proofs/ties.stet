@@ -1,10 +1,10 @@
 part of ties
 
-spec fn are_lists_of(met: [Neighbors], catalog: Catalog) -> Bool {
+spec fn are_lists_of(met: [TermList], catalog: Catalog) -> Bool {
   met.size == catalog.papers.size and every each in met { each.fits(met.size) }
 }
 
-spec fn are_not_ignored(kept: Neighbors, all: Neighbors, roles: [Role]) -> Bool {
+spec fn are_not_ignored(kept: TermList, all: TermList, roles: [Role]) -> Bool {
   kept.fits(roles.size)
     and every term, role in roles { kept.holds(term) == (all.holds(term) and role != :ignored) }
 }

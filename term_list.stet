@@ -1,4 +1,5 @@
-// The ascending list of the terms that have shared a paper with one term.
+// An ascending list of terms, which is stored as numbers or as bits. What the terms have in common
+// is up to its owner: they may be a term's neighbors, those that it has met, or part of either.
 import ./ascending { ascends, is_in, lists_highest, lists_just, shared, shared_weight }
 import ./bitmap { Bitmap, is_set }
 import ./intersect
@@ -12,17 +13,17 @@ const smallest_bitmap = 8
 // If a bitmap is this many times as long as a list, searching it beats unpacking it.
 const lopsided = 2
 
-pub type Neighbors = sparse(List<u32>) | dense(Bitmap)
+pub type TermList = sparse(List<u32>) | dense(Bitmap)
 
-pub spec fn Neighbors.holds(self, term: Int) -> Bool {
+pub spec fn TermList.holds(self, term: Int) -> Bool {
   match self {
     :sparse(terms) => is_in(terms, term)
     :dense(bits) => is_set(bits.words, term)
   }
 }
 
-// Whether these could be the neighbors of one of this many terms.
-pub spec fn Neighbors.fits(self, term_count: Size) -> Bool {
+// Whether it's well formed for a literature of this many terms.
+pub spec fn TermList.fits(self, term_count: Size) -> Bool {
   match self {
     :sparse(terms) => ascends(terms) and every term in terms { term < term_count }
     :dense(bits) => bits.words.size == bitmap.words_for(term_count)
@@ -30,22 +31,22 @@ pub spec fn Neighbors.fits(self, term_count: Size) -> Bool {
   }
 }
 
-pub spec fn Neighbors.size(self) -> Int {
+pub spec fn TermList.size(self) -> Int {
   match self {
     :sparse(terms) => terms.size
     :dense(bits) => bits.size
   }
 }
 
-pub proof fn size_is_counted(neighbors: Neighbors, term_count: Size) {
-  require neighbors.fits(term_count)
-  claim neighbors.size() == range_list(0, term_count).sum(term => Int(neighbors.holds(term)))
+pub proof fn size_is_counted(list: TermList, term_count: Size) {
+  require list.fits(term_count)
+  claim list.size() == range_list(0, term_count).sum(term => Int(list.holds(term)))
 
-  if neighbors is :sparse(terms) {
-    ascending.sum_over_range(terms, term_count, _ => 1, term => Int(neighbors.holds(term)))
+  if list is :sparse(terms) {
+    ascending.sum_over_range(terms, term_count, _ => 1, term => Int(list.holds(term)))
   }
 
-  if neighbors is :dense(bits) {
+  if list is :dense(bits) {
     ascending.sum_ends_early(
       term_count,
       64 * bits.words.size,
@@ -54,11 +55,11 @@ pub proof fn size_is_counted(neighbors: Neighbors, term_count: Size) {
   }
 }
 
-pub spec fn Neighbors.is_in_order(self) -> Bool {
+pub spec fn TermList.is_in_order(self) -> Bool {
   if self is :sparse(terms) { ascends(terms) }
 }
 
-pub fn Neighbors.of(take terms: List<u32>, term_count: Size) -> Neighbors {
+pub fn TermList.of(take terms: List<u32>, term_count: Size) -> TermList {
   proved require ascends(terms) and every term in terms { term < term_count }
   claim result.fits(term_count)
     and every term in 0..term_count { result.holds(term) == is_in(old terms, term) }
@@ -70,8 +71,8 @@ pub fn Neighbors.of(take terms: List<u32>, term_count: Size) -> Neighbors {
   }
 }
 
-pub fn Neighbors.of_bitmap(take bits: Bitmap, term_count: Size) -> Neighbors {
-  proved require Neighbors.dense(bits).fits(term_count)
+pub fn TermList.of_bitmap(take bits: Bitmap, term_count: Size) -> TermList {
+  proved require TermList.dense(bits).fits(term_count)
   claim result.fits(term_count)
     and every term in 0..term_count { result.holds(term) == is_set((old bits).words, term) }
 
@@ -82,7 +83,7 @@ fn is_dense(size: Size, term_count: Size) -> Bool {
   size >= smallest_bitmap and size >= term_count / sparsest_bitmap
 }
 
-pub fn Neighbors.count(self) -> Size {
+pub fn TermList.count(self) -> Size {
   claim result == @size()
 
   match self {
@@ -91,7 +92,7 @@ pub fn Neighbors.count(self) -> Size {
   }
 }
 
-pub fn Neighbors.list(self) -> List<u32> {
+pub fn TermList.list(self) -> List<u32> {
   claim every term_count: Size {
     if @fits(term_count) { lists_just(result, term_count, term => @holds(term)) }
   }
@@ -104,7 +105,7 @@ pub fn Neighbors.list(self) -> List<u32> {
   }
 }
 
-pub fn Neighbors.has(self, term: u32) -> Bool {
+pub fn TermList.has(self, term: u32) -> Bool {
   claim if @is_in_order() { result == @holds(term) }
 
   match self {
@@ -114,7 +115,7 @@ pub fn Neighbors.has(self, term: u32) -> Bool {
 }
 
 // Counts the ascending `terms` that are among these, and adds up their `weights`.
-pub fn Neighbors.weigh(self, terms: [u32], weights: [u16]) -> Tally {
+pub fn TermList.weigh(self, terms: [u32], weights: [u16]) -> Tally {
   require weights.size == terms.size
   proved require ascends(terms) and @is_in_order()
   claim result.count == terms.count(term => @holds(term))
@@ -149,7 +150,7 @@ simd fn weigh_by_search(terms: [u32], weights: [u16], bits: Bitmap) -> Tally {
 }
 
 // Returns up to `limit` of the terms that both have, from the highest down.
-pub fn Neighbors.last_common(self, other: Neighbors, limit: Size) -> List<u32> {
+pub fn TermList.last_common(self, other: TermList, limit: Size) -> List<u32> {
   proved require @is_in_order() and other.is_in_order()
   claim lists_highest(result, limit, 1 << 32, term => @holds(term) and other.holds(term))
 
