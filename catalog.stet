@@ -67,8 +67,8 @@ pub spec fn Catalog.have_met(self, term: Int, other: Int) -> Bool {
     and any paper in @papers[term] { @papers[other].has(paper) }
 }
 
-// Whether one that isn't barred is.
-pub spec fn Catalog.are_tied(self, term: Int, other: Int) -> Bool {
+// Whether some paper that isn't barred is listed under both.
+pub spec fn Catalog.is_supported(self, term: Int, other: Int) -> Bool {
   claim if result { 0 <= term < @papers.size and 0 <= other < @papers.size }
 
   0 <= term < @papers.size
@@ -76,7 +76,7 @@ pub spec fn Catalog.are_tied(self, term: Int, other: Int) -> Bool {
     and any paper in @papers[term] { @papers[other].has(paper) and not @barred.holds(paper) }
 }
 
-// Whether one that's barred is.
+// Whether some barred paper is listed under both.
 pub spec fn Catalog.share_barred(self, term: Int, other: Int) -> Bool {
   0 <= term < @papers.size
     and 0 <= other < @papers.size

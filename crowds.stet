@@ -40,7 +40,7 @@ fn large_among(papers: [u32], tagging: Tagging) -> List<u32> {
   large.filter(paper => lopsided * tagging.size_of(paper) > largest)
 }
 
-// `rest` has those of the follower's neighbors that are neither its leader nor next to it.
+// `rest` has those of the follower's neighbors that are neither its leader nor its leader's.
 pub data Follower { leader: u32, rest: TermList }
 
 pub spec fn Follower.covers(self, neighbors: [TermList], term: Int) -> Bool {

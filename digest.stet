@@ -1,4 +1,4 @@
-// Each paper's terms, in the form that's quickest for finding which terms have met.
+// Each paper's terms, in the form that's quickest for finding which sides are supported.
 //
 // The plain way is to read the tags of each paper of each term, and nearly every one of those reads
 // misses the cache. So the commonest terms, which have the most papers, are all done here in one
@@ -44,7 +44,7 @@ const run_size = 16
 const lookahead = 24
 
 pub type Digest {
-  // The common terms that each term has met. A common term has met itself.
+  // The common terms on each term's papers, other than barred ones. That can include the term.
   pub readonly commons: List<CommonSet>,
 
   cells: List<Cell>,
@@ -81,7 +81,7 @@ pub spec fn supporting_terms(
 }
 
 // Whether one of the papers in `first..end` has both terms.
-pub spec fn meet_in(papers: [List<u32>], first: Int, end: Int, term: Int, other: Int) -> Bool {
+pub spec fn share_one_of(papers: [List<u32>], first: Int, end: Int, term: Int, other: Int) -> Bool {
   any p in first..end {
     0 <= p < papers.size and is_in(papers[p], term) and is_in(papers[p], other)
   }
@@ -224,7 +224,7 @@ inline fn digest_paper(
 ) {
   proved require cell == blank_cell
   claim overflow == old overflow + spill_of(terms) and is_cell_for(cell, terms, number, overflow)
-  claim have_met(old commons, commons, terms, terms)
+  claim adds_paper(old commons, commons, terms)
 
   (present, fits) = pack(terms, edit cell)
   for term in terms { add_all(edit commons[term], present) }

@@ -1,4 +1,4 @@
-// The papers that tie two terms together.
+// The papers that support one side of a bridge.
 import ./ascending { shared }
 import ./catalog { Catalog }
 import ./citing { Citations }
@@ -37,7 +37,7 @@ pub fn gather(
   other: u32,
   max_citations: Positive,
 ) -> Evidence {
-  proved require catalog.are_tied(term, other) and citations.all().size == catalog.paper_count
+  proved require catalog.is_supported(term, other) and citations.all().size == catalog.paper_count
   claim result.is_from(catalog.support(term, other), citations.all(), max_citations)
 
   var both = intersect.common(catalog.papers[term], catalog.papers[other])

@@ -20,22 +20,22 @@ pub data Focus {
   wanted: List<Text>? = none,
 }
 
-// Whether two terms that share `together` papers can be a side of a bridge, if they have `one` and
-// `other` of `all` the papers.
+// Whether a side that `together` papers support is firm, if its terms have `one` and `other` of
+// `all` the papers.
 pub fn is_firm(focus: Focus, together: Int, one: Size, other: Size, all: Size) -> Bool {
-  claim result == is_enough(focus, together, one, other, all)
+  claim result == is_firm_with(focus, together, one, other, all)
 
   // The strength has up to 63 bits, and no count is over 2^32, so these fit.
   together >= focus.min_papers
     and 100 * i128(together) * i128(all) >= i128(focus.min_strength) * i128(one) * i128(other)
 }
 
-pub spec fn is_enough(focus: Focus, together: Int, one: Int, other: Int, all: Int) -> Bool {
+pub spec fn is_firm_with(focus: Focus, together: Int, one: Int, other: Int, all: Int) -> Bool {
   together >= focus.min_papers and 100 * together * all >= focus.min_strength * one * other
 }
 
-// Whether one shared paper always makes a tie firm.
-pub fn takes_any_tie(focus: Focus) -> Bool { focus.min_papers == 1 and focus.min_strength == 0 }
+// Whether every supported side is firm.
+pub fn takes_any_side(focus: Focus) -> Bool { focus.min_papers == 1 and focus.min_strength == 0 }
 
 // What a focus lets a term be.
 pub type Role = ignored | bridge | wanted

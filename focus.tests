@@ -90,7 +90,7 @@ test "strengths are compared exactly in the largest index" {
 
 const firm = Focus { min_papers: 2, min_strength: 200 }
 
-test "the best pairs have firm ties" { expect best_pairs(firm) == ["y x 5238", "y w 5238"] }
+test "the best pairs have firm sides" { expect best_pairs(firm) == ["y x 5238", "y w 5238"] }
 
 test "the bridges between two named terms keep to a focus, but not to its wanted list" {
   index = in_1985().with_focus(Focus { ..firm, wanted: [] })

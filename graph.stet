@@ -1,4 +1,5 @@
-// Which terms have shared a paper, and what each is worth as a bridge.
+// Which terms have met, which are neighbors, and what each is worth as a bridge. CONTRIBUTING.md
+// says what those words mean.
 import parallel
 import ./ascending
 import ./bitmap { Bitmap, is_set, rough_weight }
@@ -6,10 +7,10 @@ import ./catalog { Catalog }
 import ./crowds { Crowds, Follower, Leaders }
 import ./focus { Focus, Role }
 import ./meetings { Meetings }
+import ./sides
 import ./tagging { Tagging }
 import ./tally { Tally }
 import ./term_list { TermList }
-import ./ties
 
 part proofs/graph
 
@@ -17,11 +18,10 @@ part proofs/graph
 const most_steep_words = 8
 
 pub type Graph {
-  // The other terms that share a paper with each term.
+  // The other terms that each term has met. No focus changes these.
   pub readonly met: Meetings,
 
-  // Those of the supported ones that the focus lets be its bridges. If it drops none, the two share
-  // their lists.
+  // Each term's neighbors. If the focus drops no side, these are the very lists of `met.supported`.
   pub readonly neighbors: Frozen<List<TermList>>,
 
   // What the focus lets each term be.
@@ -79,12 +79,12 @@ pub spec fn Graph.is_wanted(self, term: Int) -> Bool {
   0 <= term < @roles.size and @roles[term] == :wanted
 }
 
-pub spec fn Graph.are_joined(self, term: Int, other: Int) -> Bool {
+pub spec fn Graph.has_neighbor(self, term: Int, other: Int) -> Bool {
   0 <= term < @neighbors.size and @neighbors[term].holds(other)
 }
 
 pub spec fn Graph.is_bridge(self, term: Int, first: Int, second: Int) -> Bool {
-  @are_joined(first, term) and @are_joined(second, term)
+  @has_neighbor(first, term) and @has_neighbor(second, term)
 }
 
 pub spec fn Graph.weight(self, term: Int) -> Int { @weights.get(term) else 0 }
@@ -115,7 +115,7 @@ pub spec fn are_rising(weights: [u16]) -> Bool {
 }
 
 // Whether each term has met just the others that the catalog lists a paper under too, and its
-// neighbors are just those of them whose ties are supported, and kept by the focus.
+// neighbors are just those of them whose sides are supported, and kept by the focus.
 pub spec fn Graph.is_of(self, catalog: Catalog, chosen: Focus) -> Bool {
   @met.are_of(catalog)
     and focus.are_roles(@roles, chosen, catalog)
@@ -146,12 +146,12 @@ pub fn Graph.with_focus(self, catalog: Catalog, chosen: Focus) -> Graph {
 
   roles = focus.roles(chosen, catalog)
   var neighbors = @met.supported
-  if not focus.takes_any_tie(chosen) {
-    neighbors = Frozen.of(ties.firm(catalog, @met.supported, chosen))
+  if not focus.takes_any_side(chosen) {
+    neighbors = Frozen.of(sides.firm(catalog, @met.supported, chosen))
   }
 
   if roles.has(:ignored) {
-    neighbors = Frozen.of(ties.without_ignored(neighbors, roles))
+    neighbors = Frozen.of(sides.without_ignored(neighbors, roles))
   }
 
   proof kept_are_lists(neighbors, @met, roles, catalog, chosen)

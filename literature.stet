@@ -1,5 +1,6 @@
 // What makes an answer right, in terms of the papers that were supplied. The claims of the public
 // calls use these words. They share no code with the index, and never run.
+// CONTRIBUTING.md sets the words for two terms side by side.
 import time { Date }
 import ./evidence { Evidence }
 import ./focus { Focus }

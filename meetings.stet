@@ -1,10 +1,10 @@
-// Works out which terms have shared a paper.
+// Works out which terms have met, and which of their sides are supported.
 import parallel
 import sorted/numbers
 import ./ascending { ascends, is_in, lists_just }
 import ./bitmap { Bitmap, is_set }
 import ./catalog { Catalog }
-import ./digest { CommonSet, Digest, common_count, is_member, meet_in, narrow_terms }
+import ./digest { CommonSet, Digest, common_count, is_member, share_one_of, narrow_terms }
 import ./postings
 import ./runs
 import ./tagging { Tagging }
@@ -38,7 +38,7 @@ pub spec fn Meetings.hold(self, term: Int, other: Int) -> Bool {
 pub spec fn Meetings.are_of(self, catalog: Catalog) -> Bool {
   @supported.size == catalog.papers.size
     and @barred.size == catalog.papers.size
-    and (every term, each in @supported { are_neighbors(each, catalog, term) })
+    and (every term, each in @supported { are_supported_with(each, catalog, term) })
     and every term, each in @barred { are_on_barred(each, catalog, term) }
 }
 
@@ -50,7 +50,7 @@ pub fn Meetings.new(catalog: Catalog, take tagging: Tagging) -> Meetings {
   spec digested = tagging
   tags = Digest(tagging, catalog.term_of_slot, catalog.barred)
   proof digest_is_right(catalog, tags, digested)
-  Meetings { supported: Frozen.of(neighbors_of_all(catalog, tags)), barred: Frozen.of(barred) }
+  Meetings { supported: Frozen.of(supported_with_each(catalog, tags)), barred: Frozen.of(barred) }
 }
 
 pub fn Meetings.has(self, term: u32, other: u32) -> Bool {
@@ -118,9 +118,9 @@ fn mark_each(slots: [u32], edit marks: [u8]) {
 }
 
 // Whether these are just the other terms that share a paper with this one that isn't barred.
-pub spec fn are_neighbors(neighbors: TermList, catalog: Catalog, term: Int) -> Bool {
-  neighbors.fits(catalog.papers.size) and every other in 0..catalog.papers.size {
-    neighbors.holds(other) == (other != term and catalog.are_tied(term, other))
+pub spec fn are_supported_with(others: TermList, catalog: Catalog, term: Int) -> Bool {
+  others.fits(catalog.papers.size) and every other in 0..catalog.papers.size {
+    others.holds(other) == (other != term and catalog.is_supported(term, other))
   }
 }
 
@@ -128,21 +128,23 @@ pub spec fn are_neighbors(neighbors: TermList, catalog: Catalog, term: Int) -> B
 pub spec fn is_digest_of(tags: Digest, catalog: Catalog) -> Bool {
   tags.commons.size == catalog.papers.size
     and (every term, set in tags.commons {
-      every common in 0..common_count { is_member(set, common) == catalog.are_tied(term, common) }
+      every common in 0..common_count {
+        is_member(set, common) == catalog.is_supported(term, common)
+      }
     })
     and every term, list in catalog.papers {
       every other: u32 {
         if other >= common_count {
-          (any paper in list { tags.visits(paper).has(other) }) == catalog.are_tied(term, other)
+          (any paper in list { tags.visits(paper).has(other) }) == catalog.is_supported(term, other)
         }
       }
     }
 }
 
-fn neighbors_of_all(catalog: Catalog, tags: Digest) -> List<TermList> {
+fn supported_with_each(catalog: Catalog, tags: Digest) -> List<TermList> {
   proved require is_digest_of(tags, catalog)
   claim result.size == catalog.papers.size
-    and every term, neighbors in result { are_neighbors(neighbors, catalog, term) }
+    and every term, others in result { are_supported_with(others, catalog, term) }
 
   var all = List.filled(catalog.term_count(), TermList.sparse([]))
   bounds = runs.even_bounds(List.filled_by(all.size, term => cost_of(catalog, term)))
@@ -156,11 +158,11 @@ fn neighbors_of_all(catalog: Catalog, tags: Digest) -> List<TermList> {
 // `lists` are those of the terms from `first` on.
 fn find_run(catalog: Catalog, tags: Digest, first: Size, edit lists: [TermList]) {
   proved require is_digest_of(tags, catalog) and first + lists.size <= catalog.papers.size
-  claim every at, list in lists { are_neighbors(list, catalog, first + at) }
+  claim every at, list in lists { are_supported_with(list, catalog, first + at) }
 
   var marks = List.filled(max(narrow_terms, 64 * bitmap.words_for(catalog.term_count())), u8(0))
   for at, edit list in lists {
-    list = neighbors_of(catalog, tags, u32(first + at), edit marks)
+    list = supported_with(catalog, tags, u32(first + at), edit marks)
   }
 }
 
@@ -173,15 +175,15 @@ fn cost_of(catalog: Catalog, term: Int) -> Int {
 }
 
 // `marks` has a byte for each bit of a bitmap, and starts and ends all zero.
-fn neighbors_of(catalog: Catalog, tags: Digest, term: u32, edit marks: [u8]) -> TermList {
+fn supported_with(catalog: Catalog, tags: Digest, term: u32, edit marks: [u8]) -> TermList {
   proved require is_digest_of(tags, catalog)
     and term < catalog.papers.size
     and every mark in marks { mark == 0 }
-  claim are_neighbors(result, catalog, term) and every mark in marks { mark == 0 }
+  claim are_supported_with(result, catalog, term) and every mark in marks { mark == 0 }
 
   term_count = catalog.term_count()
   if term < common_count {
-    mark_those_that_met(tags.commons, term, edit marks[..term_count])
+    mark_supported_with(tags.commons, term, edit marks[..term_count])
   } else if catalog.papers[term].size >= term_count / marks_per_sorted_paper
       or tags.spilled_count(catalog.papers[term]) > term_count / marks_per_sorted_tag {
     mark_others(tags, catalog.papers[term], edit marks)
@@ -191,14 +193,14 @@ fn neighbors_of(catalog: Catalog, tags: Digest, term: u32, edit marks: [u8]) -> 
   }
 
   prove every other, mark in marks {
-    mark == if catalog.are_tied(term, other) { 255 } else { 0 }
+    mark == if catalog.is_supported(term, other) { 255 } else { 0 }
   }
 
   marks[term] = 0
   TermList.of_bitmap(Bitmap.take_marks(edit marks[..64 * bitmap.words_for(term_count)]), term_count)
 }
 
-simd fn mark_those_that_met(commons: [CommonSet], common: u32, edit marks: [u8]) {
+simd fn mark_supported_with(commons: [CommonSet], common: u32, edit marks: [u8]) {
   require common < common_count, marks.size == commons.size
   claim every term, mark in marks {
     mark == if is_member(commons[term], common) { 255 } else { 0 }
@@ -251,7 +253,7 @@ fn sorted_beside(catalog: Catalog, tags: Digest, term: u32) -> List<u32> {
   claim lists_just(
     result,
     catalog.papers.size,
-    other => other != term and catalog.are_tied(term, other),
+    other => other != term and catalog.is_supported(term, other),
   )
 
   var others = List<u32>(), visited: ProofOnly<List<u32>> = proof_only([])
@@ -267,7 +269,7 @@ fn sorted_beside(catalog: Catalog, tags: Digest, term: u32) -> List<u32> {
   others.dedup()
   prove ascends(others)
   prove every each: u32 {
-    others.has(each) == (each >= common_count and each != term and catalog.are_tied(term, each))
+    others.has(each) == (each >= common_count and each != term and catalog.is_supported(term, each))
   }
 
   var commons = List<u32>()

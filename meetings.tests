@@ -2,7 +2,7 @@ import random
 import ./papers { Paper }
 import ./samples { catalog_of, day, tagging_of }
 
-fn expect_plain_neighbors(terms_of: [List<Int>], notices: Set<Int> = Set()) {
+fn expect_plain_meetings(terms_of: [List<Int>], notices: Set<Int> = Set()) {
   date = day("1980-01-01")
   papers = List.filled_by(terms_of.size, at => Paper {
     id: "{at}",
@@ -32,7 +32,7 @@ fn expect_met_on(papers: [Paper], lists: [TermList], catalog: Catalog) {
 test "common terms, other terms, and papers that don't fit in a cell" (seed: u64) {
   var rng = random.new(seed)
   term_count = 1 + rng.below(1500)
-  expect_plain_neighbors(List.filled_by(rng.below(80), _ => {
+  expect_plain_meetings(List.filled_by(rng.below(80), _ => {
     List.filled_by(rng.below(40), _ => rng.below(term_count))
   }))
 }
@@ -44,14 +44,14 @@ test "terms that meet on barred papers are listed apart" (seed: u64) {
     List.filled_by(rng.below(40), _ => rng.below(term_count))
   })
 
-  expect_plain_neighbors(terms_of, Set.of(List.filled_by(rng.below(80), _ => rng.below(80))))
+  expect_plain_meetings(terms_of, Set.of(List.filled_by(rng.below(80), _ => rng.below(80))))
 }
 
 test "a few long papers, barred or not, among many terms" (seed: u64) {
   set_time_limit(120s)
   var rng = random.new(seed)
   long = List.filled_by(rng.below(8), _ => List.filled_by(rng.below(150), _ => rng.below(600)))
-  expect_plain_neighbors(
+  expect_plain_meetings(
     long + List.filled_by(rng.below(9000), n => [n]),
     Set.of(List.filled_by(rng.below(8), _ => rng.below(8))),
   )
@@ -61,13 +61,13 @@ test "more terms than a cell can name" {
   set_time_limit(120s)
 
   // The 300 hubs have enough papers to be marked, and the last terms to be numbered are theirs.
-  expect_plain_neighbors(List.filled_by(34_000, n => [-1 - n % 300, 2 * n, 2 * n + 1]))
+  expect_plain_meetings(List.filled_by(34_000, n => [-1 - n % 300, 2 * n, 2 * n + 1]))
 }
 
 test "several parts of papers, each with some that don't fit" {
   set_time_limit(120s)
 
-  expect_plain_neighbors(List.filled_by(34_000, n => {
+  expect_plain_meetings(List.filled_by(34_000, n => {
     if n % 1000 == 0 { List.filled_by(20, k => 1000 + n / 100 + k) } else { [n % 256, n / 100] }
   }))
 }

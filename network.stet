@@ -17,9 +17,9 @@ import ./literature {
 import ./papers { Citation, Paper }
 import ./ranking { Query, is_ranking }
 import ./records { BadPaper }
+import ./sides
 import ./source { Link, link_of }
 import ./tagging { Tagging }
-import ./ties
 
 part proofs/network, proofs/answers
 

@@ -71,7 +71,7 @@ pub fn best_for(graph: Graph, term: u32, limit: Size, min_bridges: Positive) -> 
 
   source = Source(graph, term)
   term_count = graph.neighbors.size
-  split = source.end_of_strangers(first_tries + limit, term_count)
+  split = source.end_past_neighbors(first_tries + limit, term_count)
   ranking.try_seconds(graph, source, 0, split, proof_only(query))
   ranking.try_seconds(graph, source, split, term_count, proof_only(query))
   ranking.finish(proof_only(graph), proof_only(query))

@@ -38,7 +38,7 @@ pub type Source { pub readonly term: u32, neighbors: List<u32>, weights: List<u1
 pub spec fn Source.is_for(self, graph: Graph, term: u32) -> Bool {
   @term == term
     and term < graph.neighbors.size
-    and lists_just(@neighbors, graph.neighbors.size, other => graph.are_joined(term, other))
+    and lists_just(@neighbors, graph.neighbors.size, other => graph.has_neighbor(term, other))
     and @weights.size == @neighbors.size
     and @total == @weights.sum(each => Int(each))
     and every at, other in @neighbors { @weights[at] == graph.weight(other) }
@@ -100,12 +100,12 @@ pub fn end_of_hope(graph: Graph, bar: Bar) -> Size {
 }
 
 // Returns where the terms have to end for `count` of them not to be the source's neighbors.
-pub fn Source.end_of_strangers(self, count: Int, term_count: Size) -> Size {
+pub fn Source.end_past_neighbors(self, count: Int, term_count: Size) -> Size {
   claim result <= term_count
 
-  var met = 0
-  while @neighbors.get(met) is some(term) and term < count + met { met += 1 }
-  min(count + met, term_count)
+  var passed = 0
+  while @neighbors.get(passed) is some(term) and term < count + passed { passed += 1 }
+  min(count + passed, term_count)
 }
 
 // Returns the wanted terms in `start..end` that the source hasn't met, and might clear the bar
@@ -125,12 +125,13 @@ pub fn Source.strangers(self, graph: Graph, start: Size, end: Size, bar: Bar) ->
   // Either way finds all that can clear the bar. These are rough counts of the words that each
   // reads.
   (rarest, needed) = @telling_bridges(graph, bar)
-  met = @neighbors.partition_point(term => term < last)
+  neighbor_count = @neighbors.partition_point(term => term < last)
     - @neighbors.partition_point(term => term < start)
-  cost_of_trying_all = (last - start - met) * min(@neighbors.size, graph.heaviest_in_word.size) / 2
+  cost_of_trying_all =
+    (last - start - neighbor_count) * min(@neighbors.size, graph.heaviest_in_word.size) / 2
   cost_of_census = rarest.size * (census_overhead + (last - start) / 64)
   var found = if cost_of_census < cost_of_trying_all {
-    @well_joined(graph, rarest, needed, start, last)
+    @well_bridged(graph, rarest, needed, start, last)
   } else {
     List.filled_by(last - start, offset => u32(start + offset))
   }
@@ -147,15 +148,16 @@ pub fn Source.strangers(self, graph: Graph, start: Size, end: Size, bar: Bar) ->
 }
 
 // Returns the source's rarest neighbors, and how many of them a term has to share with it in order
-// to clear the bar. Few terms have met much of a rare set, so this leaves out the rest once the set
-// is a few times as large as what a pair can afford to miss. It stops sooner at a neighbor that it
-// can do without, if that has met more terms than all the rarer ones, since each would get a vote.
+// to clear the bar. Few terms are neighbors of much of a rare set, so this leaves out the rest once
+// the set is a few times as large as what a pair can afford to miss. It stops sooner at a neighbor
+// that it can do without, if that has more neighbors than all the rarer ones, since each would get
+// a vote.
 fn Source.telling_bridges(self, graph: Graph, bar: Bar) -> ([u32], Size) {
   proved require @is_for(graph, @term) and @total >= bar.score
   claim every term in result.0 { term < graph.neighbors.size }
   claim every other in 0..graph.neighbors.size {
     if graph.is_wanted(other) and clears(graph, @term, other, bar) {
-      count_joined(graph, result.0, other) >= result.1
+      count_with_neighbor(graph, result.0, other) >= result.1
     }
   }
 
@@ -192,7 +194,7 @@ fn Source.telling_bridges(self, graph: Graph, bar: Bar) -> ([u32], Size) {
 
   prove every other in 0..graph.neighbors.size {
     if graph.is_wanted(other) and clears(graph, @term, other, bar) {
-      count_joined(graph, rarest, other) >= size - missed
+      count_with_neighbor(graph, rarest, other) >= size - missed
     }
   } by {
     few_are_missed(self, graph, other, bar, size, missed)
@@ -208,8 +210,9 @@ fn Source.crowds_among(self, graph: Graph, terms: [u32]) -> Set<u32> {
   graph.crowds.leaders_of(terms, least)
 }
 
-// Returns the terms in `start..end` that are joined to `needed` of the bridges, and perhaps others.
-fn Source.well_joined(
+// Returns the terms in `start..end` that are neighbors of `needed` of the bridges, and perhaps
+// others.
+fn Source.well_bridged(
   self,
   graph: Graph,
   bridges: [u32],
@@ -221,7 +224,7 @@ fn Source.well_joined(
     and every bridge in bridges { bridge < graph.neighbors.size }
   claim ascends(result) and every term in result { start <= term < end }
   claim every term in start..end {
-    if count_joined(graph, bridges, term) >= needed { is_in(result, term) }
+    if count_with_neighbor(graph, bridges, term) >= needed { is_in(result, term) }
   }
 
   // A leader and its neighbors are all taken, so its followers needn't vote for them.
@@ -262,14 +265,16 @@ fn with_neighbors(
 ) -> List<u32> {
   claim ascends(result) and every term in result { start <= term < end }
   claim every term: u32 {
-    if start <= term < end and ((old terms).has(term) or is_near_any(graph, leaders, term)) {
+    if start <= term < end and ((old terms).has(term) or is_one_or_neighbor(graph, leaders, term)) {
       result.has(term)
     }
   }
 
   for done, leader in leaders {
     invariant every term: u32 {
-      if (old terms).has(term) or is_near_any(graph, leaders[..done], term) { terms.has(term) }
+      if (old terms).has(term) or is_one_or_neighbor(graph, leaders[..done], term) {
+        terms.has(term)
+      }
     }
 
     terms.push(leader)

@@ -52,7 +52,7 @@ proof fn support_is_true(
     at => 0 <= at < papers.size and supports(papers[at], papers, one, two),
   )
   claim support.size == count_support(papers, one, two)
-  claim network.catalog.are_tied(term, other) == is_supported(papers, one, two)
+  claim network.catalog.is_supported(term, other) == is_supported(papers, one, two)
 
   lists_are_true(network, papers, all, term, other)
   support_is_counted(support, papers, one, two)
@@ -68,12 +68,18 @@ proof fn sizes_are_true(network: Network, papers: [Paper], all: [Citation], term
   lists_are_true(network, papers, all, term, term)
 }
 
-proof fn ties_are_true(network: Network, papers: [Paper], all: [Citation], term: u32, other: u32) {
+proof fn firmness_is_true(
+  network: Network,
+  papers: [Paper],
+  all: [Citation],
+  term: u32,
+  other: u32,
+) {
   spec names = network.catalog.names()
 
   require network.is_of(papers, all), term < names.size, other < names.size
 
-  claim ties.are_firm(network.catalog, network.focus, term, other)
+  claim sides.is_firm_in(network.catalog, network.focus, term, other)
     == literature.is_firm(papers, names[term], names[other], network.focus)
 
   support_is_true(network, papers, all, term, other)
@@ -83,7 +89,7 @@ proof fn ties_are_true(network: Network, papers: [Paper], all: [Citation], term:
   sizes_are_true(network, papers, all, other)
 }
 
-proof fn edges_are_true(network: Network, papers: [Paper], all: [Citation], term: u32) {
+proof fn neighbors_are_true(network: Network, papers: [Paper], all: [Citation], term: u32) {
   spec names = network.catalog.names()
 
   require network.is_of(papers, all), term < names.size
@@ -92,7 +98,7 @@ proof fn edges_are_true(network: Network, papers: [Paper], all: [Citation], term
     (name == names[term]) == (other == term)
       and network.graph.have_met(term, other)
         == (other != term and have_met(papers, names[term], name))
-      and network.graph.are_joined(term, other)
+      and network.graph.has_neighbor(term, other)
         == (other != term
           and is_supported(papers, names[term], name)
           and not network.focus.ignored.has(name)
@@ -100,7 +106,7 @@ proof fn edges_are_true(network: Network, papers: [Paper], all: [Citation], term
   } by {
     lists_are_true(network, papers, all, term, u32(other))
     support_is_true(network, papers, all, term, u32(other))
-    ties_are_true(network, papers, all, term, u32(other))
+    firmness_is_true(network, papers, all, term, u32(other))
     catalog.names_differ(network.catalog, term, other)
   }
 }
@@ -130,8 +136,8 @@ proof fn scores_are_true(
       and is_allowed(names[second], network.focus))
   claim network.graph.is_wanted(first) == is_allowed(names[first], network.focus)
 
-  edges_are_true(network, papers, all, first)
-  edges_are_true(network, papers, all, second)
+  neighbors_are_true(network, papers, all, first)
+  neighbors_are_true(network, papers, all, second)
   prove every term, name in names {
     network.graph.is_bridge(term, first, second)
       == is_bridge(papers, name, names[first], names[second], network.focus)

@@ -49,21 +49,21 @@ spec fn is_cell_for(cell: Cell, terms: [u32], part: Int, overflow: [u32]) -> Boo
       or (cell[cell_terms] == part + 1 and size_at(cell[4..8]) <= overflow.size))
 }
 
-// Whether these are the common terms that each term has met in the papers in `first..end`.
+// Whether these are the common terms that are on each term's papers in `first..end`.
 spec fn are_commons(commons: [CommonSet], papers: [List<u32>], first: Int, end: Int) -> Bool {
   every term, set in commons {
     every common in 0..common_count {
-      is_member(set, common) == meet_in(papers, first, end, term, common)
+      is_member(set, common) == share_one_of(papers, first, end, term, common)
     }
   }
 }
 
-// Whether the only change is that each of these terms has met each of the others.
-spec fn have_met(before: [CommonSet], after: [CommonSet], terms: [u32], others: [u32]) -> Bool {
+// Whether the only change is that each of a paper's terms has gained the paper's common terms.
+spec fn adds_paper(before: [CommonSet], after: [CommonSet], terms: [u32]) -> Bool {
   after.size == before.size and every term, set in after {
     every common in 0..common_count {
       is_member(set, common)
-        == (is_member(before[term], common) or (is_in(terms, term) and is_in(others, common)))
+        == (is_member(before[term], common) or (is_in(terms, term) and is_in(terms, common)))
     }
   }
 }
@@ -106,7 +106,7 @@ proof fn one_more_paper(
 
   require overflow == old_overflow + spill_of(terms),
     is_cell_for(cells[done], terms, part, overflow)
-  require have_met(old_commons, commons, terms, terms)
+  require adds_paper(old_commons, commons, terms)
 
   claim is_digested(papers, first, done + 1, part, cells, commons, overflow)
 }
@@ -159,7 +159,7 @@ proof fn parts_make_a_whole(
     }
   } by {
     k = part_of(bounds, p, parts.size)
-    prove meet_in(papers, bounds[k], bounds[k + 1], term, common)
+    prove share_one_of(papers, bounds[k], bounds[k + 1], term, common)
   }
 }
 

@@ -2,17 +2,17 @@ part of graph
 
 spec fn are_kept(
   neighbors: [TermList],
-  met: [TermList],
+  supported: [TermList],
   roles: [Role],
   catalog: Catalog,
   chosen: Focus,
 ) -> Bool {
-  neighbors.size == met.size == roles.size and every term, each in neighbors {
-    each.fits(met.size) and every other, role in roles {
+  neighbors.size == supported.size == roles.size and every term, each in neighbors {
+    each.fits(supported.size) and every other, role in roles {
       each.holds(other)
-        == (met[term].holds(other)
+        == (supported[term].holds(other)
           and role != :ignored
-          and ties.are_firm(catalog, chosen, term, other))
+          and sides.is_firm_in(catalog, chosen, term, other))
     }
   }
 }
@@ -25,7 +25,7 @@ proof fn default_keeps_all(met: Meetings, roles: [Role], catalog: Catalog) {
   prove every role in roles { role != :ignored }
   prove every term in 0..roles.size {
     every other in 0..roles.size {
-      if catalog.are_tied(term, other) { ties.are_firm(catalog, Focus {}, term, other) }
+      if catalog.is_supported(term, other) { sides.is_firm_in(catalog, Focus {}, term, other) }
     }
   }
 }
@@ -44,11 +44,11 @@ proof fn kept_are_lists(
     every other in 0..neighbors.size {
       met.supported[term].holds(other) == met.supported[other].holds(term)
         and met.hold(term, other) == met.hold(other, term)
-        and ties.are_firm(catalog, chosen, term, other)
-          == ties.are_firm(catalog, chosen, other, term)
+        and sides.is_firm_in(catalog, chosen, term, other)
+          == sides.is_firm_in(catalog, chosen, other, term)
     }
   } by {
-    ties.ties_are_mutual(catalog, chosen, term, other)
+    sides.sides_are_mutual(catalog, chosen, term, other)
   }
 }
 

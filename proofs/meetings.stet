@@ -10,16 +10,17 @@ proof fn digest_is_right(catalog: Catalog, tags: Digest, tagging: Tagging) {
   lists_agree(catalog, tagging)
   prove every term, list in catalog.papers {
     every other: u32 {
-      catalog.are_tied(term, other) == any paper in list { papers[paper].has(other) }
+      catalog.is_supported(term, other) == any paper in list { papers[paper].has(other) }
     }
   }
 
   prove every term, list in catalog.papers {
     every other in 0..common_count {
-      catalog.are_tied(term, other) == meet_in(papers, 0, papers.size, term, other)
+      catalog.is_supported(term, other) == share_one_of(papers, 0, papers.size, term, other)
     }
   } by {
-    prove catalog.are_tied(term, u32(other)) == any paper in list { papers[paper].has(u32(other)) }
+    prove catalog.is_supported(term, u32(other))
+      == any paper in list { papers[paper].has(u32(other)) }
   }
 }
 

@@ -51,7 +51,7 @@ proof fn scored_by_list(source: Source, graph: Graph, other: Int) {
   claim graph.bridge_count(source.term, other)
     == terms.count(term => graph.neighbors[other].holds(term))
   claim graph.score(source.term, other)
-    == terms.sum(term => if graph.are_joined(other, term) { graph.weight(term) } else { 0 })
+    == terms.sum(term => if graph.has_neighbor(other, term) { graph.weight(term) } else { 0 })
   claim graph.score(source.term, other)
     == range_list(0, terms.size)
       .sum(at => if graph.neighbors[other].holds(terms[at]) { Int(source.weights[at]) } else { 0 })
@@ -61,31 +61,32 @@ proof fn scored_by_list(source: Source, graph: Graph, other: Int) {
   ascending.sum_over_range(
     terms,
     graph.neighbors.size,
-    term => Int(graph.are_joined(other, term)),
+    term => Int(graph.has_neighbor(other, term)),
     term => Int(graph.is_bridge(term, source.term, other)),
   )
   ascending.sum_over_range(
     terms,
     graph.neighbors.size,
-    term => if graph.are_joined(other, term) { graph.weight(term) } else { 0 },
+    term => if graph.has_neighbor(other, term) { graph.weight(term) } else { 0 },
     term => if graph.is_bridge(term, source.term, other) { graph.weight(term) } else { 0 },
   )
 }
 
 // How many of the terms have the other as a neighbor.
-spec fn count_joined(graph: Graph, terms: [u32], other: Int) -> Int {
-  terms.count(term => graph.are_joined(term, other))
+spec fn count_with_neighbor(graph: Graph, terms: [u32], other: Int) -> Int {
+  terms.count(term => graph.has_neighbor(term, other))
 }
 
-spec fn is_near_any(graph: Graph, terms: [u32], other: Int) -> Bool {
-  any term in terms { term == other or graph.are_joined(term, other) }
+spec fn is_one_or_neighbor(graph: Graph, terms: [u32], other: Int) -> Bool {
+  any term in terms { term == other or graph.has_neighbor(term, other) }
 }
 
-// Whether a term that's near no leader is on a list for each of the bridges that it's joined to.
+// Whether each term has a vote from every bridge whose neighbor it is, unless it's a leader or a
+// leader's neighbor.
 spec fn are_voters(lists: [TermList], graph: Graph, bridges: [u32], leaders: Set<u32>) -> Bool {
   (every list in lists { list.is_in_order() }) and every other in 0..graph.neighbors.size {
-    is_near_any(graph, leaders.keys(), other)
-      or votes(lists, other) == count_joined(graph, bridges, other)
+    is_one_or_neighbor(graph, leaders.keys(), other)
+      or votes(lists, other) == count_with_neighbor(graph, bridges, other)
   }
 }
 
@@ -97,8 +98,8 @@ proof fn leader_is_a_bound(graph: Graph, first: Int, term: Int, follower: Follow
   spec leader = follower.leader
   claim graph.bridge_count(first, term)
     <= graph.bridge_count(first, leader)
-      + Int(graph.are_joined(first, leader))
-      + rest.count(other => graph.are_joined(first, other))
+      + Int(graph.has_neighbor(first, leader))
+      + rest.count(other => graph.has_neighbor(first, other))
   claim graph.score(first, term)
     <= graph.score(first, leader)
       + weight_for(graph, first, leader)
@@ -109,7 +110,7 @@ proof fn leader_is_a_bound(graph: Graph, first: Int, term: Int, follower: Follow
     count,
     leader,
     rest,
-    other => Int(graph.are_joined(first, other)),
+    other => Int(graph.has_neighbor(first, other)),
     other => Int(graph.is_bridge(other, first, term)),
     other => Int(graph.is_bridge(other, first, leader)),
   )
@@ -124,15 +125,15 @@ proof fn leader_is_a_bound(graph: Graph, first: Int, term: Int, follower: Follow
 }
 
 spec fn weight_for(graph: Graph, first: Int, term: Int) -> Int {
-  if graph.are_joined(first, term) { graph.weight(term) } else { 0 }
+  if graph.has_neighbor(first, term) { graph.weight(term) } else { 0 }
 }
 
 spec fn count_missed(graph: Graph, terms: [u32], other: Int) -> Int {
-  terms.count(term => not graph.are_joined(other, term))
+  terms.count(term => not graph.has_neighbor(other, term))
 }
 
 spec fn weigh_missed(graph: Graph, terms: [u32], other: Int) -> Int {
-  terms.sum(term => if graph.are_joined(other, term) { 0 } else { graph.weight(term) })
+  terms.sum(term => if graph.has_neighbor(other, term) { 0 } else { graph.weight(term) })
 }
 
 // The terms that are missed weigh at least as much as the same number of the lightest.
@@ -170,15 +171,15 @@ proof fn few_are_missed(
     or rarest[..most + 1].sum(term => graph.weight(term))
       > terms.sum(term => graph.weight(term)) - bar.score
 
-  claim count_joined(graph, rarest, other) >= size - most
+  claim count_with_neighbor(graph, rarest, other) >= size - most
 
   scored_by_list(source, graph, other)
   missed = count_missed(graph, rarest, other)
   prove every term in rarest {
-    graph.are_joined(term, other) == graph.are_joined(other, term)
+    graph.has_neighbor(term, other) == graph.has_neighbor(other, term)
   }
 
-  prove count_joined(graph, rarest, other) == size - missed
+  prove count_with_neighbor(graph, rarest, other) == size - missed
   prove terms == terms[..terms.size - size] + rarest
   prove missed <= count_missed(graph, terms, other) <= terms.size - bar.bridge_count
   prove weigh_missed(graph, terms, other)

@@ -93,7 +93,7 @@ fn any_retractions(seed: Int) {
   index = timed("retractions {seed}", () => Index.of(papers, cutoff))
   check(
     index.bridges_between("g0", "g1").is_empty() == are_retracted,
-    "only standing papers bridge",
+    "barred papers make no bridge",
   )
   check(index.suggest("g0").is_empty(), "any paper rules a pair out")
 }

@@ -97,10 +97,10 @@ fn retracted_screens() {
   check(index.paper_count() == 100_600, "screens and notices are counted")
   check(index.suggest("g0").is_empty(), "the screens still rule every pair out")
 
-  standing = Index.of(studies, cutoff)
+  unscreened = Index.of(studies, cutoff)
   for study in studies[..20] {
     (first, second) = (study.terms[0], study.terms[1])
-    check(sides(index, first, second) == sides(standing, first, second), "no screen is on a side")
+    check(sides(index, first, second) == sides(unscreened, first, second), "no screen is on a side")
   }
 }
 

@@ -3,12 +3,12 @@ import ./merge
 import ./papers { Paper }
 import ./samples { catalog_of, day, graph_of, random_papers, with_notices }
 
-fn expect_plain_ties(papers: [Paper], focus: Focus) {
+fn expect_plain_sides(papers: [Paper], focus: Focus) {
   catalog = catalog_of(papers)
-  met = graph_of(papers).met.supported
-  for term, found in firm(catalog, met, focus) {
+  supported = graph_of(papers).met.supported
+  for term, found in firm(catalog, supported, focus) {
     ours = catalog.papers[term]
-    expected = met[term].list().filter(other => {
+    expected = supported[term].list().filter(other => {
       theirs = catalog.papers[other]
       together = merge.common(ours, theirs).count(paper => not catalog.barred.has(paper))
       together >= focus.min_papers
@@ -19,15 +19,15 @@ fn expect_plain_ties(papers: [Paper], focus: Focus) {
   }
 }
 
-test "firm ties are those that a plain merge finds" (seed: u64, min_papers: u8, min_strength: u8) {
-  expect_plain_ties(random_papers(seed, 400, 60), Focus {
+test "firm sides are those that a plain merge finds" (seed: u64, min_papers: u8, min_strength: u8) {
+  expect_plain_sides(random_papers(seed, 400, 60), Focus {
     min_papers: 1 + min_papers % 3,
     min_strength,
   })
 }
 
-test "barred papers don't make a tie firm" (seed: u64, min_papers: u8, min_strength: u8) {
-  expect_plain_ties(with_notices(seed, random_papers(seed, 400, 60)), Focus {
+test "barred papers don't make a side firm" (seed: u64, min_papers: u8, min_strength: u8) {
+  expect_plain_sides(with_notices(seed, random_papers(seed, 400, 60)), Focus {
     min_papers: 1 + min_papers % 3,
     min_strength,
   })
@@ -40,5 +40,5 @@ test "several batches of papers and several runs of terms" {
     Paper { id: "{n}", date, terms: List.filled_by(3, _ => "t{rng.below(1 + rng.below(20))}") }
   })
 
-  expect_plain_ties(papers, Focus { min_papers: 3, min_strength: 68 })
+  expect_plain_sides(papers, Focus { min_papers: 3, min_strength: 68 })
 }

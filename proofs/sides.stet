@@ -1,7 +1,7 @@
-part of ties
+part of sides
 
-spec fn are_lists_of(met: [TermList], catalog: Catalog) -> Bool {
-  met.size == catalog.papers.size and every each in met { each.fits(met.size) }
+spec fn are_lists_of(supported: [TermList], catalog: Catalog) -> Bool {
+  supported.size == catalog.papers.size and every each in supported { each.fits(supported.size) }
 }
 
 spec fn are_not_ignored(kept: TermList, all: TermList, roles: [Role]) -> Bool {
@@ -63,10 +63,10 @@ proof fn shared_are_counted(
   }
 }
 
-// A tie is as firm from either end.
-pub proof fn ties_are_mutual(catalog: Catalog, focus: Focus, term: Int, other: Int) {
+// A side is as firm from either end.
+pub proof fn sides_are_mutual(catalog: Catalog, focus: Focus, term: Int, other: Int) {
   require 0 <= term < catalog.papers.size, 0 <= other < catalog.papers.size
-  claim are_firm(catalog, focus, term, other) == are_firm(catalog, focus, other, term)
+  claim is_firm_in(catalog, focus, term, other) == is_firm_in(catalog, focus, other, term)
 
   (ours, theirs) = (catalog.papers[term], catalog.papers[other])
   ascending.same_members(shared(ours, theirs), shared(theirs, ours))

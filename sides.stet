@@ -1,16 +1,16 @@
-// Works out which of the terms that a term has met can be its bridges under a focus.
+// Works out each term's neighbors under a focus, by dropping some of its supported sides.
 //
 // An index doesn't keep how many papers each pair shares, which would take many times the room of
-// its neighbors. So a focus that needs those counts makes them again from the catalog.
+// its lists of terms. So a focus that needs those counts makes them again from the catalog.
 import parallel
 import ./ascending { ascends, is_in, lists_just, shared }
 import ./barred { Barred }
 import ./catalog { Catalog }
-import ./focus { Focus, Role, is_enough, is_firm }
+import ./focus { Focus, Role, is_firm_with, is_firm }
 import ./runs
 import ./term_list { TermList }
 
-part proofs/ties
+part proofs/sides
 
 // Each batch of papers searches every term's list, so it should have at least a paper for each.
 const smallest_batch = 1 << 14
@@ -18,12 +18,12 @@ const smallest_batch = 1 << 14
 // How many papers ahead to ask for memory, since a term's papers are scattered.
 const lookahead = 16
 
-// Whether the papers that support two terms' tie are enough for the focus.
-pub spec fn are_firm(catalog: Catalog, focus: Focus, term: Int, other: Int) -> Bool {
+// Whether the papers that support two terms' side are enough for the focus.
+pub spec fn is_firm_in(catalog: Catalog, focus: Focus, term: Int, other: Int) -> Bool {
   opaque
   0 <= term < catalog.papers.size
     and 0 <= other < catalog.papers.size
-    and is_enough(
+    and is_firm_with(
       focus,
       catalog.support(term, other).size,
       catalog.papers[term].size,
@@ -32,16 +32,16 @@ pub spec fn are_firm(catalog: Catalog, focus: Focus, term: Int, other: Int) -> B
     )
 }
 
-// Whether these are just those of a term's neighbors that it has a firm tie to.
+// Whether these are just those of a term's supported sides that are firm.
 pub spec fn are_firm_among(
   kept: TermList,
-  met: TermList,
+  supported: TermList,
   catalog: Catalog,
   focus: Focus,
   term: Int,
 ) -> Bool {
   kept.fits(catalog.papers.size) and every other in 0..catalog.papers.size {
-    kept.holds(other) == (met.holds(other) and are_firm(catalog, focus, term, other))
+    kept.holds(other) == (supported.holds(other) and is_firm_in(catalog, focus, term, other))
   }
 }
 
@@ -62,17 +62,17 @@ fn not_ignored(all: TermList, roles: [Role]) -> TermList {
   TermList.of(all.list().filter(term => roles[term] != :ignored), roles.size)
 }
 
-// Returns those of the terms that each has `met` whose ties to it have enough papers and strength.
-pub fn firm(catalog: Catalog, met: [TermList], focus: Focus) -> List<TermList> {
-  proved require are_lists_of(met, catalog)
-  claim result.size == met.size
-    and every term, kept in result { are_firm_among(kept, met[term], catalog, focus, term) }
+// Returns those of each term's supported sides that have enough papers and strength.
+pub fn firm(catalog: Catalog, supported: [TermList], focus: Focus) -> List<TermList> {
+  proved require are_lists_of(supported, catalog)
+  claim result.size == supported.size
+    and every term, kept in result { are_firm_among(kept, supported[term], catalog, focus, term) }
 
   terms_of = terms_of_papers(catalog)
-  var all = List.filled(met.size, TermList.sparse([]))
+  var all = List.filled(supported.size, TermList.sparse([]))
   bounds = runs.even_bounds(catalog.papers.map(papers => Int(papers.size)))
   parallel.parts(edit all, bounds, (part, edit lists) => {
-    find_run(catalog, met, terms_of, focus, bounds[part], edit lists)
+    find_run(catalog, supported, terms_of, focus, bounds[part], edit lists)
   })
 
   all
@@ -81,41 +81,41 @@ pub fn firm(catalog: Catalog, met: [TermList], focus: Focus) -> List<TermList> {
 // `lists` are those of the terms from `first` on.
 fn find_run(
   catalog: Catalog,
-  met: [TermList],
+  supported: [TermList],
   terms_of: [List<u32>],
   focus: Focus,
   first: Size,
   edit lists: [TermList],
 ) {
-  proved require are_lists_of(met, catalog)
+  proved require are_lists_of(supported, catalog)
     and are_terms_of(terms_of, catalog)
-    and first + lists.size <= met.size
+    and first + lists.size <= supported.size
   claim every at, kept in lists {
-    are_firm_among(kept, met[first + at], catalog, focus, first + at)
+    are_firm_among(kept, supported[first + at], catalog, focus, first + at)
   }
 
-  var counts = List.filled(met.size, 0)
+  var counts = List.filled(supported.size, 0)
   for at, edit list in lists {
-    list = firm_among(catalog, met[first + at], terms_of, focus, first + at, edit counts)
+    list = firm_among(catalog, supported[first + at], terms_of, focus, first + at, edit counts)
   }
 }
 
-// `counts` has room for every term. Only those of the terms that it has `met` are cleared or read.
+// `counts` has room for every term. Only those of the terms in `supported` are cleared or read.
 fn firm_among(
   catalog: Catalog,
-  met: TermList,
+  supported: TermList,
   terms_of: [List<u32>],
   focus: Focus,
   term: Size,
   edit counts: [Int],
 ) -> TermList {
   proved require term < counts.size == catalog.papers.size
-    and met.fits(counts.size)
+    and supported.fits(counts.size)
     and are_terms_of(terms_of, catalog)
-  claim are_firm_among(result, met, catalog, focus, term)
+  claim are_firm_among(result, supported, catalog, focus, term)
 
   papers = catalog.papers[term]
-  var others = met.list()
+  var others = supported.list()
   for done, other in others {
     invariant every each in others[..done] { counts[each] == 0 }
 
@@ -124,8 +124,8 @@ fn firm_among(
 
   count_terms(papers, catalog.barred, terms_of, edit counts)
   prove every other in others {
-    is_enough(focus, counts[other], papers.size, catalog.papers[other].size, catalog.paper_count)
-      == are_firm(catalog, focus, term, other)
+    is_firm_with(focus, counts[other], papers.size, catalog.papers[other].size, catalog.paper_count)
+      == is_firm_in(catalog, focus, term, other)
   } by {
     counts_are_shared(catalog, terms_of, term, other)
   }
