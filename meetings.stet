@@ -12,11 +12,10 @@ import ./term_list { TermList }
 
 part proofs/meetings
 
-// Marking one paper's terms, or sorting them, takes about as long as reading this many marks.
-const marks_per_marked_paper = 128
-const marks_per_sorted_paper = 4096
-
-// The same for each tag of a long paper.
+// Each of these jobs takes about as long as reading this many marks: marking the terms in one cell
+// of a digest, sorting those, and sorting one tag that isn't in a cell.
+const marks_per_marked_cell = 128
+const marks_per_sorted_cell = 4096
 const marks_per_sorted_tag = 64
 
 // The other terms that each term has met, by the kind of paper that they share. Either kind rules a
@@ -59,6 +58,14 @@ pub fn Meetings.has(self, term: u32, other: u32) -> Bool {
   @supported[term].has(other) or @barred[term].has(other)
 }
 
+// There are two ways to list the terms of some papers: sort their tags, or mark each in a table
+// and then read every term's mark. Both give the same list, and this picks the quicker. The tags
+// outside the cells are counted last, since that reads each paper.
+inline fn should_mark(term_count: Size, cell_count: Size, count_other_tags: fn() -> Int) -> Bool {
+  cell_count > term_count / marks_per_sorted_cell
+    or count_other_tags() > term_count / marks_per_sorted_tag
+}
+
 // Whether these are just the other terms that share a barred paper with this one.
 pub spec fn are_on_barred(others: TermList, catalog: Catalog, term: Int) -> Bool {
   others.fits(catalog.papers.size) and every other in 0..catalog.papers.size {
@@ -66,7 +73,7 @@ pub spec fn are_on_barred(others: TermList, catalog: Catalog, term: Int) -> Bool
   }
 }
 
-// Few papers are barred, so this reads their tags the plain way.
+// The digest leaves barred papers out, so this takes their tags from the tagging.
 fn on_barred(catalog: Catalog, tagging: Tagging, term: u32) -> TermList {
   proved require catalog.inverts(tagging) and term < catalog.papers.size
   claim are_on_barred(result, catalog, term)
@@ -84,12 +91,12 @@ fn on_barred(catalog: Catalog, tagging: Tagging, term: u32) -> TermList {
   TermList.of(others.filter(other => other != term), catalog.term_count())
 }
 
-// Returns the slots that the papers have. Repeats are only left in if there are few tags in all.
+// Returns the slots that the papers have. If they're to be sorted, their repeats are left in.
 fn slots_on(tagging: Tagging, papers: [u32]) -> List<u32> {
   claim every slot: u32 { result.has(slot) == is_on_any(tagging, papers, slot) }
 
   slot_count = tagging.vocabulary.slots.size
-  if papers.sum(paper => tagging.size_of(paper)) <= slot_count / marks_per_sorted_tag {
+  if not should_mark(slot_count, 0, () => papers.sum(paper => tagging.size_of(paper))) {
     var slots = List<u32>()
     for paper in papers { slots.extend(tagging.slots_of(paper)) }
 
@@ -171,7 +178,7 @@ fn cost_of(catalog: Catalog, term: Int) -> Int {
   if term < common_count { return catalog.term_count() / 8 }
 
   papers = catalog.papers[term].size
-  papers + min(catalog.term_count(), papers * marks_per_sorted_paper) / marks_per_marked_paper
+  papers + min(catalog.term_count(), papers * marks_per_sorted_cell) / marks_per_marked_cell
 }
 
 // `marks` has a byte for each bit of a bitmap, and starts and ends all zero.
@@ -181,15 +188,14 @@ fn supported_with(catalog: Catalog, tags: Digest, term: u32, edit marks: [u8]) -
     and every mark in marks { mark == 0 }
   claim are_supported_with(result, catalog, term) and every mark in marks { mark == 0 }
 
-  term_count = catalog.term_count()
+  (term_count, papers) = (catalog.term_count(), catalog.papers[term][..])
   if term < common_count {
     mark_supported_with(tags.commons, term, edit marks[..term_count])
-  } else if catalog.papers[term].size >= term_count / marks_per_sorted_paper
-      or tags.spilled_count(catalog.papers[term]) > term_count / marks_per_sorted_tag {
-    mark_others(tags, catalog.papers[term], edit marks)
+  } else if should_mark(term_count, papers.size, () => tags.spilled_count(papers)) {
+    mark_others(tags, papers, edit marks)
     mark_commons(tags.commons[term], edit marks[..common_count])
   } else {
-    return TermList.of(sorted_beside(catalog, tags, term), term_count)
+    return TermList.of(supported_by_sorting(catalog, tags, term), term_count)
   }
 
   prove every other, mark in marks {
@@ -246,9 +252,8 @@ simd fn mark_commons(set: CommonSet, edit marks: [u8]) {
   }
 }
 
-// This suits a term with so few tags on its papers that reading every term's mark would take
-// longer.
-fn sorted_beside(catalog: Catalog, tags: Digest, term: u32) -> List<u32> {
+// Returns the other terms of the term's supported sides, by sorting.
+fn supported_by_sorting(catalog: Catalog, tags: Digest, term: u32) -> List<u32> {
   proved require is_digest_of(tags, catalog) and common_count <= term < catalog.papers.size
   claim lists_just(
     result,
