@@ -3,16 +3,33 @@
 // They have nearly the same long list of neighbors. A search from each term of a paper that read
 // every other's list would take the cube of their number. So one term leads each crowd, and a
 // search reads its list once, and then just the few other neighbors of each follower.
+//
+// `Leaders` picks the leaders once for an index, and `Crowds` has each follower's other neighbors
+// under one focus. A search uses them in `well_bridged` and `without_weak_followers`.
 import parallel
+import sorted/numbers
+import ./ascending { ascends, is_in, lists_just }
 import ./catalog { Catalog }
+import ./census { votes }
+import ./graph { Graph }
+import ./source { Bar, Link, Source, clears, link_of }
 import ./tagging { Tagging }
+import ./tally { Tally }
 import ./term_list { TermList }
+
+part proofs/crowds
 
 // A paper is large if it has this many tags.
 const fewest_tags = 64
 
 // A term's crowd takes no notice of papers that are this many times smaller than its largest.
 const lopsided = 4
+
+// No fewer followers are worth taking together.
+const smallest_crowd = 8
+
+// Looking up one term takes about as long as comparing this many words of two bitmaps.
+const words_per_lookup = 64
 
 // The leader of each term that follows one. The list is empty if no paper is large. Any choice of
 // leaders gives the same answers.
@@ -41,9 +58,9 @@ fn large_among(papers: [u32], tagging: Tagging) -> List<u32> {
 }
 
 // `rest` has those of the follower's neighbors that are neither its leader nor its leader's.
-pub data Follower { leader: u32, rest: TermList }
+data Follower { leader: u32, rest: TermList }
 
-pub spec fn Follower.covers(self, neighbors: [TermList], term: Int) -> Bool {
+spec fn Follower.covers(self, neighbors: [TermList], term: Int) -> Bool {
   0 <= term < neighbors.size
     and @leader < neighbors.size
     and @rest.fits(neighbors.size)
@@ -86,18 +103,163 @@ fn follow(neighbors: [TermList], term: Size, leader: u32) -> Follower? {
   Follower { leader, rest: TermList.of(copy rest, neighbors.size) }
 }
 
-pub fn Crowds.follower(self, term: u32) -> read Follower? {
+fn Crowds.follower(self, term: u32) -> read Follower? {
   if @followers.get(term) is some(some(follower)) { follower } else { none }
 }
 
-// Returns the leaders that at least this many of the terms follow.
-pub fn Crowds.leaders_of(self, terms: [u32], least: Int) -> Set<u32> {
-  if @followers.is_empty() { return Set() }
+// Returns the leaders that so many of these terms follow that it pays to take each crowd as a
+// whole. That means going through a long list, to spare each follower a pass over a bitmap.
+fn leaders_among(graph: Graph, source: Source, terms: [u32]) -> Set<u32> {
+  if graph.crowds.followers.is_empty() { return Set() }
 
   var counts = Map<u32, Int>()
   for term in terms {
-    if @follower(term) is some(follower) { counts.increment(follower.leader) }
+    if graph.crowds.follower(term) is some(follower) { counts.increment(follower.leader) }
   }
 
+  least = smallest_crowd * (1 + 2 * source.neighbors.size / graph.heaviest_in_word.size)
   Set.of(counts.keys().filter(leader => counts[leader] >= least))
+}
+
+// Returns how the term differs from its leader, if that's one of these.
+fn following(graph: Graph, term: u32, leaders: Set<u32>) -> read Follower? {
+  from graph
+  claim if result is some(follower) {
+    leaders.has(follower.leader) and follower.covers(graph.neighbors, term)
+  }
+
+  follower = try graph.crowds.follower(term)
+  if leaders.has(follower.leader) { follower } else { none }
+}
+
+// Returns the terms in `start..end` that are neighbors of `needed` of the bridges, and perhaps
+// others.
+pub fn well_bridged(
+  graph: Graph,
+  source: Source,
+  bridges: [u32],
+  needed: Size,
+  start: Size,
+  end: Size,
+) -> List<u32> {
+  proved require end <= graph.neighbors.size
+    and every bridge in bridges { bridge < graph.neighbors.size }
+  claim ascends(result) and every term in result { start <= term < end }
+  claim every term in start..end {
+    if graph.count_with_neighbor(bridges, term) >= needed { is_in(result, term) }
+  }
+
+  // A leader and its neighbors are all taken, so its followers needn't vote for them.
+  leaders = leaders_among(graph, source, bridges)
+  found = census.frequent(voters(graph, bridges, leaders), needed, start, end)
+  if leaders.is_empty() { return found }
+
+  with_neighbors(found, graph, leaders.keys(), start, end)
+}
+
+// Returns a list for each bridge to vote with. A follower of one of the leaders only has its rest.
+fn voters(graph: Graph, bridges: [u32], leaders: Set<u32>) -> List<read TermList> {
+  from graph
+  proved require every bridge in bridges { bridge < graph.neighbors.size }
+  claim are_voters(result, graph, bridges, leaders)
+
+  var lists = List<read TermList>()
+  lists.reserve(bridges.size)
+  for done, bridge in bridges {
+    invariant are_voters(lists, graph, bridges[..done], leaders)
+
+    if following(graph, bridge, leaders) is some(follower) {
+      if follower.rest.count() > 0 { lists.push(follower.rest) }
+    } else {
+      lists.push(graph.neighbors[bridge])
+    }
+  }
+
+  lists
+}
+
+// Returns, in order, those of the terms, the leaders and their neighbors that are in `start..end`.
+fn with_neighbors(
+  take terms: List<u32>,
+  graph: Graph,
+  leaders: [u32],
+  start: Size,
+  end: Size,
+) -> List<u32> {
+  claim ascends(result) and every term in result { start <= term < end }
+  claim every term: u32 {
+    if start <= term < end and ((old terms).has(term) or is_one_or_neighbor(graph, leaders, term)) {
+      result.has(term)
+    }
+  }
+
+  for done, leader in leaders {
+    invariant every term: u32 {
+      if (old terms).has(term) or is_one_or_neighbor(graph, leaders[..done], term) {
+        terms.has(term)
+      }
+    }
+
+    terms.push(leader)
+    terms.append(graph.neighbors[leader].list())
+  }
+
+  terms.retain(term => start <= term < end)
+  numbers.sort_u32s(edit terms)
+  terms.dedup()
+  terms
+}
+
+// A follower can only do better than its leader by the rest of its neighbors. So this scores each
+// leader once, and leaves out the followers that would still fall short of the bar.
+pub fn without_weak_followers(
+  graph: Graph,
+  source: Source,
+  take terms: List<u32>,
+  bar: Bar,
+) -> List<u32> {
+  proved require source.is_for(graph, source.term) and ascends(terms)
+  claim ascends(result) and every term in result { (old terms).has(term) }
+  claim every term in old terms {
+    if clears(graph, source.term, term, bar) { result.has(term) }
+  }
+
+  leaders = leaders_among(graph, source, terms)
+  if leaders.is_empty() { return terms }
+
+  links = leaders.keys().map(leader => source.link(graph, leader))
+  terms.filter(term => {
+    follower = following(graph, term, leaders) else return true
+    if follower.rest.count() * words_per_lookup > graph.heaviest_in_word.size { return true }
+
+    led = links[leaders.position(follower.leader) else panic("it's one of them")]
+    follower_could_clear(graph, source, term, follower, led, bar)
+  })
+}
+
+// `led` is the source's link with the follower's leader.
+fn follower_could_clear(
+  graph: Graph,
+  source: Source,
+  term: u32,
+  follower: Follower,
+  led: Link,
+  bar: Bar,
+) -> Bool {
+  proved require source.is_for(graph, source.term)
+    and follower.covers(graph.neighbors, term)
+    and led == link_of(graph, source.term, follower.leader)
+  claim result or not clears(graph, source.term, term, bar)
+
+  ours = graph.neighbors[source.term]
+  var most = Tally { count: led.bridge_count, weight: led.score }
+  if ours.has(follower.leader) {
+    most = Tally { count: most.count + 1, weight: most.weight + graph.weights[follower.leader] }
+  }
+
+  rest = follower.rest.list()
+  proof leader_is_a_bound(graph, source.term, term, follower, rest)
+  most.weight + rest.sum(other => if ours.has(other) { Int(graph.weights[other]) } else { 0 })
+      >= bar.score
+    and most.count + rest.count(other => ours.has(other)) >= bar.bridge_count
 }

@@ -4,7 +4,7 @@ import parallel
 import ./ascending
 import ./bitmap { Bitmap, is_set, rough_weight }
 import ./catalog { Catalog }
-import ./crowds { Crowds, Follower, Leaders }
+import ./crowds { Crowds, Leaders }
 import ./focus { Focus, Role }
 import ./meetings { Meetings }
 import ./sides
@@ -81,6 +81,11 @@ pub spec fn Graph.is_wanted(self, term: Int) -> Bool {
 
 pub spec fn Graph.has_neighbor(self, term: Int, other: Int) -> Bool {
   0 <= term < @neighbors.size and @neighbors[term].holds(other)
+}
+
+// How many of the terms have the other as a neighbor.
+pub spec fn Graph.count_with_neighbor(self, terms: [u32], other: Int) -> Int {
+  terms.count(term => @has_neighbor(term, other))
 }
 
 pub spec fn Graph.is_bridge(self, term: Int, first: Int, second: Int) -> Bool {
@@ -196,17 +201,6 @@ pub fn Graph.wants(self, term: u32) -> Bool {
   claim result == @is_wanted(term)
 
   @roles[term] == :wanted
-}
-
-// Returns how the term differs from its leader, if that's one of these.
-pub fn Graph.following(self, term: u32, leaders: Set<u32>) -> read Follower? {
-  from self
-  claim if result is some(follower) {
-    leaders.has(follower.leader) and follower.covers(@neighbors, term)
-  }
-
-  follower = try @crowds.follower(term)
-  if leaders.has(follower.leader) { follower } else { none }
 }
 
 // The ranking's bounds rest on this, and a proof can't follow the logarithm.

@@ -1,12 +1,9 @@
 // The first term of some pairs, and the ways to rule out or to score a second term for it.
-import sorted/numbers
 import ./ascending { ascends, is_in, lists_just }
 import ./bitmap { Bitmap }
-import ./census { votes }
-import ./crowds { Follower }
+import ./crowds
 import ./graph { Graph, reach_is_a_bound, scores_are_fair, shortfall_is_exact, excess_grows }
 import ./tally { Tally }
-import ./term_list { TermList }
 
 part proofs/source
 
@@ -15,12 +12,6 @@ const margin = 2
 
 // Starting on a list takes about as long as reading this many words of it.
 const census_overhead = 32
-
-// No fewer followers are worth taking together.
-const smallest_crowd = 8
-
-// Looking up one term takes about as long as comparing this many words of two bitmaps.
-const words_per_lookup = 64
 
 // What a pair needs in order to be worth listing.
 pub data Bar { score: Int, bridge_count: Int }
@@ -32,7 +23,12 @@ pub data Link { first: u32, second: u32, score: Int, bridge_count: Int }
 pub data Hopeful { first: u32, second: u32, ceiling: Int }
 
 // `weights` has one for each of the term's neighbors. Their total is exact, unlike its reach.
-pub type Source { pub readonly term: u32, neighbors: List<u32>, weights: List<u16>, total: Int }
+pub type Source {
+  pub readonly term: u32,
+  pub readonly neighbors: List<u32>,
+  pub readonly weights: List<u16>,
+  pub readonly total: Int,
+}
   claim ascends(@neighbors)
 
 pub spec fn Source.is_for(self, graph: Graph, term: u32) -> Bool {
@@ -131,7 +127,7 @@ pub fn Source.strangers(self, graph: Graph, start: Size, end: Size, bar: Bar) ->
     (last - start - neighbor_count) * min(@neighbors.size, graph.heaviest_in_word.size) / 2
   cost_of_census = rarest.size * (census_overhead + (last - start) / 64)
   var found = if cost_of_census < cost_of_trying_all {
-    @well_bridged(graph, rarest, needed, start, last)
+    crowds.well_bridged(graph, self, rarest, needed, start, last)
   } else {
     List.filled_by(last - start, offset => u32(start + offset))
   }
@@ -144,7 +140,7 @@ pub fn Source.strangers(self, graph: Graph, start: Size, end: Size, bar: Bar) ->
   }
 
   found.retain(term => @may_pair(graph, term, bar))
-  @without_weak_followers(graph, found, bar)
+  crowds.without_weak_followers(graph, self, found, bar)
 }
 
 // Returns the source's rarest neighbors, and how many of them a term has to share with it in order
@@ -157,7 +153,7 @@ fn Source.telling_bridges(self, graph: Graph, bar: Bar) -> ([u32], Size) {
   claim every term in result.0 { term < graph.neighbors.size }
   claim every other in 0..graph.neighbors.size {
     if graph.is_wanted(other) and clears(graph, @term, other, bar) {
-      count_with_neighbor(graph, result.0, other) >= result.1
+      graph.count_with_neighbor(result.0, other) >= result.1
     }
   }
 
@@ -194,150 +190,13 @@ fn Source.telling_bridges(self, graph: Graph, bar: Bar) -> ([u32], Size) {
 
   prove every other in 0..graph.neighbors.size {
     if graph.is_wanted(other) and clears(graph, @term, other, bar) {
-      count_with_neighbor(graph, rarest, other) >= size - missed
+      graph.count_with_neighbor(rarest, other) >= size - missed
     }
   } by {
     few_are_missed(self, graph, other, bar, size, missed)
   }
 
   (@neighbors.last_items(size), size - missed)
-}
-
-// Returns the leaders of so many of these terms that it pays to take each crowd as a whole. That
-// means going through a long list, to spare each follower a pass over a bitmap.
-fn Source.crowds_among(self, graph: Graph, terms: [u32]) -> Set<u32> {
-  least = smallest_crowd * (1 + 2 * @neighbors.size / graph.heaviest_in_word.size)
-  graph.crowds.leaders_of(terms, least)
-}
-
-// Returns the terms in `start..end` that are neighbors of `needed` of the bridges, and perhaps
-// others.
-fn Source.well_bridged(
-  self,
-  graph: Graph,
-  bridges: [u32],
-  needed: Size,
-  start: Size,
-  end: Size,
-) -> List<u32> {
-  proved require end <= graph.neighbors.size
-    and every bridge in bridges { bridge < graph.neighbors.size }
-  claim ascends(result) and every term in result { start <= term < end }
-  claim every term in start..end {
-    if count_with_neighbor(graph, bridges, term) >= needed { is_in(result, term) }
-  }
-
-  // A leader and its neighbors are all taken, so its followers needn't vote for them.
-  leaders = @crowds_among(graph, bridges)
-  found = census.frequent(voters(graph, bridges, leaders), needed, start, end)
-  if leaders.is_empty() { return found }
-
-  with_neighbors(found, graph, leaders.keys(), start, end)
-}
-
-fn voters(graph: Graph, bridges: [u32], leaders: Set<u32>) -> List<read TermList> {
-  from graph
-  proved require every bridge in bridges { bridge < graph.neighbors.size }
-  claim are_voters(result, graph, bridges, leaders)
-
-  var lists = List<read TermList>()
-  lists.reserve(bridges.size)
-  for done, bridge in bridges {
-    invariant are_voters(lists, graph, bridges[..done], leaders)
-
-    if graph.following(bridge, leaders) is some(follower) {
-      if follower.rest.count() > 0 { lists.push(follower.rest) }
-    } else {
-      lists.push(graph.neighbors[bridge])
-    }
-  }
-
-  lists
-}
-
-// Returns, in order, those of the terms, the leaders and their neighbors that are in `start..end`.
-fn with_neighbors(
-  take terms: List<u32>,
-  graph: Graph,
-  leaders: [u32],
-  start: Size,
-  end: Size,
-) -> List<u32> {
-  claim ascends(result) and every term in result { start <= term < end }
-  claim every term: u32 {
-    if start <= term < end and ((old terms).has(term) or is_one_or_neighbor(graph, leaders, term)) {
-      result.has(term)
-    }
-  }
-
-  for done, leader in leaders {
-    invariant every term: u32 {
-      if (old terms).has(term) or is_one_or_neighbor(graph, leaders[..done], term) {
-        terms.has(term)
-      }
-    }
-
-    terms.push(leader)
-    terms.append(graph.neighbors[leader].list())
-  }
-
-  terms.retain(term => start <= term < end)
-  numbers.sort_u32s(edit terms)
-  terms.dedup()
-  terms
-}
-
-// A follower can only do better than its leader by the rest of its neighbors. So this scores each
-// leader once, and leaves out the followers that would still fall short of the bar.
-fn Source.without_weak_followers(self, graph: Graph, take terms: List<u32>, bar: Bar) -> List<u32> {
-  proved require @is_for(graph, @term) and ascends(terms)
-  claim ascends(result) and every term in result { (old terms).has(term) }
-  claim every term in old terms {
-    if clears(graph, @term, term, bar) { result.has(term) }
-  }
-
-  leaders = @crowds_among(graph, terms)
-  if leaders.is_empty() { return terms }
-
-  links = leaders.keys().map(leader => @link(graph, leader))
-  terms.filter(term => {
-    follower = graph.following(term, leaders) else return true
-    if follower.rest.count() * words_per_lookup > graph.heaviest_in_word.size { return true }
-
-    @might_follow(
-      graph,
-      term,
-      follower,
-      links[leaders.position(follower.leader) else panic("it's one of them")],
-      bar,
-    )
-  })
-}
-
-fn Source.might_follow(
-  self,
-  graph: Graph,
-  term: u32,
-  follower: Follower,
-  led: Link,
-  bar: Bar,
-) -> Bool {
-  proved require @is_for(graph, @term)
-    and follower.covers(graph.neighbors, term)
-    and led == link_of(graph, @term, follower.leader)
-  claim result or not clears(graph, @term, term, bar)
-
-  ours = graph.neighbors[@term]
-  var most = Tally { count: led.bridge_count, weight: led.score }
-  if ours.has(follower.leader) {
-    most = Tally { count: most.count + 1, weight: most.weight + graph.weights[follower.leader] }
-  }
-
-  rest = follower.rest.list()
-  proof leader_is_a_bound(graph, @term, term, follower, rest)
-  most.weight + rest.sum(other => if ours.has(other) { Int(graph.weights[other]) } else { 0 })
-      >= bar.score
-    and most.count + rest.count(other => ours.has(other)) >= bar.bridge_count
 }
 
 fn Source.may_pair(self, graph: Graph, term: u32, bar: Bar) -> Bool {

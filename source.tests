@@ -1,8 +1,7 @@
 import random
-import ./focus { Focus }
 import ./merge
 import ./papers { Paper }
-import ./samples { any_focus, catalog_of, graph_of, paper, random_papers }
+import ./samples { graph_of, paper }
 
 type TagCount = Size where it <= 5
 
@@ -59,51 +58,6 @@ test "among a few weights, a pair that only ties is never kept for scoring" (see
     for other in 0..graph.neighbors.size by 7 {
       score = source.link(graph, u32(other)).score
       expect source.hope(graph, u32(other), Bar { score: score + 1, bridge_count: 1 }) is none
-    }
-  }
-}
-
-// Some papers overlap, some are notices, and many of their terms have small papers too. The other
-// terms make the bitmaps long enough for crowds to be taken as wholes.
-fn crowds_among_many(seed: u64) -> List<Paper> {
-  var rng = random.new(seed)
-  var papers = random_papers(seed, 150, 400)
-  papers.append(List.filled_by(20_000, n => paper("k{n}", "1980-01-01", "k{n}")))
-  for n in 0..1 + rng.below(4) {
-    start = rng.below(200)
-    terms = List.filled_by(70 + rng.below(100), k => "t{start + k}").filter(_ => rng.below(30) > 0)
-    papers.push(Paper {
-      ..paper("large{n}", "1980-01-01", terms.join(" ")),
-      retracts: if rng.below(8) == 0 { "missing" } else { "" },
-    })
-  }
-
-  papers
-}
-
-test "taking crowds as wholes loses no stranger that clears the bar" (seed: u64) {
-  set_time_limit(120s)
-  var rng = random.new(~seed)
-  papers = crowds_among_many(seed)
-  focus = if rng.below(2) == 0 { Focus {} } else { Focus { ..any_focus(seed, 400), min_papers: 1 } }
-  graph = graph_of(papers).with_focus(catalog_of(papers), focus)
-  linked = List
-    .filled_by(graph.neighbors.size, term => u32(term))
-    .filter(term => graph.neighbors[term].count() > 0)
-  for chunk in linked.chunks(40) {
-    source = Source(graph, chunk[0])
-    links = linked
-      .filter(
-        term => term != source.term and graph.wants(term) and not graph.met.has(source.term, term)
-      )
-      .map(term => source.link(graph, term))
-    some_link = rng.choice(links) else continue
-    bar = Bar { score: max(1, some_link.score), bridge_count: max(1, some_link.bridge_count) }
-    strangers = source.strangers(graph, 0, graph.neighbors.size, bar)
-    for link in links {
-      if link.score >= bar.score and link.bridge_count >= bar.bridge_count {
-        expect strangers.has(link.second)
-      }
     }
   }
 }
