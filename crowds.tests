@@ -2,6 +2,7 @@ import random
 import ./focus { Focus }
 import ./papers { Paper }
 import ./samples { any_focus, catalog_of, genes, graph_of, paper, random_papers }
+import ./strangers
 
 // Each term that follows a leader, with that leader and the rest of its neighbors.
 fn followers_of(papers: [Paper]) -> Map<Text, Text> {
@@ -69,10 +70,10 @@ test "taking crowds as wholes loses no stranger that clears the bar" (seed: u64)
       .map(term => source.link(graph, term))
     some_link = rng.choice(links) else continue
     bar = Bar { score: max(1, some_link.score), bridge_count: max(1, some_link.bridge_count) }
-    strangers = source.strangers(graph, 0, graph.neighbors.size, bar)
+    found = strangers.worth_trying(graph, source, 0, graph.neighbors.size, bar)
     for link in links {
       if link.score >= bar.score and link.bridge_count >= bar.bridge_count {
-        expect strangers.has(link.second)
+        expect found.has(link.second)
       }
     }
   }

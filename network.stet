@@ -19,6 +19,7 @@ import ./ranking { Query, is_ranking }
 import ./records { BadPaper }
 import ./sides
 import ./source { Link, link_of }
+import ./strangers
 import ./tagging { Tagging }
 
 part proofs/network, proofs/answers

@@ -6,9 +6,8 @@ import ./ascending { ascends }
 import ./evidence { Positive }
 import ./graph { Graph, scores_are_fair }
 import ./shortlist { Shortlist, top_is_worst }
-import ./source {
-  Bar, Hopeful, Link, Source, are_strangers, clears, could_clear, end_of_hope, link_of,
-}
+import ./source { Bar, Hopeful, Link, Source, clears, link_of }
+import ./strangers { are_strangers, could_clear, end_of_hope, end_past_neighbors, worth_trying }
 
 part proofs/ranking
 
@@ -71,7 +70,7 @@ pub fn best_for(graph: Graph, term: u32, limit: Size, min_bridges: Positive) -> 
 
   source = Source(graph, term)
   term_count = graph.neighbors.size
-  split = source.end_past_neighbors(first_tries + limit, term_count)
+  split = end_past_neighbors(source, first_tries + limit, term_count)
   ranking.try_seconds(graph, source, 0, split, proof_only(query))
   ranking.try_seconds(graph, source, split, term_count, proof_only(query))
   ranking.finish(proof_only(graph), proof_only(query))
@@ -90,18 +89,18 @@ fn Ranking.try_seconds(
   claim @is_right_up_to(graph, query, end)
 
   bar = @bar()
-  strangers = source.strangers(graph, start, end, bar)
-  batches = parallel.filled_by(strangers.size.ceil_div(batch_size), batch => {
+  seconds = worth_trying(graph, source, start, end, bar)
+  batches = parallel.filled_by(seconds.size.ceil_div(batch_size), batch => {
     hopefuls_among(
       graph,
       source,
-      strangers[batch * batch_size..min((batch + 1) * batch_size, strangers.size)],
+      seconds[batch * batch_size..min((batch + 1) * batch_size, seconds.size)],
       bar,
     )
   })
 
   hopefuls = batches.flatten()
-  proof batches_join(batches, graph, source.term, strangers, bar)
+  proof batches_join(batches, graph, source.term, seconds, bar)
   prove are_hopefuls(hopefuls, graph, query, bar, start, end)
   spec before = self
   @admit(hopefuls, proof_only(graph), pair => source.link(graph, pair.second))
@@ -172,7 +171,7 @@ fn hopefuls_below(graph: Graph, term: u32, bar: Bar, query: ProofOnly<Query>) ->
   if not graph.wants(term) or not could_clear(graph, term, bar) { return [] }
 
   source = Source(graph, term)
-  hopefuls_among(graph, source, source.strangers(graph, 0, term, bar), bar)
+  hopefuls_among(graph, source, worth_trying(graph, source, 0, term, bar), bar)
 }
 
 // The best links so far. Each call of `admit` has to bring later pairs than the calls before it,

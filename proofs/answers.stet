@@ -130,7 +130,7 @@ proof fn scores_are_true(
 
   claim network.graph.score(first, second) == truth.score(names[first], names[second])
   claim network.graph.bridge_count(first, second) == truth.bridge_count(names[first], names[second])
-  claim source.are_strangers(network.graph, first, second)
+  claim strangers.are_strangers(network.graph, first, second)
     == (names[first] != names[second]
       and not have_met(papers, names[first], names[second])
       and is_allowed(names[second], network.focus))
