@@ -267,12 +267,10 @@ fn Ranking.admit(
   prove every pair: Hopeful { hopefuls.has(pair) == unsorted.has(pair) }
 }
 
+// Whether the pair would outrank the worst that's listed, if it scored as much as its ceiling.
 fn could_replace(pair: Hopeful, worst: Link?) -> Bool {
   listed = worst else return true
-  outranks(
-    Link { first: pair.first, second: pair.second, score: pair.ceiling, bridge_count: 0 },
-    listed,
-  )
+  would_outrank(pair.first, pair.second, pair.ceiling, listed)
 }
 
 fn Ranking.offer_each(
@@ -314,5 +312,14 @@ inline fn Ranking.offer(edit self, link: Link) {
 fn outranks(a: Link, b: Link) -> Bool {
   claim result == is_ahead(a, b)
 
-  if a.score != b.score { a.score > b.score } else { (a.first, a.second) < (b.first, b.second) }
+  would_outrank(a.first, a.second, a.score, b)
+}
+
+// A pair's rank depends on its score and its terms, and not on how many bridges it has.
+fn would_outrank(first: u32, second: u32, score: Int, other: Link) -> Bool {
+  if score != other.score {
+    score > other.score
+  } else {
+    (first, second) < (other.first, other.second)
+  }
 }

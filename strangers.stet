@@ -76,14 +76,14 @@ pub fn worth_trying(graph: Graph, source: Source, start: Size, end: Size, bar: B
 
   // Either way finds all that can clear the bar. These are rough counts of the words that each
   // reads.
-  (rarest, needed) = telling_bridges(graph, source, bar)
+  telling = telling_bridges(graph, source, bar)
   neighbor_count = source.neighbors.partition_point(term => term < last)
     - source.neighbors.partition_point(term => term < start)
   cost_of_trying_all =
     (last - start - neighbor_count) * min(source.neighbors.size, graph.heaviest_in_word.size) / 2
-  cost_of_census = rarest.size * (census_overhead + (last - start) / 64)
+  cost_of_census = telling.terms.size * (census_overhead + (last - start) / 64)
   var found = if cost_of_census < cost_of_trying_all {
-    crowds.well_bridged(graph, source, rarest, needed, start, last)
+    crowds.well_bridged(graph, source, telling.terms, telling.needed, start, last)
   } else {
     List.filled_by(last - start, offset => u32(start + offset))
   }
@@ -101,63 +101,93 @@ pub fn worth_trying(graph: Graph, source: Source, start: Size, end: Size, bar: B
   crowds.without_weak_followers(graph, source, found, bar)
 }
 
-// Returns the source's rarest neighbors, and how many of them a term has to share with it in order
-// to clear the bar. Few terms are neighbors of much of a rare set, so this leaves out the rest once
-// the set is a few times as large as what a pair can afford to miss. It stops sooner at a neighbor
-// that it can do without, if that has more neighbors than all the rarer ones, since each would get
-// a vote.
-fn telling_bridges(graph: Graph, source: Source, bar: Bar) -> ([u32], Size) {
+// Some of a source's neighbors. A term can't clear the bar without sharing `needed` of them.
+data TellingBridges { terms: [u32], needed: Size }
+
+// Picks the source's rarest neighbors, since few terms share much of a rare set.
+fn telling_bridges(graph: Graph, source: Source, bar: Bar) -> TellingBridges {
+  from source
   proved require source.is_for(graph, source.term) and source.total >= bar.score
-  claim every term in result.0 { term < graph.neighbors.size }
+  claim every term in result.terms { term < graph.neighbors.size }
   claim every other in 0..graph.neighbors.size {
     if graph.is_wanted(other) and clears(graph, source.term, other, bar) {
-      graph.count_with_neighbor(result.0, other) >= result.1
+      graph.count_with_neighbor(result.terms, other) >= result.needed
     }
   }
 
+  // What a pair can afford to miss.
   spare = Tally {
     count: source.neighbors.size - bar.bridge_count,
     weight: source.total - bar.score,
   }
 
-  var size: Size = 0, weight = 0, all_votes = 0
-  while size < source.neighbors.size
-      and size <= margin * spare.count
-      and weight <= margin * spare.weight {
-    next = source.neighbors.size - 1 - size
+  // With fewer than `enough`, a pair could miss them all. More than `plenty` rule little else out.
+  enough = rarest_to_exceed(source, spare)
+  plenty =
+    rarest_to_exceed(source, Tally { count: margin * spare.count, weight: margin * spare.weight })
+  size = rarest_before_a_flood(graph, source.neighbors.last_items(plenty), enough)
 
-    // No list is longer than the list of all terms, so counting can stop there.
-    if all_votes < graph.neighbors.size {
-      more_votes = graph.neighbors[source.neighbors[next]].count()
-      has_enough = size > spare.count or weight > spare.weight
-      if has_enough and more_votes > all_votes { break }
-      all_votes += more_votes
-    }
-
-    size += 1
-    weight += source.weights[next]
-  }
-
-  // A term can miss the most of them by missing the lightest.
-  var missed: Size = 0, lost = 0
-  spec rarest = source.neighbors[source.neighbors.size - size..]
-  for at, light in source.weights.last_items(size) {
-    invariant missed == at and lost == rarest[..at].sum(term => graph.weight(term))
-
-    lost += light
-    if missed == spare.count or lost > spare.weight { break }
-    missed += 1
-  }
-
+  terms = source.neighbors.last_items(size)
+  missed = most_missed(source.weights.last_items(size), spare)
   prove every other in 0..graph.neighbors.size {
     if graph.is_wanted(other) and clears(graph, source.term, other, bar) {
-      graph.count_with_neighbor(rarest, other) >= size - missed
+      graph.count_with_neighbor(terms, other) >= size - missed
     }
   } by {
     few_are_missed(source, graph, other, bar, size, missed)
   }
 
-  (source.neighbors.last_items(size), size - missed)
+  TellingBridges { terms, needed: size - missed }
+}
+
+// Returns how many of the source's rarest neighbors it takes to pass the limit's count or its
+// weight, or else how many it has.
+fn rarest_to_exceed(source: Source, limit: Tally) -> Size {
+  var size: Size = 0, weight = 0
+  while size < source.weights.size and size <= limit.count and weight <= limit.weight {
+    size += 1
+    weight += source.weights[source.weights.size - size]
+  }
+
+  size
+}
+
+// Each neighbor of a bridge gets a vote in a census, so one bridge can cost more than all the rarer
+// ones together. Returns how many come before the first such bridge, counting from the rarest, but
+// always keeps `enough`.
+fn rarest_before_a_flood(graph: Graph, bridges: [u32], enough: Size) -> Size {
+  claim result <= bridges.size
+
+  var all_votes = 0
+  for rarer in 0..bridges.size {
+    // No list is longer than the list of all terms.
+    if all_votes >= graph.neighbors.size { break }
+
+    votes = graph.neighbors[bridges[bridges.size - 1 - rarer]].count()
+    if rarer >= enough and votes > all_votes { return rarer }
+    all_votes += votes
+  }
+
+  bridges.size
+}
+
+// Returns how many of the bridges with these weights a pair can afford to miss. It can miss the
+// most by missing the lightest, which come first.
+fn most_missed(weights: [u16], spare: Tally) -> Size {
+  claim result <= weights.size
+  claim result == weights.size
+    or result == spare.count
+    or weights[..result + 1].sum(each => Int(each)) > spare.weight
+
+  var lost = 0
+  for missed, weight in weights {
+    invariant lost == weights[..missed].sum(each => Int(each))
+
+    lost += weight
+    if missed == spare.count or lost > spare.weight { return missed }
+  }
+
+  weights.size
 }
 
 fn may_pair(graph: Graph, source: Source, term: u32, bar: Bar) -> Bool {
