@@ -7,15 +7,13 @@
 pub module
 
 import time { Date, Year }
-import ./citing { Borrowed }
 import ./evidence
 import ./focus
-import ./ids { Ids }
 import ./index
-import ./intake
-import ./literature { are_made_at, as_of, is_new, is_sound }
-import ./network { Network }
+import ./literature { as_of }
+import ./network
 import ./papers
+import ./past { Past }
 import ./records
 import ./replay
 
@@ -52,22 +50,16 @@ pub fn replay_term(
   options: Options = Options {},
   focus: Focus = Focus {},
 ) -> Replay fails BadPaper | UnknownTerm {
-  claim if succeeds { result.cutoff == Date { year, month: 12, day: 31 } }
+  spec cutoff = Date { year, month: 12, day: 31 }
+  spec earlier = as_of(papers, cutoff)
+  claim if succeeds { result.cutoff == cutoff }
   claim if succeeds {
-    result.comes_after(as_of(papers, result.cutoff)) and result.has_first_confirmations(papers)
+    result.comes_after(earlier) and result.has_first_confirmations(papers)
   }
 
-  claim if succeeds {
-    every outcome in result.outcomes {
-      is_sound(outcome.suggestion, as_of(papers, result.cutoff), options, focus)
-        and if outcome.confirmed_by is some(cited) {
-          is_new(cited.id, as_of(papers, result.cutoff))
-        }
-    }
-  }
+  claim if succeeds { result.is_sound(earlier, options, focus) }
 
   // It suggests what that year's index would under the focus, and fails where that would.
-  spec cutoff = Date { year, month: 12, day: 31 }
   claim if Index.of(papers, cutoff) returns index
       and index.with_focus(focus) returns focused
       and focused.suggest(term, options) returns expected {
@@ -84,34 +76,8 @@ pub fn replay_term(
     fails BadPaper(same) and same == problem
   }
 
-  past = intake.up_to(papers, end_of(year))
-  then = Network.of(past, end_of(year)).with_focus(focus)
-  found = then.suggest(Borrowed { papers: past }, term, options)
-  proof network.suggestions_are_true(
-    then,
-    past,
-    Borrowed { papers: past }.all(),
-    found,
-    then.find(term),
-    term,
-    options,
-  )
-  prove every other: List<Suggestion> {
-    if then.suggests(other, Borrowed { papers: past }.all(), then.find(term), options) {
-      other == found
-    }
-  } by {
-    network.only_one_answer(
-      then,
-      other,
-      found,
-      Borrowed { papers: past }.all(),
-      then.find(term),
-      options,
-    )
-  }
-
-  follow_up(end_of(year), past, found, papers)
+  then = Past(papers, year, focus)
+  then.follow_up(then.suggest(term, options), papers)
 }
 
 // Does the same for the best pairs of the whole literature.
@@ -121,21 +87,15 @@ pub fn replay_pairs(
   options: Options = Options {},
   focus: Focus = Focus {},
 ) -> Replay fails BadPaper {
-  claim if succeeds { result.cutoff == Date { year, month: 12, day: 31 } }
-  claim if succeeds {
-    result.comes_after(as_of(papers, result.cutoff)) and result.has_first_confirmations(papers)
-  }
-
-  claim if succeeds {
-    every outcome in result.outcomes {
-      is_sound(outcome.suggestion, as_of(papers, result.cutoff), options, focus)
-        and if outcome.confirmed_by is some(cited) {
-          is_new(cited.id, as_of(papers, result.cutoff))
-        }
-    }
-  }
-
   spec cutoff = Date { year, month: 12, day: 31 }
+  spec earlier = as_of(papers, cutoff)
+  claim if succeeds { result.cutoff == cutoff }
+  claim if succeeds {
+    result.comes_after(earlier) and result.has_first_confirmations(papers)
+  }
+
+  claim if succeeds { result.is_sound(earlier, options, focus) }
+
   claim if Index.of(papers, cutoff) returns index
       and index.with_focus(focus) returns focused
       and focused.suggest_pairs(options) returns expected {
@@ -146,46 +106,6 @@ pub fn replay_pairs(
     fails BadPaper(same) and same == problem
   }
 
-  past = intake.up_to(papers, end_of(year))
-  then = Network.of(past, end_of(year)).with_focus(focus)
-  found = then.suggest_pairs(Borrowed { papers: past }, options)
-  proof network.suggestions_are_true(
-    then,
-    past,
-    Borrowed { papers: past }.all(),
-    found,
-    none,
-    none,
-    options,
-  )
-  prove every other: List<Suggestion> {
-    if then.suggests(other, Borrowed { papers: past }.all(), none, options) { other == found }
-  } by {
-    network.only_one_answer(then, other, found, Borrowed { papers: past }.all(), none, options)
-  }
-
-  follow_up(end_of(year), past, found, papers)
-}
-
-fn end_of(year: Year) -> Date { Date { year, month: 12, day: 31 } }
-
-fn follow_up(
-  cutoff: Date,
-  past: [read Paper],
-  suggestions: [Suggestion],
-  papers: [Paper],
-) -> Replay {
-  proved require are_made_at(suggestions, cutoff)
-  claim result.cutoff == cutoff and result.holds(suggestions)
-  claim result.comes_after(past) and result.has_first_confirmations(papers)
-
-  var trial = replay.start(cutoff, Frozen.of(Ids.of(Borrowed { papers: past })), suggestions)
-  confirming = replay.papers_that_matter(trial, papers)
-  for done, paper in confirming {
-    invariant trial.has_first_confirmations(confirming[..done])
-
-    trial.observe(paper)
-  }
-
-  trial
+  then = Past(papers, year, focus)
+  then.follow_up(then.suggest_pairs(options), papers)
 }

@@ -1,11 +1,13 @@
 // Tests the suggestions of an earlier date against the papers that came after it.
 import parallel
 import time { Date }
+import ./citing { Borrowed }
+import ./focus { Focus }
 import ./ids { Ids }
 import ./index { Index }
 import ./intake { dated }
-import ./literature { are_made_at, is_new }
-import ./network { Suggestion }
+import ./literature { are_made_at, is_new, is_sound }
+import ./network { Options, Suggestion }
 import ./papers { Citation, Paper, sorts_before }
 import ./positions { Positions }
 import ./sieve { Sieve }
@@ -72,8 +74,30 @@ pub fn Replay.new(index: Index, suggestions: [Suggestion]) -> Replay fails Wrong
   start(index.cutoff(), index.ids, suggestions)
 }
 
-// A replay of a list builds no Index. This isn't a method, so that other packages can't call it.
-pub fn start(cutoff: Date, take ids: Frozen<Ids>, suggestions: [Suggestion]) -> Replay {
+// Replays a list, with no Index. `past` has those of its papers up to the cutoff. This isn't a
+// method, so that other packages can't call it.
+pub fn of_list(
+  cutoff: Date,
+  past: [read Paper],
+  suggestions: [Suggestion],
+  papers: [Paper],
+) -> Replay {
+  proved require are_made_at(suggestions, cutoff)
+  claim result.cutoff == cutoff and result.holds(suggestions)
+  claim result.comes_after(past) and result.has_first_confirmations(papers)
+
+  var trial = start(cutoff, Frozen.of(Ids.of(Borrowed { papers: past })), suggestions)
+  confirming = papers_that_matter(trial, papers)
+  for done, paper in confirming {
+    invariant trial.has_first_confirmations(confirming[..done])
+
+    trial.observe(paper)
+  }
+
+  trial
+}
+
+fn start(cutoff: Date, take ids: Frozen<Ids>, suggestions: [Suggestion]) -> Replay {
   proved require are_made_at(suggestions, cutoff)
   claim result.cutoff == cutoff and result.holds(suggestions)
   claim every outcome in result.outcomes { outcome.confirmed_by is none }
@@ -116,7 +140,7 @@ pub fn Replay.observe(edit self, paper: Paper) {
 }
 
 // Returns the papers that confirm a suggestion. Observing any other does nothing.
-pub fn papers_that_matter(trial: Replay, papers: [Paper]) -> List<read Paper> {
+fn papers_that_matter(trial: Replay, papers: [Paper]) -> List<read Paper> {
   from papers
   claim every paper in result { papers.has(paper) }
   claim every paper in papers {
@@ -201,6 +225,14 @@ pub spec fn Replay.holds(self, suggestions: [Suggestion]) -> Bool {
 // Whether the ids that it passes over are just the blank ones, and those of these papers.
 pub spec fn Replay.comes_after(self, past: [Paper]) -> Bool {
   every id: Text { @ids.lacks(id) == is_new(id, past) }
+}
+
+// Whether each suggestion is sound for these papers, and each confirmation is new to them.
+pub spec fn Replay.is_sound(self, past: [Paper], options: Options, focus: Focus) -> Bool {
+  every outcome in @outcomes {
+    is_sound(outcome.suggestion, past, options, focus)
+      and if outcome.confirmed_by is some(cited) { is_new(cited.id, past) }
+  }
 }
 
 // Whether each outcome names the first of these papers that confirms it, or none if none does.
