@@ -61,7 +61,6 @@ pub fn Records.add(edit self, paper: Paper) fails BadPaper {
   claim @cutoff == old @cutoff
   claim if paper.date > @cutoff { succeeds and identical(self, old self) }
   claim if fails { identical(self, old self) }
-  claim if succeeds and paper.date <= @cutoff { @shelf.count() == old @shelf.count() + 1 }
   claim if succeeds and paper.date <= @cutoff {
     @shelf.all()
       == (old @shelf).all() + [Citation { id: paper.id, title: paper.title, date: paper.date }]

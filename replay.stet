@@ -112,7 +112,6 @@ fn start(cutoff: Date, take ids: Frozen<Ids>, suggestions: [Suggestion]) -> Repl
 pub fn Replay.observe(edit self, paper: Paper) {
   claim @cutoff == old @cutoff and @outcomes.size == old @outcomes.size
   claim identical(@ids, old @ids)
-  claim every at, outcome in @outcomes { follows_from(outcome, (old @outcomes)[at], paper) }
   claim every at, outcome in @outcomes {
     outcome
       == if @confirms(paper, outcome.suggestion) {
@@ -267,14 +266,4 @@ pub spec fn Replay.is_confirmed_by(self, paper: Paper) -> Bool {
 spec fn Outcome.with_earlier(self, paper: Paper) -> Outcome {
   if @confirmed_by is some(cited) and not sorts_before(paper.citation(), cited) { return self }
   Outcome { ..self, confirmed_by: paper.citation() }
-}
-
-// A paper leaves the suggestion alone, and can only confirm it by having both of its terms.
-spec fn follows_from(after: Outcome, before: Outcome, paper: Paper) -> Bool {
-  after.suggestion == before.suggestion
-    and (after.confirmed_by == before.confirmed_by
-      or (after.confirmed_by
-          == some(Citation { id: paper.id, title: paper.title, date: paper.date })
-        and paper.terms.has(before.suggestion.first)
-        and paper.terms.has(before.suggestion.second)))
 }
