@@ -224,7 +224,7 @@ inline fn digest_paper(
 ) {
   proved require cell == blank_cell
   claim overflow == old overflow + spill_of(terms) and is_cell_for(cell, terms, number, overflow)
-  claim adds_paper(old commons, commons, terms)
+  claim adds_commons(old commons, commons, terms, terms)
 
   (present, fits) = pack(terms, edit cell)
   for term in terms { add_all(edit commons[term], present) }

@@ -58,12 +58,12 @@ spec fn are_commons(commons: [CommonSet], papers: [List<u32>], first: Int, end: 
   }
 }
 
-// Whether the only change is that each of a paper's terms has gained the paper's common terms.
-spec fn adds_paper(before: [CommonSet], after: [CommonSet], terms: [u32]) -> Bool {
+// Whether the only change is that each of the terms has gained the common ones among `others`.
+spec fn adds_commons(before: [CommonSet], after: [CommonSet], terms: [u32], others: [u32]) -> Bool {
   after.size == before.size and every term, set in after {
     every common in 0..common_count {
       is_member(set, common)
-        == (is_member(before[term], common) or (is_in(terms, term) and is_in(terms, common)))
+        == (is_member(before[term], common) or (is_in(terms, term) and is_in(others, common)))
     }
   }
 }
@@ -106,7 +106,7 @@ proof fn one_more_paper(
 
   require overflow == old_overflow + spill_of(terms),
     is_cell_for(cells[done], terms, part, overflow)
-  require adds_paper(old_commons, commons, terms)
+  require adds_commons(old_commons, commons, terms, terms)
 
   claim is_digested(papers, first, done + 1, part, cells, commons, overflow)
 }
