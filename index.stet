@@ -11,7 +11,7 @@ import ./literature {
   is_sound,
 }
 import ./network { Bridge, Network, Options, Suggestion, UnknownTerm }
-import ./papers { Paper }
+import ./papers { Citation, Paper }
 import ./records { BadPaper, Records }
 import ./shelf { Shelf }
 
@@ -80,6 +80,11 @@ pub type Index { network: Network, shelf: Frozen<Shelf>, internal readonly ids: 
 
 // Whether these are the papers that were indexed.
 pub spec fn Index.is_of(self, papers: [Paper]) -> Bool { @network.is_of(papers, @shelf.all()) }
+
+// Whether the index has this network, and these citations for its papers.
+pub spec fn is_made_of(index: Index, network: Network, all: [Citation]) -> Bool {
+  identical(index.network, network) and index.shelf.all() == all
+}
 
 pub spec fn Index.focus(self) -> Focus { @network.focus }
 

@@ -3,8 +3,9 @@
 import time { Date, Year }
 import ./citing { Borrowed }
 import ./focus { Focus }
+import ./index { Index, is_made_of }
 import ./intake
-import ./literature { are_made_at, is_sound }
+import ./literature { are_made_at, as_of, is_sound }
 import ./network { Network, Options, Suggestion, UnknownTerm }
 import ./papers { Citation, Paper }
 import ./records { BadPaper }
@@ -15,17 +16,30 @@ pub type Past { papers: List<read Paper>, network: Network }
 
 spec fn Past.citations(self) -> List<Citation> { @papers.map(paper => paper.citation()) }
 
-// Whether these are sound suggestions for a term, or else for the whole literature, and an Index of
-// the same papers can give no others.
-pub spec fn Past.is_answer(self, found: [Suggestion], first: u32?, options: Options) -> Bool {
-  (every pair in found { is_sound(pair, @papers, options, @network.focus) })
-    and every other: List<Suggestion> {
-      if @network.suggests(other, @citations(), first, options) { other == found }
-    }
+// Whether it knows just what the index does.
+pub spec fn Past.is_like(self, index: Index) -> Bool { is_made_of(index, @network, @citations()) }
+
+pub spec fn Past.are_sound(self, found: [Suggestion], options: Options) -> Bool {
+  are_made_at(found, @network.cutoff)
+    and every pair in found { is_sound(pair, @papers, options, @network.focus) }
 }
 
 pub fn Past.new(papers: [Paper], year: Year, focus: Focus) -> Past fails BadPaper {
   from papers
+  spec end = Date { year, month: 12, day: 31 }
+  claim if succeeds {
+    result.network.cutoff == end
+      and result.network.focus == focus
+      and identical(result.papers, as_of(papers, end))
+  }
+
+  claim if Index.of(papers, end) returns index and index.with_focus(focus) returns focused {
+    succeeds and result.is_like(focused)
+  }
+
+  claim if Index.of(papers, end) fails BadPaper(problem) {
+    fails BadPaper(same) and same == problem
+  }
 
   cutoff = Date { year, month: 12, day: 31 }
   earlier = intake.up_to(papers, cutoff)
@@ -33,9 +47,17 @@ pub fn Past.new(papers: [Paper], year: Year, focus: Focus) -> Past fails BadPape
 }
 
 pub fn Past.suggest(self, term: Str, options: Options) -> List<Suggestion> fails UnknownTerm {
-  claim if succeeds { are_made_at(result, @network.cutoff) }
-  claim if succeeds {
-    @network.find(term) returns first and @is_answer(result, first, options)
+  claim if succeeds { @are_sound(result, options) }
+  claim every index: Index {
+    if @is_like(index) and index.suggest(term, options) returns expected {
+      succeeds and result == expected
+    }
+  }
+
+  claim every index: Index {
+    if @is_like(index) and index.suggest(term, options) fails UnknownTerm(problem) {
+      fails UnknownTerm(same) and same == problem
+    }
   }
 
   found = @network.suggest(Borrowed { papers: @papers }, term, options)
@@ -44,7 +66,10 @@ pub fn Past.suggest(self, term: Str, options: Options) -> List<Suggestion> fails
 }
 
 pub fn Past.suggest_pairs(self, options: Options) -> List<Suggestion> {
-  claim are_made_at(result, @network.cutoff) and @is_answer(result, none, options)
+  claim @are_sound(result, options)
+  claim every index: Index {
+    if @is_like(index) and index.suggest_pairs(options) returns expected { result == expected }
+  }
 
   found = @network.suggest_pairs(Borrowed { papers: @papers }, options)
   proof network_has_the_answer(self, found, none, none, options)
@@ -73,12 +98,12 @@ proof fn network_has_the_answer(
   require past.network.suggests(found, all, first, options)
   require if first is some(term) { term < names.size and name == names[term] } else { name is none }
 
-  claim past.is_answer(found, first, options)
-
-  network.suggestions_are_true(past.network, past.papers, all, found, first, name, options)
-  prove every other: List<Suggestion> {
+  claim every pair in found { is_sound(pair, past.papers, options, past.network.focus) }
+  claim every other: List<Suggestion> {
     if past.network.suggests(other, all, first, options) { other == found }
   } by {
     network.only_one_answer(past.network, other, found, all, first, options)
   }
+
+  network.suggestions_are_true(past.network, past.papers, all, found, first, name, options)
 }
