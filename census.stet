@@ -95,6 +95,7 @@ simd fn count_strip(lists: [read TermList], needed: Size, start: Size, end: Size
 
   var counters = Counters.new(end - start, needed), rows = List<[u64]>()
   for k, list in lists {
+    // Kept for a caller's release.
     invariant counters.width == end - start and every row in rows { row.size == end - start }
     invariant every counter in 0..64 * (end - start) {
       max(0, counters.lacking(counter) - rows_with(rows, counter))
@@ -115,6 +116,7 @@ simd fn count_strip(lists: [read TermList], needed: Size, start: Size, end: Size
   prove every counter in 0..64 * (end - start) {
     rows_with(rows, counter) == rows_with(real_rows, counter)
   } by {
+    // Kept for a caller's release.
     prove every n in real_rows.size..rows.size + 1 {
       rows_with(rows[..n], counter) == rows_with(real_rows, counter)
     }
@@ -122,6 +124,7 @@ simd fn count_strip(lists: [read TermList], needed: Size, start: Size, end: Size
 
   spec before = counters
   for eighth in 0..rows.size / 8 {
+    // Kept for a caller's release.
     invariant counters.width == end - start
     invariant every counter in 0..64 * (end - start) {
       counters.lacking(counter)
@@ -129,6 +132,8 @@ simd fn count_strip(lists: [read TermList], needed: Size, start: Size, end: Size
     }
 
     at = 8 * eighth
+
+    // Kept for a caller's release.
     prove rows[..at + 8] == rows[..at] + rows[at..at + 8]
     for row in rows[at + 8..].first_items(8) {
       for word in 0..row.size by block_words { row.prefetch(word) }
@@ -163,6 +168,8 @@ fn Counters.new(width: Size, needed: Size) -> Counters {
   var planes = List.filled((top + 1) * width, u64(0))
   for plane in 0..top {
     invariant every at in plane * width..planes.size { planes[at] == 0 }
+
+    // Kept for a caller's release.
     invariant every counter in 0..64 * width {
       value_of(planes, width, plane, counter) == first % (1 << plane)
     }

@@ -53,6 +53,8 @@ pub fn Ids.of(citations: any Citations) -> Ids {
   }
 
   ids = Ids { groups: parallel.filled_by(1 << group_bits, group => Group.of(batches, group)) }
+
+  // This fact is in two steps for a caller's release.
   prove every id: Text { ids.lacks(id) == (not id.is_blank() and not all.has(id)) } by {
     batches_have_all(batches, all, id)
   }

@@ -29,7 +29,7 @@ pub fn up_to(papers: [Paper], cutoff: Date) -> List<read Paper> {
       papers[..min(n * batch_size, papers.size)].filter(paper => paper.date <= cutoff),
     )
   } by {
-    // The search takes long to find this, and a caller's release may not.
+    // Kept for a caller's release, whose search may not find this.
     if n > 0 {
       prove identical(
         papers[..min(n * batch_size, papers.size)],

@@ -170,9 +170,11 @@ inline fn search<M: Matches>(
 
       if position_near(long, lows[k], number) is some(at) {
         position = i + if is_left_short { first + k } else { at }
+
+        // Kept for a caller's release.
         proof one_is_added(found.positions(), left, right, position, below, next_floor)
         found.add(left, position, 1)
-      } else {}
+      }
     }
 
     start = lows[wanted.size - 1]

@@ -230,6 +230,8 @@ fn Ranking.admit(
 
   spec unsorted = hopefuls
   hopefuls.sort_by_int(pair => -pair.ceiling)
+
+  // Kept for a caller's release.
   proof permutation_distinct(hopefuls, unsorted, pair => (pair.first, pair.second))
   prove are_new(hopefuls, @best.items(), graph)
   var done: Size = 0
@@ -241,6 +243,8 @@ fn Ranking.admit(
     batch = next[..next.partition_point(pair => pair.ceiling >= to_beat)]
     if batch.is_empty() {
       prove every at in done..hopefuls.size { hopefuls[at].ceiling < to_beat }
+
+      // Kept for a caller's release.
       prove every at in done..hopefuls.size {
         @covers(link_of(graph, hopefuls[at].first, hopefuls[at].second))
       }
@@ -263,7 +267,10 @@ fn Ranking.admit(
     done += batch.size
   }
 
+  // Kept for a caller's release.
   prove @has_admitted(old self, hopefuls, graph)
+
+  // Kept for a caller's release.
   prove every pair: Hopeful { hopefuls.has(pair) == unsorted.has(pair) }
 }
 

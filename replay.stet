@@ -156,7 +156,7 @@ fn papers_that_matter(trial: Replay, papers: [Paper]) -> List<read Paper> {
   prove every at, paper in papers {
     if trial.is_confirmed_by(paper) { batches[at / batch_size].has(paper) }
   } by {
-    // The search takes long to find this, and a caller's release may not.
+    // Kept for a caller's release, whose search may not find this.
     prove papers.chunk_up_to(at / batch_size, batch_size)[at % batch_size] == paper
   }
 

@@ -217,6 +217,7 @@ pub proof fn bridges_are_true(
     is_cited(bridge, papers, names[first], names[second], options, network.focus)
   }
 
+  // Kept for a caller's release.
   unfold network.are_bridges(bridges, all, first, second, options)
   prove every terms: List<u32> {
     if network.are_rarest(terms, first, second, options)
@@ -262,13 +263,16 @@ pub proof fn bridges_are_true(
       listed_or_lighter(network, all, bridges, terms, first, second, options, term)
     }
 
+    // Kept for a caller's release.
     unfold truth.are_bridges(bridges, names[first], names[second], options)
   }
 
+  // Kept for a caller's release.
   unfold truth.are_bridges(bridges, names[first], names[second], options)
 }
 
-// A bridge is only left out of a full list of heavier ones.
+// A bridge is only left out of a full list of heavier ones. This is a lemma of its own for a
+// caller's release.
 proof fn listed_or_lighter(
   network: Network,
   all: [Citation],

@@ -5,7 +5,7 @@ spec fn are_frequent(found: [u32], lists: [TermList], needed: Int, start: Int, e
   lists_just(found, 64 * end, term => term >= 64 * start and votes(lists, term) >= needed)
 }
 
-// Each strip lies between two of the edges.
+// Each strip lies between two of the edges. This is a lemma of its own for a caller's release.
 proof fn all_strips_join(strips: [List<u32>], edges: [Int], lists: [TermList], needed: Int) {
   require edges.size == strips.size + 1,
     every at, strip in strips {

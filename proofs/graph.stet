@@ -17,11 +17,12 @@ spec fn are_kept(
   }
 }
 
+// This is a lemma of its own for a caller's release.
 proof fn default_keeps_all(met: Meetings, roles: [Role], catalog: Catalog) {
   require met.are_of(catalog), focus.are_roles(roles, Focus {}, catalog)
   claim are_kept(met.supported, met.supported, roles, catalog, Focus {})
 
-  // The search takes long to find these, and a caller's release may not.
+  // Kept for a caller's release, whose search may not find these.
   prove every role in roles { role != :ignored }
   prove every term in 0..roles.size {
     every other in 0..roles.size {

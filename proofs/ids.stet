@@ -13,6 +13,7 @@ spec fn are_grouped(buckets: [Bucket], ids: [Text]) -> Bool {
 }
 
 proof fn batches_have_all(batches: [List<Bucket>], all: [Text], id: Text) {
+  // Only a caller's release asks for the limit on the id's size.
   require batches.size == all.size.ceil_div(batch_size), id.size <= Size.max_items()
   require every batch, buckets in batches {
     are_grouped(buckets, all[batch * batch_size..min((batch + 1) * batch_size, all.size)])

@@ -41,7 +41,7 @@ proof fn counts_are_shared(catalog: Catalog, terms_of: [List<u32>], term: Int, o
   shared_are_counted(catalog.papers[term], catalog.papers[other], catalog.barred, terms_of, other)
 }
 
-// This is apart from the catalog, whose claims slow the induction down.
+// This is apart from the catalog, whose claims slow the induction too much for a caller's release.
 proof fn shared_are_counted(
   ours: [u32],
   theirs: [u32],

@@ -12,8 +12,9 @@ proof fn entry_matches_one_name(entry: Entry, one: [u8], other: [u8]) {
   require entry.matches(one), entry.matches(other)
   claim one == other
 
-  // Between them, the words of an entry cover every byte of its name.
   size = one.size
+
+  // Kept for a caller's release.
   if size < 8 {
     prove every k in 0..size { one[k] == other[k] }
   } else {

@@ -3,7 +3,8 @@
 # the package's folder after changing its code or proofs. It takes a few minutes.
 #
 # The gate can't stand in for this. A caller's release proves the package's claims again, without
-# proofs/found/, and a proof that only just passes here may fail there.
+# proofs/found/, and a proof that only just passes here may fail there. CONTRIBUTING.md says which
+# proof steps are kept for that.
 set -eu
 
 package=$PWD
