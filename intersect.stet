@@ -151,19 +151,25 @@ inline fn search<M: Matches>(
 
   short = if is_left_short { left[i..] } else { right[j..] }
   long = if is_left_short { right[j..] } else { left[i..] }
+
+  // Kept for a caller's release.
   prove ascends(short) and ascends(long)
 
   var start: Size = 0, lows: [Size; searches] = [0; searches], first: Size = 0
   while first < short.size {
+    // Kept for a caller's release.
     invariant are_matches(found.positions(), left, right, floor_at(short, first, floor))
 
     wanted = short[first..].first_items(searches)
     narrow(long, start, wanted, edit lows)
     for k, number in wanted {
+      // Kept for a caller's release.
       invariant are_matches(found.positions(), left, right, floor_at(short, first + k, floor))
 
       spec below = floor_at(short, first + k, floor)
       spec next_floor = floor_at(short, first + k + 1, floor)
+
+      // Kept for a caller's release.
       prove every other in left {
         if below <= other < next_floor and right.has(other) { other == number and long.has(number) }
       }

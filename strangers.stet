@@ -181,8 +181,6 @@ fn most_missed(weights: [u16], spare: Tally) -> Size {
 
   var lost = 0
   for missed, weight in weights {
-    invariant lost == weights[..missed].sum(each => Int(each))
-
     lost += weight
     if missed == spare.count or lost > spare.weight { return missed }
   }

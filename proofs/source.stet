@@ -34,7 +34,10 @@ pub proof fn scored_by_list(source: Source, graph: Graph, other: Int) {
     == range_list(0, terms.size)
       .sum(at => if graph.neighbors[other].holds(terms[at]) { Int(source.weights[at]) } else { 0 })
 
+  // Kept for a caller's release.
   unfold graph.bridge_count(source.term, other)
+
+  // Kept for a caller's release.
   unfold graph.score(source.term, other)
   ascending.sum_over_range(
     terms,
