@@ -227,6 +227,24 @@ pub fn without_weak_followers(
   leaders = leaders_among(graph, source, terms)
   if leaders.is_empty() { return terms }
 
+  strong_enough(graph, source, terms, leaders, bar)
+}
+
+// This is right for any leaders. It's apart from their choice for a caller's release, whose search
+// would otherwise go through that too.
+fn strong_enough(
+  graph: Graph,
+  source: Source,
+  terms: [u32],
+  leaders: Set<u32>,
+  bar: Bar,
+) -> List<u32> {
+  proved require source.is_for(graph, source.term) and ascends(terms)
+  claim ascends(result) and every term in result { terms.has(term) }
+  claim every term in terms {
+    if clears(graph, source.term, term, bar) { result.has(term) }
+  }
+
   links = leaders.keys().map(leader => source.link(graph, leader))
   terms.filter(term => {
     follower = following(graph, term, leaders) else return true
