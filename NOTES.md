@@ -28,5 +28,6 @@ None.
 - Terms are ordered from the most papers to the fewest, and then by the bytes of their names. Equal scores are settled in that order, and a pair's bridges are listed in its reverse.
 - In `suggest_pairs`, a pair's first term is the later one in that order.
 - Papers of the same day are ordered by the bytes of their ids, both on a side of a bridge and in a replay. If later papers have the same id too, a replay cites the one whose title sorts first.
-- Starting a `Replay` only compares cutoffs, so it takes the suggestions of another index that has the same one, and those made under any focus.
+- In a strength, only the count of the side's own papers leaves out retracted ones and notices.
+- Starting a `Replay` only compares cutoffs, so it takes the suggestions of another index that has the same one, and those made under any focus. `WrongCutoff` gives the index's date, and that of the first suggestion that differs.
 - An index holds at most 2^32 papers and 2^32 terms.
